@@ -1,0 +1,16 @@
+// What the desk answers. A reply ends with its only line that begins with OK or ERR.
+
+pub data Reply { lines: List<Text> = [], summary: Text }
+
+pub fn Reply.text(self) -> Text { (@lines + ["OK {@summary}\n"]).join("\n") }
+
+pub type Reason =
+  | unknown  // There's no such command.
+  | usage    // An argument is missing, left over or malformed.
+  | down     // The change couldn't be saved.
+
+pub data Refusal { reason: Reason, explanation: Text }
+
+pub fn Refusal.new(reason: Reason, explanation: Str) -> Refusal { Refusal { reason, explanation } }
+
+pub fn Refusal.text(self) -> Text { "ERR {@reason.name} {@explanation}\n" }
