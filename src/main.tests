@@ -3,8 +3,15 @@ import server/scenarios { power_loss, send_sigterm, set_disk_fault, start, write
 
 with scenarios
 
+const staff_file = """
+  asha 1 asha-0123456789abcdef
+  ravi 1 ravi-0123456789abcdef
+  meera 2 meera-0123456789abcdef
+  """
+
 fn with_server(scenario: fn()) {
-  scenarios.run(main, settings: ["--listen", "127.0.0.1:8090"], scenario)
+  settings = ["--listen", "127.0.0.1:8090", "--staff", "staff"]
+  scenarios.run(main, settings: settings, files: [("staff", staff_file.bytes)], scenario)
 }
 
 // Opens a connection with this name, and reads the greeting.
@@ -17,25 +24,58 @@ fn send(connection: Str, request: Str) -> Text {
   write_bytes(connection, "{request}\n", 10s).bytes().utf8_lossy().trim_end()
 }
 
+fn sign_in(connection: Str, name: Str) {
+  connect(connection)
+  expect send(connection, "LOGIN {name}-0123456789abcdef") == "OK welcome, {name}"
+}
+
+test "a stranger's first mistake closes the connection, and the lines after it aren't run" {
+  with_server(() => {
+    connect("stranger")
+    mistake = each("HELLO", "LOGIN guess", "PROGRAM A 00:00:01 Title")
+    reply = write_bytes("stranger", "{mistake}\nHELP\n", 5s)
+    expect reply.bytes().starts_with("ERR ") and reply.is_closed()
+    expect reply.bytes().utf8_lossy().lines().size == 1
+  })
+}
+
+test "the dialogue goes on after a mistake by someone who has signed in, until they quit" {
+  with_server(() => {
+    sign_in("asha", "asha")
+    expect send("asha", "\nHELLO") == "ERR unknown there's no such command, and HELP lists them"
+    expect send("asha", "help").contains("LOGIN token")
+    reply = write_bytes("asha", "QUIT\r\n", 5s)
+    expect reply.bytes() == "OK goodbye\n" and reply.is_closed()
+  })
+}
+
+test "only an archivist changes the catalog" {
+  with_server(() => {
+    sign_in("asha", "asha")
+    for request in ["PROGRAM A 00:00:01 Title"] {
+      expect send("asha", request) == "ERR denied only an archivist may change the catalog"
+    }
+  })
+}
+
 test "a program survives a power failure" {
   with_server(() => {
-    connect("before")
+    sign_in("before", "meera")
     expect send("before", "PROGRAM news 00:30:00 The news") == "OK added NEWS"
     power_loss()
     start([])
-    connect("after")
+    sign_in("after", "meera")
     expect send("after", "PROGRAM News 00:31:00 The news") == "OK corrected NEWS"
   })
 }
 
 test "a change that can't be saved is refused" {
   with_server(() => {
-    connect("a")
+    sign_in("a", "meera")
     set_disk_fault(:full)
     expect send("a", "PROGRAM NEWS 00:30:00 The news").starts_with("ERR down")
     set_disk_fault(:ok)
-    connect("b")
-    expect send("b", "PROGRAM NEWS 00:30:00 The news") == "OK added NEWS"
+    expect send("a", "PROGRAM NEWS 00:30:00 The news") == "OK added NEWS"
   })
 }
 

@@ -4,12 +4,18 @@ import ./reply { Refusal }
 import ./timecode { Frame }
 
 pub table Verb | arguments: Str         | purpose: Str {
-  program      | "program length title" | "add a program, or correct it"
+  help         | ""                     | "list the commands"
+  login        | "token"                | "sign in"
+  quit         | ""                     | "hang up"
+  program      | "program length title" | "archivists: add a program, or correct it"
 }
 
 pub fn Verb.usage(self) -> Text { "{@name.upper_ascii()} {@arguments}".trim_end() }
 
-pub type Request = catalog(Correction)
+pub type Request = help | login(token: Text) | quit | command(Command)
+
+// A request that only someone who has signed in may make.
+pub type Command = catalog(Correction)
 
 // A change to the catalog.
 pub type Correction = | program(program: Id, length: Frame, title: Caption)
@@ -18,12 +24,17 @@ pub fn parse(line: [u8]) -> Request {
   text = line.utf8() else fail Refusal(:usage, "a line has to be UTF-8")
   words = text.words().list()
   verb = Verb.from_name((words.first() else "").lower_ascii())
-    else fail Refusal(:unknown, "there's no such command")
+    else fail Refusal(:unknown, "there's no such command, and HELP lists them")
 
-  parse_arguments(verb, words[1..])
+  match (verb, words[1..]) {
+    (:help, []) => :help
+    (:login, [token]) => :login(token)
+    (:quit, []) => :quit
+    else => :command(parse_command(verb, words[1..]))
+  }
 }
 
-fn parse_arguments(verb: Verb, words: [Str]) -> Request {
+fn parse_command(verb: Verb, words: [Str]) -> Command {
   match (verb, words) {
     (:program, [program, length, _, ..]) =>
       :catalog(:program(parse_id(program), parse_length(length), parse_caption(words[2..])))
@@ -51,7 +62,9 @@ fn parse_length(word: Str) -> Frame {
   length
 }
 
-expect parse("program news/1 00:00:02  The   news ") == :catalog(:program("NEWS/1", 50, "The news"))
+expect parse("program news/1 00:00:02  The   news ")
+  == :command(:catalog(:program("NEWS/1", 50, "The news")))
+
 expect parse(each("", "eat pears")) fails Refusal { reason: :unknown, .. }
 expect parse("PROGRAM A 00:00:02") fails Refusal { reason: :usage, .. }
 expect parse("PROGRAM A 00:00:00 Empty") fails Refusal { reason: :usage, .. }

@@ -1,12 +1,14 @@
 // What the desk answers. A reply ends with its only line that begins with OK or ERR.
 
-pub data Reply { lines: List<Text> = [], summary: Text }
+pub data Reply { lines: List<Text> = [], summary: Text, is_last: Bool = false }
 
 pub fn Reply.text(self) -> Text { (@lines + ["OK {@summary}\n"]).join("\n") }
 
 pub type Reason =
   | unknown  // There's no such command.
   | usage    // An argument is missing, left over or malformed.
+  | login    // The client hasn't signed in, or couldn't.
+  | denied   // The command is for archivists.
   | down     // The change couldn't be saved.
 
 pub data Refusal { reason: Reason, explanation: Text }

@@ -1,13 +1,12 @@
-// Handles one connection. A change gets its reply only once it's on disk.
-import error
+// Handles one connection: it reads each line, signs the client in, and sends each reply.
 import net
 import tasks
+import server/config
 import server/listener
-import server/rules
-import ./catalog
-import ./protocol
+import ./protocol { Verb }
 import ./reply { Refusal, Reply }
-import ./state { database, State }
+import ./session { Session }
+import ./staff
 
 const max_line_size = 2_048
 
@@ -18,13 +17,48 @@ pub const options: listener.Options = listener.Options {
   limits: tasks.Limits { cpu: :per_slice(10s), memory: 256 << 20 },
 }
 
-pub fn handle_connection(edit connection: listener.Connection) {
-  connection.send("OK Broadcast Clip Retrieval Desk\n")
+pub fn handle_connection(edit connection: listener.Connection, tokens: config.Tokens) {
+  connection.send("OK Broadcast Clip Retrieval Desk. Begin with LOGIN or HELP\n")
+  var signed_in: Session? = none
   loop {
     connection.mark_idle()  // A shutdown doesn't wait for a connection that is between requests.
     line = connection.read_line(max_line_size)
-    reply = respond(line) catch refusal { return connection.send(refusal.text()) }
+    if line.trim().is_empty() { continue }
+
+    reply = respond(line, edit signed_in, tokens, connection.socket) catch Refusal(refusal) {
+      connection.send(refusal.text())
+
+      // A stranger may be guessing tokens, or speaking some other protocol.
+      if signed_in is none { return }
+      continue
+    }
+
     connection.send(reply.text())
+    if reply.is_last { return }
+  }
+}
+
+fn respond(line: [u8], edit signed_in: Session?, tokens: config.Tokens, socket: net.Conn) -> Reply {
+  match protocol.parse(line) {
+    :quit => Reply { summary: "goodbye", is_last: true }
+    :help => help()
+    :login(token) => {
+      signed_in = none
+      user = staff.sign_in(tokens, socket, token)
+      signed_in = Session(user)
+      Reply { summary: "welcome, {user.name}" }
+    }
+    :command(command) => {
+      edit current = signed_in else fail Refusal(:login, "begin with LOGIN and your token")
+      current.run(command)
+    }
+  }
+}
+
+fn help() -> Reply {
+  Reply {
+    lines: Verb.all.map(verb => "  {verb.usage().pad_end(34)} {verb.purpose}"),
+    summary: "a timecode is HH:MM:SS:FF, and an out point is the first frame that's left out",
   }
 }
 
@@ -37,19 +71,4 @@ pub fn send_goodbye(socket: net.Conn, reason: listener.EndReason) {
   }
 
   _ = Net.write(socket, goodbye)
-}
-
-fn respond(line: [u8]) -> Reply {
-  match protocol.parse(line) {
-    :catalog(correction) => save(state => catalog.correct(edit state, correction))
-  }
-}
-
-// Runs `apply` on a draft of the State, and waits until its edits are on disk.
-fn save(apply: pure fn(edit State) -> Reply fails Refusal uses nothing) -> Reply {
-  database.change(rules.no_caller(), (state, _) => apply(edit state)) catch error.Error(failure) {
-    Log.line("can't save a change: {failure}")
-    outcome = if failure.had_no_effect() { "nothing was saved" } else { "it may have been saved" }
-    fail Refusal(:down, "the desk can't save now, and {outcome}")
-  }
 }
