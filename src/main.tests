@@ -52,9 +52,51 @@ test "the dialogue goes on after a mistake by someone who has signed in, until t
 test "only an archivist changes the catalog" {
   with_server(() => {
     sign_in("asha", "asha")
-    for request in ["PROGRAM A 00:00:01 Title"] {
+    for request in [
+      "PROGRAM A 00:00:01 Title",
+      "SHOT A 00:00:00 00:00:01 Sea",
+      "UNSHOT A 00:00:00",
+    ] {
       expect send("asha", request) == "ERR denied only an archivist may change the catalog"
     }
+  })
+}
+
+// Has the archivist make these changes to the catalog, on the connection "meera".
+fn catalog(requests: [Str]) {
+  sign_in("meera", "meera")
+  for request in requests { expect send("meera", request).starts_with("OK") }
+}
+
+test "programs are found by words in any order and case" {
+  with_server(() => {
+    catalog(["PROGRAM DOC-1 00:30:00 Monsoon in Bombay", "PROGRAM DOC-2 00:20:00 मुंबई की बारिश"])
+    sign_in("asha", "asha")
+    expect send("asha", "FIND bombay MONSOON")
+      == "program DOC-1 00:30:00:00 Monsoon in Bombay\nOK 1 listed"
+    expect send("asha", "FIND doc बारिश") == "program DOC-2 00:20:00:00 मुंबई की बारिश\nOK 1 listed"
+    expect send("asha", "FIND bombay cricket") == "OK 0 listed"
+  })
+}
+
+test "a shot list comes in order, a page at a time" {
+  with_server(() => {
+    catalog([
+      "PROGRAM A 00:01:00 Title",
+      "PROGRAM AB 00:01:00 Other",
+      "SHOT AB 00:00:00 00:00:01 Sea",
+    ])
+    for second in reverse 0..51 {
+      expect send("meera", "SHOT A 00:00:{second.zero_pad(2)} 00:01:00 Take {second}")
+        == "OK added the shot"
+    }
+
+    first_page = send("meera", "SHOTS a")
+    expect first_page.starts_with("shot 00:00:00:00 00:01:00:00 Take 0\n")
+    expect first_page.ends_with("Take 49\nOK 50 listed, and MORE shows the next")
+    expect send("meera", "MORE") == "shot 00:00:50:00 00:01:00:00 Take 50\nOK 1 listed"
+    expect send("meera", "MORE") == "ERR missing there's no list to continue"
+    expect send("meera", "SHOTS B") == "ERR missing there's no program B"
   })
 }
 

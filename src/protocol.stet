@@ -1,13 +1,19 @@
 // Parses a line into a request.
 import ./names { Caption, Id }
 import ./reply { Refusal }
+import ./spans { Span }
 import ./timecode { Frame }
 
-pub table Verb | arguments: Str         | purpose: Str {
-  help         | ""                     | "list the commands"
-  login        | "token"                | "sign in"
-  quit         | ""                     | "hang up"
-  program      | "program length title" | "archivists: add a program, or correct it"
+pub table Verb | arguments: Str               | purpose: Str {
+  help         | ""                           | "list the commands"
+  login        | "token"                      | "sign in"
+  quit         | ""                           | "hang up"
+  find         | "[words]"                    | "list the programs with these words in their id or title"
+  shots        | "program"                    | "list a program's shots"
+  more         | ""                           | "continue the last list"
+  program      | "program length title"       | "archivists: add a program, or correct it"
+  shot         | "program in out description" | "archivists: add a shot, or replace the one with that in point"
+  unshot       | "program in"                 | "archivists: remove a shot"
 }
 
 pub fn Verb.usage(self) -> Text { "{@name.upper_ascii()} {@arguments}".trim_end() }
@@ -15,10 +21,16 @@ pub fn Verb.usage(self) -> Text { "{@name.upper_ascii()} {@arguments}".trim_end(
 pub type Request = help | login(token: Text) | quit | command(Command)
 
 // A request that only someone who has signed in may make.
-pub type Command = catalog(Correction)
+pub type Command = list(Listing) | more | catalog(Correction)
+
+// A list that comes a page at a time.
+pub type Listing = programs(words: List<Text>) | shots(program: Id)
 
 // A change to the catalog.
-pub type Correction = | program(program: Id, length: Frame, title: Caption)
+pub type Correction =
+  | program(program: Id, length: Frame, title: Caption)
+  | shot(program: Id, frames: Span, description: Caption)
+  | remove_shot(program: Id, start: Frame)
 
 pub fn parse(line: [u8]) -> Request {
   text = line.utf8() else fail Refusal(:usage, "a line has to be UTF-8")
@@ -36,8 +48,14 @@ pub fn parse(line: [u8]) -> Request {
 
 fn parse_command(verb: Verb, words: [Str]) -> Command {
   match (verb, words) {
+    (:find, _) => :list(:programs(words.map(word => Text(word))))
+    (:shots, [program]) => :list(:shots(parse_id(program)))
+    (:more, []) => :more
     (:program, [program, length, _, ..]) =>
       :catalog(:program(parse_id(program), parse_length(length), parse_caption(words[2..])))
+    (:shot, [program, start, end, _, ..]) =>
+      :catalog(:shot(parse_id(program), parse_span(start, end), parse_caption(words[3..])))
+    (:unshot, [program, start]) => :catalog(:remove_shot(parse_id(program), parse_frame(start)))
     else => fail Refusal(:usage, verb.usage())
   }
 }
@@ -56,6 +74,16 @@ fn parse_frame(word: Str) -> Frame {
     else fail Refusal(:usage, "a timecode is HH:MM:SS:FF, at 25 frames a second, up to 24 hours")
 }
 
+fn parse_span(start_word: Str, end_word: Str) -> Span {
+  start = parse_frame(start_word)
+  end = parse_frame(end_word)
+  if end <= start {
+    fail Refusal(:usage, "the out point has to come after the in point")
+  }
+
+  Span { start, end }
+}
+
 fn parse_length(word: Str) -> Frame {
   length = parse_frame(word)
   if length == 0 { fail Refusal(:usage, "a program has at least one frame") }
@@ -67,6 +95,7 @@ expect parse("program news/1 00:00:02  The   news ")
 
 expect parse(each("", "eat pears")) fails Refusal { reason: :unknown, .. }
 expect parse("PROGRAM A 00:00:02") fails Refusal { reason: :usage, .. }
+expect parse("SHOT A 00:00:02 00:00:02 Empty") fails Refusal { reason: :usage, .. }
 expect parse("PROGRAM A 00:00:00 Empty") fails Refusal { reason: :usage, .. }
 expect parse("PROGRAM A 00:00:02 \u{1b}[2J") fails Refusal { reason: :usage, .. }
 

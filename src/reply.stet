@@ -9,6 +9,9 @@ pub type Reason =
   | usage    // An argument is missing, left over or malformed.
   | login    // The client hasn't signed in, or couldn't.
   | denied   // The command is for archivists.
+  | missing  // What the request names isn't there.
+  | range    // A stretch would run past the end of its program or tape.
+  | busy     // The desk has no time for it now.
   | down     // The change couldn't be saved.
 
 pub data Refusal { reason: Reason, explanation: Text }

@@ -1,23 +1,46 @@
 // Answers the requests of a user who has signed in. A change is answered only once it's on disk.
+import cores
 import error
 import server/rules
+import ./browse
 import ./catalog
-import ./protocol { Command }
+import ./protocol { Command, Listing }
 import ./reply { Refusal, Reply }
 import ./staff { User }
 import ./state { database, State }
 
-pub type Session { user: User }
+// Where MORE goes on from.
+data Bookmark { listing: Listing, cursor: Text }
+
+pub type Session { user: User, bookmark: Bookmark? = none }
 
 pub fn Session.new(take user: User) -> Session { Session { user } }
 
-pub fn Session.run(self, command: Command) -> Reply {
+pub fn Session.run(edit self, command: Command) -> Reply {
   match command {
+    :list(listing) => @show_page(listing, "")
+    :more => {
+      bookmark = @bookmark else fail Refusal(:missing, "there's no list to continue")
+      @show_page(bookmark.listing, bookmark.cursor)
+    }
     :catalog(correction) => {
       @user.check_is_archivist()
       save(state => catalog.correct(edit state, correction))
     }
   }
+}
+
+fn Session.show_page(edit self, listing: Listing, cursor: Str) -> Reply {
+  @bookmark = none
+  saved = database.state()
+  page = compute(() => browse.page(saved, listing, cursor))
+  if page.next is some(next) { @bookmark = Bookmark { listing, cursor: next } }
+  page.reply()
+}
+
+// Runs long work without holding up the other clients.
+fn compute<T: Copy + Owned>(work: pure fn() -> T fails Refusal) -> T {
+  cores.compute(() => work()) else fail Refusal(:busy, "the desk is busy, so try later")
 }
 
 // Runs `apply` on a draft of the State, and waits until its edits are on disk.

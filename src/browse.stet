@@ -1,0 +1,45 @@
+// Lists what's in the catalog, a page at a time.
+import unicode
+import server/store
+import ./names { Id }
+import ./protocol { Listing }
+import ./reply { Reply }
+import ./spans { Span }
+import ./state { State }
+import ./timecode
+
+const page_size = 50
+
+// `next` is the cursor of the following page. The first page's is "".
+pub data Page { lines: List<Text>, next: Text? }
+
+pub fn Page.reply(self) -> Reply {
+  rest = if @next is none { "" } else { ", and MORE shows the next" }
+  Reply { lines: @lines, summary: "{@lines.size} listed{rest}" }
+}
+
+pub fn page(state: State, listing: Listing, cursor: Str) -> Page {
+  found = match listing {
+    :programs(words) => programs(state, words, cursor)
+    :shots(program) => shots(state, program, cursor)
+  }
+
+  Page { lines: found.items, next: found.next }
+}
+
+// Lists the programs that have each of the words somewhere in their id or title.
+fn programs(state: State, words: [Text], cursor: Str) -> store.Page<Text> {
+  keys = words.map(word => unicode.name_key(word))
+  state.programs.all().page(cursor, page_size, (id, program) => {
+    searched = unicode.name_key("{id} {program.title}")
+    if not keys.all(key => searched.contains(key)) { return none }
+    "program {id} {timecode.format(program.length)} {program.title}"
+  })
+}
+
+fn shots(state: State, program: Id, cursor: Str) -> store.Page<Text> {
+  _ = state.program(program)
+  state.shots.all().under(program).page(cursor, page_size, ((_, start), shot) => {
+    "shot {Span { start, end: shot.end }.timecodes()} {shot.description}"
+  })
+}
