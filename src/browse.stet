@@ -5,8 +5,8 @@ import ./names { Id }
 import ./protocol { Listing }
 import ./reply { Reply }
 import ./spans { Span }
-import ./state { State }
-import ./timecode
+import ./state { Entry, State }
+import ./timecode { Frame }
 
 const page_size = 50
 
@@ -22,6 +22,8 @@ pub fn page(state: State, listing: Listing, cursor: Str) -> Page {
   found = match listing {
     :programs(words) => programs(state, words, cursor)
     :shots(program) => shots(state, program, cursor)
+    :copies(program) => copies(state, program, cursor)
+    :tape(tape) => contents(state, tape, cursor)
   }
 
   Page { lines: found.items, next: found.next }
@@ -42,4 +44,21 @@ fn shots(state: State, program: Id, cursor: Str) -> store.Page<Text> {
   state.shots.all().under(program).page(cursor, page_size, ((_, start), shot) => {
     "shot {Span { start, end: shot.end }.timecodes()} {shot.description}"
   })
+}
+
+fn copies(state: State, program: Id, cursor: Str) -> store.Page<Text> {
+  _ = state.program(program)
+  state.entries
+    .all_with_key(it => it.program, program)
+    .page(cursor, page_size, (place, entry) => describe(place, entry))
+}
+
+fn contents(state: State, tape: Id, cursor: Str) -> store.Page<Text> {
+  state.check_has_tape(tape)
+  state.entries.all().under(tape).page(cursor, page_size, (place, entry) => describe(place, entry))
+}
+
+fn describe(place: (Id, Frame), entry: Entry) -> Text {
+  (tape, position) = place
+  "copy {entry.program} {entry.frames.timecodes()} on {tape} at {timecode.format(position)}"
 }

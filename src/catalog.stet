@@ -3,14 +3,19 @@ import ./names { Caption, Id }
 import ./protocol { Correction }
 import ./reply { Refusal, Reply }
 import ./spans { Span }
-import ./state { Program, Shot, State }
+import ./state { Entry, Program, Shot, State }
 import ./timecode { Frame }
+
+const max_copies_per_program = 100
 
 pub fn correct(edit state: State, correction: Correction) -> Reply {
   summary = match correction {
     :program(program, length, title) => save_program(edit state, program, length, title)
     :shot(program, frames, description) => save_shot(edit state, program, frames, description)
     :remove_shot(program, start) => remove_shot(edit state, program, start)
+    :record(program, frames, tape, position) =>
+      record(edit state, Entry { program, frames }, tape, position)
+    :remove_recording(tape, position) => remove_recording(edit state, tape, position)
   }
 
   Reply { summary }
@@ -19,6 +24,11 @@ pub fn correct(edit state: State, correction: Correction) -> Reply {
 fn save_program(edit state: State, program: Id, length: Frame, title: Caption) -> Text {
   if state.shots.all().under(program).values().any(shot => shot.end > length) {
     fail Refusal(:range, "a shot would run past the end of the program")
+  }
+
+  copies = state.entries.all_with_key(it => it.program, program).values()
+  if copies.any(entry => entry.frames.end > length) {
+    fail Refusal(:range, "a copy would run past the end of the program")
   }
 
   is_known = state.programs.has(program)
@@ -37,4 +47,29 @@ fn remove_shot(edit state: State, program: Id, start: Frame) -> Text {
   if not state.shots.has((program, start)) { fail Refusal(:missing, "no shot begins there") }
   state.shots.remove((program, start))
   "removed the shot"
+}
+
+fn record(edit state: State, entry: Entry, tape: Id, position: Frame) -> Text {
+  state.program(entry.program).check_contains(entry.frames.end)
+  end = Frame.of(position + entry.frames.size())
+    else fail Refusal(:range, "a tape ends by 24:00:00:00")
+
+  // Copies don't overlap, so only the last one that begins before `end` could reach this one.
+  var earlier = state.entries.all().under(tape).before((tape, end)).reversed()
+  if earlier.next() is some(row) and row.key().1 + row.value().frames.size() > position {
+    fail Refusal(:overlap, "{tape} holds {row.value().program} from {timecode.format(row.key().1)}")
+  }
+
+  if state.entries.count_by(it => it.program, entry.program) >= max_copies_per_program {
+    fail Refusal(:full, "a program has up to {max_copies_per_program} copies")
+  }
+
+  state.entries.insert((tape, position), entry)
+  "added the copy"
+}
+
+fn remove_recording(edit state: State, tape: Id, position: Frame) -> Text {
+  if not state.entries.has((tape, position)) { fail Refusal(:missing, "no copy begins there") }
+  state.entries.remove((tape, position))
+  "removed the copy"
 }

@@ -22,3 +22,52 @@ test "a shot stays inside its program" {
   expect run(edit state, "UNSHOT A 00:09:00") == "removed the shot"
   expect run(edit state, "UNSHOT A 00:09:00") fails Refusal { reason: :missing, .. }
 }
+
+test "a copy stays inside its program and its tape" {
+  var state = with_program()
+  expect run(edit state, "RECORD A 00:09:00 00:10:01 T 00:00:00") fails Refusal {
+    reason: :range,
+    ..,
+  }
+
+  expect run(edit state, "RECORD A 00:09:00 00:10:00 T 23:59:00:01") fails Refusal {
+    reason: :range,
+    ..,
+  }
+
+  expect run(edit state, "RECORD A 00:09:00 00:10:00 T 23:59:00") == "added the copy"
+  expect run(edit state, "PROGRAM A 00:09:30 Title") fails Refusal { reason: :range, .. }
+  expect run(edit state, "UNRECORD T 23:59:00") == "removed the copy"
+  expect run(edit state, "UNRECORD T 23:59:00") fails Refusal { reason: :missing, .. }
+}
+
+type Small = Int where 1 <= it <= 12
+
+test "a copy is accepted exactly when its stretch of tape is free" (
+  copies: List<(Bool, Small, Small)>,
+) {
+  var state = with_program(), used = Set<(Bool, Int)>()
+  for (is_first_tape, position, size) in copies {
+    cells = List.filled_by(size, offset => (is_first_tape, position + offset))
+    entry = Entry { program: "A", frames: Span { start: 0, end: size } }
+    tape: Id = if is_first_tape { "T" } else { "T2" }
+    if cells.any(cell => used.has(cell)) {
+      expect record(edit state, entry, tape, position) fails Refusal { reason: :overlap, .. }
+    } else {
+      expect record(edit state, entry, tape, position) == "added the copy"
+      used.extend(cells)
+    }
+  }
+}
+
+test "a program has up to 100 copies" {
+  var state = with_program()
+  for tape in 0..100 {
+    _ = run(edit state, "RECORD A 00:00:00 00:10:00 T{tape} 00:00:00")
+  }
+
+  expect run(edit state, "RECORD A 00:00:00 00:10:00 U 00:00:00") fails Refusal {
+    reason: :full,
+    ..,
+  }
+}

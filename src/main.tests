@@ -1,4 +1,5 @@
 // These tests run the real main on a simulated network, disk and clock.
+import tasks
 import server/scenarios { power_loss, send_sigterm, set_disk_fault, start, write_bytes }
 
 with scenarios
@@ -56,6 +57,8 @@ test "only an archivist changes the catalog" {
       "PROGRAM A 00:00:01 Title",
       "SHOT A 00:00:00 00:00:01 Sea",
       "UNSHOT A 00:00:00",
+      "RECORD A 00:00:00 00:00:01 T 00:00:00",
+      "UNRECORD T 00:00:00",
     ] {
       expect send("asha", request) == "ERR denied only an archivist may change the catalog"
     }
@@ -97,6 +100,47 @@ test "a shot list comes in order, a page at a time" {
     expect send("meera", "MORE") == "shot 00:00:50:00 00:01:00:00 Take 50\nOK 1 listed"
     expect send("meera", "MORE") == "ERR missing there's no list to continue"
     expect send("meera", "SHOTS B") == "ERR missing there's no program B"
+  })
+}
+
+// The film spans two tapes, and its last minute is lost. The news shares the second tape.
+const archive: List<Str> = [
+  "PROGRAM FILM 00:30:00 Monsoon in Bombay",
+  "PROGRAM NEWS 00:10:00 The news",
+  "RECORD FILM 00:00:00 00:20:00 U-1 00:01:00",
+  "RECORD FILM 00:20:00 00:29:00 U-2 00:15:00",
+  "RECORD NEWS 00:00:00 00:10:00 U-2 00:01:00",
+]
+
+test "copies are listed by program and by tape" {
+  with_server(() => {
+    catalog(archive)
+    expect send("meera", "COPIES FILM") == """
+      copy FILM 00:00:00:00 00:20:00:00 on U-1 at 00:01:00:00
+      copy FILM 00:20:00:00 00:29:00:00 on U-2 at 00:15:00:00
+      OK 2 listed
+      """
+    expect send("meera", "TAPE u-2") == """
+      copy NEWS 00:00:00:00 00:10:00:00 on U-2 at 00:01:00:00
+      copy FILM 00:20:00:00 00:29:00:00 on U-2 at 00:15:00:00
+      OK 2 listed
+      """
+    expect send("meera", "TAPE U") == "ERR missing there's no tape U"
+  })
+}
+
+test "when two archivists claim the same stretch of tape at once, one is refused" {
+  with_server(() => {
+    catalog(archive)
+    sign_in("other", "meera")
+    replies = simulate(
+      only: [],
+      () => tasks.all(
+        () => send("meera", "RECORD FILM 00:00:00 00:02:00 B-1 00:00:00"),
+        () => send("other", "RECORD NEWS 00:00:00 00:02:00 B-1 00:01:00"),
+      ),
+    )
+    expect [replies.0, replies.1].count(reply => reply.starts_with("ERR overlap")) == 1
   })
 }
 

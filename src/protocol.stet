@@ -4,16 +4,20 @@ import ./reply { Refusal }
 import ./spans { Span }
 import ./timecode { Frame }
 
-pub table Verb | arguments: Str               | purpose: Str {
-  help         | ""                           | "list the commands"
-  login        | "token"                      | "sign in"
-  quit         | ""                           | "hang up"
-  find         | "[words]"                    | "list the programs with these words in their id or title"
-  shots        | "program"                    | "list a program's shots"
-  more         | ""                           | "continue the last list"
-  program      | "program length title"       | "archivists: add a program, or correct it"
-  shot         | "program in out description" | "archivists: add a shot, or replace the one with that in point"
-  unshot       | "program in"                 | "archivists: remove a shot"
+pub table Verb | arguments: Str                 | purpose: Str {
+  help         | ""                             | "list the commands"
+  login        | "token"                        | "sign in"
+  quit         | ""                             | "hang up"
+  find         | "[words]"                      | "list the programs with these words in their id or title"
+  shots        | "program"                      | "list a program's shots"
+  copies       | "program"                      | "list where a program is on tape"
+  tape         | "tape"                         | "list what's on a tape"
+  more         | ""                             | "continue the last list"
+  program      | "program length title"         | "archivists: add a program, or correct it"
+  shot         | "program in out description"   | "archivists: add a shot, or replace the one with that in point"
+  unshot       | "program in"                   | "archivists: remove a shot"
+  record       | "program in out tape position" | "archivists: add a copy of a stretch of a program"
+  unrecord     | "tape position"                | "archivists: remove a copy"
 }
 
 pub fn Verb.usage(self) -> Text { "{@name.upper_ascii()} {@arguments}".trim_end() }
@@ -24,13 +28,19 @@ pub type Request = help | login(token: Text) | quit | command(Command)
 pub type Command = list(Listing) | more | catalog(Correction)
 
 // A list that comes a page at a time.
-pub type Listing = programs(words: List<Text>) | shots(program: Id)
+pub type Listing =
+  | programs(words: List<Text>)
+  | shots(program: Id)
+  | copies(program: Id)
+  | tape(tape: Id)
 
 // A change to the catalog.
 pub type Correction =
   | program(program: Id, length: Frame, title: Caption)
   | shot(program: Id, frames: Span, description: Caption)
   | remove_shot(program: Id, start: Frame)
+  | record(program: Id, frames: Span, tape: Id, position: Frame)
+  | remove_recording(tape: Id, position: Frame)
 
 pub fn parse(line: [u8]) -> Request {
   text = line.utf8() else fail Refusal(:usage, "a line has to be UTF-8")
@@ -50,12 +60,19 @@ fn parse_command(verb: Verb, words: [Str]) -> Command {
   match (verb, words) {
     (:find, _) => :list(:programs(words.map(word => Text(word))))
     (:shots, [program]) => :list(:shots(parse_id(program)))
+    (:copies, [program]) => :list(:copies(parse_id(program)))
+    (:tape, [tape]) => :list(:tape(parse_id(tape)))
     (:more, []) => :more
     (:program, [program, length, _, ..]) =>
       :catalog(:program(parse_id(program), parse_length(length), parse_caption(words[2..])))
     (:shot, [program, start, end, _, ..]) =>
       :catalog(:shot(parse_id(program), parse_span(start, end), parse_caption(words[3..])))
     (:unshot, [program, start]) => :catalog(:remove_shot(parse_id(program), parse_frame(start)))
+    (:record, [program, start, end, tape, position]) => :catalog(
+      :record(parse_id(program), parse_span(start, end), parse_id(tape), parse_frame(position))
+    )
+    (:unrecord, [tape, position]) =>
+      :catalog(:remove_recording(parse_id(tape), parse_frame(position)))
     else => fail Refusal(:usage, verb.usage())
   }
 }

@@ -11,6 +11,8 @@ pub type Reason =
   | denied   // The command is for archivists.
   | missing  // What the request names isn't there.
   | range    // A stretch would run past the end of its program or tape.
+  | overlap  // That stretch of the tape already holds something.
+  | full     // A quota is used up.
   | busy     // The desk has no time for it now.
   | down     // The change couldn't be saved.
 

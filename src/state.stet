@@ -3,14 +3,27 @@ import server/saved_state
 import server/store
 import ./names { Caption, Id }
 import ./reply { Refusal }
+import ./spans { Span }
 import ./timecode { Frame }
 
 pub data Program { title: Caption, length: Frame }
 pub data Shot { end: Frame, description: Caption }
 
+// A stretch of a program that's on a tape.
+pub data Entry { program: Id, frames: Span }
+
+pub data EntryIndexes { program: store.Index<Id> }
+
+pub EntryIndexes is store.Indexes<(Id, Frame), Entry> {
+  fn add_keys(edit self, _place: (Id, Frame), entry: Entry) { @program.add(entry.program) }
+}
+
 pub data State {
   programs: store.Table<Id, Program> = store.Table(),
   shots: store.Table<(Id, Frame), Shot> = store.Table(),  // by program and in point
+
+  // The copies, by tape and position. No two of them overlap on a tape.
+  entries: store.Table<(Id, Frame), Entry, store.InMemory, EntryIndexes> = store.Table(),
 }
 
 pub State is store.Tables
@@ -29,4 +42,8 @@ pub fn Program.check_contains(self, end: Frame) {
   if end > @length {
     fail Refusal(:range, "the program ends at {timecode.format(@length)}")
   }
+}
+
+pub fn State.check_has_tape(self, tape: Id) {
+  if @entries.count_under(tape) == 0 { fail Refusal(:missing, "there's no tape {tape}") }
 }

@@ -57,7 +57,7 @@ fn respond(line: [u8], edit signed_in: Session?, tokens: config.Tokens, socket: 
 
 fn help() -> Reply {
   Reply {
-    lines: Verb.all.map(verb => "  {verb.usage().pad_end(34)} {verb.purpose}"),
+    lines: Verb.all.map(verb => "  {verb.usage().pad_end(36)} {verb.purpose}"),
     summary: "a timecode is HH:MM:SS:FF, and an out point is the first frame that's left out",
   }
 }
