@@ -53,9 +53,17 @@ fn copies(state: State, program: Id, cursor: Str) -> store.Page<Text> {
     .page(cursor, page_size, (place, entry) => describe(place, entry))
 }
 
+// Lists a tape's copies, and after the last of them its damage.
 fn contents(state: State, tape: Id, cursor: Str) -> store.Page<Text> {
   state.check_has_tape(tape)
-  state.entries.all().under(tape).page(cursor, page_size, (place, entry) => describe(place, entry))
+  var found = state.entries.all()
+    .under(tape)
+    .page(cursor, page_size, (place, entry) => describe(place, entry))
+  if found.next is none {
+    found.items += state.damage_on(tape).map(stretch => "damaged {stretch.timecodes()}")
+  }
+
+  found
 }
 
 fn describe(place: (Id, Frame), entry: Entry) -> Text {

@@ -3,10 +3,11 @@ import ./names { Caption, Id }
 import ./protocol { Correction }
 import ./reply { Refusal, Reply }
 import ./spans { Span }
-import ./state { Entry, Program, Shot, State }
+import ./state { Damage, Entry, Program, Shot, State }
 import ./timecode { Frame }
 
 const max_copies_per_program = 100
+const max_damaged_stretches_per_tape = 100
 
 pub fn correct(edit state: State, correction: Correction) -> Reply {
   summary = match correction {
@@ -16,6 +17,10 @@ pub fn correct(edit state: State, correction: Correction) -> Reply {
     :record(program, frames, tape, position) =>
       record(edit state, Entry { program, frames }, tape, position)
     :remove_recording(tape, position) => remove_recording(edit state, tape, position)
+    :damage(tape, stretch) =>
+      set_damage(edit state, tape, spans.join(state.damage_on(tape) + [stretch]))
+    :repair(tape, stretch) =>
+      set_damage(edit state, tape, spans.subtract(state.damage_on(tape), stretch))
   }
 
   Reply { summary }
@@ -72,4 +77,17 @@ fn remove_recording(edit state: State, tape: Id, position: Frame) -> Text {
   if not state.entries.has((tape, position)) { fail Refusal(:missing, "no copy begins there") }
   state.entries.remove((tape, position))
   "removed the copy"
+}
+
+fn set_damage(edit state: State, tape: Id, stretches: List<Span>) -> Text {
+  state.check_has_tape(tape)
+  if stretches.size > max_damaged_stretches_per_tape {
+    fail Refusal(
+      :full,
+      "a tape has up to {max_damaged_stretches_per_tape} damaged stretches, so join some",
+    )
+  }
+
+  state.damage.put(tape, Damage { stretches })
+  "{tape} has {stretches.size.with_noun("damaged stretch", "damaged stretches")}"
 }

@@ -71,3 +71,16 @@ test "a program has up to 100 copies" {
     ..,
   }
 }
+
+test "a tape has up to 100 damaged stretches, and a wider mark joins them" {
+  var state = with_program()
+  expect run(edit state, "DAMAGE T 00:00:00 00:00:01") fails Refusal { reason: :missing, .. }
+  _ = run(edit state, "RECORD A 00:00:00 00:10:00 T 00:00:00")
+  for i in 0..100 {
+    _ = correct(edit state, :damage("T", Span { start: 5 * i, end: 5 * i + 3 }))
+  }
+
+  expect run(edit state, "DAMAGE T 00:09:00 00:09:01") fails Refusal { reason: :full, .. }
+  expect run(edit state, "REPAIR T 00:00:00:01 00:00:00:02") fails Refusal { reason: :full, .. }
+  expect run(edit state, "DAMAGE T 00:00:00 00:09:01") == "T has 1 damaged stretch"
+}

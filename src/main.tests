@@ -59,6 +59,8 @@ test "only an archivist changes the catalog" {
       "UNSHOT A 00:00:00",
       "RECORD A 00:00:00 00:00:01 T 00:00:00",
       "UNRECORD T 00:00:00",
+      "DAMAGE T 00:00:00 00:00:01",
+      "REPAIR T 00:00:00 00:00:01",
     ] {
       expect send("asha", request) == "ERR denied only an archivist may change the catalog"
     }
@@ -126,6 +128,21 @@ test "copies are listed by program and by tape" {
       OK 2 listed
       """
     expect send("meera", "TAPE U") == "ERR missing there's no tape U"
+  })
+}
+
+test "damage marks are joined, and a repair cuts into them" {
+  with_server(() => {
+    catalog(archive)
+    expect send("meera", "DAMAGE U-1 00:05:00 00:06:00") == "OK U-1 has 1 damaged stretch"
+    expect send("meera", "DAMAGE U-1 00:04:00 00:05:00") == "OK U-1 has 1 damaged stretch"
+    expect send("meera", "REPAIR U-1 00:04:30 00:05:30") == "OK U-1 has 2 damaged stretches"
+    expect send("meera", "TAPE U-1") == """
+      copy FILM 00:00:00:00 00:20:00:00 on U-1 at 00:01:00:00
+      damaged 00:04:00:00 00:04:30:00
+      damaged 00:05:30:00 00:06:00:00
+      OK 3 listed
+      """
   })
 }
 

@@ -11,13 +11,15 @@ pub table Verb | arguments: Str                 | purpose: Str {
   find         | "[words]"                      | "list the programs with these words in their id or title"
   shots        | "program"                      | "list a program's shots"
   copies       | "program"                      | "list where a program is on tape"
-  tape         | "tape"                         | "list what's on a tape"
+  tape         | "tape"                         | "list a tape's copies and its damage"
   more         | ""                             | "continue the last list"
   program      | "program length title"         | "archivists: add a program, or correct it"
   shot         | "program in out description"   | "archivists: add a shot, or replace the one with that in point"
   unshot       | "program in"                   | "archivists: remove a shot"
   record       | "program in out tape position" | "archivists: add a copy of a stretch of a program"
   unrecord     | "tape position"                | "archivists: remove a copy"
+  damage       | "tape in out"                  | "archivists: mark a stretch of tape as damaged"
+  repair       | "tape in out"                  | "archivists: mark a stretch of tape as sound"
 }
 
 pub fn Verb.usage(self) -> Text { "{@name.upper_ascii()} {@arguments}".trim_end() }
@@ -41,6 +43,8 @@ pub type Correction =
   | remove_shot(program: Id, start: Frame)
   | record(program: Id, frames: Span, tape: Id, position: Frame)
   | remove_recording(tape: Id, position: Frame)
+  | damage(tape: Id, stretch: Span)
+  | repair(tape: Id, stretch: Span)
 
 pub fn parse(line: [u8]) -> Request {
   text = line.utf8() else fail Refusal(:usage, "a line has to be UTF-8")
@@ -73,6 +77,8 @@ fn parse_command(verb: Verb, words: [Str]) -> Command {
     )
     (:unrecord, [tape, position]) =>
       :catalog(:remove_recording(parse_id(tape), parse_frame(position)))
+    (:damage, [tape, start, end]) => :catalog(:damage(parse_id(tape), parse_span(start, end)))
+    (:repair, [tape, start, end]) => :catalog(:repair(parse_id(tape), parse_span(start, end)))
     else => fail Refusal(:usage, verb.usage())
   }
 }

@@ -6,4 +6,57 @@ pub data Span { start: Frame, end: Frame } where start < end
 
 pub fn Span.size(self) -> Frame { @end - @start }
 
+pub fn Span.has(self, frame: Int) -> Bool { @start <= frame < @end }
+
+pub fn Span.overlaps(self, other: Span) -> Bool { @start < other.end and other.start < @end }
+
 pub fn Span.timecodes(self) -> Text { "{timecode.format(@start)} {timecode.format(@end)}" }
+
+pub spec fn covers(spans: [Span], frame: Int) -> Bool {
+  any span in spans { span.has(frame) }
+}
+
+// Each span ends before the next begins, with a gap between them.
+pub spec fn run_forward(spans: [Span]) -> Bool {
+  every i in 1..spans.size { spans[i - 1].end < spans[i].start }
+}
+
+// Joins the spans that overlap or touch.
+pub fn join(spans: [Span]) -> List<Span> {
+  claim run_forward(result)
+  claim every frame: Int { covers(result, frame) == covers(spans, frame) }
+
+  sorted = spans.sorted_by(span => span.start)
+  var joined = List<Span>()
+  for at, span in sorted {
+    invariant run_forward(joined)
+    invariant every frame: Int { covers(joined, frame) == covers(sorted[..at], frame) }
+    invariant if joined.last() is some(last) { at > 0 and last.start <= sorted[at - 1].start }
+
+    if joined.last() is some(last) and span.start <= last.end {
+      joined[joined.size - 1] = Span { start: last.start, end: max(last.end, span.end) }
+    } else {
+      joined.push(span)
+    }
+  }
+
+  joined
+}
+
+pub fn subtract(spans: [Span], hole: Span) -> List<Span> {
+  claim every frame: Int {
+    covers(result, frame) == (covers(spans, frame) and not hole.has(frame))
+  }
+
+  var left = List<Span>()
+  for at, span in spans {
+    invariant every frame: Int {
+      covers(left, frame) == (covers(spans[..at], frame) and not hole.has(frame))
+    }
+
+    if span.start < hole.start { left.push(Span { ..span, end: min(span.end, hole.start) }) }
+    if span.end > hole.end { left.push(Span { ..span, start: max(span.start, hole.end) }) }
+  }
+
+  left
+}

@@ -18,12 +18,16 @@ pub EntryIndexes is store.Indexes<(Id, Frame), Entry> {
   fn add_keys(edit self, _place: (Id, Frame), entry: Entry) { @program.add(entry.program) }
 }
 
+// The damaged stretches of one tape, in the tape's own timecode.
+pub data Damage { stretches: List<Span> }
+
 pub data State {
   programs: store.Table<Id, Program> = store.Table(),
   shots: store.Table<(Id, Frame), Shot> = store.Table(),  // by program and in point
 
   // The copies, by tape and position. No two of them overlap on a tape.
   entries: store.Table<(Id, Frame), Entry, store.InMemory, EntryIndexes> = store.Table(),
+  damage: store.Table<Id, Damage> = store.Table(),  // by tape
 }
 
 pub State is store.Tables
@@ -47,3 +51,5 @@ pub fn Program.check_contains(self, end: Frame) {
 pub fn State.check_has_tape(self, tape: Id) {
   if @entries.count_under(tape) == 0 { fail Refusal(:missing, "there's no tape {tape}") }
 }
+
+pub fn State.damage_on(self, tape: Id) -> List<Span> { @damage.get(tape)?.stretches else [] }
