@@ -161,6 +161,45 @@ test "when two archivists claim the same stretch of tape at once, one is refused
   })
 }
 
+test "a basket is its owner's alone, and outlasts a restart" {
+  with_server(() => {
+    catalog(archive)
+    sign_in("asha", "asha")
+    expect send("asha", "MARK film 00:01:00 00:01:10")
+      == "OK marked excerpt 1 FILM 00:01:00:00 00:01:10:00"
+    expect send("asha", "MARK NEWS 00:09:00 00:10:00").starts_with("OK marked excerpt 2")
+    expect send("asha", "MARK NEWS 00:09:00 00:10:01")
+      == "ERR range the program ends at 00:10:00:00"
+    expect send("asha", "DROP 1") == "OK 1 excerpt in your basket"
+
+    expect send("meera", "BASKET") == "OK 0 excerpts in your basket"
+    expect send("meera", "DROP 2") == "ERR missing there's no excerpt 2 in your basket"
+    expect send("meera", "CLEAR") == "OK 0 excerpts in your basket"
+
+    power_loss()
+    start([])
+    sign_in("later", "asha")
+    expect send("later", "BASKET")
+      == "excerpt 2 NEWS 00:09:00:00 00:10:00:00\nOK 1 excerpt in your basket"
+    _ = send("later", "CLEAR")
+    expect send("later", "BASKET") == "OK 0 excerpts in your basket"
+  })
+}
+
+test "two connections that fill a basket at once can't overfill it" {
+  with_server(() => {
+    catalog(archive)
+    for connection in ["0", "1"] { sign_in(connection, "asha") }
+    _ = send("0", "MARK NEWS 00:00:00 00:00:01\n".repeat(99))
+    replies =
+      simulate(only: [], () => tasks.map_index(2, i => send("{i}", "MARK FILM 00:00:00 00:00:01")))
+    expect replies.sorted() == [
+      "ERR full a basket holds up to 100 excerpts",
+      "OK marked excerpt 100 FILM 00:00:00:00 00:00:01:00",
+    ]
+  })
+}
+
 test "a program survives a power failure" {
   with_server(() => {
     sign_in("before", "meera")

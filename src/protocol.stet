@@ -13,6 +13,10 @@ pub table Verb | arguments: Str                 | purpose: Str {
   copies       | "program"                      | "list where a program is on tape"
   tape         | "tape"                         | "list a tape's copies and its damage"
   more         | ""                             | "continue the last list"
+  mark         | "program in out"               | "put an excerpt in your basket"
+  basket       | ""                             | "list your basket"
+  drop         | "excerpt"                      | "take an excerpt out of your basket"
+  clear        | ""                             | "empty your basket"
   program      | "program length title"         | "archivists: add a program, or correct it"
   shot         | "program in out description"   | "archivists: add a shot, or replace the one with that in point"
   unshot       | "program in"                   | "archivists: remove a shot"
@@ -27,7 +31,9 @@ pub fn Verb.usage(self) -> Text { "{@name.upper_ascii()} {@arguments}".trim_end(
 pub type Request = help | login(token: Text) | quit | command(Command)
 
 // A request that only someone who has signed in may make.
-pub type Command = list(Listing) | more | catalog(Correction)
+pub type Command = list(Listing) | more | show_basket | basket(BasketChange) | catalog(Correction)
+
+pub type BasketChange = mark(program: Id, frames: Span) | drop(number: Int) | clear
 
 // A list that comes a page at a time.
 pub type Listing =
@@ -67,6 +73,10 @@ fn parse_command(verb: Verb, words: [Str]) -> Command {
     (:copies, [program]) => :list(:copies(parse_id(program)))
     (:tape, [tape]) => :list(:tape(parse_id(tape)))
     (:more, []) => :more
+    (:mark, [program, start, end]) => :basket(:mark(parse_id(program), parse_span(start, end)))
+    (:basket, []) => :show_basket
+    (:drop, [number]) => :basket(:drop(parse_number(number)))
+    (:clear, []) => :basket(:clear)
     (:program, [program, length, _, ..]) =>
       :catalog(:program(parse_id(program), parse_length(length), parse_caption(words[2..])))
     (:shot, [program, start, end, _, ..]) =>
@@ -81,6 +91,10 @@ fn parse_command(verb: Verb, words: [Str]) -> Command {
     (:repair, [tape, start, end]) => :catalog(:repair(parse_id(tape), parse_span(start, end)))
     else => fail Refusal(:usage, verb.usage())
   }
+}
+
+fn parse_number(word: Str) -> Int {
+  word.parse_digits(10) else fail Refusal(:usage, "a whole number is needed")
 }
 
 fn parse_id(word: Str) -> Id {

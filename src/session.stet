@@ -2,6 +2,7 @@
 import cores
 import error
 import server/rules
+import ./basket
 import ./browse
 import ./catalog
 import ./protocol { Command, Listing }
@@ -23,6 +24,8 @@ pub fn Session.run(edit self, command: Command) -> Reply {
       bookmark = @bookmark else fail Refusal(:missing, "there's no list to continue")
       @show_page(bookmark.listing, bookmark.cursor)
     }
+    :show_basket => basket.show(database.state(), @user)
+    :basket(request) => save(state => basket.change(edit state, @user, request))
     :catalog(correction) => {
       @user.check_is_archivist()
       save(state => catalog.correct(edit state, correction))

@@ -1,9 +1,11 @@
 // The saved data, and the rules that every change to it has to follow.
 import server/saved_state
 import server/store
+import ./excerpts { Excerpt }
 import ./names { Caption, Id }
 import ./reply { Refusal }
 import ./spans { Span }
+import ./staff { User }
 import ./timecode { Frame }
 
 pub data Program { title: Caption, length: Frame }
@@ -21,13 +23,16 @@ pub EntryIndexes is store.Indexes<(Id, Frame), Entry> {
 // The damaged stretches of one tape, in the tape's own timecode.
 pub data Damage { stretches: List<Span> }
 
+pub data Basket { excerpts: List<Excerpt> = [], last_number: Int = 0 }
+
 pub data State {
   programs: store.Table<Id, Program> = store.Table(),
   shots: store.Table<(Id, Frame), Shot> = store.Table(),  // by program and in point
 
   // The copies, by tape and position. No two of them overlap on a tape.
   entries: store.Table<(Id, Frame), Entry, store.InMemory, EntryIndexes> = store.Table(),
-  damage: store.Table<Id, Damage> = store.Table(),  // by tape
+  damage: store.Table<Id, Damage> = store.Table(),     // by tape
+  baskets: store.Table<Text, Basket> = store.Table(),  // by researcher
 }
 
 pub State is store.Tables
@@ -53,3 +58,5 @@ pub fn State.check_has_tape(self, tape: Id) {
 }
 
 pub fn State.damage_on(self, tape: Id) -> List<Span> { @damage.get(tape)?.stretches else [] }
+
+pub fn State.basket_of(self, user: User) -> Basket { @baskets.get(user.name) else Basket {} }

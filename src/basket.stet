@@ -1,0 +1,54 @@
+// Each researcher's basket of excerpts.
+import ./excerpts { Excerpt }
+import ./names { Id }
+import ./protocol { BasketChange }
+import ./reply { Refusal, Reply }
+import ./spans { Span }
+import ./staff { User }
+import ./state { State }
+
+const max_excerpts = 100
+
+pub fn show(state: State, user: User) -> Reply {
+  excerpts = state.basket_of(user).excerpts
+  Reply { lines: excerpts.map(excerpt => excerpt.label()), summary: count(excerpts) }
+}
+
+pub fn change(edit state: State, user: User, request: BasketChange) -> Reply {
+  match request {
+    :mark(program, frames) => mark(edit state, user, program, frames)
+    :drop(number) => drop(edit state, user, number)
+    :clear => {
+      state.baskets.remove(user.name)
+      Reply { summary: count([]) }
+    }
+  }
+}
+
+fn mark(edit state: State, user: User, program: Id, frames: Span) -> Reply {
+  state.program(program).check_contains(frames.end)
+  var basket = state.basket_of(user)
+  if basket.excerpts.size >= max_excerpts {
+    fail Refusal(:full, "a basket holds up to {max_excerpts} excerpts")
+  }
+
+  basket.last_number += 1
+  excerpt = Excerpt { number: basket.last_number, program, frames }
+  basket.excerpts.push(excerpt)
+  state.baskets.put(user.name, basket)
+  Reply { summary: "marked {excerpt.label()}" }
+}
+
+fn drop(edit state: State, user: User, number: Int) -> Reply {
+  var basket = state.basket_of(user)
+  at = basket.excerpts.find_where(excerpt => excerpt.number == number)
+    else fail Refusal(:missing, "there's no excerpt {number} in your basket")
+
+  _ = basket.excerpts.remove(at)
+  state.baskets.put(user.name, basket)
+  Reply { summary: count(basket.excerpts) }
+}
+
+fn count(excerpts: [Excerpt]) -> Text {
+  "{excerpts.size.with_noun("excerpt", "excerpts")} in your basket"
+}
