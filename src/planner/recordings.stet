@@ -1,0 +1,63 @@
+// One copy of a stretch of a program, as the planner sees it.
+import /src/names { Id }
+import /src/spans { covers, Span }
+import /src/timecode { Frame }
+
+// The program's `frames` are on `tape` from `position` on. `damage` is in the tape's timecode.
+pub data Recording { tape: Id, position: Frame, frames: Span, damage: List<Span> = [] }
+
+pub type Condition = sound | damaged | unavailable
+
+pub spec fn place_on_tape(recording: Recording, frame: Int) -> Int {
+  recording.position + (frame - recording.frames.start)
+}
+
+// The condition of a program's frame in this copy.
+pub spec fn condition_in(recording: Recording, frame: Int) -> Condition {
+  if not (recording.frames.start <= frame < recording.frames.end) { return :unavailable }
+  if covers(recording.damage, place_on_tape(recording, frame)) { :damaged } else { :sound }
+}
+
+// The condition of a program's frame in the best of these copies.
+pub spec fn best_condition(recordings: [Recording], frame: Int) -> Condition {
+  if any recording in recordings { condition_in(recording, frame) == :sound } { return :sound }
+  if any recording in recordings { condition_in(recording, frame) == :damaged } { return :damaged }
+  :unavailable
+}
+
+// What to add to a frame of the program to get its place on the tape.
+pub fn Recording.shift(self) -> Int { @position - @frames.start }
+
+pub fn Recording.condition_at(self, frame: Frame) -> Condition {
+  claim result == condition_in(self, frame)
+
+  if not @frames.has(frame) { return :unavailable }
+  place = frame + @shift()
+  if @damage.any(stretch => stretch.has(place)) { :damaged } else { :sound }
+}
+
+// Returns a first part of `frames` in which this copy's condition doesn't change.
+pub fn Recording.steady_part(self, frames: Span) -> Span {
+  claim result.start == frames.start and result.end <= frames.end
+  claim every frame in result.start..result.end {
+    condition_in(self, frame) == condition_in(self, frames.start)
+  }
+
+  start = frames.start
+  if start >= @frames.end { return frames }
+  if start < @frames.start { return Span { start, end: min(frames.end, @frames.start) } }
+
+  shift = @shift()
+  var end: Int = min(frames.end, @frames.end)
+  for at, stretch in @damage {
+    invariant start < end <= min(frames.end, @frames.end)
+    invariant every earlier in @damage[..at] {
+      not (start < earlier.start - shift < end) and not (start < earlier.end - shift < end)
+    }
+
+    if start < stretch.start - shift < end { end = stretch.start - shift }
+    if start < stretch.end - shift < end { end = stretch.end - shift }
+  }
+
+  Span { start, end }
+}
