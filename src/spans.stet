@@ -8,6 +8,8 @@ pub fn Span.size(self) -> Frame { @end - @start }
 
 pub fn Span.has(self, frame: Int) -> Bool { @start <= frame < @end }
 
+pub fn Span.contains(self, other: Span) -> Bool { @start <= other.start and other.end <= @end }
+
 pub fn Span.overlaps(self, other: Span) -> Bool { @start < other.end and other.start < @end }
 
 pub fn Span.timecodes(self) -> Text { "{timecode.format(@start)} {timecode.format(@end)}" }
@@ -19,6 +21,14 @@ pub spec fn covers(spans: [Span], frame: Int) -> Bool {
 // Each span ends before the next begins, with a gap between them.
 pub spec fn run_forward(spans: [Span]) -> Bool {
   every i in 1..spans.size { spans[i - 1].end < spans[i].start }
+}
+
+// The spans run from `start` to `end`, with no gap and no overlap.
+pub spec fn are_end_to_end(spans: [Span], start: Int, end: Int) -> Bool {
+  if spans.size == 0 { return start == end }
+  spans[0].start == start
+    and spans[spans.size - 1].end == end
+    and every i in 1..spans.size { spans[i - 1].end == spans[i].start }
 }
 
 // Joins the spans that overlap or touch.

@@ -1,4 +1,5 @@
 // Cuts a range of a program wherever the choice of copies changes.
+import /src/names { Id }
 import /src/spans { Span }
 import ./recordings { best_condition, Condition, condition_in, Recording }
 
@@ -16,12 +17,8 @@ pub spec fn is_best(segment: Segment, recordings: [Recording]) -> Bool {
     }
 }
 
-// The segments run from `start` to `end`, with no gap and no overlap.
 pub spec fn run_between(segments: [Segment], start: Int, end: Int) -> Bool {
-  if segments.size == 0 { return start == end }
-  segments[0].frames.start == start
-    and segments[segments.size - 1].frames.end == end
-    and every i in 1..segments.size { segments[i - 1].frames.end == segments[i].frames.start }
+  spans.are_end_to_end(segments.map(segment => segment.frames), start, end)
 }
 
 pub fn survey(recordings: [Recording], range: Span) -> List<Segment> {
@@ -84,6 +81,67 @@ fn first_segment(recordings: [Recording], range: Span) -> Segment {
   }
 
   Segment { frames, condition: :unavailable, choices: [] }
+}
+
+// Keeps only the choices that are on these tapes, which have to include one for every segment.
+pub fn Segment.on_tapes(self, recordings: [Recording], tapes: Set<Id>) -> Segment {
+  claim result.frames == @frames
+  claim if is_best(self, recordings) { is_best(result, recordings) }
+
+  choices = @choices.filter(choice => tapes.has(recordings[choice].tape))
+  if choices.is_empty() and not @choices.is_empty() { panic("the chosen tapes miss a segment") }
+  Segment { ..self, choices }
+}
+
+// Returns the two as one segment, if a single copy can supply both or neither is available.
+fn Segment.followed_by(self, next: Segment) -> Segment? {
+  require @frames.end == next.frames.start
+  claim if result is some(both) {
+    both.frames.start == @frames.start and both.frames.end == next.frames.end
+  }
+
+  claim every recordings: List<Recording> {
+    if result is some(both) and is_best(self, recordings) and is_best(next, recordings) {
+      is_best(both, recordings)
+    }
+  }
+
+  if @condition != next.condition { return none }
+  choices = @choices.filter(choice => next.choices.has(choice))
+  if choices.is_empty() and @condition != :unavailable { return none }
+  Segment { frames: Span { ..@frames, end: next.frames.end }, condition: @condition, choices }
+}
+
+// Stays with each copy for as long as possible, which gives the fewest splices on these tapes.
+pub fn settle(
+  segments: [Segment],
+  recordings: [Recording],
+  tapes: Set<Id>,
+  range: Span,
+) -> List<Segment> {
+  proved require run_between(segments, range.start, range.end)
+  proved require every segment in segments { is_best(segment, recordings) }
+  claim run_between(result, range.start, range.end)
+  claim every segment in result { is_best(segment, recordings) }
+
+  var settled = List<Segment>()
+  for at, segment in segments {
+    invariant run_between(
+      settled,
+      range.start,
+      if at == 0 { range.start } else { segments[at - 1].frames.end },
+    )
+    invariant every done in settled { is_best(done, recordings) }
+
+    next = segment.on_tapes(recordings, tapes)
+    if settled.last()?.followed_by(next) is some(both) {
+      settled[settled.size - 1] = both
+    } else {
+      settled.push(next)
+    }
+  }
+
+  settled
 }
 
 test "a range is cut where copies and damage begin and end" {

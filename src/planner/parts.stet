@@ -1,0 +1,106 @@
+// The parts that an excerpt is reassembled from.
+import /src/names { Id }
+import /src/spans { Span }
+import ./recordings { best_condition, Condition, condition_in, place_on_tape, Recording }
+import ./segments { is_best, run_between, Segment }
+
+// `stretch` is in the tape's timecode.
+pub data Source { tape: Id, stretch: Span, is_damaged: Bool }
+
+// A part with no source is unavailable.
+pub data Part { frames: Span, source: Source? }
+
+// The part's stretch of tape holds exactly its frames, in the condition that it states, and no copy
+// has any of them in a better one.
+pub spec fn is_right(part: Part, recordings: [Recording]) -> Bool {
+  frames = part.frames
+  source = part.source else return every frame in frames.start..frames.end {
+    best_condition(recordings, frame) == :unavailable
+  }
+
+  stated: Condition = if source.is_damaged { :damaged } else { :sound }
+  any recording in recordings {
+    recording.tape == source.tape
+      and source.stretch.start == place_on_tape(recording, frames.start)
+      and source.stretch.end == place_on_tape(recording, frames.end)
+      and every frame in frames.start..frames.end {
+        condition_in(recording, frame) == stated and best_condition(recordings, frame) == stated
+      }
+  }
+}
+
+pub spec fn make_up(parts: [Part], start: Int, end: Int) -> Bool {
+  spans.are_end_to_end(parts.map(part => part.frames), start, end)
+}
+
+// Returns the parts for `wanted`, out of the segments of a range that contains it.
+pub fn cut(segments: [Segment], recordings: [Recording], range: Span, wanted: Span) -> List<Part> {
+  require range.contains(wanted)
+  proved require run_between(segments, range.start, range.end)
+  proved require every segment in segments { is_best(segment, recordings) }
+  claim make_up(result, wanted.start, wanted.end)
+  claim every part in result { is_right(part, recordings) }
+
+  var parts = List<Part>(), start = wanted.start
+  for at, segment in segments {
+    invariant start
+      == (if at == 0 {
+        wanted.start
+      } else {
+        segments[at - 1].frames.end.clamp(wanted.start, wanted.end)
+      })
+
+    invariant make_up(parts, wanted.start, start)
+    invariant every part in parts { is_right(part, recordings) }
+
+    end = min(segment.frames.end, wanted.end)
+    if start < end {
+      parts.push(part_of(segment, recordings, Span { start, end }))
+      start = end
+    }
+  }
+
+  parts
+}
+
+// Of equal copies, this takes the one that needs the least winding.
+fn part_of(segment: Segment, recordings: [Recording], frames: Span) -> Part {
+  proved require is_best(segment, recordings) and segment.frames.contains(frames)
+  claim result.frames == frames and is_right(result, recordings)
+
+  choice = segment.choices.min_by(at => recordings[at].shift())
+    else return Part { frames, source: none }
+  recording = recordings[choice]
+  stretch = Span { start: frames.start + recording.shift(), end: frames.end + recording.shift() }
+  Part {
+    frames,
+    source: Source { tape: recording.tape, stretch, is_damaged: segment.condition == :damaged },
+  }
+}
+
+test "an excerpt stays on one copy while it can, and uses only the chosen tapes" {
+  copies = [
+    Recording { tape: "A", position: 100, frames: Span { start: 0, end: 20 } },
+    Recording {
+      tape: "B",
+      position: 200,
+      frames: Span { start: 0, end: 30 },
+      damage: [Span { start: 225, end: 300 }],
+    },
+    Recording { tape: "C", position: 0, frames: Span { start: 0, end: 25 } },
+  ]
+  range = Span { start: 0, end: 50 }
+  settled =
+    segments.settle(segments.survey(copies, range), copies, Set.of([Id("A"), Id("B")]), range)
+  expect cut(settled, copies, range, Span { start: 5, end: 40 }) == [
+    Part {
+      frames: Span { start: 5, end: 25 },
+      source: Source { tape: "B", stretch: Span { start: 205, end: 225 }, is_damaged: false },
+    },
+    Part {
+      frames: Span { start: 25, end: 30 },
+      source: Source { tape: "B", stretch: Span { start: 225, end: 230 }, is_damaged: true },
+    },
+    Part { frames: Span { start: 30, end: 40 }, source: none },
+  ]
+}
