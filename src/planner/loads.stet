@@ -1,0 +1,71 @@
+// The tape list of an order, and how long it takes to work through.
+import /src/names { Id }
+import /src/spans { covers, run_forward, Span }
+import /src/timecode { frames_per_second }
+import ./parts { Source }
+
+const seconds_per_tape = 120  // to fetch it, load it and put it back
+const winding_speed = 40      // times the speed of play
+
+// One tape, and the stretches to read from it.
+pub data Load { tape: Id, reads: List<Span> }
+
+pub spec fn are_distinct(loads: [Load]) -> Bool {
+  every i in 0..loads.size {
+    every j in 0..i { loads[i].tape != loads[j].tape }
+  }
+}
+
+pub spec fn is_read(loads: [Load], tape: Id, place: Int) -> Bool {
+  any load in loads { load.tape == tape and covers(load.reads, place) }
+}
+
+pub spec fn is_used(sources: [Source], tape: Id, place: Int) -> Bool {
+  any source in sources { source.tape == tape and source.stretch.has(place) }
+}
+
+// Lists the tapes in the order of their ids, as they stand on the shelves.
+pub fn for_sources(sources: [Source]) -> List<Load> {
+  claim are_distinct(result)
+  claim every load in result { run_forward(load.reads) }
+  claim every tape: Id {
+    every place: Int {
+      is_read(result, tape, place) == is_used(sources, tape, place)
+    }
+  }
+
+  tapes = Set.of(sources.map(source => source.tape)).keys().sorted()
+  tapes.map(tape => Load { tape, reads: reads_on(tape, sources) })
+}
+
+fn reads_on(tape: Id, sources: [Source]) -> List<Span> {
+  claim run_forward(result)
+  claim every place: Int { covers(result, place) == is_used(sources, tape, place) }
+
+  spans.join(sources.filter(source => source.tape == tape).map(source => source.stretch))
+}
+
+pub fn Load.frames_read(self) -> Int { @reads.sum(stretch => Int(stretch.size())) }
+
+// The deck winds forward to each read, plays it, and at the end rewinds the tape.
+pub fn Load.seconds(self) -> Int {
+  furthest: Int = @reads.last()?.end else panic("a load has a read")
+  played = @frames_read()
+  wound = (furthest - played) + furthest
+  seconds_per_tape + (played * winding_speed + wound).ceil_div(winding_speed * frames_per_second)
+}
+
+test "a tape's stretches are joined and read forward" {
+  sources = [("B", 50, 60), ("A", 0, 5), ("B", 10, 20), ("B", 15, 30)].map(((tape, start, end)) => {
+    Source { tape: Id(tape), stretch: Span { start, end }, is_damaged: false }
+  })
+
+  expect for_sources(sources) == [
+    Load { tape: "A", reads: [Span { start: 0, end: 5 }] },
+    Load { tape: "B", reads: [Span { start: 10, end: 30 }, Span { start: 50, end: 60 }] },
+  ]
+}
+
+// Two minutes of handling, 30 s of winding, 40 s of play and 31 s of rewinding.
+expect Load { tape: "A", reads: [Span { start: 30_000, end: 31_000 }] }.seconds() == 221
+expect Load { tape: "A", reads: [Span { start: 0, end: 1 }] }.seconds() == 121
