@@ -31,6 +31,13 @@ pub spec fn are_end_to_end(spans: [Span], start: Int, end: Int) -> Bool {
     and every i in 1..spans.size { spans[i - 1].end == spans[i].start }
 }
 
+pub proof fn end_to_end_covers(spans: [Span], start: Int, end: Int, frame: Int) {
+  require are_end_to_end(spans, start, end), start <= frame < end
+  claim covers(spans, frame)
+
+  if frame >= spans[0].end { end_to_end_covers(spans[1..], spans[0].end, end, frame) }
+}
+
 // Joins the spans that overlap or touch.
 pub fn join(spans: [Span]) -> List<Span> {
   claim run_forward(result)

@@ -1,0 +1,123 @@
+// Checks plans a frame at a time, against tapes that are written out in full.
+import random
+
+const length = 40
+const tapes: List<Id> = ["T0", "T1", "T2", "T3", "T4", "T5"]
+const programs: List<Id> = ["A", "B", "C"]
+
+// What one frame of tape holds.
+data Cell { program: Id, frame: Int, is_damaged: Bool }
+
+data Archive { job: Job, cells: Map<(Id, Int), Cell> }
+
+fn random_span(edit rng: random.Rng, limit: Int, longest: Int) -> Span {
+  start = rng.below(limit)
+  Span { start, end: min(start + 1 + rng.below(longest), limit) }
+}
+
+fn random_archive(seed: u64) -> Archive {
+  var rng = random.new(seed), cells = Map<(Id, Int), Cell>()
+  var holdings = Map.of(programs, program => (program, Holding { length, recordings: [] }))
+  for tape in tapes {
+    damage = List.filled_by(rng.below(5), _ => random_span(edit rng, 100, 12))
+    var position = 0
+    for _ in 0..rng.below(6) {
+      program = programs[rng.below(programs.size)]
+      frames = if rng.below(4) == 0 {
+        Span { start: 0, end: length }
+      } else {
+        random_span(edit rng, length, length)
+      }
+
+      position += rng.below(2)
+      holdings[program].recordings.push(Recording { tape, position, frames, damage })
+      for frame in frames.start..frames.end {
+        is_damaged = damage.any(stretch => stretch.start <= position < stretch.end)
+        cells[(tape, position)] = Cell { program, frame, is_damaged }
+        position += 1
+      }
+    }
+  }
+
+  excerpts = List.filled_by(rng.below(7), number => {
+    Excerpt {
+      number,
+      program: programs[rng.below(programs.size)],
+      frames: random_span(edit rng, length, 20),
+    }
+  })
+
+  Archive { job: Job { excerpts, margin: rng.below(4), holdings }, cells }
+}
+
+// Returns the tapes that may supply a frame, and whether it's damaged on all of them.
+fn Archive.suppliers(self, program: Id, frame: Int) -> (List<Id>, Bool) {
+  held = @cells.entry_list().filter(it => it.value.program == program and it.value.frame == frame)
+  is_damaged = held.all(it => it.value.is_damaged)
+  (held.filter(it => it.value.is_damaged == is_damaged).map(it => it.key.0), is_damaged)
+}
+
+fn Archive.check(self, found: Plan) {
+  var wanted = Map<(Id, Int), List<Id>>()
+  expect found.clips.map(clip => clip.excerpt) == @job.excerpts
+  for clip in found.clips {
+    program = clip.excerpt.program
+    var frame = max(clip.excerpt.frames.start - @job.margin, 0)
+    for part in clip.parts {
+      expect part.frames.start == frame
+      for offset in 0..part.frames.size() {
+        (suppliers, is_damaged) = @suppliers(program, frame)
+        if part.source is some(source) {
+          expect @cells[(source.tape, source.stretch.start + offset)]
+            == Cell { program, frame, is_damaged }
+          expect source.is_damaged == is_damaged
+          wanted[(program, frame)] = suppliers
+        } else {
+          expect suppliers.is_empty()
+        }
+
+        frame += 1
+      }
+    }
+
+    expect frame == min(clip.excerpt.frames.end + @job.margin, length)
+  }
+
+  // Each wanted frame is read exactly once, and nothing else is.
+  var played = List<(Id, Int)>()
+  for load in found.loads {
+    for stretch in load.reads {
+      for place in stretch.start..stretch.end {
+        cell = @cells[(load.tape, place)]
+        played.push((cell.program, cell.frame))
+      }
+    }
+  }
+
+  expect played.sorted() == wanted.keys().sorted()
+  expect found.has_fewest_tapes and found.loads.size == fewest_by_trial(wanted.values(), [], 0)
+}
+
+fn fewest_by_trial(needs: [List<Id>], chosen: List<Id>, next: Int) -> Int {
+  if needs.all(need => need.any(tape => chosen.has(tape))) { return chosen.size }
+  tape = tapes.get(next) else return Int.max_value()
+  min(fewest_by_trial(needs, chosen, next + 1), fewest_by_trial(needs, chosen + [tape], next + 1))
+}
+
+test "a plan reads each wanted frame once, from its best copy, on the fewest tapes" {
+  for seed in 0..1_000 {
+    archive = random_archive(u64(seed))
+    archive.check(plan(archive.job))
+  }
+}
+
+test "of two tapes that would do, the one with less winding is loaded" {
+  frames = Span { start: 0, end: length }
+  copies = [
+    Recording { tape: "FAR", position: 900, frames },
+    Recording { tape: "NEAR", position: 9, frames },
+  ]
+  holdings = Map.of_pairs([(programs[0], Holding { length, recordings: copies })])
+  found = plan(Job { excerpts: [Excerpt { number: 1, program: "A", frames }], margin: 0, holdings })
+  expect found.loads == [Load { tape: "NEAR", reads: [Span { start: 9, end: 49 }] }]
+}
