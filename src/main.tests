@@ -200,6 +200,48 @@ test "two connections that fill a basket at once can't overfill it" {
   })
 }
 
+// Has Asha mark these excerpts, on the connection "asha".
+fn fill_basket(excerpts: [Str]) {
+  sign_in("asha", "asha")
+  for excerpt in excerpts {
+    expect send("asha", "MARK {excerpt}").starts_with("OK marked")
+  }
+}
+
+test "a quote has margins, a time, and whatever is damaged or unavailable" {
+  with_server(() => {
+    catalog(archive + ["DAMAGE U-1 00:01:05 00:01:06"])
+    fill_basket(["FILM 00:00:01 00:00:10", "FILM 00:28:50 00:30:00"])
+    expect send("asha", "CHECKOUT") == """
+      excerpt 1 FILM 00:00:01:00 00:00:10:00 with margins 00:00:00:00 00:00:12:00
+        damaged 00:00:05:00 00:00:06:00
+      excerpt 2 FILM 00:28:50:00 00:30:00:00 with margins 00:28:48:00 00:30:00:00
+        unavailable 00:29:00:00 00:30:00:00
+      OK quote: 2 excerpts from 2 tapes in 00:05:40, 25 frames damaged, 1,500 frames unavailable. CONFIRM orders it
+      """
+    expect send("meera", "CHECKOUT") == "ERR missing your basket is empty"
+  })
+}
+
+test "a sound copy is preferred to a damaged one, even if that takes another tape" {
+  with_server(() => {
+    catalog(archive + ["RECORD NEWS 00:00:05 00:00:06 B-9 00:00:00"])
+    fill_basket(["NEWS 00:00:00 00:00:10"])
+    expect send("asha", "CHECKOUT 0").ends_with("from 1 tape in 00:02:14. CONFIRM orders it")
+    _ = send("meera", "DAMAGE U-2 00:01:05:24 00:01:06:00")
+    expect send("asha", "CHECKOUT 0").ends_with("from 2 tapes in 00:04:15. CONFIRM orders it")
+  })
+}
+
+test "an excerpt that's now past the end of its program is reported as unavailable" {
+  with_server(() => {
+    catalog(archive)
+    fill_basket(["FILM 00:29:30 00:29:40"])
+    expect send("meera", "PROGRAM FILM 00:29:00 Monsoon") == "OK corrected FILM"
+    expect send("asha", "CHECKOUT").contains("\n  unavailable 00:29:28:00 00:29:40:00\n")
+  })
+}
+
 test "a program survives a power failure" {
   with_server(() => {
     sign_in("before", "meera")

@@ -2,7 +2,9 @@
 import ./names { Caption, Id }
 import ./reply { Refusal }
 import ./spans { Span }
-import ./timecode { Frame }
+import ./timecode { Frame, frames_per_second }
+
+const usual_margin = 2 * frames_per_second
 
 pub table Verb | arguments: Str                 | purpose: Str {
   help         | ""                             | "list the commands"
@@ -17,6 +19,7 @@ pub table Verb | arguments: Str                 | purpose: Str {
   basket       | ""                             | "list your basket"
   drop         | "excerpt"                      | "take an excerpt out of your basket"
   clear        | ""                             | "empty your basket"
+  checkout     | "[seconds]"                    | "get a quote, with margins of 2 seconds or that many"
   program      | "program length title"         | "archivists: add a program, or correct it"
   shot         | "program in out description"   | "archivists: add a shot, or replace the one with that in point"
   unshot       | "program in"                   | "archivists: remove a shot"
@@ -31,7 +34,13 @@ pub fn Verb.usage(self) -> Text { "{@name.upper_ascii()} {@arguments}".trim_end(
 pub type Request = help | login(token: Text) | quit | command(Command)
 
 // A request that only someone who has signed in may make.
-pub type Command = list(Listing) | more | show_basket | basket(BasketChange) | catalog(Correction)
+pub type Command =
+  | list(Listing)
+  | more
+  | show_basket
+  | basket(BasketChange)
+  | checkout(margin: Frame)
+  | catalog(Correction)
 
 pub type BasketChange = mark(program: Id, frames: Span) | drop(number: Int) | clear
 
@@ -77,6 +86,8 @@ fn parse_command(verb: Verb, words: [Str]) -> Command {
     (:basket, []) => :show_basket
     (:drop, [number]) => :basket(:drop(parse_number(number)))
     (:clear, []) => :basket(:clear)
+    (:checkout, []) => :checkout(usual_margin)
+    (:checkout, [seconds]) => :checkout(parse_margin(seconds))
     (:program, [program, length, _, ..]) =>
       :catalog(:program(parse_id(program), parse_length(length), parse_caption(words[2..])))
     (:shot, [program, start, end, _, ..]) =>
@@ -121,6 +132,15 @@ fn parse_span(start_word: Str, end_word: Str) -> Span {
   Span { start, end }
 }
 
+fn parse_margin(word: Str) -> Frame {
+  seconds = parse_number(word)
+  if seconds > timecode.max_frame / frames_per_second {
+    fail Refusal(:usage, "a margin is up to 24 hours")
+  }
+
+  seconds * frames_per_second
+}
+
 fn parse_length(word: Str) -> Frame {
   length = parse_frame(word)
   if length == 0 { fail Refusal(:usage, "a program has at least one frame") }
@@ -133,6 +153,12 @@ expect parse("program news/1 00:00:02  The   news ")
 expect parse(each("", "eat pears")) fails Refusal { reason: :unknown, .. }
 expect parse("PROGRAM A 00:00:02") fails Refusal { reason: :usage, .. }
 expect parse("SHOT A 00:00:02 00:00:02 Empty") fails Refusal { reason: :usage, .. }
+
+expect parse("CHECKOUT {each("-1", "86401", "9223372036854775807")}") fails Refusal {
+  reason: :usage,
+  ..,
+}
+
 expect parse("PROGRAM A 00:00:00 Empty") fails Refusal { reason: :usage, .. }
 expect parse("PROGRAM A 00:00:02 \u{1b}[2J") fails Refusal { reason: :usage, .. }
 

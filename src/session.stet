@@ -5,15 +5,18 @@ import server/rules
 import ./basket
 import ./browse
 import ./catalog
+import ./checkout { Quote }
 import ./protocol { Command, Listing }
 import ./reply { Refusal, Reply }
+import ./sheets
 import ./staff { User }
 import ./state { database, State }
+import ./timecode { Frame }
 
 // Where MORE goes on from.
 data Bookmark { listing: Listing, cursor: Text }
 
-pub type Session { user: User, bookmark: Bookmark? = none }
+pub type Session { user: User, bookmark: Bookmark? = none, quote: Quote? = none }
 
 pub fn Session.new(take user: User) -> Session { Session { user } }
 
@@ -26,6 +29,7 @@ pub fn Session.run(edit self, command: Command) -> Reply {
     }
     :show_basket => basket.show(database.state(), @user)
     :basket(request) => save(state => basket.change(edit state, @user, request))
+    :checkout(margin) => @check_out(margin)
     :catalog(correction) => {
       @user.check_is_archivist()
       save(state => catalog.correct(edit state, correction))
@@ -39,6 +43,14 @@ fn Session.show_page(edit self, listing: Listing, cursor: Str) -> Reply {
   page = compute(() => browse.page(saved, listing, cursor))
   if page.next is some(next) { @bookmark = Bookmark { listing, cursor: next } }
   page.reply()
+}
+
+fn Session.check_out(edit self, margin: Frame) -> Reply {
+  @quote = none
+  saved = database.state()
+  quote = compute(() => checkout.quote(saved, @user, margin))
+  @quote = quote
+  sheets.quote(quote.plan)
 }
 
 // Runs long work without holding up the other clients.

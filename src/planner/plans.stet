@@ -74,6 +74,14 @@ pub fn plan(job: Job) -> Plan {
 
 pub fn Plan.seconds(self) -> Int { @loads.sum(load => load.seconds()) }
 
+// Counts the copies and damaged stretches that each clip crosses, which is what planning costs.
+pub fn Job.intricacy(self) -> Int {
+  @excerpts.sum(excerpt => {
+    frames = @with_margins(excerpt)
+    @holding(excerpt.program).recordings.sum(recording => recording.crossings(frames))
+  })
+}
+
 fn Job.holding(self, program: Id) -> read Holding {
   @holdings.get(program) else panic("a job has a holding for each excerpt's program")
 }

@@ -61,3 +61,12 @@ pub fn Recording.steady_part(self, frames: Span) -> Span {
 
   Span { start, end }
 }
+
+// Counts this copy, if it has any of these frames, and each damaged stretch among them.
+pub fn Recording.crossings(self, frames: Span) -> Int {
+  if not @frames.overlaps(frames) { return 0 }
+  shift = @shift()
+  1 + @damage.count(
+    stretch => stretch.start - shift < frames.end and frames.start < stretch.end - shift
+  )
+}
