@@ -1,10 +1,12 @@
-// Lists what's in the catalog, a page at a time.
+// Lists what's in the catalog, or a researcher's orders, a page at a time.
 import unicode
 import server/store
 import ./names { Id }
 import ./protocol { Listing }
 import ./reply { Reply }
+import ./sheets
 import ./spans { Span }
+import ./staff { User }
 import ./state { Entry, State }
 import ./timecode { Frame }
 
@@ -18,12 +20,13 @@ pub fn Page.reply(self) -> Reply {
   Reply { lines: @lines, summary: "{@lines.size} listed{rest}" }
 }
 
-pub fn page(state: State, listing: Listing, cursor: Str) -> Page {
+pub fn page(state: State, user: User, listing: Listing, cursor: Str) -> Page {
   found = match listing {
     :programs(words) => programs(state, words, cursor)
     :shots(program) => shots(state, program, cursor)
     :copies(program) => copies(state, program, cursor)
     :tape(tape) => contents(state, tape, cursor)
+    :orders => orders(state, user, cursor)
   }
 
   Page { lines: found.items, next: found.next }
@@ -69,4 +72,11 @@ fn contents(state: State, tape: Id, cursor: Str) -> store.Page<Text> {
 fn describe(place: (Id, Frame), entry: Entry) -> Text {
   (tape, position) = place
   "copy {entry.program} {entry.frames.timecodes()} on {tape} at {timecode.format(position)}"
+}
+
+fn orders(state: State, user: User, cursor: Str) -> store.Page<Text> {
+  state.orders.all()
+    .under(user.name)
+    .reversed()
+    .page(cursor, page_size, ((_, number), order) => sheets.label(number, order))
 }

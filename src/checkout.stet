@@ -1,16 +1,18 @@
-// Quotes for a basket.
+// Quotes for a basket, and turns a quote into an order.
 import ./names { Id }
 import ./planner/plans { Holding, Job, Plan }
 import ./planner/recordings { Recording }
 import ./reply { Refusal }
 import ./spans { Span }
 import ./staff { User }
-import ./state { State }
+import ./state { Order, State }
 import ./timecode { Frame }
 
 // This bounds the work and the size of a plan. Any one excerpt is within it, since the catalog's
 // quotas allow it 100 copies with 100 damaged stretches each.
 const max_intricacy = 12_000
+
+const max_orders_per_researcher = 100_000
 
 // Only `quote` makes one, so its plan is always the plan for its job.
 pub type Quote { job: Job, pub readonly plan: Plan }
@@ -23,6 +25,27 @@ pub fn quote(state: State, user: User, margin: Frame) -> Quote {
   }
 
   Quote { job, plan: plans.plan(job) }
+}
+
+// Returns the order's number. Emptying the basket in the same change is what stops a second order.
+pub fn confirm(edit state: State, user: User, quoted: Quote, now: Moment) -> Int {
+  if job_for(state, user, quoted.job.margin) != quoted.job {
+    fail Refusal(:stale, "your basket or its tapes have changed since the quote, so CHECKOUT again")
+  }
+
+  number = state.orders.count_under(user.name) + 1
+  if number > max_orders_per_researcher {
+    fail Refusal(:full, "a researcher has up to {max_orders_per_researcher} orders")
+  }
+
+  state.orders.insert((user.name, number), Order {
+    issued: now,
+    seconds: quoted.plan.seconds(),
+    plan: quoted.plan,
+  })
+
+  state.baskets.remove(user.name)
+  number
 }
 
 fn job_for(state: State, user: User, margin: Frame) -> Job {

@@ -242,6 +242,116 @@ test "an excerpt that's now past the end of its program is reported as unavailab
   })
 }
 
+test "an order lists each tape once, and how to reassemble each excerpt" {
+  with_server(() => {
+    catalog(archive + ["DAMAGE U-2 00:15:04 00:15:05"])
+    fill_basket([
+      "FILM 00:19:50 00:20:10",
+      "NEWS 00:00:30 00:00:40",
+      "FILM 00:20:08 00:20:20",
+      "FILM 00:28:58 00:29:05",
+    ])
+    expect send("asha", "CHECKOUT 1").contains("OK quote: 4 excerpts from 2 tapes in 00:07:02,")
+    sheet = send("asha", "CONFIRM")
+    (lines, summary) = sheet.cut_text("\nOK ")
+    expect lines == """
+      tape 1 U-1
+        read 1.1 00:20:49:00 00:21:00:00
+      tape 2 U-2
+        read 2.1 00:01:29:00 00:01:41:00
+        read 2.2 00:15:00:00 00:15:21:00
+        read 2.3 00:23:57:00 00:24:00:00
+      excerpt 1 FILM 00:19:50:00 00:20:10:00 with margins 00:19:49:00 00:20:11:00
+        sound 00:19:49:00 00:20:00:00 from read 1.1 at +00:00:00:00
+        sound 00:20:00:00 00:20:04:00 from read 2.2 at +00:00:00:00
+        damaged 00:20:04:00 00:20:05:00 from read 2.2 at +00:00:04:00
+        sound 00:20:05:00 00:20:11:00 from read 2.2 at +00:00:05:00
+      excerpt 2 NEWS 00:00:30:00 00:00:40:00 with margins 00:00:29:00 00:00:41:00
+        sound 00:00:29:00 00:00:41:00 from read 2.1 at +00:00:00:00
+      excerpt 3 FILM 00:20:08:00 00:20:20:00 with margins 00:20:07:00 00:20:21:00
+        sound 00:20:07:00 00:20:21:00 from read 2.2 at +00:00:07:00
+      excerpt 4 FILM 00:28:58:00 00:29:05:00 with margins 00:28:57:00 00:29:06:00
+        sound 00:28:57:00 00:29:00:00 from read 2.3 at +00:00:00:00
+        unavailable 00:29:00:00 00:29:06:00
+      """
+    expect summary is some(text)
+      and text.starts_with("order 1 of ")
+      and text.contains("in 00:07:02,")
+    expect send("asha", "BASKET") == "OK 0 excerpts in your basket"
+    expect send("asha", "CONFIRM").starts_with("ERR missing")
+
+    // It's hers alone, and neither a change to the archive nor a power failure alters it.
+    expect send("meera", "ORDER 1") == "ERR missing you have no order 1"
+    expect send("meera", "ORDERS") == "OK 0 listed"
+    expect send("meera", "UNRECORD U-1 00:01:00") == "OK removed the copy"
+    power_loss()
+    start([])
+    sign_in("later", "asha")
+    expect send("later", "ORDER 1") == sheet
+  })
+}
+
+test "a quote goes stale when its basket or its tapes change" {
+  with_server(() => {
+    catalog(archive)
+    fill_basket(["NEWS 00:00:30 00:00:40"])
+    _ = send("asha", "CHECKOUT")
+    (connection, change) = each(
+      ("asha", "MARK NEWS 00:01:00 00:01:10"),
+      ("asha", "CLEAR"),
+      ("meera", "DAMAGE U-2 00:01:41:24 00:01:42:00"),
+      ("meera", "UNRECORD U-2 00:01:00"),
+    )
+    expect send(connection, change).starts_with("OK")
+    expect send("asha", "CONFIRM").starts_with("ERR stale")
+    expect send("asha", "ORDERS") == "OK 0 listed"
+  })
+}
+
+test "a quote outlasts damage to another program, but not another sign-in" {
+  with_server(() => {
+    catalog(archive)
+    fill_basket(["NEWS 00:00:30 00:00:40"])
+    _ = send("asha", "CHECKOUT")
+    expect send("meera", "DAMAGE U-2 00:15:00 00:16:00").starts_with("OK")
+    expect send("asha", "CONFIRM").contains("OK order 1 ")
+
+    _ = send("asha", "MARK NEWS 00:00:30 00:00:40\nCHECKOUT\nLOGIN ravi-0123456789abcdef")
+    expect send("asha", "MARK NEWS 00:00:30 00:00:40").starts_with("OK marked excerpt 1")
+    expect send("asha", "CONFIRM").starts_with("ERR missing")
+  })
+}
+
+test "when two connections confirm one basket at once, there's one order" {
+  with_server(() => {
+    catalog(archive)
+    fill_basket(["NEWS 00:00:30 00:00:40"])
+    sign_in("other", "asha")
+    for connection in ["asha", "other"] { _ = send(connection, "CHECKOUT") }
+    replies = simulate(only: [], () => tasks.map(["asha", "other"], name => send(name, "CONFIRM")))
+    expect replies.count(reply => reply.starts_with("ERR stale")) == 1
+    expect send("asha", "ORDERS").ends_with("OK 1 listed")
+  })
+}
+
+test "whatever fails, a basket becomes one order or stays whole, and a confirmed order is kept" {
+  with_server(() => {
+    catalog(archive)
+    fill_basket(["NEWS 00:00:30 00:00:40"])
+    _ = send("asha", "CHECKOUT")
+    reply = simulate(() => send("asha", "CONFIRM"))
+
+    sign_in("later", "asha")
+    basket = send("later", "BASKET")
+    orders = send("later", "ORDERS")
+    was_ordered = basket == "OK 0 excerpts in your basket" and orders.ends_with("OK 1 listed")
+    was_dropped = basket.ends_with("OK 1 excerpt in your basket") and orders == "OK 0 listed"
+    expect was_ordered or was_dropped
+    if reply.contains("OK order") { expect send("later", "ORDER 1") == reply }
+    if reply.ends_with("nothing was saved") { expect was_dropped }
+  })
+}
+
 test "a program survives a power failure" {
   with_server(() => {
     sign_in("before", "meera")

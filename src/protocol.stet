@@ -20,6 +20,9 @@ pub table Verb | arguments: Str                 | purpose: Str {
   drop         | "excerpt"                      | "take an excerpt out of your basket"
   clear        | ""                             | "empty your basket"
   checkout     | "[seconds]"                    | "get a quote, with margins of 2 seconds or that many"
+  confirm      | ""                             | "order what was quoted"
+  orders       | ""                             | "list your orders, latest first"
+  order        | "number"                       | "show one of your orders again"
   program      | "program length title"         | "archivists: add a program, or correct it"
   shot         | "program in out description"   | "archivists: add a shot, or replace the one with that in point"
   unshot       | "program in"                   | "archivists: remove a shot"
@@ -40,6 +43,8 @@ pub type Command =
   | show_basket
   | basket(BasketChange)
   | checkout(margin: Frame)
+  | confirm
+  | show_order(number: Int)
   | catalog(Correction)
 
 pub type BasketChange = mark(program: Id, frames: Span) | drop(number: Int) | clear
@@ -50,6 +55,7 @@ pub type Listing =
   | shots(program: Id)
   | copies(program: Id)
   | tape(tape: Id)
+  | orders
 
 // A change to the catalog.
 pub type Correction =
@@ -88,6 +94,9 @@ fn parse_command(verb: Verb, words: [Str]) -> Command {
     (:clear, []) => :basket(:clear)
     (:checkout, []) => :checkout(usual_margin)
     (:checkout, [seconds]) => :checkout(parse_margin(seconds))
+    (:confirm, []) => :confirm
+    (:orders, []) => :list(:orders)
+    (:order, [number]) => :show_order(parse_number(number))
     (:program, [program, length, _, ..]) =>
       :catalog(:program(parse_id(program), parse_length(length), parse_caption(words[2..])))
     (:shot, [program, start, end, _, ..]) =>

@@ -13,6 +13,7 @@ pub type Reason =
   | range    // A stretch would run past the end of its program or tape.
   | overlap  // That stretch of the tape already holds something.
   | full     // A quota is used up.
+  | stale    // The quote is out of date.
   | busy     // The desk has no time for it now.
   | down     // The change couldn't be saved.
 

@@ -28,11 +28,13 @@ pub fn Session.run(edit self, command: Command) -> Reply {
       @show_page(bookmark.listing, bookmark.cursor)
     }
     :show_basket => basket.show(database.state(), @user)
-    :basket(request) => save(state => basket.change(edit state, @user, request))
+    :basket(request) => save((state, _) => basket.change(edit state, @user, request))
     :checkout(margin) => @check_out(margin)
+    :confirm => @confirm()
+    :show_order(number) => @show_order(number)
     :catalog(correction) => {
       @user.check_is_archivist()
-      save(state => catalog.correct(edit state, correction))
+      save((state, _) => catalog.correct(edit state, correction))
     }
   }
 }
@@ -40,7 +42,7 @@ pub fn Session.run(edit self, command: Command) -> Reply {
 fn Session.show_page(edit self, listing: Listing, cursor: Str) -> Reply {
   @bookmark = none
   saved = database.state()
-  page = compute(() => browse.page(saved, listing, cursor))
+  page = compute(() => browse.page(saved, @user, listing, cursor))
   if page.next is some(next) { @bookmark = Bookmark { listing, cursor: next } }
   page.reply()
 }
@@ -53,14 +55,28 @@ fn Session.check_out(edit self, margin: Frame) -> Reply {
   sheets.quote(quote.plan)
 }
 
+fn Session.confirm(edit self) -> Reply {
+  quote = @quote else fail Refusal(:missing, "there's no quote to confirm, so CHECKOUT first")
+  number = save((state, now) => checkout.confirm(edit state, @user, quote, now))
+  @quote = none
+  @show_order(number)
+}
+
+fn Session.show_order(self, number: Int) -> Reply {
+  sheets.order(number, database.state().order_of(@user, number))
+}
+
 // Runs long work without holding up the other clients.
 fn compute<T: Copy + Owned>(work: pure fn() -> T fails Refusal) -> T {
   cores.compute(() => work()) else fail Refusal(:busy, "the desk is busy, so try later")
 }
 
 // Runs `apply` on a draft of the State, and waits until its edits are on disk.
-fn save(apply: pure fn(edit State) -> Reply fails Refusal uses nothing) -> Reply {
-  database.change(rules.no_caller(), (state, _) => apply(edit state)) catch error.Error(failure) {
+fn save<T: Copy + Owned>(apply: pure fn(edit State, Moment) -> T fails Refusal uses nothing) -> T {
+  database.change(
+    rules.no_caller(),
+    (state, tx) => apply(edit state, tx.now),
+  ) catch error.Error(failure) {
     Log.line("can't save a change: {failure}")
     outcome = if failure.had_no_effect() { "nothing was saved" } else { "it may have been saved" }
     fail Refusal(:down, "the desk can't save now, and {outcome}")
