@@ -1,0 +1,184 @@
+// Puts the largest orders through the built server, follows each order as a deck operator would,
+// and checks that it's still there after the server is killed.
+import exec
+import io
+import net
+import random
+import settings
+import server/listener
+import /src/timecode { format }
+
+const token = "meera-0123456789abcdef"
+const hour = 90_000
+
+type Client { connection: listener.Connection }
+
+// Returns a reply's lines, and the last of them is its OK or ERR.
+fn Client.receive(edit self) -> List<Text> {
+  var lines = List<Text>()
+  loop {
+    line = @connection.read_line(4_096).utf8_lossy()
+    lines.push(line)
+    if line.starts_with("OK") or line.starts_with("ERR") { return lines }
+  }
+}
+
+fn Client.ask(edit self, request: Str) -> List<Text> {
+  @connection.send("{request}\n")
+  @receive()
+}
+
+fn Client.tell(edit self, request: Str) -> List<Text> {
+  lines = @ask(request)
+  verify(lines[lines.size - 1].starts_with("OK"), "{request} gave {lines}")
+  lines
+}
+
+fn verify(holds: Bool, complaint: Str) {
+  if not holds { panic("{complaint}") }
+}
+
+fn frame(text: Str) -> Int {
+  timecode.parse(text.trim_prefix("+")) else panic("{text} isn't a timecode")
+}
+
+// What the script put on the tapes.
+data Entry { program: Text, start: Int, end: Int, position: Int }
+
+type Shelves {
+  entries: Map<Text, List<Entry>> = Map(),
+  damage: Map<Text, List<(Int, Int)>> = Map(),
+}
+
+fn Shelves.record(edit self, edit client: Client, program: Str, start: Int, end: Int, tape: Str) {
+  edit entries = @entries.get_or_insert(tape, [])
+  position = entries.sum(entry => entry.end - entry.start)
+  entries.push(Entry { program, start, end, position })
+  _ = client.tell("RECORD {program} {format(start)} {format(end)} {tape} {format(position)}")
+}
+
+// Checks an order whose excerpts are all sound and don't overlap, and have `total` frames in all.
+fn Shelves.follow(self, sheet: [Text], total: Int) {
+  var reads = Map<Text, (Text, Int, Int)>(), loaded = Set<Text>()
+  var tape = "", head = 0, program = "", next = 0, played = 0, assembled = 0
+  for line in sheet[..sheet.size - 1] {
+    match line.words().list() {
+      ["tape", _, id] => {
+        verify(loaded.add(id), "{id} is loaded twice")
+        tape = id
+        head = 0
+      }
+      ["read", name, start, end] => {
+        verify(frame(start) >= head, "the tape is wound back for {line}")
+        head = frame(end)
+        played += head - frame(start)
+        reads[name] = (tape, frame(start), head)
+      }
+      ["excerpt", _, id, _, _, "with", "margins", start, _] => {
+        program = id
+        next = frame(start)
+      }
+      ["sound", start, end, "from", "read", name, "at", offset] => {
+        (source, read_start, read_end) = reads[name]
+        size = frame(end) - frame(start)
+        place = read_start + frame(offset)
+        is_there = @entries[source].any(entry => {
+          entry.program == program
+            and entry.start <= next
+            and next + size <= entry.end
+            and entry.position + next - entry.start == place
+        })
+
+        is_damaged =
+          (@damage.get(source) else []).any(((from, to)) => from < place + size and place < to)
+        verify(
+          frame(start) == next and place + size <= read_end and is_there and not is_damaged,
+          line,
+        )
+        next += size
+        assembled += size
+      }
+      else => panic("unexpected: {line}")
+    }
+  }
+
+  verify(played == total and assembled == total, "{played} frames read and {assembled} assembled")
+}
+
+// One program with all the copies and damage that it may have.
+fn order_worn_program(
+  edit client: Client,
+  edit shelves: Shelves,
+  edit rng: random.Rng,
+) -> List<Text> {
+  _ = client.tell("PROGRAM WORN {format(hour)} Worn")
+  for number in 0..100 {
+    tape = "W{number}"
+    shelves.record(edit client, "WORN", 0, hour, tape)
+    for slot in 0..100 {
+      start = slot * 900 + rng.below(500)
+      end = start + 1 + rng.below(300)
+      shelves.damage.get_or_insert(tape, []).push((start, end))
+      _ = client.tell("DAMAGE {tape} {format(start)} {format(end)}")
+    }
+  }
+
+  for _ in 0..2 { _ = client.tell("MARK WORN 00:00:00 {format(hour)}") }
+  verify(client.ask("CHECKOUT")[0].starts_with("ERR full"), "too intricate a basket was quoted")
+  _ = client.tell("DROP 2")
+  _ = client.tell("CHECKOUT")
+  client.tell("CONFIRM")
+}
+
+// A full basket, whose programs are each in 20 stretches with 5 copies, all over 600 tapes.
+fn order_scattered_programs(
+  edit client: Client,
+  edit shelves: Shelves,
+  edit rng: random.Rng,
+) -> List<Text> {
+  for number in 0..100 {
+    _ = client.tell("PROGRAM P{number} {format(2_000)} Scattered")
+    for slot in 0..100 {
+      start = slot / 5 * 100
+      shelves.record(edit client, "P{number}", start, start + 100, "S{rng.below(600)}")
+    }
+
+    _ = client.tell("MARK P{number} 00:00:00 {format(2_000)}")
+  }
+
+  _ = client.tell("CHECKOUT")
+  client.tell("CONFIRM")
+}
+
+fn with_server(talk: fn(edit Client) fails listener.EndReason) {
+  program = Env.get("PROGRAM") else panic("PROGRAM isn't set")
+  port = settings.port("PORT") else panic("PORT isn't set")
+  command = exec.any_program(program, ["--listen", "127.0.0.1:{port}", "--staff", "staff"])
+  :started(server) = exec.start(command, exec.Start { output: :pipe, error: :inherit })
+    else panic("the server didn't start")
+  if Exec.stream(server, :output)?.next() is none { panic("the server didn't start") }
+
+  socket = net.connect("127.0.0.1", port)
+  var client = Client { connection: listener.wrap_outgoing(socket.id(), 60s) }
+  _ = client.receive()
+  _ = client.tell("LOGIN {token}")
+  talk(edit client)
+  _ = exec.stop(server, :kill, 10s)
+}
+
+fn main() {
+  io.save("staff", "meera 2 {token}\n")
+  var shelves = Shelves {}, rng = random.new(1), sheets = List<List<Text>>()
+  with_server(client => {
+    sheets.push(order_worn_program(edit client, edit shelves, edit rng))
+    sheets.push(order_scattered_programs(edit client, edit shelves, edit rng))
+  })
+
+  shelves.follow(sheets[0], hour)
+  shelves.follow(sheets[1], 100 * 2_000)
+  with_server(client => {
+    for at, sheet in sheets {
+      verify(client.tell("ORDER {at + 1}") == sheet, "an order changed")
+    }
+  })
+}
