@@ -15,7 +15,7 @@ pub fn Span.overlaps(self, other: Span) -> Bool { @start < other.end and other.s
 pub fn Span.timecodes(self) -> Text { "{timecode.format(@start)} {timecode.format(@end)}" }
 
 pub spec fn covers(spans: [Span], frame: Int) -> Bool {
-  any span in spans { span.has(frame) }
+  any span in spans { span.start <= frame < span.end }
 }
 
 // Each span ends before the next begins, with a gap between them.
