@@ -15,3 +15,22 @@
 5. The order that I confirm is the one that I was quoted, and is still right for my basket and the archive at that moment.
 6. A confirmed order is issued once, and is never lost or changed.
 7. Only I see my basket and my orders, and only an archivist changes the catalog.
+
+## Other rules
+- A margin stops at the ends of its program. An excerpt has to be inside its program when it's marked, and if the program is shortened later, the rest is reported as unavailable.
+- A program can't be shortened past one of its shots or copies, and can't be removed.
+- Shots may overlap. A second shot with the same in point replaces the first.
+- Copies can't overlap on a tape. A tape exists while it holds a copy, and its damage marks outlast its copies.
+- Damage marks that overlap or touch are joined.
+- An excerpt keeps its number when others are dropped. The numbers start again after `CLEAR` or `CONFIRM`.
+- A basket is saved, and shared by its owner's connections. A quote lasts only as long as its connection and its sign-in.
+- A quote goes stale when the basket changes, or the length, copies or damage of any program in it.
+- A basket with nothing available can still be confirmed, as an order with no tapes.
+- Damage that's marked after an order was issued doesn't change that order.
+- Tapes are listed in the order of their ids. Where tapes would do equally well, those that need less winding are favored, but the least total time isn't promised.
+- The totals of damaged and unavailable frames count each excerpt separately, with its margins.
+- A name that has the archivist's role on any line of the staff file has it with all of its tokens.
+- Any refusal before sign-in closes the connection, as do a line of over 2,048 bytes and 30 minutes of silence. Blank lines are ignored.
+- An id is up to 40 letters, digits and `-_./`. A title or a description is up to 1,000 bytes, with no control characters. A program or a tape is up to 24 hours long.
+- The quotas are 100 excerpts in a basket, 100 copies of a program, 100 damaged stretches on a tape and 100,000 orders for a researcher.
+- `CHECKOUT` refuses a basket whose excerpts cross over 12,000 copies and damaged stretches in all. A single excerpt always fits.

@@ -1,6 +1,108 @@
 # Broadcast Clip Retrieval Desk
 
-A TCP server where researchers mark excerpts of archived programs, and get a plan for retrieving them from tape.
+A TCP server for a tape archive. A researcher browses shot lists, marks excerpts and checks out. The desk adds editing margins, joins overlapping ranges, chooses among the copies and quotes a time. Once that's confirmed, it issues a tape list with instructions for reassembling each excerpt.
+
+## Running it
 
     stet build
-    tmp/main --listen 127.0.0.1:7025 --staff staff.txt
+    tmp/main --listen 127.0.0.1:7025 --staff demo/staff.txt --data data
+
+Then, in another terminal, load the demo's catalog and connect:
+
+    nc 127.0.0.1 7025 < demo/catalog.txt
+    nc 127.0.0.1 7025
+
+The staff file has a line of `name role token` for each person, and is read at startup. Role 2 is an archivist, and any other is a researcher. The connection isn't encrypted, so keep it to a trusted network. The catalog, baskets and orders are saved in the data folder, and have to fit in memory: 100,000 programs with 200,000 copies and 500,000 shots took 65 MB.
+
+## A dialogue
+Type what follows each `>`.
+
+```
+OK Broadcast Clip Retrieval Desk. Begin with LOGIN or HELP
+> LOGIN demo-token-for-asha
+OK welcome, asha
+> FIND monsoon
+program MONSOON-85 00:30:00:00 Monsoon in Bombay
+OK 1 listed
+> SHOTS MONSOON-85
+shot 00:00:00:00 00:04:10:00 Clouds gather over Marine Drive
+shot 00:04:10:00 00:19:30:00 Dabbawalas wade out of Churchgate station
+shot 00:19:30:00 00:28:40:00 Koli boats are hauled up at Versova
+shot 00:28:40:00 00:30:00:00 Closing titles over Powai lake
+OK 4 listed
+> MARK MONSOON-85 00:19:50 00:20:10
+OK marked excerpt 1 MONSOON-85 00:19:50:00 00:20:10:00
+> MARK MONSOON-85 00:28:50 00:29:05
+OK marked excerpt 2 MONSOON-85 00:28:50:00 00:29:05:00
+> MARK NEWS-850625 00:00:30 00:00:40
+OK marked excerpt 3 NEWS-850625 00:00:30:00 00:00:40:00
+> CHECKOUT
+excerpt 1 MONSOON-85 00:19:50:00 00:20:10:00 with margins 00:19:48:00 00:20:12:00
+  damaged 00:20:05:00 00:20:06:00
+excerpt 2 MONSOON-85 00:28:50:00 00:29:05:00 with margins 00:28:48:00 00:29:07:00
+  unavailable 00:29:00:00 00:29:07:00
+excerpt 3 NEWS-850625 00:00:30:00 00:00:40:00 with margins 00:00:28:00 00:00:42:00
+OK quote: 3 excerpts from 2 tapes in 00:08:05, 25 frames damaged, 175 frames unavailable. CONFIRM orders it
+> CONFIRM
+tape 1 B-7
+  read 1.1 00:40:48:00 00:41:05:00
+tape 2 U-102
+  read 2.1 00:01:28:00 00:01:42:00
+  read 2.2 00:15:05:00 00:15:12:00
+  read 2.3 00:23:48:00 00:24:00:00
+excerpt 1 MONSOON-85 00:19:50:00 00:20:10:00 with margins 00:19:48:00 00:20:12:00
+  sound 00:19:48:00 00:20:05:00 from read 1.1 at +00:00:00:00
+  damaged 00:20:05:00 00:20:06:00 from read 2.2 at +00:00:00:00
+  sound 00:20:06:00 00:20:12:00 from read 2.2 at +00:00:01:00
+excerpt 2 MONSOON-85 00:28:50:00 00:29:05:00 with margins 00:28:48:00 00:29:07:00
+  sound 00:28:48:00 00:29:00:00 from read 2.3 at +00:00:00:00
+  unavailable 00:29:00:00 00:29:07:00
+excerpt 3 NEWS-850625 00:00:30:00 00:00:40:00 with margins 00:00:28:00 00:00:42:00
+  sound 00:00:28:00 00:00:42:00 from read 2.1 at +00:00:00:00
+OK order 1 of 2027-01-08T06:35:11.700Z: 3 excerpts from 2 tapes in 00:08:05, 25 frames damaged, 175 frames unavailable
+```
+
+The operator works down the tape list, and captures each `read`, whose timecodes are the tape's. The editor then lays each excerpt's parts end to end. A part's timecodes are the program's, and `at +…` says how far into the read it begins.
+
+## Commands
+A request is one line. A reply ends with its only line that begins with `OK` or `ERR`, and the word after `ERR` is a reason from src/reply.stet, or `idle`. A timecode is `HH:MM:SS:FF` at 25 frames a second, or `HH:MM:SS`. An out point is the first frame that's left out. Commands and ids may be in any case.
+
+| Who | Command | What it does |
+|-|-|-|
+| Anyone | `HELP`, `LOGIN token`, `QUIT` | |
+| Researchers | `FIND [words]` | Lists the programs with all of those words in their id or title |
+| | `SHOTS program`, `COPIES program`, `TAPE tape` | Lists shots, copies, or a tape's copies and damage |
+| | `MORE` | Continues the last list, 50 at a time |
+| | `MARK program in out`, `BASKET`, `DROP excerpt`, `CLEAR` | Fills, shows and empties your basket |
+| | `CHECKOUT [seconds]` | Quotes, with margins of 2 seconds or that many |
+| | `CONFIRM` | Orders what was quoted, and empties the basket |
+| | `ORDERS`, `ORDER number` | Lists your orders, or shows one again |
+| Archivists too | `PROGRAM program length title` | Adds or corrects a program |
+| | `SHOT program in out description`, `UNSHOT program in` | Adds or removes a shot |
+| | `RECORD program in out tape position`, `UNRECORD tape position` | Adds or removes a copy, which begins at that position on the tape |
+| | `DAMAGE tape in out`, `REPAIR tape in out` | Marks a stretch as damaged or sound, in the tape's timecode |
+
+If the reply to `CONFIRM` is lost, sign in again and look at `ORDERS`. Either the order is there or the basket still is.
+
+The quoted time is for one deck: two minutes to handle each tape, reading at the speed of play, and winding and rewinding at 40 times that.
+
+Finding the fewest tapes is NP-hard, so the search has a budget. If a tangled basket uses it up, the quote has a `note` that fewer tapes might do. Even then, no tape in the order is spare. The largest baskets took under a second to quote, and didn't hold up other clients.
+
+## What's proved
+These hold for every plan that the planner (`plan` in src/planner/plans.stet) returns, given a basket and the copies of its programs:
+- Each excerpt, with its margins, is made up of parts with no gap and no overlap.
+- Each part names the stretch of tape that holds exactly its frames. It's unavailable only if no copy has any of them.
+- A part is called damaged exactly when its frames are, and then no copy has any of them sound.
+- Each tape is listed once, and its reads go forward without overlapping. The reads have all that the parts need, and nothing else.
+
+It's also proved that joining and cutting a tape's damage marks loses none and invents none.
+
+## What's checked at run time
+- A change that would alter or remove an order is refused.
+- `CONFIRM` compares the basket and its copies with those that were quoted, in the same change that saves the order.
+- The planner checks that the tapes it chose can supply every available frame, and would end the connection if they couldn't.
+
+## What's only tested
+- That a plan is always found, that it takes the fewest tapes, and that no frame is read twice. A thousand random archives are checked a frame at a time, against a trial of every set of tapes.
+- Gathering the copies and damage from the catalog, and writing the plan out as text. test/run.stet follows the largest orders as an operator would.
+- The quoted time, the number of splices, who may do what, and that an order is issued once and survives races, crashes and a failing disk.
