@@ -57,6 +57,7 @@ type Search { budget: Int, gave_up: Bool = false }
 
 // Returns a smallest cover, if there's one with fewer than `limit` tapes. Once the budget is
 // spent, it may return a larger one, or none.
+// allow(may-not-terminate): each level spends budget, on fewer entries than the level above.
 fn Search.cover(edit self, needs: [Need], limit: Int) -> List<Tape>? {
   if lower_bound(needs) >= limit { return none }
   if needs.is_empty() { return [] }
