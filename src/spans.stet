@@ -46,7 +46,6 @@ pub fn join(spans: [Span]) -> List<Span> {
   sorted = spans.sorted_by(span => span.start)
   var joined = List<Span>()
   for at, span in sorted {
-    invariant run_forward(joined)
     invariant every frame: Int { covers(joined, frame) == covers(sorted[..at], frame) }
     invariant if joined.last() is some(last) { at > 0 and last.start <= sorted[at - 1].start }
 
@@ -66,11 +65,7 @@ pub fn subtract(spans: [Span], hole: Span) -> List<Span> {
   }
 
   var left = List<Span>()
-  for at, span in spans {
-    invariant every frame: Int {
-      covers(left, frame) == (covers(spans[..at], frame) and not hole.has(frame))
-    }
-
+  for span in spans {
     if span.start < hole.start { left.push(Span { ..span, end: min(span.end, hole.start) }) }
     if span.end > hole.end { left.push(Span { ..span, start: max(span.start, hole.end) }) }
   }

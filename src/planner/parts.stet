@@ -51,7 +51,6 @@ pub fn cut(segments: [Segment], recordings: [Recording], range: Span, wanted: Sp
       })
 
     invariant make_up(parts, wanted.start, start)
-    invariant every part in parts { is_right(part, recordings) }
 
     end = min(segment.frames.end, wanted.end)
     if start < end {

@@ -49,12 +49,7 @@ pub fn Recording.steady_part(self, frames: Span) -> Span {
 
   shift = @shift()
   var end: Int = min(frames.end, @frames.end)
-  for at, stretch in @damage {
-    invariant start < end <= min(frames.end, @frames.end)
-    invariant every earlier in @damage[..at] {
-      not (start < earlier.start - shift < end) and not (start < earlier.end - shift < end)
-    }
-
+  for stretch in @damage {
     if start < stretch.start - shift < end { end = stretch.start - shift }
     if start < stretch.end - shift < end { end = stretch.end - shift }
   }

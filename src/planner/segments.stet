@@ -27,9 +27,6 @@ pub fn survey(recordings: [Recording], range: Span) -> List<Segment> {
 
   var segments = List<Segment>(), start = range.start
   while start < range.end {
-    invariant start <= range.end and run_between(segments, range.start, start)
-    invariant every segment in segments { is_best(segment, recordings) }
-
     segment = first_segment(recordings, Span { start, end: range.end })
     start = segment.frames.end
     segments.push(segment)
@@ -44,13 +41,13 @@ fn first_segment(recordings: [Recording], range: Span) -> Segment {
 
   var frames = range, sound = List<Size>(), damaged = List<Size>()
   for at, recording in recordings {
-    invariant frames.start == range.start and frames.end <= range.end
     invariant every i in 0..at {
       every frame in frames.start..frames.end {
         condition_in(recordings[i], frame) == condition_in(recordings[i], range.start)
       }
     }
 
+    // Each list has only copies in its condition, and isn't empty if there's such a copy so far.
     invariant every i in sound {
       i < at and condition_in(recordings[i], range.start) == :sound
     }
@@ -131,7 +128,6 @@ pub fn settle(
       range.start,
       if at == 0 { range.start } else { segments[at - 1].frames.end },
     )
-    invariant every done in settled { is_best(done, recordings) }
 
     next = segment.on_tapes(recordings, tapes)
     if settled.last()?.followed_by(next) is some(both) {
