@@ -223,6 +223,25 @@ test "a quote has margins, a time, and whatever is damaged or unavailable" {
   })
 }
 
+test "damage counts wherever it reaches into a copy, and not where it only touches one" {
+  with_server(() => {
+    (stretch, ending) = each(
+      ("00:00:50 00:01:10", ", 250 frames damaged."),
+      ("00:01:19:24 00:02:00", ", 1 frame damaged."),
+      ("00:00:00 00:02:00", ", 500 frames damaged."),
+      ("00:00:50 00:01:00", " in 00:02:24."),
+      ("00:01:20 00:02:00", " in 00:02:24."),
+    )
+    catalog([
+      "PROGRAM A 00:00:20 Title",
+      "RECORD A 00:00:00 00:00:20 T 00:01:00",
+      "DAMAGE T {stretch}",
+    ])
+    fill_basket(["A 00:00:00 00:00:20"])
+    expect send("asha", "CHECKOUT").ends_with("{ending} CONFIRM orders it")
+  })
+}
+
 test "a sound copy is preferred to a damaged one, even if that takes another tape" {
   with_server(() => {
     catalog(archive + ["RECORD NEWS 00:00:05 00:00:06 B-9 00:00:00"])
@@ -291,20 +310,64 @@ test "an order lists each tape once, and how to reassemble each excerpt" {
   })
 }
 
-test "a quote goes stale when its basket or its tapes change" {
+test "a quote goes stale when its basket changes, or its program's length, copies or damage" {
   with_server(() => {
-    catalog(archive)
-    fill_basket(["NEWS 00:00:30 00:00:40"])
+    catalog(archive + ["PROGRAM NEWS 00:11:00 The news", "DAMAGE U-2 00:01:35 00:01:36"])
+    fill_basket(["NEWS 00:00:30 00:00:40", "NEWS 00:10:50 00:11:00"])
     _ = send("asha", "CHECKOUT")
     (connection, change) = each(
       ("asha", "MARK NEWS 00:01:00 00:01:10"),
+      ("asha", "DROP 1"),
       ("asha", "CLEAR"),
-      ("meera", "DAMAGE U-2 00:01:41:24 00:01:42:00"),
+      ("meera", "PROGRAM NEWS 00:10:00 The news"),
+      ("meera", "PROGRAM NEWS 00:12:00 The news"),
+      ("meera", "RECORD NEWS 00:10:00 00:11:00 B-9 00:00:00"),
       ("meera", "UNRECORD U-2 00:01:00"),
+      ("meera", "DAMAGE U-2 00:01:41:24 00:01:42:00"),
+      ("meera", "REPAIR U-2 00:01:35:00 00:01:35:01"),
     )
     expect send(connection, change).starts_with("OK")
     expect send("asha", "CONFIRM").starts_with("ERR stale")
     expect send("asha", "ORDERS") == "OK 0 listed"
+  })
+}
+
+test "a quote outlasts a change that leaves its frames alone" {
+  with_server(() => {
+    catalog(archive)
+    fill_basket(["NEWS 00:00:30 00:00:40"])
+    _ = send("asha", "CHECKOUT")
+    change = each(
+      "PROGRAM NEWS 00:10:00 A better title",
+      "SHOT NEWS 00:00:30 00:00:40 Sea",
+      "PROGRAM FILM 00:29:00 Monsoon in Bombay",
+      "UNRECORD U-2 00:15:00",
+      "DAMAGE U-2 00:11:00 00:11:01",
+      "MARK NEWS 00:00:00 00:00:10",
+    )
+    expect send("meera", change).starts_with("OK")
+    expect send("asha", "CONFIRM").contains("OK order 1 ")
+  })
+}
+
+test "damage that's marked during a CONFIRM comes either before the order or after it" {
+  with_server(() => {
+    catalog(archive)
+    fill_basket(["NEWS 00:00:30 00:00:40"])
+    _ = send("asha", "CHECKOUT")
+    (confirmed, marked) = simulate(
+      only: [],
+      () => tasks.all(
+        () => send("asha", "CONFIRM"),
+        () => send("meera", "DAMAGE U-2 00:01:35 00:01:36"),
+      ),
+    )
+    expect marked == "OK U-2 has 1 damaged stretch"
+    if confirmed.starts_with("ERR stale") {
+      expect send("asha", "CHECKOUT").contains("25 frames damaged")
+    } else {
+      expect send("asha", "ORDER 1") == confirmed and not confirmed.contains("damaged")
+    }
   })
 }
 

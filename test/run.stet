@@ -146,7 +146,8 @@ fn order_scattered_programs(
     _ = client.tell("MARK P{number} 00:00:00 {format(2_000)}")
   }
 
-  _ = client.tell("CHECKOUT")
+  // This basket is too tangled for the search's budget, and the quote has to say so.
+  verify(client.tell("CHECKOUT").any(line => line.starts_with("note fewer tapes")), "no note")
   client.tell("CONFIRM")
 }
 
