@@ -1,6 +1,9 @@
 // These tests run the real main on a simulated network, disk and clock.
+import random
 import tasks
 import server/scenarios { power_loss, send_sigterm, set_disk_fault, start, write_bytes }
+import ./plain_archive { Archive }
+import ./plain_desk { random_correction, random_wish }
 
 with scenarios
 
@@ -307,6 +310,42 @@ test "an order lists each tape once, and how to reassemble each excerpt" {
     start([])
     sign_in("later", "asha")
     expect send("later", "ORDER 1") == sheet
+  })
+}
+
+fn make_correction(edit model: Archive, correction: plain_desk.Correction) {
+  expect send("meera", correction.line()).starts_with(plain_desk.correct(edit model, correction))
+}
+
+// Has the archivist make a random catalog, and returns the model of it.
+fn random_catalog(edit rng: random.Rng) -> Archive {
+  sign_in("meera", "meera")
+  var model = Archive {}
+  for program in plain_desk.programs { make_correction(edit model, :program(program, 100)) }
+  for _ in 0..10 + rng.below(40) {
+    make_correction(edit model, random_correction(edit rng, model))
+  }
+
+  model
+}
+
+test "an operator and an editor who follow the sheet get what was quoted" (seed: u64) {
+  with_server(() => {
+    var rng = random.new(seed)
+    model = random_catalog(edit rng)
+    sign_in("asha", "asha")
+    for number in 1..=8 {
+      basket = List.filled_by(1 + rng.below(5), at => random_wish(edit rng, model, at + 1))
+      for wish in basket {
+        expect send("asha", "MARK {wish.program} {wish.frames.text()}") == "OK marked {wish.text()}"
+      }
+
+      seconds = rng.below(3)
+      wanted = model.wanted(basket, seconds * 25)
+      quote = send("asha", "CHECKOUT {seconds}")
+      wanted.check_quote(quote)
+      model.check_order(wanted, quote, number, send("asha", "CONFIRM"))
+    }
   })
 }
 

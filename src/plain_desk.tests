@@ -1,0 +1,103 @@
+// A plain model of the desk's dialogue, and random requests to put to it.
+import random
+import ./plain_archive { Archive, Cell, Spot, Stretch, timecode, Wish }
+
+// Some names begin with others, since rows are found by the first part of their keys.
+pub const programs: List<Text> = ["A", "A2"]
+const tapes: List<Text> = ["T", "T2", "U", "V", "W"]
+
+pub type Correction =
+  | program(id: Text, length: Int)
+  | record(program: Text, frames: Stretch, at: Spot)
+  | unrecord(at: Spot)
+  | damage(tape: Text, stretch: Stretch)
+  | repair(tape: Text, stretch: Stretch)
+
+pub fn Correction.line(self) -> Text {
+  match self {
+    :program(id, length) => "PROGRAM {id} {timecode(length)} Title"
+    :record(program, frames, at) =>
+      "RECORD {program} {frames.text()} {at.tape} {timecode(at.place)}"
+    :unrecord(at) => "UNRECORD {at.tape} {timecode(at.place)}"
+    :damage(tape, stretch) => "DAMAGE {tape} {stretch.text()}"
+    :repair(tape, stretch) => "REPAIR {tape} {stretch.text()}"
+  }
+}
+
+// Makes the correction if it's allowed, and returns how its reply has to begin.
+pub fn correct(edit archive: Archive, correction: Correction) -> Text {
+  match correction {
+    :program(id, length) => {
+      if archive.cells.any((_, cell) => cell.program == id and cell.frame >= length) {
+        return "ERR range"
+      }
+
+      archive.lengths[id] = length
+    }
+    :record(program, frames, at) => {
+      if frames.end > archive.lengths[program] { return "ERR range" }
+      spots =
+        spots_in(at.tape, Stretch { start: at.place, end: at.place + frames.end - frames.start })
+      if spots.any(spot => archive.cells.has(spot)) { return "ERR overlap" }
+      for offset, spot in spots {
+        archive.cells[spot] = Cell { program, frame: frames.start + offset, origin: at.place }
+      }
+    }
+    :unrecord(at) => {
+      if archive.cells.get(at)?.origin != at.place { return "ERR missing" }
+      archive.cells.retain((spot, cell) => spot.tape != at.tape or cell.origin != at.place)
+    }
+    :damage(tape, stretch) | :repair(tape, stretch) => {
+      if not archive.cells.any((spot, _) => spot.tape == tape) { return "ERR missing" }
+      for spot in spots_in(tape, stretch) {
+        if correction is :damage(..) {
+          archive.damaged.add(spot)
+        } else {
+          archive.damaged.swap_remove(spot)
+        }
+      }
+    }
+  }
+
+  "OK"
+}
+
+fn spots_in(tape: Text, stretch: Stretch) -> List<Spot> {
+  List.filled_by(stretch.end - stretch.start, i => Spot { tape, place: stretch.start + i })
+}
+
+// ## Random requests
+
+fn pick(edit rng: random.Rng, names: [Text]) -> Text { names[rng.below(names.size)] }
+
+// Most numbers are round and the rest are just over, so that ends often meet or miss by a frame.
+fn random_frame(edit rng: random.Rng, limit: Int) -> Int {
+  rng.below(limit / 10) * 10 + if rng.below(4) == 0 { 1 } else { 0 }
+}
+
+fn random_stretch(edit rng: random.Rng, limit: Int, longest: Int) -> Stretch {
+  start = random_frame(edit rng, limit)
+  Stretch { start, end: min(start + 1 + random_frame(edit rng, longest) + 9 * rng.below(2), limit) }
+}
+
+pub fn random_correction(edit rng: random.Rng, archive: Archive) -> Correction {
+  at = Spot { tape: pick(edit rng, tapes), place: random_frame(edit rng, 200) }
+  program = pick(edit rng, programs)
+  match rng.below(12) {
+    0 => :program(program, 70 + random_frame(edit rng, 60))
+    1 => :unrecord(
+      rng.choice(archive.cells.filter_map((spot, cell) => {
+        if spot.place == cell.origin { spot } else { none }
+      })) else at
+    )
+    2 => :repair(at.tape, random_stretch(edit rng, 260, 60))
+    3..=5 => :damage(at.tape, random_stretch(edit rng, 260, 60))
+    6 => :record(program, Stretch { start: 0, end: archive.lengths[program] }, at)
+    else => :record(program, random_stretch(edit rng, 100, 100), at)
+  }
+}
+
+pub fn random_wish(edit rng: random.Rng, archive: Archive, number: Int) -> Wish {
+  program = pick(edit rng, programs)
+  Wish { number, program, frames: random_stretch(edit rng, archive.lengths[program], 50) }
+}
