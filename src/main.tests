@@ -1,14 +1,15 @@
 // These tests run the real main on a simulated network, disk and clock.
 import random
 import tasks
-import server/scenarios { power_loss, send_sigterm, set_disk_fault, start, write_bytes }
+import server/scenarios { close, power_loss, send_sigterm, set_disk_fault, start, write_bytes }
 import ./plain_archive { Archive }
-import ./plain_desk { random_correction, random_wish }
+import ./plain_desk { random_correction, random_wish, Researcher }
 
 with scenarios
 
 const staff_file = """
   asha 1 asha-0123456789abcdef
+  ash 1 ash-0123456789abcdef
   ravi 1 ravi-0123456789abcdef
   meera 2 meera-0123456789abcdef
   """
@@ -345,6 +346,37 @@ test "an operator and an editor who follow the sheet get what was quoted" (seed:
       quote = send("asha", "CHECKOUT {seconds}")
       wanted.check_quote(quote)
       model.check_order(wanted, quote, number, send("asha", "CONFIRM"))
+    }
+  })
+}
+
+// The model of each researcher sees none of the others' requests, so a reply that depended on one
+// would fail. One name begins with another, and the last is the archivist's.
+test "each researcher's replies follow from their own requests and the catalog alone" (seed: u64) {
+  with_server(() => {
+    var rng = random.new(seed)
+    var archive_model = random_catalog(edit rng)
+    names = ["ash", "asha", "meera"]
+    for name in names[..2] { sign_in(name, name) }
+    var models = List.filled(names.size, Researcher())
+    for _ in 0..250 {
+      who = rng.below(names.size)
+      match rng.below(100) {
+        0 => {
+          power_loss()
+          start([])
+          for at, name in names {
+            close(name)
+            sign_in(name, name)
+            models[at].reconnect()
+          }
+        }
+        1..=25 => make_correction(edit archive_model, random_correction(edit rng, archive_model))
+        else => {
+          request = models[who].random_request(edit rng, archive_model)
+          models[who].check_reply(archive_model, request, send(names[who], request.line()))
+        }
+      }
     }
   })
 }

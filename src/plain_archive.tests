@@ -35,6 +35,28 @@ fn frame_of(text: Str) -> Int {
 
 pub fn counted(count: Int, noun: Str) -> Text { count.with_noun(noun, "{noun}s") }
 
+// All that a quote rests on.
+pub data Basis {
+  basket: List<Wish>,
+  lengths: List<Int>,
+  cells: Map<Spot, Cell>,
+  damaged: Set<Spot>,
+}
+
+// A damage mark that reaches into a copy counts as a whole, even where it runs on outside.
+pub fn Archive.basis(self, basket: [Wish]) -> Basis {
+  var cells = copy @cells, damaged = Set<Spot>()
+  cells.retain((_, cell) => basket.any(wish => wish.program == cell.program))
+  var pending = cells.keys()
+  while pending.pop() is some(spot) {
+    if @damaged.has(spot) and damaged.add(spot) {
+      for step in [-1, 1] { pending.push(Spot { ..spot, place: spot.place + step }) }
+    }
+  }
+
+  Basis { basket: copy basket, lengths: basket.map(wish => @lengths[wish.program]), cells, damaged }
+}
+
 // ## What a basket should get
 
 // The best that the archive has of one frame, and all the spots that have it in that condition.

@@ -1,6 +1,6 @@
 // A plain model of the desk's dialogue, and random requests to put to it.
 import random
-import ./plain_archive { Archive, Cell, Spot, Stretch, timecode, Wish }
+import ./plain_archive { Archive, Basis, Cell, counted, Spot, Stretch, timecode, Wanted, Wish }
 
 // Some names begin with others, since rows are found by the first part of their keys.
 pub const programs: List<Text> = ["A", "A2"]
@@ -66,6 +66,115 @@ fn spots_in(tape: Text, stretch: Stretch) -> List<Spot> {
   List.filled_by(stretch.end - stretch.start, i => Spot { tape, place: stretch.start + i })
 }
 
+// ## A researcher's requests
+
+pub type Request =
+  | mark(Wish)
+  | drop(Int)
+  | clear
+  | basket
+  | checkout(seconds: Int)
+  | confirm
+  | orders
+  | order(Int)
+
+pub fn Request.line(self) -> Text {
+  match self {
+    :mark(wish) => "MARK {wish.program} {wish.frames.text()}"
+    :drop(number) => "DROP {number}"
+    :clear => "CLEAR"
+    :basket => "BASKET"
+    :checkout(seconds) => "CHECKOUT {seconds}"
+    :confirm => "CONFIRM"
+    :orders => "ORDERS"
+    :order(number) => "ORDER {number}"
+  }
+}
+
+data Quote { text: Text, wanted: Wanted, basis: Basis }
+
+// One researcher, with one connection. Nothing here is shared with any other.
+pub type Researcher {
+  basket: List<Wish> = [],
+  last_number: Int = 0,
+  quote: Quote? = none,
+  orders: List<Text> = [],
+}
+
+pub fn Researcher.new() -> Researcher { Researcher {} }
+
+pub fn Researcher.reconnect(edit self) { @quote = none }
+
+pub fn Researcher.check_reply(edit self, archive: Archive, request: Request, reply: Str) {
+  match request {
+    :mark(asked) => {
+      @last_number += 1
+      wish = Wish { ..asked, number: @last_number }
+      @basket.push(wish)
+      expect reply == "OK marked {wish.text()}"
+    }
+    :drop(number) => {
+      is_there = @basket.any(wish => wish.number == number)
+      @basket.retain(wish => wish.number != number)
+      expect reply
+        == if is_there {
+          @count()
+        } else {
+          "ERR missing there's no excerpt {number} in your basket"
+        }
+    }
+    :clear => {
+      @clear()
+      expect reply == @count()
+    }
+    :basket => expect reply == (@basket.map(wish => wish.text()) + [@count()]).join("\n")
+    :checkout(seconds) => @check_quote(archive, seconds, reply)
+    :confirm => @check_order(archive, reply)
+    :orders => {
+      labels = @orders.reversed().map(order => "{order.cut_text("\nOK ").1 else ""}\n")
+      expect reply == "{labels.join("")}OK {@orders.size} listed"
+    }
+    :order(number) =>
+      expect reply == (@orders.get(number - 1) else "ERR missing you have no order {number}")
+  }
+}
+
+fn Researcher.count(self) -> Text { "OK {counted(@basket.size, "excerpt")} in your basket" }
+
+fn Researcher.clear(edit self) {
+  @basket = []
+  @last_number = 0
+}
+
+fn Researcher.check_quote(edit self, archive: Archive, seconds: Int, reply: Str) {
+  @quote = none
+  if @basket.is_empty() {
+    expect reply == "ERR missing your basket is empty"
+    return
+  }
+
+  wanted = archive.wanted(@basket, seconds * 25)
+  wanted.check_quote(reply)
+  @quote = Quote { text: reply, wanted, basis: archive.basis(@basket) }
+}
+
+fn Researcher.check_order(edit self, archive: Archive, reply: Str) {
+  quote = @quote else {
+    expect reply.starts_with("ERR missing")
+    return
+  }
+
+  if quote.basis != archive.basis(@basket) {
+    expect reply.starts_with("ERR stale")
+    return
+  }
+
+  @orders.push(reply)
+  archive.check_order(quote.wanted, quote.text, @orders.size, reply)
+  @quote = none
+  @clear()
+}
+
 // ## Random requests
 
 fn pick(edit rng: random.Rng, names: [Text]) -> Text { names[rng.below(names.size)] }
@@ -100,4 +209,17 @@ pub fn random_correction(edit rng: random.Rng, archive: Archive) -> Correction {
 pub fn random_wish(edit rng: random.Rng, archive: Archive, number: Int) -> Wish {
   program = pick(edit rng, programs)
   Wish { number, program, frames: random_stretch(edit rng, archive.lengths[program], 50) }
+}
+
+pub fn Researcher.random_request(self, edit rng: random.Rng, archive: Archive) -> Request {
+  match rng.below(16) {
+    0 => :drop(rng.below(@last_number + 2))
+    1 => :clear
+    2 => :basket
+    3 => :orders
+    4 => :order(rng.below(@orders.size + 2))
+    5..=8 => :mark(random_wish(edit rng, archive, 0))
+    9..=12 => :checkout(rng.below(3))
+    else => :confirm
+  }
 }
