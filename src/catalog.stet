@@ -60,9 +60,9 @@ fn record(edit state: State, entry: Entry, tape: Id, position: Frame) -> Text {
     else fail Refusal(:range, "a tape ends by 24:00:00:00")
 
   // Copies don't overlap, so only the last one that begins before `end` could reach this one.
-  var earlier = state.entries.all().under(tape).before((tape, end)).reversed()
-  if earlier.next() is some(row) and row.key().1 + row.value().frames.size() > position {
-    fail Refusal(:overlap, "{tape} holds {row.value().program} from {timecode.format(row.key().1)}")
+  if state.last_copy_before(tape, end) is some((start, earlier))
+      and start + earlier.frames.size() > position {
+    fail Refusal(:overlap, "{tape} holds {earlier.program} from {timecode.format(start)}")
   }
 
   if state.entries.count_by(it => it.program, entry.program) >= max_copies_per_program {

@@ -33,7 +33,7 @@ pub data State {
   programs: store.Table<Id, Program> = store.Table(),
   shots: store.Table<(Id, Frame), Shot> = store.Table(),  // by program and in point
 
-  // The copies, by tape and position. No two of them overlap on a tape.
+  // The copies, by tape and position.
   entries: store.Table<(Id, Frame), Entry, store.InMemory, EntryIndexes> = store.Table(),
   damage: store.Table<Id, Damage> = store.Table(),          // by tape
   baskets: store.Table<Text, Basket> = store.Table(),       // by researcher
@@ -46,11 +46,69 @@ pub const database = saved_state.Database<State>.new()
 
 pub State is saved_state.Stored {
   fn rules(before: State, after: State, edit tx: saved_state.Tx) {
-    tx.guard_rule(
+    orders_are_kept = tx.keeps_rule(
       "an order is never changed or removed",
       after.orders.all_old_rows(before.orders, _ => false),
     )
+    proved require orders_are_kept
+
+    copies_are_apart = tx.keeps_rule(
+      "copies don't overlap on a tape",
+      after.entries.all_changes(
+        before.entries,
+        (place, _, _) => after.is_clear_of_neighbors(place),
+      ),
+    )
+    proved require copies_are_apart
+
+    // Looking at each changed copy's neighbors is enough to keep all of them apart.
+    if not tx.skips_proof {
+      proved require if before.has_copies_apart() { after.has_copies_apart() }
+    }
   }
+}
+
+// No two copies overlap on a tape.
+pub spec fn State.has_copies_apart(self) -> Bool {
+  every first: (Id, Frame) {
+    every second: (Id, Frame) {
+      if first.0 == second.0
+          and first.1 < second.1
+          and @entries.row(first) is some(entry)
+          and @entries.row(second) is not none {
+        first.1 + (entry.frames.end - entry.frames.start) <= second.1
+      }
+    }
+  }
+}
+
+pub proof fn new_state_has_copies_apart() { claim State {}.has_copies_apart() }
+
+// No other copy begins inside the one at this place, and the one before it has ended.
+fn State.is_clear_of_neighbors(self, place: (Id, Frame)) -> Bool {
+  entry = @entries.get(place) else return true
+  (tape, position) = place
+  end = Frame.of(position + entry.frames.size()) else return false
+  if @last_copy_before(tape, end)?.0 != position { return false }
+  (start, earlier) = @last_copy_before(tape, position) else return true
+  start + earlier.frames.size() <= position
+}
+
+// Returns the last copy that begins before `end` on this tape, and its position.
+pub fn State.last_copy_before(self, tape: Id, end: Frame) -> (Frame, Entry)? {
+  claim if result is some((position, entry)) {
+    position < end and @entries.row((tape, position)) == entry
+  }
+
+  claim every other: Frame {
+    if other < end and @entries.row((tape, other)) is not none {
+      result is some((position, _)) and other <= position
+    }
+  }
+
+  var earlier = @entries.all().under(tape).before((tape, end)).reversed()
+  row = try earlier.next()
+  (row.key().1, row.value())
 }
 
 pub fn State.program(self, id: Id) -> Program {
