@@ -2,10 +2,11 @@
 import ./names { Id }
 import ./planner/plans { Holding, Job, Plan }
 import ./planner/recordings { Recording }
+import ./promises { describes, has_its_damage, is_current, is_right }
 import ./reply { Refusal }
 import ./spans { Span }
 import ./staff { User }
-import ./state { Order, State }
+import ./state { Entry, Order, State }
 import ./timecode { Frame }
 
 // This bounds the work and the size of a plan. Any one excerpt is within it, since the catalog's
@@ -14,25 +15,39 @@ const max_intricacy = 12_000
 
 const max_orders_per_researcher = 100_000
 
-// Only `quote` makes one, so its plan is always the plan for its job.
 pub type Quote { job: Job, pub readonly plan: Plan }
+  claim plans.is_plan_for(@plan, @job)
 
 pub fn quote(state: State, user: User, margin: Frame) -> Quote {
+  claim if succeeds {
+    result.job.margin == margin and is_right(result.plan, state, user.name, margin)
+  }
+
   job = job_for(state, user, margin)
   if job.excerpts.is_empty() { fail Refusal(:missing, "your basket is empty") }
   if job.intricacy() > max_intricacy {
     fail Refusal(:full, "these excerpts cross too many copies and damaged stretches for one order")
   }
 
-  Quote { job, plan: plans.plan(job) }
+  plan = plans.plan(job)
+  proof promises.current_job_gives_right_plan(plan, job, state, user.name)
+  Quote { job, plan }
 }
 
 // Returns the order's number. Emptying the basket in the same change is what stops a second order.
 pub fn confirm(edit state: State, user: User, quoted: Quote, now: Moment) -> Int {
+  // The order is the plan that was quoted, and that's still right for the basket and the catalog.
+  claim if succeeds {
+    state.orders.row((user.name, result)) is some(order)
+      and order.plan == quoted.plan
+      and is_right(order.plan, old state, user.name, quoted.job.margin)
+  }
+
   if job_for(state, user, quoted.job.margin) != quoted.job {
     fail Refusal(:stale, "your basket or its tapes have changed since the quote, so CHECKOUT again")
   }
 
+  proof promises.current_job_gives_right_plan(quoted.plan, quoted.job, state, user.name)
   number = state.orders.count_under(user.name) + 1
   if number > max_orders_per_researcher {
     fail Refusal(:full, "a researcher has up to {max_orders_per_researcher} orders")
@@ -49,9 +64,16 @@ pub fn confirm(edit state: State, user: User, quoted: Quote, now: Moment) -> Int
 }
 
 fn job_for(state: State, user: User, margin: Frame) -> Job {
+  claim if succeeds {
+    result.margin == margin and is_current(result, state, user.name)
+  }
+
   excerpts = state.basket_of(user).excerpts
   var holdings = Map<Id, Holding>()
-  for excerpt in excerpts {
+  for at, excerpt in excerpts {
+    invariant every program, holding in holdings { describes(holding, state, program) }
+    invariant every i in 0..at { holdings.has(excerpts[i].program) }
+
     if not holdings.has(excerpt.program) {
       holdings[excerpt.program] = holding_of(state, excerpt.program)
     }
@@ -61,13 +83,28 @@ fn job_for(state: State, user: User, margin: Frame) -> Job {
 }
 
 fn holding_of(state: State, program: Id) -> Holding {
-  recordings = state.entries.all_with_key(it => it.program, program).map(row => {
-    (tape, position) = row.key()
-    frames = row.value().frames
-    on_tape = Span { start: position, end: position + frames.size() }
-    damage = state.damage_on(tape).filter(stretch => stretch.overlaps(on_tape))
-    Recording { tape, position, frames, damage }
-  })
+  claim if succeeds { describes(result, state, program) }
 
+  copies = state.entries.all_with_key(it => it.program, program).to_list()
+  prove every (place, entry) in copies {
+    state.entries.row(place) == entry and entry.program == program
+  }
+
+  prove every place: (Id, Frame) {
+    if state.entries.row(place)?.program == program {
+      any found in copies { found.0 == place }
+    }
+  }
+
+  recordings = copies.map((((tape, position), entry)) => recording_of(state, tape, position, entry))
   Holding { length: state.program(program).length, recordings }
+}
+
+fn recording_of(state: State, tape: Id, position: Frame, entry: Entry) -> Recording {
+  claim result.tape == tape and result.position == position and result.frames == entry.frames
+  claim has_its_damage(result, state)
+
+  on_tape = Span { start: position, end: position + entry.frames.size() }
+  damage = state.damage_on(tape).filter(stretch => stretch.overlaps(on_tape))
+  Recording { tape, position, frames: entry.frames, damage }
 }

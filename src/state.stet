@@ -4,6 +4,7 @@ import server/store
 import ./excerpts { Excerpt }
 import ./names { Caption, Id }
 import ./planner/plans { Plan }
+import ./promises
 import ./reply { Refusal }
 import ./spans { Span }
 import ./staff { User }
@@ -61,9 +62,17 @@ pub State is saved_state.Stored {
     )
     proved require copies_are_apart
 
-    // Looking at each changed copy's neighbors is enough to keep all of them apart.
     if not tx.skips_proof {
+      // Looking at each changed copy's neighbors is enough to keep all of them apart.
       proved require if before.has_copies_apart() { after.has_copies_apart() }
+
+      // A new order is right for its owner's basket and the catalog, and uses the basket up.
+      proved require every key: (Text, Int) {
+        if before.orders.row(key) is none and after.orders.row(key) is some(order) {
+          after.baskets.row(key.0) is none
+            and any margin: Frame { promises.is_right(order.plan, before, key.0, margin) }
+        }
+      }
     }
   }
 }

@@ -53,17 +53,26 @@ spec fn is_needed(clips: [Clip], tape: Id, place: Int) -> Bool {
   }
 }
 
-pub fn plan(job: Job) -> Plan {
-  claim result.clips.size == job.excerpts.size
-  claim every i, excerpt in job.excerpts { delivers(result.clips[i], excerpt, job) }
-  claim every clip in result.clips { omits_nothing(clip) }
-  claim are_distinct(result.loads)
-  claim every load in result.loads { run_forward(load.reads) }
-  claim every tape: Id {
-    every place: Int {
-      is_read(result.loads, tape, place) == is_needed(result.clips, tape, place)
+// Each tape is listed once and read forward, and the reads have what the parts need and no more.
+pub spec fn reads_just_the_parts(plan: Plan) -> Bool {
+  are_distinct(plan.loads)
+    and every load in plan.loads { run_forward(load.reads) }
+    and every tape: Id {
+      every place: Int {
+        is_read(plan.loads, tape, place) == is_needed(plan.clips, tape, place)
+      }
     }
-  }
+}
+
+pub spec fn is_plan_for(plan: Plan, job: Job) -> Bool {
+  plan.clips.size == job.excerpts.size
+    and every i, excerpt in job.excerpts { delivers(plan.clips[i], excerpt, job) }
+    and reads_just_the_parts(plan)
+}
+
+pub fn plan(job: Job) -> Plan {
+  claim is_plan_for(result, job)
+  claim every clip in result.clips { omits_nothing(clip) }
 
   surveyed = job.survey()
   (tapes, has_fewest_tapes) = job.choose_tapes(surveyed)

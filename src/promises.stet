@@ -1,0 +1,145 @@
+// What a quote and an order promise, in terms of the saved catalog and basket.
+import ./excerpts { Excerpt }
+import ./names { Id }
+import ./planner/parts { make_up, Part }
+import ./planner/plans { Clip, Holding, Job, Plan, reads_just_the_parts }
+import ./planner/recordings { best_condition, place_on_tape, Recording }
+import ./spans { covers }
+import ./state { State }
+import ./timecode { Frame }
+
+// By the catalog, this place on this tape holds this frame of this program.
+pub spec fn holds(state: State, tape: Id, place: Int, program: Id, frame: Int) -> Bool {
+  any position: Frame {
+    state.entries.row((tape, position)) is some(entry)
+      and entry.program == program
+      and entry.frames.start <= frame < entry.frames.end
+      and place - position == frame - entry.frames.start
+  }
+}
+
+pub spec fn is_damaged(state: State, tape: Id, place: Int) -> Bool {
+  state.damage.row(tape) is some(damage) and covers(damage.stretches, place)
+}
+
+spec fn has_copy(state: State, program: Id, frame: Int) -> Bool {
+  any tape: Id {
+    any place: Int { holds(state, tape, place, program, frame) }
+  }
+}
+
+spec fn has_sound_copy(state: State, program: Id, frame: Int) -> Bool {
+  any tape: Id {
+    any place: Int {
+      holds(state, tape, place, program, frame) and not is_damaged(state, tape, place)
+    }
+  }
+}
+
+// The frame is where the part says, and in the condition that it says. It's damaged only if there's
+// no sound copy, and unavailable only if there's no copy at all.
+spec fn supplies(part: Part, state: State, program: Id, frame: Int) -> Bool {
+  source = part.source else return not has_copy(state, program, frame)
+  place = source.stretch.start + (frame - part.frames.start)
+  source.stretch.end - source.stretch.start == part.frames.end - part.frames.start
+    and holds(state, source.tape, place, program, frame)
+    and source.is_damaged == is_damaged(state, source.tape, place)
+    and not (source.is_damaged and has_sound_copy(state, program, frame))
+}
+
+spec fn is_true_to(clip: Clip, excerpt: Excerpt, margin: Frame, state: State) -> Bool {
+  state.programs.row(excerpt.program) is some(program)
+    and clip.excerpt == excerpt
+    and clip.frames == excerpt.with_margins(margin, program.length)
+    and make_up(clip.parts, clip.frames.start, clip.frames.end)
+    and every part in clip.parts {
+      every frame in part.frames.start..part.frames.end {
+        supplies(part, state, excerpt.program, frame)
+      }
+    }
+}
+
+spec fn excerpts_of(state: State, researcher: Text) -> [Excerpt] {
+  basket = state.baskets.row(researcher) else return []
+  basket.excerpts
+}
+
+// The plan is right for this researcher's basket and the catalog, as they are in this state.
+pub spec fn is_right(plan: Plan, state: State, researcher: Text, margin: Frame) -> Bool {
+  excerpts = excerpts_of(state, researcher)
+  plan.clips.size == excerpts.size
+    and every i, excerpt in excerpts { is_true_to(plan.clips[i], excerpt, margin, state) }
+    and reads_just_the_parts(plan)
+}
+
+// ## From the catalog to the planner and back
+
+pub spec fn has_its_damage(recording: Recording, state: State) -> Bool {
+  end = place_on_tape(recording, recording.frames.end)
+  every place in recording.position..end {
+    covers(recording.damage, place) == is_damaged(state, recording.tape, place)
+  }
+}
+
+spec fn is_in_catalog(recording: Recording, state: State, program: Id) -> Bool {
+  state.entries.row((recording.tape, recording.position)) is some(entry)
+    and entry.program == program
+    and entry.frames == recording.frames
+    and has_its_damage(recording, state)
+}
+
+// The holding has the program's length and all of its copies, each with its damage.
+pub spec fn describes(holding: Holding, state: State, program: Id) -> Bool {
+  state.programs.row(program)?.length == holding.length
+    and every recording in holding.recordings { is_in_catalog(recording, state, program) }
+    and every place: (Id, Frame) {
+      if state.entries.row(place)?.program == program {
+        any recording in holding.recordings { (recording.tape, recording.position) == place }
+      }
+    }
+}
+
+pub spec fn is_current(job: Job, state: State, researcher: Text) -> Bool {
+  excerpts_of(state, researcher) == job.excerpts and every excerpt in job.excerpts {
+    job.holdings.get(excerpt.program) is some(holding)
+      and describes(holding, state, excerpt.program)
+  }
+}
+
+pub proof fn current_job_gives_right_plan(plan: Plan, job: Job, state: State, researcher: Text) {
+  require plans.is_plan_for(plan, job), is_current(job, state, researcher)
+  claim is_right(plan, state, researcher, job.margin)
+
+  prove every i, excerpt in job.excerpts {
+    is_true_to(plan.clips[i], excerpt, job.margin, state)
+  } by {
+    if job.holdings.get(excerpt.program) is some(holding) {
+      prove every part in plan.clips[i].parts {
+        every frame in part.frames.start..part.frames.end {
+          supplies(part, state, excerpt.program, frame)
+        }
+      } by {
+        right_part_supplies(part, holding, state, excerpt.program, frame)
+      }
+    }
+  }
+}
+
+proof fn right_part_supplies(part: Part, holding: Holding, state: State, program: Id, frame: Int) {
+  require describes(holding, state, program), parts.is_right(part, holding.recordings)
+  require part.frames.start <= frame < part.frames.end
+  claim supplies(part, state, program, frame)
+
+  best_is_catalogs_best(holding, state, program, frame)
+}
+
+proof fn best_is_catalogs_best(holding: Holding, state: State, program: Id, frame: Int) {
+  require describes(holding, state, program)
+  claim if has_copy(state, program, frame) {
+    best_condition(holding.recordings, frame) != :unavailable
+  }
+
+  claim if has_sound_copy(state, program, frame) {
+    best_condition(holding.recordings, frame) == :sound
+  }
+}
