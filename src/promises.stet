@@ -1,6 +1,9 @@
 // What a quote and an order promise, in terms of the saved catalog and basket.
+part proofs/promises
+
 import ./excerpts { Excerpt }
 import ./names { Id }
+import ./planner/loads { is_read }
 import ./planner/parts { make_up, Part }
 import ./planner/plans { Clip, Holding, Job, Plan, reads_just_the_parts }
 import ./planner/recordings { best_condition, place_on_tape, Recording }
@@ -52,11 +55,35 @@ spec fn is_true_to(clip: Clip, excerpt: Excerpt, margin: Frame, state: State) ->
     and clip.excerpt == excerpt
     and clip.frames == excerpt.with_margins(margin, program.length)
     and make_up(clip.parts, clip.frames.start, clip.frames.end)
-    and every part in clip.parts {
-      every frame in part.frames.start..part.frames.end {
-        supplies(part, state, excerpt.program, frame)
+    and is_supplied(clip, state)
+}
+
+spec fn is_supplied(clip: Clip, state: State) -> Bool {
+  every part in clip.parts {
+    every frame in part.frames.start..part.frames.end {
+      supplies(part, state, clip.excerpt.program, frame)
+    }
+  }
+}
+
+// Of all the places that hold one frame of a program, at most one is read.
+spec fn reads_no_frame_twice(plan: Plan, state: State) -> Bool {
+  every program: Id {
+    every frame: Int {
+      every first: (Id, Int) {
+        every second: (Id, Int) {
+          if reads_at(plan, state, first, program, frame)
+              and reads_at(plan, state, second, program, frame) {
+            first == second
+          }
+        }
       }
     }
+  }
+}
+
+spec fn reads_at(plan: Plan, state: State, spot: (Id, Int), program: Id, frame: Int) -> Bool {
+  is_read(plan.loads, spot.0, spot.1) and holds(state, spot.0, spot.1, program, frame)
 }
 
 spec fn excerpts_of(state: State, researcher: Text) -> [Excerpt] {
@@ -70,6 +97,7 @@ pub spec fn is_right(plan: Plan, state: State, researcher: Text, margin: Frame) 
   plan.clips.size == excerpts.size
     and every i, excerpt in excerpts { is_true_to(plan.clips[i], excerpt, margin, state) }
     and reads_just_the_parts(plan)
+    and if state.has_copies_apart() { reads_no_frame_twice(plan, state) }
 }
 
 // ## From the catalog to the planner and back
@@ -123,23 +151,9 @@ pub proof fn current_job_gives_right_plan(plan: Plan, job: Job, state: State, re
       }
     }
   }
-}
 
-proof fn right_part_supplies(part: Part, holding: Holding, state: State, program: Id, frame: Int) {
-  require describes(holding, state, program), parts.is_right(part, holding.recordings)
-  require part.frames.start <= frame < part.frames.end
-  claim supplies(part, state, program, frame)
-
-  best_is_catalogs_best(holding, state, program, frame)
-}
-
-proof fn best_is_catalogs_best(holding: Holding, state: State, program: Id, frame: Int) {
-  require describes(holding, state, program)
-  claim if has_copy(state, program, frame) {
-    best_condition(holding.recordings, frame) != :unavailable
-  }
-
-  claim if has_sound_copy(state, program, frame) {
-    best_condition(holding.recordings, frame) == :sound
+  if state.has_copies_apart() {
+    prove every clip in plan.clips { is_supplied(clip, state) }
+    shared_reads_are_read_once(plan, state)
   }
 }

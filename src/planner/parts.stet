@@ -33,6 +33,30 @@ pub spec fn make_up(parts: [Part], start: Int, end: Int) -> Bool {
   spans.are_end_to_end(parts.map(part => part.frames), start, end)
 }
 
+// The part is inside the segment, and comes from the one copy that supplies all of that.
+pub spec fn is_cut_from(part: Part, segment: Segment, recordings: [Recording]) -> Bool {
+  segment.frames.start <= part.frames.start
+    and part.frames.end <= segment.frames.end
+    and if part.source is some(source) {
+      segment.supplier(recordings) is some(choice)
+        and segment.choices.has(choice)
+        and recordings.get(choice) is some(recording)
+        and source.tape == recording.tape
+        and source.stretch.start == place_on_tape(recording, part.frames.start)
+    }
+}
+
+// Any frames that two parts of a program share come from the same place on the same tape.
+pub spec fn agree(first: Part, second: Part) -> Bool {
+  if first.frames.start < second.frames.end
+      and second.frames.start < first.frames.end
+      and first.source is some(one)
+      and second.source is some(other) {
+    one.tape == other.tape
+      and one.stretch.start - first.frames.start == other.stretch.start - second.frames.start
+  }
+}
+
 // Returns the parts for `wanted`, out of the segments of a range that contains it.
 pub fn cut(segments: [Segment], recordings: [Recording], range: Span, wanted: Span) -> List<Part> {
   require range.contains(wanted)
@@ -40,6 +64,9 @@ pub fn cut(segments: [Segment], recordings: [Recording], range: Span, wanted: Sp
   proved require every segment in segments { is_best(segment, recordings) }
   claim make_up(result, wanted.start, wanted.end)
   claim every part in result { is_right(part, recordings) }
+  claim every part in result {
+    any segment in segments { is_cut_from(part, segment, recordings) }
+  }
 
   var parts = List<Part>(), start = wanted.start
   for at, segment in segments {
@@ -62,13 +89,12 @@ pub fn cut(segments: [Segment], recordings: [Recording], range: Span, wanted: Sp
   parts
 }
 
-// Of equal copies, this takes the one that needs the least winding.
 fn part_of(segment: Segment, recordings: [Recording], frames: Span) -> Part {
   proved require is_best(segment, recordings) and segment.frames.contains(frames)
   claim result.frames == frames and is_right(result, recordings)
+  claim is_cut_from(result, segment, recordings)
 
-  choice = segment.choices.min_by(at => recordings[at].shift())
-    else return Part { frames, source: none }
+  choice = segment.supplier(recordings) else return Part { frames, source: none }
   recording = recordings[choice]
   stretch = Span { start: frames.start + recording.shift(), end: frames.end + recording.shift() }
   Part {

@@ -5,7 +5,7 @@ import /src/spans { run_forward, Span }
 import /src/timecode { Frame }
 import ./cover { Need, Tape }
 import ./loads { are_distinct, is_read, Load }
-import ./parts { is_right, make_up, Part, Source }
+import ./parts { agree, is_cut_from, is_right, make_up, Part, Source }
 import ./recordings { Recording }
 import ./segments { is_best, run_between, Segment }
 
@@ -29,6 +29,24 @@ spec fn is_surveyed(range: Range, job: Job) -> Bool {
   job.holdings.get(range.program) is some(holding)
     and run_between(range.segments, range.frames.start, range.frames.end)
     and every segment in range.segments { is_best(segment, holding.recordings) }
+}
+
+spec fn are_apart(ranges: [Range]) -> Bool {
+  every j in 0..ranges.size {
+    every i in 0..j {
+      ranges[i].program != ranges[j].program or ranges[i].frames.end <= ranges[j].frames.start
+    }
+  }
+}
+
+spec fn is_within(clip: Clip, range: Range, job: Job) -> Bool {
+  range.program == clip.excerpt.program
+    and job.holdings.get(range.program) is some(holding)
+    and every part in clip.parts {
+      range.frames.start <= part.frames.start
+        and part.frames.end <= range.frames.end
+        and any segment in range.segments { is_cut_from(part, segment, holding.recordings) }
+    }
 }
 
 spec fn delivers(clip: Clip, excerpt: Excerpt, job: Job) -> Bool {
@@ -64,10 +82,24 @@ pub spec fn reads_just_the_parts(plan: Plan) -> Bool {
     }
 }
 
+// Wherever excerpts overlap, they take their frames from the same place.
+pub spec fn shares_reads(clips: [Clip]) -> Bool {
+  every first in clips {
+    every second in clips {
+      if first.excerpt.program == second.excerpt.program {
+        every one in first.parts {
+          every other in second.parts { agree(one, other) }
+        }
+      }
+    }
+  }
+}
+
 pub spec fn is_plan_for(plan: Plan, job: Job) -> Bool {
   plan.clips.size == job.excerpts.size
     and every i, excerpt in job.excerpts { delivers(plan.clips[i], excerpt, job) }
     and reads_just_the_parts(plan)
+    and shares_reads(plan.clips)
 }
 
 pub fn plan(job: Job) -> Plan {
@@ -78,6 +110,7 @@ pub fn plan(job: Job) -> Plan {
   (tapes, has_fewest_tapes) = job.choose_tapes(surveyed)
   ranges = surveyed.map(range => job.settle(range, tapes))
   clips = job.excerpts.map(excerpt => job.clip(excerpt, ranges))
+  proof clips_of_ranges_share_reads(clips, ranges, job)
   Plan { loads: loads.for_sources(sources_of(clips)), clips, has_fewest_tapes }
 }
 
@@ -101,11 +134,23 @@ fn Job.with_margins(self, excerpt: Excerpt) -> Span {
 
 fn Job.survey(self) -> List<Range> {
   claim every range in result { is_surveyed(range, self) }
+  claim are_apart(result)
 
   var ranges = List<Range>()
   for program, holding in @holdings {
+    invariant are_apart(ranges)
+    invariant every range in ranges { not _rest.has(range.program) }
+
     wanted = @excerpts.filter(excerpt => excerpt.program == program)
-    for frames in spans.join(wanted.map(excerpt => @with_margins(excerpt))) {
+    joined = spans.join(wanted.map(excerpt => @with_margins(excerpt)))
+    spec earlier = ranges
+    for at, frames in joined {
+      invariant are_apart(ranges)
+      invariant every range in ranges {
+        earlier.has(range)
+          or (range.program == program and any i in 0..at { joined[i] == range.frames })
+      }
+
       ranges.push(Range { program, frames, segments: segments.survey(holding.recordings, frames) })
     }
   }
@@ -151,6 +196,7 @@ fn Job.tapes_by_winding(self, ranges: [Range]) -> List<Id> {
 fn Job.settle(self, range: Range, tapes: Set<Id>) -> Range {
   proved require is_surveyed(range, self)
   claim is_surveyed(result, self)
+  claim result.program == range.program and result.frames == range.frames
 
   settled = segments.settle(range.segments, @holding(range.program).recordings, tapes, range.frames)
   Range { program: range.program, frames: range.frames, segments: settled }
@@ -159,6 +205,7 @@ fn Job.settle(self, range: Range, tapes: Set<Id>) -> Range {
 fn Job.clip(self, excerpt: Excerpt, ranges: [Range]) -> Clip {
   proved require every range in ranges { is_surveyed(range, self) }
   claim delivers(result, excerpt, self) and omits_nothing(result)
+  claim any range in ranges { is_within(result, range, self) }
 
   frames = @with_margins(excerpt)
   range = ranges.first_where(it => it.program == excerpt.program and it.frames.contains(frames))
@@ -182,4 +229,23 @@ fn sources_of(clips: [Clip]) -> List<Source> {
   }
 
   clips.flat_map(clip => clip.parts.filter_map(part => part.source))
+}
+
+proof fn clips_of_ranges_share_reads(clips: [Clip], ranges: [Range], job: Job) {
+  require are_apart(ranges), every range in ranges { is_surveyed(range, job) }
+  require every clip in clips {
+    any range in ranges { is_within(clip, range, job) }
+  }
+
+  claim shares_reads(clips)
+
+  prove every range in ranges {
+    every j in 0..range.segments.size {
+      every i in 0..j {
+        range.segments[i].frames.end <= range.segments[j].frames.start
+      }
+    }
+  } by {
+    spans.in_order_throughout(range.segments.map(segment => segment.frames), i, j)
+  }
 }

@@ -80,6 +80,11 @@ fn first_segment(recordings: [Recording], range: Span) -> Segment {
   Segment { frames, condition: :unavailable, choices: [] }
 }
 
+// Of equal copies, this takes the one that needs the least winding.
+pub fn Segment.supplier(self, recordings: [Recording]) -> Size? {
+  @choices.min_by(at => recordings[at].shift())
+}
+
 // Keeps only the choices that are on these tapes, which have to include one for every segment.
 pub fn Segment.on_tapes(self, recordings: [Recording], tapes: Set<Id>) -> Segment {
   claim result.frames == @frames

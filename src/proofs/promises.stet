@@ -1,0 +1,88 @@
+// The lemmas behind `current_job_gives_right_plan`.
+part of promises
+
+proof fn shared_reads_are_read_once(plan: Plan, state: State) {
+  require state.has_copies_apart(), reads_just_the_parts(plan), plans.shares_reads(plan.clips)
+  require every clip in plan.clips { is_supplied(clip, state) }
+  claim reads_no_frame_twice(plan, state)
+
+  prove every program: Id {
+    every frame: Int {
+      every spot: (Id, Int) {
+        if reads_at(plan, state, spot, program, frame) {
+          any clip in plan.clips {
+            clip.excerpt.program == program and any part in clip.parts { takes(part, frame, spot) }
+          }
+        }
+      }
+    }
+  } by {
+    read_frame_is_taken(plan, state, spot, program, frame)
+  }
+}
+
+// The part takes this frame from this spot.
+spec fn takes(part: Part, frame: Int, spot: (Id, Int)) -> Bool {
+  part.frames.start <= frame < part.frames.end
+    and part.source is some(source)
+    and source.tape == spot.0
+    and spot.1 - source.stretch.start == frame - part.frames.start
+}
+
+proof fn read_frame_is_taken(plan: Plan, state: State, spot: (Id, Int), program: Id, frame: Int) {
+  require state.has_copies_apart(),
+    reads_just_the_parts(plan),
+    reads_at(plan, state, spot, program, frame)
+  require every clip in plan.clips { is_supplied(clip, state) }
+  claim any clip in plan.clips {
+    clip.excerpt.program == program and any part in clip.parts { takes(part, frame, spot) }
+  }
+
+  prove every clip in plan.clips {
+    every part in clip.parts {
+      if part.source is some(source) and source.tape == spot.0 and source.stretch.has(spot.1) {
+        clip.excerpt.program == program and takes(part, frame, spot)
+      }
+    }
+  } by {
+    if part.source is some(source) and source.tape == spot.0 and source.stretch.has(spot.1) {
+      taken = part.frames.start + (spot.1 - source.stretch.start)
+      prove supplies(part, state, clip.excerpt.program, part.frames.start)
+      prove supplies(part, state, clip.excerpt.program, taken)
+      place_holds_one_frame(state, spot, program, frame, clip.excerpt.program, taken)
+    }
+  }
+}
+
+proof fn place_holds_one_frame(
+  state: State,
+  spot: (Id, Int),
+  program: Id,
+  frame: Int,
+  other_program: Id,
+  other_frame: Int,
+) {
+  require state.has_copies_apart(),
+    holds(state, spot.0, spot.1, program, frame),
+    holds(state, spot.0, spot.1, other_program, other_frame)
+  claim program == other_program and frame == other_frame
+}
+
+proof fn right_part_supplies(part: Part, holding: Holding, state: State, program: Id, frame: Int) {
+  require describes(holding, state, program), parts.is_right(part, holding.recordings)
+  require part.frames.start <= frame < part.frames.end
+  claim supplies(part, state, program, frame)
+
+  best_is_catalogs_best(holding, state, program, frame)
+}
+
+proof fn best_is_catalogs_best(holding: Holding, state: State, program: Id, frame: Int) {
+  require describes(holding, state, program)
+  claim if has_copy(state, program, frame) {
+    best_condition(holding.recordings, frame) != :unavailable
+  }
+
+  claim if has_sound_copy(state, program, frame) {
+    best_condition(holding.recordings, frame) == :sound
+  }
+}
