@@ -3,10 +3,10 @@ part proofs/promises
 
 import ./excerpts { Excerpt }
 import ./names { Id }
-import ./planner/loads { is_read }
+import ./planner/loads { is_loaded, is_read }
 import ./planner/parts { make_up, Part }
 import ./planner/plans { Clip, Holding, Job, Plan, reads_just_the_parts }
-import ./planner/recordings { best_condition, place_on_tape, Recording }
+import ./planner/recordings { best_condition, condition_in, place_on_tape, Recording }
 import ./spans { covers }
 import ./state { State }
 import ./timecode { Frame }
@@ -86,6 +86,27 @@ spec fn reads_at(plan: Plan, state: State, spot: (Id, Int), program: Id, frame: 
   is_read(plan.loads, spot.0, spot.1) and holds(state, spot.0, spot.1, program, frame)
 }
 
+// Without this tape, some frame of the order would be lost, or damaged where it could be sound.
+spec fn needs_tape(plan: Plan, state: State, tape: Id) -> Bool {
+  any clip in plan.clips {
+    any frame in clip.frames.start..clip.frames.end {
+      is_worse_elsewhere(plan, state, tape, clip.excerpt.program, frame)
+    }
+  }
+}
+
+spec fn is_worse_elsewhere(plan: Plan, state: State, tape: Id, program: Id, frame: Int) -> Bool {
+  has_copy(state, program, frame) and every other: Id {
+    every place: Int {
+      if other != tape
+          and is_loaded(plan.loads, other)
+          and holds(state, other, place, program, frame) {
+        is_damaged(state, other, place) and has_sound_copy(state, program, frame)
+      }
+    }
+  }
+}
+
 spec fn excerpts_of(state: State, researcher: Text) -> [Excerpt] {
   basket = state.baskets.row(researcher) else return []
   basket.excerpts
@@ -97,6 +118,7 @@ pub spec fn is_right(plan: Plan, state: State, researcher: Text, margin: Frame) 
   plan.clips.size == excerpts.size
     and every i, excerpt in excerpts { is_true_to(plan.clips[i], excerpt, margin, state) }
     and reads_just_the_parts(plan)
+    and every load in plan.loads { needs_tape(plan, state, load.tape) }
     and if state.has_copies_apart() { reads_no_frame_twice(plan, state) }
 }
 
@@ -150,6 +172,10 @@ pub proof fn current_job_gives_right_plan(plan: Plan, job: Job, state: State, re
         right_part_supplies(part, holding, state, excerpt.program, frame)
       }
     }
+  }
+
+  prove every load in plan.loads { needs_tape(plan, state, load.tape) } by {
+    vital_tape_is_needed(plan, job, state, load.tape)
   }
 
   if state.has_copies_apart() {

@@ -13,16 +13,25 @@ pub data Cover { tapes: Set<Tape>, is_fewest: Bool }
 // How many of the needs' entries a search may visit. This takes under a second.
 const usual_budget = 2_000_000
 
+// This tape meets a need that no other chosen tape does.
+pub spec fn is_vital(tape: Tape, chosen: Set<Tape>, needs: [Need]) -> Bool {
+  any need in needs {
+    need.has(tape) and every other in need { other == tape or not chosen.has(other) }
+  }
+}
+
 pub fn fewest_tapes(needs: [Need], budget: Int = usual_budget) -> Cover {
   require needs.all(need => not need.is_empty())
+  claim every tape in result.tapes { is_vital(tape, result.tapes, needs) }
 
-  var search = Search { budget }, tapes = Set<Tape>()
-  for group in independent_groups(Set.of(needs).keys()).sorted_by(group => group.size) {
-    guess = without_spares(group, greedy_cover(group))
-    tapes.extend(without_spares(group, search.cover(group, guess.size) else guess))
+  distinct = Set.of(needs).keys()
+  var search = Search { budget }, tapes = List<Tape>()
+  for group in independent_groups(distinct).sorted_by(group => group.size) {
+    guess = without_spares(group, greedy_cover(group)).keys()
+    tapes += search.cover(group, guess.size) else guess
   }
 
-  Cover { tapes, is_fewest: not search.gave_up }
+  Cover { tapes: without_spares(distinct, tapes), is_fewest: not search.gave_up }
 }
 
 fn greedy_cover(needs: [Need]) -> List<Tape> {
@@ -37,18 +46,20 @@ fn greedy_cover(needs: [Need]) -> List<Tape> {
   tapes
 }
 
-fn without_spares(needs: [Need], tapes: [Tape]) -> List<Tape> {
+fn without_spares(needs: [Need], tapes: [Tape]) -> Set<Tape> {
+  claim every tape in result { is_vital(tape, result, needs) }
+
   served = needs_by_tape(needs)
   var chosen = Set.of(tapes)
-  var suppliers = needs.map(need => need.count(tape => chosen.has(tape)))
-  for _, tape in reverse tapes {
-    if served[tape].all(at => suppliers[at] > 1) {
+  for done, tape in reverse tapes {
+    invariant every kept in chosen { tapes[..done].has(kept) or is_vital(kept, chosen, needs) }
+
+    if served[tape].all(at => needs[at].any(other => other != tape and chosen.has(other))) {
       chosen.swap_remove(tape)
-      for at in served[tape] { suppliers[at] -= 1 }
     }
   }
 
-  chosen.keys()
+  chosen
 }
 
 // ## Branch and bound
@@ -156,6 +167,10 @@ fn independent_groups(needs: [Need]) -> List<List<Need>> {
 
 // Returns the indexes of the needs that each tape meets, in rising order.
 fn needs_by_tape(needs: [Need]) -> Map<Tape, List<Size>> {
+  claim every tape, found in result {
+    every at in found { at < needs.size and needs[at].has(tape) }
+  }
+
   var served = Map<Tape, List<Size>>()
   for at, need in needs {
     for tape in need { served.get_or_insert(tape, []).push(at) }

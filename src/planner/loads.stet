@@ -16,6 +16,10 @@ pub spec fn are_distinct(loads: [Load]) -> Bool {
   }
 }
 
+pub spec fn is_loaded(loads: [Load], tape: Id) -> Bool {
+  any load in loads { load.tape == tape }
+}
+
 pub spec fn is_read(loads: [Load], tape: Id, place: Int) -> Bool {
   any load in loads { load.tape == tape and covers(load.reads, place) }
 }
@@ -27,7 +31,7 @@ pub spec fn is_used(sources: [Source], tape: Id, place: Int) -> Bool {
 // Lists the tapes in the order of their ids, as they stand on the shelves.
 pub fn for_sources(sources: [Source]) -> List<Load> {
   claim are_distinct(result)
-  claim every load in result { run_forward(load.reads) }
+  claim every load in result { load.reads.size > 0 and run_forward(load.reads) }
   claim every tape: Id {
     every place: Int {
       is_read(result, tape, place) == is_used(sources, tape, place)
@@ -41,6 +45,9 @@ pub fn for_sources(sources: [Source]) -> List<Load> {
 fn reads_on(tape: Id, sources: [Source]) -> List<Span> {
   claim run_forward(result)
   claim every place: Int { covers(result, place) == is_used(sources, tape, place) }
+  claim every source in sources {
+    if source.tape == tape { covers(result, source.stretch.start) }
+  }
 
   spans.join(sources.filter(source => source.tape == tape).map(source => source.stretch))
 }

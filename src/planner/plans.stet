@@ -1,13 +1,15 @@
 // Turns a basket into a retrieval plan.
+part proofs/plans
+
 import /src/excerpts { Excerpt }
 import /src/names { Id }
 import /src/spans { run_forward, Span }
 import /src/timecode { Frame }
 import ./cover { Need, Tape }
-import ./loads { are_distinct, is_read, Load }
+import ./loads { are_distinct, is_loaded, is_read, Load }
 import ./parts { agree, is_cut_from, is_right, make_up, Part, Source }
-import ./recordings { Recording }
-import ./segments { is_best, run_between, Segment }
+import ./recordings { best_condition, condition_in, Recording }
+import ./segments { has_every_choice, is_best, is_on, run_between, Segment }
 
 // What the archive has of one program.
 pub data Holding { length: Frame, recordings: List<Recording> }
@@ -24,30 +26,6 @@ pub data Plan { loads: List<Load>, clips: List<Clip>, has_fewest_tapes: Bool }
 // A range of a program that one or more overlapping clips cover. It's planned as a whole, so that
 // the frames that they share are read only once.
 data Range { program: Id, frames: Span, segments: List<Segment> }
-
-spec fn is_surveyed(range: Range, job: Job) -> Bool {
-  job.holdings.get(range.program) is some(holding)
-    and run_between(range.segments, range.frames.start, range.frames.end)
-    and every segment in range.segments { is_best(segment, holding.recordings) }
-}
-
-spec fn are_apart(ranges: [Range]) -> Bool {
-  every j in 0..ranges.size {
-    every i in 0..j {
-      ranges[i].program != ranges[j].program or ranges[i].frames.end <= ranges[j].frames.start
-    }
-  }
-}
-
-spec fn is_within(clip: Clip, range: Range, job: Job) -> Bool {
-  range.program == clip.excerpt.program
-    and job.holdings.get(range.program) is some(holding)
-    and every part in clip.parts {
-      range.frames.start <= part.frames.start
-        and part.frames.end <= range.frames.end
-        and any segment in range.segments { is_cut_from(part, segment, holding.recordings) }
-    }
-}
 
 spec fn delivers(clip: Clip, excerpt: Excerpt, job: Job) -> Bool {
   job.holdings.get(excerpt.program) is some(holding)
@@ -74,7 +52,7 @@ spec fn is_needed(clips: [Clip], tape: Id, place: Int) -> Bool {
 // Each tape is listed once and read forward, and the reads have what the parts need and no more.
 pub spec fn reads_just_the_parts(plan: Plan) -> Bool {
   are_distinct(plan.loads)
-    and every load in plan.loads { run_forward(load.reads) }
+    and every load in plan.loads { load.reads.size > 0 and run_forward(load.reads) }
     and every tape: Id {
       every place: Int {
         is_read(plan.loads, tape, place) == is_needed(plan.clips, tape, place)
@@ -95,11 +73,31 @@ pub spec fn shares_reads(clips: [Clip]) -> Bool {
   }
 }
 
+// The frame is available, and no loaded tape but this one has it in its best condition.
+pub spec fn depends_on(tape: Id, loads: [Load], recordings: [Recording], frame: Int) -> Bool {
+  best = best_condition(recordings, frame)
+  best != :unavailable and every recording in recordings {
+    if condition_in(recording, frame) == best and is_loaded(loads, recording.tape) {
+      recording.tape == tape
+    }
+  }
+}
+
+pub spec fn is_vital(tape: Id, plan: Plan, job: Job) -> Bool {
+  any clip in plan.clips {
+    job.holdings.get(clip.excerpt.program) is some(holding)
+      and any frame in clip.frames.start..clip.frames.end {
+        depends_on(tape, plan.loads, holding.recordings, frame)
+      }
+  }
+}
+
 pub spec fn is_plan_for(plan: Plan, job: Job) -> Bool {
   plan.clips.size == job.excerpts.size
     and every i, excerpt in job.excerpts { delivers(plan.clips[i], excerpt, job) }
     and reads_just_the_parts(plan)
     and shares_reads(plan.clips)
+    and every load in plan.loads { is_vital(load.tape, plan, job) }
 }
 
 pub fn plan(job: Job) -> Plan {
@@ -111,7 +109,17 @@ pub fn plan(job: Job) -> Plan {
   ranges = surveyed.map(range => job.settle(range, tapes))
   clips = job.excerpts.map(excerpt => job.clip(excerpt, ranges))
   proof clips_of_ranges_share_reads(clips, ranges, job)
-  Plan { loads: loads.for_sources(sources_of(clips)), clips, has_fewest_tapes }
+  found = Plan { loads: loads.for_sources(sources_of(clips)), clips, has_fewest_tapes }
+  proof only_chosen_tapes_are_loaded(found, ranges, tapes, job)
+  prove every load in found.loads { is_vital(load.tape, found, job) } by {
+    prove every range in surveyed {
+      if is_only_choice(load.tape, tapes, range, job) { is_vital(load.tape, found, job) }
+    } by {
+      only_choice_is_vital(load.tape, tapes, range, found, job)
+    }
+  }
+
+  found
 }
 
 pub fn Plan.seconds(self) -> Int { @loads.sum(load => load.seconds()) }
@@ -133,7 +141,7 @@ fn Job.with_margins(self, excerpt: Excerpt) -> Span {
 }
 
 fn Job.survey(self) -> List<Range> {
-  claim every range in result { is_surveyed(range, self) }
+  claim every range in result { is_surveyed(range, self) and is_fully_listed(range, self) }
   claim are_apart(result)
 
   var ranges = List<Range>()
@@ -143,6 +151,10 @@ fn Job.survey(self) -> List<Range> {
 
     wanted = @excerpts.filter(excerpt => excerpt.program == program)
     joined = spans.join(wanted.map(excerpt => @with_margins(excerpt)))
+    prove every frame: Int {
+      if spans.covers(joined, frame) { is_wanted(self, program, frame) }
+    }
+
     spec earlier = ranges
     for at, frames in joined {
       invariant are_apart(ranges)
@@ -160,25 +172,58 @@ fn Job.survey(self) -> List<Range> {
 
 // Returns the tapes to use, and whether they're known to be the fewest.
 fn Job.choose_tapes(self, ranges: [Range]) -> (Set<Id>, Bool) {
+  claim every tape in result.0 {
+    any range in ranges { is_only_choice(tape, result.0, range, self) }
+  }
+
   tapes = @tapes_by_winding(ranges)
   numbers = Map.of_pairs(List.filled_by(tapes.size, number => (tapes[number], Tape(number))))
+  prove every number, tape in tapes { numbers.get(tape) == number }
   var needs = List<Need>()
   for range in ranges {
+    invariant every need in needs {
+      any other in ranges { is_need_of(need, other, numbers, self) }
+    }
+
     copies = @holding(range.program).recordings
     for segment in range.segments {
-      if segment.condition == :unavailable { continue }
-      var need = segment.choices.map(choice => numbers[copies[choice].tape]).sorted()
-      need.dedup()
-      needs.push(need)
+      invariant every need in needs {
+        any other in ranges { is_need_of(need, other, numbers, self) }
+      }
+
+      if segment.condition != :unavailable { needs.push(need_for(segment, copies, numbers)) }
     }
   }
 
   chosen = cover.fewest_tapes(needs)
-  (Set.of(chosen.tapes.map(number => tapes[number])), chosen.is_fewest)
+  ids = Set.of(chosen.tapes.map(number => tapes[number]))
+  prove every id in ids {
+    numbers.get(id) is some(number) and chosen.tapes.has(number) and tapes.get(number) == id
+  }
+
+  prove every id in ids {
+    any range in ranges { is_only_choice(id, ids, range, self) }
+  } by {
+    vital_tape_is_only_choice(id, ids, chosen.tapes, tapes, numbers, needs, ranges, self)
+  }
+
+  (ids, chosen.is_fewest)
+}
+
+fn need_for(segment: Segment, copies: [Recording], numbers: Map<Id, Tape>) -> Need {
+  claim lists_choices(result, segment, copies, numbers)
+
+  var need = segment.choices.map(choice => numbers[copies[choice].tape]).sorted()
+  need.dedup()
+  need
 }
 
 // Lists the tapes that could be of use, beginning with those that would be wound the least.
 fn Job.tapes_by_winding(self, ranges: [Range]) -> List<Id> {
+  claim every j in 0..result.size {
+    every i in 0..j { result[i] != result[j] }
+  }
+
   var reach = Map<Id, Int>()
   for range in ranges {
     copies = @holding(range.program).recordings
@@ -195,7 +240,7 @@ fn Job.tapes_by_winding(self, ranges: [Range]) -> List<Id> {
 
 fn Job.settle(self, range: Range, tapes: Set<Id>) -> Range {
   proved require is_surveyed(range, self)
-  claim is_surveyed(result, self)
+  claim is_surveyed(result, self) and is_settled(result, self, tapes)
   claim result.program == range.program and result.frames == range.frames
 
   settled = segments.settle(range.segments, @holding(range.program).recordings, tapes, range.frames)
@@ -229,23 +274,4 @@ fn sources_of(clips: [Clip]) -> List<Source> {
   }
 
   clips.flat_map(clip => clip.parts.filter_map(part => part.source))
-}
-
-proof fn clips_of_ranges_share_reads(clips: [Clip], ranges: [Range], job: Job) {
-  require are_apart(ranges), every range in ranges { is_surveyed(range, job) }
-  require every clip in clips {
-    any range in ranges { is_within(clip, range, job) }
-  }
-
-  claim shares_reads(clips)
-
-  prove every range in ranges {
-    every j in 0..range.segments.size {
-      every i in 0..j {
-        range.segments[i].frames.end <= range.segments[j].frames.start
-      }
-    }
-  } by {
-    spans.in_order_throughout(range.segments.map(segment => segment.frames), i, j)
-  }
 }

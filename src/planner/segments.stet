@@ -17,6 +17,21 @@ pub spec fn is_best(segment: Segment, recordings: [Recording]) -> Bool {
     }
 }
 
+// No copy that has the first frame in the best condition is left out of the choices.
+pub spec fn has_every_choice(segment: Segment, recordings: [Recording]) -> Bool {
+  segment.condition == :unavailable or every at, recording in recordings {
+    if condition_in(recording, segment.frames.start) == segment.condition {
+      segment.choices.has(at)
+    }
+  }
+}
+
+pub spec fn is_on(segment: Segment, recordings: [Recording], tapes: Set<Id>) -> Bool {
+  every choice in segment.choices {
+    recordings.get(choice) is some(recording) and tapes.has(recording.tape)
+  }
+}
+
 pub spec fn run_between(segments: [Segment], start: Int, end: Int) -> Bool {
   spans.are_end_to_end(segments.map(segment => segment.frames), start, end)
 }
@@ -24,6 +39,9 @@ pub spec fn run_between(segments: [Segment], start: Int, end: Int) -> Bool {
 pub fn survey(recordings: [Recording], range: Span) -> List<Segment> {
   claim run_between(result, range.start, range.end)
   claim every segment in result { is_best(segment, recordings) }
+  claim every segment in result {
+    range.contains(segment.frames) and has_every_choice(segment, recordings)
+  }
 
   var segments = List<Segment>(), start = range.start
   while start < range.end {
@@ -37,7 +55,7 @@ pub fn survey(recordings: [Recording], range: Span) -> List<Segment> {
 
 fn first_segment(recordings: [Recording], range: Span) -> Segment {
   claim result.frames.start == range.start and result.frames.end <= range.end
-  claim is_best(result, recordings)
+  claim is_best(result, recordings) and has_every_choice(result, recordings)
 
   var frames = range, sound = List<Size>(), damaged = List<Size>()
   for at, recording in recordings {
@@ -47,7 +65,7 @@ fn first_segment(recordings: [Recording], range: Span) -> Segment {
       }
     }
 
-    // Each list has only copies in its condition, and isn't empty if there's such a copy so far.
+    // Each list has only copies in its condition, and has all such copies so far.
     invariant every i in sound {
       i < at and condition_in(recordings[i], range.start) == :sound
     }
@@ -58,8 +76,8 @@ fn first_segment(recordings: [Recording], range: Span) -> Segment {
 
     invariant every i in 0..at {
       match condition_in(recordings[i], range.start) {
-        :sound => sound.size > 0
-        :damaged => damaged.size > 0
+        :sound => sound.has(i)
+        :damaged => damaged.has(i)
         :unavailable => true
       }
     }
@@ -87,7 +105,7 @@ pub fn Segment.supplier(self, recordings: [Recording]) -> Size? {
 
 // Keeps only the choices that are on these tapes, which have to include one for every segment.
 pub fn Segment.on_tapes(self, recordings: [Recording], tapes: Set<Id>) -> Segment {
-  claim result.frames == @frames
+  claim result.frames == @frames and is_on(result, recordings, tapes)
   claim if is_best(self, recordings) { is_best(result, recordings) }
 
   choices = @choices.filter(choice => tapes.has(recordings[choice].tape))
@@ -100,6 +118,10 @@ fn Segment.followed_by(self, next: Segment) -> Segment? {
   require @frames.end == next.frames.start
   claim if result is some(both) {
     both.frames.start == @frames.start and both.frames.end == next.frames.end
+  }
+
+  claim if result is some(both) {
+    every choice in both.choices { @choices.has(choice) }
   }
 
   claim every recordings: List<Recording> {
@@ -124,7 +146,9 @@ pub fn settle(
   proved require run_between(segments, range.start, range.end)
   proved require every segment in segments { is_best(segment, recordings) }
   claim run_between(result, range.start, range.end)
-  claim every segment in result { is_best(segment, recordings) }
+  claim every segment in result {
+    is_best(segment, recordings) and is_on(segment, recordings, tapes)
+  }
 
   var settled = List<Segment>()
   for at, segment in segments {

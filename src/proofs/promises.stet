@@ -78,11 +78,37 @@ proof fn right_part_supplies(part: Part, holding: Holding, state: State, program
 
 proof fn best_is_catalogs_best(holding: Holding, state: State, program: Id, frame: Int) {
   require describes(holding, state, program)
-  claim if has_copy(state, program, frame) {
-    best_condition(holding.recordings, frame) != :unavailable
+  claim has_copy(state, program, frame)
+    == (best_condition(holding.recordings, frame) != :unavailable)
+  claim has_sound_copy(state, program, frame)
+    == (best_condition(holding.recordings, frame) == :sound)
+
+  prove every recording in holding.recordings {
+    if condition_in(recording, frame) != :unavailable {
+      holds(state, recording.tape, place_on_tape(recording, frame), program, frame)
+    }
+  }
+}
+
+proof fn vital_tape_is_needed(plan: Plan, job: Job, state: State, tape: Id) {
+  require plans.is_vital(tape, plan, job)
+  require every clip in plan.clips {
+    job.holdings.get(clip.excerpt.program) is some(holding)
+      and describes(holding, state, clip.excerpt.program)
   }
 
-  claim if has_sound_copy(state, program, frame) {
-    best_condition(holding.recordings, frame) == :sound
+  claim needs_tape(plan, state, tape)
+
+  prove every clip in plan.clips {
+    every frame in clip.frames.start..clip.frames.end {
+      if job.holdings.get(clip.excerpt.program) is some(holding)
+          and plans.depends_on(tape, plan.loads, holding.recordings, frame) {
+        is_worse_elsewhere(plan, state, tape, clip.excerpt.program, frame)
+      }
+    }
+  } by {
+    if job.holdings.get(clip.excerpt.program) is some(holding) {
+      best_is_catalogs_best(holding, state, clip.excerpt.program, frame)
+    }
   }
 }
