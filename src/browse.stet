@@ -26,7 +26,7 @@ pub fn page(state: State, user: User, listing: Listing, cursor: Str) -> Page {
     :shots(program) => shots(state, program, cursor)
     :copies(program) => copies(state, program, cursor)
     :tape(tape) => contents(state, tape, cursor)
-    :orders => orders(state, user, cursor)
+    :orders => return orders(state, user, cursor)
   }
 
   Page { lines: found.items, next: found.next }
@@ -74,9 +74,15 @@ fn describe(place: (Id, Frame), entry: Entry) -> Text {
   "copy {entry.program} {entry.frames.timecodes()} on {tape} at {timecode.format(position)}"
 }
 
-fn orders(state: State, user: User, cursor: Str) -> store.Page<Text> {
-  state.orders.all()
-    .under(user.name)
-    .reversed()
-    .page(cursor, page_size, ((_, number), order) => sheets.label(number, order))
+// Fetches the user's orders by their numbers, latest first, so it never walks past anyone else's.
+fn orders(state: State, user: User, cursor: Str) -> Page {
+  latest = cursor.to_int() else state.orders.count_under(user.name)
+  numbers = List.filled_by(min(latest, page_size), back => latest - back)
+  Page {
+    lines: numbers.map(number => {
+      order = state.orders.get((user.name, number)) else panic("orders are numbered with no gaps")
+      sheets.label(number, order)
+    }),
+    next: if latest > page_size { "{latest - page_size}" } else { none },
+  }
 }

@@ -34,7 +34,7 @@ pub fn quote(state: State, user: User, margin: Frame) -> Quote {
   Quote { job, plan }
 }
 
-// Returns the order's number. Emptying the basket in the same change is what stops a second order.
+// Returns the order's number.
 pub fn confirm(edit state: State, user: User, quoted: Quote, now: Moment) -> Int {
   // The order is the plan that was quoted, and that's still right for the basket and the catalog.
   claim if succeeds {
@@ -48,42 +48,33 @@ pub fn confirm(edit state: State, user: User, quoted: Quote, now: Moment) -> Int
   }
 
   proof promises.current_job_gives_right_plan(quoted.plan, quoted.job, state, user.name)
+  issue(edit state, user, quoted.plan, now)
+}
+
+// Emptying the basket in the same change is what stops a second order.
+fn issue(edit state: State, user: User, plan: Plan, now: Moment) -> Int {
   number = state.orders.count_under(user.name) + 1
   if number > max_orders_per_researcher {
     fail Refusal(:full, "a researcher has up to {max_orders_per_researcher} orders")
   }
 
-  state.orders.insert((user.name, number), Order {
-    issued: now,
-    seconds: quoted.plan.seconds(),
-    plan: quoted.plan,
-  })
+  state.orders.insert((user.name, number), Order { issued: now, seconds: plan.seconds(), plan })
 
   state.baskets.remove(user.name)
   number
 }
 
 fn job_for(state: State, user: User, margin: Frame) -> Job {
-  claim if succeeds {
-    result.margin == margin and is_current(result, state, user.name)
-  }
+  claim result.margin == margin and is_current(result, state, user.name)
 
   excerpts = state.basket_of(user).excerpts
-  var holdings = Map<Id, Holding>()
-  for at, excerpt in excerpts {
-    invariant every program, holding in holdings { describes(holding, state, program) }
-    invariant every i in 0..at { holdings.has(excerpts[i].program) }
-
-    if not holdings.has(excerpt.program) {
-      holdings[excerpt.program] = holding_of(state, excerpt.program)
-    }
-  }
-
+  programs = Set.of(excerpts.map(excerpt => excerpt.program)).keys()
+  holdings = Map.of_pairs(programs.map(program => (program, holding_of(state, program))))
   Job { excerpts, margin, holdings }
 }
 
 fn holding_of(state: State, program: Id) -> Holding {
-  claim if succeeds { describes(result, state, program) }
+  claim describes(result, state, program)
 
   copies = state.entries.all_with_key(it => it.program, program).to_list()
   prove every (place, entry) in copies {
@@ -97,7 +88,8 @@ fn holding_of(state: State, program: Id) -> Holding {
   }
 
   recordings = copies.map((((tape, position), entry)) => recording_of(state, tape, position, entry))
-  Holding { length: state.program(program).length, recordings }
+  length = state.programs.get(program)?.length else panic("a program is never removed")
+  Holding { length, recordings }
 }
 
 fn recording_of(state: State, tape: Id, position: Frame, entry: Entry) -> Recording {

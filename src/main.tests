@@ -381,6 +381,25 @@ test "each researcher's replies follow from their own requests and the catalog a
   })
 }
 
+test "orders are listed latest first, a page at a time" {
+  with_server(() => {
+    catalog(archive)
+    sign_in("asha", "asha")
+    order = "MARK NEWS 00:00:00 00:00:01\nCHECKOUT\nCONFIRM\n"
+    _ = send("asha", order.repeat(50))
+    expect send("asha", "ORDERS").ends_with("\nOK 50 listed")
+    _ = send("asha", order)
+    lines = send("asha", "ORDERS").lines().map(line => Text(line))
+    for back in 0..50 { expect lines[back].starts_with("order {51 - back} of ") }
+    expect lines[50..] == ["OK 50 listed, and MORE shows the next"]
+
+    // A new order doesn't move the next page.
+    _ = send("asha", order)
+    rest = send("asha", "MORE")
+    expect rest.starts_with("order 1 of ") and rest.ends_with("\nOK 1 listed")
+  })
+}
+
 test "a quote goes stale when its basket changes, or its program's length, copies or damage" {
   with_server(() => {
     catalog(archive + ["PROGRAM NEWS 00:11:00 The news", "DAMAGE U-2 00:01:35 00:01:36"])

@@ -53,6 +53,12 @@ pub State is saved_state.Stored {
     )
     proved require orders_are_kept
 
+    programs_are_kept = tx.keeps_rule(
+      "a program is never removed",
+      after.programs.all_changes(before.programs, (_, _, program) => program is not none),
+    )
+    proved require programs_are_kept
+
     copies_are_apart = tx.keeps_rule(
       "copies don't overlap on a tape",
       after.entries.all_changes(
@@ -74,6 +80,20 @@ pub State is saved_state.Stored {
         }
       }
     }
+  }
+}
+
+pub spec fn State.has_catalog_of(self, other: State) -> Bool {
+  identical(@programs, other.programs)
+    and identical(@shots, other.shots)
+    and identical(@entries, other.entries)
+    and identical(@damage, other.damage)
+}
+
+// This researcher has the same basket and orders in both.
+pub spec fn State.has_rows_of(self, other: State, researcher: Text) -> Bool {
+  @baskets.row(researcher) == other.baskets.row(researcher) and every number: Int {
+    @orders.row((researcher, number)) == other.orders.row((researcher, number))
   }
 }
 

@@ -47,3 +47,12 @@ test "a copy can be saved exactly when it overlaps no other on its tape" {
     }
   }
 }
+
+test "a program can't be removed" {
+  var before = State {}
+  before.programs.insert("A", Program { title: "Title", length: 1 })
+  var after = copy before, tx = saved_state.fake_tx("", Moment.epoch())
+  after.programs.remove("A")
+  saved_state.run_rules(before, after, edit tx)
+  expect tx.broken_rule is not none
+}

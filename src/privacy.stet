@@ -1,0 +1,125 @@
+// Proves that no reply depends on another researcher's basket or orders. Nothing calls this code,
+// and main imports it so that it's proved.
+import ./basket
+import ./browse
+import ./catalog
+import ./checkout { Quote }
+import ./protocol { BasketChange, Command, Correction, Listing }
+import ./reply { Refusal }
+import ./staff { User }
+import ./state { Basket, Order, State }
+import ./timecode { Frame }
+
+// A new value for someone's basket or for one of their orders. With none, it's removed.
+pub type Row = basket(Basket?) | order(number: Int, order: Order?)
+
+// A user, and someone else's row that they mustn't learn about.
+pub data Secret { user: User, owner: Text, row: Row } where owner != user.name
+
+// All that a session may hold from earlier requests, and the time.
+pub data Context { listing: Listing, cursor: Text, quote: Quote, now: Moment }
+
+// This goes through the calls that `Session.run` makes, so keep the two in step.
+pub fn no_command_tells(
+  edit state: State,
+  secret: Secret,
+  command: Command,
+  context: Context,
+) -> ProofOnly<Bool> fails nothing {
+  claim result
+
+  match command {
+    :list(listing) => by_listing(edit state, secret, listing, "")
+    :more => by_listing(edit state, secret, context.listing, context.cursor)
+    :show_basket => by_showing_basket(edit state, secret)
+    :basket(request) => by_changing_basket(edit state, secret, request)
+    :checkout(margin) => by_quoting(edit state, secret, margin)
+    :confirm => by_confirming(edit state, secret, context.quote, context.now)
+    :show_order(number) => by_showing_order(edit state, secret, number)
+    :catalog(correction) => by_correcting(edit state, secret, correction)
+  }
+}
+
+type Outcome<T> = replied(T) | refused(Refusal)
+
+// The request has the same reply or refusal with the secret as without it. It also leaves the same
+// catalog and the same rows of the user's, so that no later reply can tell either.
+fn cannot_tell<T: Copy + Owned>(
+  edit state: State,
+  secret: Secret,
+  request: pure fn(edit State) -> T fails Refusal,
+) -> ProofOnly<Bool> {
+  var other = copy state
+
+  // allow(lost-edit): this second world is only compared with the first.
+  add_secret(edit other, secret)
+  without = outcome(() => request(edit state))
+  with_it = outcome(() => request(edit other))
+  proof_only(
+    identical(without, with_it)
+      and state.has_catalog_of(other)
+      and state.has_rows_of(other, secret.user.name)
+  )
+}
+
+fn outcome<T>(work: fn() -> T fails Refusal) -> Outcome<T> {
+  :replied(work() catch refusal { return :refused(refusal) })
+}
+
+fn add_secret(edit state: State, secret: Secret) {
+  match secret.row {
+    :basket(some(basket)) => state.baskets.put(secret.owner, basket)
+    :basket(none) => state.baskets.remove(secret.owner)
+    :order(number, some(order)) => state.orders.put((secret.owner, number), order)
+    :order(number, none) => state.orders.remove((secret.owner, number))
+  }
+}
+
+// ## One proof for each call, since one for them all takes too long
+
+fn by_listing(edit state: State, secret: Secret, listing: Listing, cursor: Str) -> ProofOnly<Bool>
+    fails nothing {
+  claim result
+
+  cannot_tell(edit state, secret, world => browse.page(world, secret.user, listing, cursor))
+}
+
+fn by_showing_basket(edit state: State, secret: Secret) -> ProofOnly<Bool> fails nothing {
+  claim result
+
+  cannot_tell(edit state, secret, world => basket.show(world, secret.user))
+}
+
+fn by_changing_basket(edit state: State, secret: Secret, request: BasketChange) -> ProofOnly<Bool>
+    fails nothing {
+  claim result
+
+  cannot_tell(edit state, secret, world => basket.change(edit world, secret.user, request))
+}
+
+fn by_quoting(edit state: State, secret: Secret, margin: Frame) -> ProofOnly<Bool> fails nothing {
+  claim result
+
+  cannot_tell(edit state, secret, world => checkout.quote(world, secret.user, margin))
+}
+
+fn by_confirming(edit state: State, secret: Secret, quote: Quote, now: Moment) -> ProofOnly<Bool>
+    fails nothing {
+  claim result
+
+  cannot_tell(edit state, secret, world => checkout.confirm(edit world, secret.user, quote, now))
+}
+
+fn by_showing_order(edit state: State, secret: Secret, number: Int) -> ProofOnly<Bool>
+    fails nothing {
+  claim result
+
+  cannot_tell(edit state, secret, world => world.order_of(secret.user, number))
+}
+
+fn by_correcting(edit state: State, secret: Secret, correction: Correction) -> ProofOnly<Bool>
+    fails nothing {
+  claim result
+
+  cannot_tell(edit state, secret, world => catalog.correct(edit world, correction))
+}
