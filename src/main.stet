@@ -9,8 +9,12 @@ import server/config
 import server/listener
 import server/saved_state
 import ./privacy  // only for its proof
+import ./session
 import ./state { database }
 import ./talk
+
+// Every change goes through `save`, where it's proved to be within its user's rights.
+claim never uses saved_state.Database.change except [session.save]
 
 data Options is cli.Cli {
   listen: net.Address,  // where clients connect

@@ -28,14 +28,14 @@ pub fn Session.run(edit self, command: Command) -> Reply {
       @show_page(bookmark.listing, bookmark.cursor)
     }
     :show_basket => basket.show(database.state(), @user)
-    :basket(request) => save((state, _) => basket.change(edit state, @user, request))
+    :basket(request) => save(@user, (state, user, _) => basket.change(edit state, user, request))
     :checkout(margin) => @check_out(margin)
     :confirm => @confirm()
     :show_order(number) => @show_order(number)
-    :catalog(correction) => {
-      @user.check_is_archivist()
-      save((state, _) => catalog.correct(edit state, correction))
-    }
+    :catalog(correction) => save(@user, (state, user, _) => {
+      user.check_is_archivist()
+      catalog.correct(edit state, correction)
+    })
   }
 }
 
@@ -57,7 +57,7 @@ fn Session.check_out(edit self, margin: Frame) -> Reply {
 
 fn Session.confirm(edit self) -> Reply {
   quote = @quote else fail Refusal(:missing, "there's no quote to confirm, so CHECKOUT first")
-  number = save((state, now) => checkout.confirm(edit state, @user, quote, now))
+  number = save(@user, (state, user, now) => checkout.confirm(edit state, user, quote, now))
   @quote = none
   @show_order(number)
 }
@@ -72,13 +72,35 @@ fn compute<T: Copy + Owned>(work: pure fn() -> T fails Refusal) -> T {
 }
 
 // Runs `apply` on a draft of the State, and waits until its edits are on disk.
-fn save<T: Copy + Owned>(apply: pure fn(edit State, Moment) -> T fails Refusal uses nothing) -> T {
+fn save<T: Copy + Owned>(
+  user: User,
+  apply: pure fn(edit State, User, Moment) -> T fails Refusal uses nothing,
+) -> T {
   database.change(
     rules.no_caller(),
-    (state, tx) => apply(edit state, tx.now),
+    (state, tx) => apply_as(user, edit state, tx.now, apply),
   ) catch error.Error(failure) {
     Log.line("can't save a change: {failure}")
     outcome = if failure.had_no_effect() { "nothing was saved" } else { "it may have been saved" }
     fail Refusal(:down, "the desk can't save now, and {outcome}")
   }
+}
+
+inline fn apply_as<T: Copy + Owned>(
+  user: User,
+  edit state: State,
+  now: Moment,
+  apply: pure fn(edit State, User, Moment) -> T fails Refusal uses nothing,
+) -> T {
+  spec before = state
+  reply = apply(edit state, user, now)
+  is_within_rights(user, proof_only(before), state)
+  reply
+}
+
+// Only an archivist changes the catalog, and nobody changes another's basket or orders. Every
+// command has to prove this of its change, and nothing here runs.
+fn is_within_rights(user: User, before: ProofOnly<State>, after: State) {
+  proved require user.is_archivist or after.has_catalog_of(before)
+  proved require every other: Text { other == user.name or after.has_rows_of(before, other) }
 }

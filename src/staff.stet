@@ -8,7 +8,7 @@ import ./reply { Refusal }
 const archivist_role = 2
 
 // Only `sign_in` makes one.
-pub type User { pub readonly name: Text, is_archivist: Bool }
+pub type User { pub readonly name: Text, pub readonly is_archivist: Bool }
 
 pub fn sign_in(tokens: config.Tokens, socket: net.Conn, token: Str) -> User {
   match auth_throttle.verify_token_text(socket, token, tokens) {
