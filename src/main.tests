@@ -1,7 +1,9 @@
 // These tests run the real main on a simulated network, disk and clock.
 import random
 import tasks
-import server/scenarios { close, power_loss, send_sigterm, set_disk_fault, start, write_bytes }
+import server/scenarios {
+  close, power_loss, send_sigterm, set_disk_fault, start, wait, write_bytes,
+}
 import ./plain_archive { Archive }
 import ./plain_desk { random_correction, random_wish, Researcher }
 
@@ -12,6 +14,7 @@ const staff_file = """
   ash 1 ash-0123456789abcdef
   ravi 1 ravi-0123456789abcdef
   meera 2 meera-0123456789abcdef
+  meera 1 second-0123456789abcdef
   """
 
 fn with_server(scenario: fn()) {
@@ -68,6 +71,24 @@ test "only an archivist changes the catalog" {
     ] {
       expect send("asha", request) == "ERR denied only an archivist may change the catalog"
     }
+  })
+}
+
+test "an archivist has that role with each of their tokens, and it ends at the next sign-in" {
+  with_server(() => {
+    connect("a")
+    expect send("a", "LOGIN second-0123456789abcdef") == "OK welcome, meera"
+    expect send("a", "PROGRAM A 00:00:01 Title") == "OK added A"
+    expect send("a", "LOGIN asha-0123456789abcdef") == "OK welcome, asha"
+    expect send("a", "PROGRAM B 00:00:01 Title").starts_with("ERR denied")
+  })
+}
+
+test "a wrong token closes the connection, even after a sign-in" {
+  with_server(() => {
+    sign_in("a", "meera")
+    reply = write_bytes("a", "LOGIN guess\nBASKET\n", 5s)
+    expect reply.bytes() == "ERR login that token isn't known\n" and reply.is_closed()
   })
 }
 
@@ -531,6 +552,18 @@ test "a line that's too long closes the connection" {
     connect("a")
     reply = write_bytes("a", "x".repeat(3_000), 5s)
     expect reply.bytes() == "ERR usage a line is up to 2048 bytes\n" and reply.is_closed()
+  })
+}
+
+test "half an hour of silence closes the connection" {
+  with_server(() => {
+    sign_in("a", "asha")
+    wait(29m, jumps: 5)
+    expect send("a", "BASKET") == "OK 0 excerpts in your basket"
+    wait(31m, jumps: 5)
+    reply = write_bytes("a", "", 1s)
+    expect reply.bytes() == "ERR idle the connection was silent for too long\n"
+      and reply.is_closed()
   })
 }
 
