@@ -81,12 +81,6 @@ fn holding_of(state: State, program: Id) -> Holding {
     state.entries.row(place) == entry and entry.program == program
   }
 
-  prove every place: (Id, Frame) {
-    if state.entries.row(place)?.program == program {
-      any found in copies { found.0 == place }
-    }
-  }
-
   recordings = copies.map((((tape, position), entry)) => recording_of(state, tape, position, entry))
   length = state.programs.get(program)?.length else panic("a program is never removed")
   Holding { length, recordings }

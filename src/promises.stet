@@ -178,8 +178,5 @@ pub proof fn current_job_gives_right_plan(plan: Plan, job: Job, state: State, re
     vital_tape_is_needed(plan, job, state, load.tape)
   }
 
-  if state.has_copies_apart() {
-    prove every clip in plan.clips { is_supplied(clip, state) }
-    shared_reads_are_read_once(plan, state)
-  }
+  if state.has_copies_apart() { shared_reads_are_read_once(plan, state) }
 }

@@ -38,14 +38,6 @@ pub proof fn end_to_end_covers(spans: [Span], start: Int, end: Int, frame: Int) 
   if frame >= spans[0].end { end_to_end_covers(spans[1..], spans[0].end, end, frame) }
 }
 
-pub proof fn in_order_throughout(spans: [Span], first: Int, second: Int) {
-  require every i in 1..spans.size { spans[i - 1].end <= spans[i].start }
-  require 0 <= first < second < spans.size
-  claim spans[first].end <= spans[second].start
-
-  if first + 1 < second { in_order_throughout(spans, first, second - 1) }
-}
-
 // Joins the spans that overlap or touch.
 pub fn join(spans: [Span]) -> List<Span> {
   claim run_forward(result)

@@ -146,7 +146,6 @@ fn Job.survey(self) -> List<Range> {
 
   var ranges = List<Range>()
   for program, holding in @holdings {
-    invariant are_apart(ranges)
     invariant every range in ranges { not _rest.has(range.program) }
 
     wanted = @excerpts.filter(excerpt => excerpt.program == program)
@@ -155,14 +154,7 @@ fn Job.survey(self) -> List<Range> {
       if spans.covers(joined, frame) { is_wanted(self, program, frame) }
     }
 
-    spec earlier = ranges
-    for at, frames in joined {
-      invariant are_apart(ranges)
-      invariant every range in ranges {
-        earlier.has(range)
-          or (range.program == program and any i in 0..at { joined[i] == range.frames })
-      }
-
+    for frames in joined {
       ranges.push(Range { program, frames, segments: segments.survey(holding.recordings, frames) })
     }
   }

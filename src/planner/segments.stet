@@ -65,7 +65,7 @@ fn first_segment(recordings: [Recording], range: Span) -> Segment {
       }
     }
 
-    // Each list has only copies in its condition, and has all such copies so far.
+    // Each list has only copies in its condition.
     invariant every i in sound {
       i < at and condition_in(recordings[i], range.start) == :sound
     }
@@ -74,6 +74,7 @@ fn first_segment(recordings: [Recording], range: Span) -> Segment {
       i < at and condition_in(recordings[i], range.start) == :damaged
     }
 
+    // It has all such copies so far, which is what lets a tape be called the only choice.
     invariant every i in 0..at {
       match condition_in(recordings[i], range.start) {
         :sound => sound.has(i)

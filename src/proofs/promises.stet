@@ -29,6 +29,7 @@ spec fn takes(part: Part, frame: Int, spot: (Id, Int)) -> Bool {
     and spot.1 - source.stretch.start == frame - part.frames.start
 }
 
+// Copies are apart, so a place holds only one frame, and the part that needs the place takes it.
 proof fn read_frame_is_taken(plan: Plan, state: State, spot: (Id, Int), program: Id, frame: Int) {
   require state.has_copies_apart(),
     reads_just_the_parts(plan),
@@ -47,25 +48,9 @@ proof fn read_frame_is_taken(plan: Plan, state: State, spot: (Id, Int), program:
   } by {
     if part.source is some(source) and source.tape == spot.0 and source.stretch.has(spot.1) {
       taken = part.frames.start + (spot.1 - source.stretch.start)
-      prove supplies(part, state, clip.excerpt.program, part.frames.start)
       prove supplies(part, state, clip.excerpt.program, taken)
-      place_holds_one_frame(state, spot, program, frame, clip.excerpt.program, taken)
     }
   }
-}
-
-proof fn place_holds_one_frame(
-  state: State,
-  spot: (Id, Int),
-  program: Id,
-  frame: Int,
-  other_program: Id,
-  other_frame: Int,
-) {
-  require state.has_copies_apart(),
-    holds(state, spot.0, spot.1, program, frame),
-    holds(state, spot.0, spot.1, other_program, other_frame)
-  claim program == other_program and frame == other_frame
 }
 
 proof fn right_part_supplies(part: Part, holding: Holding, state: State, program: Id, frame: Int) {

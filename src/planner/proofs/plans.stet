@@ -91,8 +91,6 @@ proof fn clips_of_ranges_share_reads(clips: [Clip], ranges: [Range], job: Job) {
         range.segments[i].frames.end <= range.segments[j].frames.start
       }
     }
-  } by {
-    spans.in_order_throughout(range.segments.map(segment => segment.frames), i, j)
   }
 }
 
