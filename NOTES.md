@@ -24,10 +24,11 @@
 - Damage marks that overlap or touch are joined.
 - An excerpt keeps its number when others are dropped. The numbers start again after `CLEAR` or `CONFIRM`.
 - A basket is saved, and shared by its owner's connections. A quote lasts only as long as its connection and its sign-in.
-- A quote goes stale when the basket changes, or the length, copies or damage of any program in it.
+- A quote is stale while the basket differs from what was quoted, or the length, copies or damage of any program in it. A damage mark that reaches into a copy counts as a whole, even where it runs on outside. Undoing the change makes the quote good again.
 - A basket with nothing available can still be confirmed, as an order with no tapes.
 - Damage that's marked after an order was issued doesn't change that order.
 - Tapes are listed in the order of their ids. Where tapes would do equally well, those that need less winding are favored, but the least total time isn't promised.
+- Excerpts that overlap or touch get the fewest splices as one stretch, so one of them may have a splice that it wouldn't need alone.
 - The totals of damaged and unavailable frames count each excerpt separately, with its margins.
 - A name that has the archivist's role on any line of the staff file has it with all of its tokens.
 - Any refusal before sign-in closes the connection, as do a line of over 2,048 bytes and 30 minutes of silence. Blank lines are ignored.

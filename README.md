@@ -89,20 +89,36 @@ The quoted time is for one deck: two minutes to handle each tape, reading at the
 Finding the fewest tapes is NP-hard, so the search has a budget. If a tangled basket uses it up, the quote has a `note` that fewer tapes might do. Even then, no tape in the order is spare. The largest baskets took under a second to quote, and didn't hold up other clients.
 
 ## What's proved
-These hold for every plan that the planner (`plan` in src/planner/plans.stet) returns, given a basket and the copies of its programs:
+**Quotes and orders** (src/promises.stet). These hold of the plan behind every quote, for the saved basket and catalog at that moment. They hold again at the moment that an order is saved, whichever command saves it.
 - Each excerpt, with its margins, is made up of parts with no gap and no overlap.
-- Each part names the stretch of tape that holds exactly its frames. It's unavailable only if no copy has any of them.
+- Each part names a stretch of tape that holds exactly its frames. It's unavailable only if no copy has any of them.
 - A part is called damaged exactly when its frames are, and then no copy has any of them sound.
 - Each tape is listed once, and its reads go forward without overlapping. The reads have all that the parts need, and nothing else.
+- No frame of a program is read twice. This rests on the rule below that copies don't overlap.
+- No tape is spare. Without it, the order's other tapes would lack some frame, or have it only damaged where it could be sound.
 
-It's also proved that joining and cutting a tape's damage marks loses none and invents none.
+`CONFIRM` saves the very plan that its quote holds. These proofs end at the plan, so its time and its printed text are only tested. They don't say that a request is accepted, or that a plan is found.
+
+**Saved data** (src/state.stet and src/session.stet). No command can break these:
+- An order is never changed or removed, and saving one empties its owner's basket.
+- Copies don't overlap on a tape, if they didn't before, and a new archive has none. A program is never removed.
+- Only an archivist changes the catalog, and nobody changes another's basket or orders. That sign-in finds the right person and role is only tested.
+
+**Privacy** (src/privacy.stet). Changing or removing someone else's basket or order makes no difference to what any command answers or refuses, or to what it does to the catalog and to your own basket and orders. The proof goes through a list of the calls that `Session.run` makes, so that the session makes just those calls, as the right user, is only tested. It says nothing of timing or panics, or of the refusals of a desk that's busy or can't save.
+
+**Damage marks.** The functions that join and cut a tape's marks lose none and invent none. That `DAMAGE` and `REPAIR` save their results is only tested.
+
+The proofs take the store's word for how its tables work.
 
 ## What's checked at run time
-- A change that would alter or remove an order is refused.
-- `CONFIRM` compares the basket and its copies with those that were quoted, in the same change that saves the order.
+- Besides being proved, a change is refused if it would alter or remove an order, remove a program or make copies overlap. Rows that it doesn't touch aren't checked again.
+- `CONFIRM` compares the basket, and its programs' lengths, copies and damage, with those that were quoted, in the same change that saves the order.
 - The planner checks that the tapes it chose can supply every available frame, and would end the connection if they couldn't.
 
 ## What's only tested
-- That a plan is always found, that it takes the fewest tapes, and that no frame is read twice. A thousand random archives are checked a frame at a time, against a trial of every set of tapes.
-- Gathering the copies and damage from the catalog, and writing the plan out as text. test/run.stet follows the largest orders as an operator would.
-- The quoted time, the number of splices, who may do what, and that an order is issued once and survives races, crashes and a failing disk.
+- That valid requests are accepted, that a plan is always found, and that it takes the fewest tapes and then the fewest splices.
+- The printed quote and order, with their time and totals. Random archives are entered through the dialogue, and each sheet is followed a frame at a time, against a plain model (src/plain_archive.tests). test/run.stet follows the largest orders through the built server, and sees the `note` on a tangled one.
+- Exactly when a quote goes stale, and what the catalog's and the basket's commands do. Random dialogues of three people are compared with a model of each one alone (src/plain_desk.tests). Searching and shot lists have only fixed examples.
+- Sign-in, and that an order is issued once and survives races, crashes and a failing disk.
+
+Nothing tests the quota of 100,000 orders, or the refusals of a desk that's busy, full or has seen too many wrong tokens.
