@@ -526,6 +526,21 @@ test "whatever fails, a basket becomes one order or stays whole, and a confirmed
   })
 }
 
+test "someone who loses the reply to CONFIRM finds the order, even if it's still being saved" {
+  with_server(() => {
+    catalog(archive)
+    fill_basket(["NEWS 00:00:30 00:00:40"])
+    _ = send("asha", "CHECKOUT")
+    set_disk_fault(:slow(2s))
+    _ = write_bytes("asha", "CONFIRM\n", 100ms)
+    close("asha")
+
+    sign_in("later", "asha")
+    expect send("later", "ORDERS").ends_with("OK 1 listed")
+    expect send("later", "BASKET") == "OK 0 excerpts in your basket"
+  })
+}
+
 test "a program survives a power failure" {
   with_server(() => {
     sign_in("before", "meera")
