@@ -541,6 +541,24 @@ test "someone who loses the reply to CONFIRM finds the order, even if it's still
   })
 }
 
+test "what a researcher is told after a lost reply doesn't change once the disk catches up" {
+  with_server(() => {
+    catalog(archive)
+    fill_basket(["NEWS 00:00:30 00:00:40"])
+    sign_in("other", "asha")
+    _ = send("asha", "CHECKOUT")
+    set_disk_fault(:slow(2s))
+    change = each("MARK FILM 00:00:00 00:00:01", "DROP 1", "CLEAR", "CONFIRM")
+    _ = write_bytes("asha", "{change}\n", 100ms)
+    close("asha")
+
+    question = each("BASKET", "CHECKOUT", "ORDERS", "ORDER 1")
+    early = send("other", question)
+    wait(5s)
+    expect send("other", question) == early
+  })
+}
+
 test "a program survives a power failure" {
   with_server(() => {
     sign_in("before", "meera")
@@ -559,6 +577,19 @@ test "a change that can't be saved is refused" {
     expect send("a", "PROGRAM NEWS 00:30:00 The news").starts_with("ERR down")
     set_disk_fault(:ok)
     expect send("a", "PROGRAM NEWS 00:30:00 The news") == "OK added NEWS"
+  })
+}
+
+test "a full disk doesn't stop anyone from reading" {
+  with_server(() => {
+    catalog(archive)
+    fill_basket(["NEWS 00:00:30 00:00:40"])
+    _ = send("asha", "CHECKOUT\nCONFIRM\nMARK FILM 00:00:00 00:00:01")
+    questions = ["FIND", "BASKET", "ORDERS", "ORDER 1", "CHECKOUT"]
+    answers = questions.map(question => send("asha", question))
+    set_disk_fault(:full)
+    expect send("asha", "CONFIRM") == "ERR down the desk can't save now, and nothing was saved"
+    expect questions.map(question => send("asha", question)) == answers
   })
 }
 
