@@ -82,7 +82,7 @@ A request is one line. A reply ends with its only line that begins with `OK` or 
 | | `RECORD program in out tape position`, `UNRECORD tape position` | Adds or removes a copy, which begins at that position on the tape |
 | | `DAMAGE tape in out`, `REPAIR tape in out` | Marks a stretch as damaged or sound, in the tape's timecode |
 
-If the reply to `CONFIRM` is lost, sign in again and look at `ORDERS`. Either the order is there or the basket still is.
+If the reply to `CONFIRM` is lost, sign in again and look at `ORDERS`. Either the order is there or the basket still is, since `ORDERS`, `ORDER`, `BASKET` and `CHECKOUT` first wait for any change that the desk is still saving.
 
 The quoted time is for one deck: two minutes to handle each tape, reading at the speed of play, and winding and rewinding at 40 times that.
 

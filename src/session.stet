@@ -27,11 +27,11 @@ pub fn Session.run(edit self, command: Command) -> Reply {
       bookmark = @bookmark else fail Refusal(:missing, "there's no list to continue")
       @show_page(bookmark.listing, bookmark.cursor)
     }
-    :show_basket => basket.show(database.state(), @user)
+    :show_basket => basket.show(@settled_state(), @user)
     :basket(request) => save(@user, (state, user, _) => basket.change(edit state, user, request))
     :checkout(margin) => @check_out(margin)
     :confirm => @confirm()
-    :show_order(number) => @show_order(number)
+    :show_order(number) => @show_order(@settled_state(), number)
     :catalog(correction) => save(@user, (state, user, _) => {
       user.check_is_archivist()
       catalog.correct(edit state, correction)
@@ -41,7 +41,7 @@ pub fn Session.run(edit self, command: Command) -> Reply {
 
 fn Session.show_page(edit self, listing: Listing, cursor: Str) -> Reply {
   @bookmark = none
-  saved = database.state()
+  saved = if listing is :orders { @settled_state() } else { database.state() }
   page = compute(() => browse.page(saved, @user, listing, cursor))
   if page.next is some(next) { @bookmark = Bookmark { listing, cursor: next } }
   page.reply()
@@ -49,7 +49,7 @@ fn Session.show_page(edit self, listing: Listing, cursor: Str) -> Reply {
 
 fn Session.check_out(edit self, margin: Frame) -> Reply {
   @quote = none
-  saved = database.state()
+  saved = @settled_state()
   quote = compute(() => checkout.quote(saved, @user, margin))
   @quote = quote
   sheets.quote(quote.plan)
@@ -59,11 +59,18 @@ fn Session.confirm(edit self) -> Reply {
   quote = @quote else fail Refusal(:missing, "there's no quote to confirm, so CHECKOUT first")
   number = save(@user, (state, user, now) => checkout.confirm(edit state, user, quote, now))
   @quote = none
-  @show_order(number)
+  @show_order(database.state(), number)
 }
 
-fn Session.show_order(self, number: Int) -> Reply {
-  sheets.order(number, database.state().order_of(@user, number))
+fn Session.show_order(self, saved: State, number: Int) -> Reply {
+  sheets.order(number, saved.order_of(@user, number))
+}
+
+// Read baskets and orders from this, since a change whose reply was lost may still be on its way to
+// the disk. An empty change waits for those that came before it.
+fn Session.settled_state(self) -> Frozen<State> {
+  save(@user, (_, _, _) => {})
+  database.state()
 }
 
 // Runs long work without holding up the other clients.
