@@ -22,11 +22,11 @@ data Options is cli.Cli {
   data: cli.File?,      // the folder that holds what's saved (data by default)
 }
 
-fn serve(address: net.Address, tokens: config.Tokens) {
+fn serve(address: net.Address, limits: listener.Options, tokens: config.Tokens) {
   has_listened = listener.serve(
     address.host,
     address.port,
-    talk.options,
+    limits,
     port => Console.line("listening on {address.line_with_port(port)}"),
     connection => talk.handle_connection(edit connection, tokens),
     talk.send_goodbye,
@@ -34,12 +34,14 @@ fn serve(address: net.Address, tokens: config.Tokens) {
   if not has_listened { tasks.quit(1) }
 }
 
-fn main() {
+fn run_desk(limits: listener.Options) {
   system.private_file_modes()
   options = cli.read<Options>("clipdesk")
   tokens = config.tokens_from_file(options.staff.path())
   folder: Path = options.data?.path() else "data"
   with saved_state.Store = database.open_in(folder, saved_state.Options {}) {
-    database.upkeep().run(() => serve(options.listen, tokens))
+    database.upkeep().run(() => serve(options.listen, limits, tokens))
   }
 }
+
+fn main() { run_desk(talk.options) }

@@ -17,9 +17,22 @@ const staff_file = """
   meera 1 second-0123456789abcdef
   """
 
+const arguments: List<Str> = ["--listen", "127.0.0.1:8090", "--staff", "staff"]
+
 fn with_server(scenario: fn()) {
-  settings = ["--listen", "127.0.0.1:8090", "--staff", "staff"]
-  scenarios.run(main, settings: settings, files: [("staff", staff_file.bytes)], scenario)
+  scenarios.run(main, settings: arguments, files: [("staff", staff_file.bytes)], scenario)
+}
+
+fn with_room_for_two(scenario: fn()) {
+  scenarios.run(
+    () => {
+      run_desk(listener.Options { ..talk.options, max_connections: 2 }) catch _ { return 1 }
+      0
+    },
+    settings: arguments,
+    files: [("staff", staff_file.bytes)],
+    scenario,
+  )
 }
 
 // Opens a connection with this name, and reads the greeting.
@@ -610,6 +623,17 @@ test "half an hour of silence closes the connection" {
     reply = write_bytes("a", "", 1s)
     expect reply.bytes() == "ERR idle the connection was silent for too long\n"
       and reply.is_closed()
+  })
+}
+
+test "strangers who press Enter and stay don't keep a researcher out" {
+  with_room_for_two(() => {
+    for stranger in ["first", "second"] {
+      connect(stranger)
+      _ = send(stranger, "")
+    }
+
+    sign_in("asha", "asha")
   })
 }
 
