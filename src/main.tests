@@ -637,6 +637,34 @@ test "strangers who press Enter and stay don't keep a researcher out" {
   })
 }
 
+test "whatever a stranger sends, and at whatever pace, a researcher has the place within a minute" {
+  with_room_for_two(() => {
+    sign_in("meera", "meera")
+    connect("stranger")
+    chatter = each("", "L", "\n", "HELP\n", "HELP\nHE", "HELP\n".repeat(1_000))
+    pause = each(1, 4, 20)
+    for _ in 0..60 / pause {
+      if write_bytes("stranger", chatter, 1ms).is_closed() { break }
+      wait(1s * pause)
+    }
+
+    sign_in("asha", "asha")
+    expect send("meera", "BASKET") == "OK 0 excerpts in your basket"
+  })
+}
+
+test "a full desk turns a newcomer away, and never someone who has signed in" {
+  with_room_for_two(() => {
+    for name in ["asha", "ravi"] { sign_in(name, name) }
+    wait(1m)
+    reply = write_bytes("newcomer", "", 10s)
+    expect reply.bytes() == "ERR busy the desk is full, so try later\n" and reply.is_closed()
+    for name in ["asha", "ravi"] {
+      expect send(name, "BASKET") == "OK 0 excerpts in your basket"
+    }
+  })
+}
+
 test "a shutdown doesn't wait for an idle client" {
   with_server(() => {
     connect("a")
