@@ -653,6 +653,21 @@ test "whatever a stranger sends, and at whatever pace, a researcher has the plac
   })
 }
 
+test "LOGIN may come late, but within ten lines" {
+  with_server(() => {
+    for name in ["slow", "chatty"] {
+      connect(name)
+      _ = send(name, "HELP\n" + "\n".repeat(7))
+    }
+
+    wait(20m, jumps: 5)
+    expect send("slow", "LOGIN asha-0123456789abcdef") == "OK welcome, asha"
+    reply = write_bytes("chatty", "\n", 5s)
+    expect reply.bytes() == "ERR login LOGIN has to be in your first 10 lines\n"
+    expect reply.is_closed()
+  })
+}
+
 test "a full desk turns a newcomer away, and never someone who has signed in" {
   with_room_for_two(() => {
     for name in ["asha", "ravi"] { sign_in(name, name) }

@@ -10,8 +10,12 @@ import ./staff
 
 const max_line_size = 2_048
 
+// Only a quiet connection can lose its place, so a stranger mustn't be able to talk on and on.
+const max_lines_to_sign_in = 10
+
 pub const options: listener.Options = listener.Options {
-  idle_timeout: 30m,  // A researcher may spend a while over a shot list.
+  idle_timeout: 30m,           // A researcher may spend a while over a shot list.
+  evict_when_full: :any_idle,  // until the client signs in
   request_read_timeout: 5m,
   shutdown_timeout: 4s,
   limits: tasks.Limits { cpu: :per_slice(10s), memory: 256 << 20 },
@@ -19,8 +23,17 @@ pub const options: listener.Options = listener.Options {
 
 pub fn handle_connection(edit connection: listener.Connection, tokens: config.Tokens) {
   connection.send("OK Broadcast Clip Retrieval Desk. Begin with LOGIN or HELP\n")
-  var signed_in: Session? = none
+  var signed_in: Session? = none, lines_left = max_lines_to_sign_in
   loop {
+    if signed_in is not none {
+      connection.evict_when_full = :never
+    } else if lines_left > 0 {
+      lines_left -= 1
+    } else {
+      connection.send("ERR login LOGIN has to be in your first {max_lines_to_sign_in} lines\n")
+      return
+    }
+
     connection.mark_idle()  // A shutdown doesn't wait for a connection that is between requests.
     line = connection.read_line(max_line_size)
     if line.trim().is_empty() { continue }
