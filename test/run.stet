@@ -1,5 +1,6 @@
 // Puts the largest orders through the built server, follows each order as a deck operator would,
-// and checks that it's still there after the server is killed.
+// and checks that it's still there after the server is killed. Then one person orders all that they
+// may, which has to leave room for the others.
 import exec
 import io
 import net
@@ -9,6 +10,7 @@ import server/listener
 import /src/timecode { format }
 
 const token = "meera-0123456789abcdef"
+const other_token = "asha-0123456789abcdef"
 const hour = 90_000
 
 type Client { connection: listener.Connection }
@@ -151,12 +153,38 @@ fn order_scattered_programs(
   client.tell("CONFIRM")
 }
 
+// The longest sheet that one excerpt can have, over and over until it's refused.
+fn order_without_end(edit client: Client) {
+  _ = client.tell("PROGRAM TORN {format(hour)} Torn")
+  for number in 0..100 {
+    tape = number.zero_pad(40)
+    start = number * 900
+    _ = client.tell("RECORD TORN {format(start)} {format(start + 899)} {tape} 00:00:00")
+    for slot in 1..=100 {
+      _ = client.tell("DAMAGE {tape} {format(slot * 8)} {format(slot * 8 + 1)}")
+    }
+  }
+
+  loop {
+    _ = client.tell("MARK TORN 00:00:00 {format(hour)}")
+    _ = client.tell("CHECKOUT")
+    first_line = client.ask("CONFIRM")[0]
+    if first_line.starts_with("ERR full") { return }
+    verify(first_line.starts_with("tape 1 "), first_line)
+  }
+}
+
 fn with_server(talk: fn(edit Client) fails listener.EndReason) {
   program = Env.get("PROGRAM") else panic("PROGRAM isn't set")
   port = settings.port("PORT") else panic("PORT isn't set")
   command = exec.any_program(program, ["--listen", "127.0.0.1:{port}", "--staff", "staff"])
-  :started(server) = exec.start(command, exec.Start { output: :pipe, error: :inherit })
-    else panic("the server didn't start")
+  memory = exec.EnvVar { name: "STET_MEMORY", value: "512M" }
+  :started(server) = exec.start(command, exec.Start {
+    output: :pipe,
+    error: :inherit,
+    settings: [memory],
+  }) else panic("the server didn't start")
+
   if Exec.stream(server, :output)?.next() is none { panic("the server didn't start") }
 
   socket = net.connect("127.0.0.1", port)
@@ -168,7 +196,7 @@ fn with_server(talk: fn(edit Client) fails listener.EndReason) {
 }
 
 fn main() {
-  io.save("staff", "meera 2 {token}\n")
+  io.save("staff", "meera 2 {token}\nasha 1 {other_token}\n")
   var shelves = Shelves {}, rng = random.new(1), sheets = List<List<Text>>()
   with_server(client => {
     sheets.push(order_worn_program(edit client, edit shelves, edit rng))
@@ -180,6 +208,16 @@ fn main() {
   with_server(client => {
     for at, sheet in sheets {
       verify(client.tell("ORDER {at + 1}") == sheet, "an order changed")
+    }
+
+    order_without_end(edit client)
+    for request in [
+      "LOGIN {other_token}",
+      "MARK TORN 00:00:00 {format(hour)}",
+      "CHECKOUT",
+      "CONFIRM",
+    ] {
+      _ = client.tell(request)
     }
   })
 }
