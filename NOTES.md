@@ -34,5 +34,5 @@
 - Any refusal before sign-in closes the connection, as do a line of over 2,048 bytes and 30 minutes of silence. Blank lines get no reply.
 - `LOGIN` has to be among a connection's first ten lines, counting blank ones. Until then, a connection that's been quiet for 5 seconds gives up its place if the desk is full. Someone who has signed in never does.
 - An id is up to 40 letters, digits and `-_./`. A title or a description is up to 1,000 bytes, with no control characters. A program or a tape is up to 24 hours long.
-- The quotas are 100 excerpts in a basket, 100 copies of a program, 100 damaged stretches on a tape and 100,000 orders for a researcher.
+- The quotas are 100 excerpts in a basket, 100 copies of a program, 100 damaged stretches on a tape and 100,000 orders for a researcher, with 1,000,000 lines in all. `CONFIRM` refuses an order that doesn't fit, and leaves the basket. Orders that were saved before lines were counted have none against them.
 - `CHECKOUT` refuses a basket whose excerpts cross over 12,000 copies and damaged stretches in all. A single excerpt always fits.

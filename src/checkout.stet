@@ -13,7 +13,9 @@ import ./timecode { Frame }
 // quotas allow it 100 copies with 100 damaged stretches each.
 const max_intricacy = 12_000
 
+// Orders stay in memory for good, so these bound both their number and their size.
 const max_orders_per_researcher = 100_000
+const max_lines_per_researcher = 1_000_000
 
 pub type Quote { job: Job, pub readonly plan: Plan }
   claim plans.is_plan_for(@plan, @job)
@@ -58,8 +60,14 @@ fn issue(edit state: State, user: User, plan: Plan, now: Moment) -> Int {
     fail Refusal(:full, "a researcher has up to {max_orders_per_researcher} orders")
   }
 
-  state.orders.insert((user.name, number), Order { issued: now, seconds: plan.seconds(), plan })
+  earlier_lines = state.orders.get((user.name, number - 1))?.lines_to_date else 0
+  lines_to_date = earlier_lines + plan.lines()
+  if lines_to_date > max_lines_per_researcher {
+    fail Refusal(:full, "a researcher's orders have up to {max_lines_per_researcher} lines in all")
+  }
 
+  order = Order { issued: now, seconds: plan.seconds(), plan, lines_to_date }
+  state.orders.insert((user.name, number), order)
   state.baskets.remove(user.name)
   number
 }

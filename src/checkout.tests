@@ -8,7 +8,7 @@ fn plan_of(excerpt_count: Int, tapes_each: Int, damage_per_tape: Int) -> Plan {
   var job = Job { excerpts: [], margin: 0, holdings: Map() }
   for number in 1..=excerpt_count {
     program = Id(number.zero_pad(40))
-    length = tapes_each * 1_000
+    length = max(tapes_each, 1) * 1_000
     job.excerpts.push(Excerpt { number, program, frames: Span { start: 0, end: length } })
     recordings = List.filled_by(tapes_each, i => Recording {
       tape: Id((number * 100 + i).zero_pad(40)),
@@ -41,4 +41,17 @@ test "whatever a researcher orders, it comes to under 100 MB, and others can sti
   }
 
   expect issue(edit state, staff.researcher("ash"), plan, Moment.epoch()) == 1
+}
+
+// The second is a full basket on each working day for ten years.
+test "a researcher may have 100,000 small orders, or 2,500 of 100 tapes" {
+  (excerpt_count, allowed) = each((1, 100_000), (100, 2_500))
+  plan = plan_of(excerpt_count, 1, 0)
+  asha = staff.researcher("asha")
+  var state = State {}
+  for number in 1..=allowed {
+    expect issue(edit state, asha, plan, Moment.epoch()) == number
+  }
+
+  expect issue(edit state, asha, plan, Moment.epoch()) fails Refusal { reason: :full, .. }
 }

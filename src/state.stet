@@ -27,8 +27,12 @@ pub data Damage { stretches: List<Span> }
 
 pub data Basket { excerpts: List<Excerpt> = [], last_number: Int = 0 }
 
-// `seconds` is the time that was quoted.
-pub data Order { issued: Moment, seconds: Int, plan: Plan }
+pub data Order {
+  issued: Moment,
+  seconds: Int,  // the time that was quoted
+  plan: Plan,
+  lines_to_date: Int = 0,  // in this order and its owner's earlier ones, for their quota
+}
 
 pub data State {
   programs: store.Table<Id, Program> = store.Table(),

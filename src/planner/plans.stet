@@ -124,6 +124,11 @@ pub fn plan(job: Job) -> Plan {
 
 pub fn Plan.seconds(self) -> Int { @loads.sum(load => load.seconds()) }
 
+// Counts the tapes, reads, clips and parts, each of which is a line of the order.
+pub fn Plan.lines(self) -> Int {
+  @loads.sum(load => 1 + load.reads.size) + @clips.sum(clip => 1 + clip.parts.size)
+}
+
 // Counts the copies and damaged stretches that each clip crosses, which is what planning costs.
 pub fn Job.intricacy(self) -> Int {
   @excerpts.sum(excerpt => {
