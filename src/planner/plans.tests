@@ -111,13 +111,28 @@ test "a plan reads each wanted frame once, from its best copy, on the fewest tap
   }
 }
 
+fn plan_whole_program(copies: List<Recording>) -> Plan {
+  frames = Span { start: 0, end: length }
+  holdings = Map.of_pairs([(programs[0], Holding { length, recordings: copies })])
+  plan(Job { excerpts: [Excerpt { number: 1, program: "A", frames }], margin: 0, holdings })
+}
+
 test "of two tapes that would do, the one with less winding is loaded" {
   frames = Span { start: 0, end: length }
   copies = [
     Recording { tape: "FAR", position: 900, frames },
     Recording { tape: "NEAR", position: 9, frames },
   ]
-  holdings = Map.of_pairs([(programs[0], Holding { length, recordings: copies })])
-  found = plan(Job { excerpts: [Excerpt { number: 1, program: "A", frames }], margin: 0, holdings })
+  found = plan_whole_program(copies)
+  expect found.loads == [Load { tape: "NEAR", reads: [Span { start: 9, end: 49 }] }]
+}
+
+test "a second copy further along doesn't count against a tape" {
+  frames = Span { start: 0, end: length }
+  found = plan_whole_program([
+    Recording { tape: "FAR", position: 900, frames },
+    Recording { tape: "NEAR", position: 9, frames },
+    Recording { tape: "NEAR", position: 2_000, frames },
+  ])
   expect found.loads == [Load { tape: "NEAR", reads: [Span { start: 9, end: 49 }] }]
 }
