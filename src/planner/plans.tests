@@ -136,3 +136,17 @@ test "a second copy further along doesn't count against a tape" {
   ])
   expect found.loads == [Load { tape: "NEAR", reads: [Span { start: 9, end: 49 }] }]
 }
+
+test "of whole copies, however they're spread over the tapes, the nearest is read" (seed: u64) {
+  var rng = random.new(seed)
+  var copies = List.filled_by(1 + rng.below(12), slot => Recording {
+    tape: tapes[rng.below(tapes.size)],
+    position: slot * 100 + rng.below(50),
+    frames: Span { start: 0, end: length },
+  })
+
+  nearest = copies[0]
+  rng.shuffle(edit copies)
+  reads: List<Span> = [Span { start: nearest.position, end: nearest.position + length }]
+  expect plan_whole_program(copies).loads == [Load { tape: nearest.tape, reads }]
+}
