@@ -224,8 +224,10 @@ fn Job.tapes_by_winding(self, ranges: [Range]) -> List<Id> {
   var reach = Map<Id, Int>()
   for range in ranges {
     copies = @holding(range.program).recordings
+    repeats = segments.repeats(range.segments, copies)
     for segment in range.segments {
       for choice in segment.choices {
+        if repeats.has(choice) { continue }
         edit furthest = reach.get_or_insert(copies[choice].tape, 0)
         furthest = max(furthest, segment.frames.end + copies[choice].shift())
       }

@@ -150,3 +150,13 @@ test "of whole copies, however they're spread over the tapes, the nearest is rea
   reads: List<Span> = [Span { start: nearest.position, end: nearest.position + length }]
   expect plan_whole_program(copies).loads == [Load { tape: nearest.tape, reads }]
 }
+
+test "a second copy counts where the first is damaged" {
+  frames = Span { start: 0, end: length }
+  found = plan_whole_program([
+    Recording { tape: "ONCE", position: 900, frames },
+    Recording { tape: "TWICE", position: 9, frames, damage: [Span { start: 20, end: 21 }] },
+    Recording { tape: "TWICE", position: 2_000, frames },
+  ])
+  expect found.loads == [Load { tape: "ONCE", reads: [Span { start: 900, end: 940 }] }]
+}

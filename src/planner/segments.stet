@@ -104,6 +104,24 @@ pub fn Segment.supplier(self, recordings: [Recording]) -> Size? {
   @choices.min_by(at => recordings[at].shift())
 }
 
+// Returns the copies that are never the supplier, because an earlier one on the same tape is a
+// choice wherever they are.
+pub fn repeats(segments: [Segment], recordings: [Recording]) -> Set<Size> {
+  var found = Set<Size>()
+  for at, recording in recordings {
+    for other_at, other in recordings {
+      if other.tape == recording.tape
+          and other.shift() < recording.shift()
+          and segments.all(it => not it.choices.has(at) or it.choices.has(other_at)) {
+        found.add(at)
+        break
+      }
+    }
+  }
+
+  found
+}
+
 // Keeps only the choices that are on these tapes, which have to include one for every segment.
 pub fn Segment.on_tapes(self, recordings: [Recording], tapes: Set<Id>) -> Segment {
   claim result.frames == @frames and is_on(result, recordings, tapes)
