@@ -606,6 +606,21 @@ test "a full disk doesn't stop anyone from reading" {
   })
 }
 
+test "while an order may or may not have been saved, the desk says that it can't tell" {
+  with_server(() => {
+    catalog(archive)
+    fill_basket(["NEWS 00:00:30 00:00:40"])
+    _ = send("asha", "CHECKOUT")
+    set_disk_fault(:error)
+    expect send("asha", "CONFIRM") == "ERR down the desk can't save now, and it may have been saved"
+    for question in ["BASKET", "CHECKOUT", "ORDERS", "ORDER 1"] {
+      expect send("asha", question) == "ERR down the desk can't tell what's saved, so try later"
+    }
+
+    expect send("asha", "FIND").ends_with("OK 2 listed")
+  })
+}
+
 test "a line that's too long closes the connection" {
   with_server(() => {
     connect("a")
