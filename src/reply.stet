@@ -15,7 +15,7 @@ pub type Reason =
   | full     // A quota is used up.
   | stale    // The quote is out of date.
   | busy     // The desk has no time for it now.
-  | down     // The change couldn't be saved.
+  | down     // The desk can't save, or can't tell what's saved.
 
 pub data Refusal { reason: Reason, explanation: Text }
 

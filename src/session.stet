@@ -69,7 +69,10 @@ fn Session.show_order(self, saved: State, number: Int) -> Reply {
 // Read baskets and orders from this, since a change whose reply was lost may still be on its way to
 // the disk. An empty change waits for those that came before it.
 fn Session.settled_state(self) -> Frozen<State> {
-  save(@user, (_, _, _) => {})
+  save(@user, (_, _, _) => {}) catch _ {
+    fail Refusal(:down, "the desk can't tell what's saved, so try later")
+  }
+
   database.state()
 }
 
