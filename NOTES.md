@@ -6,6 +6,11 @@
 - **Who keeps the catalog?** The spec doesn't say. Archivists do, through the same dialogue.
 - **How long does retrieval take?** The spec gives no figures. The ones in README.md are guesses for one deck, and leave out any wait behind other orders.
 - **Which timecode?** 25 frames a second, as Indian television uses.
+- **Should an order warn of damage that's marked after it was issued?** It doesn't: `ORDER` still calls those frames sound. It could print a warning without changing the order.
+- **May old orders be removed?** They never are, so a researcher's quota is for life, and several full quotas can still fill a small machine's memory. Expiring them, or moving them to disk, would lift that.
+- **Can a tape have over 100 damaged stretches?** The next mark is refused, so those frames count as sound until the archivist joins some marks, which calls sound frames damaged.
+- **How many connections may one person have?** Any number, so one who has signed in can take every place, or hold memory with large quotes, until they hang up.
+- **Should `FIND` forgive spelling?** It ignores case, but accents, no-break spaces and invisible joiners count. So the two ways to type Marathi's eyelash ra don't find each other.
 
 ## Rules that must always hold
 1. Every frame that I ask for is in my order at the right place, or I'm told that it's unavailable. I'm told that only if no tape holds it.
@@ -21,7 +26,7 @@
 - A program can't be shortened past one of its shots or copies, and can't be removed.
 - Shots may overlap. A second shot with the same in point replaces the first.
 - Copies can't overlap on a tape. A tape exists while it holds a copy, and its damage marks outlast its copies.
-- Damage marks that overlap or touch are joined.
+- Damage marks that overlap or touch are joined. `TAPE` lists them all on its last page, which may then have over 50 lines.
 - An excerpt keeps its number when others are dropped. The numbers start again after `CLEAR` or `CONFIRM`.
 - A basket is saved, and shared by its owner's connections. A quote lasts only as long as its connection and its sign-in.
 - A quote is stale while the basket differs from what was quoted, or the length, copies or damage of any program in it. A damage mark that reaches into a copy counts as a whole, even where it runs on outside. Undoing the change makes the quote good again.

@@ -12,7 +12,7 @@ Then, in another terminal, load the demo's catalog and connect:
     nc 127.0.0.1 7025 < demo/catalog.txt
     nc 127.0.0.1 7025
 
-The staff file has a line of `name role token` for each person, and is read at startup. Role 2 is an archivist, and any other is a researcher. The connection isn't encrypted, so keep it to a trusted network. The catalog, baskets and orders are saved in the data folder, and have to fit in memory: 100,000 programs with 200,000 copies and 500,000 shots took 65 MB.
+The staff file has a line of `name role token` for each person, and is read at startup. Role 2 is an archivist, and any other is a researcher. Make each token from 16 random bytes, since guesses from a private network aren't limited. The connection isn't encrypted, so keep it to a trusted network. The catalog, baskets and orders are saved in the data folder, and have to fit in memory: 100,000 programs with 200,000 copies and 500,000 shots took 65 MB, and one researcher's whole quota of the largest orders took about 120 MB.
 
 ## A dialogue
 Type what follows each `>`.
@@ -82,7 +82,7 @@ A request is one line. A reply ends with its only line that begins with `OK` or 
 | | `RECORD program in out tape position`, `UNRECORD tape position` | Adds or removes a copy, which begins at that position on the tape |
 | | `DAMAGE tape in out`, `REPAIR tape in out` | Marks a stretch as damaged or sound, in the tape's timecode |
 
-If the reply to `CONFIRM` is lost, sign in again and look at `ORDERS`. Either the order is there or the basket still is, since `ORDERS`, `ORDER`, `BASKET` and `CHECKOUT` first wait for any change that the desk is still saving.
+If the reply to `CONFIRM` is lost, sign in again and look at `ORDERS`. Either the order is there or the basket still is, since `ORDERS`, `ORDER`, `BASKET` and `CHECKOUT` first wait for any change that the desk is still saving. If a failing disk leaves that in doubt, they're refused.
 
 The quoted time is for one deck: two minutes to handle each tape, reading at the speed of play, and winding and rewinding at 40 times that.
 
@@ -116,9 +116,10 @@ The proofs take the store's word for how its tables work.
 - The planner checks that the tapes it chose can supply every available frame, and would end the connection if they couldn't.
 
 ## What's only tested
-- That valid requests are accepted, that a plan is always found, and that it takes the fewest tapes and then the fewest splices.
+- That valid requests are accepted, that a plan is always found, that it takes the fewest tapes and then the fewest splices, and that it favors less winding.
 - The printed quote and order, with their time and totals. Random archives are entered through the dialogue, and each sheet is followed a frame at a time, against a plain model (src/plain_archive.tests). test/run.stet follows the largest orders through the built server, and sees the `note` on a tangled one.
 - Exactly when a quote goes stale, and what the catalog's and the basket's commands do. Random dialogues of three people are compared with a model of each one alone (src/plain_desk.tests). Searching and shot lists have only fixed examples.
-- Sign-in, and that an order is issued once and survives races, crashes and a failing disk.
+- Sign-in, and that an order is issued once and survives races, crashes and a failing disk. After a lost reply, the basket and the orders show what became of the change.
+- The quotas, and that someone who hasn't signed in gives up their place at a full desk.
 
-Nothing tests the quota of 100,000 orders, or the refusals of a desk that's busy, full or has seen too many wrong tokens.
+Nothing tests the refusals of a desk that's too busy to compute, or has seen too many wrong tokens.
