@@ -621,6 +621,22 @@ test "while an order may or may not have been saved, the desk says that it can't
   })
 }
 
+test "a request that's refused while the disk fails can be made again afterward" {
+  with_server(() => {
+    catalog(archive)
+    sign_in("asha", "asha")
+    quote = "MARK NEWS 00:00:00 00:00:01\nCHECKOUT\n"
+    _ = send("asha", "{quote}CONFIRM\n".repeat(51) + "{quote}ORDERS")
+    set_disk_fault(:error)
+    expect send("meera", "PROGRAM A 00:00:01 Title").starts_with("ERR down")
+    request = each("MORE", "CONFIRM", "CHECKOUT", "DROP 1")
+    expect send("asha", request).starts_with("ERR down")
+    set_disk_fault(:ok)
+    wait(10s)
+    expect send("asha", request).lines().any(line => line.starts_with("OK "))
+  })
+}
+
 test "a line that's too long closes the connection" {
   with_server(() => {
     connect("a")
