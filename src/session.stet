@@ -22,7 +22,10 @@ pub fn Session.new(take user: User) -> Session { Session { user } }
 
 pub fn Session.run(edit self, command: Command) -> Reply {
   match command {
-    :list(listing) => @show_page(listing, "")
+    :list(listing) => {
+      @bookmark = none
+      @show_page(listing, "")
+    }
     :more => {
       bookmark = @bookmark else fail Refusal(:missing, "there's no list to continue")
       @show_page(bookmark.listing, bookmark.cursor)
@@ -40,10 +43,9 @@ pub fn Session.run(edit self, command: Command) -> Reply {
 }
 
 fn Session.show_page(edit self, listing: Listing, cursor: Str) -> Reply {
-  @bookmark = none
   saved = if listing is :orders { @settled_state() } else { database.state() }
   page = compute(() => browse.page(saved, @user, listing, cursor))
-  if page.next is some(next) { @bookmark = Bookmark { listing, cursor: next } }
+  @bookmark = page.next.map(next => Bookmark { listing, cursor: next })
   page.reply()
 }
 
