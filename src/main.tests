@@ -108,6 +108,10 @@ test "a wrong token closes the connection, even after a sign-in" {
 // Has the archivist make these changes to the catalog, on the connection "meera".
 fn catalog(requests: [Str]) {
   sign_in("meera", "meera")
+  amend(requests)
+}
+
+fn amend(requests: [Str]) {
   for request in requests { expect send("meera", request).starts_with("OK") }
 }
 
@@ -345,6 +349,117 @@ test "an order lists each tape once, and how to reassemble each excerpt" {
     start([])
     sign_in("later", "asha")
     expect send("later", "ORDER 1") == sheet
+  })
+}
+
+const demo: [u8] = embed "../demo/catalog.txt"
+
+// Enters the demo's catalog, which lies between its LOGIN and its QUIT.
+fn demo_catalog() {
+  text = demo.utf8_lossy()
+  lines = text.lines()
+  catalog(lines[1..lines.size - 1])
+}
+
+// Has Asha order these excerpts, and returns what CONFIRM printed.
+fn place_order(excerpts: [Str], checkout: Str = "CHECKOUT") -> Text {
+  fill_basket(excerpts)
+  _ = send("asha", checkout)
+  send("asha", "CONFIRM")
+}
+
+fn with_warnings(sheet: Str, warnings: [Str]) -> Text {
+  sheet.replace("\nOK ", "\n{warnings.join("\n")}\nOK ")
+}
+
+test "an order warns of damage that's marked later, for as long as it's marked" {
+  with_server(() => {
+    demo_catalog()
+    sheet = place_order(["NEWS-850625 00:00:30 00:00:40"])
+    expect sheet.starts_with("tape 1 B-9\n  read 1.1 00:00:58:00 00:01:12:00\nexcerpt 1 ")
+    orders = send("asha", "ORDERS")
+    amend(["DAMAGE B-9 00:01:02 00:01:05"])
+    warned = with_warnings(sheet, [
+      "warning excerpt 1 00:00:32:00 00:00:35:00 has 75 frames now damaged on B-9",
+    ])
+    expect send("asha", "ORDER 1") == warned
+
+    power_loss()
+    start([])
+    for name in ["asha", "meera"] {
+      close(name)
+      sign_in(name, name)
+    }
+
+    expect send("asha", "ORDER 1") == warned
+    expect send("asha", "ORDERS") == orders
+
+    amend(["DAMAGE B-9 00:01:11:24 00:01:20"])
+    expect send("asha", "ORDER 1") == with_warnings(sheet, [
+      "warning excerpt 1 00:00:32:00 00:00:42:00 has 76 frames now damaged on B-9",
+    ])
+    for change in ["REPAIR B-9 00:01:00 00:01:10", "UNRECORD B-9 00:00:30"] {
+      amend([change])
+      expect send("asha", "ORDER 1") == with_warnings(sheet, [
+        "warning excerpt 1 00:00:41:24 00:00:42:00 has 1 frame now damaged on B-9",
+      ])
+    }
+  })
+}
+
+test "an order warns only of frames that it calls sound, and only where it reads them" {
+  with_server(() => {
+    demo_catalog()
+    sheet = place_order([
+      "MONSOON-85 00:19:50 00:20:10",
+      "MONSOON-85 00:28:50 00:29:05",
+      "NEWS-850625 00:00:30 00:00:40",
+    ])
+    expect sheet.contains("\n  damaged ") and not sheet.contains("warning")
+    expect send("asha", "ORDER 1") == sheet
+    amend([
+      "DAMAGE U-102 00:15:00 00:15:08",
+      "DAMAGE B-7 00:41:04 00:41:05",
+      "DAMAGE U-102 00:01:42 00:01:50",
+      "DAMAGE B-9 00:01:00 00:01:10",
+    ])
+    expect send("asha", "ORDER 1") == with_warnings(sheet, [
+      "warning excerpt 1 00:20:04:00 00:20:05:00 has 25 frames now damaged on B-7",
+      "warning excerpt 1 00:20:06:00 00:20:08:00 has 50 frames now damaged on U-102",
+    ])
+    amend(["REPAIR B-7 00:00:00 01:00:00", "REPAIR U-102 00:00:00 01:00:00"])
+    expect send("asha", "ORDER 1") == sheet
+  })
+}
+
+test "excerpts that share a frame are each warned of it" {
+  with_server(() => {
+    demo_catalog()
+    sheet =
+      place_order(["NEWS-850625 00:00:30 00:00:40", "NEWS-850625 00:00:34 00:00:50"], "CHECKOUT 0")
+    amend(["DAMAGE B-9 00:01:02 00:01:05"])
+    expect send("asha", "ORDER 1") == with_warnings(sheet, [
+      "warning excerpt 1 00:00:32:00 00:00:35:00 has 75 frames now damaged on B-9",
+      "warning excerpt 2 00:00:34:00 00:00:35:00 has 25 frames now damaged on B-9",
+    ])
+  })
+}
+
+// The excerpt begins on Z, and A has the rest of it in two copies, the later one first.
+test "a warning has the excerpt's own number, and follows the tape list and not the parts" {
+  with_server(() => {
+    catalog([
+      "PROGRAM P 00:03:00 Title",
+      "RECORD P 00:00:00 00:01:00 Z 00:00:00",
+      "RECORD P 00:01:00 00:02:00 A 00:01:00",
+      "RECORD P 00:02:00 00:03:00 A 00:00:00",
+    ])
+    sheet = place_order(["P 00:00:00 00:00:01", "P 00:00:00 00:03:00"], "DROP 1\nCHECKOUT")
+    amend(["DAMAGE Z 00:00:00 00:00:01", "DAMAGE A 00:00:30 00:01:30"])
+    expect send("asha", "ORDER 1") == with_warnings(sheet, [
+      "warning excerpt 2 00:01:00:00 00:03:00:00 has 1,500 frames now damaged on A",
+      "warning excerpt 2 00:00:00:00 00:00:01:00 has 25 frames now damaged on Z",
+    ])
   })
 }
 
