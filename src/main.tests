@@ -499,6 +499,31 @@ test "an operator and an editor who follow the sheet get what was quoted" (seed:
   })
 }
 
+test "whatever becomes of the catalog, an order warns of just its spoiled frames" (seed: u64) {
+  with_server(() => {
+    var rng = random.new(seed)
+    var model = random_catalog(edit rng)
+    sign_in("asha", "asha")
+    var sheets = List<Text>()
+    for _ in 0..5 {
+      for _ in 0..1 + rng.below(5) {
+        wish = random_wish(edit rng, model, 0)
+        _ = send("asha", "MARK {wish.program} {wish.frames.text()}")
+      }
+
+      _ = send("asha", "CHECKOUT {rng.below(3)}")
+      sheets.push(send("asha", "CONFIRM"))
+      for _ in 0..10 {
+        make_correction(edit model, random_correction(edit rng, model))
+      }
+
+      for at, sheet in sheets {
+        expect send("asha", "ORDER {at + 1}") == model.order_today(sheet)
+      }
+    }
+  })
+}
+
 // The model of each researcher sees none of the others' requests, so a reply that depended on one
 // would fail. One name begins with another, and the last is the archivist's.
 test "each researcher's replies follow from their own requests and the catalog alone" (seed: u64) {

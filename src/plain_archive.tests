@@ -265,3 +265,38 @@ pub fn Archive.check_order(self, wanted: Wanted, quote: Str, number: Int, order:
   expect lines[lines.size - 1].starts_with("OK order {number} of ")
   expect order.ends_with("Z: {wanted.totals(time)}")
 }
+
+// ## Looking at an order later
+
+// Returns what ORDER has to print now, given what CONFIRM printed.
+pub fn Archive.order_today(self, order: Str) -> Text {
+  lines = order.lines()
+  split = lines.find_where(line => line.starts_with("excerpt")) else panic("not an order: {order}")
+  captures = capture(lines[..split])
+
+  // The frames that are called sound but would come out damaged, by excerpt and tape.
+  var spoiled = Map<(Text, Text), List<Int>>(), excerpts = List<Text>()
+  for line in lines[split..] {
+    words = line.words().list()
+    if words[0] == "excerpt" { excerpts.push(words[1]) }
+    ["sound", from, to, "from", "read", name, "at", into] = words else continue
+    for frame in frame_of(from)..frame_of(to) {
+      spot = captures.reads[name][frame_of(into) + frame - frame_of(from)]
+      if @damaged.has(spot) {
+        spoiled.get_or_insert((excerpts[excerpts.size - 1], spot.tape), []).push(frame)
+      }
+    }
+  }
+
+  var today = lines[..lines.size - 1].join("\n")
+  for excerpt in excerpts {
+    for tape in captures.tapes {
+      frames = spoiled.get((excerpt, tape)) else continue
+      extent = Stretch { start: frames[0], end: frames[frames.size - 1] + 1 }
+      count = counted(frames.size, "frame")
+      today.add("\nwarning excerpt {excerpt} {extent.text()} has {count} now damaged on {tape}")
+    }
+  }
+
+  "{today}\n{lines[lines.size - 1]}"
+}

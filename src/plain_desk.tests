@@ -134,8 +134,10 @@ pub fn Researcher.check_reply(edit self, archive: Archive, request: Request, rep
       labels = @orders.reversed().map(order => "{order.cut_text("\nOK ").1 else ""}\n")
       expect reply == "{labels.join("")}OK {@orders.size} listed"
     }
-    :order(number) =>
-      expect reply == (@orders.get(number - 1) else "ERR missing you have no order {number}")
+    :order(number) => {
+      today = @orders.get(number - 1).map(order => archive.order_today(order))
+      expect reply == (today else "ERR missing you have no order {number}")
+    }
   }
 }
 
