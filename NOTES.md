@@ -6,7 +6,6 @@
 - **Who keeps the catalog?** The spec doesn't say. Archivists do, through the same dialogue.
 - **How long does retrieval take?** The spec gives no figures. The ones in README.md are guesses for one deck, and leave out any wait behind other orders.
 - **Which timecode?** 25 frames a second, as Indian television uses.
-- **Should an order warn of damage that's marked after it was issued?** It doesn't: `ORDER` still calls those frames sound. It could print a warning without changing the order.
 - **May old orders be removed?** They never are, so a researcher's quota is for life, and several full quotas can still fill a small machine's memory. Expiring them, or moving them to disk, would lift that.
 - **Can a tape have over 100 damaged stretches?** The next mark is refused, so those frames count as sound until the archivist joins some marks, which calls sound frames damaged.
 - **How many connections may one person have?** Any number, so one who has signed in can take every place, or hold memory with large quotes, until they hang up.
@@ -20,6 +19,7 @@
 5. The order that I confirm is the one that I was quoted, and is still right for my basket and the archive at that moment.
 6. A confirmed order is issued once, and is never lost or changed.
 7. Only I see my basket and my orders, and only an archivist changes the catalog.
+8. Whenever I look at my order, I'm warned of every frame that it calls sound and that's now marked damaged where it's read, and of no other.
 
 ## Other rules
 - A margin stops at the ends of its program. An excerpt has to be inside its program when it's marked, and if the program is shortened later, the rest is reported as unavailable.
@@ -31,7 +31,7 @@
 - A basket is saved, and shared by its owner's connections. A quote lasts only as long as its connection and its sign-in.
 - A quote is stale while the basket differs from what was quoted, or the length, copies or damage of any program in it. A damage mark that reaches into a copy counts as a whole, even where it runs on outside. Undoing the change makes the quote good again.
 - A basket with nothing available can still be confirmed, as an order with no tapes.
-- Damage that's marked after an order was issued doesn't change that order.
+- Warnings are no part of an order, so they don't change its `OK` line, `ORDERS` or the quota of lines. The reply to `CONFIRM` has them too, if a mark was saved just after the order.
 - Tapes are listed in the order of their ids. Where tapes would do equally well, those that need less winding are favored, but the least total time isn't promised.
 - Excerpts that overlap or touch get the fewest splices as one stretch, so one of them may have a splice that it wouldn't need alone.
 - The totals of damaged and unavailable frames count each excerpt separately, with its margins.

@@ -64,6 +64,12 @@ OK order 1 of 2027-01-08T06:35:11.700Z: 3 excerpts from 2 tapes in 00:08:05, 25 
 
 The operator works down the tape list, and captures each `read`, whose timecodes are the tape's. The editor then lays each excerpt's parts end to end. A part's timecodes are the program's, and `at +…` says how far into the read it begins.
 
+A tape may be marked damaged after an order was issued, so look at `ORDER` before capturing. It prints the order as it was issued, with any warnings just before its `OK` line:
+
+    warning excerpt 3 00:00:32:00 00:00:35:00 has 75 frames now damaged on U-102
+
+A frame counts if the order calls it sound, margins included, and the place that it's read from is marked damaged now, even if that copy has been removed. There's a line for each excerpt and tape with such frames, by excerpt and then in the order of the tape list. Its timecodes are the program's, from the first such frame to the out point of the last, and its count leaves out any others between them.
+
 ## Commands
 A request is one line. A reply ends with its only line that begins with `OK` or `ERR`, and the word after `ERR` is a reason from src/reply.stet, or `idle`. A timecode is `HH:MM:SS:FF` at 25 frames a second, or `HH:MM:SS`. An out point is the first frame that's left out. Commands and ids may be in any case.
 
@@ -76,7 +82,7 @@ A request is one line. A reply ends with its only line that begins with `OK` or 
 | | `MARK program in out`, `BASKET`, `DROP excerpt`, `CLEAR` | Fills, shows and empties your basket |
 | | `CHECKOUT [seconds]` | Quotes, with margins of 2 seconds or that many |
 | | `CONFIRM` | Orders what was quoted, and empties the basket |
-| | `ORDERS`, `ORDER number` | Lists your orders, or shows one again |
+| | `ORDERS`, `ORDER number` | Lists your orders, or shows one again, with any warnings |
 | Archivists too | `PROGRAM program length title` | Adds or corrects a program |
 | | `SHOT program in out description`, `UNSHOT program in` | Adds or removes a shot |
 | | `RECORD program in out tape position`, `UNRECORD tape position` | Adds or removes a copy, which begins at that position on the tape |
@@ -99,6 +105,8 @@ Finding the fewest tapes is NP-hard, so the search has a budget. If a tangled ba
 
 `CONFIRM` saves the very plan that its quote holds. These proofs end at the plan, so its time and its printed text are only tested. They don't say that a request is accepted, or that a plan is found.
 
+**Warnings** (src/warnings.stet). The frames that are found for an excerpt and a tape are exactly those that the order calls sound and reads from a place on that tape that's now marked damaged. Turning them into lines, with their order, timecodes and counts, is only tested.
+
 **Saved data** (src/state.stet and src/session.stet). No command can break these:
 - An order is never changed or removed, and saving one empties its owner's basket.
 - Copies don't overlap on a tape, if they didn't before, and a new archive has none. A program is never removed.
@@ -117,7 +125,7 @@ The proofs take the store's word for how its tables work.
 
 ## What's only tested
 - That valid requests are accepted, that a plan is always found, that it takes the fewest tapes and then the fewest splices, and that it favors less winding.
-- The printed quote and order, with their time and totals. Random archives are entered through the dialogue, and each sheet is followed a frame at a time, against a plain model (src/plain_archive.tests). test/run.stet follows the largest orders through the built server, and sees the `note` on a tangled one.
+- The printed quote and order, with their time and totals. Random archives are entered through the dialogue, and each sheet is followed a frame at a time, against a plain model (src/plain_archive.tests), and again for its warnings as the catalog changes. test/run.stet follows the largest orders through the built server, and sees the `note` on a tangled one.
 - Exactly when a quote goes stale, and what the catalog's and the basket's commands do. Random dialogues of three people are compared with a model of each one alone (src/plain_desk.tests). Searching and shot lists have only fixed examples.
 - Sign-in, and that an order is issued once and survives races, crashes and a failing disk. After a lost reply, the basket and the orders show what became of the change.
 - The quotas, and that someone who hasn't signed in gives up their place at a full desk.

@@ -630,8 +630,29 @@ test "damage that's marked during a CONFIRM comes either before the order or aft
     if confirmed.starts_with("ERR stale") {
       expect send("asha", "CHECKOUT").contains("25 frames damaged")
     } else {
-      expect send("asha", "ORDER 1") == confirmed and not confirmed.contains("damaged")
+      warned = send("asha", "ORDER 1")
+      amend(["REPAIR U-2 00:01:35 00:01:36"])
+      issued = send("asha", "ORDER 1")
+      expect not issued.contains("damaged")
+        and warned == with_warnings(issued, [
+          "warning excerpt 1 00:00:35:00 00:00:36:00 has 25 frames now damaged on U-2",
+        ])
+
+      // The mark may have been saved by the time that the order was printed.
+      expect confirmed == issued or confirmed == warned
     }
+  })
+}
+
+test "ORDER warns of a mark that's still being saved" {
+  with_server(() => {
+    catalog(archive)
+    sheet = place_order(["NEWS 00:00:30 00:00:40"])
+    set_disk_fault(:slow(2s))
+    _ = write_bytes("meera", "DAMAGE U-2 00:01:35 00:01:36\n", 100ms)
+    expect send("asha", "ORDER 1") == with_warnings(sheet, [
+      "warning excerpt 1 00:00:35:00 00:00:36:00 has 25 frames now damaged on U-2",
+    ])
   })
 }
 

@@ -6,6 +6,7 @@ import ./catalog
 import ./checkout { Quote }
 import ./protocol { BasketChange, Command, Correction, Listing }
 import ./reply { Refusal }
+import ./sheets
 import ./staff { User }
 import ./state { Basket, Order, State }
 import ./timecode { Frame }
@@ -114,7 +115,7 @@ fn by_showing_order(edit state: State, secret: Secret, number: Int) -> ProofOnly
     fails nothing {
   claim result
 
-  cannot_tell(edit state, secret, world => world.order_of(secret.user, number))
+  cannot_tell(edit state, secret, world => sheets.order(world, secret.user, number))
 }
 
 fn by_correcting(edit state: State, secret: Secret, correction: Correction) -> ProofOnly<Bool>

@@ -34,7 +34,7 @@ pub fn Session.run(edit self, command: Command) -> Reply {
     :basket(request) => save(@user, (state, user, _) => basket.change(edit state, user, request))
     :checkout(margin) => @check_out(margin)
     :confirm => @confirm()
-    :show_order(number) => @show_order(@settled_state(), number)
+    :show_order(number) => sheets.order(@settled_state(), @user, number)
     :catalog(correction) => save(@user, (state, user, _) => {
       user.check_is_archivist()
       catalog.correct(edit state, correction)
@@ -61,11 +61,7 @@ fn Session.confirm(edit self) -> Reply {
   quote = @quote else fail Refusal(:missing, "there's no quote to confirm, so CHECKOUT first")
   number = save(@user, (state, user, now) => checkout.confirm(edit state, user, quote, now))
   @quote = none
-  @show_order(database.state(), number)
-}
-
-fn Session.show_order(self, saved: State, number: Int) -> Reply {
-  sheets.order(number, saved.order_of(@user, number))
+  sheets.order(database.state(), @user, number)
 }
 
 // Read baskets and orders from this, since a change whose reply was lost may still be on its way to

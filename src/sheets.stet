@@ -5,8 +5,10 @@ import ./planner/parts { Part }
 import ./planner/plans { Clip, Plan }
 import ./reply { Reply }
 import ./spans { Span }
-import ./state { Order }
+import ./staff { User }
+import ./state { Order, State }
 import ./timecode
+import ./warnings { Warning }
 
 // Shows each excerpt, and under it whatever won't come back sound.
 pub fn quote(plan: Plan) -> Reply {
@@ -27,9 +29,15 @@ pub fn quote(plan: Plan) -> Reply {
   Reply { lines, summary: "quote: {totals(plan, plan.seconds())}. CONFIRM orders it" }
 }
 
-// Shows the tape list, and then how to reassemble each excerpt from the reads.
-pub fn order(number: Int, issued: Order) -> Reply {
-  plan = issued.plan
+// Shows an order as it was issued, and then any damage that has been marked since.
+pub fn order(state: State, user: User, number: Int) -> Reply {
+  issued = state.order_of(user, number)
+  lines = directions(issued.plan) + warning_lines(state, issued.plan)
+  Reply { lines, summary: label(number, issued) }
+}
+
+// The tape list, and then how to reassemble each excerpt from the reads.
+fn directions(plan: Plan) -> List<Text> {
   var lines = List<Text>()
   for load_at, load in plan.loads {
     lines.push("tape {load_at + 1} {load.tape}")
@@ -43,7 +51,7 @@ pub fn order(number: Int, issued: Order) -> Reply {
     for part in clip.parts { lines.push("  {instruction(part, plan.loads)}") }
   }
 
-  Reply { lines, summary: label(number, issued) }
+  lines
 }
 
 pub fn label(number: Int, issued: Order) -> Text {
@@ -62,6 +70,17 @@ fn instruction(part: Part, loads: [Load]) -> Text {
 }
 
 fn read_name(load_at: Size, read_at: Size) -> Text { "{load_at + 1}.{read_at + 1}" }
+
+fn warning_lines(state: State, plan: Plan) -> List<Text> {
+  plan.clips.flat_map(clip => warnings.for_clip(state, clip).map(it => warning_line(clip, it)))
+}
+
+fn warning_line(clip: Clip, warning: Warning) -> Text {
+  stretches = warning.stretches
+  extent = Span { start: stretches[0].start, end: stretches[stretches.size - 1].end }
+  count = stretches.sum(frames => Int(frames.size())).with_noun("frame", "frames")
+  "warning excerpt {clip.excerpt.number} {extent.timecodes()} has {count} now damaged on {warning.tape}"
+}
 
 type Flaw = damaged | unavailable
 

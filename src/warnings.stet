@@ -1,0 +1,78 @@
+// Finds the frames of an order that have been marked damaged since it was issued.
+import ./names { Id }
+import ./planner/parts { Part }
+import ./planner/plans { Clip }
+import ./promises { is_damaged }
+import ./spans { covers, run_forward, Span }
+import ./state { State }
+import ./timecode { Frame }
+
+// `stretches` are in the program's timecode.
+pub data Warning { tape: Id, stretches: List<Span> }
+
+// The part calls this frame sound, and reads it from a place on this tape that's marked damaged.
+spec fn is_spoiled(part: Part, state: State, tape: Id, frame: Int) -> Bool {
+  part.source is some(source)
+    and source.tape == tape
+    and not source.is_damaged
+    and part.frames.start <= frame < part.frames.end
+    and is_damaged(state, tape, source.stretch.start + (frame - part.frames.start))
+}
+
+// Returns a warning for each tape that has such frames, in the order of their ids, like a tape
+// list.
+pub fn for_clip(state: State, clip: Clip) -> List<Warning> {
+  claim every warning in result {
+    warning.stretches.size > 0 and run_forward(warning.stretches)
+  }
+
+  claim every tape: Id {
+    every frame: Int {
+      (any warning in result { warning.tape == tape and covers(warning.stretches, frame) })
+        == any part in clip.parts { is_spoiled(part, state, tape, frame) }
+    }
+  }
+
+  tapes = Set.of(clip.parts.filter_map(part => part.source?.tape)).keys().sorted()
+  prove every part in clip.parts {
+    if part.source is some(source) { tapes.has(source.tape) }
+  }
+
+  tapes.filter_map(tape => {
+    stretches = spoiled_on(state, tape, clip.parts)
+    if stretches.is_empty() { none } else { Warning { tape, stretches } }
+  })
+}
+
+fn spoiled_on(state: State, tape: Id, parts: [Part]) -> List<Span> {
+  claim run_forward(result)
+  claim every frame: Int {
+    covers(result, frame) == any part in parts { is_spoiled(part, state, tape, frame) }
+  }
+
+  damage = state.damage_on(tape)
+  var found = List<Span>()
+  for part in parts {
+    if part.source is some(source) and source.tape == tape and not source.is_damaged {
+      found += damaged_among(part.frames, source.stretch.start, damage)
+    }
+  }
+
+  spans.join(found)
+}
+
+// Returns those of a program's `frames` that are damaged, if they're on the tape from `position`
+// on.
+fn damaged_among(frames: Span, position: Frame, damage: [Span]) -> List<Span> {
+  claim every frame: Int {
+    covers(result, frame)
+      == (frames.has(frame) and covers(damage, position + (frame - frames.start)))
+  }
+
+  shift = position - frames.start
+  damage.filter_map(stretch => {
+    start = max(stretch.start - shift, frames.start)
+    end = min(stretch.end - shift, frames.end)
+    if start < end { Span { start, end } } else { none }
+  })
+}
