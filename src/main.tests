@@ -4,7 +4,7 @@ import tasks
 import server/scenarios {
   close, power_loss, send_sigterm, set_disk_fault, start, wait, write_bytes,
 }
-import ./plain_archive { Archive }
+import ./plain_archive { Archive, Stretch }
 import ./plain_desk { random_correction, random_wish, Researcher }
 
 with scenarios
@@ -460,6 +460,36 @@ test "a warning has the excerpt's own number, and follows the tape list and not 
       "warning excerpt 2 00:01:00:00 00:03:00:00 has 1,500 frames now damaged on A",
       "warning excerpt 2 00:00:00:00 00:00:01:00 has 25 frames now damaged on Z",
     ])
+  })
+}
+
+test "a worn tape takes 1,000 damaged stretches, and an order avoids the last of them" {
+  with_server(() => {
+    catalog([
+      "PROGRAM WORN 01:00:00 Worn",
+      "RECORD WORN 00:00:00 01:00:00 W-1 00:00:00",
+      "RECORD WORN 00:00:00 01:00:00 W-2 00:10:00",
+    ])
+    dropouts = List.filled_by(999, second => Stretch { start: second * 25, end: second * 25 + 1 })
+    _ = send("meera", dropouts.map(dropout => "DAMAGE W-1 {dropout.text()}").join("\n"))
+    expect send("meera", "DAMAGE W-1 00:30:00 00:30:05") == "OK W-1 has 1,000 damaged stretches"
+    listing = send("meera", "TAPE W-1")
+    expect listing.lines().count(line => line.starts_with("damaged ")) == 1_000
+
+    (lines, _) = place_order(["WORN 00:30:00 00:30:05"], "CHECKOUT 0").cut_text("\nOK ")
+    expect lines == """
+      tape 1 W-2
+        read 1.1 00:40:00:00 00:40:05:00
+      excerpt 1 WORN 00:30:00:00 00:30:05:00 with margins 00:30:00:00 00:30:05:00
+        sound 00:30:00:00 00:30:05:00 from read 1.1 at +00:00:00:00
+      """
+
+    for request in ["DAMAGE W-1 00:50:00 00:50:01", "REPAIR W-1 00:30:02 00:30:03"] {
+      expect send("meera", request).starts_with("ERR full")
+      expect send("meera", "TAPE W-1") == listing
+    }
+
+    expect send("meera", "DAMAGE W-1 00:30:05 00:30:06") == "OK W-1 has 1,000 damaged stretches"
   })
 }
 
