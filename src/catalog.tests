@@ -1,3 +1,6 @@
+import random
+import ./plain_archive { Archive, Spot, Stretch }
+import ./plain_desk
 import ./protocol
 
 fn run(edit state: State, line: Str) -> Text {
@@ -83,4 +86,48 @@ test "a tape has up to 100 damaged stretches, and a wider mark joins them" {
   expect run(edit state, "DAMAGE T 00:09:00 00:09:01") fails Refusal { reason: :full, .. }
   expect run(edit state, "REPAIR T 00:00:00:01 00:00:00:02") fails Refusal { reason: :full, .. }
   expect run(edit state, "DAMAGE T 00:00:00 00:09:01") == "T has 1 damaged stretch"
+}
+
+// Makes the correction in the catalog and in its model, which have to agree on the answer.
+fn correct_both(edit state: State, edit model: Archive, correction: plain_desk.Correction) {
+  expected = plain_desk.correct(edit model, correction)
+  _ = run(edit state, correction.line()) catch refusal {
+    expect "ERR {refusal.reason.name}" == expected
+    return
+  }
+
+  expect expected == "OK"
+}
+
+fn spots_of(stretches: [Span]) -> Set<Spot> {
+  places = stretches.flat_map(stretch => List.filled_by(stretch.size(), i => stretch.start + i))
+  Set.of(places.map(place => Spot { tape: "T", place }))
+}
+
+test "however worn a tape is, its marks are kept unless they'd pass 1,000 stretches" (seed: u64) {
+  var rng = random.new(seed), state = State {}, model = Archive {}
+  correct_both(edit state, edit model, :program("A", 1))
+  correct_both(
+    edit state,
+    edit model,
+    :record("A", Stretch { start: 0, end: 1 }, Spot { tape: "T", place: 0 }),
+  )
+
+  marked = if rng.below(4) == 0 { rng.below(1_000) } else { 1_000 - rng.below(3) }
+  stretches = List.filled_by(marked, i => Span { start: 8 * i, end: 8 * i + 3 })
+  state.damage.put("T", Damage { stretches })
+  model.damaged = spots_of(stretches)
+
+  for _ in 0..30 {
+    start = rng.below(8_100)
+    stretch = Stretch { start, end: start + 1 + rng.below(1 + rng.below(8)) }
+    correction: plain_desk.Correction = if rng.below(2) == 0 {
+      :damage("T", stretch)
+    } else {
+      :repair("T", stretch)
+    }
+
+    correct_both(edit state, edit model, correction)
+    expect spots_of(state.damage_on("T")) == model.damaged
+  }
 }

@@ -49,13 +49,17 @@ pub fn correct(edit archive: Archive, correction: Correction) -> Text {
     }
     :damage(tape, stretch) | :repair(tape, stretch) => {
       if not archive.cells.any((spot, _) => spot.tape == tape) { return "ERR missing" }
+      var damaged = copy archive.damaged
       for spot in spots_in(tape, stretch) {
-        if correction is :damage(..) {
-          archive.damaged.add(spot)
-        } else {
-          archive.damaged.swap_remove(spot)
-        }
+        if correction is :damage(..) { damaged.add(spot) } else { damaged.swap_remove(spot) }
       }
+
+      stretch_count = damaged.count(spot => {
+        spot.tape == tape and not damaged.has(Spot { tape, place: spot.place - 1 })
+      })
+
+      if stretch_count > 1_000 { return "ERR full" }
+      archive.damaged = damaged
     }
   }
 
