@@ -7,7 +7,6 @@
 - **How long does retrieval take?** The spec gives no figures. The ones in README.md are guesses for one deck, and leave out any wait behind other orders.
 - **Which timecode?** 25 frames a second, as Indian television uses.
 - **May old orders be removed?** They never are, so a researcher's quota is for life, and several full quotas can still fill a small machine's memory. Expiring them, or moving them to disk, would lift that.
-- **Can a tape have over 100 damaged stretches?** The next mark is refused, so those frames count as sound until the archivist joins some marks, which calls sound frames damaged.
 - **How many connections may one person have?** Any number, so one who has signed in can take every place, or hold memory with large quotes, until they hang up.
 - **Should `FIND` forgive spelling?** It ignores case, but accents, no-break spaces and invisible joiners count. So the two ways to type Marathi's eyelash ra don't find each other.
 
@@ -39,5 +38,4 @@
 - Any refusal before sign-in closes the connection, as do a line of over 2,048 bytes and 30 minutes of silence. Blank lines get no reply.
 - `LOGIN` has to be among a connection's first ten lines, counting blank ones. Until then, a connection that's been quiet for 5 seconds gives up its place if the desk is full. Someone who has signed in never does.
 - An id is up to 40 letters, digits and `-_./`. A title or a description is up to 1,000 bytes, with no control characters. A program or a tape is up to 24 hours long.
-- The quotas are 100 excerpts in a basket, 100 copies of a program, 100 damaged stretches on a tape and 100,000 orders for a researcher, with 1,000,000 lines in all. `CONFIRM` refuses an order that doesn't fit, and leaves the basket. Orders that were saved before lines were counted have none against them.
-- `CHECKOUT` refuses a basket whose excerpts cross over 12,000 copies and damaged stretches in all. A single excerpt always fits.
+- The quotas are 100 excerpts in a basket, 100 copies of a program, 1,000 damaged stretches on a tape and 100,000 orders for a researcher, with 1,000,000 lines in all. A `DAMAGE` or a `REPAIR` that would leave more stretches is refused, and changes nothing. `CONFIRM` refuses an order that doesn't fit, and leaves the basket. Orders that were saved before lines were counted have none against them.

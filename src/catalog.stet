@@ -7,7 +7,7 @@ import ./state { Damage, Entry, Program, Shot, State }
 import ./timecode { Frame }
 
 const max_copies_per_program = 100
-const max_damaged_stretches_per_tape = 100
+const max_damaged_stretches_per_tape = 1_000
 
 pub fn correct(edit state: State, correction: Correction) -> Reply {
   summary = match correction {

@@ -75,11 +75,11 @@ test "a program has up to 100 copies" {
   }
 }
 
-test "a tape has up to 100 damaged stretches, and a wider mark joins them" {
+test "a tape has up to 1,000 damaged stretches, and a wider mark joins them" {
   var state = with_program()
   expect run(edit state, "DAMAGE T 00:00:00 00:00:01") fails Refusal { reason: :missing, .. }
   _ = run(edit state, "RECORD A 00:00:00 00:10:00 T 00:00:00")
-  for i in 0..100 {
+  for i in 0..1_000 {
     _ = correct(edit state, :damage("T", Span { start: 5 * i, end: 5 * i + 3 }))
   }
 

@@ -9,8 +9,7 @@ import ./staff { User }
 import ./state { Entry, Order, State }
 import ./timecode { Frame }
 
-// This bounds the work and the size of a plan. Any one excerpt is within it, since the catalog's
-// quotas allow it 100 copies with 100 damaged stretches each.
+// This bounds the work and the size of a plan. Even one excerpt may be over it, on worn tapes.
 const max_intricacy = 12_000
 
 // Orders stay in memory for good, so these bound both their number and their size.

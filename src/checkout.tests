@@ -8,12 +8,12 @@ fn plan_of(excerpt_count: Int, tapes_each: Int, damage_per_tape: Int) -> Plan {
   var job = Job { excerpts: [], margin: 0, holdings: Map() }
   for number in 1..=excerpt_count {
     program = Id(number.zero_pad(40))
-    length = max(tapes_each, 1) * 1_000
+    length = max(tapes_each, 1) * 5_000
     job.excerpts.push(Excerpt { number, program, frames: Span { start: 0, end: length } })
     recordings = List.filled_by(tapes_each, i => Recording {
       tape: Id((number * 100 + i).zero_pad(40)),
       position: 0,
-      frames: Span { start: i * 1_000, end: (i + 1) * 1_000 },
+      frames: Span { start: i * 5_000, end: (i + 1) * 5_000 },
       damage,
     })
 
@@ -26,8 +26,15 @@ fn plan_of(excerpt_count: Int, tapes_each: Int, damage_per_tape: Int) -> Plan {
 data Encoded is bytes.Bytes { plan: Plan }
 
 test "whatever a researcher orders, it comes to under 100 MB, and others can still order" {
-  (excerpt_count, tapes_each, damage_per_tape) =
-    each((1, 100, 100), (100, 100, 0), (100, 1, 100), (100, 1, 0), (100, 0, 0), (3, 2, 1))
+  (excerpt_count, tapes_each, damage_per_tape) = each(
+    (1, 100, 100),
+    (1, 11, 1_000),
+    (100, 100, 0),
+    (100, 1, 100),
+    (100, 1, 0),
+    (100, 0, 0),
+    (3, 2, 1),
+  )
   plan = plan_of(excerpt_count, tapes_each, damage_per_tape)
   size = bytes.encode(Encoded { plan }).size
   var state = State {}

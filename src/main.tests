@@ -471,7 +471,7 @@ test "a worn tape takes 1,000 damaged stretches, and an order avoids the last of
       "RECORD WORN 00:00:00 01:00:00 W-2 00:10:00",
     ])
     dropouts = List.filled_by(999, second => Stretch { start: second * 25, end: second * 25 + 1 })
-    _ = send("meera", dropouts.map(dropout => "DAMAGE W-1 {dropout.text()}").join("\n"))
+    for dropout in dropouts { amend(["DAMAGE W-1 {dropout.text()}"]) }
     expect send("meera", "DAMAGE W-1 00:30:00 00:30:05") == "OK W-1 has 1,000 damaged stretches"
     listing = send("meera", "TAPE W-1")
     expect listing.lines().count(line => line.starts_with("damaged ")) == 1_000
