@@ -94,7 +94,7 @@ The quoted time is for one deck: two minutes to handle each tape, reading at the
 
 A tape takes up to 1,000 damaged stretches. `CHECKOUT` refuses a basket whose excerpts, with their margins, cross over 12,000 copies and damaged stretches in all. On worn tapes even a single excerpt may do so, and the researcher then marks a shorter one.
 
-Finding the fewest tapes is NP-hard, so the search has a budget. If a tangled basket uses it up, the quote has a `note` that fewer tapes might do. Even then, no tape in the order is spare. The largest baskets took under a second to quote, and didn't hold up other clients.
+Finding the fewest tapes is NP-hard, so the search has a budget. If a tangled basket uses it up, the quote has a `note` that fewer tapes might do. Even then, no tape in the order is spare. The largest baskets took about a second and a half to quote, and didn't hold up other clients.
 
 ## What's proved
 **Quotes and orders** (src/promises.stet). These hold of the plan behind every quote, for the saved basket and catalog at that moment. They hold again at the moment that an order is saved, whichever command saves it.

@@ -1,19 +1,23 @@
 // Puts the largest orders through the built server, follows each order as a deck operator would,
 // and checks that it's still there after the server is killed. Then one person orders all that they
 // may, which has to leave room for the others.
+import error
 import exec
 import io
 import net
 import random
 import settings
+import tasks
 import server/listener
 import /src/timecode { format }
 
 const token = "meera-0123456789abcdef"
 const other_token = "asha-0123456789abcdef"
 const hour = 90_000
+const worn_length = 1_000 * 900
+const worn_excerpt = 119 * 900
 
-type Client { connection: listener.Connection }
+type Client { socket: net.Conn, connection: listener.Connection }
 
 // Returns a reply's lines, and the last of them is its OK or ERR.
 fn Client.receive(edit self) -> List<Text> {
@@ -34,6 +38,27 @@ fn Client.tell(edit self, request: Str) -> List<Text> {
   lines = @ask(request)
   verify(lines[lines.size - 1].starts_with("OK"), "{request} gave {lines}")
   lines
+}
+
+fn server_port() -> net.Port { settings.port("PORT") else panic("PORT isn't set") }
+
+fn sign_in() -> Client {
+  socket = net.connect("127.0.0.1", server_port())
+  connection = listener.wrap_outgoing(socket.id(), 60s)
+  var client = Client { socket, connection }
+  _ = client.receive()
+  _ = client.tell("LOGIN {token}")
+  client
+}
+
+// Marks each tape on a connection of its own, so that the marks share their waits for the disk.
+fn mark_damage(damage: Map<Text, List<(Int, Int)>>) {
+  _ = tasks.map(damage.keys(), max_tasks: 50, tape => {
+    var client = sign_in()
+    for (start, end) in damage[tape] {
+      _ = client.tell("DAMAGE {tape} {format(start)} {format(end)}")
+    }
+  })
 }
 
 fn verify(holds: Bool, complaint: Str) {
@@ -107,28 +132,35 @@ fn Shelves.follow(self, sheet: [Text], total: Int) {
   verify(played == total and assembled == total, "{played} frames read and {assembled} assembled")
 }
 
-// One program with all the copies and damage that it may have.
+// One program with all the copies and damage that it may have. The whole of it is too intricate,
+// and `worn_excerpt`, at its end, only just fits.
 fn order_worn_program(
   edit client: Client,
   edit shelves: Shelves,
   edit rng: random.Rng,
 ) -> List<Text> {
-  _ = client.tell("PROGRAM WORN {format(hour)} Worn")
+  _ = client.tell("PROGRAM WORN {format(worn_length)} Worn")
   for number in 0..100 {
     tape = "W{number}"
-    shelves.record(edit client, "WORN", 0, hour, tape)
-    for slot in 0..100 {
+    shelves.record(edit client, "WORN", 0, worn_length, tape)
+    for slot in 0..1_000 {
       start = slot * 900 + rng.below(500)
       end = start + 1 + rng.below(300)
       shelves.damage.get_or_insert(tape, []).push((start, end))
-      _ = client.tell("DAMAGE {tape} {format(start)} {format(end)}")
     }
   }
 
-  for _ in 0..2 { _ = client.tell("MARK WORN 00:00:00 {format(hour)}") }
-  verify(client.ask("CHECKOUT")[0].starts_with("ERR full"), "too intricate a basket was quoted")
+  mark_damage(shelves.damage)
+  _ = client.tell("MARK WORN 00:00:00 {format(worn_length)}")
+  verify(client.ask("CHECKOUT")[0].starts_with("ERR full"), "too intricate an excerpt was quoted")
+  _ = client.tell("CLEAR")
+  for _ in 0..2 {
+    _ = client.tell("MARK WORN {format(worn_length - worn_excerpt)} {format(worn_length)}")
+  }
+
+  verify(client.ask("CHECKOUT 0")[0].starts_with("ERR full"), "too intricate a basket was quoted")
   _ = client.tell("DROP 2")
-  _ = client.tell("CHECKOUT")
+  _ = client.tell("CHECKOUT 0")
   client.tell("CONFIRM")
 }
 
@@ -174,9 +206,9 @@ fn order_without_end(edit client: Client) {
   }
 }
 
-fn with_server(talk: fn(edit Client) fails listener.EndReason) {
+fn with_server(talk: fn(edit Client) fails listener.EndReason | error.Error | settings.Invalid) {
   program = Env.get("PROGRAM") else panic("PROGRAM isn't set")
-  port = settings.port("PORT") else panic("PORT isn't set")
+  port = server_port()
   command = exec.any_program(program, ["--listen", "127.0.0.1:{port}", "--staff", "staff"])
   memory = exec.EnvVar { name: "STET_MEMORY", value: "512M" }
   :started(server) = exec.start(command, exec.Start {
@@ -187,10 +219,7 @@ fn with_server(talk: fn(edit Client) fails listener.EndReason) {
 
   if Exec.stream(server, :output)?.next() is none { panic("the server didn't start") }
 
-  socket = net.connect("127.0.0.1", port)
-  var client = Client { connection: listener.wrap_outgoing(socket.id(), 60s) }
-  _ = client.receive()
-  _ = client.tell("LOGIN {token}")
+  var client = sign_in()
   talk(edit client)
   _ = exec.stop(server, :kill, 10s)
 }
@@ -203,7 +232,7 @@ fn main() {
     sheets.push(order_scattered_programs(edit client, edit shelves, edit rng))
   })
 
-  shelves.follow(sheets[0], hour)
+  shelves.follow(sheets[0], worn_excerpt)
   shelves.follow(sheets[1], 100 * 2_000)
   with_server(client => {
     for at, sheet in sheets {

@@ -57,11 +57,23 @@ pub fn Recording.steady_part(self, frames: Span) -> Span {
   Span { start, end }
 }
 
+// Leaves out the damage that none of these frames has.
+pub fn Recording.narrowed_to(self, frames: Span) -> Recording {
+  claim every frame in frames.start..frames.end {
+    condition_in(result, frame) == condition_in(self, frame)
+  }
+
+  damage = @damage.filter(stretch => @reaches(stretch, frames))
+  Recording { tape: @tape, position: @position, frames: @frames, damage }
+}
+
 // Counts this copy, if it has any of these frames, and each damaged stretch among them.
 pub fn Recording.crossings(self, frames: Span) -> Int {
   if not @frames.overlaps(frames) { return 0 }
-  shift = @shift()
-  1 + @damage.count(
-    stretch => stretch.start - shift < frames.end and frames.start < stretch.end - shift
-  )
+  1 + @damage.count(stretch => @reaches(stretch, frames))
+}
+
+// Whether a stretch of the tape overlaps the place of these frames of the program.
+fn Recording.reaches(self, stretch: Span, frames: Span) -> Bool {
+  stretch.start - @shift() < frames.end and frames.start < stretch.end - @shift()
 }

@@ -43,9 +43,11 @@ pub fn survey(recordings: [Recording], range: Span) -> List<Segment> {
     range.contains(segment.frames) and has_every_choice(segment, recordings)
   }
 
+  // Each segment looks through all the damage, and CHECKOUT limits only what's in the range.
+  narrowed = recordings.map(recording => recording.narrowed_to(range))
   var segments = List<Segment>(), start = range.start
   while start < range.end {
-    segment = first_segment(recordings, Span { start, end: range.end })
+    segment = first_segment(narrowed, Span { start, end: range.end })
     start = segment.frames.end
     segments.push(segment)
   }
