@@ -127,7 +127,7 @@ The proofs take the store's word for how its tables work.
 
 ## What's only tested
 - That valid requests are accepted, that a plan is always found, that it takes the fewest tapes and then the fewest splices, and that it favors less winding.
-- The printed quote and order, with their time and totals. Random archives are entered through the dialogue, and each sheet is followed a frame at a time, against a plain model (src/plain_archive.tests), and again for its warnings as the catalog changes. test/run.stet follows the largest orders through the built server, and sees the `note` on a tangled one.
+- The printed quote and order, with their time and totals. Random archives are entered through the dialogue, and each sheet is followed a frame at a time, against a plain model (src/plain_archive.tests), and again for its warnings as the catalog changes. test/run.stet follows the largest orders through the built server, and sees the `note` on a tangled one and 10,000 warnings on another.
 - Exactly when a quote goes stale, and what the catalog's and the basket's commands do. Random dialogues of three people are compared with a model of each one alone (src/plain_desk.tests). Searching and shot lists have only fixed examples.
 - Sign-in, and that an order is issued once and survives races, crashes and a failing disk. After a lost reply, the basket and the orders show what became of the change.
 - The quotas, and that someone who hasn't signed in gives up their place at a full desk.

@@ -34,7 +34,7 @@ pub fn Session.run(edit self, command: Command) -> Reply {
     :basket(request) => save(@user, (state, user, _) => basket.change(edit state, user, request))
     :checkout(margin) => @check_out(margin)
     :confirm => @confirm()
-    :show_order(number) => sheets.order(@settled_state(), @user, number)
+    :show_order(number) => @show_order(number)
     :catalog(correction) => save(@user, (state, user, _) => {
       user.check_is_archivist()
       catalog.correct(edit state, correction)
@@ -62,6 +62,11 @@ fn Session.confirm(edit self) -> Reply {
   number = save(@user, (state, user, now) => checkout.confirm(edit state, user, quote, now))
   @quote = none
   sheets.order(database.state(), @user, number)
+}
+
+fn Session.show_order(self, number: Int) -> Reply {
+  saved = @settled_state()
+  compute(() => sheets.order(saved, @user, number))
 }
 
 // Read baskets and orders from this, since a change whose reply was lost may still be on its way to

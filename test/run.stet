@@ -185,18 +185,34 @@ fn order_scattered_programs(
   client.tell("CONFIRM")
 }
 
-// The longest sheet that one excerpt can have, over and over until it's refused.
-fn order_without_end(edit client: Client) {
+// A full basket from 100 tapes that are all damaged afterward, which has the most warnings.
+fn order_before_damage(edit client: Client) {
   _ = client.tell("PROGRAM TORN {format(hour)} Torn")
+  var damage = Map<Text, List<(Int, Int)>>()
   for number in 0..100 {
     tape = number.zero_pad(40)
     start = number * 900
     _ = client.tell("RECORD TORN {format(start)} {format(start + 899)} {tape} 00:00:00")
-    for slot in 1..=100 {
-      _ = client.tell("DAMAGE {tape} {format(slot * 8)} {format(slot * 8 + 1)}")
+    _ = client.tell("MARK TORN 00:00:00 {format(hour)}")
+    damage[tape] = List.filled_by(100, slot => (slot * 8 + 8, slot * 8 + 9))
+  }
+
+  _ = client.tell("CHECKOUT")
+  var sheet = client.tell("CONFIRM")
+  mark_damage(damage)
+  for excerpt in 1..=100 {
+    for number, tape in damage.keys() {
+      frames = "{format(number * 900 + 8)} {format(number * 900 + 801)}"
+      warning = "warning excerpt {excerpt} {frames} has 100 frames now damaged on {tape}"
+      sheet.insert(sheet.size - 1, warning)
     }
   }
 
+  verify(client.tell("ORDER 3") == sheet, "the warnings are wrong")
+}
+
+// The longest sheet that TORN can have, over and over until it's refused.
+fn order_without_end(edit client: Client) {
   loop {
     _ = client.tell("MARK TORN 00:00:00 {format(hour)}")
     _ = client.tell("CHECKOUT")
@@ -239,6 +255,7 @@ fn main() {
       verify(client.tell("ORDER {at + 1}") == sheet, "an order changed")
     }
 
+    order_before_damage(edit client)
     order_without_end(edit client)
     for request in [
       "LOGIN {other_token}",
