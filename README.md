@@ -12,7 +12,7 @@ Then, in another terminal, load the demo's catalog and connect:
     nc 127.0.0.1 7025 < demo/catalog.txt
     nc 127.0.0.1 7025
 
-The staff file has a line of `name role token` for each person, and is read at startup. Role 2 is an archivist, and any other is a researcher. Make each token from 16 random bytes, since guesses from a private network aren't limited. The connection isn't encrypted, so keep it to a trusted network. The catalog, baskets and orders are saved in the data folder, and have to fit in memory: 100,000 programs with 200,000 copies and 500,000 shots took 65 MB, and one researcher's whole quota of the largest orders took about 120 MB.
+The staff file has a line of `name role token` for each person, and is read at startup. Role 2 is an archivist, and any other is a researcher. Make each token from 16 random bytes, since guesses from a private network aren't limited. The connection isn't encrypted, so keep it to a trusted network. The catalog, baskets and orders are saved in the data folder, and have to fit in memory: 100,000 programs with 200,000 copies and 500,000 shots took 65 MB, and one researcher's whole quota of the largest orders took about 120 MB. A quote holds the damage marks of all its programs' copies, so a full basket whose 10,000 copies each had 1,000 took about 530 MB, with its catalog.
 
 ## A dialogue
 Type what follows each `>`.

@@ -44,12 +44,20 @@ pub fn confirm(edit state: State, user: User, quoted: Quote, now: Moment) -> Int
       and is_right(order.plan, old state, user.name, quoted.job.margin)
   }
 
-  if job_for(state, user, quoted.job.margin) != quoted.job {
+  if is_stale(quoted, state, user) {
     fail Refusal(:stale, "your basket or its tapes have changed since the quote, so CHECKOUT again")
   }
 
   proof promises.current_job_gives_right_plan(quoted.plan, quoted.job, state, user.name)
   issue(edit state, user, quoted.plan, now)
+}
+
+// This takes one program at a time, since two jobs with all their damage might not fit in memory.
+fn is_stale(quoted: Quote, state: State, user: User) -> Bool {
+  claim result or is_current(quoted.job, state, user.name)
+
+  state.basket_of(user).excerpts != quoted.job.excerpts
+    or quoted.job.holdings.any((program, holding) => holding != holding_of(state, program))
 }
 
 // Emptying the basket in the same change is what stops a second order.

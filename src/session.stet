@@ -53,8 +53,9 @@ fn Session.check_out(edit self, margin: Frame) -> Reply {
   @quote = none
   saved = @settled_state()
   quote = compute(() => checkout.quote(saved, @user, margin))
-  @quote = quote
-  sheets.quote(quote.plan)
+  sheet = sheets.quote(quote.plan)
+  @quote = quote  // last, so that it isn't copied
+  sheet
 }
 
 fn Session.confirm(edit self) -> Reply {
