@@ -126,6 +126,42 @@ test "programs are found by words in any order and case" {
   })
 }
 
+test "either way to type an eyelash ra finds both, and each title is printed as it was entered" {
+  with_server(() => {
+    spellings = ["वा\u{931}\u{94d}यावरची", "वा\u{930}\u{94d}\u{200d}यावरची"]
+    catalog([
+      "PROGRAM K-1 00:01:00 {spellings[0]} वरात",
+      "PROGRAM K-2 00:01:00 {spellings[1]} वरात",
+    ])
+    for word in spellings {
+      expect send("meera", "FIND {word}") == """
+        program K-1 00:01:00:00 {spellings[0]} वरात
+        program K-2 00:01:00:00 {spellings[1]} वरात
+        OK 2 listed
+        """
+    }
+  })
+}
+
+test "FIND ignores accents and the nukta, but not vowel signs" {
+  with_server(() => {
+    demo_catalog()
+    amend([
+      "PROGRAM K-3 00:01:00 Café Mondegar",
+      "PROGRAM K-4 00:01:00 \u{95b}मीन",
+      "PROGRAM K-5 00:01:00 काम",
+    ])
+    for word in ["cafe", "CAFÉ"] {
+      expect send("meera", "FIND {word}") == "program K-3 00:01:00:00 Café Mondegar\nOK 1 listed"
+    }
+
+    expect send("meera", "FIND जमीन") == "program K-4 00:01:00:00 \u{95b}मीन\nOK 1 listed"
+    expect send("meera", "FIND काम") == "program K-5 00:01:00:00 काम\nOK 1 listed"
+    expect send("meera", "FIND कम") == "OK 0 listed"
+    expect send("meera", "FIND \u{200d}\u{93c} \u{301}").ends_with("\nOK 5 listed")
+  })
+}
+
 test "a shot list comes in order, a page at a time" {
   with_server(() => {
     catalog([
