@@ -8,7 +8,6 @@
 - **Which timecode?** 25 frames a second, as Indian television uses.
 - **May old orders be removed?** They never are, so a researcher's quota is for life, and several full quotas can still fill a small machine's memory. Expiring them, or moving them to disk, would lift that.
 - **How many connections may one person have?** Any number, so one who has signed in can take every place, or hold memory with large quotes, until they hang up.
-- **Should `FIND` forgive spelling?** It ignores case, but accents, no-break spaces and invisible joiners count. So the two ways to type Marathi's eyelash ra don't find each other.
 
 ## Rules that must always hold
 1. Every frame that I ask for is in my order at the right place, or I'm told that it's unavailable. I'm told that only if no tape holds it.
@@ -19,6 +18,7 @@
 6. A confirmed order is issued once, and is never lost or changed.
 7. Only I see my basket and my orders, and only an archivist changes the catalog.
 8. Whenever I look at my order, I'm warned of every frame that it calls sound and that's now marked damaged where it's read, and of no other.
+9. The two ways to type an eyelash ra find the same programs.
 
 ## Other rules
 - A margin stops at the ends of its program. An excerpt has to be inside its program when it's marked, and if the program is shortened later, the rest is reported as unavailable.

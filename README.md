@@ -88,6 +88,8 @@ A request is one line. A reply ends with its only line that begins with `OK` or 
 | | `RECORD program in out tape position`, `UNRECORD tape position` | Adds or removes a copy, which begins at that position on the tape |
 | | `DAMAGE tape in out`, `REPAIR tape in out` | Marks a stretch as damaged or sound, in the tape's timecode |
 
+Besides case, `FIND` ignores the joiners U+200C and U+200D, the nukta and the accents U+0300 to U+036F, even as part of a single character. So `cafe` finds "Café", and either way to type Marathi's eyelash ra finds the other. Vowel signs, the virama and the anusvara count. A word with nothing left matches every program. Titles are printed as they were entered.
+
 If the reply to `CONFIRM` is lost, sign in again and look at `ORDERS`. Either the order is there or the basket still is, since `ORDERS`, `ORDER`, `BASKET` and `CHECKOUT` first wait for any change that the desk is still saving. If a failing disk leaves that in doubt, they're refused.
 
 The quoted time is for one deck: two minutes to handle each tape, reading at the speed of play, and winding and rewinding at 40 times that.
@@ -128,7 +130,8 @@ The proofs take the store's word for how its tables work.
 ## What's only tested
 - That valid requests are accepted, that a plan is always found, that it takes the fewest tapes and then the fewest splices, and that it favors less winding.
 - The printed quote and order, with their time and totals. Random archives are entered through the dialogue, and each sheet is followed a frame at a time, against a plain model (src/plain_archive.tests), and again for its warnings as the catalog changes. test/run.stet follows the largest orders through the built server, and sees the `note` on a tangled one and 10,000 warnings on another.
-- Exactly when a quote goes stale, and what the catalog's and the basket's commands do. Random dialogues of three people are compared with a model of each one alone (src/plain_desk.tests). Searching and shot lists have only fixed examples.
+- Exactly when a quote goes stale, and what the catalog's and the basket's commands do. Random dialogues of three people are compared with a model of each one alone (src/plain_desk.tests). Shot lists have only fixed examples.
+- What `FIND` ignores and what it doesn't, with random spellings of words and titles (src/browse.tests).
 - Sign-in, and that an order is issued once and survives races, crashes and a failing disk. After a lost reply, the basket and the orders show what became of the change.
 - The quotas, and that someone who hasn't signed in gives up their place at a full desk.
 

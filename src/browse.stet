@@ -34,12 +34,29 @@ pub fn page(state: State, user: User, listing: Listing, cursor: Str) -> Page {
 
 // Lists the programs that have each of the words somewhere in their id or title.
 fn programs(state: State, words: [Text], cursor: Str) -> store.Page<Text> {
-  keys = words.map(word => unicode.name_key(word))
+  keys = words.map(word => search_key(word))
   state.programs.all().page(cursor, page_size, (id, program) => {
-    searched = unicode.name_key("{id} {program.title}")
+    searched = search_key("{id} {program.title}")
     if not keys.all(key => searched.contains(key)) { return none }
     "program {id} {timecode.format(program.length)} {program.title}"
   })
+}
+
+// The order matters. Folding case first would turn the accent U+0345 into a letter, and `name_key`
+// puts characters together again, so that part of one isn't found.
+fn search_key(text: Str) -> Text {
+  if text.is_ascii() { return unicode.name_key(text) }
+  var kept = ""
+  for c in unicode.nfd(text).chars {
+    if not is_ignored(c) { kept.push_char(c) }
+  }
+
+  unicode.name_key(kept)
+}
+
+// The joiners, the nukta and the accents.
+fn is_ignored(c: Char) -> Bool {
+  c is '\u{200c}' | '\u{200d}' | '\u{93c}' | '\u{300}'..='\u{36f}'
 }
 
 fn shots(state: State, program: Id, cursor: Str) -> store.Page<Text> {
