@@ -1,13 +1,7 @@
 # Notes
 
 ## Open questions about the spec
-- **What if the only copy of a frame is damaged?** The spec bars damage only "when a sound copy exists". So the damaged copy is used, and the quote and the order both say so.
-- **What comes first, picture or speed?** Sound frames do, even at the cost of another tape, and even in a margin. Then comes the fewest tapes, and then the fewest splices on those tapes.
-- **Who keeps the catalog?** The spec doesn't say. Archivists do, through the same dialogue.
-- **How long does retrieval take?** The spec gives no figures. The ones in README.md are guesses for one deck, and leave out any wait behind other orders.
-- **Which timecode?** 25 frames a second, as Indian television uses.
-- **May old orders be removed?** They never are, so a researcher's quota is for life, and several full quotas can still fill a small machine's memory. Expiring them, or moving them to disk, would lift that.
-- **How many connections may one person have?** Any number, so one who has signed in can take every place, or hold memory with large quotes, until they hang up.
+None.
 
 ## Rules that must always hold
 1. Every frame that I ask for is in my order at the right place, or I'm told that it's unavailable. I'm told that only if no tape holds it.
@@ -21,8 +15,12 @@
 9. The two ways to type an eyelash ra find the same programs.
 
 ## Other rules
+- A frame that has only damaged copies is delivered, and the quote and the order both flag it.
+- Sound frames come first, even at the cost of another tape, and even in a margin. Then comes the fewest tapes, and then the fewest splices on those tapes.
+- The quoted time leaves out any wait behind other orders.
 - A margin stops at the ends of its program. An excerpt has to be inside its program when it's marked, and if the program is shortened later, the rest is reported as unavailable.
 - A program can't be shortened past one of its shots or copies, and can't be removed.
+- To `FIND`, a no-break space in a title or a word is a character like any other, and doesn't separate words.
 - Shots may overlap. A second shot with the same in point replaces the first.
 - Copies can't overlap on a tape. A tape exists while it holds a copy, and its damage marks outlast its copies.
 - Damage marks that overlap or touch are joined. `TAPE` lists them all on its last page, which may then have over 50 lines.
@@ -35,7 +33,8 @@
 - Excerpts that overlap or touch get the fewest splices as one stretch, so one of them may have a splice that it wouldn't need alone.
 - The totals of damaged and unavailable frames count each excerpt separately, with its margins.
 - A name that has the archivist's role on any line of the staff file has it with all of its tokens.
+- Someone who has signed in may have any number of connections.
 - Any refusal before sign-in closes the connection, as do a line of over 2,048 bytes and 30 minutes of silence. Blank lines get no reply.
 - `LOGIN` has to be among a connection's first ten lines, counting blank ones. Until then, a connection that's been quiet for 5 seconds gives up its place if the desk is full. Someone who has signed in never does.
 - An id is up to 40 letters, digits and `-_./`. A title or a description is up to 1,000 bytes, with no control characters. A program or a tape is up to 24 hours long.
-- The quotas are 100 excerpts in a basket, 100 copies of a program, 1,000 damaged stretches on a tape and 100,000 orders for a researcher, with 1,000,000 lines in all. A `DAMAGE` or a `REPAIR` that would leave more stretches is refused, and changes nothing. `CONFIRM` refuses an order that doesn't fit, and leaves the basket. Orders that were saved before lines were counted have none against them.
+- The quotas are 100 excerpts in a basket, 100 copies of a program, 1,000 damaged stretches on a tape and 100,000 orders for a researcher, with 1,000,000 lines in all. A `DAMAGE` or a `REPAIR` that would leave more stretches is refused, and changes nothing. `CONFIRM` refuses an order that doesn't fit, and leaves the basket. Orders are never removed, so those quotas are for life. Orders that were saved before lines were counted have none against them.

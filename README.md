@@ -133,6 +133,6 @@ The proofs take the store's word for how its tables work.
 - Exactly when a quote goes stale, and what the catalog's and the basket's commands do. Random dialogues of three people are compared with a model of each one alone (src/plain_desk.tests). Shot lists have only fixed examples.
 - What `FIND` ignores and what it doesn't, with random spellings of words and titles (src/browse.tests).
 - Sign-in, and that an order is issued once and survives races, crashes and a failing disk. After a lost reply, the basket and the orders show what became of the change.
-- The quotas, and that someone who hasn't signed in gives up their place at a full desk.
+- The quotas, the limit on a tape's damaged stretches, and that someone who hasn't signed in gives up their place at a full desk.
 
 Nothing tests the refusals of a desk that's too busy to compute, or has seen too many wrong tokens.
