@@ -19,8 +19,7 @@ spec fn is_spoiled(part: Part, state: State, tape: Id, frame: Int) -> Bool {
     and is_damaged(state, tape, source.stretch.start + (frame - part.frames.start))
 }
 
-// Returns a warning for each tape that has such frames, in the order of their ids, like a tape
-// list.
+// Returns a warning for each tape with spoiled frames. Like a tape list, they're in order of id.
 pub fn for_clip(state: State, clip: Clip) -> List<Warning> {
   claim every warning in result {
     warning.stretches.size > 0 and run_forward(warning.stretches)
@@ -61,8 +60,7 @@ fn spoiled_on(state: State, tape: Id, parts: [Part]) -> List<Span> {
   spans.join(found)
 }
 
-// Returns those of a program's `frames` that are damaged, if they're on the tape from `position`
-// on.
+// Returns the damaged ones of a program's `frames`, which begin at `position` on the tape.
 fn damaged_among(frames: Span, position: Frame, damage: [Span]) -> List<Span> {
   claim every frame: Int {
     covers(result, frame)
