@@ -98,7 +98,7 @@ fn orders(state: State, user: User, cursor: Str) -> Page {
   Page {
     lines: numbers.map(number => {
       order = state.orders.get((user.name, number)) else panic("orders are numbered with no gaps")
-      sheets.label(number, order)
+      "{sheets.label(number, order)} ({state.status_of((user.name, number)).label()})"
     }),
     next: if latest > page_size { "{latest - page_size}" } else { none },
   }

@@ -6,7 +6,8 @@ import ./promises { describes, has_its_damage, is_current, is_right }
 import ./reply { Refusal }
 import ./spans { Span }
 import ./staff { User }
-import ./state { Entry, Order, State }
+import ./state { Entry, Order, Progress, State }
+import ./statuses
 import ./timecode { Frame }
 
 // This bounds the work and the size of a plan. Even one excerpt may be over it, on worn tapes.
@@ -74,7 +75,9 @@ fn issue(edit state: State, user: User, plan: Plan, now: Moment) -> Int {
   }
 
   order = Order { issued: now, seconds: plan.seconds(), plan, lines_to_date }
+  progress = Progress { place: state.orders.size(), status: statuses.at_issue(plan) }
   state.orders.insert((user.name, number), order)
+  state.progress.insert((user.name, number), progress)
   state.baskets.remove(user.name)
   number
 }

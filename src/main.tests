@@ -352,6 +352,7 @@ test "an order lists each tape once, and how to reassemble each excerpt" {
     sheet = send("asha", "CONFIRM")
     (lines, summary) = sheet.cut_text("\nOK ")
     expect lines == """
+      status waiting
       tape 1 U-1
         read 1.1 00:20:49:00 00:21:00:00
       tape 2 U-2
@@ -412,7 +413,9 @@ test "an order warns of damage that's marked later, for as long as it's marked" 
   with_server(() => {
     demo_catalog()
     sheet = place_order(["NEWS-850625 00:00:30 00:00:40"])
-    expect sheet.starts_with("tape 1 B-9\n  read 1.1 00:00:58:00 00:01:12:00\nexcerpt 1 ")
+    expect sheet.starts_with(
+      "status waiting\ntape 1 B-9\n  read 1.1 00:00:58:00 00:01:12:00\nexcerpt 1 "
+    )
     orders = send("asha", "ORDERS")
     amend(["DAMAGE B-9 00:01:02 00:01:05"])
     warned = with_warnings(sheet, [
@@ -514,6 +517,7 @@ test "a worn tape takes 1,000 damaged stretches, and an order avoids the last of
 
     (lines, _) = place_order(["WORN 00:30:00 00:30:05"], "CHECKOUT 0").cut_text("\nOK ")
     expect lines == """
+      status waiting
       tape 1 W-2
         read 1.1 00:40:00:00 00:40:05:00
       excerpt 1 WORN 00:30:00:00 00:30:05:00 with margins 00:30:00:00 00:30:05:00
@@ -945,5 +949,18 @@ test "a shutdown doesn't wait for an idle client" {
     send_sigterm()
     expect since.exit_codes() == [0]
     expect scenarios.checkpoint().at - since.at < 1000
+  })
+}
+
+// ## An order's status
+
+test "a new order is waiting, unless it has no tapes" {
+  with_server(() => {
+    demo_catalog()
+    (excerpt, status) =
+      each(("NEWS-850625 00:00:30 00:00:40", "waiting"), ("MONSOON-85 00:29:10 00:29:20", "done"))
+    sheet = place_order([excerpt])
+    expect sheet.starts_with("status {status}\n") and send("asha", "ORDER 1") == sheet
+    expect send("asha", "ORDERS") == "{sheet.cut_text("\nOK ").1 else ""} ({status})\nOK 1 listed"
   })
 }

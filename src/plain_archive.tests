@@ -244,7 +244,8 @@ fn Archive.fewest_pieces(self, choices: Map<(Text, Int), List<Spot>>) -> Int {
 pub fn Archive.check_order(self, wanted: Wanted, quote: Str, number: Int, order: Str) {
   lines = order.lines()
   split = lines.find_where(line => line.starts_with("excerpt")) else panic("not an order: {order}")
-  captures = capture(lines[..split])
+  captures = capture(lines[1..split])
+  expect lines[0] == if captures.tapes.is_empty() { "status done" } else { "status waiting" }
   used = wanted.assemble(lines[split..lines.size - 1], captures)
 
   // Each frame is read once, and nothing else is.
@@ -272,7 +273,7 @@ pub fn Archive.check_order(self, wanted: Wanted, quote: Str, number: Int, order:
 pub fn Archive.order_today(self, order: Str) -> Text {
   lines = order.lines()
   split = lines.find_where(line => line.starts_with("excerpt")) else panic("not an order: {order}")
-  captures = capture(lines[..split])
+  captures = capture(lines[1..split])
 
   // The frames that are called sound but would come out damaged, by excerpt and tape.
   var spoiled = Map<(Text, Text), List<Int>>(), excerpts = List<Text>()

@@ -135,7 +135,10 @@ pub fn Researcher.check_reply(edit self, archive: Archive, request: Request, rep
     :checkout(seconds) => @check_quote(archive, seconds, reply)
     :confirm => @check_order(archive, reply)
     :orders => {
-      labels = @orders.reversed().map(order => "{order.cut_text("\nOK ").1 else ""}\n")
+      labels = @orders.reversed().map(order => {
+        "{order.cut_text("\nOK ").1 else ""} ({order.lines()[0].trim_prefix("status ")})\n"
+      })
+
       expect reply == "{labels.join("")}OK {@orders.size} listed"
     }
     :order(number) => {

@@ -108,7 +108,10 @@ fn by_confirming(edit state: State, secret: Secret, quote: Quote, now: Moment) -
     fails nothing {
   claim result
 
-  cannot_tell(edit state, secret, world => checkout.confirm(edit world, secret.user, quote, now))
+  cannot_tell(edit state, secret, world => {
+    number = checkout.confirm(edit world, secret.user, quote, now)
+    sheets.confirmation(world, secret.user, number)
+  })
 }
 
 fn by_showing_order(edit state: State, secret: Secret, number: Int) -> ProofOnly<Bool>

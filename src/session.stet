@@ -62,7 +62,7 @@ fn Session.confirm(edit self) -> Reply {
   quote = @quote else fail Refusal(:missing, "there's no quote to confirm, so CHECKOUT first")
   number = save(@user, (state, user, now) => checkout.confirm(edit state, user, quote, now))
   @quote = none
-  sheets.order(database.state(), @user, number)
+  sheets.confirmation(database.state(), @user, number)
 }
 
 fn Session.show_order(self, number: Int) -> Reply {

@@ -7,6 +7,7 @@ import ./reply { Reply }
 import ./spans { Span }
 import ./staff { User }
 import ./state { Order, State }
+import ./statuses { Status }
 import ./timecode
 import ./warnings { Warning }
 
@@ -29,10 +30,19 @@ pub fn quote(plan: Plan) -> Reply {
   Reply { lines, summary: "quote: {totals(plan, plan.seconds())}. CONFIRM orders it" }
 }
 
-// Shows an order as it was issued, and then any damage that has been marked since.
 pub fn order(state: State, user: User, number: Int) -> Reply {
+  sheet(state, number, state.order_of(user, number), state.status_of((user.name, number)))
+}
+
+// This has the status that CONFIRM gave the order, though an operator may have taken it already.
+pub fn confirmation(state: State, user: User, number: Int) -> Reply {
   issued = state.order_of(user, number)
-  lines = directions(issued.plan) + warning_lines(state, issued.plan)
+  sheet(state, number, issued, statuses.at_issue(issued.plan))
+}
+
+// Shows the status, the order as it was issued, and then any damage that has been marked since.
+fn sheet(state: State, number: Int, issued: Order, status: Status) -> Reply {
+  lines = ["status {status.label()}"] + directions(issued.plan) + warning_lines(state, issued.plan)
   Reply { lines, summary: label(number, issued) }
 }
 

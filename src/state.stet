@@ -8,6 +8,7 @@ import ./promises
 import ./reply { Refusal }
 import ./spans { Span }
 import ./staff { User }
+import ./statuses { Status }
 import ./timecode { Frame }
 
 pub data Program { title: Caption, length: Frame }
@@ -34,6 +35,12 @@ pub data Order {
   lines_to_date: Int = 0,  // in this order and its owner's earlier ones, for their quota
 }
 
+// A researcher's name, and the number of one of their orders.
+pub type OrderKey = (Text, Int)
+
+// The part of an order that changes. `place` counts everybody's orders that were issued before it.
+pub data Progress { place: Int, status: Status }
+
 pub data State {
   programs: store.Table<Id, Program> = store.Table(),
   shots: store.Table<(Id, Frame), Shot> = store.Table(),  // by program and in point
@@ -43,6 +50,7 @@ pub data State {
   damage: store.Table<Id, Damage> = store.Table(),          // by tape
   baskets: store.Table<Text, Basket> = store.Table(),       // by researcher
   orders: store.Table<(Text, Int), Order> = store.Table(),  // by researcher and number
+  progress: store.Table<OrderKey, Progress> = store.Table(),
 }
 
 pub State is store.Tables
@@ -165,3 +173,6 @@ pub fn State.basket_of(self, user: User) -> Basket { @baskets.get(user.name) els
 pub fn State.order_of(self, user: User, number: Int) -> Order {
   @orders.get((user.name, number)) else fail Refusal(:missing, "you have no order {number}")
 }
+
+// An order that was saved before there was a queue has no progress, and counts as done.
+pub fn State.status_of(self, key: OrderKey) -> Status { @progress.get(key)?.status else :done }

@@ -88,7 +88,8 @@ fn Shelves.record(edit self, edit client: Client, program: Str, start: Int, end:
 fn Shelves.follow(self, sheet: [Text], total: Int) {
   var reads = Map<Text, (Text, Int, Int)>(), loaded = Set<Text>()
   var tape = "", head = 0, program = "", next = 0, played = 0, assembled = 0
-  for line in sheet[..sheet.size - 1] {
+  verify(sheet[0] == "status waiting", sheet[0])
+  for line in sheet[1..sheet.size - 1] {
     match line.words().list() {
       ["tape", _, id] => {
         verify(loaded.add(id), "{id} is loaded twice")
@@ -216,9 +217,9 @@ fn order_without_end(edit client: Client) {
   loop {
     _ = client.tell("MARK TORN 00:00:00 {format(hour)}")
     _ = client.tell("CHECKOUT")
-    first_line = client.ask("CONFIRM")[0]
-    if first_line.starts_with("ERR full") { return }
-    verify(first_line.starts_with("tape 1 "), first_line)
+    sheet = client.ask("CONFIRM")
+    if sheet[0].starts_with("ERR full") { return }
+    verify(sheet[0] == "status waiting" and sheet[1].starts_with("tape 1 "), sheet[0])
   }
 }
 
