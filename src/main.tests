@@ -964,3 +964,24 @@ test "a new order is waiting, unless it has no tapes" {
     expect send("asha", "ORDERS") == "{sheet.cut_text("\nOK ").1 else ""} ({status})\nOK 1 listed"
   })
 }
+
+// The reason that this request is refused for.
+fn refusal(connection: Str, request: Str) -> Text {
+  reply = send(connection, request)
+  ["ERR", reason, ..] = reply.words().list() else panic("{request} gave {reply}")
+  reason
+}
+
+test "only its owner cancels an order, and only once, and it keeps its lines and gets warnings" {
+  with_server(() => {
+    demo_catalog()
+    sheet = place_order(["NEWS-850625 00:00:30 00:00:40"])
+    expect refusal("meera", "CANCEL 1") == "missing" and refusal("asha", "CANCEL 2") == "missing"
+    expect send("asha", "CANCEL 1") == "OK order 1 cancelled"
+    expect send("asha", "CANCEL 1") == "ERR status order 1 is cancelled"
+    amend(["DAMAGE B-9 00:01:02 00:01:05"])
+    expect send("asha", "ORDER 1") == with_warnings(sheet.replace("waiting", "cancelled"), [
+      "warning excerpt 1 00:00:32:00 00:00:35:00 has 75 frames now damaged on B-9",
+    ])
+  })
+}

@@ -9,6 +9,7 @@ import ./reply { Refusal }
 import ./sheets
 import ./staff { User }
 import ./state { Basket, Order, State }
+import ./tape_room
 import ./timecode { Frame }
 
 // A new value for someone's basket or for one of their orders. With none, it's removed.
@@ -37,6 +38,7 @@ pub fn no_command_tells(
     :checkout(margin) => by_quoting(edit state, secret, margin)
     :confirm => by_confirming(edit state, secret, context.quote, context.now)
     :show_order(number) => by_showing_order(edit state, secret, number)
+    :cancel(number) => by_cancelling(edit state, secret, number)
     :catalog(correction) => by_correcting(edit state, secret, correction)
   }
 }
@@ -119,6 +121,12 @@ fn by_showing_order(edit state: State, secret: Secret, number: Int) -> ProofOnly
   claim result
 
   cannot_tell(edit state, secret, world => sheets.order(world, secret.user, number))
+}
+
+fn by_cancelling(edit state: State, secret: Secret, number: Int) -> ProofOnly<Bool> fails nothing {
+  claim result
+
+  cannot_tell(edit state, secret, world => tape_room.cancel(edit world, secret.user, number))
 }
 
 fn by_correcting(edit state: State, secret: Secret, correction: Correction) -> ProofOnly<Bool>

@@ -23,6 +23,7 @@ pub table Verb | arguments: Str                 | purpose: Str {
   confirm      | ""                             | "order what was quoted"
   orders       | ""                             | "list your orders, latest first"
   order        | "number"                       | "show one of your orders again"
+  cancel       | "number"                       | "cancel one of your orders that's still waiting"
   program      | "program length title"         | "archivists: add a program, or correct it"
   shot         | "program in out description"   | "archivists: add a shot, or replace the one with that in point"
   unshot       | "program in"                   | "archivists: remove a shot"
@@ -45,6 +46,7 @@ pub type Command =
   | checkout(margin: Frame)
   | confirm
   | show_order(number: Int)
+  | cancel(number: Int)
   | catalog(Correction)
 
 pub type BasketChange = mark(program: Id, frames: Span) | drop(number: Int) | clear
@@ -97,6 +99,7 @@ fn parse_command(verb: Verb, words: [Str]) -> Command {
     (:confirm, []) => :confirm
     (:orders, []) => :list(:orders)
     (:order, [number]) => :show_order(parse_number(number))
+    (:cancel, [number]) => :cancel(parse_number(number))
     (:program, [program, length, _, ..]) =>
       :catalog(:program(parse_id(program), parse_length(length), parse_caption(words[2..])))
     (:shot, [program, start, end, _, ..]) =>

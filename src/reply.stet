@@ -10,6 +10,7 @@ pub type Reason =
   | login    // The client hasn't signed in, or couldn't.
   | denied   // The command is for archivists.
   | missing  // What the request names isn't there.
+  | status   // The order's status rules it out.
   | range    // A stretch would run past the end of its program or tape.
   | overlap  // That stretch of the tape already holds something.
   | full     // A quota is used up.

@@ -11,6 +11,7 @@ import ./reply { Refusal, Reply }
 import ./sheets
 import ./staff { User }
 import ./state { database, State }
+import ./tape_room
 import ./timecode { Frame }
 
 // Where MORE goes on from.
@@ -35,6 +36,7 @@ pub fn Session.run(edit self, command: Command) -> Reply {
     :checkout(margin) => @check_out(margin)
     :confirm => @confirm()
     :show_order(number) => @show_order(number)
+    :cancel(number) => save(@user, (state, user, _) => tape_room.cancel(edit state, user, number))
     :catalog(correction) => save(@user, (state, user, _) => {
       user.check_is_archivist()
       catalog.correct(edit state, correction)

@@ -65,6 +65,25 @@ pub State is saved_state.Stored {
     )
     proved require orders_are_kept
 
+    orders_get_a_status = tx.keeps_rule(
+      "a new order is waiting, or done if it has no tapes",
+      after.orders.all_changes(before.orders, (key, _, order) => {
+        after.progress.get(key)?.status == order.map(it => statuses.at_issue(it.plan))
+      }),
+    )
+    proved require orders_get_a_status
+
+    statuses_move_in_steps = tx.keeps_rule(
+      "an order keeps its place, and its status moves one step at a time",
+      after.progress.all_changes(before.progress, (key, earlier, later) => match (earlier, later) {
+        (none, _) => after.orders.has(key) and not before.orders.has(key)
+        (some(was), some(now)) =>
+          now.place == was.place and statuses.can_become(was.status, now.status)
+        (some(_), none) => false
+      }),
+    )
+    proved require statuses_move_in_steps
+
     programs_are_kept = tx.keeps_rule(
       "a program is never removed",
       after.programs.all_changes(before.programs, (_, _, program) => program is not none),
@@ -171,8 +190,10 @@ pub fn State.damage_on(self, tape: Id) -> List<Span> { @damage.get(tape)?.stretc
 pub fn State.basket_of(self, user: User) -> Basket { @baskets.get(user.name) else Basket {} }
 
 pub fn State.order_of(self, user: User, number: Int) -> Order {
-  @orders.get((user.name, number)) else fail Refusal(:missing, "you have no order {number}")
+  @orders.get((user.name, number)) else fail no_order(number)
 }
+
+pub fn no_order(number: Int) -> Refusal { Refusal(:missing, "you have no order {number}") }
 
 // An order that was saved before there was a queue has no progress, and counts as done.
 pub fn State.status_of(self, key: OrderKey) -> Status { @progress.get(key)?.status else :done }

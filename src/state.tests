@@ -1,4 +1,5 @@
 // These tests break `State.rules` on purpose, which no command does.
+import ./planner/loads { Load }
 
 test "an order can't be changed or removed" {
   order = Order {
@@ -55,4 +56,55 @@ test "a program can't be removed" {
   after.programs.remove("A")
   saved_state.run_rules(before, after, edit tx)
   expect tx.broken_rule is not none
+}
+
+fn is_refused(before: State, change: fn(edit State)) -> Bool {
+  var after = copy before, tx = saved_state.fake_tx("", Moment.epoch())
+  change(edit after)
+  saved_state.run_rules(before, after, edit tx)
+  tx.broken_rule is not none
+}
+
+fn order_with_a_tape() -> Order {
+  load = Load { tape: "T", reads: [Span { start: 0, end: 1 }] }
+  plan = Plan { loads: [load], clips: [], has_fewest_tapes: true }
+  Order { issued: Moment.epoch(), seconds: 121, plan }
+}
+
+fn some_statuses() -> List<Status> {
+  [:waiting, :taken("kiran"), :taken("tara"), :done, :cancelled]
+}
+
+test "a new order with a tape can only be saved as waiting" {
+  key = ("asha", 1)
+  expect is_refused(State {}, state => state.orders.insert(key, order_with_a_tape()))
+  for status in some_statuses() {
+    is_bad = is_refused(State {}, state => {
+      state.orders.insert(key, order_with_a_tape())
+      state.progress.insert(key, Progress { place: 0, status })
+    })
+
+    expect is_bad == (status != :waiting)
+  }
+}
+
+test "an order keeps its place, is never passed between operators, and is never reopened" {
+  key = ("asha", 1)
+  steps = [(0, 1), (0, 2), (0, 4), (1, 0), (1, 3), (2, 0), (2, 3)]
+  var before = State {}
+  before.orders.insert(key, order_with_a_tape())
+  expect is_refused(before, state => state.progress.put(key, Progress {
+    place: 0,
+    status: :waiting,
+  }))
+
+  for from, was in some_statuses() {
+    before.progress.put(key, Progress { place: 0, status: was })
+    expect is_refused(before, state => state.progress.remove(key))
+    for to, status in some_statuses() {
+      expect is_refused(before, state => state.progress.put(key, Progress { place: 1, status }))
+      expect is_refused(before, state => state.progress.put(key, Progress { place: 0, status }))
+        == not (from == to or steps.has((from, to)))
+    }
+  }
 }

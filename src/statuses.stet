@@ -16,3 +16,10 @@ pub fn Status.label(self) -> Text {
     :cancelled => "cancelled"
   }
 }
+
+// An operator can't get an order from another, and nothing follows done or cancelled.
+pub table can_become(before: Status, after: Status) -> Bool {
+  :waiting  | :taken(_) or :cancelled => true
+  :taken(_) | :waiting or :done       => true
+  _         | _                       => false
+}
