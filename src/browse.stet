@@ -1,4 +1,4 @@
-// Lists what's in the catalog, or a researcher's orders, a page at a time.
+// Lists what's in the catalog, a researcher's orders or the queue, a page at a time.
 import unicode
 import server/store
 import ./names { Id }
@@ -27,6 +27,7 @@ pub fn page(state: State, user: User, listing: Listing, cursor: Str) -> Page {
     :copies(program) => copies(state, program, cursor)
     :tape(tape) => contents(state, tape, cursor)
     :orders => return orders(state, user, cursor)
+    :queue => return queue(state, user, cursor)
   }
 
   Page { lines: found.items, next: found.next }
@@ -101,5 +102,16 @@ fn orders(state: State, user: User, cursor: Str) -> Page {
       "{sheets.label(number, order)} ({state.status_of((user.name, number)).label()})"
     }),
     next: if latest > page_size { "{latest - page_size}" } else { none },
+  }
+}
+
+fn queue(state: State, user: User, cursor: Str) -> Page {
+  user.check_is_operator()
+  found = state.progress
+    .all_by(it => it.queue)
+    .page(cursor, page_size, (key, progress) => (key, progress.status))
+  Page {
+    lines: found.items.map(((key, status)) => sheets.job_line(state, key, status)),
+    next: found.next,
   }
 }

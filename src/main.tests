@@ -2,7 +2,7 @@
 import random
 import tasks
 import server/scenarios {
-  close, power_loss, send_sigterm, set_disk_fault, start, wait, write_bytes,
+  close, move_clock, power_loss, send_sigterm, set_disk_fault, start, wait, write_bytes,
 }
 import ./plain_archive { Archive, Stretch }
 import ./plain_desk { random_correction, random_wish, Researcher }
@@ -15,6 +15,10 @@ const staff_file = """
   ravi 1 ravi-0123456789abcdef
   meera 2 meera-0123456789abcdef
   meera 1 second-0123456789abcdef
+  kiran 3 kiran-0123456789abcdef
+  tara 3 tara-0123456789abcdef
+  Dev 2 Dev-0123456789abcdef
+  Dev 3 third-0123456789abcdef
   """
 
 const arguments: List<Str> = ["--listen", "127.0.0.1:8090", "--staff", "staff"]
@@ -983,5 +987,93 @@ test "only its owner cancels an order, and only once, and it keeps its lines and
     expect send("asha", "ORDER 1") == with_warnings(sheet.replace("waiting", "cancelled"), [
       "warning excerpt 1 00:00:32:00 00:00:35:00 has 75 frames now damaged on B-9",
     ])
+  })
+}
+
+// ## The queue
+
+const long_order: List<Str> = [
+  "MONSOON-85 00:19:50 00:20:10",
+  "MONSOON-85 00:28:50 00:29:05",
+  "NEWS-850625 00:00:30 00:00:40",
+]
+
+const short_order: List<Str> = ["NEWS-850625 00:00:30 00:00:40"]
+const everyone: List<Str> = ["meera", "asha", "ravi", "kiran", "tara"]
+
+// Enters the demo's catalog, and signs everyone in on a connection of their own name.
+fn open_desk() {
+  demo_catalog()
+  for name in everyone[1..] { sign_in(name, name) }
+}
+
+// Returns what CONFIRM printed.
+fn order_as(name: Str, excerpts: [Str], checkout: Str = "CHECKOUT") -> Text {
+  for excerpt in excerpts { expect send(name, "MARK {excerpt}").starts_with("OK marked") }
+  _ = send(name, checkout)
+  send(name, "CONFIRM")
+}
+
+// Queues asha 1, ravi 1 and asha 2, and returns what each CONFIRM printed.
+fn three_orders() -> List<Text> {
+  open_desk()
+  [order_as("asha", long_order), order_as("ravi", short_order), order_as("asha", short_order)]
+}
+
+test "the queue has everybody's orders as they were confirmed, and only operators see it" {
+  with_server(() => {
+    for sheet in three_orders() { expect sheet.starts_with("status waiting\n") }
+    expect send("kiran", "QUEUE") == """
+      job asha 1: 2 tapes in 00:08:05 (waiting)
+      job ravi 1: 1 tape in 00:02:18 (waiting)
+      job asha 2: 1 tape in 00:02:18 (waiting)
+      OK 3 listed
+      """
+    for name in ["asha", "meera"] { expect refusal(name, "QUEUE") == "denied" }
+    expect refusal("kiran", "DAMAGE B-9 00:01:02 00:01:05") == "denied"
+    for request in ["ORDER 1", "CANCEL 1"] { expect refusal("kiran", request) == "missing" }
+  })
+}
+
+test "a name has every role that any of its lines gives it" {
+  with_server(() => {
+    connect("a")
+    expect send("a", "LOGIN {each("Dev", "third")}-0123456789abcdef") == "OK welcome, Dev"
+    expect send("a", "PROGRAM A 00:00:01 Title") == "OK added A"
+    expect send("a", "MARK A 00:00:00 00:00:01").starts_with("OK marked")
+    expect send("a", "QUEUE") == "OK 0 listed"
+  })
+}
+
+test "the queue's order doesn't depend on the clock" {
+  with_server(() => {
+    open_desk()
+    _ = order_as("ravi", short_order)
+    move_clock(-1h)
+    _ = order_as("asha", short_order)
+    expect send("kiran", "QUEUE").starts_with("job ravi 1: ")
+  })
+}
+
+test "the queue comes a page at a time, and MORE skips and repeats nothing as orders come and go" {
+  with_server(() => {
+    open_desk()
+    order = "MARK {short_order[0]}\nCHECKOUT\nCONFIRM\n"
+    jobs = List.filled_by(53, at => "job ravi {at + 1}: 1 tape in 00:02:18 (waiting)\n")
+    _ = send("ravi", order.repeat(50))
+    expect send("kiran", "QUEUE") == "{jobs[..50].join("")}OK 50 listed"
+    _ = send("ravi", order.repeat(2))
+    expect send("kiran", "QUEUE") == "{jobs[..50].join("")}OK 50 listed, and MORE shows the next"
+    _ = send("ravi", "CANCEL 1\nCANCEL 50\nCANCEL 52\n{order}")
+    expect send("kiran", "MORE") == "{jobs[50]}{jobs[52]}OK 2 listed"
+
+    // The list doesn't pass to whoever signs in next, and a refusal doesn't end one's own.
+    _ = send("ravi", order)
+    expect send("kiran", "QUEUE").ends_with("MORE shows the next")
+    _ = send("kiran", "LOGIN ravi-0123456789abcdef")
+    expect refusal("kiran", "MORE") == "missing"
+    _ = send("ravi", "ORDERS")
+    expect refusal("ravi", "QUEUE") == "denied"
+    expect send("ravi", "MORE").starts_with("order 4 of ")
   })
 }

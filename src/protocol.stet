@@ -24,6 +24,7 @@ pub table Verb | arguments: Str                 | purpose: Str {
   orders       | ""                             | "list your orders, latest first"
   order        | "number"                       | "show one of your orders again"
   cancel       | "number"                       | "cancel one of your orders that's still waiting"
+  queue        | ""                             | "operators: list the waiting and taken orders, oldest first"
   program      | "program length title"         | "archivists: add a program, or correct it"
   shot         | "program in out description"   | "archivists: add a shot, or replace the one with that in point"
   unshot       | "program in"                   | "archivists: remove a shot"
@@ -58,6 +59,7 @@ pub type Listing =
   | copies(program: Id)
   | tape(tape: Id)
   | orders
+  | queue
 
 // A change to the catalog.
 pub type Correction =
@@ -100,6 +102,7 @@ fn parse_command(verb: Verb, words: [Str]) -> Command {
     (:orders, []) => :list(:orders)
     (:order, [number]) => :show_order(parse_number(number))
     (:cancel, [number]) => :cancel(parse_number(number))
+    (:queue, []) => :list(:queue)
     (:program, [program, length, _, ..]) =>
       :catalog(:program(parse_id(program), parse_length(length), parse_caption(words[2..])))
     (:shot, [program, start, end, _, ..]) =>

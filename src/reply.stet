@@ -8,7 +8,7 @@ pub type Reason =
   | unknown  // There's no such command.
   | usage    // An argument is missing, left over or malformed.
   | login    // The client hasn't signed in, or couldn't.
-  | denied   // The command is for archivists.
+  | denied   // The command is for archivists, or for operators.
   | missing  // What the request names isn't there.
   | status   // The order's status rules it out.
   | range    // A stretch would run past the end of its program or tape.

@@ -23,6 +23,10 @@ pub fn Session.new(take user: User) -> Session { Session { user } }
 
 pub fn Session.run(edit self, command: Command) -> Reply {
   match command {
+    :list(:queue) => {
+      @user.check_is_operator()  // Even a failing disk doesn't change this refusal.
+      @show_page(:queue, "")
+    }
     :list(listing) => {
       @bookmark = none
       @show_page(listing, "")
@@ -45,7 +49,7 @@ pub fn Session.run(edit self, command: Command) -> Reply {
 }
 
 fn Session.show_page(edit self, listing: Listing, cursor: Str) -> Reply {
-  saved = if listing is :orders { @settled_state() } else { database.state() }
+  saved = if listing is :orders | :queue { @settled_state() } else { database.state() }
   page = compute(() => browse.page(saved, @user, listing, cursor))
   @bookmark = page.next.map(next => Bookmark { listing, cursor: next })
   page.reply()

@@ -6,7 +6,7 @@ import ./planner/plans { Clip, Plan }
 import ./reply { Reply }
 import ./spans { Span }
 import ./staff { User }
-import ./state { Order, State }
+import ./state { Order, OrderKey, State }
 import ./statuses { Status }
 import ./timecode
 import ./warnings { Warning }
@@ -66,6 +66,13 @@ fn directions(plan: Plan) -> List<Text> {
 
 pub fn label(number: Int, issued: Order) -> Text {
   "order {number} of {time.format(issued.issued)}: {totals(issued.plan, issued.seconds)}"
+}
+
+pub fn job_line(state: State, key: OrderKey, status: Status) -> Text {
+  (tapes, seconds) = state.orders.read(key, issued => (issued.plan.loads.size, issued.seconds))
+    else panic("a job is an order")
+  work = "{tapes.with_noun("tape", "tapes")} in {timecode.format_seconds(seconds)}"
+  "job {key.0} {key.1}: {work} ({status.label()})"
 }
 
 fn instruction(part: Part, loads: [Load]) -> Text {

@@ -41,6 +41,15 @@ pub type OrderKey = (Text, Int)
 // The part of an order that changes. `place` counts everybody's orders that were issued before it.
 pub data Progress { place: Int, status: Status }
 
+// Finished orders aren't in these, so they don't slow the tape room.
+pub data ProgressIndexes { queue: store.Index<Int> }
+
+pub ProgressIndexes is store.Indexes<OrderKey, Progress> {
+  fn add_keys(edit self, _key: OrderKey, progress: Progress) {
+    if progress.status.is_open() { @queue.add(progress.place) }
+  }
+}
+
 pub data State {
   programs: store.Table<Id, Program> = store.Table(),
   shots: store.Table<(Id, Frame), Shot> = store.Table(),  // by program and in point
@@ -50,7 +59,7 @@ pub data State {
   damage: store.Table<Id, Damage> = store.Table(),          // by tape
   baskets: store.Table<Text, Basket> = store.Table(),       // by researcher
   orders: store.Table<(Text, Int), Order> = store.Table(),  // by researcher and number
-  progress: store.Table<OrderKey, Progress> = store.Table(),
+  progress: store.Table<OrderKey, Progress, store.InMemory, ProgressIndexes> = store.Table(),
 }
 
 pub State is store.Tables

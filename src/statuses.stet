@@ -23,3 +23,5 @@ pub table can_become(before: Status, after: Status) -> Bool {
   :taken(_) | :waiting or :done       => true
   _         | _                       => false
 }
+
+pub fn Status.is_open(self) -> Bool { self is :waiting | :taken(_) }
