@@ -976,6 +976,10 @@ fn refusal(connection: Str, request: Str) -> Text {
   reason
 }
 
+fn expect_refused(connection: Str, reason: Str, requests: [Str]) {
+  for request in requests { expect refusal(connection, request) == reason }
+}
+
 test "only its owner cancels an order, and only once, and it keeps its lines and gets warnings" {
   with_server(() => {
     demo_catalog()
@@ -1029,9 +1033,12 @@ test "the queue has everybody's orders as they were confirmed, and only operator
       job asha 2: 1 tape in 00:02:18 (waiting)
       OK 3 listed
       """
-    for name in ["asha", "meera"] { expect refusal(name, "QUEUE") == "denied" }
+    for name in ["asha", "meera"] {
+      expect_refused(name, "denied", ["QUEUE", "TAKE", "DONE asha 1", "RELEASE nobody 9"])
+    }
+
     expect refusal("kiran", "DAMAGE B-9 00:01:02 00:01:05") == "denied"
-    for request in ["ORDER 1", "CANCEL 1"] { expect refusal("kiran", request) == "missing" }
+    expect_refused("kiran", "missing", ["ORDER 1", "CANCEL 1", "TAKE asha 3", "TAKE ASHA 1"])
   })
 }
 
@@ -1075,5 +1082,90 @@ test "the queue comes a page at a time, and MORE skips and repeats nothing as or
     _ = send("ravi", "ORDERS")
     expect refusal("ravi", "QUEUE") == "denied"
     expect send("ravi", "MORE").starts_with("order 4 of ")
+  })
+}
+
+fn sign_in_again() {
+  for name in everyone {
+    close(name)
+    sign_in(name, name)
+  }
+}
+
+fn restart() {
+  power_loss()
+  start([])
+  sign_in_again()
+}
+
+const long_job = """
+  tape 1 B-7
+    read 1.1 00:40:48:00 00:41:05:00
+  tape 2 U-102
+    read 2.1 00:01:28:00 00:01:42:00
+    read 2.2 00:15:05:00 00:15:12:00
+    read 2.3 00:23:48:00 00:24:00:00
+  OK job asha 1: 2 tapes in 00:08:05 (taken by kiran)
+  """
+
+test "orders are taken, released, done and cancelled, and a restart undoes none of it" {
+  with_server(() => {
+    sheets = three_orders()
+    expect send("kiran", "TAKE") == long_job
+    expect refusal("tara", "TAKE asha 1") == "status"
+    expect send("tara", "TAKE").ends_with("\nOK job ravi 1: 1 tape in 00:02:18 (taken by tara)")
+
+    restart()
+    for request in ["TAKE", "TAKE asha 1"] { expect send("kiran", request) == long_job }
+    expect refusal("kiran", "TAKE ravi 1") == "status" and refusal("kiran", "TAKE asha 2") == "full"
+    expect send("asha", "ORDER 1") == sheets[0].replace("status waiting", "status taken by kiran")
+
+    expect refusal("asha", "CANCEL 1") == "status" and refusal("tara", "DONE asha 1") == "status"
+    expect send("tara", "RELEASE asha 1") == "OK job asha 1: 2 tapes in 00:08:05 (waiting)"
+    expect send("tara", "QUEUE").starts_with("job asha 1: 2 tapes in 00:08:05 (waiting)\n")
+    expect refusal("kiran", "DONE asha 1") == "status"
+    expect send("kiran", "TAKE asha 2").ends_with("(taken by kiran)")
+    expect send("kiran", "DONE asha 2") == "OK job asha 2: 1 tape in 00:02:18 (done)"
+    expect send("asha", "CANCEL 1") == "OK order 1 cancelled"
+
+    restart()
+    expect send("kiran", "QUEUE") == "job ravi 1: 1 tape in 00:02:18 (taken by tara)\nOK 1 listed"
+    expect refusal("kiran", "TAKE") == "missing"
+    expect_refused("kiran", "status", ["TAKE asha 1", "DONE asha 2", "RELEASE asha 2"])
+    expect_refused("asha", "status", ["CANCEL 1", "CANCEL 2"])
+    orders = send("asha", "ORDERS")
+    expect orders.lines() is [second, first, "OK 2 listed"]
+      and second.ends_with("in 00:02:18 (done)")
+      and first.ends_with("175 frames unavailable (cancelled)")
+
+    // An operator can't tell which was done and which was cancelled.
+    for verb in ["TAKE", "DONE", "RELEASE"] {
+      expect send("kiran", "{verb} asha 1") == send("kiran", "{verb} asha 2")
+    }
+  })
+}
+
+test "on a full disk, an operator still sees the queue and their order, and nothing changes" {
+  with_server(() => {
+    _ = three_orders()
+    _ = send("kiran", "TAKE")
+    queue = send("kiran", "QUEUE")
+    set_disk_fault(:full)
+    expect_refused("kiran", "down", ["DONE asha 1", "RELEASE asha 1"])
+    expect refusal("tara", "TAKE") == "down" and refusal("ravi", "CANCEL 1") == "down"
+    expect send("kiran", "QUEUE") == queue and send("kiran", "TAKE") == long_job
+  })
+}
+
+test "while a status may or may not have been saved, nobody is shown it" {
+  with_server(() => {
+    _ = three_orders()
+    set_disk_fault(:error)
+    expect send("kiran", "TAKE") == "ERR down the desk can't save now, and it may have been saved"
+    for name in ["kiran", "tara"] {
+      expect_refused(name, "down", ["QUEUE", "TAKE", "TAKE asha 1"])
+    }
+
+    expect_refused("asha", "denied", ["QUEUE", "TAKE", "DONE asha 1", "RELEASE asha 1"])
   })
 }

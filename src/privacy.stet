@@ -4,6 +4,7 @@ import ./basket
 import ./browse
 import ./catalog
 import ./checkout { Quote }
+import ./names { OrderKey }
 import ./protocol { BasketChange, Command, Correction, Listing }
 import ./reply { Refusal }
 import ./sheets
@@ -39,6 +40,9 @@ pub fn no_command_tells(
     :confirm => by_confirming(edit state, secret, context.quote, context.now)
     :show_order(number) => by_showing_order(edit state, secret, number)
     :cancel(number) => by_cancelling(edit state, secret, number)
+    :take_job(key) => by_taking(edit state, secret, key)
+    :finish_job(key) => by_finishing(edit state, secret, key)
+    :release_job(key) => by_releasing(edit state, secret, key)
     :catalog(correction) => by_correcting(edit state, secret, correction)
   }
 }
@@ -127,6 +131,28 @@ fn by_cancelling(edit state: State, secret: Secret, number: Int) -> ProofOnly<Bo
   claim result
 
   cannot_tell(edit state, secret, world => tape_room.cancel(edit world, secret.user, number))
+}
+
+fn by_taking(edit state: State, secret: Secret, wanted: OrderKey?) -> ProofOnly<Bool>
+    fails nothing {
+  claim result
+
+  cannot_tell(edit state, secret, world => {
+    key = tape_room.take_job(edit world, secret.user, wanted)
+    sheets.job(world, secret.user, key)
+  })
+}
+
+fn by_finishing(edit state: State, secret: Secret, key: OrderKey) -> ProofOnly<Bool> fails nothing {
+  claim result
+
+  cannot_tell(edit state, secret, world => tape_room.finish(edit world, secret.user, key))
+}
+
+fn by_releasing(edit state: State, secret: Secret, key: OrderKey) -> ProofOnly<Bool> fails nothing {
+  claim result
+
+  cannot_tell(edit state, secret, world => tape_room.release(edit world, secret.user, key))
 }
 
 fn by_correcting(edit state: State, secret: Secret, correction: Correction) -> ProofOnly<Bool>

@@ -1,5 +1,5 @@
 // Parses a line into a request.
-import ./names { Caption, Id }
+import ./names { Caption, Id, OrderKey }
 import ./reply { Refusal }
 import ./spans { Span }
 import ./timecode { Frame, frames_per_second }
@@ -25,6 +25,9 @@ pub table Verb | arguments: Str                 | purpose: Str {
   order        | "number"                       | "show one of your orders again"
   cancel       | "number"                       | "cancel one of your orders that's still waiting"
   queue        | ""                             | "operators: list the waiting and taken orders, oldest first"
+  take         | "[researcher number]"          | "operators: take the first waiting order or that one, or show yours again"
+  done         | "researcher number"            | "operators: finish the order that you hold"
+  release      | "researcher number"            | "operators: make a taken order wait again"
   program      | "program length title"         | "archivists: add a program, or correct it"
   shot         | "program in out description"   | "archivists: add a shot, or replace the one with that in point"
   unshot       | "program in"                   | "archivists: remove a shot"
@@ -48,7 +51,14 @@ pub type Command =
   | confirm
   | show_order(number: Int)
   | cancel(number: Int)
+  | take_job(key: OrderKey?)
+  | finish_job(key: OrderKey)
+  | release_job(key: OrderKey)
   | catalog(Correction)
+
+pub fn Command.is_for_operators(self) -> Bool {
+  self is :list(:queue) | :take_job(_) | :finish_job(_) | :release_job(_)
+}
 
 pub type BasketChange = mark(program: Id, frames: Span) | drop(number: Int) | clear
 
@@ -103,6 +113,10 @@ fn parse_command(verb: Verb, words: [Str]) -> Command {
     (:order, [number]) => :show_order(parse_number(number))
     (:cancel, [number]) => :cancel(parse_number(number))
     (:queue, []) => :list(:queue)
+    (:take, []) => :take_job(none)
+    (:take, [researcher, number]) => :take_job(parse_key(researcher, number))
+    (:done, [researcher, number]) => :finish_job(parse_key(researcher, number))
+    (:release, [researcher, number]) => :release_job(parse_key(researcher, number))
     (:program, [program, length, _, ..]) =>
       :catalog(:program(parse_id(program), parse_length(length), parse_caption(words[2..])))
     (:shot, [program, start, end, _, ..]) =>
@@ -122,6 +136,9 @@ fn parse_command(verb: Verb, words: [Str]) -> Command {
 fn parse_number(word: Str) -> Int {
   word.parse_digits(10) else fail Refusal(:usage, "a whole number is needed")
 }
+
+// Unlike an id, a name keeps its case.
+fn parse_key(researcher: Str, number: Str) -> OrderKey { (researcher, parse_number(number)) }
 
 fn parse_id(word: Str) -> Id {
   Id.of(word.upper_ascii()) else fail Refusal(:usage, "an id is up to 40 letters, digits and -_./")
@@ -166,6 +183,13 @@ expect parse("program news/1 00:00:02  The   news ")
   == :command(:catalog(:program("NEWS/1", 50, "The news")))
 
 expect parse(each("", "eat pears")) fails Refusal { reason: :unknown, .. }
+expect parse("take Asha 1") == :command(:take_job(("Asha", 1)))
+
+expect parse(each("TAKE asha", "TAKE 1 asha", "DONE", "CANCEL")) fails Refusal {
+  reason: :usage,
+  ..,
+}
+
 expect parse("PROGRAM A 00:00:02") fails Refusal { reason: :usage, .. }
 expect parse("SHOT A 00:00:02 00:00:02 Empty") fails Refusal { reason: :usage, .. }
 

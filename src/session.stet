@@ -6,6 +6,7 @@ import ./basket
 import ./browse
 import ./catalog
 import ./checkout { Quote }
+import ./names { OrderKey }
 import ./protocol { Command, Listing }
 import ./reply { Refusal, Reply }
 import ./sheets
@@ -22,13 +23,12 @@ pub type Session { user: User, bookmark: Bookmark? = none, quote: Quote? = none 
 pub fn Session.new(take user: User) -> Session { Session { user } }
 
 pub fn Session.run(edit self, command: Command) -> Reply {
+  // These commands check again, but on a failing disk they wouldn't get that far.
+  if command.is_for_operators() { @user.check_is_operator() }
+
   match command {
-    :list(:queue) => {
-      @user.check_is_operator()  // Even a failing disk doesn't change this refusal.
-      @show_page(:queue, "")
-    }
     :list(listing) => {
-      @bookmark = none
+      if listing is not :queue { @bookmark = none }  // A refused QUEUE changes nothing.
       @show_page(listing, "")
     }
     :more => {
@@ -41,6 +41,9 @@ pub fn Session.run(edit self, command: Command) -> Reply {
     :confirm => @confirm()
     :show_order(number) => @show_order(number)
     :cancel(number) => save(@user, (state, user, _) => tape_room.cancel(edit state, user, number))
+    :take_job(key) => @take_job(key)
+    :finish_job(key) => save(@user, (state, user, _) => tape_room.finish(edit state, user, key))
+    :release_job(key) => save(@user, (state, user, _) => tape_room.release(edit state, user, key))
     :catalog(correction) => save(@user, (state, user, _) => {
       user.check_is_archivist()
       catalog.correct(edit state, correction)
@@ -74,6 +77,11 @@ fn Session.confirm(edit self) -> Reply {
 fn Session.show_order(self, number: Int) -> Reply {
   saved = @settled_state()
   compute(() => sheets.order(saved, @user, number))
+}
+
+fn Session.take_job(self, wanted: OrderKey?) -> Reply {
+  key = save(@user, (state, user, _) => tape_room.take_job(edit state, user, wanted))
+  sheets.job(database.state(), @user, key)
 }
 
 // Read baskets and orders from this, since a change whose reply was lost may still be on its way to

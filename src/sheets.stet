@@ -1,12 +1,13 @@
 // Writes a plan out for people to read.
 import time
+import ./names { OrderKey }
 import ./planner/loads { Load }
 import ./planner/parts { Part }
 import ./planner/plans { Clip, Plan }
 import ./reply { Reply }
 import ./spans { Span }
 import ./staff { User }
-import ./state { Order, OrderKey, State }
+import ./state { Order, State }
 import ./statuses { Status }
 import ./timecode
 import ./warnings { Warning }
@@ -46,16 +47,30 @@ fn sheet(state: State, number: Int, issued: Order, status: Status) -> Reply {
   Reply { lines, summary: label(number, issued) }
 }
 
-// The tape list, and then how to reassemble each excerpt from the reads.
-fn directions(plan: Plan) -> List<Text> {
+// Shows an order to the operator who took it, though another may have released it already.
+pub fn job(state: State, operator: User, key: OrderKey) -> Reply {
+  issued = state.orders.get(key) else panic("a job is an order")
+  Reply {
+    lines: tape_list(issued.plan.loads),
+    summary: job_line(state, key, :taken(operator.name)),
+  }
+}
+
+fn tape_list(loads: [Load]) -> List<Text> {
   var lines = List<Text>()
-  for load_at, load in plan.loads {
+  for load_at, load in loads {
     lines.push("tape {load_at + 1} {load.tape}")
     for read_at, stretch in load.reads {
       lines.push("  read {read_name(load_at, read_at)} {stretch.timecodes()}")
     }
   }
 
+  lines
+}
+
+// The tape list, and then how to reassemble each excerpt from the reads.
+fn directions(plan: Plan) -> List<Text> {
+  var lines = tape_list(plan.loads)
   for clip in plan.clips {
     lines.push(heading(clip))
     for part in clip.parts { lines.push("  {instruction(part, plan.loads)}") }

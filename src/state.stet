@@ -2,7 +2,7 @@
 import server/saved_state
 import server/store
 import ./excerpts { Excerpt }
-import ./names { Caption, Id }
+import ./names { Caption, Id, OrderKey }
 import ./planner/plans { Plan }
 import ./promises
 import ./reply { Refusal }
@@ -35,18 +35,21 @@ pub data Order {
   lines_to_date: Int = 0,  // in this order and its owner's earlier ones, for their quota
 }
 
-// A researcher's name, and the number of one of their orders.
-pub type OrderKey = (Text, Int)
-
 // The part of an order that changes. `place` counts everybody's orders that were issued before it.
 pub data Progress { place: Int, status: Status }
 
 // Finished orders aren't in these, so they don't slow the tape room.
-pub data ProgressIndexes { queue: store.Index<Int> }
+pub data ProgressIndexes {
+  queue: store.Index<Int>,
+  waiting: store.Index<Int>,
+  holder: store.Index<Text>,
+}
 
 pub ProgressIndexes is store.Indexes<OrderKey, Progress> {
   fn add_keys(edit self, _key: OrderKey, progress: Progress) {
     if progress.status.is_open() { @queue.add(progress.place) }
+    if progress.status is :waiting { @waiting.add(progress.place) }
+    if progress.status is :taken(operator) { @holder.add_unique(operator) }
   }
 }
 

@@ -1,7 +1,9 @@
 // What becomes of an order once it's confirmed.
+import ./names { OrderKey }
 import ./reply { Refusal, Reply }
+import ./sheets
 import ./staff { User }
-import ./state { no_order, OrderKey, Progress, State }
+import ./state { no_order, Progress, State }
 import ./statuses { Status }
 
 pub fn cancel(edit state: State, user: User, number: Int) -> Reply {
@@ -11,6 +13,47 @@ pub fn cancel(edit state: State, user: User, number: Int) -> Reply {
   if status != :waiting { fail Refusal(:status, "order {number} is {status.label()}") }
   set_status(edit state, key, :cancelled)
   Reply { summary: "order {number} cancelled" }
+}
+
+// Returns the order that the operator now holds. Asking for that one again changes nothing.
+pub fn take_job(edit state: State, user: User, wanted: OrderKey?) -> OrderKey {
+  user.check_is_operator()
+  held = state.progress.find(it => it.holder, user.name)?.0
+  key = (wanted else held else first_waiting(state))
+    else fail Refusal(:missing, "no order is waiting")
+  if held == key { return key }
+
+  check_status(state, key, status => status == :waiting, "that order isn't waiting")
+  if held is some((researcher, number)) {
+    fail Refusal(:full, "you hold {researcher} {number}, so give DONE or RELEASE first")
+  }
+
+  set_status(edit state, key, :taken(user.name))
+  key
+}
+
+pub fn finish(edit state: State, user: User, key: OrderKey) -> Reply {
+  user.check_is_operator()
+  check_status(state, key, status => status == :taken(user.name), "you don't hold that order")
+  set_status(edit state, key, :done)
+  Reply { summary: sheets.job_line(state, key, :done) }
+}
+
+pub fn release(edit state: State, user: User, key: OrderKey) -> Reply {
+  user.check_is_operator()
+  check_status(state, key, status => status is :taken(_), "that order isn't taken")
+  set_status(edit state, key, :waiting)
+  Reply { summary: sheets.job_line(state, key, :waiting) }
+}
+
+fn first_waiting(state: State) -> OrderKey? {
+  state.progress.all_by(it => it.waiting).limit(1).keys().first()
+}
+
+// The refusal doesn't give the status, since how an order ended is its owner's business.
+fn check_status(state: State, key: OrderKey, allows: pure fn(Status) -> Bool, complaint: Str) {
+  if not state.orders.has(key) { fail Refusal(:missing, "there's no such order") }
+  if not allows(state.status_of(key)) { fail Refusal(:status, complaint) }
 }
 
 fn set_status(edit state: State, key: OrderKey, status: Status) {
