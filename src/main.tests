@@ -577,7 +577,7 @@ test "whatever becomes of the catalog, an order warns of just its spoiled frames
   with_server(() => {
     var rng = random.new(seed)
     var model = random_catalog(edit rng)
-    sign_in("asha", "asha")
+    for name in ["asha", "kiran"] { sign_in(name, name) }
     var sheets = List<Text>()
     for _ in 0..5 {
       for _ in 0..1 + rng.below(5) {
@@ -593,6 +593,9 @@ test "whatever becomes of the catalog, an order warns of just its spoiled frames
 
       for at, sheet in sheets {
         expect send("asha", "ORDER {at + 1}") == model.order_today(sheet)
+        if sheet.starts_with("status done") { continue }
+        expect send("kiran", "TAKE asha {at + 1}").cut_text("\nOK ").0 == model.job_today(sheet)
+        _ = send("kiran", "RELEASE asha {at + 1}")
       }
     }
   })
@@ -1167,5 +1170,44 @@ test "while a status may or may not have been saved, nobody is shown it" {
     }
 
     expect_refused("asha", "denied", ["QUEUE", "TAKE", "DONE asha 1", "RELEASE asha 1"])
+  })
+}
+
+fn warnings_of(connection: Str, request: Str) -> List<Text> {
+  reply = send(connection, request)
+  reply.lines().filter(line => line.starts_with("warning")).map(line => Text(line))
+}
+
+test "an operator is warned of each read's sound frames that are now damaged, once each" {
+  with_server(() => {
+    open_desk()
+    _ = order_as("asha", short_order + ["NEWS-850625 00:00:34 00:00:50"], "CHECKOUT 0")
+    _ = order_as("ravi", long_order)
+    amend([
+      "DAMAGE B-9 00:01:02 00:01:05",
+      "DAMAGE B-9 00:01:19:24 00:01:30",
+      "DAMAGE U-102 00:15:00 00:15:08",
+    ])
+    expect warnings_of("kiran", "TAKE")
+      == ["warning read 1.1 00:01:02:00 00:01:20:00 has 76 frames now damaged"]
+    expect warnings_of("tara", "TAKE")
+      == ["warning read 2.2 00:15:06:00 00:15:08:00 has 50 frames now damaged"]
+    amend(["REPAIR B-9 00:01:00 00:01:10"])
+    expect warnings_of("kiran", "TAKE")
+      == ["warning read 1.1 00:01:19:24 00:01:20:00 has 1 frame now damaged"]
+  })
+}
+
+test "an operator is shown the changes that are still being saved" {
+  with_server(() => {
+    _ = three_orders()
+    _ = send("kiran", "TAKE")
+    set_disk_fault(:slow(2s))
+    _ = write_bytes("meera", "DAMAGE B-7 00:41:04 00:41:05\n", 100ms)
+    expect send("kiran", "TAKE") == with_warnings(long_job, [
+      "warning read 1.1 00:41:04:00 00:41:05:00 has 25 frames now damaged",
+    ])
+    _ = write_bytes("ravi", "CANCEL 1\n", 100ms)
+    expect not send("kiran", "QUEUE").contains("ravi")
   })
 }

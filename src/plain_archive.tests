@@ -301,3 +301,28 @@ pub fn Archive.order_today(self, order: Str) -> Text {
 
   "{today}\n{lines[lines.size - 1]}"
 }
+
+// Returns what TAKE has to print now above its OK line, given what CONFIRM printed.
+pub fn Archive.job_today(self, order: Str) -> Text {
+  lines = order.lines()
+  split = lines.find_where(line => line.starts_with("excerpt")) else panic("not an order: {order}")
+  captures = capture(lines[1..split])
+
+  var called_sound = Set<Spot>()
+  for line in lines[split..] {
+    ["sound", from, to, "from", "read", name, "at", into] = line.words().list() else continue
+    called_sound.extend(captures.reads[name][frame_of(into)..][..frame_of(to) - frame_of(from)])
+  }
+
+  var today = lines[1..split].join("\n")
+  for name, spots in captures.reads {
+    spoiled = spots.filter(spot => called_sound.has(spot) and @damaged.has(spot))
+    if spoiled.is_empty() { continue }
+    extent = Stretch { start: spoiled[0].place, end: spoiled[spoiled.size - 1].place + 1 }
+    today.add(
+      "\nwarning read {name} {extent.text()} has {counted(spoiled.size, "frame")} now damaged"
+    )
+  }
+
+  today
+}

@@ -81,7 +81,10 @@ fn Session.show_order(self, number: Int) -> Reply {
 
 fn Session.take_job(self, wanted: OrderKey?) -> Reply {
   key = save(@user, (state, user, _) => tape_room.take_job(edit state, user, wanted))
-  sheets.job(database.state(), @user, key)
+  saved = database.state()
+
+  // The order has been taken, so even a busy desk can't refuse now.
+  cores.compute(() => sheets.job(saved, @user, key)) else sheets.job(saved, @user, key)
 }
 
 // Read baskets and orders from this, since a change whose reply was lost may still be on its way to

@@ -2,7 +2,7 @@
 import time
 import ./names { OrderKey }
 import ./planner/loads { Load }
-import ./planner/parts { Part }
+import ./planner/parts { Part, Source }
 import ./planner/plans { Clip, Plan }
 import ./reply { Reply }
 import ./spans { Span }
@@ -50,10 +50,21 @@ fn sheet(state: State, number: Int, issued: Order, status: Status) -> Reply {
 // Shows an order to the operator who took it, though another may have released it already.
 pub fn job(state: State, operator: User, key: OrderKey) -> Reply {
   issued = state.orders.get(key) else panic("a job is an order")
-  Reply {
-    lines: tape_list(issued.plan.loads),
-    summary: job_line(state, key, :taken(operator.name)),
+  lines = job_sheet(state, issued.plan.loads, warnings.sound_sources(issued.plan))
+  Reply { lines, summary: job_line(state, key, :taken(operator.name)) }
+}
+
+// The tape list, and then a warning for each read that has been marked damaged since.
+fn job_sheet(state: State, loads: [Load], sound: [Source]) -> List<Text> {
+  var lines = tape_list(loads)
+  for load_at, load in loads {
+    for read_at, stretches in warnings.for_load(state, load, sound) {
+      if stretches.is_empty() { continue }
+      lines.push("warning read {read_name(load_at, read_at)} {now_damaged(stretches)}")
+    }
   }
+
+  lines
 }
 
 fn tape_list(loads: [Load]) -> List<Text> {
@@ -108,10 +119,13 @@ fn warning_lines(state: State, plan: Plan) -> List<Text> {
 }
 
 fn warning_line(clip: Clip, warning: Warning) -> Text {
-  stretches = warning.stretches
+  "warning excerpt {clip.excerpt.number} {now_damaged(warning.stretches)} on {warning.tape}"
+}
+
+fn now_damaged(stretches: [Span]) -> Text {
   extent = Span { start: stretches[0].start, end: stretches[stretches.size - 1].end }
   count = stretches.sum(frames => Int(frames.size())).with_noun("frame", "frames")
-  "warning excerpt {clip.excerpt.number} {extent.timecodes()} has {count} now damaged on {warning.tape}"
+  "{extent.timecodes()} has {count} now damaged"
 }
 
 type Flaw = damaged | unavailable

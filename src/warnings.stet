@@ -1,7 +1,8 @@
 // Finds the frames of an order that have been marked damaged since it was issued.
 import ./names { Id }
-import ./planner/parts { Part }
-import ./planner/plans { Clip }
+import ./planner/loads { is_used, Load }
+import ./planner/parts { Part, Source }
+import ./planner/plans { Clip, Plan }
 import ./promises { is_damaged }
 import ./spans { covers, run_forward, Span }
 import ./state { State }
@@ -60,7 +61,46 @@ fn spoiled_on(state: State, tape: Id, parts: [Part]) -> List<Span> {
   spans.join(found)
 }
 
-// Returns the damaged ones of a program's `frames`, which begin at `position` on the tape.
+// Returns the stretches of tape that the plan calls sound, which say nothing of its excerpts.
+pub fn sound_sources(plan: Plan) -> List<Source> {
+  claim every tape: Id {
+    every place: Int {
+      is_used(result, tape, place) == any clip in plan.clips {
+        any part in clip.parts {
+          part.source is some(source)
+            and source.tape == tape
+            and not source.is_damaged
+            and source.stretch.has(place)
+        }
+      }
+    }
+  }
+
+  plan.clips
+    .flat_map(clip => clip.parts.filter_map(part => part.source))
+    .filter(source => not source.is_damaged)
+}
+
+// Returns each read's spoiled stretches, in the tape's timecode. No frame is in two of them.
+pub fn for_load(state: State, load: Load, sound: [Source]) -> List<List<Span>> {
+  claim result.size == load.reads.size
+  claim every stretches in result { run_forward(stretches) }
+  claim every at, stretch in load.reads {
+    every place: Int {
+      covers(result[at], place)
+        == (stretch.has(place)
+          and is_used(sound, load.tape, place)
+          and is_damaged(state, load.tape, place))
+    }
+  }
+
+  damage = state.damage_on(load.tape)
+  called_sound = loads.reads_on(load.tape, sound)
+  spoiled = called_sound.flat_map(stretch => damaged_among(stretch, stretch.start, damage))
+  load.reads.map(stretch => spans.join(damaged_among(stretch, stretch.start, spoiled)))
+}
+
+// Returns the damaged ones of `frames`, which begin at `position` on the tape.
 fn damaged_among(frames: Span, position: Frame, damage: [Span]) -> List<Span> {
   claim every frame: Int {
     covers(result, frame)

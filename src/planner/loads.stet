@@ -42,7 +42,7 @@ pub fn for_sources(sources: [Source]) -> List<Load> {
   tapes.map(tape => Load { tape, reads: reads_on(tape, sources) })
 }
 
-fn reads_on(tape: Id, sources: [Source]) -> List<Span> {
+pub fn reads_on(tape: Id, sources: [Source]) -> List<Span> {
   claim run_forward(result)
   claim every place: Int { covers(result, place) == is_used(sources, tape, place) }
   claim every source in sources {
