@@ -5,7 +5,7 @@ import ./protocol { BasketChange }
 import ./reply { Refusal, Reply }
 import ./spans { Span }
 import ./staff { User }
-import ./state { State }
+import ./state { Basket, State }
 
 const max_excerpts = 100
 
@@ -17,6 +17,7 @@ pub fn show(state: State, user: User) -> Reply {
 pub fn change(edit state: State, user: User, request: BasketChange) -> Reply {
   match request {
     :mark(program, frames) => mark(edit state, user, program, frames)
+    :again(order) => mark_again(edit state, user, order)
     :drop(number) => drop(edit state, user, number)
     :clear => {
       state.baskets.remove(user.name)
@@ -26,8 +27,24 @@ pub fn change(edit state: State, user: User, request: BasketChange) -> Reply {
 }
 
 fn mark(edit state: State, user: User, program: Id, frames: Span) -> Reply {
-  state.program(program).check_contains(frames.end)
   var basket = state.basket_of(user)
+  excerpt = add(edit basket, state, program, frames)
+  state.baskets.put(user.name, basket)
+  Reply { summary: "marked {excerpt.label()}" }
+}
+
+fn mark_again(edit state: State, user: User, number: Int) -> Reply {
+  var basket = state.basket_of(user)
+  for clip in state.order_of(user, number).plan.clips {
+    _ = add(edit basket, state, clip.excerpt.program, clip.excerpt.frames)
+  }
+
+  state.baskets.put(user.name, basket)
+  show(state, user)
+}
+
+fn add(edit basket: Basket, state: State, program: Id, frames: Span) -> Excerpt {
+  state.program(program).check_contains(frames.end)
   if basket.excerpts.size >= max_excerpts {
     fail Refusal(:full, "a basket holds up to {max_excerpts} excerpts")
   }
@@ -35,8 +52,7 @@ fn mark(edit state: State, user: User, program: Id, frames: Span) -> Reply {
   basket.last_number += 1
   excerpt = Excerpt { number: basket.last_number, program, frames }
   basket.excerpts.push(excerpt)
-  state.baskets.put(user.name, basket)
-  Reply { summary: "marked {excerpt.label()}" }
+  excerpt
 }
 
 fn drop(edit state: State, user: User, number: Int) -> Reply {

@@ -1041,7 +1041,9 @@ test "the queue has everybody's orders as they were confirmed, and only operator
     }
 
     expect refusal("kiran", "DAMAGE B-9 00:01:02 00:01:05") == "denied"
-    expect_refused("kiran", "missing", ["ORDER 1", "CANCEL 1", "TAKE asha 3", "TAKE ASHA 1"])
+    expect_refused("kiran", "missing", [
+      "ORDER 1", "CANCEL 1", "AGAIN 1", "TAKE asha 3", "TAKE ASHA 1",
+    ])
   })
 }
 
@@ -1209,5 +1211,75 @@ test "an operator is shown the changes that are still being saved" {
     ])
     _ = write_bytes("ravi", "CANCEL 1\n", 100ms)
     expect not send("kiran", "QUEUE").contains("ravi")
+  })
+}
+
+// ## Ordering again
+
+test "after a warning, an order is cancelled and placed again from a sound copy" {
+  with_server(() => {
+    open_desk()
+    sheet = order_as("asha", short_order)
+    amend(["DAMAGE B-9 00:01:02 00:01:05"])
+    expect send("asha", "CANCEL 1") == "OK order 1 cancelled"
+    expect send("asha", "AGAIN 1")
+      == "excerpt 1 NEWS-850625 00:00:30:00 00:00:40:00\nOK 1 excerpt in your basket"
+    second = order_as("asha", [])
+    expect second.contains("\ntape 1 U-102\n  read 1.1 00:01:28:00 00:01:42:00\nexcerpt 1 ")
+    expect second.contains("\nOK order 2 ")
+    expect send("kiran", "QUEUE") == "job asha 2: 1 tape in 00:02:19 (waiting)\nOK 1 listed"
+    expect send("asha", "ORDER 1") == with_warnings(sheet.replace("waiting", "cancelled"), [
+      "warning excerpt 1 00:00:32:00 00:00:35:00 has 75 frames now damaged on B-9",
+    ])
+  })
+}
+
+test "AGAIN adds all of an order's excerpts after the basket's, or none if they don't fit" {
+  with_server(() => {
+    open_desk()
+    _ = order_as("asha", long_order)
+    _ = send("asha", "MARK NEWS-850625 00:00:00 00:00:01\n".repeat(98))
+    basket = send("asha", "BASKET")
+    expect refusal("asha", "AGAIN 1") == "full"
+    expect send("asha", "BASKET") == basket and basket.ends_with("OK 98 excerpts in your basket")
+    _ = send("asha", "DROP 1\nCHECKOUT")
+    reply = send("asha", "AGAIN 1")
+    expect reply == send("asha", "BASKET") and reply.ends_with("""
+      excerpt 98 NEWS-850625 00:00:00:00 00:00:01:00
+      excerpt 99 MONSOON-85 00:19:50:00 00:20:10:00
+      excerpt 100 MONSOON-85 00:28:50:00 00:29:05:00
+      excerpt 101 NEWS-850625 00:00:30:00 00:00:40:00
+      OK 100 excerpts in your basket
+      """)
+    expect refusal("asha", "CONFIRM") == "stale"
+  })
+}
+
+const shortening: List<Str> = [
+  "UNSHOT MONSOON-85 00:28:40",
+  "PROGRAM MONSOON-85 00:29:00 Monsoon in Bombay",
+]
+
+test "an order with no tapes isn't queued, and can't be repeated past the end of its program" {
+  with_server(() => {
+    open_desk()
+    expect order_as("asha", ["MONSOON-85 00:29:10 00:29:20"]).starts_with("status done\n")
+    expect send("kiran", "QUEUE") == "OK 0 listed"
+    amend(shortening)
+    expect refusal("asha", "AGAIN 1") == "range"
+    expect send("asha", "BASKET") == "OK 0 excerpts in your basket"
+  })
+}
+
+// The long order's second excerpt is now out of range.
+test "AGAIN gives the first refusal that MARK would" {
+  with_server(() => {
+    open_desk()
+    _ = order_as("asha", long_order)
+    amend(shortening)
+    (marked, reason) = each((1, "range"), (99, "range"), (100, "full"))
+    _ = send("asha", "MARK NEWS-850625 00:00:00 00:00:01\n".repeat(marked))
+    basket = send("asha", "BASKET")
+    expect refusal("asha", "AGAIN 1") == reason and send("asha", "BASKET") == basket
   })
 }

@@ -24,6 +24,7 @@ pub table Verb | arguments: Str                 | purpose: Str {
   orders       | ""                             | "list your orders, latest first"
   order        | "number"                       | "show one of your orders again"
   cancel       | "number"                       | "cancel one of your orders that's still waiting"
+  again        | "number"                       | "put the excerpts of one of your orders in your basket again"
   queue        | ""                             | "operators: list the waiting and taken orders, oldest first"
   take         | "[researcher number]"          | "operators: take the first waiting order or that one, or show yours again"
   done         | "researcher number"            | "operators: finish the order that you hold"
@@ -60,7 +61,11 @@ pub fn Command.is_for_operators(self) -> Bool {
   self is :list(:queue) | :take_job(_) | :finish_job(_) | :release_job(_)
 }
 
-pub type BasketChange = mark(program: Id, frames: Span) | drop(number: Int) | clear
+pub type BasketChange =
+  | mark(program: Id, frames: Span)
+  | again(order: Int)
+  | drop(number: Int)
+  | clear
 
 // A list that comes a page at a time.
 pub type Listing =
@@ -112,6 +117,7 @@ fn parse_command(verb: Verb, words: [Str]) -> Command {
     (:orders, []) => :list(:orders)
     (:order, [number]) => :show_order(parse_number(number))
     (:cancel, [number]) => :cancel(parse_number(number))
+    (:again, [number]) => :basket(:again(parse_number(number)))
     (:queue, []) => :list(:queue)
     (:take, []) => :take_job(none)
     (:take, [researcher, number]) => :take_job(parse_key(researcher, number))
