@@ -6,6 +6,7 @@ import server/scenarios {
 }
 import ./plain_archive { Archive, Stretch }
 import ./plain_desk { random_correction, random_wish, Researcher }
+import ./plain_room { Job, Room }
 
 with scenarios
 
@@ -772,6 +773,8 @@ test "whatever fails, a basket becomes one order or stays whole, and a confirmed
     was_ordered = basket == "OK 0 excerpts in your basket" and orders.ends_with("OK 1 listed")
     was_dropped = basket.ends_with("OK 1 excerpt in your basket") and orders == "OK 0 listed"
     expect was_ordered or was_dropped
+    sign_in("kiran", "kiran")
+    expect send("kiran", "QUEUE").ends_with(if was_ordered { "OK 1 listed" } else { "OK 0 listed" })
     if reply.contains("OK order") { expect send("later", "ORDER 1") == reply }
     if reply.ends_with("nothing was saved") { expect was_dropped }
   })
@@ -1281,5 +1284,158 @@ test "AGAIN gives the first refusal that MARK would" {
     _ = send("asha", "MARK NEWS-850625 00:00:00 00:00:01\n".repeat(marked))
     basket = send("asha", "BASKET")
     expect refusal("asha", "AGAIN 1") == reason and send("asha", "BASKET") == basket
+  })
+}
+
+// ## The tape room against its model, and when things go wrong
+
+// The operators order too. A researcher's model is told only of their own orders' statuses, and
+// the room's model has no baskets.
+test "every reply follows from the orders' statuses, whoever changes them" (seed: u64) {
+  with_server(() => {
+    var rng = random.new(seed)
+    var archive_model = random_catalog(edit rng), room = Room {}
+    for name in everyone[1..] { sign_in(name, name) }
+    var models = List.filled(everyone.size, Researcher())
+    for _ in 0..150 {
+      who = rng.below(everyone.size)
+      name = everyone[who]
+      var requests = List<plain_desk.Request>()
+      match rng.below(50) {
+        0 => {
+          restart()
+          for edit model in models { model.reconnect() }
+        }
+        1..=5 => make_correction(edit archive_model, random_correction(edit rng, archive_model))
+        6..=10 =>
+          requests = [:mark(random_wish(edit rng, archive_model, 0)), :checkout(0), :confirm]
+        11..=14 =>
+          requests = [:cancel(models[who].orders.size), :orders, :order(models[who].orders.size)]
+        15..=22 => requests = [models[who].random_request(edit rng, archive_model)]
+        23 => expect refusal(everyone[who % 3], room.random_request(edit rng)) == "denied"
+        else => {
+          operator = everyone[3 + rng.below(2)]
+          request = room.random_request(edit rng)
+          expected = room.answer(archive_model, operator, request)
+          reply = send(operator, request)
+          expect reply == expected
+            or expected.starts_with("ERR") and reply.starts_with("{expected} ")
+        }
+      }
+
+      for job in room.jobs {
+        owner = everyone.find(job.owner) else panic("not on the staff")
+        models[owner].orders[job.number - 1].status = job.status
+      }
+
+      for request in requests {
+        models[who].check_reply(archive_model, request, send(name, request.line()))
+      }
+
+      for at, order in models[who].orders {
+        job = Job { owner: name, number: at + 1, sheet: order.sheet, status: order.status }
+        match room.jobs.find_where(it => it.owner == name and it.number == job.number) {
+          some(place) => room.jobs[place] = job
+          none => room.jobs.push(job)
+        }
+      }
+    }
+  })
+}
+
+// Sends each request on its connection, all at once.
+fn race(requests: [(Str, Str)]) -> List<Text> {
+  tasks.map(requests, ((connection, request)) => send(connection, request))
+}
+
+fn status_of_first_order() -> Text { send("asha", "ORDER 1").lines()[0].trim_prefix("status ") }
+
+test "when two operators and its owner go for an order at once, just one gets it" {
+  with_server(() => {
+    open_desk()
+    _ = order_as("asha", short_order)
+    replies = simulate(only: [], () => race([
+      ("kiran", "TAKE"),
+      ("tara", "TAKE asha 1"),
+      ("asha", "CANCEL 1"),
+    ]))
+    expect replies.count(reply => reply.starts_with("ERR")) == 2
+    winner = replies.find_where(reply => not reply.starts_with("ERR")) else panic("nobody won")
+    expect status_of_first_order() == ["taken by kiran", "taken by tara", "cancelled"][winner]
+  })
+}
+
+test "an operator with two connections still holds just one order" {
+  with_server(() => {
+    _ = three_orders()
+    sign_in("other", "kiran")
+    replies = simulate(only: [], () => race([("kiran", "TAKE asha 2"), ("other", "TAKE ravi 1")]))
+    expect replies.count(reply => reply.starts_with("ERR full")) == 1
+    expect send("tara", "QUEUE").count("(taken by kiran)") == 1
+  })
+}
+
+test "CONFIRM says that an order is waiting, even if it's taken at once" {
+  with_server(() => {
+    open_desk()
+    _ = send("asha", "MARK {short_order[0]}\nCHECKOUT")
+    replies = simulate(only: [], () => race([("asha", "CONFIRM"), ("kiran", "TAKE")]))
+    expect replies[0].starts_with("status waiting\n")
+  })
+}
+
+test "TAKE says that an order is taken, even if it's released at once" {
+  with_server(() => {
+    open_desk()
+    _ = order_as("asha", long_order)
+    replies = simulate(only: [], () => race([("kiran", "TAKE"), ("tara", "RELEASE asha 1")]))
+    expect replies[0] == long_job
+  })
+}
+
+test "whatever fails while an order is fought over, it's with one operator or cancelled" {
+  with_server(() => {
+    open_desk()
+    _ = order_as("asha", short_order)
+    replies = simulate(() => race([("kiran", "TAKE"), ("tara", "TAKE"), ("asha", "CANCEL 1")]))
+
+    sign_in_again()
+    status = status_of_first_order()
+    for at, won in ["taken by kiran", "taken by tara", "cancelled"] {
+      if replies[at].contains("OK ") { expect status == won }
+      if replies[at].ends_with("nothing was saved") { expect status != won }
+    }
+
+    expect send("kiran", "QUEUE")
+      == if status == "cancelled" {
+        "OK 0 listed"
+      } else {
+        "job asha 1: 1 tape in 00:02:18 ({status})\nOK 1 listed"
+      }
+  })
+}
+
+test "whatever fails while an order is finished and released, it's done for good or still queued" {
+  with_server(() => {
+    open_desk()
+    _ = order_as("asha", short_order)
+    _ = send("kiran", "TAKE")
+    replies = simulate(() => race([("kiran", "DONE asha 1"), ("tara", "RELEASE asha 1")]))
+
+    sign_in_again()
+    status = status_of_first_order()
+    for at, won in ["done", "waiting"] {
+      if replies[at].starts_with("OK ") { expect status == won }
+
+      // A refusal mustn't rest on a change that was then lost.
+      if replies[1 - at].starts_with("ERR status") { expect status == won }
+    }
+
+    expect send("kiran", "QUEUE")
+      == if status == "done" {
+        "OK 0 listed"
+      } else {
+        "job asha 1: 1 tape in 00:02:18 ({status})\nOK 1 listed"
+      }
   })
 }

@@ -81,6 +81,8 @@ pub type Request =
   | confirm
   | orders
   | order(Int)
+  | cancel(Int)
+  | again(Int)
 
 pub fn Request.line(self) -> Text {
   match self {
@@ -92,17 +94,22 @@ pub fn Request.line(self) -> Text {
     :confirm => "CONFIRM"
     :orders => "ORDERS"
     :order(number) => "ORDER {number}"
+    :cancel(number) => "CANCEL {number}"
+    :again(number) => "AGAIN {number}"
   }
 }
 
 data Quote { text: Text, wanted: Wanted, basis: Basis }
+
+// `sheet` is what CONFIRM printed, and `status` is as it's printed now.
+pub data Order { wishes: List<Wish>, sheet: Text, status: Text }
 
 // One researcher, with one connection. Nothing here is shared with any other.
 pub type Researcher {
   basket: List<Wish> = [],
   last_number: Int = 0,
   quote: Quote? = none,
-  orders: List<Text> = [],
+  pub orders: List<Order> = [],
 }
 
 pub fn Researcher.new() -> Researcher { Researcher {} }
@@ -111,6 +118,7 @@ pub fn Researcher.reconnect(edit self) { @quote = none }
 
 pub fn Researcher.check_reply(edit self, archive: Archive, request: Request, reply: Str) {
   match request {
+    :mark(_) if @basket.size == 100 => expect reply.starts_with("ERR full")
     :mark(asked) => {
       @last_number += 1
       wish = Wish { ..asked, number: @last_number }
@@ -131,22 +139,54 @@ pub fn Researcher.check_reply(edit self, archive: Archive, request: Request, rep
       @clear()
       expect reply == @count()
     }
-    :basket => expect reply == (@basket.map(wish => wish.text()) + [@count()]).join("\n")
+    :basket => expect reply == @listing()
     :checkout(seconds) => @check_quote(archive, seconds, reply)
     :confirm => @check_order(archive, reply)
     :orders => {
       labels = @orders.reversed().map(order => {
-        "{order.cut_text("\nOK ").1 else ""} ({order.lines()[0].trim_prefix("status ")})\n"
+        "{order.sheet.cut_text("\nOK ").1 else ""} ({order.status})\n"
       })
 
       expect reply == "{labels.join("")}OK {@orders.size} listed"
     }
+    :order(number) | :cancel(number) | :again(number) if @orders.get(number - 1) is none =>
+      expect reply == "ERR missing you have no order {number}"
     :order(number) => {
-      today = @orders.get(number - 1).map(order => archive.order_today(order))
-      expect reply == (today else "ERR missing you have no order {number}")
+      order = @orders[number - 1]
+      rest = order.sheet.cut('\n').1 else panic("not an order")
+      expect reply == archive.order_today("status {order.status}\n{rest}")
     }
+    :cancel(number) => {
+      edit order = @orders[number - 1]
+      if order.status == "waiting" {
+        order.status = "cancelled"
+        expect reply == "OK order {number} cancelled"
+      } else {
+        expect reply.starts_with("ERR status")
+      }
+    }
+    :again(number) => @check_again(archive, copy @orders[number - 1].wishes, reply)
   }
 }
+
+fn Researcher.check_again(edit self, archive: Archive, wishes: [Wish], reply: Str) {
+  for at, wish in wishes {
+    is_outside = wish.frames.end > archive.lengths[wish.program]
+    if is_outside or @basket.size + at == 100 {
+      expect reply.starts_with(if is_outside { "ERR range" } else { "ERR full" })
+      return
+    }
+  }
+
+  for wish in wishes {
+    @last_number += 1
+    @basket.push(Wish { ..wish, number: @last_number })
+  }
+
+  expect reply == @listing()
+}
+
+fn Researcher.listing(self) -> Text { (@basket.map(wish => wish.text()) + [@count()]).join("\n") }
 
 fn Researcher.count(self) -> Text { "OK {counted(@basket.size, "excerpt")} in your basket" }
 
@@ -178,7 +218,8 @@ fn Researcher.check_order(edit self, archive: Archive, reply: Str) {
     return
   }
 
-  @orders.push(reply)
+  status = reply.lines()[0].trim_prefix("status ")
+  @orders.push(Order { wishes: @basket, sheet: reply, status })
   archive.check_order(quote.wanted, quote.text, @orders.size, reply)
   @quote = none
   @clear()
@@ -221,7 +262,7 @@ pub fn random_wish(edit rng: random.Rng, archive: Archive, number: Int) -> Wish 
 }
 
 pub fn Researcher.random_request(self, edit rng: random.Rng, archive: Archive) -> Request {
-  match rng.below(16) {
+  match rng.below(18) {
     0 => :drop(rng.below(@last_number + 2))
     1 => :clear
     2 => :basket
@@ -229,6 +270,8 @@ pub fn Researcher.random_request(self, edit rng: random.Rng, archive: Archive) -
     4 => :order(rng.below(@orders.size + 2))
     5..=8 => :mark(random_wish(edit rng, archive, 0))
     9..=12 => :checkout(rng.below(3))
-    else => :confirm
+    13..=15 => :confirm
+    16 => :cancel(rng.below(@orders.size + 2))
+    else => :again(rng.below(@orders.size + 2))
   }
 }
