@@ -1,5 +1,5 @@
-// Proves that no reply depends on another researcher's basket or orders. Nothing calls this code,
-// and main imports it so that it's proved.
+// Proves that no reply depends on another researcher's basket or orders, apart from what operators
+// are shown. Nothing calls this code, and main imports it so that it's proved.
 import ./basket
 import ./browse
 import ./catalog
@@ -9,15 +9,36 @@ import ./protocol { BasketChange, Command, Correction, Listing }
 import ./reply { Refusal }
 import ./sheets
 import ./staff { User }
-import ./state { Basket, Order, State }
+import ./state { Basket, Order, Progress, State }
 import ./tape_room
 import ./timecode { Frame }
+import ./warnings { called_sound }
 
 // A new value for someone's basket or for one of their orders. With none, it's removed.
-pub type Row = basket(Basket?) | order(number: Int, order: Order?)
+pub type Row =
+  | basket(Basket?)
+  | order(number: Int, order: Order?)
+  | progress(number: Int, progress: Progress?)
 
 // A user, and someone else's row that they mustn't learn about.
 pub data Secret { user: User, owner: Text, row: Row } where owner != user.name
+
+// An operator may learn which orders there are, their progress, their times and tape lists, and
+// which stretches of tape they call sound. A change to anything else leaves the jobs as they were.
+spec fn Secret.changes_a_job(self, state: State) -> Bool {
+  match @row {
+    :basket(_) => false
+    :order(number, some(order)) => not (state.orders.row((@owner, number)) is some(saved)
+      and saved.seconds == order.seconds
+      and saved.plan.loads == order.plan.loads
+      and called_sound(saved.plan) == called_sound(order.plan))
+    :order(_, none) | :progress(..) => true
+  }
+}
+
+spec fn Secret.may_be_shown(self, state: State) -> Bool {
+  @user.is_operator and @changes_a_job(state)
+}
 
 // All that a session may hold from earlier requests, and the time.
 pub data Context { listing: Listing, cursor: Text, quote: Quote, now: Moment }
@@ -30,6 +51,8 @@ pub fn no_command_tells(
   context: Context,
 ) -> ProofOnly<Bool> fails nothing {
   claim result
+    or (secret.may_be_shown(old state)
+      and (command.is_for_operators() or command is :more and context.listing is :queue))
 
   match command {
     :list(listing) => by_listing(edit state, secret, listing, "")
@@ -50,12 +73,14 @@ pub fn no_command_tells(
 type Outcome<T> = replied(T) | refused(Refusal)
 
 // The request has the same reply or refusal with the secret as without it. It also leaves the same
-// catalog and the same rows of the user's, so that no later reply can tell either.
+// catalog, the same rows of the user's and, unless the secret changes a job, the same queue, so
+// that no later reply can tell either.
 fn cannot_tell<T: Copy + Owned>(
   edit state: State,
   secret: Secret,
   request: pure fn(edit State) -> T fails Refusal,
 ) -> ProofOnly<Bool> {
+  spec changes_a_job = secret.changes_a_job(state)
   var other = copy state
 
   // allow(lost-edit): this second world is only compared with the first.
@@ -66,6 +91,8 @@ fn cannot_tell<T: Copy + Owned>(
     identical(without, with_it)
       and state.has_catalog_of(other)
       and state.has_rows_of(other, secret.user.name)
+      and state.has_statuses_of(other, secret.user.name)
+      and (changes_a_job or identical(state.progress, other.progress))
   )
 }
 
@@ -79,6 +106,8 @@ fn add_secret(edit state: State, secret: Secret) {
     :basket(none) => state.baskets.remove(secret.owner)
     :order(number, some(order)) => state.orders.put((secret.owner, number), order)
     :order(number, none) => state.orders.remove((secret.owner, number))
+    :progress(number, some(progress)) => state.progress.put((secret.owner, number), progress)
+    :progress(number, none) => state.progress.remove((secret.owner, number))
   }
 }
 
@@ -86,7 +115,7 @@ fn add_secret(edit state: State, secret: Secret) {
 
 fn by_listing(edit state: State, secret: Secret, listing: Listing, cursor: Str) -> ProofOnly<Bool>
     fails nothing {
-  claim result
+  claim result or (listing is :queue and secret.may_be_shown(old state))
 
   cannot_tell(edit state, secret, world => browse.page(world, secret.user, listing, cursor))
 }
@@ -135,7 +164,7 @@ fn by_cancelling(edit state: State, secret: Secret, number: Int) -> ProofOnly<Bo
 
 fn by_taking(edit state: State, secret: Secret, wanted: OrderKey?) -> ProofOnly<Bool>
     fails nothing {
-  claim result
+  claim result or secret.may_be_shown(old state)
 
   cannot_tell(edit state, secret, world => {
     key = tape_room.take_job(edit world, secret.user, wanted)
@@ -144,13 +173,13 @@ fn by_taking(edit state: State, secret: Secret, wanted: OrderKey?) -> ProofOnly<
 }
 
 fn by_finishing(edit state: State, secret: Secret, key: OrderKey) -> ProofOnly<Bool> fails nothing {
-  claim result
+  claim result or secret.may_be_shown(old state)
 
   cannot_tell(edit state, secret, world => tape_room.finish(edit world, secret.user, key))
 }
 
 fn by_releasing(edit state: State, secret: Secret, key: OrderKey) -> ProofOnly<Bool> fails nothing {
-  claim result
+  claim result or secret.may_be_shown(old state)
 
   cannot_tell(edit state, secret, world => tape_room.release(edit world, secret.user, key))
 }

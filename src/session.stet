@@ -12,6 +12,7 @@ import ./reply { Refusal, Reply }
 import ./sheets
 import ./staff { User }
 import ./state { database, State }
+import ./statuses { Status }
 import ./tape_room
 import ./timecode { Frame }
 
@@ -129,9 +130,23 @@ inline fn apply_as<T: Copy + Owned>(
   reply
 }
 
-// Only an archivist changes the catalog, and nobody changes another's basket or orders. Every
-// command has to prove this of its change, and nothing here runs.
+// Only an archivist changes the catalog, nobody changes another's basket or orders, and a status is
+// changed only by someone who may. Every command has to prove this, and nothing here runs.
 fn is_within_rights(user: User, before: ProofOnly<State>, after: State) {
   proved require user.is_archivist or after.has_catalog_of(before)
   proved require every other: Text { other == user.name or after.has_rows_of(before, other) }
+  proved require every key: OrderKey {
+    if before.orders.row(key) is not none and after.status_of(key) != before.status_of(key) {
+      may_change(user, key.0, before.status_of(key), after.status_of(key))
+    }
+  }
+}
+
+spec fn may_change(user: User, owner: Text, before: Status, after: Status) -> Bool {
+  match after {
+    :waiting => user.is_operator
+    :taken(operator) => user.is_operator and operator == user.name
+    :done => user.is_operator and before == :taken(user.name)
+    :cancelled => owner == user.name
+  }
 }

@@ -115,6 +115,19 @@ pub State is saved_state.Stored {
       // Looking at each changed copy's neighbors is enough to keep all of them apart.
       proved require if before.has_copies_apart() { after.has_copies_apart() }
 
+      // What would hurt, said without the steps above.
+      proved require every key: OrderKey {
+        if before.orders.row(key) is not none {
+          match before.status_of(key) {
+            :done | :cancelled => after.status_of(key) == before.status_of(key)
+            :taken(holder) => if after.status_of(key) is :taken(operator) { operator == holder }
+            :waiting => true
+          }
+        }
+      }
+
+      proved require if before.has_one_job_each() { after.has_one_job_each() }
+
       // A new order is right for its owner's basket and the catalog, and uses the basket up.
       proved require every key: (Text, Int) {
         if before.orders.row(key) is none and after.orders.row(key) is some(order) {
@@ -140,6 +153,23 @@ pub spec fn State.has_rows_of(self, other: State, researcher: Text) -> Bool {
   }
 }
 
+pub spec fn State.has_statuses_of(self, other: State, researcher: Text) -> Bool {
+  every number: Int {
+    @status_of((researcher, number)) == other.status_of((researcher, number))
+  }
+}
+
+// No operator holds two orders.
+spec fn State.has_one_job_each(self) -> Bool {
+  every first: OrderKey {
+    every second: OrderKey {
+      if @status_of(first) is :taken(_) and @status_of(first) == @status_of(second) {
+        first == second
+      }
+    }
+  }
+}
+
 // No two copies overlap on a tape.
 pub spec fn State.has_copies_apart(self) -> Bool {
   every first: (Id, Frame) {
@@ -155,6 +185,16 @@ pub spec fn State.has_copies_apart(self) -> Bool {
 }
 
 pub proof fn new_state_has_copies_apart() { claim State {}.has_copies_apart() }
+pub proof fn new_state_has_one_job_each() { claim State {}.has_one_job_each() }
+
+// This is the walk that QUEUE takes a page at a time. It's here only for its proof.
+pub fn State.whole_queue(self) -> List<OrderKey> {
+  claim every key: OrderKey {
+    result.has(key) == (@status_of(key) is not :done | :cancelled)
+  }
+
+  @progress.all_by(it => it.queue).keys()
+}
 
 // No other copy begins inside the one at this place, and the one before it has ended.
 fn State.is_clear_of_neighbors(self, place: (Id, Frame)) -> Bool {

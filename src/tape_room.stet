@@ -17,6 +17,8 @@ pub fn cancel(edit state: State, user: User, number: Int) -> Reply {
 
 // Returns the order that the operator now holds. Asking for that one again changes nothing.
 pub fn take_job(edit state: State, user: User, wanted: OrderKey?) -> OrderKey {
+  claim if succeeds { state.status_of(result) == :taken(user.name) }
+
   user.check_is_operator()
   held = state.progress.find(it => it.holder, user.name)?.0
   key = (wanted else held else first_waiting(state))
@@ -47,6 +49,15 @@ pub fn release(edit state: State, user: User, key: OrderKey) -> Reply {
 }
 
 fn first_waiting(state: State) -> OrderKey? {
+  claim if result is some(first) { state.status_of(first) == :waiting }
+  claim every key: OrderKey {
+    if state.progress.row(key) is some(progress) and progress.status == :waiting {
+      result is some(first)
+        and state.progress.row(first) is some(earliest)
+        and earliest.place <= progress.place
+    }
+  }
+
   state.progress.all_by(it => it.waiting).limit(1).keys().first()
 }
 

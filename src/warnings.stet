@@ -61,8 +61,15 @@ fn spoiled_on(state: State, tape: Id, parts: [Part]) -> List<Span> {
   spans.join(found)
 }
 
-// Returns the stretches of tape that the plan calls sound, which say nothing of its excerpts.
+// The stretches of tape that the plan calls sound, which name no excerpt and no program.
+pub spec fn called_sound(plan: Plan) -> [Source] {
+  plan.clips
+    .flat_map(clip => clip.parts.filter_map(part => part.source))
+    .filter(source => not source.is_damaged)
+}
+
 pub fn sound_sources(plan: Plan) -> List<Source> {
+  claim result == called_sound(plan)
   claim every tape: Id {
     every place: Int {
       is_used(result, tape, place) == any clip in plan.clips {
@@ -94,10 +101,19 @@ pub fn for_load(state: State, load: Load, sound: [Source]) -> List<List<Span>> {
     }
   }
 
-  damage = state.damage_on(load.tape)
-  called_sound = loads.reads_on(load.tape, sound)
-  spoiled = called_sound.flat_map(stretch => damaged_among(stretch, stretch.start, damage))
-  load.reads.map(stretch => spans.join(damaged_among(stretch, stretch.start, spoiled)))
+  spoiled = damaged_within(loads.reads_on(load.tape, sound), state.damage_on(load.tape))
+  load.reads.map(stretch => damaged_within([stretch], spoiled))
+}
+
+fn damaged_within(stretches: [Span], damage: [Span]) -> List<Span> {
+  claim run_forward(result)
+  claim every place: Int {
+    covers(result, place) == (covers(stretches, place) and covers(damage, place))
+  }
+
+  var found = List<Span>()
+  for stretch in stretches { found += damaged_among(stretch, stretch.start, damage) }
+  spans.join(found)
 }
 
 // Returns the damaged ones of `frames`, which begin at `position` on the tape.
