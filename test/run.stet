@@ -1,6 +1,6 @@
 // Puts the largest orders through the built server, follows each order as a deck operator would,
 // and checks that it's still there after the server is killed. Then one person orders all that they
-// may, which has to leave room for the others.
+// may, which has to leave room for the others, and works through the queue.
 import error
 import exec
 import io
@@ -210,16 +210,50 @@ fn order_before_damage(edit client: Client) {
   }
 
   verify(client.tell("ORDER 3") == sheet, "the warnings are wrong")
+  warnings = List.filled_by(100, at => {
+    "warning read {at + 1}.1 {format(8)} {format(801)} has 100 frames now damaged"
+  })
+
+  work_on(edit client, 3, sheet, warnings)
+  verify(client.tell("AGAIN 3").last() == "OK 100 excerpts in your basket", "AGAIN lost some")
+  _ = client.tell("CLEAR")
 }
 
-// The longest sheet that TORN can have, over and over until it's refused.
-fn order_without_end(edit client: Client) {
+// Takes the first waiting order, which has to be this one, and finishes it.
+fn work_on(edit client: Client, number: Int, sheet: [Text], warnings: [Text]) {
+  tape_list = sheet.filter(line => line.starts_with("tape ") or line.starts_with("  read "))
+  job = client.tell("TAKE")
+  verify(job[..job.size - 1] == tape_list + warnings, "the job of order {number} is wrong")
+  _ = client.tell("DONE meera {number}")
+}
+
+// All but the first three of the orders are still waiting.
+fn read_queue(edit client: Client, order_count: Int) {
+  var page = client.tell("QUEUE"), next = 4
+  loop {
+    for line in page[..page.size - 1] {
+      verify(line.starts_with("job meera {next}: ") and line.ends_with("(waiting)"), line)
+      next += 1
+    }
+
+    if page[page.size - 1].ends_with("listed") { break }
+    page = client.tell("MORE")
+  }
+
+  verify(next == order_count + 1, "the queue ends before order {next}")
+}
+
+// The longest sheet that TORN can have, over and over until it's refused. Returns how many
+// orders it placed.
+fn order_without_end(edit client: Client) -> Int {
+  var count = 0
   loop {
     _ = client.tell("MARK TORN 00:00:00 {format(hour)}")
     _ = client.tell("CHECKOUT")
     sheet = client.ask("CONFIRM")
-    if sheet[0].starts_with("ERR full") { return }
+    if sheet[0].starts_with("ERR full") { return count }
     verify(sheet[0] == "status waiting" and sheet[1].starts_with("tape 1 "), sheet[0])
+    count += 1
   }
 }
 
@@ -242,7 +276,7 @@ fn with_server(talk: fn(edit Client) fails listener.EndReason | error.Error | se
 }
 
 fn main() {
-  io.save("staff", "meera 2 {token}\nasha 1 {other_token}\n")
+  io.save("staff", "meera 2 {token}\nmeera 3 {token}-too\nasha 1 {other_token}\n")
   var shelves = Shelves {}, rng = random.new(1), sheets = List<List<Text>>()
   with_server(client => {
     sheets.push(order_worn_program(edit client, edit shelves, edit rng))
@@ -254,10 +288,12 @@ fn main() {
   with_server(client => {
     for at, sheet in sheets {
       verify(client.tell("ORDER {at + 1}") == sheet, "an order changed")
+      work_on(edit client, at + 1, sheet, [])
     }
 
     order_before_damage(edit client)
-    order_without_end(edit client)
+    count = order_without_end(edit client)
+    read_queue(edit client, 3 + count)
     for request in [
       "LOGIN {other_token}",
       "MARK TORN 00:00:00 {format(hour)}",
