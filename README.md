@@ -1,6 +1,6 @@
 # Broadcast Clip Retrieval Desk
 
-A TCP server for a tape archive. A researcher browses shot lists, marks excerpts and checks out. The desk adds editing margins, joins overlapping ranges, chooses among the copies and quotes a time. Once that's confirmed, it issues a tape list with instructions for reassembling each excerpt.
+A TCP server for a tape archive. A researcher browses shot lists, marks excerpts and checks out. The desk adds editing margins, joins overlapping ranges, chooses among the copies and quotes a time. Once that's confirmed, it issues a tape list with instructions for reassembling each excerpt. The order then waits in a queue, until an operator takes it and captures its tapes.
 
 ## Running it
 
@@ -12,7 +12,7 @@ Then, in another terminal, load the demo's catalog and connect:
     nc 127.0.0.1 7025 < demo/catalog.txt
     nc 127.0.0.1 7025
 
-The staff file has a line of `name role token` for each person, and is read at startup. Role 2 is an archivist, and any other is a researcher. Make each token from 16 random bytes, since guesses from a private network aren't limited. The connection isn't encrypted, so keep it to a trusted network. The catalog, baskets and orders are saved in the data folder, and have to fit in memory: 100,000 programs with 200,000 copies and 500,000 shots took 65 MB, and one researcher's whole quota of the largest orders took about 120 MB. A quote holds the damage marks of all its programs' copies, so a full basket whose 10,000 copies each had 1,000 took about 530 MB, with its catalog.
+The staff file has a line of `name role token` for each person, and is read at startup. Everyone in it is a researcher. Role 2 is an archivist too, and role 3 an operator. A name has every role that any of its lines gives it. Make each token from 16 random bytes, since guesses from a private network aren't limited. The connection isn't encrypted, so keep it to a trusted network. The catalog, baskets and orders are saved in the data folder, and have to fit in memory: 100,000 programs with 200,000 copies and 500,000 shots took 65 MB, and one researcher's whole quota of the largest orders took about 120 MB. A quote holds the damage marks of all its programs' copies, so a full basket whose 10,000 copies each had 1,000 took about 530 MB, with its catalog.
 
 ## A dialogue
 Type what follows each `>`.
@@ -44,6 +44,7 @@ excerpt 2 MONSOON-85 00:28:50:00 00:29:05:00 with margins 00:28:48:00 00:29:07:0
 excerpt 3 NEWS-850625 00:00:30:00 00:00:40:00 with margins 00:00:28:00 00:00:42:00
 OK quote: 3 excerpts from 2 tapes in 00:08:05, 25 frames damaged, 175 frames unavailable. CONFIRM orders it
 > CONFIRM
+status waiting
 tape 1 B-7
   read 1.1 00:40:48:00 00:41:05:00
 tape 2 U-102
@@ -64,14 +65,42 @@ OK order 1 of 2027-01-08T06:35:11.700Z: 3 excerpts from 2 tapes in 00:08:05, 25 
 
 The operator works down the tape list, and captures each `read`, whose timecodes are the tape's. The editor then lays each excerpt's parts end to end. A part's timecodes are the program's, and `at +…` says how far into the read it begins.
 
-A tape may be marked damaged after an order was issued, so look at `ORDER` before capturing. It prints the order as it was issued, with any warnings just before its `OK` line:
+A tape may be marked damaged after an order was issued, and `ORDER` then says so. It prints the order's status and then the order as it was issued, with any warnings just before its `OK` line:
 
     warning excerpt 3 00:00:32:00 00:00:35:00 has 75 frames now damaged on U-102
 
 A frame counts if the order calls it sound, margins included, and the place that it's read from is marked damaged now, even if that copy has been removed. There's a line for each excerpt and tape with such frames, by excerpt and then in the order of the tape list. Its timecodes are the program's, from the first such frame to the out point of the last, and its count leaves out any others between them.
 
+To get a sound copy instead, `CANCEL` the order while it's still waiting, mark its excerpts with `AGAIN`, and check out.
+
+## The tape room
+An order is `waiting`, `taken by` an operator, `done` or `cancelled`. One with no tapes is done from the start, as are those that were saved before the desk had a queue. Say that the order above is waiting, and an archivist has given `DAMAGE U-102 00:01:32 00:01:35`:
+
+```
+> LOGIN demo-token-for-kiran
+OK welcome, kiran
+> QUEUE
+job asha 1: 2 tapes in 00:08:05 (waiting)
+OK 1 listed
+> TAKE
+tape 1 B-7
+  read 1.1 00:40:48:00 00:41:05:00
+tape 2 U-102
+  read 2.1 00:01:28:00 00:01:42:00
+  read 2.2 00:15:05:00 00:15:12:00
+  read 2.3 00:23:48:00 00:24:00:00
+warning read 2.1 00:01:32:00 00:01:35:00 has 75 frames now damaged
+OK job asha 1: 2 tapes in 00:08:05 (taken by kiran)
+> DONE asha 1
+OK job asha 1: 2 tapes in 00:08:05 (done)
+```
+
+An operator holds one order at a time, even after hanging up, and `TAKE` shows it again with fresh warnings. There's one for each read with frames that the order calls sound and that are now marked damaged there. Its timecodes are the tape's, and a frame counts once, however many excerpts share it. Operators never see an order's excerpts.
+
+These commands and `CANCEL` are refused for the first of these reasons that applies: `denied` if it's for operators and you aren't one, `missing` if there's no such order or nothing to take, `status` if the order's status rules it out, and `full` if you name a waiting order while you hold another.
+
 ## Commands
-A request is one line. A reply ends with its only line that begins with `OK` or `ERR`, and the word after `ERR` is a reason from src/reply.stet, or `idle`. A timecode is `HH:MM:SS:FF` at 25 frames a second, or `HH:MM:SS`. An out point is the first frame that's left out. Commands and ids may be in any case.
+A request is one line. A reply ends with its only line that begins with `OK` or `ERR`, and the word after `ERR` is a reason from src/reply.stet, or `idle`. A timecode is `HH:MM:SS:FF` at 25 frames a second, or `HH:MM:SS`. An out point is the first frame that's left out. Commands and ids may be in any case, but a researcher's name is typed as in the staff file.
 
 | Who | Command | What it does |
 |-|-|-|
@@ -83,6 +112,12 @@ A request is one line. A reply ends with its only line that begins with `OK` or 
 | | `CHECKOUT [seconds]` | Quotes, with margins of 2 seconds or that many |
 | | `CONFIRM` | Orders what was quoted, and empties the basket |
 | | `ORDERS`, `ORDER number` | Lists your orders, or shows one again, with any warnings |
+| | `CANCEL number` | Cancels your waiting order |
+| | `AGAIN number` | Marks all of your order's excerpts again, or none if `MARK` would refuse one |
+| Operators too | `QUEUE` | Lists everybody's waiting and taken orders, as they were confirmed |
+| | `TAKE [researcher number]` | Takes the first waiting order or that one, or shows the one that you hold |
+| | `DONE researcher number` | Finishes the order that you hold |
+| | `RELEASE researcher number` | Makes anyone's taken order wait again, in its old place |
 | Archivists too | `PROGRAM program length title` | Adds or corrects a program |
 | | `SHOT program in out description`, `UNSHOT program in` | Adds or removes a shot |
 | | `RECORD program in out tape position`, `UNRECORD tape position` | Adds or removes a copy, which begins at that position on the tape |
@@ -90,13 +125,13 @@ A request is one line. A reply ends with its only line that begins with `OK` or 
 
 Besides case, `FIND` ignores the joiners U+200C and U+200D, the nukta and the accents U+0300 to U+036F, even as part of a single character. So `cafe` finds "Café", and either way to type Marathi's eyelash ra finds the other. Vowel signs, the virama and the anusvara count. A word with nothing left matches every program. Titles are printed as they were entered.
 
-If the reply to `CONFIRM` is lost, sign in again and look at `ORDERS`. Either the order is there or the basket still is, since `ORDERS`, `ORDER`, `BASKET` and `CHECKOUT` first wait for any change that the desk is still saving. If a failing disk leaves that in doubt, they're refused.
+If the reply to `CONFIRM` is lost, sign in again and look at `ORDERS`. Either the order is there or the basket still is, since `ORDERS`, `ORDER`, `BASKET` and `CHECKOUT` first wait for any change that the desk is still saving. So does `QUEUE`, for an operator who has lost a reply. If a failing disk leaves that in doubt, they're refused.
 
 The quoted time is for one deck: two minutes to handle each tape, reading at the speed of play, and winding and rewinding at 40 times that.
 
 A tape takes up to 1,000 damaged stretches. `CHECKOUT` refuses a basket whose excerpts, with their margins, cross over 12,000 copies and damaged stretches in all. On worn tapes even a single excerpt may do so, and the researcher then marks a shorter one.
 
-Finding the fewest tapes is NP-hard, so the search has a budget. If a tangled basket uses it up, the quote has a `note` that fewer tapes might do. Even then, no tape in the order is spare. The largest baskets took about a second and a half to quote, and didn't hold up other clients.
+Finding the fewest tapes is NP-hard, so the search has a budget. If a tangled basket uses it up, the quote has a `note` that fewer tapes might do. Even then, no tape in the order is spare. The largest baskets took about a second and a half to quote, and didn't hold up other clients. `TAKE` of an order with 10,000 tapes took a third of a second. With 100,000 finished orders, `QUEUE` and a small `TAKE` each took under a millisecond.
 
 ## What's proved
 **Quotes and orders** (src/promises.stet). These hold of the plan behind every quote, for the saved basket and catalog at that moment. They hold again at the moment that an order is saved, whichever command saves it.
@@ -109,21 +144,26 @@ Finding the fewest tapes is NP-hard, so the search has a budget. If a tangled ba
 
 `CONFIRM` saves the very plan that its quote holds. These proofs end at the plan, so its time and its printed text are only tested. They don't say that a request is accepted, or that a plan is found.
 
-**Warnings** (src/warnings.stet). The frames that are found for an excerpt and a tape are exactly those that the order calls sound and reads from a place on that tape that's now marked damaged. Turning them into lines, with their order, timecodes and counts, is only tested.
+**Warnings** (src/warnings.stet). The frames that are found for an excerpt and a tape are exactly those that the order calls sound and reads from a place on that tape that's now marked damaged. The same goes for the frames that are found for each of an operator's reads. Turning them into lines, with their order, timecodes and counts, is only tested.
 
 **Saved data** (src/state.stet and src/session.stet). No command can break these:
-- An order is never changed or removed, and saving one empties its owner's basket.
+- An order is never removed, nothing of it changes but its status, and saving one empties its owner's basket.
+- A new order is waiting, or done if it has no tapes, and it keeps its place in the queue.
+- An order that's done or cancelled stays so. A taken one has to be released before another operator has it, and can't be cancelled meanwhile.
+- No operator holds two orders, if none did before, and in a new archive none does.
 - Copies don't overlap on a tape, if they didn't before, and a new archive has none. A program is never removed.
-- Only an archivist changes the catalog, and nobody changes another's basket or orders. That sign-in finds the right person and role is only tested.
+- Only an archivist changes the catalog, and nobody changes another's basket or what's in their orders. Only its owner cancels an order. Only an operator takes or releases one, they take it for themselves, and only its holder finishes it. That sign-in finds the right person and role is only tested.
 
-**Privacy** (src/privacy.stet). Changing or removing someone else's basket or order makes no difference to what any command answers or refuses, or to what it does to the catalog and to your own basket and orders. The proof goes through a list of the calls that `Session.run` makes, so that the session makes just those calls, as the right user, is only tested. It says nothing of timing or panics, or of the refusals of a desk that's busy or can't save.
+**The queue** (src/state.stet and src/tape_room.stet). The index that `QUEUE` reads has just the orders that are neither done nor cancelled. If any is waiting, the one that's found for `TAKE` is a waiting one with the earliest place. That places follow the order of confirming, and that the pages list each order once and in that order, is only tested.
+
+**Privacy** (src/privacy.stet). Changing or removing someone else's basket, order or status makes no difference to what any command answers or refuses, or to what it does to the catalog and to your own basket, orders and statuses. The exception is an operator's `QUEUE` (with its `MORE`), `TAKE`, `DONE` and `RELEASE`. Those may depend on which orders there are, their places, statuses, times and tape lists, and which stretches of tape they call sound, but on nothing else in an order or a basket. That they print no more of those than is shown above is only tested. The proof goes through a list of the calls that `Session.run` makes, so that the session makes just those calls, as the right user, is only tested. It says nothing of timing or panics, or of the refusals of a desk that's busy or can't save.
 
 **Damage marks.** The functions that join and cut a tape's marks lose none and invent none. That `DAMAGE` and `REPAIR` save their results is only tested.
 
 The proofs take the store's word for how its tables work.
 
 ## What's checked at run time
-- Besides being proved, a change is refused if it would alter or remove an order, remove a program or make copies overlap. Rows that it doesn't touch aren't checked again.
+- Besides being proved, a change is refused if it would alter or remove an order, give it a status or a place that it can't have next, give an operator two orders, remove a program or make copies overlap. Rows that it doesn't touch aren't checked again.
 - `CONFIRM` compares the basket, and its programs' lengths, copies and damage, with those that were quoted, in the same change that saves the order.
 - The planner checks that the tapes it chose can supply every available frame, and would end the connection if they couldn't.
 
@@ -131,8 +171,9 @@ The proofs take the store's word for how its tables work.
 - That valid requests are accepted, that a plan is always found, that it takes the fewest tapes and then the fewest splices, and that it favors less winding.
 - The printed quote and order, with their time and totals. Random archives are entered through the dialogue, and each sheet is followed a frame at a time, against a plain model (src/plain_archive.tests), and again for its warnings as the catalog changes. test/run.stet follows the largest orders through the built server, and sees the `note` on a tangled one and 10,000 warnings on another.
 - Exactly when a quote goes stale, and what the catalog's and the basket's commands do. Random dialogues of three people are compared with a model of each one alone (src/plain_desk.tests). Shot lists have only fixed examples.
+- The replies and refusals of `QUEUE`, `TAKE`, `DONE`, `RELEASE`, `CANCEL` and `AGAIN`, in random dialogues against a model (src/plain_room.tests), and that a status survives races, crashes and a failing disk. That finished orders don't slow the queue was measured by hand.
 - What `FIND` ignores and what it doesn't, with random spellings of words and titles (src/browse.tests).
 - Sign-in, and that an order is issued once and survives races, crashes and a failing disk. After a lost reply, the basket and the orders show what became of the change.
 - The quotas, the limit on a tape's damaged stretches, and that someone who hasn't signed in gives up their place at a full desk.
 
-Nothing tests the refusals of a desk that's too busy to compute, or has seen too many wrong tokens.
+Nothing tests what a desk does when it's too busy to compute, or has seen too many wrong tokens.
