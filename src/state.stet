@@ -80,7 +80,8 @@ pub State is saved_state.Stored {
     orders_get_a_status = tx.keeps_rule(
       "a new order is waiting, or done if it has no tapes",
       after.orders.all_changes(before.orders, (key, _, order) => {
-        after.progress.get(key)?.status == order.map(it => statuses.at_issue(it.plan))
+        status = after.status_of(key)
+        if order?.plan.loads.size == 0 { status == :done } else { status == :waiting }
       }),
     )
     proved require orders_get_a_status
