@@ -77,11 +77,12 @@ type Shelves {
   damage: Map<Text, List<(Int, Int)>> = Map(),
 }
 
-fn Shelves.record(edit self, edit client: Client, program: Str, start: Int, end: Int, tape: Str) {
+// Notes a copy at the end of this tape, and returns the request that adds it.
+fn Shelves.record(edit self, program: Str, start: Int, end: Int, tape: Str) -> Text {
   edit entries = @entries.get_or_insert(tape, [])
   position = entries.sum(entry => entry.end - entry.start)
   entries.push(Entry { program, start, end, position })
-  _ = client.tell("RECORD {program} {format(start)} {format(end)} {tape} {format(position)}")
+  "RECORD {program} {format(start)} {format(end)} {tape} {format(position)}"
 }
 
 // Checks an order whose excerpts are all sound and don't overlap, and have `total` frames in all.
@@ -143,7 +144,7 @@ fn order_worn_program(
   _ = client.tell("PROGRAM WORN {format(worn_length)} Worn")
   for number in 0..100 {
     tape = "W{number}"
-    shelves.record(edit client, "WORN", 0, worn_length, tape)
+    _ = client.tell(shelves.record("WORN", 0, worn_length, tape))
     for slot in 0..1_000 {
       start = slot * 900 + rng.below(500)
       end = start + 1 + rng.below(300)
@@ -171,15 +172,22 @@ fn order_scattered_programs(
   edit shelves: Shelves,
   edit rng: random.Rng,
 ) -> List<Text> {
+  var copies = List<Text>()
   for number in 0..100 {
     _ = client.tell("PROGRAM P{number} {format(2_000)} Scattered")
     for slot in 0..100 {
       start = slot / 5 * 100
-      shelves.record(edit client, "P{number}", start, start + 100, "S{rng.below(600)}")
+      copies.push(shelves.record("P{number}", start, start + 100, "S{rng.below(600)}"))
     }
 
     _ = client.tell("MARK P{number} 00:00:00 {format(2_000)}")
   }
+
+  // The connections share their waits for the disk.
+  _ = tasks.map_index(50, first => {
+    var archivist = sign_in()
+    for at in first..copies.size by 50 { _ = archivist.tell(copies[at]) }
+  })
 
   // This basket is too tangled for the search's budget, and the quote has to say so.
   verify(client.tell("CHECKOUT").any(line => line.starts_with("note fewer tapes")), "no note")
