@@ -1,7 +1,7 @@
 # Notes
 
 ## Open questions about the spec
-None.
+- **Should `TAPE` show everybody's orders to people who aren't operators?** Its ticket says that it lists each waiting or taken order for the tape, but rule 7 keeps a `job` line from all but operators and the order's owner. The ticket doesn't name that rule, and none of its cases shows a researcher another's order, so the rule stands. So a researcher or an archivist can't tell from `TAPE` that nobody needs a tape, and has to ask an operator.
 
 ## Rules that must always hold
 1. Every frame that I ask for is in my order at the right place, or I'm told that it's unavailable. I'm told that only if no tape holds it.
@@ -15,6 +15,8 @@ None.
 9. The two ways to type an eyelash ra find the same programs.
 10. No order is with two operators at once, and one that's done or cancelled stays so, through any race or crash.
 11. Every order that's neither done nor cancelled is in the queue, exactly once.
+12. `TAPE` never lists an order that's done or cancelled, one that doesn't use the tape, or one order twice.
+13. For a tape that no waiting or taken order uses, `TAPE` has just its copies and damage.
 
 ## Other rules
 - A frame that has only damaged copies is delivered, and the quote and the order both flag it.
@@ -26,6 +28,10 @@ None.
 - Shots may overlap. A second shot with the same in point replaces the first.
 - Copies can't overlap on a tape. A tape exists while it holds a copy, and its damage marks outlast its copies.
 - Damage marks that overlap or touch are joined. `TAPE` lists them all on its last page, which may then have over 50 lines.
+- `TAPE` lists an operator everybody's waiting and taken orders for the tape, and anyone else just their own. The limit of 50 and the number left out count only those.
+- An order's tape list alone decides whether `TAPE` lists it, even if the copy that it reads has been removed. A tape with no copies is still missing.
+- While a failing disk leaves a change in doubt, a page of `TAPE` is refused only if it would have a `job` line. So until the disk recovers, it may leave out an order whose `CONFIRM` said that it may have been saved.
+- Finished orders don't slow `TAPE`.
 - An excerpt keeps its number when others are dropped. The numbers start again after `CLEAR` or `CONFIRM`.
 - A basket is saved, and shared by its owner's connections. A quote lasts only as long as its connection and its sign-in.
 - A quote is stale while the basket differs from what was quoted, or the length, copies or damage of any program in it. A damage mark that reaches into a copy counts as a whole, even where it runs on outside. Undoing the change makes the quote good again.
