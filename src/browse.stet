@@ -1,7 +1,7 @@
 // Lists what's in the catalog, a researcher's orders or the queue, a page at a time.
 import unicode
 import server/store
-import ./names { Id }
+import ./names { Id, OrderKey }
 import ./protocol { Listing }
 import ./reply { Reply }
 import ./sheets
@@ -25,7 +25,7 @@ pub fn page(state: State, user: User, listing: Listing, cursor: Str) -> Page {
     :programs(words) => programs(state, words, cursor)
     :shots(program) => shots(state, program, cursor)
     :copies(program) => copies(state, program, cursor)
-    :tape(tape) => contents(state, tape, cursor)
+    :tape(tape) => return contents(state, user, tape, cursor)
     :orders => return orders(state, user, cursor)
     :queue => return queue(state, user, cursor)
   }
@@ -74,17 +74,35 @@ fn copies(state: State, program: Id, cursor: Str) -> store.Page<Text> {
     .page(cursor, page_size, (place, entry) => describe(place, entry))
 }
 
-// Lists a tape's copies, and after the last of them its damage.
-fn contents(state: State, tape: Id, cursor: Str) -> store.Page<Text> {
+// Lists a tape's copies, and after the last of them its damage and the jobs that need it.
+fn contents(state: State, user: User, tape: Id, cursor: Str) -> Page {
   state.check_has_tape(tape)
-  var found = state.entries.all()
+  found = state.entries.all()
     .under(tape)
     .page(cursor, page_size, (place, entry) => describe(place, entry))
-  if found.next is none {
-    found.items += state.damage_on(tape).map(stretch => "damaged {stretch.timecodes()}")
+  if found.next is not none { return Page { lines: found.items, next: found.next } }
+
+  damage = state.damage_on(tape).map(stretch => "damaged {stretch.timecodes()}")
+  jobs = jobs_on(state, user, tape)
+  job_lines = jobs.map(key => sheets.job_line(state, key, state.status_of(key)))
+  Page { lines: found.items + damage + job_lines, next: none }
+}
+
+// Only an operator may learn of other people's orders. Anyone else's own come by their numbers,
+// which is their order in the queue too.
+fn jobs_on(state: State, user: User, tape: Id) -> List<OrderKey> {
+  open = if user.is_operator {
+    state.whole_queue()
+  } else {
+    state.progress.all_with_key(it => it.owner, user.name).keys()
   }
 
-  found
+  open.filter(key => uses_tape(state, key, tape))
+}
+
+fn uses_tape(state: State, key: OrderKey, tape: Id) -> Bool {
+  state.orders.read(key, order => order.plan.loads.any(load => load.tape == tape))
+    else panic("a job is an order")
 }
 
 fn describe(place: (Id, Frame), entry: Entry) -> Text {

@@ -1287,6 +1287,110 @@ test "AGAIN gives the first refusal that MARK would" {
   })
 }
 
+// ## The orders that need a tape
+
+const b9_copy = "copy NEWS-850625 00:00:00:00 00:10:00:00 on B-9 at 00:00:30:00"
+
+const b9_with_two_jobs = """
+  copy NEWS-850625 00:00:00:00 00:10:00:00 on B-9 at 00:00:30:00
+  job ravi 1: 1 tape in 00:02:18 (waiting)
+  job asha 2: 1 tape in 00:02:18 (waiting)
+  OK 3 listed
+  """
+
+test "a tape lists each order that needs it once, in the queue's order, after its damage" {
+  with_server(() => {
+    _ = three_orders()
+    expect send("kiran", "TAPE B-9") == b9_with_two_jobs
+    expect send("kiran", "TAPE U-101")
+      == "copy MONSOON-85 00:00:00:00 00:20:00:00 on U-101 at 00:01:00:00\nOK 1 listed"
+    expect send("asha", "TAPE u-102") == """
+      copy NEWS-850625 00:00:00:00 00:10:00:00 on U-102 at 00:01:00:00
+      copy MONSOON-85 00:20:00:00 00:29:00:00 on U-102 at 00:15:00:00
+      damaged 00:15:02:00 00:15:06:00
+      job asha 1: 2 tapes in 00:08:05 (waiting)
+      OK 4 listed
+      """
+    expect send("asha", "TAPE B-7") == """
+      copy MONSOON-85 00:19:00:00 00:20:05:00 on B-7 at 00:40:00:00
+      job asha 1: 2 tapes in 00:08:05 (waiting)
+      OK 2 listed
+      """
+  })
+}
+
+test "a tape lists other people's orders only to an operator" {
+  with_server(() => {
+    _ = three_orders()
+    for (name, number) in [("ravi", 1), ("asha", 2)] {
+      expect send(name, "TAPE B-9")
+        == "{b9_copy}\njob {name} {number}: 1 tape in 00:02:18 (waiting)\nOK 2 listed"
+    }
+
+    sign_in("ash", "ash")
+    for name in ["meera", "ash"] { expect send(name, "TAPE B-9") == "{b9_copy}\nOK 1 listed" }
+  })
+}
+
+test "a tape's orders follow their statuses through a restart, until they're done or cancelled" {
+  with_server(() => {
+    _ = three_orders()
+    _ = send("tara", "TAKE ravi 1")
+    restart()
+    expect send("kiran", "TAPE B-9")
+      == b9_with_two_jobs.replace("(waiting)\njob", "(taken by tara)\njob")
+    expect send("ravi", "TAPE B-9")
+      == "{b9_copy}\njob ravi 1: 1 tape in 00:02:18 (taken by tara)\nOK 2 listed"
+    _ = send("tara", "RELEASE ravi 1")
+    expect send("kiran", "TAPE B-9") == b9_with_two_jobs
+    _ = send("tara", "TAKE ravi 1\nDONE ravi 1")
+    _ = send("asha", "CANCEL 2")
+    for name in everyone { expect send(name, "TAPE B-9") == "{b9_copy}\nOK 1 listed" }
+  })
+}
+
+test "a tape lists an order whose copy was removed, for as long as it has another copy" {
+  with_server(() => {
+    open_desk()
+    _ = order_as("asha", ["MONSOON-85 00:25:00 00:25:10"])
+    amend(["UNRECORD U-102 00:15:00"])
+    expect send("kiran", "TAPE U-102") == """
+      copy NEWS-850625 00:00:00:00 00:10:00:00 on U-102 at 00:01:00:00
+      damaged 00:15:02:00 00:15:06:00
+      job asha 1: 1 tape in 00:03:15 (waiting)
+      OK 3 listed
+      """
+    amend(["UNRECORD U-102 00:01:00"])
+    expect refusal("kiran", "TAPE U-102") == "missing"
+  })
+}
+
+// Records this many more copies on B-9, from 01:00:00 on.
+fn crowd_b9(count: Int) {
+  for second in 0..count {
+    amend(["RECORD MONSOON-85 00:00:00 00:00:01 B-9 01:00:{second.zero_pad(2)}"])
+  }
+}
+
+test "a tape's orders are on its last page, as they are when that's asked for" {
+  with_server(() => {
+    open_desk()
+    _ = order_as("asha", short_order)
+    crowd_b9(49)
+    expect send("kiran", "TAPE B-9").ends_with("(waiting)\nOK 51 listed")
+    amend(["RECORD MONSOON-85 00:00:00 00:00:01 B-9 01:00:49"])
+    first_page = send("kiran", "TAPE B-9")
+    expect first_page.lines().count(line => line.starts_with("copy ")) == 50
+    expect first_page.lines()[50..] == ["OK 50 listed, and MORE shows the next"]
+    _ = send("tara", "TAKE")
+    expect send("kiran", "MORE") == """
+      copy MONSOON-85 00:00:00:00 00:00:01:00 on B-9 at 01:00:49:00
+      job asha 1: 1 tape in 00:02:18 (taken by tara)
+      OK 2 listed
+      """
+  })
+}
+
 // ## The tape room against its model, and when things go wrong
 
 // The operators order too. A researcher's model is told only of their own orders' statuses, and

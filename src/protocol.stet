@@ -13,7 +13,7 @@ pub table Verb | arguments: Str                 | purpose: Str {
   find         | "[words]"                      | "list the programs with these words in their id or title"
   shots        | "program"                      | "list a program's shots"
   copies       | "program"                      | "list where a program is on tape"
-  tape         | "tape"                         | "list a tape's copies and its damage"
+  tape         | "tape"                         | "list a tape's copies, its damage and your waiting or taken orders for it (operators: everybody's)"
   more         | ""                             | "continue the last list"
   mark         | "program in out"               | "put an excerpt in your basket"
   basket       | ""                             | "list your basket"

@@ -43,13 +43,15 @@ pub data ProgressIndexes {
   queue: store.Index<Int>,
   waiting: store.Index<Int>,
   holder: store.Index<Text>,
+  owner: store.Index<Text>,
 }
 
 pub ProgressIndexes is store.Indexes<OrderKey, Progress> {
-  fn add_keys(edit self, _key: OrderKey, progress: Progress) {
+  fn add_keys(edit self, key: OrderKey, progress: Progress) {
     if progress.status.is_open() { @queue.add(progress.place) }
     if progress.status is :waiting { @waiting.add(progress.place) }
     if progress.status is :taken(operator) { @holder.add_unique(operator) }
+    if progress.status.is_open() { @owner.add(key.0) }
   }
 }
 
@@ -188,7 +190,7 @@ pub spec fn State.has_copies_apart(self) -> Bool {
 pub proof fn new_state_has_copies_apart() { claim State {}.has_copies_apart() }
 pub proof fn new_state_has_one_job_each() { claim State {}.has_one_job_each() }
 
-// This is the walk that QUEUE takes a page at a time. It's here only for its proof.
+// QUEUE takes this same walk, a page at a time.
 pub fn State.whole_queue(self) -> List<OrderKey> {
   claim every key: OrderKey {
     result.has(key) == (@status_of(key) is not :done | :cancelled)
