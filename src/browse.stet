@@ -11,12 +11,24 @@ import ./state { Entry, State }
 import ./timecode { Frame }
 
 const page_size = 50
+const max_jobs_listed = 50
 
 // `next` is the cursor of the following page. The first page's is "".
-pub data Page { lines: List<Text>, next: Text? }
+pub data Page {
+  lines: List<Text>,
+  next: Text?,
+  job_count: Size = 0,  // on a tape's last page, with any that are left out
+}
 
 pub fn Page.reply(self) -> Reply {
-  rest = if @next is none { "" } else { ", and MORE shows the next" }
+  rest = if @next is not none {
+    ", and MORE shows the next"
+  } else if @job_count > max_jobs_listed {
+    ", {(@job_count - max_jobs_listed).with_noun("job", "jobs")} left out"
+  } else {
+    ""
+  }
+
   Reply { lines: @lines, summary: "{@lines.size} listed{rest}" }
 }
 
@@ -84,8 +96,9 @@ fn contents(state: State, user: User, tape: Id, cursor: Str) -> Page {
 
   damage = state.damage_on(tape).map(stretch => "damaged {stretch.timecodes()}")
   jobs = jobs_on(state, user, tape)
-  job_lines = jobs.map(key => sheets.job_line(state, key, state.status_of(key)))
-  Page { lines: found.items + damage + job_lines, next: none }
+  job_lines =
+    jobs.first_items(max_jobs_listed).map(key => sheets.job_line(state, key, state.status_of(key)))
+  Page { lines: found.items + damage + job_lines, next: none, job_count: jobs.size }
 }
 
 // Only an operator may learn of other people's orders. Anyone else's own come by their numbers,

@@ -1391,6 +1391,49 @@ test "a tape's orders are on its last page, as they are when that's asked for" {
   })
 }
 
+// The lines of these short orders, while they're waiting.
+fn short_jobs(name: Str, first: Int, last: Int) -> Text {
+  List
+    .filled_by(last - first + 1, at => "job {name} {first + at}: 1 tape in 00:02:18 (waiting)\n")
+    .join("")
+}
+
+fn place_short_orders(name: Str, count: Int) {
+  _ = send(name, "MARK {short_order[0]}\nCHECKOUT\nCONFIRM\n".repeat(count))
+}
+
+test "a tape lists its first 50 orders, and counts the rest" {
+  with_server(() => {
+    open_desk()
+    place_short_orders("asha", 52)
+    name = each("kiran", "asha")
+    expect send(name, "TAPE B-9")
+      == "{b9_copy}\n{short_jobs("asha", 1, 50)}OK 51 listed, 2 jobs left out"
+    expect refusal(name, "MORE") == "missing"
+    _ = send("asha", "CANCEL 1")
+    expect send(name, "TAPE B-9")
+      == "{b9_copy}\n{short_jobs("asha", 2, 51)}OK 51 listed, 1 job left out"
+    _ = send("asha", "CANCEL 2")
+    expect send(name, "TAPE B-9") == "{b9_copy}\n{short_jobs("asha", 3, 52)}OK 51 listed"
+  })
+}
+
+test "neither another tape's orders nor those that you may not see count toward the 50" {
+  with_server(() => {
+    open_desk()
+    place_short_orders("asha", 52)
+    place_short_orders("ravi", 1)
+    _ = order_as("asha", long_order)
+    expect send("ravi", "TAPE B-9") == "{b9_copy}\n{short_jobs("ravi", 1, 1)}OK 2 listed"
+    expect send("meera", "TAPE B-9") == "{b9_copy}\nOK 1 listed"
+    expect send("kiran", "TAPE B-9").ends_with("\nOK 51 listed, 3 jobs left out")
+    for name in ["asha", "kiran"] {
+      expect send(name, "TAPE B-7")
+        .ends_with("\njob asha 53: 2 tapes in 00:08:05 (waiting)\nOK 2 listed")
+    }
+  })
+}
+
 // ## The tape room against its model, and when things go wrong
 
 // The operators order too. A researcher's model is told only of their own orders' statuses, and
