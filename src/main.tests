@@ -1162,6 +1162,7 @@ test "on a full disk, an operator still sees the queue and their order, and noth
     expect_refused("kiran", "down", ["DONE asha 1", "RELEASE asha 1"])
     expect refusal("tara", "TAKE") == "down" and refusal("ravi", "CANCEL 1") == "down"
     expect send("kiran", "QUEUE") == queue and send("kiran", "TAKE") == long_job
+    expect send("kiran", "TAPE B-9") == b9_with_two_jobs
   })
 }
 
@@ -1431,6 +1432,53 @@ test "neither another tape's orders nor those that you may not see count toward 
       expect send(name, "TAPE B-7")
         .ends_with("\njob asha 53: 2 tapes in 00:08:05 (waiting)\nOK 2 listed")
     }
+  })
+}
+
+test "a tape shows the changes to its orders that are still being saved" {
+  with_server(() => {
+    open_desk()
+    _ = send("asha", "MARK {short_order[0]}\nCHECKOUT")
+    set_disk_fault(:slow(2s))
+    _ = write_bytes("asha", "CONFIRM\n", 100ms)
+    expect send("kiran", "TAPE B-9") == "{b9_copy}\n{short_jobs("asha", 1, 1)}OK 2 listed"
+    _ = write_bytes("asha", "CANCEL 1\n", 100ms)
+    expect send("kiran", "TAPE B-9") == "{b9_copy}\nOK 1 listed"
+  })
+}
+
+test "while a status is in doubt, a tape is refused only where it would show one" {
+  with_server(() => {
+    _ = three_orders()
+    unaffected = [
+      ("kiran", "TAPE U-101"),
+      ("kiran", "TAPE X"),
+      ("meera", "TAPE B-9"),
+      ("ravi", "TAPE B-7"),
+    ]
+    replies = unaffected.map(((name, request)) => send(name, request))
+    set_disk_fault(:error)
+    expect send("ravi", "CANCEL 1")
+      == "ERR down the desk can't save now, and it may have been saved"
+    for name in ["kiran", "ravi"] {
+      expect send(name, "TAPE B-9") == "ERR down the desk can't tell what's saved, so try later"
+    }
+
+    expect unaffected.map(((name, request)) => send(name, request)) == replies
+  })
+}
+
+test "a tape's last page can be asked for again after the disk has failed" {
+  with_server(() => {
+    _ = three_orders()
+    crowd_b9(50)
+    set_disk_fault(:error)
+    expect refusal("meera", "PROGRAM A 00:00:01 Title") == "down"
+    expect send("kiran", "TAPE B-9").ends_with("\nOK 50 listed, and MORE shows the next")
+    expect refusal("kiran", "MORE") == "down"
+    set_disk_fault(:ok)
+    wait(10s)
+    expect send("kiran", "MORE").ends_with("\n{short_jobs("asha", 2, 2)}OK 3 listed")
   })
 }
 

@@ -53,8 +53,12 @@ pub fn Session.run(edit self, command: Command) -> Reply {
 }
 
 fn Session.show_page(edit self, listing: Listing, cursor: Str) -> Reply {
+  is_in_doubt = listing is :tape(_) and not @wait_until_settled()
   saved = if listing is :orders | :queue { @settled_state() } else { database.state() }
   page = compute(() => browse.page(saved, @user, listing, cursor))
+
+  // A failing disk doesn't hide the catalog, so a tape is refused only if it would show a status.
+  if is_in_doubt and page.job_count > 0 { fail in_doubt() }
   @bookmark = page.next.map(next => Bookmark { listing, cursor: next })
   page.reply()
 }
@@ -89,13 +93,20 @@ fn Session.take_job(self, wanted: OrderKey?) -> Reply {
 }
 
 // Read baskets and orders from this, since a change whose reply was lost may still be on its way to
-// the disk. An empty change waits for those that came before it.
+// the disk.
 fn Session.settled_state(self) -> Frozen<State> {
-  save(@user, (_, _, _) => {}) catch _ {
-    fail Refusal(:down, "the desk can't tell what's saved, so try later")
-  }
-
+  if not @wait_until_settled() { fail in_doubt() }
   database.state()
+}
+
+// An empty change waits for those that came before it. Returns false if their fate isn't known.
+fn Session.wait_until_settled(self) -> Bool {
+  save(@user, (_, _, _) => {}) catch _ { return false }
+  true
+}
+
+fn in_doubt() -> Refusal {
+  Refusal(:down, "the desk can't tell what's saved, so try later")
 }
 
 // Runs long work without holding up the other clients.
