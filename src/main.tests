@@ -1492,7 +1492,7 @@ test "every reply follows from the orders' statuses, whoever changes them" (seed
     var archive_model = random_catalog(edit rng), room = Room {}
     for name in everyone[1..] { sign_in(name, name) }
     var models = List.filled(everyone.size, Researcher())
-    for _ in 0..150 {
+    for step in 0..150 {
       who = rng.below(everyone.size)
       name = everyone[who]
       var requests = List<plain_desk.Request>()
@@ -1534,6 +1534,9 @@ test "every reply follows from the orders' statuses, whoever changes them" (seed
           none => room.jobs.push(job)
         }
       }
+
+      tape = plain_desk.tapes[step % plain_desk.tapes.size]
+      expect send(name, "TAPE {tape}") == room.tape(archive_model, name, who >= 3, tape)
     }
   })
 }
@@ -1588,6 +1591,24 @@ test "TAKE says that an order is taken, even if it's released at once" {
   })
 }
 
+test "a tape that's looked up while its orders change shows each as it was before or after" {
+  with_server(() => {
+    _ = three_orders()
+    replies = simulate(only: [], () => race([
+      ("kiran", "TAPE B-9"),
+      ("tara", "TAKE ravi 1"),
+      ("asha", "CANCEL 2"),
+    ]))
+    possible = ["waiting", "taken by tara"].flat_map(status => {
+      first = "{b9_copy}\njob ravi 1: 1 tape in 00:02:18 ({status})\n"
+      ["{first}{short_jobs("asha", 2, 2)}OK 3 listed", "{first}OK 2 listed"]
+    })
+
+    expect possible.has(replies[0])
+    expect send("kiran", "TAPE B-9") == possible[3]
+  })
+}
+
 test "whatever fails while an order is fought over, it's with one operator or cancelled" {
   with_server(() => {
     open_desk()
@@ -1607,6 +1628,15 @@ test "whatever fails while an order is fought over, it's with one operator or ca
       } else {
         "job asha 1: 1 tape in 00:02:18 ({status})\nOK 1 listed"
       }
+
+    for name in ["kiran", "asha"] {
+      expect send(name, "TAPE B-9")
+        == if status == "cancelled" {
+          "{b9_copy}\nOK 1 listed"
+        } else {
+          "{b9_copy}\njob asha 1: 1 tape in 00:02:18 ({status})\nOK 2 listed"
+        }
+    }
   })
 }
 

@@ -35,6 +35,31 @@ fn frame_of(text: Str) -> Int {
 
 pub fn counted(count: Int, noun: Str) -> Text { count.with_noun(noun, "{noun}s") }
 
+// Returns TAPE's lines for a tape's copies and damage, or none if it has no copies.
+pub fn Archive.lines_of(self, tape: Str) -> List<Text>? {
+  var copies = Map<Int, List<Cell>>(), marks = List<Stretch>()
+  for spot, cell in @cells {
+    if spot.tape == tape { copies.get_or_insert(cell.origin, []).push(cell) }
+  }
+
+  for place in @damaged.filter(spot => spot.tape == tape).map(spot => spot.place).sorted() {
+    if marks.last()?.end == place {
+      marks[marks.size - 1].end += 1
+    } else {
+      marks.push(Stretch { start: place, end: place + 1 })
+    }
+  }
+
+  if copies.is_empty() { return none }
+  lines = copies.keys().sorted().map(origin => {
+    first = @cells[Spot { tape, place: origin }]
+    frames = Stretch { start: first.frame, end: first.frame + copies[origin].size }
+    "copy {first.program} {frames.text()} on {tape} at {timecode(origin)}"
+  })
+
+  lines + marks.map(mark => "damaged {mark.text()}")
+}
+
 // All that a quote rests on.
 pub data Basis {
   basket: List<Wish>,

@@ -4,7 +4,7 @@ import ./plain_archive { Archive, Basis, Cell, counted, Spot, Stretch, timecode,
 
 // Some names begin with others, since rows are found by the first part of their keys.
 pub const programs: List<Text> = ["A", "A2"]
-const tapes: List<Text> = ["T", "T2", "U", "V", "W"]
+pub const tapes: List<Text> = ["T", "T2", "U", "V", "W"]
 
 pub type Correction =
   | program(id: Text, length: Int)

@@ -1,7 +1,7 @@
 // A plain model of the tape room, and random requests to put to it. It works from what CONFIRM
 // printed, and shares no code with the desk.
 import random
-import ./plain_archive { Archive }
+import ./plain_archive { Archive, counted }
 
 // `status` is as it's printed.
 pub data Job { owner: Text, number: Int, sheet: Text, status: Text }
@@ -46,6 +46,27 @@ pub fn Room.answer(edit self, archive: Archive, operator: Str, request: Str) -> 
   }
 
   "OK {job.line()}"
+}
+
+// Returns the reply to TAPE, for a tape whose copies fit on one page.
+pub fn Room.tape(self, archive: Archive, name: Str, is_operator: Bool, tape: Str) -> Text {
+  var lines = archive.lines_of(tape) else return "ERR missing there's no tape {tape}"
+  var listed = 0, left_out = 0
+  for job in @jobs {
+    if job.status != "waiting" and not job.status.starts_with("taken") { continue }
+    if not is_operator and job.owner != name { continue }
+    tape_list = job.sheet.lines().filter(line => line.starts_with("tape "))
+    if not tape_list.any(line => line.ends_with(" {tape}")) { continue }
+    if listed == 50 {
+      left_out += 1
+    } else {
+      listed += 1
+      lines.push(job.line())
+    }
+  }
+
+  rest = if left_out == 0 { "" } else { ", {counted(left_out, "job")} left out" }
+  (lines + ["OK {lines.size} listed{rest}"]).join("\n")
 }
 
 // Most requests name an order that's still open, and a few name one that isn't there.
