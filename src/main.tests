@@ -1482,6 +1482,20 @@ test "a tape's last page can be asked for again after the disk has failed" {
   })
 }
 
+// The data folder that the desk wrote for `three_orders` before TAPE listed any, less its padding.
+const old_data = embed "old_data/"
+
+test "a tape lists the orders that an earlier desk queued" {
+  paths = old_data.map(((name, _)) => "data/{name}")
+  var files: List<(Str, [u8])> = [("staff", staff_file.bytes)]
+  for at, path in paths { files.push((path, old_data[at].1)) }
+  scenarios.run(main, settings: arguments, files: files, () => {
+    for name in ["kiran", "ravi"] { sign_in(name, name) }
+    expect send("kiran", "TAPE B-9") == b9_with_two_jobs
+    expect send("ravi", "TAPE B-9") == "{b9_copy}\n{short_jobs("ravi", 1, 1)}OK 2 listed"
+  })
+}
+
 // ## The tape room against its model, and when things go wrong
 
 // The operators order too. A researcher's model is told only of their own orders' statuses, and

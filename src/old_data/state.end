@@ -1,0 +1,2 @@
+
+906114470 4820 25 2 2426
