@@ -2,6 +2,7 @@
 import unicode
 import server/store
 import ./names { Id, OrderKey }
+import ./planner/loads { is_loaded }
 import ./protocol { Listing }
 import ./reply { Reply }
 import ./sheets
@@ -96,14 +97,30 @@ fn contents(state: State, user: User, tape: Id, cursor: Str) -> Page {
 
   damage = state.damage_on(tape).map(stretch => "damaged {stretch.timecodes()}")
   jobs = jobs_on(state, user, tape)
-  job_lines =
-    jobs.first_items(max_jobs_listed).map(key => sheets.job_line(state, key, state.status_of(key)))
-  Page { lines: found.items + damage + job_lines, next: none, job_count: jobs.size }
+  Page { lines: found.items + damage + job_lines(state, jobs), next: none, job_count: jobs.size }
+}
+
+pub fn job_lines(state: State, jobs: [OrderKey]) -> List<Text> {
+  jobs.first_items(max_jobs_listed).map(key => sheets.job_line(state, key, state.status_of(key)))
 }
 
 // Only an operator may learn of other people's orders. Anyone else's own come by their numbers,
 // which is their order in the queue too.
-fn jobs_on(state: State, user: User, tape: Id) -> List<OrderKey> {
+pub fn jobs_on(state: State, user: User, tape: Id) -> List<OrderKey> {
+  claim every key: OrderKey {
+    result.has(key) == ((user.is_operator or key.0 == user.name) and is_needed_by(state, tape, key))
+  }
+
+  claim if user.is_operator {
+    state.is_in_queue_order(result)
+  } else {
+    result.strictly_sorted((a, b) => a.1 < b.1)
+  }
+
+  claim if user.is_operator {
+    identical(result, state.whole_queue().filter(key => is_needed_by(state, tape, key)))
+  }
+
   open = if user.is_operator {
     state.whole_queue()
   } else {
@@ -111,6 +128,12 @@ fn jobs_on(state: State, user: User, tape: Id) -> List<OrderKey> {
   }
 
   open.filter(key => uses_tape(state, key, tape))
+}
+
+pub spec fn is_needed_by(state: State, tape: Id, key: OrderKey) -> Bool {
+  state.status_of(key) is not :done | :cancelled
+    and state.orders.row(key) is some(order)
+    and is_loaded(order.plan.loads, tape)
 }
 
 fn uses_tape(state: State, key: OrderKey, tape: Id) -> Bool {

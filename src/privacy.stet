@@ -4,7 +4,7 @@ import ./basket
 import ./browse
 import ./catalog
 import ./checkout { Quote }
-import ./names { OrderKey }
+import ./names { Id, OrderKey }
 import ./protocol { BasketChange, Command, Correction, Listing }
 import ./reply { Refusal }
 import ./sheets
@@ -52,7 +52,9 @@ pub fn no_command_tells(
 ) -> ProofOnly<Bool> fails nothing {
   claim result
     or (secret.may_be_shown(old state)
-      and (command.is_for_operators() or command is :more and context.listing is :queue))
+      and (command.is_for_operators()
+        or command is :list(:tape(_))
+        or command is :more and context.listing is :queue | :tape(_)))
 
   match command {
     :list(listing) => by_listing(edit state, secret, listing, "")
@@ -115,9 +117,23 @@ fn add_secret(edit state: State, secret: Secret) {
 
 fn by_listing(edit state: State, secret: Secret, listing: Listing, cursor: Str) -> ProofOnly<Bool>
     fails nothing {
-  claim result or (listing is :queue and secret.may_be_shown(old state))
+  claim result or (listing is :queue | :tape(_) and secret.may_be_shown(old state))
 
+  if listing is :tape(tape) { return by_listing_tape(edit state, secret, tape, cursor) }
   cannot_tell(edit state, secret, world => browse.page(world, secret.user, listing, cursor))
+}
+
+fn by_listing_tape(edit state: State, secret: Secret, tape: Id, cursor: Str) -> ProofOnly<Bool>
+    fails nothing {
+  claim result or secret.may_be_shown(old state)
+
+  var other = copy state
+
+  // allow(lost-edit): this is the second world that `cannot_tell` makes.
+  add_secret(edit other, secret)
+  proof same_jobs_are_listed(state, other, secret.user, tape)
+  prove secret.may_be_shown(state) or have_jobs_alike(state, other, secret.user)
+  cannot_tell(edit state, secret, world => browse.page(world, secret.user, :tape(tape), cursor))
 }
 
 fn by_showing_basket(edit state: State, secret: Secret) -> ProofOnly<Bool> fails nothing {
@@ -189,4 +205,47 @@ fn by_correcting(edit state: State, secret: Secret, correction: Correction) -> P
   claim result
 
   cannot_tell(edit state, secret, world => catalog.correct(edit world, correction))
+}
+
+// ## A tape's jobs
+
+// The two states agree on all that TAPE reads of the orders that this user may see.
+spec fn have_jobs_alike(a: State, b: State, user: User) -> Bool {
+  (if user.is_operator { identical(a.progress, b.progress) }) and every key: OrderKey {
+    if user.is_operator or key.0 == user.name {
+      a.status_of(key) == b.status_of(key)
+        and a.orders.row(key)?.plan.loads == b.orders.row(key)?.plan.loads
+        and a.orders.row(key)?.seconds == b.orders.row(key)?.seconds
+    }
+  }
+}
+
+proof fn same_jobs_are_listed(a: State, b: State, user: User, tape: Id) {
+  claim if have_jobs_alike(a, b, user) {
+    if browse.jobs_on(a, user, tape) returns ours {
+      if browse.jobs_on(b, user, tape) returns theirs {
+        identical(ours, theirs)
+          and if browse.job_lines(a, ours) returns our_lines {
+            if browse.job_lines(b, theirs) returns their_lines { identical(our_lines, their_lines) }
+          }
+      }
+    }
+  }
+
+  if not have_jobs_alike(a, b, user) { return }
+  if browse.jobs_on(a, user, tape) returns ours {
+    if browse.jobs_on(b, user, tape) returns theirs {
+      if user.is_operator {
+        filter_same(
+          a.whole_queue(),
+          key => browse.is_needed_by(a, tape, key),
+          key => browse.is_needed_by(b, tape, key),
+        )
+      } else {
+        same_members_sorted(ours, theirs, (x, y) => x.1 < y.1)
+      }
+
+      prove identical(ours, theirs)
+    }
+  }
 }

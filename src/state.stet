@@ -196,8 +196,19 @@ pub fn State.whole_queue(self) -> List<OrderKey> {
     result.has(key) == (@status_of(key) is not :done | :cancelled)
   }
 
+  claim @is_in_queue_order(result)
+  tested claim result.all_distinct(key => key)  // The store doesn't claim this of `all_by`.
+
   @progress.all_by(it => it.queue).keys()
 }
+
+pub spec fn State.is_in_queue_order(self, keys: [OrderKey]) -> Bool {
+  every i in 0..keys.size {
+    every j in 0..i { @place_of(keys[j]) <= @place_of(keys[i]) }
+  }
+}
+
+spec fn State.place_of(self, key: OrderKey) -> Int { @progress.row(key)?.place else 0 }
 
 // No other copy begins inside the one at this place, and the one before it has ended.
 fn State.is_clear_of_neighbors(self, place: (Id, Frame)) -> Bool {
