@@ -251,6 +251,16 @@ fn read_queue(edit client: Client, order_count: Int) {
   verify(next == order_count + 1, "the queue ends before order {next}")
 }
 
+// Looks up the last of TORN's tapes, which has one copy and 100 damaged stretches, and has to be
+// needed by just these orders.
+fn look_up_torn_tape(edit client: Client, orders: [Text]) {
+  reply = client.tell("TAPE {99.zero_pad(40)}")
+  jobs = reply[101..reply.size - 1].map(line => Text(line.cut(':').0))
+  verify(jobs == orders.first_items(50).map(order => "job {order}"), "the tape's jobs are {jobs}")
+  rest = if orders.size > 50 { ", {orders.size - 50} jobs left out" } else { "" }
+  verify(reply.last() == "OK {101 + jobs.size} listed{rest}", reply[reply.size - 1])
+}
+
 // The longest sheet that TORN can have, over and over until it's refused. Returns how many
 // orders it placed.
 fn order_without_end(edit client: Client) -> Int {
@@ -302,6 +312,7 @@ fn main() {
     order_before_damage(edit client)
     count = order_without_end(edit client)
     read_queue(edit client, 3 + count)
+    look_up_torn_tape(edit client, List.filled_by(count, at => "meera {4 + at}"))
     for request in [
       "LOGIN {other_token}",
       "MARK TORN 00:00:00 {format(hour)}",
@@ -310,5 +321,7 @@ fn main() {
     ] {
       _ = client.tell(request)
     }
+
+    look_up_torn_tape(edit client, ["asha 1"])
   })
 }
