@@ -99,6 +99,17 @@ An operator holds one order at a time, even after hanging up, and `TAKE` shows i
 
 These commands and `CANCEL` are refused for the first of these reasons that applies: `denied` if it's for operators and you aren't one, `missing` if there's no such order or nothing to take, `status` if the order's status rules it out, and `full` if you name a waiting order while you hold another.
 
+Before a tape goes back to the vault, `TAPE` shows whether it's still needed. After the tape's copies and damage, it lists each waiting or taken order that has it in its tape list, in the queue's order. **Only an operator sees everybody's.** Anyone else sees just their own. While the order above was waiting:
+
+```
+> TAPE B-7
+copy MONSOON-85 00:19:00:00 00:20:05:00 on B-7 at 00:40:00:00
+job asha 1: 2 tapes in 00:08:05 (waiting)
+OK 2 listed
+```
+
+These lines are all on the last page, with the statuses as they are when that's asked for. Only the first 50 are listed. If there are more, the reply ends like `OK 51 listed, 2 jobs left out`, and `MORE` doesn't go on to those.
+
 ## Commands
 A request is one line. A reply ends with its only line that begins with `OK` or `ERR`, and the word after `ERR` is a reason from src/reply.stet, or `idle`. A timecode is `HH:MM:SS:FF` at 25 frames a second, or `HH:MM:SS`. An out point is the first frame that's left out. Commands and ids may be in any case, but a researcher's name is typed as in the staff file.
 
@@ -106,7 +117,7 @@ A request is one line. A reply ends with its only line that begins with `OK` or 
 |-|-|-|
 | Anyone | `HELP`, `LOGIN token`, `QUIT` | |
 | Researchers | `FIND [words]` | Lists the programs with all of those words in their id or title |
-| | `SHOTS program`, `COPIES program`, `TAPE tape` | Lists shots, copies, or a tape's copies and damage |
+| | `SHOTS program`, `COPIES program`, `TAPE tape` | Lists shots, copies, or a tape's copies, its damage and your waiting or taken orders for it (for an operator, everybody's) |
 | | `MORE` | Continues the last list, 50 at a time |
 | | `MARK program in out`, `BASKET`, `DROP excerpt`, `CLEAR` | Fills, shows and empties your basket |
 | | `CHECKOUT [seconds]` | Quotes, with margins of 2 seconds or that many |
@@ -125,13 +136,13 @@ A request is one line. A reply ends with its only line that begins with `OK` or 
 
 Besides case, `FIND` ignores the joiners U+200C and U+200D, the nukta and the accents U+0300 to U+036F, even as part of a single character. So `cafe` finds "Café", and either way to type Marathi's eyelash ra finds the other. Vowel signs, the virama and the anusvara count. A word with nothing left matches every program. Titles are printed as they were entered.
 
-If the reply to `CONFIRM` is lost, sign in again and look at `ORDERS`. Either the order is there or the basket still is, since `ORDERS`, `ORDER`, `BASKET` and `CHECKOUT` first wait for any change that the desk is still saving. So does `QUEUE`, for an operator who has lost a reply. If a failing disk leaves that in doubt, they're refused.
+If the reply to `CONFIRM` is lost, sign in again and look at `ORDERS`. Either the order is there or the basket still is, since `ORDERS`, `ORDER`, `BASKET` and `CHECKOUT` first wait for any change that the desk is still saving. So does `QUEUE`, for an operator who has lost a reply. If a failing disk leaves that in doubt, they're refused. `TAPE` waits too, but is refused only if its page would have a `job` line.
 
 The quoted time is for one deck: two minutes to handle each tape, reading at the speed of play, and winding and rewinding at 40 times that.
 
 A tape takes up to 1,000 damaged stretches. `CHECKOUT` refuses a basket whose excerpts, with their margins, cross over 12,000 copies and damaged stretches in all. On worn tapes even a single excerpt may do so, and the researcher then marks a shorter one.
 
-Finding the fewest tapes is NP-hard, so the search has a budget. If a tangled basket uses it up, the quote has a `note` that fewer tapes might do. Even then, no tape in the order is spare. The largest baskets took about a second and a half to quote, and didn't hold up other clients. `TAKE` of an order with 10,000 tapes took a third of a second. With 100,000 finished orders, `QUEUE` and a small `TAKE` each took under a millisecond.
+Finding the fewest tapes is NP-hard, so the search has a budget. If a tangled basket uses it up, the quote has a `note` that fewer tapes might do. Even then, no tape in the order is spare. The largest baskets took about a second and a half to quote, and didn't hold up other clients. `TAKE` of an order with 10,000 tapes took a third of a second. With 100,000 finished orders, `QUEUE` and a small `TAKE` each took under a millisecond, as did `TAPE` with 300,000. `TAPE` does look through all the waiting and taken orders that you may see, and 300,000 of those took 0.15 seconds.
 
 ## What's proved
 **Quotes and orders** (src/promises.stet). These hold of the plan behind every quote, for the saved basket and catalog at that moment. They hold again at the moment that an order is saved, whichever command saves it.
@@ -156,7 +167,9 @@ Finding the fewest tapes is NP-hard, so the search has a budget. If a tangled ba
 
 **The queue** (src/state.stet and src/tape_room.stet). The index that `QUEUE` reads has just the orders that are neither done nor cancelled. If any is waiting, the one that's found for `TAKE` is a waiting one with the earliest place. That places follow the order of confirming, and that the pages list each order once and in that order, is only tested.
 
-**Privacy** (src/privacy.stet). Changing or removing someone else's basket, order or status makes no difference to what any command answers or refuses, or to what it does to the catalog and to your own basket, orders and statuses. The exception is an operator's `QUEUE` (with its `MORE`), `TAKE`, `DONE` and `RELEASE`. Those may depend on which orders there are, their places, statuses, times and tape lists, and which stretches of tape they call sound, but on nothing else in an order or a basket. That they print no more of those than is shown above is only tested. The proof goes through a list of the calls that `Session.run` makes, so that the session makes just those calls, as the right user, is only tested. It says nothing of timing or panics, or of the refusals of a desk that's busy or can't save.
+**A tape's orders** (src/browse.stet). The orders that are found for `TAPE` are exactly those that are neither done nor cancelled, have the tape in their tape list, and are your own unless you're an operator. An operator's come in the order of their places. Anyone else's come by their numbers, each once. That an operator's come once each is only tested, as is turning them into lines, with the limit of 50 and the count of the rest.
+
+**Privacy** (src/privacy.stet). Changing or removing someone else's basket, order or status makes no difference to what any command answers or refuses, or to what it does to the catalog and to your own basket, orders and statuses. The exception is an operator's `QUEUE` and `TAPE` (with their `MORE`), `TAKE`, `DONE` and `RELEASE`. Those may depend on which orders there are, their places, statuses, times and tape lists, and which stretches of tape they call sound, but on nothing else in an order or a basket. That they print no more of those than is shown above is only tested. The proof goes through a list of the calls that `Session.run` makes, so that the session makes just those calls, as the right user, is only tested. It says nothing of timing or panics, or of the refusals of a desk that's busy or can't save.
 
 **Damage marks.** The functions that join and cut a tape's marks lose none and invent none. That `DAMAGE` and `REPAIR` save their results is only tested.
 
@@ -171,7 +184,7 @@ The proofs take the store's word for how its tables work.
 - That valid requests are accepted, that a plan is always found, that it takes the fewest tapes and then the fewest splices, and that it favors less winding.
 - The printed quote and order, with their time and totals. Random archives are entered through the dialogue, and each sheet is followed a frame at a time, against a plain model (src/plain_archive.tests), and again for its warnings as the catalog changes. test/run.stet follows the largest orders through the built server, and sees the `note` on a tangled one and 10,000 warnings on another.
 - Exactly when a quote goes stale, and what the catalog's and the basket's commands do. Random dialogues of three people are compared with a model of each one alone (src/plain_desk.tests). Shot lists have only fixed examples.
-- The replies and refusals of `QUEUE`, `TAKE`, `DONE`, `RELEASE`, `CANCEL` and `AGAIN`, in random dialogues against a model (src/plain_room.tests), and that a status survives races, crashes and a failing disk. That finished orders don't slow the queue was measured by hand.
+- The replies and refusals of `QUEUE`, `TAPE`, `TAKE`, `DONE`, `RELEASE`, `CANCEL` and `AGAIN`, in random dialogues against a model (src/plain_room.tests), and that a status survives races, crashes and a failing disk. `TAPE`'s pages, its limit of 50 orders, and its reply on data that an earlier build saved have only fixed examples. That finished orders don't slow the queue or `TAPE` was measured by hand.
 - What `FIND` ignores and what it doesn't, with random spellings of words and titles (src/browse.tests).
 - Sign-in, and that an order is issued once and survives races, crashes and a failing disk. After a lost reply, the basket and the orders show what became of the change.
 - The quotas, the limit on a tape's damaged stretches, and that someone who hasn't signed in gives up their place at a full desk.
