@@ -145,35 +145,45 @@ A tape takes up to 1,000 damaged stretches. `CHECKOUT` refuses a basket whose ex
 Finding the fewest tapes is NP-hard, so the search has a budget. If a tangled basket uses it up, the quote has a `note` that fewer tapes might do. Even then, no tape in the order is spare. The largest baskets took about a second and a half to quote, and didn't hold up other clients. `TAKE` of an order with 10,000 tapes took a third of a second. With 100,000 finished orders, `QUEUE` and a small `TAKE` each took under a millisecond, as did `TAPE` with 300,000. `TAPE` does look through all the waiting and taken orders that you may see, and 300,000 of those took 0.15 seconds.
 
 ## What's proved
-**Quotes and orders** (src/promises.stet). These hold of the plan behind every quote, for the saved basket and catalog at that moment. They hold again at the moment that an order is saved, whichever command saves it.
+The proofs are about what the desk works out and saves. The steps on either side are only tested: reading a command, knowing who gave it, passing it to the proved code, and printing the answer. No proof says that a valid request is accepted or that a plan is found, and all of them assume that Stet's store works as it says.
+
+**Quotes and orders** (src/promises.stet). A plan is the tape list and the parts of each excerpt. These rules hold of a quote's plan, for the basket and the catalog at that moment, and again at the moment that it's saved as an order.
 - Each excerpt, with its margins, is made up of parts with no gap and no overlap.
 - Each part names a stretch of tape that holds exactly its frames. It's unavailable only if no copy has any of them.
 - A part is called damaged exactly when its frames are, and then no copy has any of them sound.
 - Each tape is listed once, and its reads go forward without overlapping. The reads have all that the parts need, and nothing else.
 - No frame of a program is read twice. This rests on the rule below that copies don't overlap.
 - No tape is spare. Without it, the order's other tapes would lack some frame, or have it only damaged where it could be sound.
+- `CONFIRM` saves the very plan that was quoted.
 
-`CONFIRM` saves the very plan that its quote holds. These proofs end at the plan, so its time and its printed text are only tested. They don't say that a request is accepted, or that a plan is found.
+The quoted time is only tested, as is that the order has the fewest tapes. **An order isn't checked against the copies again once it's saved.** If its copy is then moved or recorded over, it still names the old place, with no warning.
 
-**Warnings** (src/warnings.stet). The frames that are found for an excerpt and a tape are exactly those that the order calls sound and reads from a place on that tape that's now marked damaged. The same goes for the frames that are found for each of an operator's reads. Turning them into lines, with their order, timecodes and counts, is only tested.
+**Warnings** (src/warnings.stet). The desk finds exactly the frames that an order calls sound and reads from a place that's now marked damaged. It does so for each excerpt and tape, and for each read that an operator is shown. The order, timecodes and counts of the `warning` lines are only tested.
 
 **Saved data** (src/state.stet and src/session.stet). No command can break these:
 - An order is never removed, nothing of it changes but its status, and saving one empties its owner's basket.
-- A new order is waiting, or done if it has no tapes, and it keeps its place in the queue.
-- An order that's done or cancelled stays so. A taken one has to be released before another operator has it, and can't be cancelled meanwhile.
-- No operator holds two orders, if none did before, and in a new archive none does.
-- Copies don't overlap on a tape, if they didn't before, and a new archive has none. A program is never removed.
-- Only an archivist changes the catalog, and nobody changes another's basket or what's in their orders. Only its owner cancels an order. Only an operator takes or releases one, they take it for themselves, and only its holder finishes it. That sign-in finds the right person and role is only tested.
+- A new order is waiting, or done if it has no tapes. Its place in the queue never changes.
+- An order that's done or cancelled stays so. A taken one has to be released before it can be cancelled or go to another operator.
+- No operator comes to hold two orders, and no copies come to overlap on a tape. Both are proved of an archive that starts empty, or that already keeps the rule.
+- A program is never removed.
+- Only an archivist changes the catalog, and nobody changes another's basket or what's in their orders.
+- Only its owner cancels an order. Only an operator takes or releases one, they take it for themselves, and only its holder finishes it.
 
-**The queue** (src/state.stet and src/tape_room.stet). The index that `QUEUE` reads has just the orders that are neither done nor cancelled. If any is waiting, the one that's found for `TAKE` is a waiting one with the earliest place. That places follow the order of confirming, and that the pages list each order once and in that order, is only tested.
+**The queue** (src/state.stet and src/tape_room.stet). The queue holds every waiting or taken order, and no other. If any is waiting, the search for the next order finds the first waiting one in the queue. It's only tested that `TAKE` then takes that one, that orders join the queue as they're confirmed, and that `QUEUE`'s pages list each once and in that order.
 
-**A tape's orders** (src/browse.stet). The orders that are found for `TAPE` are exactly those that are neither done nor cancelled, have the tape in their tape list, and are your own unless you're an operator. An operator's come in the order of their places. Anyone else's come by their numbers, each once. That an operator's come once each is only tested, as is turning them into lines, with the limit of 50 and the count of the rest.
+**A tape's orders** (src/browse.stet). `TAPE` finds exactly the waiting and taken orders that have the tape in their tape list.
+- For an operator, it finds everybody's, in the queue's order. That it finds none twice is only tested.
+- For anyone else, it finds just their own, each once, in the order of their numbers.
 
-**Privacy** (src/privacy.stet). Changing or removing someone else's basket, order or status makes no difference to what any command answers or refuses, or to what it does to the catalog and to your own basket, orders and statuses. The exception is an operator's `QUEUE` and `TAPE` (with their `MORE`), `TAKE`, `DONE` and `RELEASE`. Those may depend on which orders there are, their places, statuses, times and tape lists, and which stretches of tape they call sound, but on nothing else in an order or a basket. That they print no more of those than is shown above is only tested. The proof goes through a list of the calls that `Session.run` makes, so that the session makes just those calls, as the right user, is only tested. It says nothing of timing or panics, or of the refusals of a desk that's busy or can't save.
+The limit of 50 and the count of the rest are only tested. While a disk is failing, `TAPE` may miss an order whose `CONFIRM` said that it may have been saved.
 
-**Damage marks.** The functions that join and cut a tape's marks lose none and invent none. That `DAMAGE` and `REPAIR` save their results is only tested.
+**Privacy** (src/privacy.stet). Other people's baskets, orders and statuses make no difference to the replies that you get, or to what your commands do to the catalog and to your own basket and orders.
 
-The proofs take the store's word for how its tables work.
+The exceptions are an operator's `QUEUE`, `TAPE`, `TAKE`, `DONE` and `RELEASE`, and the `MORE` of those lists. They may depend on which orders there are, and on each one's place in the queue, status, quoted time, tape list and the stretches of tape that it calls sound. They depend on nothing else in an order or a basket. That they print no more than this page describes is only tested.
+
+The privacy proof follows a hand-kept list of what each command calls, and that the desk makes just those calls is only tested. It doesn't cover how long a reply takes, panics, or the refusals of a desk that's busy or can't save.
+
+**Damage marks** (src/spans.stet). Joining a tape's marks loses no damaged frame and invents none, and cutting a stretch out of them removes just that stretch. That `DAMAGE` and `REPAIR` save the result is only tested.
 
 ## What's checked at run time
 - Besides being proved, a change is refused if it would alter or remove an order, give it a status or a place that it can't have next, give an operator two orders, remove a program or make copies overlap. Rows that it doesn't touch aren't checked again.
