@@ -1218,6 +1218,56 @@ test "an operator is shown the changes that are still being saved" {
   })
 }
 
+// ## Copies that move
+
+test "frames are misplaced while the catalog lacks them where the order reads them" {
+  with_server(() => {
+    open_desk()
+    sheet = order_as("asha", short_order)
+    job = send("kiran", "TAKE")
+    changes: List<List<Str>> = [
+      ["UNRECORD B-9 00:00:30"],
+      ["RECORD MONSOON-85 00:00:00 00:10:00 B-9 00:00:30"],
+      ["UNRECORD B-9 00:00:30", "RECORD NEWS-850625 00:00:00 00:10:00 B-9 00:00:30:01"],
+    ]
+    for change in changes {
+      amend(change)
+      expect send("asha", "ORDER 1") == with_warnings(sheet.replace("waiting", "taken by kiran"), [
+        "warning excerpt 1 00:00:28:00 00:00:42:00 has 350 frames now misplaced on B-9",
+      ])
+      expect send("kiran", "TAKE") == with_warnings(job, [
+        "warning read 1.1 00:00:58:00 00:01:12:00 has 350 frames now misplaced",
+      ])
+    }
+
+    amend(["UNRECORD B-9 00:00:30:01", "RECORD NEWS-850625 00:00:00 00:10:00 B-9 00:00:30"])
+    expect send("kiran", "TAKE") == job
+    _ = send("kiran", "RELEASE asha 1")
+    expect send("asha", "ORDER 1") == sheet
+  })
+}
+
+test "a gap between two new copies is misplaced, and a frame may be damaged as well" {
+  with_server(() => {
+    open_desk()
+    sheet = order_as("asha", short_order)
+    amend([
+      "UNRECORD B-9 00:00:30",
+      "RECORD NEWS-850625 00:00:00 00:00:33 B-9 00:00:30",
+      "RECORD NEWS-850625 00:00:35 00:10:00 B-9 00:01:05",
+      "DAMAGE B-9 00:01:04 00:01:07",
+    ])
+    expect send("asha", "ORDER 1") == with_warnings(sheet, [
+      "warning excerpt 1 00:00:34:00 00:00:37:00 has 75 frames now damaged on B-9",
+      "warning excerpt 1 00:00:33:00 00:00:35:00 has 50 frames now misplaced on B-9",
+    ])
+    expect warnings_of("kiran", "TAKE") == [
+      "warning read 1.1 00:01:04:00 00:01:07:00 has 75 frames now damaged",
+      "warning read 1.1 00:01:03:00 00:01:05:00 has 50 frames now misplaced",
+    ]
+  })
+}
+
 // ## Ordering again
 
 test "after a warning, an order is cancelled and placed again from a sound copy" {
