@@ -592,6 +592,10 @@ test "whatever becomes of the catalog, an order warns of just its spoiled frames
         make_correction(edit model, random_correction(edit rng, model))
       }
 
+      for correction in plain_desk.random_reentry(edit rng, model) {
+        make_correction(edit model, correction)
+      }
+
       for at, sheet in sheets {
         expect send("asha", "ORDER {at + 1}") == model.order_today(sheet)
         if sheet.starts_with("status done") { continue }

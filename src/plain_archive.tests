@@ -294,60 +294,87 @@ pub fn Archive.check_order(self, wanted: Wanted, quote: Str, number: Int, order:
 
 // ## Looking at an order later
 
-// Returns what ORDER has to print now, given what CONFIRM printed.
-pub fn Archive.order_today(self, order: Str) -> Text {
+// One frame of an excerpt, and where the order reads it.
+data Reading { excerpt: Text, program: Text, frame: Int, spot: Spot, is_called_sound: Bool }
+
+// An order as CONFIRM printed it.
+data Sheet { tape_list: Text, captures: Captures, readings: List<Reading> }
+
+fn read_sheet(order: Str) -> Sheet {
   lines = order.lines()
   split = lines.find_where(line => line.starts_with("excerpt")) else panic("not an order: {order}")
   captures = capture(lines[1..split])
-
-  // The frames that are called sound but would come out damaged, by excerpt and tape.
-  var spoiled = Map<(Text, Text), List<Int>>(), excerpts = List<Text>()
+  var readings = List<Reading>(), excerpt = "", program = ""
   for line in lines[split..] {
     words = line.words().list()
-    if words[0] == "excerpt" { excerpts.push(words[1]) }
-    ["sound", from, to, "from", "read", name, "at", into] = words else continue
+    if words is ["excerpt", number, id, ..] {
+      excerpt = number
+      program = id
+    }
+
+    [condition, from, to, "from", "read", name, "at", into] = words else continue
     for frame in frame_of(from)..frame_of(to) {
       spot = captures.reads[name][frame_of(into) + frame - frame_of(from)]
-      if @damaged.has(spot) {
-        spoiled.get_or_insert((excerpts[excerpts.size - 1], spot.tape), []).push(frame)
+      readings.push(Reading { excerpt, program, frame, spot, is_called_sound: condition == "sound" })
+    }
+  }
+
+  Sheet { tape_list: lines[1..split].join("\n"), captures, readings }
+}
+
+// Returns the frames that would come out in this way, though the order doesn't say so.
+fn Archive.surprises(self, sheet: Sheet, word: Str) -> List<Reading> {
+  sheet.readings.filter(it => {
+    if word == "damaged" { return it.is_called_sound and @damaged.has(it.spot) }
+    cell = @cells.get(it.spot) else return true
+    cell.program != it.program or cell.frame != it.frame
+  })
+}
+
+fn has_now(frames: [Int], word: Str) -> Text {
+  extent = Stretch { start: frames[0], end: frames[frames.size - 1] + 1 }
+  "{extent.text()} has {counted(frames.size, "frame")} now {word}"
+}
+
+// Returns the warnings that its owner has to get now, given what CONFIRM printed.
+pub fn Archive.excerpt_warnings(self, order: Str) -> List<Text> {
+  sheet = read_sheet(order)
+  var lines = List<Text>()
+  for word in ["damaged", "misplaced"] {
+    for excerpt, readings in @surprises(sheet, word).group_by(it => it.excerpt) {
+      for tape in sheet.captures.tapes {
+        frames = readings.filter(it => it.spot.tape == tape).map(it => it.frame)
+        if frames.is_empty() { continue }
+        lines.push("warning excerpt {excerpt} {has_now(frames, word)} on {tape}")
       }
     }
   }
 
-  var today = lines[..lines.size - 1].join("\n")
-  for excerpt in excerpts {
-    for tape in captures.tapes {
-      frames = spoiled.get((excerpt, tape)) else continue
-      extent = Stretch { start: frames[0], end: frames[frames.size - 1] + 1 }
-      count = counted(frames.size, "frame")
-      today.add("\nwarning excerpt {excerpt} {extent.text()} has {count} now damaged on {tape}")
+  lines
+}
+
+// Returns the warnings that an operator has to get now, given what CONFIRM printed.
+pub fn Archive.read_warnings(self, order: Str) -> List<Text> {
+  sheet = read_sheet(order)
+  var lines = List<Text>()
+  for word in ["damaged", "misplaced"] {
+    spoiled = Set.of(@surprises(sheet, word).map(it => it.spot))
+    for name, spots in sheet.captures.reads {
+      places = spots.filter(spot => spoiled.has(spot)).map(spot => spot.place)
+      if not places.is_empty() { lines.push("warning read {name} {has_now(places, word)}") }
     }
   }
 
-  "{today}\n{lines[lines.size - 1]}"
+  lines
+}
+
+// Returns what ORDER has to print now, given what CONFIRM printed.
+pub fn Archive.order_today(self, order: Str) -> Text {
+  warnings = @excerpt_warnings(order).map(line => "\n{line}")
+  order.replace("\nOK ", "{warnings.join("")}\nOK ")
 }
 
 // Returns what TAKE has to print now above its OK line, given what CONFIRM printed.
 pub fn Archive.job_today(self, order: Str) -> Text {
-  lines = order.lines()
-  split = lines.find_where(line => line.starts_with("excerpt")) else panic("not an order: {order}")
-  captures = capture(lines[1..split])
-
-  var called_sound = Set<Spot>()
-  for line in lines[split..] {
-    ["sound", from, to, "from", "read", name, "at", into] = line.words().list() else continue
-    called_sound.extend(captures.reads[name][frame_of(into)..][..frame_of(to) - frame_of(from)])
-  }
-
-  var today = lines[1..split].join("\n")
-  for name, spots in captures.reads {
-    spoiled = spots.filter(spot => called_sound.has(spot) and @damaged.has(spot))
-    if spoiled.is_empty() { continue }
-    extent = Stretch { start: spoiled[0].place, end: spoiled[spoiled.size - 1].place + 1 }
-    today.add(
-      "\nwarning read {name} {extent.text()} has {counted(spoiled.size, "frame")} now damaged"
-    )
-  }
-
-  today
+  ([read_sheet(order).tape_list] + @read_warnings(order)).join("\n")
 }

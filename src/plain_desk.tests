@@ -256,6 +256,22 @@ pub fn random_correction(edit rng: random.Rng, archive: Archive) -> Correction {
   }
 }
 
+// Removes a copy and enters stretches of it again. Most go back in their places, but some are a
+// frame out or are given as another program's.
+pub fn random_reentry(edit rng: random.Rng, archive: Archive) -> List<Correction> {
+  spot = rng.choice(archive.cells.keys()) else return []
+  cell = archive.cells[spot]
+  var corrections: List<Correction> = [:unrecord(Spot { ..spot, place: cell.origin })]
+  for _ in 0..4 {
+    frames = random_stretch(edit rng, 100, 100)
+    place = spot.place + (frames.start - cell.frame) + if rng.below(6) == 0 { 1 } else { 0 }
+    program = if rng.below(4) == 0 { pick(edit rng, programs) } else { cell.program }
+    if place >= 0 { corrections.push(:record(program, frames, Spot { ..spot, place })) }
+  }
+
+  corrections
+}
+
 pub fn random_wish(edit rng: random.Rng, archive: Archive, number: Int) -> Wish {
   program = pick(edit rng, programs)
   Wish { number, program, frames: random_stretch(edit rng, archive.lengths[program], 50) }
