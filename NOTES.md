@@ -11,12 +11,13 @@
 5. The order that I confirm is the one that I was quoted, and is still right for my basket and the archive at that moment.
 6. A confirmed order is issued once and is never lost, and nothing of it changes but its status.
 7. Only I see my basket and my excerpts. Operators see an order's `job` line, its tape list and its reads' warnings, and nobody else sees anything of it. Only an archivist changes the catalog.
-8. Whenever I look at my order, I'm warned of every frame that it calls sound and that's now marked damaged where it's read, and of no other.
+8. Whenever I look at my order, its `now damaged` lines count every frame that it calls sound and that's now marked damaged where it's read, and no other.
 9. The two ways to type an eyelash ra find the same programs.
 10. No order is with two operators at once, and one that's done or cancelled stays so, through any race or crash.
 11. Every order that's neither done nor cancelled is in the queue, exactly once.
 12. `TAPE` never lists an order that's done or cancelled, one that doesn't use the tape, or one order twice.
 13. For a tape that no waiting or taken order uses, `TAPE` has just its copies and damage.
+14. Whenever I look at my order, its `now misplaced` lines count exactly the frames that are misplaced.
 
 ## Other rules
 - A frame that has only damaged copies is delivered, and the quote and the order both flag it.
@@ -36,7 +37,7 @@
 - A basket is saved, and shared by its owner's connections. A quote lasts only as long as its connection and its sign-in.
 - A quote is stale while the basket differs from what was quoted, or the length, copies or damage of any program in it. A damage mark that reaches into a copy counts as a whole, even where it runs on outside. Undoing the change makes the quote good again.
 - A basket with nothing available can still be confirmed, as an order with no tapes.
-- Warnings are no part of an order, so they don't change its `OK` line or `ORDERS`. Neither they nor the status line count toward the quota of lines. The reply to `CONFIRM` has them too, if a mark was saved just after the order.
+- Warnings are no part of an order, so they don't change its `OK` line or `ORDERS`. Neither they nor the status line count toward the quota of lines. The reply to `CONFIRM` has them too, if the catalog changed just after the order was saved.
 - Tapes are listed in the order of their ids. Where tapes would do equally well, those that need less winding are favored, but the least total time isn't promised.
 - Excerpts that overlap or touch get the fewest splices as one stretch, so one of them may have a splice that it wouldn't need alone.
 - The totals of damaged and unavailable frames count each excerpt separately, with its margins.

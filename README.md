@@ -71,7 +71,9 @@ A tape may be marked damaged after an order was issued, and `ORDER` then says so
 
 A frame counts if the order calls it sound, margins included, and the place that it's read from is marked damaged now, even if that copy has been removed. There's a line for each excerpt and tape with such frames, by excerpt and then in the order of the tape list. Its timecodes are the program's, from the first such frame to the out point of the last, and its count leaves out any others between them.
 
-To get a sound copy instead, `CANCEL` the order while it's still waiting, mark its excerpts with `AGAIN`, and check out.
+A copy may also be removed, moved or recorded over. A frame is *misplaced* while the catalog doesn't have that frame of that program at the place where the order reads it. Margins count, as do frames that the order calls damaged. These lines have the same form, with `now misplaced` for `now damaged`, and follow all the damage lines. A frame may count in both, and both are given whatever the order's status.
+
+To get a good copy instead, `CANCEL` the order while it's still waiting, mark its excerpts with `AGAIN`, and check out.
 
 ## The tape room
 An order is `waiting`, `taken by` an operator, `done` or `cancelled`. One with no tapes is done from the start, as are those that were saved before the desk had a queue. Say that the order above is waiting, and an archivist has given `DAMAGE U-102 00:01:32 00:01:35`:
@@ -95,7 +97,7 @@ OK job asha 1: 2 tapes in 00:08:05 (taken by kiran)
 OK job asha 1: 2 tapes in 00:08:05 (done)
 ```
 
-An operator holds one order at a time, even after hanging up, and `TAKE` shows it again with fresh warnings. There's one for each read with frames that the order calls sound and that are now marked damaged there. Its timecodes are the tape's, and a frame counts once, however many excerpts share it. Operators never see an order's excerpts.
+An operator holds one order at a time, even after hanging up, and `TAKE` shows it again with fresh warnings. There's one for each read with frames that the order calls sound and that are now marked damaged there, and then one for each read with misplaced frames. Its timecodes are the tape's, and a frame counts once, however many excerpts share it. Operators never see an order's excerpts.
 
 These commands and `CANCEL` are refused for the first of these reasons that applies: `denied` if it's for operators and you aren't one, `missing` if there's no such order or nothing to take, `status` if the order's status rules it out, and `full` if you name a waiting order while you hold another.
 
@@ -156,9 +158,9 @@ The proofs are about what the desk works out and saves. The steps on either side
 - No tape is spare. Without it, the order's other tapes would lack some frame, or have it only damaged where it could be sound.
 - `CONFIRM` saves the very plan that was quoted.
 
-The quoted time is only tested, as is that the order has the fewest tapes. **An order isn't checked against the copies again once it's saved.** If its copy is then moved or recorded over, it still names the old place, with no warning.
+The quoted time is only tested, as is that the order has the fewest tapes. If an order's copy is later moved or recorded over, it still names the old place, with a warning.
 
-**Warnings** (src/warnings.stet). The desk finds exactly the frames that an order calls sound and reads from a place that's now marked damaged. It does so for each excerpt and tape, and for each read that an operator is shown. The order, timecodes and counts of the `warning` lines are only tested.
+**Warnings** (src/warnings.stet). The desk finds exactly the frames that an order calls sound and reads from a place that's now marked damaged, and exactly those that are misplaced. It does so for each excerpt and tape, and for each read that an operator is shown. The order, timecodes and counts of the `warning` lines are only tested.
 
 **Saved data** (src/state.stet and src/session.stet). No command can break these:
 - An order is never removed, nothing of it changes but its status, and saving one empties its owner's basket.
@@ -179,7 +181,7 @@ The limit of 50 and the count of the rest are only tested. While a disk is faili
 
 **Privacy** (src/privacy.stet). Other people's baskets, orders and statuses make no difference to the replies that you get, or to what your commands do to the catalog and to your own basket and orders.
 
-The exceptions are an operator's `QUEUE`, `TAPE`, `TAKE`, `DONE` and `RELEASE`, and the `MORE` of those lists. They may depend on which orders there are, and on each one's place in the queue, status, quoted time, tape list and the stretches of tape that it calls sound. They depend on nothing else in an order or a basket. That they print no more than this page describes is only tested.
+The exceptions are an operator's `QUEUE`, `TAPE`, `TAKE`, `DONE` and `RELEASE`, and the `MORE` of those lists. They may depend on which orders there are, and on each one's place in the queue, status, quoted time, tape list, the stretches of tape that it calls sound and those where its frames are misplaced. They depend on nothing else in an order or a basket. That they print no more than this page describes is only tested.
 
 The privacy proof follows a hand-kept list of what each command calls, and that the desk makes just those calls is only tested. It doesn't cover how long a reply takes, panics, or the refusals of a desk that's busy or can't save.
 

@@ -390,7 +390,9 @@ test "an order lists each tape once, and how to reassemble each excerpt" {
     power_loss()
     start([])
     sign_in("later", "asha")
-    expect send("later", "ORDER 1") == sheet
+    expect send("later", "ORDER 1") == with_warnings(sheet, [
+      "warning excerpt 1 00:19:49:00 00:20:00:00 has 275 frames now misplaced on U-1",
+    ])
   })
 }
 
@@ -442,12 +444,14 @@ test "an order warns of damage that's marked later, for as long as it's marked" 
     expect send("asha", "ORDER 1") == with_warnings(sheet, [
       "warning excerpt 1 00:00:32:00 00:00:42:00 has 76 frames now damaged on B-9",
     ])
-    for change in ["REPAIR B-9 00:01:00 00:01:10", "UNRECORD B-9 00:00:30"] {
-      amend([change])
-      expect send("asha", "ORDER 1") == with_warnings(sheet, [
-        "warning excerpt 1 00:00:41:24 00:00:42:00 has 1 frame now damaged on B-9",
-      ])
-    }
+    amend(["REPAIR B-9 00:01:00 00:01:10"])
+    last_frame = "warning excerpt 1 00:00:41:24 00:00:42:00 has 1 frame now damaged on B-9"
+    expect send("asha", "ORDER 1") == with_warnings(sheet, [last_frame])
+    amend(["UNRECORD B-9 00:00:30"])
+    expect send("asha", "ORDER 1") == with_warnings(sheet, [
+      last_frame,
+      "warning excerpt 1 00:00:28:00 00:00:42:00 has 350 frames now misplaced on B-9",
+    ])
   })
 }
 

@@ -12,7 +12,7 @@ import ./staff { User }
 import ./state { Basket, Order, Progress, State }
 import ./tape_room
 import ./timecode { Frame }
-import ./warnings { called_sound }
+import ./warnings { called_sound, misplaced_sources }
 
 // A new value for someone's basket or for one of their orders. With none, it's removed.
 pub type Row =
@@ -23,15 +23,17 @@ pub type Row =
 // A user, and someone else's row that they mustn't learn about.
 pub data Secret { user: User, owner: Text, row: Row } where owner != user.name
 
-// An operator may learn which orders there are, their progress, their times and tape lists, and
-// which stretches of tape they call sound. A change to anything else leaves the jobs as they were.
+// An operator may learn which orders there are, their progress, their times and tape lists, which
+// stretches of tape they call sound, and which are misplaced. A change to anything else leaves the
+// jobs as they were.
 spec fn Secret.changes_a_job(self, state: State) -> Bool {
   match @row {
     :basket(_) => false
     :order(number, some(order)) => not (state.orders.row((@owner, number)) is some(saved)
       and saved.seconds == order.seconds
       and saved.plan.loads == order.plan.loads
-      and called_sound(saved.plan) == called_sound(order.plan))
+      and called_sound(saved.plan) == called_sound(order.plan)
+      and misplaced_sources(state, saved.plan) == misplaced_sources(state, order.plan))
     :order(_, none) | :progress(..) => true
   }
 }

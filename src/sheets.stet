@@ -10,7 +10,7 @@ import ./staff { User }
 import ./state { Order, State }
 import ./statuses { Status }
 import ./timecode
-import ./warnings { Warning }
+import ./warnings { Fault, Warning }
 
 // Shows each excerpt, and under it whatever won't come back sound.
 pub fn quote(plan: Plan) -> Reply {
@@ -41,7 +41,7 @@ pub fn confirmation(state: State, user: User, number: Int) -> Reply {
   sheet(state, number, issued, statuses.at_issue(issued.plan))
 }
 
-// Shows the status, the order as it was issued, and then any damage that has been marked since.
+// Shows the status, the order as it was issued, and then any warnings.
 fn sheet(state: State, number: Int, issued: Order, status: Status) -> Reply {
   lines = ["status {status.label()}"] + directions(issued.plan) + warning_lines(state, issued.plan)
   Reply { lines, summary: label(number, issued) }
@@ -50,17 +50,28 @@ fn sheet(state: State, number: Int, issued: Order, status: Status) -> Reply {
 // Shows an order to the operator who took it, though another may have released it already.
 pub fn job(state: State, operator: User, key: OrderKey) -> Reply {
   issued = state.orders.get(key) else panic("a job is an order")
-  lines = job_sheet(state, issued.plan.loads, warnings.sound_sources(issued.plan))
+  lines = tape_list(issued.plan.loads) + job_warnings(state, issued.plan)
   Reply { lines, summary: job_line(state, key, :taken(operator.name)) }
 }
 
-// The tape list, and then a warning for each read that has been marked damaged since.
-fn job_sheet(state: State, loads: [Load], sound: [Source]) -> List<Text> {
-  var lines = tape_list(loads)
-  for load_at, load in loads {
-    for read_at, stretches in warnings.for_load(state, load, sound) {
-      if stretches.is_empty() { continue }
-      lines.push("warning read {read_name(load_at, read_at)} {now_damaged(stretches)}")
+fn job_warnings(state: State, plan: Plan) -> List<Text> {
+  read_warnings(state, plan.loads, warnings.sound_sources(plan), warnings.misplaced_sources(state, plan))
+}
+
+// This isn't given the excerpts, which operators mustn't see.
+fn read_warnings(state: State, loads: [Load], sound: [Source], misplaced: [Source]) -> List<Text> {
+  var lines = List<Text>()
+  for fault in Fault.all {
+    for load_at, load in loads {
+      reads = match fault {
+        :damaged => warnings.damaged_reads(state, load, sound)
+        :misplaced => warnings.misplaced_reads(load, misplaced)
+      }
+
+      for read_at, stretches in reads {
+        if stretches.is_empty() { continue }
+        lines.push("warning read {read_name(load_at, read_at)} {has_now(stretches, fault)}")
+      }
     }
   }
 
@@ -115,17 +126,19 @@ fn instruction(part: Part, loads: [Load]) -> Text {
 fn read_name(load_at: Size, read_at: Size) -> Text { "{load_at + 1}.{read_at + 1}" }
 
 fn warning_lines(state: State, plan: Plan) -> List<Text> {
-  plan.clips.flat_map(clip => warnings.for_clip(state, clip).map(it => warning_line(clip, it)))
+  Fault.all.flat_map(fault => plan.clips.flat_map(clip => {
+    warnings.for_clip(state, clip, fault).map(it => warning_line(clip, it, fault))
+  }))
 }
 
-fn warning_line(clip: Clip, warning: Warning) -> Text {
-  "warning excerpt {clip.excerpt.number} {now_damaged(warning.stretches)} on {warning.tape}"
+fn warning_line(clip: Clip, warning: Warning, fault: Fault) -> Text {
+  "warning excerpt {clip.excerpt.number} {has_now(warning.stretches, fault)} on {warning.tape}"
 }
 
-fn now_damaged(stretches: [Span]) -> Text {
+fn has_now(stretches: [Span], fault: Fault) -> Text {
   extent = Span { start: stretches[0].start, end: stretches[stretches.size - 1].end }
   count = stretches.sum(frames => Int(frames.size())).with_noun("frame", "frames")
-  "{extent.timecodes()} has {count} now damaged"
+  "{extent.timecodes()} has {count} now {fault.name}"
 }
 
 type Flaw = damaged | unavailable

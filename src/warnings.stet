@@ -1,27 +1,32 @@
-// Finds the frames of an order that have been marked damaged since it was issued.
+// Finds the frames of an order that the catalog has changed under since it was issued.
 import ./names { Id }
 import ./planner/loads { is_used, Load }
 import ./planner/parts { Part, Source }
 import ./planner/plans { Clip, Plan }
-import ./promises { is_damaged }
+import ./planner/recordings { place_on_tape, Recording }
+import ./promises { holds, is_damaged }
 import ./spans { covers, run_forward, Span }
 import ./state { State }
 import ./timecode { Frame }
 
+// Warnings are printed in this order.
+pub type Fault = damaged | misplaced
+
 // `stretches` are in the program's timecode.
 pub data Warning { tape: Id, stretches: List<Span> }
 
-// The part calls this frame sound, and reads it from a place on this tape that's marked damaged.
-spec fn is_spoiled(part: Part, state: State, tape: Id, frame: Int) -> Bool {
-  part.source is some(source)
-    and source.tape == tape
-    and not source.is_damaged
-    and part.frames.start <= frame < part.frames.end
-    and is_damaged(state, tape, source.stretch.start + (frame - part.frames.start))
+// The part reads this frame of the program from a place on this tape that has this fault.
+spec fn is_spoiled(part: Part, program: Id, state: State, fault: Fault, tape: Id, frame: Int) -> Bool {
+  source = part.source else return false
+  place = source.stretch.start + (frame - part.frames.start)
+  source.tape == tape and part.frames.start <= frame < part.frames.end and match fault {
+    :damaged => not source.is_damaged and is_damaged(state, tape, place)
+    :misplaced => not holds(state, tape, place, program, frame)
+  }
 }
 
 // Returns a warning for each tape with spoiled frames. Like a tape list, they're in order of id.
-pub fn for_clip(state: State, clip: Clip) -> List<Warning> {
+pub fn for_clip(state: State, clip: Clip, fault: Fault) -> List<Warning> {
   claim every warning in result {
     warning.stretches.size > 0 and run_forward(warning.stretches)
   }
@@ -29,7 +34,7 @@ pub fn for_clip(state: State, clip: Clip) -> List<Warning> {
   claim every tape: Id {
     every frame: Int {
       (any warning in result { warning.tape == tape and covers(warning.stretches, frame) })
-        == any part in clip.parts { is_spoiled(part, state, tape, frame) }
+        == any part in clip.parts { is_spoiled(part, clip.excerpt.program, state, fault, tape, frame) }
     }
   }
 
@@ -38,28 +43,36 @@ pub fn for_clip(state: State, clip: Clip) -> List<Warning> {
     if part.source is some(source) { tapes.has(source.tape) }
   }
 
+  copies = copies_of(state, clip.excerpt.program)
   tapes.filter_map(tape => {
-    stretches = spoiled_on(state, tape, clip.parts)
+    stretches = spoiled_on(state, clip, copies, fault, tape)
     if stretches.is_empty() { none } else { Warning { tape, stretches } }
   })
 }
 
-fn spoiled_on(state: State, tape: Id, parts: [Part]) -> List<Span> {
+fn spoiled_on(state: State, clip: Clip, copies: [Recording], fault: Fault, tape: Id) -> List<Span> {
+  proved require are_copies_of(copies, state, clip.excerpt.program)
   claim run_forward(result)
   claim every frame: Int {
-    covers(result, frame) == any part in parts { is_spoiled(part, state, tape, frame) }
+    covers(result, frame) == any part in clip.parts { is_spoiled(part, clip.excerpt.program, state, fault, tape, frame) }
   }
 
-  damage = state.damage_on(tape)
+  damage = if fault is :damaged { state.damage_on(tape) } else { [] }
   var found = List<Span>()
-  for part in parts {
-    if part.source is some(source) and source.tape == tape and not source.is_damaged {
-      found += damaged_among(part.frames, source.stretch.start, damage)
+  for part in clip.parts {
+    source = part.source else continue
+    if source.tape != tape { continue }
+    found += match fault {
+      :damaged if source.is_damaged => []
+      :damaged => frames_within(part.frames, source.stretch.start, damage)
+      :misplaced => misplaced_among(part.frames, source, copies)
     }
   }
 
   spans.join(found)
 }
+
+// ## What an operator is told
 
 // The stretches of tape that the plan calls sound, which name no excerpt and no program.
 pub spec fn called_sound(plan: Plan) -> [Source] {
@@ -88,8 +101,45 @@ pub fn sound_sources(plan: Plan) -> List<Source> {
     .filter(source => not source.is_damaged)
 }
 
+// Returns the stretches of tape whose frames are misplaced, which name no excerpt and no program.
+pub fn misplaced_sources(state: State, plan: Plan) -> List<Source> {
+  claim every tape: Id {
+    every place: Int {
+      is_used(result, tape, place) == any clip in plan.clips { is_misplaced_at(clip, state, tape, place) }
+    }
+  }
+
+  plan.clips.flat_map(clip => misplaced_sources_of(state, clip))
+}
+
+// The clip reads a frame from this place, and the catalog doesn't have that frame there.
+spec fn is_misplaced_at(clip: Clip, state: State, tape: Id, place: Int) -> Bool {
+  any part in clip.parts {
+    part.source is some(source)
+      and is_spoiled(part, clip.excerpt.program, state, :misplaced, tape, part.frames.start + (place - source.stretch.start))
+  }
+}
+
+fn misplaced_sources_of(state: State, clip: Clip) -> List<Source> {
+  claim every tape: Id {
+    every place: Int { is_used(result, tape, place) == is_misplaced_at(clip, state, tape, place) }
+  }
+
+  copies = copies_of(state, clip.excerpt.program)
+  var found = List<Source>()
+  for part in clip.parts {
+    source = part.source else continue
+    shift = source.stretch.start - part.frames.start
+    found += misplaced_among(part.frames, source, copies).map(frames => {
+      Source { ..source, stretch: Span { start: frames.start + shift, end: frames.end + shift } }
+    })
+  }
+
+  found
+}
+
 // Returns each read's spoiled stretches, in the tape's timecode. No frame is in two of them.
-pub fn for_load(state: State, load: Load, sound: [Source]) -> List<List<Span>> {
+pub fn damaged_reads(state: State, load: Load, sound: [Source]) -> List<List<Span>> {
   claim result.size == load.reads.size
   claim every stretches in result { run_forward(stretches) }
   claim every at, stretch in load.reads {
@@ -101,32 +151,88 @@ pub fn for_load(state: State, load: Load, sound: [Source]) -> List<List<Span>> {
     }
   }
 
-  spoiled = damaged_within(loads.reads_on(load.tape, sound), state.damage_on(load.tape))
-  load.reads.map(stretch => damaged_within([stretch], spoiled))
+  spoiled = intersection(loads.reads_on(load.tape, sound), state.damage_on(load.tape))
+  load.reads.map(stretch => intersection([stretch], spoiled))
 }
 
-fn damaged_within(stretches: [Span], damage: [Span]) -> List<Span> {
+pub fn misplaced_reads(load: Load, misplaced: [Source]) -> List<List<Span>> {
+  claim result.size == load.reads.size
+  claim every stretches in result { run_forward(stretches) }
+  claim every at, stretch in load.reads {
+    every place: Int {
+      covers(result[at], place) == (stretch.has(place) and is_used(misplaced, load.tape, place))
+    }
+  }
+
+  spoiled = loads.reads_on(load.tape, misplaced)
+  load.reads.map(stretch => intersection([stretch], spoiled))
+}
+
+// ## Stretches
+
+fn intersection(stretches: [Span], others: [Span]) -> List<Span> {
   claim run_forward(result)
   claim every place: Int {
-    covers(result, place) == (covers(stretches, place) and covers(damage, place))
+    covers(result, place) == (covers(stretches, place) and covers(others, place))
   }
 
   var found = List<Span>()
-  for stretch in stretches { found += damaged_among(stretch, stretch.start, damage) }
+  for stretch in stretches { found += frames_within(stretch, stretch.start, others) }
   spans.join(found)
 }
 
-// Returns the damaged ones of `frames`, which begin at `position` on the tape.
-fn damaged_among(frames: Span, position: Frame, damage: [Span]) -> List<Span> {
+// Returns those of `frames`, which begin at `position` on the tape, that are in these stretches of it.
+fn frames_within(frames: Span, position: Frame, stretches: [Span]) -> List<Span> {
   claim every frame: Int {
     covers(result, frame)
-      == (frames.has(frame) and covers(damage, position + (frame - frames.start)))
+      == (frames.has(frame) and covers(stretches, position + (frame - frames.start)))
   }
 
   shift = position - frames.start
-  damage.filter_map(stretch => {
+  stretches.filter_map(stretch => {
     start = max(stretch.start - shift, frames.start)
     end = min(stretch.end - shift, frames.end)
     if start < end { Span { start, end } } else { none }
   })
+}
+
+// ## Copies
+
+spec fn is_held(copies: [Recording], tape: Id, place: Int, frame: Int) -> Bool {
+  any recording in copies {
+    recording.tape == tape and recording.frames.has(frame) and place_on_tape(recording, frame) == place
+  }
+}
+
+spec fn are_copies_of(copies: [Recording], state: State, program: Id) -> Bool {
+  every tape: Id {
+    every place: Int {
+      every frame: Int { is_held(copies, tape, place, frame) == holds(state, tape, place, program, frame) }
+    }
+  }
+}
+
+// These leave out the damage.
+fn copies_of(state: State, program: Id) -> List<Recording> {
+  claim are_copies_of(result, state, program)
+
+  copies = state.entries.all_with_key(it => it.program, program).to_list()
+  copies.map((((tape, position), entry)) => Recording { tape, position, frames: entry.frames })
+}
+
+// Returns those of `frames` that no copy has where the source reads them.
+fn misplaced_among(frames: Span, source: Source, copies: [Recording]) -> List<Span> {
+  claim every frame: Int {
+    covers(result, frame)
+      == (frames.has(frame) and not is_held(copies, source.tape, source.stretch.start + (frame - frames.start), frame))
+  }
+
+  var left: List<Span> = [frames]
+  for recording in copies {
+    if recording.shift() == source.stretch.start - frames.start and recording.tape == source.tape {
+      left = spans.subtract(left, recording.frames)
+    }
+  }
+
+  left
 }
