@@ -28,6 +28,14 @@ fn with_server(scenario: fn()) {
   scenarios.run(main, settings: arguments, files: [("staff", staff_file.bytes)], scenario)
 }
 
+// Starts the desk on a data folder that has these files.
+fn with_data(folder: [(Str, [u8])], scenario: fn()) {
+  paths = folder.map(((name, _)) => "data/{name}")
+  var files: List<(Str, [u8])> = [("staff", staff_file.bytes)]
+  for at, path in paths { files.push((path, folder[at].1)) }
+  scenarios.run(main, settings: arguments, files: files, scenario)
+}
+
 fn with_room_for_two(scenario: fn()) {
   scenarios.run(
     () => {
@@ -1276,6 +1284,87 @@ test "a gap between two new copies is misplaced, and a frame may be damaged as w
   })
 }
 
+// ## The warnings that an order had when it was captured
+
+const b9_damage = "B-9 00:01:00 00:01:05"
+const now_damaged = "warning excerpt 1 00:00:30:00 00:00:35:00 has 125 frames now damaged on B-9"
+
+const was_damaged =
+  "warning excerpt 1 00:00:30:00 00:00:35:00 had 125 frames damaged on B-9 when captured"
+
+const short_job_done = "OK job asha 1: 1 tape in 00:02:18 (done)"
+
+const damaged_job_done = """
+  warning read 1.1 00:01:00:00 00:01:05:00 has 125 frames now damaged
+  OK job asha 1: 1 tape in 00:02:18 (done)
+  """
+
+// Has Kiran take Asha's short order, and returns its sheet as it will be once it's done.
+fn take_short_order() -> Text {
+  open_desk()
+  sheet = order_as("asha", short_order)
+  _ = send("kiran", "TAKE")
+  sheet.replace("waiting", "done")
+}
+
+test "a capture that was damaged is warned of at DONE, and for good, despite a repair" {
+  with_server(() => {
+    sheet = take_short_order()
+    amend(["DAMAGE {b9_damage}"])
+    expect send("kiran", "DONE asha 1") == damaged_job_done
+    expect send("asha", "ORDER 1") == with_warnings(sheet, [was_damaged, now_damaged])
+    amend(["REPAIR {b9_damage}"])
+    expect send("asha", "ORDER 1") == with_warnings(sheet, [was_damaged])
+    restart()
+    expect send("asha", "ORDER 1") == with_warnings(sheet, [was_damaged])
+  })
+}
+
+test "a capture that was misplaced is warned of for good, though its copy is entered again" {
+  with_server(() => {
+    open_desk()
+    _ = order_as("asha", long_order)
+    amend(["UNRECORD U-102 00:15:00"])
+    for request in ["TAKE", "DONE asha 1"] {
+      expect warnings_of("kiran", request) == [
+        "warning read 2.2 00:15:05:00 00:15:12:00 has 175 frames now misplaced",
+        "warning read 2.3 00:23:48:00 00:24:00:00 has 300 frames now misplaced",
+      ]
+    }
+
+    amend(["RECORD MONSOON-85 00:20:00 00:29:00 U-102 00:15:00"])
+    expect warnings_of("asha", "ORDER 1") == [
+      "warning excerpt 1 00:20:05:00 00:20:12:00 had 175 frames misplaced on U-102 when captured",
+      "warning excerpt 2 00:28:48:00 00:29:00:00 had 300 frames misplaced on U-102 when captured",
+    ]
+  })
+}
+
+test "a mark that's repaired before a capture, or made after it, isn't kept" {
+  with_server(() => {
+    sheet = take_short_order()
+    amend(["DAMAGE {b9_damage}", "REPAIR {b9_damage}"])
+    expect send("kiran", "DONE asha 1") == short_job_done
+    amend(["DAMAGE {b9_damage}"])
+    expect send("asha", "ORDER 1") == with_warnings(sheet, [now_damaged])
+    amend(["REPAIR {b9_damage}"])
+    expect send("asha", "ORDER 1") == sheet
+  })
+}
+
+// What the desk wrote, before it kept warnings, for a short order that was done with `b9_damage`.
+const old_done_data = embed "old_done_data/"
+
+test "an order that an earlier desk captured has no warnings from then" {
+  with_data(old_done_data, () => {
+    for name in ["asha", "meera"] { sign_in(name, name) }
+    expect send("asha", "ORDER 1").starts_with("status done\n")
+    expect warnings_of("asha", "ORDER 1") == [now_damaged]
+    amend(["REPAIR {b9_damage}"])
+    expect warnings_of("asha", "ORDER 1").is_empty()
+  })
+}
+
 // ## Ordering again
 
 test "after a warning, an order is cancelled and placed again from a sound copy" {
@@ -1544,10 +1633,7 @@ test "a tape's last page can be asked for again after the disk has failed" {
 const old_data = embed "old_data/"
 
 test "a tape lists the orders that an earlier desk queued" {
-  paths = old_data.map(((name, _)) => "data/{name}")
-  var files: List<(Str, [u8])> = [("staff", staff_file.bytes)]
-  for at, path in paths { files.push((path, old_data[at].1)) }
-  scenarios.run(main, settings: arguments, files: files, () => {
+  with_data(old_data, () => {
     for name in ["kiran", "ravi"] { sign_in(name, name) }
     expect send("kiran", "TAPE B-9") == b9_with_two_jobs
     expect send("ravi", "TAPE B-9") == "{b9_copy}\n{short_jobs("ravi", 1, 1)}OK 2 listed"
