@@ -591,7 +591,7 @@ test "whatever becomes of the catalog, an order warns of just its spoiled frames
     var rng = random.new(seed)
     var model = random_catalog(edit rng)
     for name in ["asha", "kiran"] { sign_in(name, name) }
-    var sheets = List<Text>()
+    var orders = List<(Text, List<Text>)>()
     for _ in 0..5 {
       for _ in 0..1 + rng.below(5) {
         wish = random_wish(edit rng, model, 0)
@@ -599,7 +599,7 @@ test "whatever becomes of the catalog, an order warns of just its spoiled frames
       }
 
       _ = send("asha", "CHECKOUT {rng.below(3)}")
-      sheets.push(send("asha", "CONFIRM"))
+      orders.push((send("asha", "CONFIRM"), []))
       for _ in 0..10 {
         make_correction(edit model, random_correction(edit rng, model))
       }
@@ -608,11 +608,17 @@ test "whatever becomes of the catalog, an order warns of just its spoiled frames
         make_correction(edit model, correction)
       }
 
-      for at, sheet in sheets {
-        expect send("asha", "ORDER {at + 1}") == model.order_today(sheet)
+      for at, (sheet, kept) in copy orders {
+        expect send("asha", "ORDER {at + 1}") == model.order_today(sheet, kept)
         if sheet.starts_with("status done") { continue }
         expect send("kiran", "TAKE asha {at + 1}").cut_text("\nOK ").0 == model.job_today(sheet)
-        _ = send("kiran", "RELEASE asha {at + 1}")
+        if rng.below(3) > 0 {
+          _ = send("kiran", "RELEASE asha {at + 1}")
+          continue
+        }
+
+        expect warnings_of("kiran", "DONE asha {at + 1}") == model.read_warnings(sheet)
+        orders[at] = (sheet.replace("waiting", "done"), model.warnings_to_keep(sheet))
       }
     }
   })
@@ -1679,6 +1685,7 @@ test "every reply follows from the orders' statuses, whoever changes them" (seed
       for job in room.jobs {
         owner = everyone.find(job.owner) else panic("not on the staff")
         models[owner].orders[job.number - 1].status = job.status
+        models[owner].orders[job.number - 1].kept = job.kept
       }
 
       for request in requests {
@@ -1686,7 +1693,14 @@ test "every reply follows from the orders' statuses, whoever changes them" (seed
       }
 
       for at, order in models[who].orders {
-        job = Job { owner: name, number: at + 1, sheet: order.sheet, status: order.status }
+        job = Job {
+          owner: name,
+          number: at + 1,
+          sheet: order.sheet,
+          status: order.status,
+          kept: order.kept,
+        }
+
         match room.jobs.find_where(it => it.owner == name and it.number == job.number) {
           some(place) => room.jobs[place] = job
           none => room.jobs.push(job)
@@ -1819,6 +1833,39 @@ test "whatever fails while an order is finished and released, it's done for good
         "OK 0 listed"
       } else {
         "job asha 1: 1 tape in 00:02:18 ({status})\nOK 1 listed"
+      }
+  })
+}
+
+test "when a tape is marked or repaired during DONE, the order keeps what the operator was told" {
+  with_server(() => {
+    sheet = take_short_order()
+    change = each("DAMAGE", "REPAIR")
+    if change == "REPAIR" { amend(["DAMAGE {b9_damage}"]) }
+    replies =
+      simulate(only: [], () => race([("kiran", "DONE asha 1"), ("meera", "{change} {b9_damage}")]))
+    amend(["REPAIR {b9_damage}"])
+    expect [(short_job_done, sheet), (damaged_job_done, with_warnings(sheet, [was_damaged]))].has(
+      (replies[0], send("asha", "ORDER 1"))
+    )
+  })
+}
+
+test "whatever fails during DONE, an order has its warnings exactly if it's done" {
+  with_server(() => {
+    sheet = take_short_order()
+    amend(["DAMAGE {b9_damage}"])
+    replies = simulate(() => race([("kiran", "DONE asha 1"), ("tara", "RELEASE asha 1")]))
+
+    restart()
+    amend(["REPAIR {b9_damage}"])
+    status = status_of_first_order()
+    if replies[0].contains("OK ") { expect replies[0] == damaged_job_done and status == "done" }
+    expect send("asha", "ORDER 1")
+      == if status == "done" {
+        with_warnings(sheet, [was_damaged])
+      } else {
+        sheet.replace("done", status)
       }
   })
 }

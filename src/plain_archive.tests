@@ -337,7 +337,7 @@ fn has_now(frames: [Int], word: Str) -> Text {
 }
 
 // Returns the warnings that its owner has to get now, given what CONFIRM printed.
-pub fn Archive.excerpt_warnings(self, order: Str) -> List<Text> {
+fn Archive.excerpt_warnings(self, order: Str) -> List<Text> {
   sheet = read_sheet(order)
   var lines = List<Text>()
   for word in ["damaged", "misplaced"] {
@@ -368,9 +368,14 @@ pub fn Archive.read_warnings(self, order: Str) -> List<Text> {
   lines
 }
 
-// Returns what ORDER has to print now, given what CONFIRM printed.
-pub fn Archive.order_today(self, order: Str) -> Text {
-  warnings = @excerpt_warnings(order).map(line => "\n{line}")
+// Returns the lines that an order has to keep if it's captured now.
+pub fn Archive.warnings_to_keep(self, order: Str) -> List<Text> {
+  @excerpt_warnings(order).map(line => "{line.replace(" has ", " had ").replace(" now ", " ")} when captured")
+}
+
+// Returns what ORDER has to print now, given what CONFIRM printed and the lines that it has kept.
+pub fn Archive.order_today(self, order: Str, kept: [Text]) -> Text {
+  warnings = (kept + @excerpt_warnings(order)).map(line => "\n{line}")
   order.replace("\nOK ", "{warnings.join("")}\nOK ")
 }
 

@@ -101,8 +101,8 @@ pub fn Request.line(self) -> Text {
 
 data Quote { text: Text, wanted: Wanted, basis: Basis }
 
-// `sheet` is what CONFIRM printed, and `status` is as it's printed now.
-pub data Order { wishes: List<Wish>, sheet: Text, status: Text }
+// `sheet` is what CONFIRM printed, and `status` and the `kept` warnings are as they're printed now.
+pub data Order { wishes: List<Wish>, sheet: Text, status: Text, kept: List<Text> = [] }
 
 // One researcher, with one connection. Nothing here is shared with any other.
 pub type Researcher {
@@ -154,7 +154,7 @@ pub fn Researcher.check_reply(edit self, archive: Archive, request: Request, rep
     :order(number) => {
       order = @orders[number - 1]
       rest = order.sheet.cut('\n').1 else panic("not an order")
-      expect reply == archive.order_today("status {order.status}\n{rest}")
+      expect reply == archive.order_today("status {order.status}\n{rest}", order.kept)
     }
     :cancel(number) => {
       edit order = @orders[number - 1]

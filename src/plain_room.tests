@@ -3,8 +3,8 @@
 import random
 import ./plain_archive { Archive, counted }
 
-// `status` is as it's printed.
-pub data Job { owner: Text, number: Int, sheet: Text, status: Text }
+// `status` and the `kept` warnings are as they're printed.
+pub data Job { owner: Text, number: Int, sheet: Text, status: Text, kept: List<Text> }
 
 fn Job.name(self) -> Text { "{@owner} {@number}" }
 
@@ -40,7 +40,11 @@ pub fn Room.answer(edit self, archive: Archive, operator: Str, request: Str) -> 
       job.status = mine
       return "{archive.job_today(job.sheet)}\nOK {job.line()}"
     }
-    "DONE" if job.status == mine => job.status = "done"
+    "DONE" if job.status == mine => {
+      job.status = "done"
+      job.kept = archive.warnings_to_keep(job.sheet)
+      return (archive.read_warnings(job.sheet) + ["OK {job.line()}"]).join("\n")
+    }
     "RELEASE" if job.status.starts_with("taken") => job.status = "waiting"
     else => return "ERR status"
   }
