@@ -18,6 +18,7 @@
 12. `TAPE` never lists an order that's done or cancelled, one that doesn't use the tape, or one order twice.
 13. For a tape that no waiting or taken order uses, `TAPE` has just its copies and damage.
 14. Whenever I look at my order, its `now misplaced` lines count exactly the frames that are misplaced.
+15. The warnings that my order had at `DONE` stay with it, unchanged, through any change to the catalog, race or crash.
 
 ## Other rules
 - A frame that has only damaged copies is delivered, and the quote and the order both flag it.
@@ -37,7 +38,7 @@
 - A basket is saved, and shared by its owner's connections. A quote lasts only as long as its connection and its sign-in.
 - A quote is stale while the basket differs from what was quoted, or the length, copies or damage of any program in it. A damage mark that reaches into a copy counts as a whole, even where it runs on outside. Undoing the change makes the quote good again.
 - A basket with nothing available can still be confirmed, as an order with no tapes.
-- Warnings are no part of an order, so they don't change its `OK` line or `ORDERS`. Neither they nor the status line count toward the quota of lines. The reply to `CONFIRM` has them too, if the catalog changed just after the order was saved.
+- Warnings, even those kept from `DONE`, are no part of an order, so they don't change its `OK` line or `ORDERS`. Neither they nor the status line count toward the quota of lines. The reply to `CONFIRM` has present ones too, if the catalog changed just after the order was saved, but never kept ones.
 - Tapes are listed in the order of their ids. Where tapes would do equally well, those that need less winding are favored, but the least total time isn't promised.
 - Excerpts that overlap or touch get the fewest splices as one stretch, so one of them may have a splice that it wouldn't need alone.
 - The totals of damaged and unavailable frames count each excerpt separately, with its margins.

@@ -94,10 +94,17 @@ tape 2 U-102
 warning read 2.1 00:01:32:00 00:01:35:00 has 75 frames now damaged
 OK job asha 1: 2 tapes in 00:08:05 (taken by kiran)
 > DONE asha 1
+warning read 2.1 00:01:32:00 00:01:35:00 has 75 frames now damaged
 OK job asha 1: 2 tapes in 00:08:05 (done)
 ```
 
 An operator holds one order at a time, even after hanging up, and `TAKE` shows it again with fresh warnings. There's one for each read with frames that the order calls sound and that are now marked damaged there, and then one for each read with misplaced frames. Its timecodes are the tape's, and a frame counts once, however many excerpts share it. Operators never see an order's excerpts.
+
+`DONE` prints the warnings that `TAKE` would show at that moment. `ORDER` keeps its own warnings of that moment for good, of both kinds, ahead of any present ones:
+
+    warning excerpt 3 00:00:32:00 00:00:35:00 had 75 frames damaged on U-102 when captured
+
+The desk doesn't know when each tape was really read, so **a mark that's repaired before `DONE`, or made after it, isn't kept.** The same goes for a copy that's put back before `DONE`, or moved after it. Orders that were done before the desk kept warnings have none, and a build from then won't start on this one's data.
 
 These commands and `CANCEL` are refused for the first of these reasons that applies: `denied` if it's for operators and you aren't one, `missing` if there's no such order or nothing to take, `status` if the order's status rules it out, and `full` if you name a waiting order while you hold another.
 
@@ -165,6 +172,7 @@ The quoted time is only tested, as is that the order has the fewest tapes. If an
 **Saved data** (src/state.stet and src/session.stet). No command can break these:
 - An order is never removed, nothing of it changes but its status, and saving one empties its owner's basket.
 - A new order is waiting, or done if it has no tapes. Its place in the queue never changes.
+- An order that's finished keeps just the warnings that it had at that moment, and they never change afterward.
 - An order that's done or cancelled stays so. A taken one has to be released before it can be cancelled or go to another operator.
 - No operator comes to hold two orders, and no copies come to overlap on a tape. Both are proved of an archive that starts empty, or that already keeps the rule.
 - A program is never removed.
@@ -179,7 +187,7 @@ The quoted time is only tested, as is that the order has the fewest tapes. If an
 
 The limit of 50 and the count of the rest are only tested. While a disk is failing, `TAPE` may miss an order whose `CONFIRM` said that it may have been saved.
 
-**Privacy** (src/privacy.stet). Other people's baskets, orders and statuses make no difference to the replies that you get, or to what your commands do to the catalog and to your own basket and orders.
+**Privacy** (src/privacy.stet). Other people's baskets, orders, statuses and kept warnings make no difference to the replies that you get, or to what your commands do to the catalog and to your own basket and orders.
 
 The exceptions are an operator's `QUEUE`, `TAPE`, `TAKE`, `DONE` and `RELEASE`, and the `MORE` of those lists. They may depend on which orders there are, and on each one's place in the queue, status, quoted time, tape list, the stretches of tape that it calls sound and those where its frames are misplaced. They depend on nothing else in an order or a basket. That they print no more than this page describes is only tested.
 
@@ -188,7 +196,7 @@ The privacy proof follows a hand-kept list of what each command calls, and that 
 **Damage marks** (src/spans.stet). Joining a tape's marks loses no damaged frame and invents none, and cutting a stretch out of them removes just that stretch. That `DAMAGE` and `REPAIR` save the result is only tested.
 
 ## What's checked at run time
-- Besides being proved, a change is refused if it would alter or remove an order, give it a status or a place that it can't have next, give an operator two orders, remove a program or make copies overlap. Rows that it doesn't touch aren't checked again.
+- Besides being proved, a change is refused if it would alter or remove an order, give it a status or a place that it can't have next, alter or remove its kept warnings, keep any except as it's finished, give an operator two orders, remove a program or make copies overlap. Rows that it doesn't touch aren't checked again.
 - `CONFIRM` compares the basket, and its programs' lengths, copies and damage, with those that were quoted, in the same change that saves the order.
 - The planner checks that the tapes it chose can supply every available frame, and would end the connection if they couldn't.
 
@@ -196,7 +204,7 @@ The privacy proof follows a hand-kept list of what each command calls, and that 
 - That valid requests are accepted, that a plan is always found, that it takes the fewest tapes and then the fewest splices, and that it favors less winding.
 - The printed quote and order, with their time and totals. Random archives are entered through the dialogue, and each sheet is followed a frame at a time, against a plain model (src/plain_archive.tests), and again for its warnings as the catalog changes. test/run.stet follows the largest orders through the built server, and sees the `note` on a tangled one and 10,000 warnings on another.
 - Exactly when a quote goes stale, and what the catalog's and the basket's commands do. Random dialogues of three people are compared with a model of each one alone (src/plain_desk.tests). Shot lists have only fixed examples.
-- The replies and refusals of `QUEUE`, `TAPE`, `TAKE`, `DONE`, `RELEASE`, `CANCEL` and `AGAIN`, in random dialogues against a model (src/plain_room.tests), and that a status survives races, crashes and a failing disk. `TAPE`'s pages, its limit of 50 orders, and its reply on data that an earlier build saved have only fixed examples. That finished orders don't slow the queue or `TAPE` was measured by hand.
+- The replies and refusals of `QUEUE`, `TAPE`, `TAKE`, `DONE`, `RELEASE`, `CANCEL` and `AGAIN`, in random dialogues against a model (src/plain_room.tests), and that a status and its kept warnings survive races, crashes and a failing disk. `TAPE`'s pages, its limit of 50 orders, and its reply on data that an earlier build saved have only fixed examples. That finished orders don't slow the queue or `TAPE` was measured by hand.
 - What `FIND` ignores and what it doesn't, with random spellings of words and titles (src/browse.tests).
 - Sign-in, and that an order is issued once and survives races, crashes and a failing disk. After a lost reply, the basket and the orders show what became of the change.
 - The quotas, the limit on a tape's damaged stretches, and that someone who hasn't signed in gives up their place at a full desk.

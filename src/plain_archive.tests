@@ -315,7 +315,13 @@ fn read_sheet(order: Str) -> Sheet {
     [condition, from, to, "from", "read", name, "at", into] = words else continue
     for frame in frame_of(from)..frame_of(to) {
       spot = captures.reads[name][frame_of(into) + frame - frame_of(from)]
-      readings.push(Reading { excerpt, program, frame, spot, is_called_sound: condition == "sound" })
+      readings.push(Reading {
+        excerpt,
+        program,
+        frame,
+        spot,
+        is_called_sound: condition == "sound",
+      })
     }
   }
 
@@ -370,7 +376,8 @@ pub fn Archive.read_warnings(self, order: Str) -> List<Text> {
 
 // Returns the lines that an order has to keep if it's captured now.
 pub fn Archive.warnings_to_keep(self, order: Str) -> List<Text> {
-  @excerpt_warnings(order).map(line => "{line.replace(" has ", " had ").replace(" now ", " ")} when captured")
+  @excerpt_warnings(order)
+    .map(line => "{line.replace(" has ", " had ").replace(" now ", " ")} when captured")
 }
 
 // Returns what ORDER has to print now, given what CONFIRM printed and the lines that it has kept.

@@ -266,7 +266,9 @@ pub fn random_reentry(edit rng: random.Rng, archive: Archive) -> List<Correction
     frames = random_stretch(edit rng, 100, 100)
     place = spot.place + (frames.start - cell.frame) + if rng.below(6) == 0 { 1 } else { 0 }
     program = if rng.below(4) == 0 { pick(edit rng, programs) } else { cell.program }
-    if place >= 0 { corrections.push(:record(program, frames, Spot { ..spot, place })) }
+    if place >= 0 {
+      corrections.push(:record(program, frames, Spot { ..spot, place }))
+    }
   }
 
   corrections

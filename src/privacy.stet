@@ -9,7 +9,7 @@ import ./protocol { BasketChange, Command, Correction, Listing }
 import ./reply { Refusal }
 import ./sheets
 import ./staff { User }
-import ./state { Basket, Order, Progress, State }
+import ./state { Basket, Capture, Order, Progress, State }
 import ./tape_room
 import ./timecode { Frame }
 import ./warnings { called_sound, misplaced_sources }
@@ -19,6 +19,7 @@ pub type Row =
   | basket(Basket?)
   | order(number: Int, order: Order?)
   | progress(number: Int, progress: Progress?)
+  | capture(number: Int, capture: Capture?)
 
 // A user, and someone else's row that they mustn't learn about.
 pub data Secret { user: User, owner: Text, row: Row } where owner != user.name
@@ -28,7 +29,7 @@ pub data Secret { user: User, owner: Text, row: Row } where owner != user.name
 // jobs as they were.
 spec fn Secret.changes_a_job(self, state: State) -> Bool {
   match @row {
-    :basket(_) => false
+    :basket(_) | :capture(..) => false
     :order(number, some(order)) => not (state.orders.row((@owner, number)) is some(saved)
       and saved.seconds == order.seconds
       and saved.plan.loads == order.plan.loads
@@ -95,7 +96,7 @@ fn cannot_tell<T: Copy + Owned>(
     identical(without, with_it)
       and state.has_catalog_of(other)
       and state.has_rows_of(other, secret.user.name)
-      and state.has_statuses_of(other, secret.user.name)
+      and state.has_outcomes_of(other, secret.user.name)
       and (changes_a_job or identical(state.progress, other.progress))
   )
 }
@@ -112,6 +113,8 @@ fn add_secret(edit state: State, secret: Secret) {
     :order(number, none) => state.orders.remove((secret.owner, number))
     :progress(number, some(progress)) => state.progress.put((secret.owner, number), progress)
     :progress(number, none) => state.progress.remove((secret.owner, number))
+    :capture(number, some(capture)) => state.captures.put((secret.owner, number), capture)
+    :capture(number, none) => state.captures.remove((secret.owner, number))
   }
 }
 

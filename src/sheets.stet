@@ -10,7 +10,7 @@ import ./staff { User }
 import ./state { Order, State }
 import ./statuses { Status }
 import ./timecode
-import ./warnings { Fault, Warning }
+import ./warnings { Fault, Tally, Warning }
 
 // Shows each excerpt, and under it whatever won't come back sound.
 pub fn quote(plan: Plan) -> Reply {
@@ -32,18 +32,22 @@ pub fn quote(plan: Plan) -> Reply {
 }
 
 pub fn order(state: State, user: User, number: Int) -> Reply {
-  sheet(state, number, state.order_of(user, number), state.status_of((user.name, number)))
+  key = (user.name, number)
+  sheet(state, number, state.order_of(user, number), state.status_of(key), state.kept_warnings(key))
 }
 
 // This has the status that CONFIRM gave the order, though an operator may have taken it already.
 pub fn confirmation(state: State, user: User, number: Int) -> Reply {
   issued = state.order_of(user, number)
-  sheet(state, number, issued, statuses.at_issue(issued.plan))
+  sheet(state, number, issued, statuses.at_issue(issued.plan), kept: [])
 }
 
-// Shows the status, the order as it was issued, and then any warnings.
-fn sheet(state: State, number: Int, issued: Order, status: Status) -> Reply {
-  lines = ["status {status.label()}"] + directions(issued.plan) + warning_lines(state, issued.plan)
+// Shows the status, the order as it was issued, its warnings at DONE and its warnings now.
+fn sheet(state: State, number: Int, issued: Order, status: Status, kept: [Warning]) -> Reply {
+  lines = ["status {status.label()}"]
+    + directions(issued.plan)
+    + kept.map(warning => kept_line(warning))
+    + warnings.for_plan(state, issued.plan).map(warning => present_line(warning))
   Reply { lines, summary: label(number, issued) }
 }
 
@@ -54,8 +58,13 @@ pub fn job(state: State, operator: User, key: OrderKey) -> Reply {
   Reply { lines, summary: job_line(state, key, :taken(operator.name)) }
 }
 
-fn job_warnings(state: State, plan: Plan) -> List<Text> {
-  read_warnings(state, plan.loads, warnings.sound_sources(plan), warnings.misplaced_sources(state, plan))
+pub fn job_warnings(state: State, plan: Plan) -> List<Text> {
+  read_warnings(
+    state,
+    plan.loads,
+    warnings.sound_sources(plan),
+    warnings.misplaced_sources(state, plan),
+  )
 }
 
 // This isn't given the excerpts, which operators mustn't see.
@@ -70,7 +79,9 @@ fn read_warnings(state: State, loads: [Load], sound: [Source], misplaced: [Sourc
 
       for read_at, stretches in reads {
         if stretches.is_empty() { continue }
-        lines.push("warning read {read_name(load_at, read_at)} {has_now(stretches, fault)}")
+        lines.push(
+          "warning read {read_name(load_at, read_at)} {has_now(Tally.of(stretches), fault)}"
+        )
       }
     }
   }
@@ -125,20 +136,18 @@ fn instruction(part: Part, loads: [Load]) -> Text {
 
 fn read_name(load_at: Size, read_at: Size) -> Text { "{load_at + 1}.{read_at + 1}" }
 
-fn warning_lines(state: State, plan: Plan) -> List<Text> {
-  Fault.all.flat_map(fault => plan.clips.flat_map(clip => {
-    warnings.for_clip(state, clip, fault).map(it => warning_line(clip, it, fault))
-  }))
+fn present_line(warning: Warning) -> Text {
+  "warning excerpt {warning.excerpt} {has_now(warning.frames, warning.fault)} on {warning.tape}"
 }
 
-fn warning_line(clip: Clip, warning: Warning, fault: Fault) -> Text {
-  "warning excerpt {clip.excerpt.number} {has_now(warning.stretches, fault)} on {warning.tape}"
+fn kept_line(warning: Warning) -> Text {
+  count = warning.frames.count.with_noun("frame", "frames")
+  had = "{warning.frames.extent.timecodes()} had {count} {warning.fault.name}"
+  "warning excerpt {warning.excerpt} {had} on {warning.tape} when captured"
 }
 
-fn has_now(stretches: [Span], fault: Fault) -> Text {
-  extent = Span { start: stretches[0].start, end: stretches[stretches.size - 1].end }
-  count = stretches.sum(frames => Int(frames.size())).with_noun("frame", "frames")
-  "{extent.timecodes()} has {count} now {fault.name}"
+fn has_now(frames: Tally, fault: Fault) -> Text {
+  "{frames.extent.timecodes()} has {frames.count.with_noun("frame", "frames")} now {fault.name}"
 }
 
 type Flaw = damaged | unavailable

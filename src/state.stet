@@ -10,6 +10,7 @@ import ./spans { Span }
 import ./staff { User }
 import ./statuses { Status }
 import ./timecode { Frame }
+import ./warnings { Warning }
 
 pub data Program { title: Caption, length: Frame }
 pub data Shot { end: Frame, description: Caption }
@@ -55,6 +56,9 @@ pub ProgressIndexes is store.Indexes<OrderKey, Progress> {
   }
 }
 
+// The warnings that an order had at DONE. An order that had none has no row.
+pub data Capture { warnings: List<Warning> }
+
 pub data State {
   programs: store.Table<Id, Program> = store.Table(),
   shots: store.Table<(Id, Frame), Shot> = store.Table(),  // by program and in point
@@ -65,6 +69,7 @@ pub data State {
   baskets: store.Table<Text, Basket> = store.Table(),       // by researcher
   orders: store.Table<(Text, Int), Order> = store.Table(),  // by researcher and number
   progress: store.Table<OrderKey, Progress, store.InMemory, ProgressIndexes> = store.Table(),
+  captures: store.Table<OrderKey, Capture> = store.Table(),
 }
 
 pub State is store.Tables
@@ -99,6 +104,14 @@ pub State is saved_state.Stored {
     )
     proved require statuses_move_in_steps
 
+    captures_are_kept = tx.keeps_rule(
+      "an order's warnings are kept as it's finished, and never change",
+      after.captures.all_changes(before.captures, (key, earlier, _) => {
+        earlier is none and before.status_of(key) is :taken(_) and after.status_of(key) == :done
+      }),
+    )
+    proved require captures_are_kept
+
     programs_are_kept = tx.keeps_rule(
       "a program is never removed",
       after.programs.all_changes(before.programs, (_, _, program) => program is not none),
@@ -131,6 +144,15 @@ pub State is saved_state.Stored {
 
       proved require if before.has_one_job_each() { after.has_one_job_each() }
 
+      // An order that's finished keeps just the warnings that it had.
+      proved require every key: OrderKey {
+        if before.orders.row(key) is some(order)
+            and before.status_of(key) != :done
+            and after.status_of(key) == :done {
+          after.kept_warnings(key) == warnings.for_plan(before, order.plan)
+        }
+      }
+
       // A new order is right for its owner's basket and the catalog, and uses the basket up.
       proved require every key: (Text, Int) {
         if before.orders.row(key) is none and after.orders.row(key) is some(order) {
@@ -156,9 +178,11 @@ pub spec fn State.has_rows_of(self, other: State, researcher: Text) -> Bool {
   }
 }
 
-pub spec fn State.has_statuses_of(self, other: State, researcher: Text) -> Bool {
+// This researcher's orders have the same statuses and kept warnings in both.
+pub spec fn State.has_outcomes_of(self, other: State, researcher: Text) -> Bool {
   every number: Int {
     @status_of((researcher, number)) == other.status_of((researcher, number))
+      and @captures.row((researcher, number)) == other.captures.row((researcher, number))
   }
 }
 
@@ -263,3 +287,7 @@ pub fn no_order(number: Int) -> Refusal { Refusal(:missing, "you have no order {
 
 // An order that was saved before there was a queue has no progress, and counts as done.
 pub fn State.status_of(self, key: OrderKey) -> Status { @progress.get(key)?.status else :done }
+
+pub fn State.kept_warnings(self, key: OrderKey) -> List<Warning> {
+  @captures.get(key)?.warnings else []
+}

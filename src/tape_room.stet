@@ -3,8 +3,9 @@ import ./names { OrderKey }
 import ./reply { Refusal, Reply }
 import ./sheets
 import ./staff { User }
-import ./state { no_order, Progress, State }
+import ./state { Capture, no_order, Progress, State }
 import ./statuses { Status }
+import ./warnings
 
 pub fn cancel(edit state: State, user: User, number: Int) -> Reply {
   key = (user.name, number)
@@ -34,11 +35,16 @@ pub fn take_job(edit state: State, user: User, wanted: OrderKey?) -> OrderKey {
   key
 }
 
+// The operator's warnings and the owner's are found in one change, so that they always agree.
 pub fn finish(edit state: State, user: User, key: OrderKey) -> Reply {
   user.check_is_operator()
   check_status(state, key, status => status == :taken(user.name), "you don't hold that order")
+  issued = state.orders.get(key) else panic("a job is an order")
+  lines = sheets.job_warnings(state, issued.plan)
+  kept = warnings.for_plan(state, issued.plan)
+  if not kept.is_empty() { state.captures.insert(key, Capture { warnings: kept }) }
   set_status(edit state, key, :done)
-  Reply { summary: sheets.job_line(state, key, :done) }
+  Reply { lines, summary: sheets.job_line(state, key, :done) }
 }
 
 pub fn release(edit state: State, user: User, key: OrderKey) -> Reply {

@@ -12,11 +12,45 @@ import ./timecode { Frame }
 // Warnings are printed in this order.
 pub type Fault = damaged | misplaced
 
-// `stretches` are in the program's timecode.
-pub data Warning { tape: Id, stretches: List<Span> }
+// `extent` runs from the first of some frames to the last, and `count` leaves out any gaps.
+pub data Tally { extent: Span, count: Frame }
+
+pub fn Tally.of(stretches: [Span]) -> Tally {
+  Tally {
+    extent: Span { start: stretches[0].start, end: stretches[stretches.size - 1].end },
+    count: stretches.sum(frames => Int(frames.size())),
+  }
+}
+
+// ## What an order's owner is told
+
+// `frames` are in the program's timecode.
+pub data Warning { fault: Fault, excerpt: Int, tape: Id, frames: Tally }
+
+pub fn for_plan(state: State, plan: Plan) -> List<Warning> {
+  Fault.all.flat_map(fault => plan.clips.flat_map(clip => {
+    for_clip(state, clip, fault).map(found => {
+      Warning {
+        fault,
+        excerpt: clip.excerpt.number,
+        tape: found.tape,
+        frames: Tally.of(found.stretches),
+      }
+    })
+  }))
+}
+
+data Spoiled { tape: Id, stretches: List<Span> }
 
 // The part reads this frame of the program from a place on this tape that has this fault.
-spec fn is_spoiled(part: Part, program: Id, state: State, fault: Fault, tape: Id, frame: Int) -> Bool {
+spec fn is_spoiled(
+  part: Part,
+  program: Id,
+  state: State,
+  fault: Fault,
+  tape: Id,
+  frame: Int,
+) -> Bool {
   source = part.source else return false
   place = source.stretch.start + (frame - part.frames.start)
   source.tape == tape and part.frames.start <= frame < part.frames.end and match fault {
@@ -25,16 +59,16 @@ spec fn is_spoiled(part: Part, program: Id, state: State, fault: Fault, tape: Id
   }
 }
 
-// Returns a warning for each tape with spoiled frames. Like a tape list, they're in order of id.
-pub fn for_clip(state: State, clip: Clip, fault: Fault) -> List<Warning> {
-  claim every warning in result {
-    warning.stretches.size > 0 and run_forward(warning.stretches)
-  }
+// Returns each tape with spoiled frames. Like a tape list, they're in order of id.
+fn for_clip(state: State, clip: Clip, fault: Fault) -> List<Spoiled> {
+  claim every found in result { found.stretches.size > 0 and run_forward(found.stretches) }
 
   claim every tape: Id {
     every frame: Int {
-      (any warning in result { warning.tape == tape and covers(warning.stretches, frame) })
-        == any part in clip.parts { is_spoiled(part, clip.excerpt.program, state, fault, tape, frame) }
+      (any found in result { found.tape == tape and covers(found.stretches, frame) })
+        == any part in clip.parts {
+          is_spoiled(part, clip.excerpt.program, state, fault, tape, frame)
+        }
     }
   }
 
@@ -46,7 +80,7 @@ pub fn for_clip(state: State, clip: Clip, fault: Fault) -> List<Warning> {
   copies = copies_of(state, clip.excerpt.program)
   tapes.filter_map(tape => {
     stretches = spoiled_on(state, clip, copies, fault, tape)
-    if stretches.is_empty() { none } else { Warning { tape, stretches } }
+    if stretches.is_empty() { none } else { Spoiled { tape, stretches } }
   })
 }
 
@@ -54,7 +88,9 @@ fn spoiled_on(state: State, clip: Clip, copies: [Recording], fault: Fault, tape:
   proved require are_copies_of(copies, state, clip.excerpt.program)
   claim run_forward(result)
   claim every frame: Int {
-    covers(result, frame) == any part in clip.parts { is_spoiled(part, clip.excerpt.program, state, fault, tape, frame) }
+    covers(result, frame) == any part in clip.parts {
+      is_spoiled(part, clip.excerpt.program, state, fault, tape, frame)
+    }
   }
 
   damage = if fault is :damaged { state.damage_on(tape) } else { [] }
@@ -105,7 +141,8 @@ pub fn sound_sources(plan: Plan) -> List<Source> {
 pub fn misplaced_sources(state: State, plan: Plan) -> List<Source> {
   claim every tape: Id {
     every place: Int {
-      is_used(result, tape, place) == any clip in plan.clips { is_misplaced_at(clip, state, tape, place) }
+      is_used(result, tape, place)
+        == any clip in plan.clips { is_misplaced_at(clip, state, tape, place) }
     }
   }
 
@@ -116,13 +153,22 @@ pub fn misplaced_sources(state: State, plan: Plan) -> List<Source> {
 spec fn is_misplaced_at(clip: Clip, state: State, tape: Id, place: Int) -> Bool {
   any part in clip.parts {
     part.source is some(source)
-      and is_spoiled(part, clip.excerpt.program, state, :misplaced, tape, part.frames.start + (place - source.stretch.start))
+      and is_spoiled(
+        part,
+        clip.excerpt.program,
+        state,
+        :misplaced,
+        tape,
+        part.frames.start + (place - source.stretch.start),
+      )
   }
 }
 
 fn misplaced_sources_of(state: State, clip: Clip) -> List<Source> {
   claim every tape: Id {
-    every place: Int { is_used(result, tape, place) == is_misplaced_at(clip, state, tape, place) }
+    every place: Int {
+      is_used(result, tape, place) == is_misplaced_at(clip, state, tape, place)
+    }
   }
 
   copies = copies_of(state, clip.excerpt.program)
@@ -181,7 +227,8 @@ fn intersection(stretches: [Span], others: [Span]) -> List<Span> {
   spans.join(found)
 }
 
-// Returns those of `frames`, which begin at `position` on the tape, that are in these stretches of it.
+// Returns those of `frames`, which begin at `position` on the tape, that are in these stretches of
+// it.
 fn frames_within(frames: Span, position: Frame, stretches: [Span]) -> List<Span> {
   claim every frame: Int {
     covers(result, frame)
@@ -200,14 +247,18 @@ fn frames_within(frames: Span, position: Frame, stretches: [Span]) -> List<Span>
 
 spec fn is_held(copies: [Recording], tape: Id, place: Int, frame: Int) -> Bool {
   any recording in copies {
-    recording.tape == tape and recording.frames.has(frame) and place_on_tape(recording, frame) == place
+    recording.tape == tape
+      and recording.frames.has(frame)
+      and place_on_tape(recording, frame) == place
   }
 }
 
 spec fn are_copies_of(copies: [Recording], state: State, program: Id) -> Bool {
   every tape: Id {
     every place: Int {
-      every frame: Int { is_held(copies, tape, place, frame) == holds(state, tape, place, program, frame) }
+      every frame: Int {
+        is_held(copies, tape, place, frame) == holds(state, tape, place, program, frame)
+      }
     }
   }
 }
@@ -224,7 +275,8 @@ fn copies_of(state: State, program: Id) -> List<Recording> {
 fn misplaced_among(frames: Span, source: Source, copies: [Recording]) -> List<Span> {
   claim every frame: Int {
     covers(result, frame)
-      == (frames.has(frame) and not is_held(copies, source.tape, source.stretch.start + (frame - frames.start), frame))
+      == (frames.has(frame)
+        and not is_held(copies, source.tape, source.stretch.start + (frame - frames.start), frame))
   }
 
   var left: List<Span> = [frames]
