@@ -12,7 +12,7 @@ Then, in another terminal, load the demo's catalog and connect:
     nc 127.0.0.1 7025 < demo/catalog.txt
     nc 127.0.0.1 7025
 
-The staff file has a line of `name role token` for each person, and is read at startup. Everyone in it is a researcher. Role 2 is an archivist too, and role 3 an operator. A name has every role that any of its lines gives it. Make each token from 16 random bytes, since guesses from a private network aren't limited. The connection isn't encrypted, so keep it to a trusted network. The catalog, baskets and orders are saved in the data folder, and have to fit in memory: 100,000 programs with 200,000 copies and 500,000 shots took 65 MB, and one researcher's whole quota of the largest orders took about 120 MB. A quote holds the damage marks of all its programs' copies, so a full basket whose 10,000 copies each had 1,000 took about 530 MB, with its catalog.
+The staff file has a line of `name role token` for each person, and is read at startup. Everyone in it is a researcher. Role 2 is an archivist too, and role 3 an operator. A name has every role that any of its lines gives it. Make each token from 16 random bytes, since guesses from a private network aren't limited. The connection isn't encrypted, so keep it to a trusted network. The catalog, baskets and orders are saved in the data folder, and have to fit in memory: 100,000 programs with 200,000 copies and 500,000 shots took 65 MB, and one researcher's whole quota of the largest orders took about 120 MB. Kept warnings have no quota, and took another 250 MB when every part of those orders had both kinds. A quote holds the damage marks of all its programs' copies, so a full basket whose 10,000 copies each had 1,000 took about 530 MB, with its catalog.
 
 ## A dialogue
 Type what follows each `>`.
@@ -151,7 +151,7 @@ The quoted time is for one deck: two minutes to handle each tape, reading at the
 
 A tape takes up to 1,000 damaged stretches. `CHECKOUT` refuses a basket whose excerpts, with their margins, cross over 12,000 copies and damaged stretches in all. On worn tapes even a single excerpt may do so, and the researcher then marks a shorter one.
 
-Finding the fewest tapes is NP-hard, so the search has a budget. If a tangled basket uses it up, the quote has a `note` that fewer tapes might do. Even then, no tape in the order is spare. The largest baskets took about a second and a half to quote, and didn't hold up other clients. `TAKE` of an order with 10,000 tapes took a third of a second. With 100,000 finished orders, `QUEUE` and a small `TAKE` each took under a millisecond, as did `TAPE` with 300,000. `TAPE` does look through all the waiting and taken orders that you may see, and 300,000 of those took 0.15 seconds.
+Finding the fewest tapes is NP-hard, so the search has a budget. If a tangled basket uses it up, the quote has a `note` that fewer tapes might do. Even then, no tape in the order is spare. The largest baskets took about a second and a half to quote, and didn't hold up other clients. `TAKE` of an order with 10,000 tapes took under a tenth of a second. `DONE` holds up other clients while it finds the warnings, which took a quarter of a second for 20,000. With 100,000 finished orders, `QUEUE` and a small `TAKE` each took under a millisecond, as did `TAPE` with 300,000. `TAPE` does look through all the waiting and taken orders that you may see, and 300,000 of those took 0.15 seconds.
 
 ## What's proved
 The proofs are about what the desk works out and saves. The steps on either side are only tested: reading a command, knowing who gave it, passing it to the proved code, and printing the answer. No proof says that a valid request is accepted or that a plan is found, and all of them assume that Stet's store works as it says.
@@ -202,7 +202,7 @@ The privacy proof follows a hand-kept list of what each command calls, and that 
 
 ## What's only tested
 - That valid requests are accepted, that a plan is always found, that it takes the fewest tapes and then the fewest splices, and that it favors less winding.
-- The printed quote and order, with their time and totals. Random archives are entered through the dialogue, and each sheet is followed a frame at a time, against a plain model (src/plain_archive.tests), and again for its warnings as the catalog changes. test/run.stet follows the largest orders through the built server, and sees the `note` on a tangled one and 10,000 warnings on another.
+- The printed quote and order, with their time and totals. Random archives are entered through the dialogue, and each sheet is followed a frame at a time, against a plain model (src/plain_archive.tests), and again for its warnings as the catalog changes. test/run.stet follows the largest orders through the built server, and sees the `note` on a tangled one and 20,000 warnings on another, before and after its `DONE`.
 - Exactly when a quote goes stale, and what the catalog's and the basket's commands do. Random dialogues of three people are compared with a model of each one alone (src/plain_desk.tests). Shot lists have only fixed examples.
 - The replies and refusals of `QUEUE`, `TAPE`, `TAKE`, `DONE`, `RELEASE`, `CANCEL` and `AGAIN`, in random dialogues against a model (src/plain_room.tests), and that a status and its kept warnings survive races, crashes and a failing disk. `TAPE`'s pages, its limit of 50 orders, and its reply on data that an earlier build saved have only fixed examples. That finished orders don't slow the queue or `TAPE` was measured by hand.
 - What `FIND` ignores and what it doesn't, with random spellings of words and titles (src/browse.tests).

@@ -59,30 +59,17 @@ pub fn job(state: State, operator: User, key: OrderKey) -> Reply {
 }
 
 pub fn job_warnings(state: State, plan: Plan) -> List<Text> {
-  read_warnings(
-    state,
-    plan.loads,
-    warnings.sound_sources(plan),
-    warnings.misplaced_sources(state, plan),
-  )
+  read_warnings(state, plan.loads, :damaged, warnings.sound_sources(plan))
+    + read_warnings(state, plan.loads, :misplaced, warnings.misplaced_sources(state, plan))
 }
 
 // This isn't given the excerpts, which operators mustn't see.
-fn read_warnings(state: State, loads: [Load], sound: [Source], misplaced: [Source]) -> List<Text> {
+fn read_warnings(state: State, loads: [Load], fault: Fault, sources: [Source]) -> List<Text> {
   var lines = List<Text>()
-  for fault in Fault.all {
-    for load_at, load in loads {
-      reads = match fault {
-        :damaged => warnings.damaged_reads(state, load, sound)
-        :misplaced => warnings.misplaced_reads(load, misplaced)
-      }
-
-      for read_at, stretches in reads {
-        if stretches.is_empty() { continue }
-        lines.push(
-          "warning read {read_name(load_at, read_at)} {has_now(Tally.of(stretches), fault)}"
-        )
-      }
+  for load_at, reads in warnings.for_reads(state, loads, fault, sources) {
+    for read_at, stretches in reads {
+      if stretches.is_empty() { continue }
+      lines.push("warning read {read_name(load_at, read_at)} {has_now(Tally.of(stretches), fault)}")
     }
   }
 

@@ -184,33 +184,48 @@ fn misplaced_sources_of(state: State, clip: Clip) -> List<Source> {
   found
 }
 
-// Returns each read's spoiled stretches, in the tape's timecode. No frame is in two of them.
-pub fn damaged_reads(state: State, load: Load, sound: [Source]) -> List<List<Span>> {
-  claim result.size == load.reads.size
-  claim every stretches in result { run_forward(stretches) }
-  claim every at, stretch in load.reads {
-    every place: Int {
-      covers(result[at], place)
-        == (stretch.has(place)
-          and is_used(sound, load.tape, place)
-          and is_damaged(state, load.tape, place))
-    }
-  }
-
-  spoiled = intersection(loads.reads_on(load.tape, sound), state.damage_on(load.tape))
-  load.reads.map(stretch => intersection([stretch], spoiled))
+// The place is among these sources, which are the sound ones or the misplaced ones, and has the
+// fault.
+spec fn is_at_fault(sources: [Source], state: State, fault: Fault, tape: Id, place: Int) -> Bool {
+  is_used(sources, tape, place) and (fault is :misplaced or is_damaged(state, tape, place))
 }
 
-pub fn misplaced_reads(load: Load, misplaced: [Source]) -> List<List<Span>> {
-  claim result.size == load.reads.size
-  claim every stretches in result { run_forward(stretches) }
-  claim every at, stretch in load.reads {
-    every place: Int {
-      covers(result[at], place) == (stretch.has(place) and is_used(misplaced, load.tape, place))
+// Returns the spoiled stretches of each read of each load, in the tape's timecode.
+pub fn for_reads(
+  state: State,
+  tape_list: [Load],
+  fault: Fault,
+  sources: [Source],
+) -> List<List<List<Span>>> {
+  claim result.size == tape_list.size
+  claim every at, load in tape_list { lists_faults(result[at], load, state, fault, sources) }
+
+  // DONE holds up everyone else, so each of 10,000 tapes can't look through all the sources.
+  by_tape = sources.group_by(source => source.tape)
+  tape_list.map(load => for_load(state, load, fault, by_tape.get(load.tape) else []))
+}
+
+// Each read has just its places that are at fault, and no place is in two of its stretches.
+spec fn lists_faults(
+  found: [List<Span>],
+  load: Load,
+  state: State,
+  fault: Fault,
+  sources: [Source],
+) -> Bool {
+  found.size == load.reads.size and every at, stretch in load.reads {
+    run_forward(found[at]) and every place: Int {
+      covers(found[at], place)
+        == (stretch.has(place) and is_at_fault(sources, state, fault, load.tape, place))
     }
   }
+}
 
-  spoiled = loads.reads_on(load.tape, misplaced)
+fn for_load(state: State, load: Load, fault: Fault, sources: [Source]) -> List<List<Span>> {
+  claim lists_faults(result, load, state, fault, sources)
+
+  used = loads.reads_on(load.tape, sources)
+  spoiled = if fault is :damaged { intersection(used, state.damage_on(load.tape)) } else { used }
   load.reads.map(stretch => intersection([stretch], spoiled))
 }
 

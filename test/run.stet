@@ -194,37 +194,57 @@ fn order_scattered_programs(
   client.tell("CONFIRM")
 }
 
-// A full basket from 100 tapes that are all damaged afterward, which has the most warnings.
+// A full basket from 100 tapes that are all damaged and lose their copies afterward, which has the
+// most warnings. The copies are put back once it's done.
 fn order_before_damage(edit client: Client) {
   _ = client.tell("PROGRAM TORN {format(hour)} Torn")
-  var damage = Map<Text, List<(Int, Int)>>()
+  var damage = Map<Text, List<(Int, Int)>>(), copies = List<Text>()
   for number in 0..100 {
     tape = number.zero_pad(40)
     start = number * 900
-    _ = client.tell("RECORD TORN {format(start)} {format(start + 899)} {tape} 00:00:00")
+    copies.push("RECORD TORN {format(start)} {format(start + 899)} {tape} 00:00:00")
+    _ = client.tell(copies[number])
     _ = client.tell("MARK TORN 00:00:00 {format(hour)}")
     damage[tape] = List.filled_by(100, slot => (slot * 8 + 8, slot * 8 + 9))
   }
 
   _ = client.tell("CHECKOUT")
-  var sheet = client.tell("CONFIRM")
+  sheet = client.tell("CONFIRM")
   mark_damage(damage)
-  for excerpt in 1..=100 {
-    for number, tape in damage.keys() {
-      frames = "{format(number * 900 + 8)} {format(number * 900 + 801)}"
-      warning = "warning excerpt {excerpt} {frames} has 100 frames now damaged on {tape}"
-      sheet.insert(sheet.size - 1, warning)
+  tapes = damage.keys()
+  for tape in tapes { _ = client.tell("UNRECORD {tape} 00:00:00") }
+  var present = List<Text>(), kept = List<Text>(), reads = List<Text>()
+  for (fault, start, end, count) in [("damaged", 8, 801, 100), ("misplaced", 0, 899, 899)] {
+    has = "has {count} frames now {fault}"
+    reads += List.filled_by(
+      100,
+      at => "warning read {at + 1}.1 {format(start)} {format(end)} {has}",
+    )
+    for excerpt in 1..=100 {
+      for number, tape in tapes {
+        frames =
+          "warning excerpt {excerpt} {format(number * 900 + start)} {format(number * 900 + end)}"
+        present.push("{frames} {has} on {tape}")
+        kept.push("{frames} had {count} frames {fault} on {tape} when captured")
+      }
     }
   }
 
-  verify(client.tell("ORDER 3") == sheet, "the warnings are wrong")
-  warnings = List.filled_by(100, at => {
-    "warning read {at + 1}.1 {format(8)} {format(801)} has 100 frames now damaged"
-  })
-
-  work_on(edit client, 3, sheet, warnings)
+  check_warnings(edit client, sheet, present)
+  work_on(edit client, 3, sheet, reads)
+  for request in copies { _ = client.tell(request) }
+  check_warnings(edit client, sheet, kept + present[..10_000])
   verify(client.tell("AGAIN 3").last() == "OK 100 excerpts in your basket", "AGAIN lost some")
   _ = client.tell("CLEAR")
+}
+
+// Apart from its status, order 3 has to be this sheet with these warnings.
+fn check_warnings(edit client: Client, sheet: [Text], warnings: [Text]) {
+  last = sheet.size - 1
+  verify(
+    client.tell("ORDER 3")[1..] == sheet[1..last] + warnings + sheet[last..],
+    "the warnings are wrong",
+  )
 }
 
 // Takes the first waiting order, which has to be this one, and finishes it.
@@ -232,7 +252,8 @@ fn work_on(edit client: Client, number: Int, sheet: [Text], warnings: [Text]) {
   tape_list = sheet.filter(line => line.starts_with("tape ") or line.starts_with("  read "))
   job = client.tell("TAKE")
   verify(job[..job.size - 1] == tape_list + warnings, "the job of order {number} is wrong")
-  _ = client.tell("DONE meera {number}")
+  done = client.tell("DONE meera {number}")
+  verify(done[..done.size - 1] == warnings, "DONE's warnings for order {number} are wrong")
 }
 
 // All but the first three of the orders are still waiting.
