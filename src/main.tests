@@ -175,6 +175,37 @@ test "FIND ignores accents and the nukta, but not vowel signs" {
   })
 }
 
+test "FIND matches Devanagari digits, either candra A and either apostrophe, both ways" {
+  with_server(() => {
+    demo_catalog()
+    titles = [
+      "निवडणूक १९८५",
+      "\u{972}क्शन",
+      "अ\u{200d}\u{945}क्शन",
+      "India\u{2019}s rains",
+      "India's cricket",
+    ]
+    for at, title in titles { amend(["PROGRAM F{at + 1} 00:01:00 {title}"]) }
+    lines = List.filled_by(titles.size, at => "program F{at + 1} 00:01:00:00 {titles[at]}\n")
+    for word in ["1985", "१९८५"] {
+      expect send("meera", "FIND {word}")
+        == "{lines[0]}program NEWS-850625 00:10:00:00 Batmya, 25 June 1985\nOK 2 listed"
+    }
+
+    expect send("meera", "FIND monsoon-८५")
+      == "program MONSOON-85 00:30:00:00 Monsoon in Bombay\nOK 1 listed"
+    for word in titles[1..3] {
+      expect send("meera", "FIND {word}") == "{lines[1]}{lines[2]}OK 2 listed"
+    }
+
+    for word in ["india's", "india\u{2019}s"] {
+      expect send("meera", "FIND {word}") == "{lines[3]}{lines[4]}OK 2 listed"
+    }
+
+    expect send("meera", "FIND indias") == "OK 0 listed"
+  })
+}
+
 test "a shot list comes in order, a page at a time" {
   with_server(() => {
     catalog([
