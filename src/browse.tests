@@ -6,14 +6,14 @@ import ./state { Program }
 fn finds(word: Str, title: Str) -> Bool {
   var state = State {}
   caption = Caption.of(title) else panic("not a title")
-  state.programs.put("0", Program { title: caption, length: 1 })
+  state.programs.put("-", Program { title: caption, length: 1 })
   lines = page(state, staff.researcher("asha"), :programs([word]), "").lines
-  expect lines.all(line => line == "program 0 00:00:00:01 {title}")
+  expect lines.all(line => line == "program - 00:00:00:01 {title}")
   not lines.is_empty()
 }
 
 // Each row has the ways to type one letter, and no two rows are the same to FIND. Some are nearly
-// so: the marks in the last rows count, even though they can be typed as separate characters.
+// so: the last rows count, even though they can be typed as separate characters.
 const letters: List<List<Str>> = [
   ["a", "A", "\u{e5}", "\u{212b}", "\u{1ea4}"],
   ["e", "E", "\u{e9}", "\u{c9}", "\u{1ec7}"],
@@ -23,16 +23,32 @@ const letters: List<List<Str>> = [
   ["ज", "\u{95b}"],
   ["न", "\u{929}"],
   ["क", "\u{958}"],
-  ["\u{93e}"],  // a vowel sign
-  ["\u{94d}"],  // the virama
-  ["\u{902}"],  // the anusvara
+  ["0", "०"],
+  ["1", "१"],
+  ["2", "२"],
+  ["3", "३"],
+  ["4", "४"],
+  ["5", "५"],
+  ["6", "६"],
+  ["7", "७"],
+  ["8", "८"],
+  ["9", "९"],
+  ["\u{972}", "अ\u{945}", "अ\u{200d}\u{945}", "अ\u{200c}\u{945}"],
+  ["'", "\u{2019}"],
+  ["\u{2018}"],  // the opening quote
+  ["\u{ae7}"],   // Gujarati's 1
+  ["\u{90d}"],   // a candra E
+  ["\u{abc}"],   // Gujarati's nukta
+  ["\u{93e}"],   // a vowel sign
+  ["\u{94d}"],   // the virama
+  ["\u{902}"],   // the anusvara
   ["\u{304b}"],
   ["\u{304c}", "\u{304b}\u{3099}"],
   ["\u{ac00}"],
   ["\u{ac01}", "\u{1100}\u{1161}\u{11a8}"],
 ]
 
-type Letter = Int where 0 <= it < 15
+type Letter = Int where 0 <= it < 31
 type Word = List<Letter> where it.size <= 8
 
 // Types each letter in any of its ways, with ignored characters here and there.
@@ -80,4 +96,9 @@ test "just the joiners, the nukta and the accents are ignored" {
     is_ignored = code is 0x200c | 0x200d | 0x93c | 0x300..=0x36f
     expect finds("xy", "x{between}y") == is_ignored and finds("x{between}y", "xy") == is_ignored
   }
+}
+
+test "a no-break space is ignored at either end of a word, and counts inside one" {
+  expect finds("\u{a0}x\u{a0}", "xy") and finds("\u{a0}", "xy")
+  expect finds("x\u{a0}y", "x\u{a0}y") and not finds("x\u{a0}y", each("xy", "x y"))
 }
