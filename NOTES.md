@@ -26,7 +26,8 @@
 - The quoted time leaves out any wait behind other orders.
 - A margin stops at the ends of its program. An excerpt has to be inside its program when it's marked, and if the program is shortened later, the rest is reported as unavailable.
 - A program can't be shortened past one of its shots or copies, and can't be removed.
-- To `FIND`, a no-break space in a title or a word is a character like any other, and doesn't separate words.
+- To `FIND`, a no-break space inside a title or a word is a character like any other, and doesn't separate words. At either end of a word, it's ignored.
+- `FIND` takes ॲ as अ with a vowel sign, so `FIND अ` finds it, however it was typed.
 - Shots may overlap. A second shot with the same in point replaces the first.
 - Copies can't overlap on a tape. A tape exists while it holds a copy, and its damage marks outlast its copies.
 - Damage marks that overlap or touch are joined. `TAPE` lists them all on its last page, which may then have over 50 lines.

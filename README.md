@@ -143,7 +143,12 @@ A request is one line. A reply ends with its only line that begins with `OK` or 
 | | `RECORD program in out tape position`, `UNRECORD tape position` | Adds or removes a copy, which begins at that position on the tape |
 | | `DAMAGE tape in out`, `REPAIR tape in out` | Marks a stretch as damaged or sound, in the tape's timecode |
 
-Besides case, `FIND` ignores the joiners U+200C and U+200D, the nukta and the accents U+0300 to U+036F, even as part of a single character. So `cafe` finds "Café", and either way to type Marathi's eyelash ra finds the other. Vowel signs, the virama and the anusvara count. A word with nothing left matches every program. Titles are printed as they were entered.
+Besides case, `FIND` ignores the joiners U+200C and U+200D, Devanagari's nukta (but no other script's) and the accents U+0300 to U+036F, even as part of a single character. So `cafe` finds "Café", and either way to type Marathi's eyelash ra finds the other. Vowel signs, the virama and the anusvara count. It also ignores a no-break space at either end of a word. A word with nothing left matches every program. In words, titles and ids, each of these pairs matches both ways:
+- a Devanagari digit, and the same digit from 0 to 9
+- ॲ (U+0972), and अ followed by U+0945, with or without a joiner between them
+- the apostrophes U+2019 and U+0027
+
+Titles are printed as they were entered, except that a tab or a run of spaces becomes one space. So it does in a description.
 
 If the reply to `CONFIRM` is lost, sign in again and look at `ORDERS`. Either the order is there or the basket still is, since `ORDERS`, `ORDER`, `BASKET` and `CHECKOUT` first wait for any change that the desk is still saving. So does `QUEUE`, for an operator who has lost a reply. If a failing disk leaves that in doubt, they're refused. `TAPE` waits too, but is refused only if its page would have a `job` line.
 

@@ -62,13 +62,18 @@ fn search_key(text: Str) -> Text {
   if text.is_ascii() { return unicode.name_key(text) }
   var kept = ""
   for c in unicode.nfd(text).chars {
-    if not is_ignored(c) { kept.push_char(c) }
+    match c {
+      '\u{966}'..='\u{96f}' => kept.add_int(Int(c) - 0x966)  // Devanagari's digits
+      '\u{972}' => kept.add("\u{905}\u{945}")  // Unicode doesn't take the candra A apart.
+      '\u{2019}' => kept.push('\'')
+      else => if not is_ignored(c) { kept.push_char(c) }
+    }
   }
 
   unicode.name_key(kept)
 }
 
-// The joiners, the nukta and the accents.
+// The joiners, Devanagari's nukta and the accents.
 fn is_ignored(c: Char) -> Bool {
   c is '\u{200c}' | '\u{200d}' | '\u{93c}' | '\u{300}'..='\u{36f}'
 }

@@ -188,6 +188,7 @@ fn parse_length(word: Str) -> Frame {
 expect parse("program news/1 00:00:02  The   news ")
   == :command(:catalog(:program("NEWS/1", 50, "The news")))
 
+expect parse("PROGRAM A 00:00:02 The\tnews") == :command(:catalog(:program("A", 50, "The news")))
 expect parse(each("", "eat pears")) fails Refusal { reason: :unknown, .. }
 expect parse("take Asha 1") == :command(:take_job(("Asha", 1)))
 
