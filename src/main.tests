@@ -227,6 +227,30 @@ test "a shot list comes in order, a page at a time" {
   })
 }
 
+// Leaves Asha at the end of the first page of 62 programs.
+fn begin_long_list() {
+  demo_catalog()
+  amend(List.filled_by(60, number => "PROGRAM P{number} 00:01:00 Title").map(line => line[..]))
+  sign_in("asha", "asha")
+  expect send("asha", "FIND").ends_with("MORE shows the next")
+}
+
+test "after a mistyped list, MORE doesn't continue the one before" {
+  with_server(() => {
+    begin_long_list()
+    request = each("TAPE U 102", "TAPE U#1", "SHOTS MONSOON 85", "COPIES", "ORDERS 1")
+    expect refusal("asha", request) == "usage" and refusal("asha", "MORE") == "missing"
+  })
+}
+
+test "a mistyped QUEUE or an unknown command leaves the list" {
+  with_server(() => {
+    begin_long_list()
+    expect send("asha", each("QUEUE 1", "TPAE U-102")).starts_with("ERR ")
+    expect send("asha", "MORE").ends_with("\nOK 12 listed")
+  })
+}
+
 // The film spans two tapes, and its last minute is lost. The news shares the second tape.
 const archive: List<Str> = [
   "PROGRAM FILM 00:30:00 Monsoon in Bombay",
