@@ -7,6 +7,7 @@ import server/scenarios {
 import ./plain_archive { Archive, Stretch }
 import ./plain_desk { random_correction, random_wish, Researcher }
 import ./plain_room { Job, Room }
+import ./protocol
 
 with scenarios
 
@@ -248,6 +249,38 @@ test "a mistyped QUEUE or an unknown command leaves the list" {
     begin_long_list()
     expect send("asha", each("QUEUE 1", "TPAE U-102")).starts_with("ERR ")
     expect send("asha", "MORE").ends_with("\nOK 12 listed")
+  })
+}
+
+// LOGIN and QUIT end the session, and MORE uses the list up.
+test "a refused list leaves MORE with none, and any other refusal leaves its list" (
+  noise: List<u8>,
+) {
+  with_server(() => {
+    begin_long_list()
+    endings: List<List<u8>> = [
+      [],
+      ['X'],
+      ['#'],
+      ['X', ' ', 'Y'],
+      [0xff],
+      noise.filter(byte => byte != '\n').first_items(40),
+    ]
+    for verb in protocol.Verb.all.filter(it => it is not :login | :quit | :more) {
+      ends_list = ["find", "shots", "copies", "tape", "orders"].has(verb.name)
+      for ending in endings {
+        reply = write_bytes("asha", concat(["FIND\n {verb.name}\t", ending, "\n"]), 1s)
+          .bytes()
+          .utf8_lossy()
+        if not reply.contains("\nERR ") { continue }
+        rest = send("asha", "MORE")
+        expect if ends_list {
+          rest.starts_with("ERR missing")
+        } else {
+          rest.ends_with("\nOK 12 listed")
+        }
+      }
+    }
   })
 }
 
