@@ -51,7 +51,7 @@
 - An order stays in the queue if its owner leaves the staff file, and stays taken if its holder does, until it's released.
 - `CONFIRM`, `TAKE`, `DONE` and `RELEASE` show the status that they gave the order, even if someone has changed it by the time of the reply.
 - An operator's refusal doesn't say whether an order was done or cancelled.
-- A refused `QUEUE` leaves `MORE` with the list that it had. Any other list that's refused leaves it with none.
+- A `FIND`, `SHOTS`, `COPIES`, `TAPE` or `ORDERS` that's refused, for whatever reason, leaves `MORE` with no list. Any other refusal, even of `QUEUE`, leaves it with the list that it had.
 - `AGAIN` marks all of an order's excerpts or none, whatever its status, and they get new numbers.
 - Someone who has signed in may have any number of connections.
 - Any refusal before sign-in closes the connection, as do a line of over 2,048 bytes and 30 minutes of silence. Blank lines get no reply.

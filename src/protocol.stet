@@ -86,11 +86,21 @@ pub type Correction =
   | damage(tape: Id, stretch: Span)
   | repair(tape: Id, stretch: Span)
 
+// The line's command, however wrong the rest of it is.
+fn verb_of(line: [u8]) -> Verb? {
+  word = try line.words().first()
+  Verb.from_name((try word.utf8()).lower_ascii())
+}
+
+// MORE's list ends at such a line, even if it's refused. A refused QUEUE changes nothing.
+pub fn ends_list(line: [u8]) -> Bool {
+  verb_of(line) is some(:find | :shots | :copies | :tape | :orders)
+}
+
 pub fn parse(line: [u8]) -> Request {
   text = line.utf8() else fail Refusal(:usage, "a line has to be UTF-8")
   words = text.words().list()
-  verb = Verb.from_name((words.first() else "").lower_ascii())
-    else fail Refusal(:unknown, "there's no such command, and HELP lists them")
+  verb = verb_of(line) else fail Refusal(:unknown, "there's no such command, and HELP lists them")
 
   match (verb, words[1..]) {
     (:help, []) => :help

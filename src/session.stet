@@ -23,15 +23,14 @@ pub type Session { user: User, bookmark: Bookmark? = none, quote: Quote? = none 
 
 pub fn Session.new(take user: User) -> Session { Session { user } }
 
+pub fn Session.forget_list(edit self) { @bookmark = none }
+
 pub fn Session.run(edit self, command: Command) -> Reply {
   // These commands check again, but on a failing disk they wouldn't get that far.
   if command.is_for_operators() { @user.check_is_operator() }
 
   match command {
-    :list(listing) => {
-      if listing is not :queue { @bookmark = none }  // A refused QUEUE changes nothing.
-      @show_page(listing, "")
-    }
+    :list(listing) => @show_page(listing, "")
     :more => {
       bookmark = @bookmark else fail Refusal(:missing, "there's no list to continue")
       @show_page(bookmark.listing, bookmark.cursor)

@@ -52,6 +52,8 @@ pub fn handle_connection(edit connection: listener.Connection, tokens: config.To
 }
 
 fn respond(line: [u8], edit signed_in: Session?, tokens: config.Tokens, socket: net.Conn) -> Reply {
+  if protocol.ends_list(line) and edit signed_in is some(current) { current.forget_list() }
+
   match protocol.parse(line) {
     :quit => Reply { summary: "goodbye", is_last: true }
     :help => help()
