@@ -431,6 +431,32 @@ test "a sound copy is preferred to a damaged one, even if that takes another tap
   })
 }
 
+test "a copy that's never read doesn't make an order slower" {
+  with_server(() => {
+    catalog([
+      "PROGRAM P 00:01:00 p",
+      "PROGRAM Q 00:01:00 q",
+      "PROGRAM R 00:01:00 r",
+      "RECORD P 00:00:00 00:01:00 NEAR 00:00:00",
+      "RECORD P 00:00:00 00:01:00 FAR 02:00:00",
+      "RECORD Q 00:00:00 00:01:00 X 00:00:00",
+      "RECORD R 00:00:00 00:01:00 X 00:01:00",
+    ])
+    fill_basket(["P 00:00:00 00:01:00", "Q 00:00:00 00:01:00", "R 00:00:00 00:01:00"])
+    quote = send("asha", "CHECKOUT")
+    expect quote.ends_with("\nOK quote: 3 excerpts from 2 tapes in 00:07:05. CONFIRM orders it")
+    amend(["RECORD Q 00:00:00 00:01:00 NEAR 02:30:00"])
+    expect send("asha", "CHECKOUT") == quote
+    expect send("asha", "CONFIRM").cut_text("\nexcerpt").0 == """
+      status waiting
+      tape 1 NEAR
+        read 1.1 00:00:00:00 00:01:00:00
+      tape 2 X
+        read 2.1 00:00:00:00 00:02:00:00
+      """
+  })
+}
+
 test "an excerpt that's now past the end of its program is reported as unavailable" {
   with_server(() => {
     catalog(archive)
