@@ -683,7 +683,11 @@ fn random_catalog(edit rng: random.Rng) -> Archive {
 test "an operator and an editor who follow the sheet get what was quoted" (seed: u64) {
   with_server(() => {
     var rng = random.new(seed)
-    model = random_catalog(edit rng)
+    var model = random_catalog(edit rng)
+    for _ in 0..each(0, 30) {
+      make_correction(edit model, plain_desk.random_distant_correction(edit rng))
+    }
+
     sign_in("asha", "asha")
     for number in 1..=8 {
       basket = List.filled_by(1 + rng.below(5), at => random_wish(edit rng, model, at + 1))

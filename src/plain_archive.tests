@@ -186,6 +186,11 @@ pub fn Wanted.check_quote(self, quote: Str) {
 // What the operator hands to the editor, and how long that took.
 data Captures { tapes: List<Text> = [], reads: Map<Text, List<Spot>> = Map(), seconds: Int = 0 }
 
+// A second is 25 frames of play, or 1,000 of winding.
+fn tape_seconds(played: Int, head: Int) -> Int {
+  120 + (played * 40 + (head - played) + head).ceil_div(1_000)
+}
+
 // Works down the tape list.
 fn capture(lines: [Str]) -> Captures {
   var captures = Captures {}, rest = lines
@@ -206,8 +211,7 @@ fn capture(lines: [Str]) -> Captures {
       played += head - start
     }
 
-    // A second is 25 frames of play, or 1,000 of winding.
-    captures.seconds += 120 + (played * 40 + (head - played) + head).ceil_div(1_000)
+    captures.seconds += tape_seconds(played, head)
     rest = rest[end..]
   }
 
@@ -265,6 +269,23 @@ fn Archive.fewest_pieces(self, choices: Map<(Text, Int), List<Spot>>) -> Int {
   count
 }
 
+// Whether one other tape has all that's `taken` from this one, in less time and no more pieces.
+fn Archive.has_quicker_tape(self, wanted: Wanted, taken: Map<(Text, Int), List<Spot>>, tape: Text) -> Bool {
+  var share = copy taken
+  share.retain((_, spots) => spots[0].tape == tape)
+  last = share.map((_, spots) => spots[0].place).max() else panic("a tape is loaded for nothing")
+  seconds = tape_seconds(share.size, last + 1)
+  Set.of(@cells.keys().map(spot => spot.tape)).any(other => {
+    offered = Map.of(share.keys(), key => (key, wanted.frames[key].spots.filter(spot => {
+      spot.tape == other and tape_seconds(share.size, spot.place + 1) < seconds
+    })))
+
+    other != tape
+      and offered.all((_, spots) => not spots.is_empty())
+      and @fewest_pieces(offered) <= @fewest_pieces(share)
+  })
+}
+
 // Follows an order as the operator and the editor would, and compares it with its quote.
 pub fn Archive.check_order(self, wanted: Wanted, quote: Str, number: Int, order: Str) {
   lines = order.lines()
@@ -285,6 +306,7 @@ pub fn Archive.check_order(self, wanted: Wanted, quote: Str, number: Int, order:
   }
 
   expect @fewest_pieces(taken) == @fewest_pieces(offered)
+  for tape in captures.tapes { expect not @has_quicker_tape(wanted, taken, tape) }
 
   time = clock(captures.seconds)
   expect time_in(quote) == time
