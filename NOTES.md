@@ -40,7 +40,8 @@
 - A quote is stale while the basket differs from what was quoted, or the length, copies or damage of any program in it. A damage mark that reaches into a copy counts as a whole, even where it runs on outside. Undoing the change makes the quote good again.
 - A basket with nothing available can still be confirmed, as an order with no tapes.
 - Warnings, even those kept from `DONE`, are no part of an order, so they don't change its `OK` line or `ORDERS`. Neither they nor the status line count toward the quota of lines. The reply to `CONFIRM` has present ones too, if the catalog changed just after the order was saved, but never kept ones.
-- Tapes are listed in the order of their ids. Where tapes would do equally well, those that need less winding are favored, but the least total time isn't promised.
+- Tapes are listed in the order of their ids. Where tapes would do equally well, those that need less winding are favored.
+- A tape is swapped for a quicker one only if that saves at least a second, and adds no splice to what was read from it. If the new tape also saves a splice elsewhere, that's read from it too, even if the whole order then takes longer.
 - Excerpts that overlap or touch get the fewest splices as one stretch, so one of them may have a splice that it wouldn't need alone.
 - The totals of damaged and unavailable frames count each excerpt separately, with its margins.
 - A name has every role that any line of the staff file gives it, with all of its tokens.

@@ -152,7 +152,9 @@ Titles are printed as they were entered, except that a tab or a run of spaces be
 
 If the reply to `CONFIRM` is lost, sign in again and look at `ORDERS`. Either the order is there or the basket still is, since `ORDERS`, `ORDER`, `BASKET` and `CHECKOUT` first wait for any change that the desk is still saving. So does `QUEUE`, for an operator who has lost a reply. If a failing disk leaves that in doubt, they're refused. `TAPE` waits too, but is refused only if its page would have a `job` line.
 
-The quoted time is for one deck: two minutes to handle each tape, reading at the speed of play, and winding and rewinding at 40 times that.
+The quoted time is for one deck: two minutes to handle each tape, reading at the speed of play, and winding and rewinding at 40 times that. Winding is counted from 00:00:00:00, wherever a tape's timecode begins.
+
+If all that an order reads from one tape could be read from one other tape in less time, and with no more splices, the desk uses that one. Sound frames, the fewest tapes and the fewest splices come first, and the least total time isn't promised. The search for such swaps has a limit. It cuts the excerpts wherever a copy or a damaged stretch begins or ends, and stops trying tapes once it has looked at those pieces 200,000 times in all. Each round of swaps looks at every piece once, and again for each other tape that it tries for it. So only a basket that crosses thousands of copies or damaged stretches is likely to miss a swap, and its quote doesn't say so.
 
 A tape takes up to 1,000 damaged stretches. `CHECKOUT` refuses a basket whose excerpts, with their margins, cross over 12,000 copies and damaged stretches in all. On worn tapes even a single excerpt may do so, and the researcher then marks a shorter one.
 
@@ -203,10 +205,10 @@ The privacy proof follows a hand-kept list of what each command calls, and that 
 ## What's checked at run time
 - Besides being proved, a change is refused if it would alter or remove an order, give it a status or a place that it can't have next, alter or remove its kept warnings, keep any except as it's finished, give an operator two orders, remove a program or make copies overlap. Rows that it doesn't touch aren't checked again.
 - `CONFIRM` compares the basket, and its programs' lengths, copies and damage, with those that were quoted, in the same change that saves the order.
-- The planner checks that the tapes it chose can supply every available frame, and would end the connection if they couldn't.
+- The planner checks that the tapes it chose can supply every available frame, and that each swapped-in copy has its frames, and would end the connection if they couldn't.
 
 ## What's only tested
-- That valid requests are accepted, that a plan is always found, that it takes the fewest tapes and then the fewest splices, and that it favors less winding.
+- That valid requests are accepted, that a plan is always found, that it takes the fewest tapes and then the fewest splices, and that no one swap of tapes would save time.
 - The printed quote and order, with their time and totals. Random archives are entered through the dialogue, and each sheet is followed a frame at a time, against a plain model (src/plain_archive.tests), and again for its warnings as the catalog changes. test/run.stet follows the largest orders through the built server, and sees the `note` on a tangled one and 20,000 warnings on another, before and after its `DONE`.
 - Exactly when a quote goes stale, and what the catalog's and the basket's commands do. Random dialogues of three people are compared with a model of each one alone (src/plain_desk.tests). Shot lists have only fixed examples.
 - The replies and refusals of `QUEUE`, `TAPE`, `TAKE`, `DONE`, `RELEASE`, `CANCEL` and `AGAIN`, in random dialogues against a model (src/plain_room.tests), and that a status and its kept warnings survive races, crashes and a failing disk. `TAPE`'s pages, its limit of 50 orders, and its reply on data that an earlier build saved have only fixed examples. That finished orders don't slow the queue or `TAPE` was measured by hand.

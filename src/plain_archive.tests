@@ -270,15 +270,26 @@ fn Archive.fewest_pieces(self, choices: Map<(Text, Int), List<Spot>>) -> Int {
 }
 
 // Whether one other tape has all that's `taken` from this one, in less time and no more pieces.
-fn Archive.has_quicker_tape(self, wanted: Wanted, taken: Map<(Text, Int), List<Spot>>, tape: Text) -> Bool {
+fn Archive.has_quicker_tape(
+  self,
+  wanted: Wanted,
+  taken: Map<(Text, Int), List<Spot>>,
+  tape: Text,
+) -> Bool {
   var share = copy taken
   share.retain((_, spots) => spots[0].tape == tape)
   last = share.map((_, spots) => spots[0].place).max() else panic("a tape is loaded for nothing")
   seconds = tape_seconds(share.size, last + 1)
   Set.of(@cells.keys().map(spot => spot.tape)).any(other => {
-    offered = Map.of(share.keys(), key => (key, wanted.frames[key].spots.filter(spot => {
-      spot.tape == other and tape_seconds(share.size, spot.place + 1) < seconds
-    })))
+    offered = Map.of(
+      share.keys(),
+      key => (
+        key,
+        wanted.frames[key].spots.filter(spot => {
+          spot.tape == other and tape_seconds(share.size, spot.place + 1) < seconds
+        }),
+      ),
+    )
 
     other != tape
       and offered.all((_, spots) => not spots.is_empty())

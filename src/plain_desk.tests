@@ -260,7 +260,12 @@ pub fn random_correction(edit rng: random.Rng, archive: Archive) -> Correction {
 pub fn random_distant_correction(edit rng: random.Rng) -> Correction {
   start = rng.below(8) * 20_000
   at = Spot { tape: pick(edit rng, tapes), place: start }
-  frames = if rng.below(4) == 0 { Stretch { start: 0, end: 100 } } else { random_stretch(edit rng, 100, 100) }
+  frames = if rng.below(4) == 0 {
+    Stretch { start: 0, end: 100 }
+  } else {
+    random_stretch(edit rng, 100, 100)
+  }
+
   if rng.below(5) > 0 { return :record(pick(edit rng, programs), frames, at) }
   mark = random_stretch(edit rng, 100, 20)
   :damage(at.tape, Stretch { start: start + mark.start, end: start + mark.end })

@@ -11,7 +11,7 @@ pub type Need = List<Tape>
 pub data Cover { tapes: Set<Tape>, is_fewest: Bool }
 
 // How many of the needs' entries a search may visit. This takes under a second.
-const usual_budget = 2_000_000
+pub const usual_budget = 2_000_000
 
 // This tape meets a need that no other chosen tape does.
 pub spec fn is_vital(tape: Tape, chosen: Set<Tape>, needs: [Need]) -> Bool {
@@ -46,7 +46,7 @@ fn greedy_cover(needs: [Need]) -> List<Tape> {
   tapes
 }
 
-fn without_spares(needs: [Need], tapes: [Tape]) -> Set<Tape> {
+pub fn without_spares(needs: [Need], tapes: [Tape]) -> Set<Tape> {
   claim every tape in result { is_vital(tape, result, needs) }
 
   served = needs_by_tape(needs)

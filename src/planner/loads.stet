@@ -54,10 +54,12 @@ pub fn reads_on(tape: Id, sources: [Source]) -> List<Span> {
 
 pub fn Load.frames_read(self) -> Int { @reads.sum(stretch => Int(stretch.size())) }
 
-// The deck winds forward to each read, plays it, and at the end rewinds the tape.
 pub fn Load.seconds(self) -> Int {
-  furthest: Int = @reads.last()?.end else panic("a load has a read")
-  played = @frames_read()
+  seconds_for(@frames_read(), @reads.last()?.end else panic("a load has a read"))
+}
+
+// The deck winds forward to each read, plays it, and at the end rewinds the tape.
+pub fn seconds_for(played: Int, furthest: Int) -> Int {
   wound = (furthest - played) + furthest
   seconds_per_tape + (played * winding_speed + wound).ceil_div(winding_speed * frames_per_second)
 }

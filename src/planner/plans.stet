@@ -10,6 +10,7 @@ import ./loads { are_distinct, is_loaded, is_read, Load }
 import ./parts { agree, is_cut_from, is_right, make_up, Part, Source }
 import ./recordings { best_condition, condition_in, Recording }
 import ./segments { has_every_choice, is_best, is_on, run_between, Segment }
+import ./swaps { Draft, Piece, Survey }
 
 // What the archive has of one program.
 pub data Holding { length: Frame, recordings: List<Recording> }
@@ -22,6 +23,9 @@ pub data Clip { excerpt: Excerpt, frames: Span, parts: List<Part> }
 
 // `has_fewest_tapes` is false if the search for fewer was cut short.
 pub data Plan { loads: List<Load>, clips: List<Clip>, has_fewest_tapes: Bool }
+
+// Bounds the search for fewer tapes, and then the one for quicker tapes.
+pub data Budget { cover: Int = cover.usual_budget, swaps: Int = swaps.usual_budget }
 
 // A range of a program that one or more overlapping clips cover. It's planned as a whole, so that
 // the frames that they share are read only once.
@@ -100,13 +104,13 @@ pub spec fn is_plan_for(plan: Plan, job: Job) -> Bool {
     and every load in plan.loads { is_vital(load.tape, plan, job) }
 }
 
-pub fn plan(job: Job) -> Plan {
+pub fn plan(job: Job, budget: Budget = Budget {}) -> Plan {
   claim is_plan_for(result, job)
   claim every clip in result.clips { omits_nothing(clip) }
 
   surveyed = job.survey()
-  (tapes, has_fewest_tapes) = job.choose_tapes(surveyed)
-  ranges = surveyed.map(range => job.settle(range, tapes))
+  (tapes, pieces, has_fewest_tapes) = job.choose_tapes(surveyed, budget)
+  ranges = List.filled_by(surveyed.size, at => job.settle(surveyed[at], tapes, pieces[at]))
   clips = job.excerpts.map(excerpt => job.clip(excerpt, ranges))
   proof clips_of_ranges_share_reads(clips, ranges, job)
   found = Plan { loads: loads.for_sources(sources_of(clips)), clips, has_fewest_tapes }
@@ -167,8 +171,9 @@ fn Job.survey(self) -> List<Range> {
   ranges
 }
 
-// Returns the tapes to use, and whether they're known to be the fewest.
-fn Job.choose_tapes(self, ranges: [Range]) -> (Set<Id>, Bool) {
+// Returns the tapes to use, each range's pieces on them, and whether they're known to be the
+// fewest.
+fn Job.choose_tapes(self, ranges: [Range], budget: Budget) -> (Set<Id>, List<List<Piece>>, Bool) {
   claim every tape in result.0 {
     any range in ranges { is_only_choice(tape, result.0, range, self) }
   }
@@ -192,19 +197,36 @@ fn Job.choose_tapes(self, ranges: [Range]) -> (Set<Id>, Bool) {
     }
   }
 
-  chosen = cover.fewest_tapes(needs)
-  ids = Set.of(chosen.tapes.map(number => tapes[number]))
+  found = cover.fewest_tapes(needs, budget.cover)
+  surveys = ranges.map(range => Survey {
+    frames: range.frames,
+    segments: range.segments,
+    copies: @holding(range.program).recordings,
+  })
+
+  var chosen = found.tapes, draft = Draft(surveys, budget.swaps)
+  loop {
+    invariant every tape in chosen { cover.is_vital(tape, chosen, needs) }
+
+    draft.settle(Set.of(chosen.map(number => tapes[number])))
+    swapped = draft.swap_tapes() else break
+
+    // If the search was cut short, a new tape may do another's work as well.
+    chosen = cover.without_spares(needs, swapped.map(id => numbers[id]))
+  }
+
+  ids = Set.of(chosen.map(number => tapes[number]))
   prove every id in ids {
-    numbers.get(id) is some(number) and chosen.tapes.has(number) and tapes.get(number) == id
+    numbers.get(id) is some(number) and chosen.has(number) and tapes.get(number) == id
   }
 
   prove every id in ids {
     any range in ranges { is_only_choice(id, ids, range, self) }
   } by {
-    vital_tape_is_only_choice(id, ids, chosen.tapes, tapes, numbers, needs, ranges, self)
+    vital_tape_is_only_choice(id, ids, chosen, tapes, numbers, needs, ranges, self)
   }
 
-  (ids, chosen.is_fewest)
+  (ids, draft.pieces, found.is_fewest)
 }
 
 fn need_for(segment: Segment, copies: [Recording], numbers: Map<Id, Tape>) -> Need {
@@ -237,12 +259,13 @@ fn Job.tapes_by_winding(self, ranges: [Range]) -> List<Id> {
   reach.keys().sorted_by(tape => reach[tape])
 }
 
-fn Job.settle(self, range: Range, tapes: Set<Id>) -> Range {
+fn Job.settle(self, range: Range, tapes: Set<Id>, pieces: [Piece]) -> Range {
   proved require is_surveyed(range, self)
   claim is_surveyed(result, self) and is_settled(result, self, tapes)
   claim result.program == range.program and result.frames == range.frames
 
-  settled = segments.settle(range.segments, @holding(range.program).recordings, tapes, range.frames)
+  narrowed = range.segments.map(segment => swaps.narrow(segment, pieces))
+  settled = segments.settle(narrowed, @holding(range.program).recordings, tapes, range.frames)
   Range { program: range.program, frames: range.frames, segments: settled }
 }
 

@@ -160,3 +160,89 @@ test "a second copy counts where the first is damaged" {
   ])
   expect found.loads == [Load { tape: "ONCE", reads: [Span { start: 900, end: 940 }] }]
 }
+
+// ## Swapping tapes
+
+// Frames `start` to `end` of a program, which would begin this many minutes into the tape.
+fn at_minute(tape: Id, minute: Int, start: Frame = 0, end: Frame = length) -> Recording {
+  Recording { tape, position: minute * 1_500 + start, frames: Span { start, end } }
+}
+
+// Plans the whole of one program for each list of copies, and returns each read's tape and minute.
+fn reads_of(copies: List<List<Recording>>, budget: Budget = Budget {}) -> List<Text> {
+  var job = Job { excerpts: [], margin: 0, holdings: Map() }
+  for number, recordings in copies {
+    program = Id("P{number}")
+    job.excerpts.push(Excerpt { number, program, frames: Span { start: 0, end: length } })
+    job.holdings[program] = Holding { length, recordings }
+  }
+
+  plan(job, budget).loads.flat_map(load => load.reads.map(it => "{load.tape} {it.start / 1_500}"))
+}
+
+// FAR is chosen for a program with these other copies, since NEAR has a distant copy of a second
+// program, which X supplies along with a third.
+fn reads_with_rivals(rivals: List<Recording>, budget: Budget = Budget {}) -> List<Text> {
+  reads_of(
+    [
+      rivals + [at_minute("FAR", 60)],
+      [at_minute("X", 0), at_minute("NEAR", 200)],
+      [at_minute("X", 1)],
+    ],
+    budget,
+  )
+}
+
+test "a tape is swapped only for one that's as sound, and needs no more splices" {
+  whole = at_minute("NEAR", 5)
+  expect reads_with_rivals([whole]) == ["NEAR 5", "X 0", "X 1"]
+  rivals: List<Recording> = each(
+    [Recording { ..whole, damage: [Span { start: 7_510, end: 7_511 }] }],
+    [at_minute("NEAR", 5, 0, 20), at_minute("NEAR", 6, 20)],
+    [at_minute("NEAR", 5, 0, length - 1)],
+    [at_minute("NEAR", 60)],
+  )
+  expect reads_with_rivals(rivals) == ["FAR 60", "X 0", "X 1"]
+}
+
+test "once its budget is spent, the desk swaps no more tapes" {
+  expect reads_with_rivals([at_minute("NEAR", 5)], Budget { swaps: 0 }) == ["FAR 60", "X 0", "X 1"]
+}
+
+test "a tape is quicker if its near copies are, though a longer one is further on" {
+  near = [at_minute("NEAR", 1, 0, 20), at_minute("NEAR", 2, 20), at_minute("NEAR", 90, 0, 30)]
+  expect reads_of([near + [at_minute("FAR", 60, 0, 20), at_minute("FAR", 61, 20)]])
+    == ["NEAR 1", "NEAR 2"]
+}
+
+test "a swap doesn't draw other frames to the far end of the new tape" {
+  expect reads_of([
+    [at_minute("NEAR", 0), at_minute("FAR", 30)],
+    [at_minute("NEAR", 60), at_minute("X", 120)],
+    [at_minute("X", 121)],
+  ]) == ["NEAR 0", "X 120", "X 121"]
+}
+
+test "after a swap, the order has the fewest splices on its new tapes" {
+  expect reads_of([
+    [at_minute("NEAR", 0), at_minute("FAR", 30)],
+    [at_minute("NEAR", 60), at_minute("X", 0, 0, 20), at_minute("X", 1, 20)],
+    [at_minute("X", 2)],
+  ]) == ["NEAR 0", "NEAR 60", "X 2"]
+}
+
+test "when the search is cut short, a swap leaves no tape spare" {
+  for seed in 0..300 {
+    var rng = random.new(u64(seed))
+    copies = List.filled_by(20, number => {
+      Set.of(List.filled_by(3, _ => rng.below(12)))
+        .keys()
+        .map(tape => { at_minute(Id("T{tape}"), rng.below(10) * 20 + number) })
+    })
+
+    loaded = Set.of(reads_of(copies, Budget { cover: 0 }).map(it => Text(it.cut(' ').0)))
+    expect loaded.all(
+      tape => copies.any(own => own.all(it => it.tape == tape or not loaded.has(it.tape)))
+    )
+  }
+}

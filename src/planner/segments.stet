@@ -135,7 +135,7 @@ pub fn Segment.on_tapes(self, recordings: [Recording], tapes: Set<Id>) -> Segmen
 }
 
 // Returns the two as one segment, if a single copy can supply both or neither is available.
-fn Segment.followed_by(self, next: Segment) -> Segment? {
+pub fn Segment.followed_by(self, next: Segment) -> Segment? {
   require @frames.end == next.frames.start
   claim if result is some(both) {
     both.frames.start == @frames.start and both.frames.end == next.frames.end
