@@ -174,12 +174,12 @@ The proofs are about what the desk works out and saves. The steps on either side
 
 The quoted time is only tested, as is that the order has the fewest tapes. If an order's copy is later moved or recorded over, it still names the old place, with a warning.
 
-**Warnings** (src/warnings.stet). The desk finds exactly the frames that an order calls sound and reads from a place that's now marked damaged, and exactly those that are misplaced. It does so for each excerpt and tape, and for each read that an operator is shown. The order, timecodes and counts of the `warning` lines are only tested.
+**Warnings** (src/warnings.stet). The desk finds exactly the frames that an order calls sound and reads from a place that's now marked damaged, and exactly those that are misplaced. It does so for each excerpt and tape, and for each read that an operator is shown. The order, timecodes and counts of the `warning` lines are only tested, as is that `DONE` prints them.
 
 **Saved data** (src/state.stet and src/session.stet). No command can break these:
 - An order is never removed, nothing of it changes but its status, and saving one empties its owner's basket.
 - A new order is waiting, or done if it has no tapes. Its place in the queue never changes.
-- An order that's finished keeps just the warnings that it had at that moment, and they never change afterward.
+- An order that's finished keeps just the warnings that the desk finds for it at that moment. They never change afterward, and no order gets any at another time.
 - An order that's done or cancelled stays so. A taken one has to be released before it can be cancelled or go to another operator.
 - No operator comes to hold two orders, and no copies come to overlap on a tape. Both are proved of an archive that starts empty, or that already keeps the rule.
 - A program is never removed.
@@ -196,7 +196,7 @@ The limit of 50 and the count of the rest are only tested. While a disk is faili
 
 **Privacy** (src/privacy.stet). Other people's baskets, orders, statuses and kept warnings make no difference to the replies that you get, or to what your commands do to the catalog and to your own basket and orders.
 
-The exceptions are an operator's `QUEUE`, `TAPE`, `TAKE`, `DONE` and `RELEASE`, and the `MORE` of those lists. They may depend on which orders there are, and on each one's place in the queue, status, quoted time, tape list, the stretches of tape that it calls sound and those where its frames are misplaced. They depend on nothing else in an order or a basket. That they print no more than this page describes is only tested.
+The exceptions are an operator's `QUEUE`, `TAPE`, `TAKE`, `DONE` and `RELEASE`, and the `MORE` of those lists. They may depend on which orders there are, and on each one's place in the queue, status, quoted time, tape list and the stretches of tape that it calls sound. `TAKE` and `DONE` may also depend on the stretches where its frames are misplaced. They depend on nothing else in an order or a basket. That they print no more than this page describes is only tested.
 
 The privacy proof follows a hand-kept list of what each command calls, and that the desk makes just those calls is only tested. It doesn't cover how long a reply takes, panics, or the refusals of a desk that's busy or can't save.
 

@@ -5,6 +5,7 @@ import ./browse
 import ./catalog
 import ./checkout { Quote }
 import ./names { Id, OrderKey }
+import ./planner/plans { Plan }
 import ./protocol { BasketChange, Command, Correction, Listing }
 import ./reply { Refusal }
 import ./sheets
@@ -24,23 +25,35 @@ pub type Row =
 // A user, and someone else's row that they mustn't learn about.
 pub data Secret { user: User, owner: Text, row: Row } where owner != user.name
 
-// An operator may learn which orders there are, their progress, their times and tape lists, which
-// stretches of tape they call sound, and which are misplaced. A change to anything else leaves the
-// jobs as they were.
+// An operator may learn which orders there are, their progress, their times and tape lists, and
+// which stretches of tape they call sound. A change to anything else leaves the jobs as they were.
 spec fn Secret.changes_a_job(self, state: State) -> Bool {
   match @row {
     :basket(_) | :capture(..) => false
     :order(number, some(order)) => not (state.orders.row((@owner, number)) is some(saved)
       and saved.seconds == order.seconds
       and saved.plan.loads == order.plan.loads
-      and called_sound(saved.plan) == called_sound(order.plan)
-      and misplaced_sources(state, saved.plan) == misplaced_sources(state, order.plan))
+      and called_sound(saved.plan) == called_sound(order.plan))
     :order(_, none) | :progress(..) => true
   }
 }
 
 spec fn Secret.may_be_shown(self, state: State) -> Bool {
   @user.is_operator and @changes_a_job(state)
+}
+
+// TAKE and DONE may also show which stretches of tape are misplaced.
+spec fn Secret.may_be_warned_of(self, state: State) -> Bool {
+  @user.is_operator
+    and @row is :order(number, some(order))
+    and state.orders.row((@owner, number)) is some(saved)
+    and not are_misplaced_alike(state, saved.plan, order.plan)
+}
+
+spec fn are_misplaced_alike(state: State, a: Plan, b: Plan) -> Bool {
+  if misplaced_sources(state, a) returns ours {
+    if misplaced_sources(state, b) returns theirs { identical(ours, theirs) }
+  }
 }
 
 // All that a session may hold from earlier requests, and the time.
@@ -58,6 +71,7 @@ pub fn no_command_tells(
       and (command.is_for_operators()
         or command is :list(:tape(_))
         or command is :more and context.listing is :queue | :tape(_)))
+    or (secret.may_be_warned_of(old state) and command is :take_job(_) | :finish_job(_))
 
   match command {
     :list(listing) => by_listing(edit state, secret, listing, "")
@@ -185,7 +199,7 @@ fn by_cancelling(edit state: State, secret: Secret, number: Int) -> ProofOnly<Bo
 
 fn by_taking(edit state: State, secret: Secret, wanted: OrderKey?) -> ProofOnly<Bool>
     fails nothing {
-  claim result or secret.may_be_shown(old state)
+  claim result or secret.may_be_shown(old state) or secret.may_be_warned_of(old state)
 
   cannot_tell(edit state, secret, world => {
     key = tape_room.take_job(edit world, secret.user, wanted)
@@ -194,7 +208,7 @@ fn by_taking(edit state: State, secret: Secret, wanted: OrderKey?) -> ProofOnly<
 }
 
 fn by_finishing(edit state: State, secret: Secret, key: OrderKey) -> ProofOnly<Bool> fails nothing {
-  claim result or secret.may_be_shown(old state)
+  claim result or secret.may_be_shown(old state) or secret.may_be_warned_of(old state)
 
   cannot_tell(edit state, secret, world => tape_room.finish(edit world, secret.user, key))
 }

@@ -144,9 +144,11 @@ pub State is saved_state.Stored {
 
       proved require if before.has_one_job_each() { after.has_one_job_each() }
 
-      // An order that's finished keeps just the warnings that it had.
+      // An order that's finished keeps just the warnings that it had. By `captures_are_kept`, it
+      // has no row for them until then.
       proved require every key: OrderKey {
         if before.orders.row(key) is some(order)
+            and before.captures.row(key) is none
             and before.status_of(key) != :done
             and after.status_of(key) == :done {
           after.kept_warnings(key) == warnings.for_plan(before, order.plan)

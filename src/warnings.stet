@@ -78,10 +78,9 @@ fn for_clip(state: State, clip: Clip, fault: Fault) -> List<Spoiled> {
   }
 
   copies = copies_of(state, clip.excerpt.program)
-  tapes.filter_map(tape => {
-    stretches = spoiled_on(state, clip, copies, fault, tape)
-    if stretches.is_empty() { none } else { Spoiled { tape, stretches } }
-  })
+  tapes
+    .map(tape => Spoiled { tape, stretches: spoiled_on(state, clip, copies, fault, tape) })
+    .filter(found => not found.stretches.is_empty())
 }
 
 fn spoiled_on(state: State, clip: Clip, copies: [Recording], fault: Fault, tape: Id) -> List<Span> {
@@ -141,47 +140,60 @@ pub fn sound_sources(plan: Plan) -> List<Source> {
 pub fn misplaced_sources(state: State, plan: Plan) -> List<Source> {
   claim every tape: Id {
     every place: Int {
-      is_used(result, tape, place)
-        == any clip in plan.clips { is_misplaced_at(clip, state, tape, place) }
+      is_used(result, tape, place) == any clip in plan.clips {
+        any part in clip.parts {
+          is_misplaced_at(part, clip.excerpt.program, state, tape, place)
+        }
+      }
     }
   }
 
-  plan.clips.flat_map(clip => misplaced_sources_of(state, clip))
+  plan.clips.flat_map(clip => misplaced_in_clip(state, clip))
 }
 
-// The clip reads a frame from this place, and the catalog doesn't have that frame there.
-spec fn is_misplaced_at(clip: Clip, state: State, tape: Id, place: Int) -> Bool {
-  any part in clip.parts {
-    part.source is some(source)
-      and is_spoiled(
-        part,
-        clip.excerpt.program,
-        state,
-        :misplaced,
-        tape,
-        part.frames.start + (place - source.stretch.start),
-      )
-  }
+// The part reads a frame from this place, and the catalog doesn't have that frame there.
+spec fn is_misplaced_at(part: Part, program: Id, state: State, tape: Id, place: Int) -> Bool {
+  source = part.source else return false
+  frame = part.frames.start + (place - source.stretch.start)
+  is_spoiled(part, program, state, :misplaced, tape, frame)
 }
 
-fn misplaced_sources_of(state: State, clip: Clip) -> List<Source> {
+fn misplaced_in_clip(state: State, clip: Clip) -> List<Source> {
   claim every tape: Id {
     every place: Int {
-      is_used(result, tape, place) == is_misplaced_at(clip, state, tape, place)
+      is_used(result, tape, place) == any part in clip.parts {
+        is_misplaced_at(part, clip.excerpt.program, state, tape, place)
+      }
     }
   }
 
   copies = copies_of(state, clip.excerpt.program)
-  var found = List<Source>()
-  for part in clip.parts {
-    source = part.source else continue
-    shift = source.stretch.start - part.frames.start
-    found += misplaced_among(part.frames, source, copies).map(frames => {
-      Source { ..source, stretch: Span { start: frames.start + shift, end: frames.end + shift } }
-    })
+  clip.parts.flat_map(part => misplaced_in_part(part, copies))
+}
+
+fn misplaced_in_part(part: Part, copies: [Recording]) -> List<Source> {
+  claim every tape: Id {
+    every place: Int {
+      is_used(result, tape, place)
+        == (part.source is some(source)
+          and source.tape == tape
+          and 0 <= place - source.stretch.start < part.frames.size()
+          and not is_held(copies, tape, place, part.frames.start + (place - source.stretch.start)))
+    }
   }
 
-  found
+  source = part.source else return []
+  shift = source.stretch.start - part.frames.start
+  found = misplaced_among(part.frames, source, copies)
+  sources = found.map(frames => {
+    Source { ..source, stretch: Span { start: frames.start + shift, end: frames.end + shift } }
+  })
+
+  prove every place: Int {
+    is_used(sources, source.tape, place) == covers(found, place - shift)
+  }
+
+  sources
 }
 
 // The place is among these sources, which are the sound ones or the misplaced ones, and has the
@@ -202,7 +214,14 @@ pub fn for_reads(
 
   // DONE holds up everyone else, so each of 10,000 tapes can't look through all the sources.
   by_tape = sources.group_by(source => source.tape)
-  tape_list.map(load => for_load(state, load, fault, by_tape.get(load.tape) else []))
+  tape_list.map(load => {
+    own = by_tape.get(load.tape) else []
+    prove every place: Int {
+      is_used(own, load.tape, place) == is_used(sources, load.tape, place)
+    }
+
+    for_load(state, load, fault, own)
+  })
 }
 
 // Each read has just its places that are at fault, and no place is in two of its stretches.
@@ -263,7 +282,7 @@ fn frames_within(frames: Span, position: Frame, stretches: [Span]) -> List<Span>
 spec fn is_held(copies: [Recording], tape: Id, place: Int, frame: Int) -> Bool {
   any recording in copies {
     recording.tape == tape
-      and recording.frames.has(frame)
+      and recording.frames.start <= frame < recording.frames.end
       and place_on_tape(recording, frame) == place
   }
 }
