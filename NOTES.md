@@ -1,7 +1,7 @@
 # Notes
 
 ## Open questions about the spec
-- **Should `TAPE` show everybody's orders to people who aren't operators?** Its ticket says that it lists each waiting or taken order for the tape, but rule 7 keeps a `job` line from all but operators and the order's owner. The ticket doesn't name that rule, and none of its cases shows a researcher another's order, so the rule stands. So a researcher or an archivist can't tell from `TAPE` that nobody needs a tape, and has to ask an operator.
+None.
 
 ## Rules that must always hold
 1. Every frame that I ask for is in my order at the right place, or I'm told that it's unavailable. I'm told that only if no tape holds it.
@@ -51,6 +51,7 @@
 - The queue is in the order in which the orders were saved, whatever the clock said, and a released order keeps its place.
 - An order stays in the queue if its owner leaves the staff file, and stays taken if its holder does, until it's released.
 - `CONFIRM`, `TAKE`, `DONE` and `RELEASE` show the status that they gave the order, even if someone has changed it by the time of the reply.
+- `DONE` saves an order's warnings with its status, or neither. So while the desk's memory is full, it may refuse to finish an order that has warnings.
 - An operator's refusal doesn't say whether an order was done or cancelled.
 - A `FIND`, `SHOTS`, `COPIES`, `TAPE` or `ORDERS` that's refused, for whatever reason, leaves `MORE` with no list. Any other refusal, even of `QUEUE`, leaves it with the list that it had.
 - `AGAIN` marks all of an order's excerpts or none, whatever its status, and they get new numbers.
