@@ -154,7 +154,7 @@ If the reply to `CONFIRM` is lost, sign in again and look at `ORDERS`. Either th
 
 The quoted time is for one deck: two minutes to handle each tape, reading at the speed of play, and winding and rewinding at 40 times that. Winding is counted from 00:00:00:00, wherever a tape's timecode begins.
 
-If all that an order reads from one tape could be read from one other tape in less time, and with no more splices, the desk uses that one. Sound frames, the fewest tapes and the fewest splices come first, and the least total time isn't promised. The search for such swaps has a limit. It cuts the excerpts wherever a copy or a damaged stretch begins or ends, and stops trying tapes once it has looked at those pieces 200,000 times in all. Each round of swaps looks at every piece once, and again for each other tape that it tries for it. So only a basket that crosses thousands of copies or damaged stretches is likely to miss a swap, and its quote doesn't say so.
+If all that an order reads from one tape could be read from one other tape in less time, and with no more splices, the desk uses that one. Sound frames, the fewest tapes and the fewest splices come first, and the least total time isn't promised. The search for such swaps has a limit. It cuts the excerpts wherever a copy or a damaged stretch begins or ends, and stops trying tapes once it has looked at those pieces 200,000 times in all. Each round of swaps looks at every piece once, and again for each other tape that it tries for it. So only a basket that crosses a thousand or more copies and damaged stretches is likely to miss a swap, and its quote doesn't say so.
 
 A tape takes up to 1,000 damaged stretches. `CHECKOUT` refuses a basket whose excerpts, with their margins, cross over 12,000 copies and damaged stretches in all. On worn tapes even a single excerpt may do so, and the researcher then marks a shorter one.
 
