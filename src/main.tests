@@ -310,6 +310,32 @@ test "copies are listed by program and by tape" {
   })
 }
 
+test "a program's copies come a page at a time, in the order of their tapes' ids" {
+  with_server(() => {
+    catalog(["PROGRAM P 00:01:00 p"])
+    for number in 1..=51 { amend(["RECORD P 00:00:00 00:01:00 T{number} 00:00:00"]) }
+    lines = send("meera", "COPIES P").lines().map(line => Text(line))
+    for (at, tape) in [(0, "T1"), (1, "T10"), (49, "T8")] {
+      expect lines[at] == "copy P 00:00:00:00 00:01:00:00 on {tape} at 00:00:00:00"
+    }
+
+    expect lines[50..] == ["OK 50 listed, and MORE shows the next"]
+    expect send("meera", "MORE")
+      == "copy P 00:00:00:00 00:01:00:00 on T9 at 00:00:00:00\nOK 1 listed"
+    expect_refused("meera", "missing", ["MORE", "COPIES Q"])
+  })
+}
+
+test "an id has up to 40 letters, and a title up to 1,000 bytes" {
+  with_server(() => {
+    catalog(["PROGRAM {"A".repeat(40)} 00:01:00 p", "PROGRAM P 00:01:00 {"क".repeat(333)}x"])
+    expect_refused("meera", "usage", [
+      "PROGRAM {"A".repeat(41)} 00:01:00 p",
+      "PROGRAM P 00:01:00 {"क".repeat(334)}",
+    ])
+  })
+}
+
 test "damage marks are joined, and a repair cuts into them" {
   with_server(() => {
     catalog(archive)
@@ -454,6 +480,58 @@ test "a copy that's never read doesn't make an order slower" {
       tape 2 X
         read 2.1 00:00:00:00 00:02:00:00
       """
+  })
+}
+
+test "of two equal tapes, the same one is read, whichever was recorded first" {
+  with_server(() => {
+    catalog(["PROGRAM P 00:01:00 p"])
+    for tape in each(["A", "B"], ["B", "A"]) {
+      amend(["RECORD P 00:00:00 00:01:00 {tape} 00:10:00"])
+    }
+
+    sheet = place_order(["P 00:00:00 00:01:00"])
+    expect sheet.ends_with(": 1 excerpt from 1 tape in 00:03:32")
+    expect sheet.cut_text("\nexcerpt").0
+      == "status waiting\ntape 1 A\n  read 1.1 00:10:00:00 00:11:00:00"
+  })
+}
+
+test "excerpts that touch are spliced as one, so one may have a splice that it wouldn't alone" {
+  with_server(() => {
+    catalog([
+      "PROGRAM P 00:01:00 p",
+      "RECORD P 00:00:00 00:00:40 A 00:00:00",
+      "RECORD P 00:00:20 00:01:00 B 00:00:00",
+    ])
+    sheet = place_order(["P 00:00:00 00:00:30", "P 00:00:30 00:01:00"], "CHECKOUT 0")
+    expect sheet.ends_with(": 2 excerpts from 2 tapes in 00:05:03")
+    expect sheet.cut_text("\nOK ").0 == """
+      status waiting
+      tape 1 A
+        read 1.1 00:00:00:00 00:00:40:00
+      tape 2 B
+        read 2.1 00:00:20:00 00:00:40:00
+      excerpt 1 P 00:00:00:00 00:00:30:00 with margins 00:00:00:00 00:00:30:00
+        sound 00:00:00:00 00:00:30:00 from read 1.1 at +00:00:00:00
+      excerpt 2 P 00:00:30:00 00:01:00:00 with margins 00:00:30:00 00:01:00:00
+        sound 00:00:30:00 00:00:40:00 from read 1.1 at +00:00:30:00
+        sound 00:00:40:00 00:01:00:00 from read 2.1 at +00:00:00:00
+      """
+  })
+}
+
+test "the longest margin stops at the program's ends, and a repeated excerpt is read once" {
+  with_server(() => {
+    demo_catalog()
+    fill_basket(short_order + short_order)
+    expect send("asha", "CHECKOUT 86400") == """
+      excerpt 1 NEWS-850625 00:00:30:00 00:00:40:00 with margins 00:00:00:00 00:10:00:00
+      excerpt 2 NEWS-850625 00:00:30:00 00:00:40:00 with margins 00:00:00:00 00:10:00:00
+      OK quote: 2 excerpts from 1 tape in 00:12:17. CONFIRM orders it
+      """
+    expect send("asha", "CONFIRM").cut_text("\nexcerpt").0
+      == "status waiting\ntape 1 B-9\n  read 1.1 00:00:30:00 00:10:30:00"
   })
 }
 
@@ -1293,6 +1371,23 @@ test "orders are taken, released, done and cancelled, and a restart undoes none 
   })
 }
 
+test "an order stays queued and taken when its owner and its holder leave the staff" {
+  with_server(() => {
+    _ = take_short_order()
+    power_loss()
+    scenarios.write_file("staff", "tara 3 tara-0123456789abcdef\n")
+    start([])
+    connect("gone")
+    expect refusal("gone", "LOGIN {each("asha", "kiran")}-0123456789abcdef") == "login"
+    sign_in("later", "tara")
+    expect send("later", "QUEUE") == "job asha 1: 1 tape in 00:02:18 (taken by kiran)\nOK 1 listed"
+    expect refusal("later", "TAKE") == "missing"
+    expect send("later", "RELEASE asha 1").ends_with("(waiting)")
+    expect send("later", "TAKE").ends_with("(taken by tara)")
+    expect send("later", "DONE asha 1") == short_job_done
+  })
+}
+
 test "on a full disk, an operator still sees the queue and their order, and nothing changes" {
   with_server(() => {
     _ = three_orders()
@@ -1461,6 +1556,35 @@ test "a capture that was misplaced is warned of for good, though its copy is ent
       "warning excerpt 1 00:20:05:00 00:20:12:00 had 175 frames misplaced on U-102 when captured",
       "warning excerpt 2 00:28:48:00 00:29:00:00 had 300 frames misplaced on U-102 when captured",
     ]
+  })
+}
+
+test "an order keeps both kinds of warning, and a tape's marks outlast its copies" {
+  with_server(() => {
+    _ = take_short_order()
+    amend(["DAMAGE {b9_damage}", "UNRECORD B-9 00:00:30"])
+    expect send("kiran", "RELEASE asha 1") == "OK job asha 1: 1 tape in 00:02:18 (waiting)"
+    _ = send("tara", "TAKE")
+    expect send("tara", "DONE asha 1") == """
+      warning read 1.1 00:01:00:00 00:01:05:00 has 125 frames now damaged
+      warning read 1.1 00:00:58:00 00:01:12:00 has 350 frames now misplaced
+      OK job asha 1: 1 tape in 00:02:18 (done)
+      """
+
+    expect refusal("meera", "REPAIR {b9_damage}") == "missing"
+    amend(["RECORD NEWS-850625 00:00:00 00:10:00 B-9 00:00:30"])
+    expect send("meera", "TAPE B-9") == "{b9_copy}\ndamaged 00:01:00:00 00:01:05:00\nOK 2 listed"
+    expect warnings_of("asha", "ORDER 1") == [
+      was_damaged,
+      "warning excerpt 1 00:00:28:00 00:00:42:00 had 350 frames misplaced on B-9 when captured",
+      now_damaged,
+    ]
+
+    _ = send("asha", "AGAIN 1")
+    second = order_as("asha", [])
+    expect second.starts_with("status waiting\ntape 1 U-102\n")
+    expect second.ends_with(": 1 excerpt from 1 tape in 00:02:19")
+    expect send("asha", "ORDER 2") == second and not second.contains("warning")
   })
 }
 
