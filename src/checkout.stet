@@ -1,6 +1,6 @@
 // Quotes for a basket, and turns a quote into an order.
 import ./names { Id }
-import ./planner/plans { Holding, Job, Plan }
+import ./planner/plans { Basis, Holding, Plan }
 import ./planner/recordings { Recording }
 import ./promises { describes, has_its_damage, is_current, is_right }
 import ./reply { Refusal }
@@ -17,23 +17,23 @@ const max_intricacy = 12_000
 const max_orders_per_researcher = 100_000
 const max_lines_per_researcher = 1_000_000
 
-pub type Quote { job: Job, pub readonly plan: Plan }
-  claim plans.is_plan_for(@plan, @job)
+pub type Quote { basis: Basis, pub readonly plan: Plan }
+  claim plans.is_plan_for(@plan, @basis)
 
 pub fn quote(state: State, user: User, margin: Frame) -> Quote {
   claim if succeeds {
-    result.job.margin == margin and is_right(result.plan, state, user.name, margin)
+    result.basis.margin == margin and is_right(result.plan, state, user.name, margin)
   }
 
-  job = job_for(state, user, margin)
-  if job.excerpts.is_empty() { fail Refusal(:missing, "your basket is empty") }
-  if job.intricacy() > max_intricacy {
+  basis = basis_for(state, user, margin)
+  if basis.excerpts.is_empty() { fail Refusal(:missing, "your basket is empty") }
+  if basis.intricacy() > max_intricacy {
     fail Refusal(:full, "these excerpts cross too many copies and damaged stretches for one order")
   }
 
-  plan = plans.plan(job)
-  proof promises.current_job_gives_right_plan(plan, job, state, user.name)
-  Quote { job, plan }
+  plan = plans.plan(basis)
+  proof promises.current_basis_gives_right_plan(plan, basis, state, user.name)
+  Quote { basis, plan }
 }
 
 // Returns the order's number.
@@ -42,23 +42,24 @@ pub fn confirm(edit state: State, user: User, quoted: Quote, now: Moment) -> Int
   claim if succeeds {
     state.orders.row((user.name, result)) is some(order)
       and order.plan == quoted.plan
-      and is_right(order.plan, old state, user.name, quoted.job.margin)
+      and is_right(order.plan, old state, user.name, quoted.basis.margin)
   }
 
   if is_stale(quoted, state, user) {
     fail Refusal(:stale, "your basket or its tapes have changed since the quote, so CHECKOUT again")
   }
 
-  proof promises.current_job_gives_right_plan(quoted.plan, quoted.job, state, user.name)
+  proof promises.current_basis_gives_right_plan(quoted.plan, quoted.basis, state, user.name)
   issue(edit state, user, quoted.plan, now)
 }
 
-// This takes one program at a time, since two jobs with all their damage might not fit in memory.
+// This takes one program at a time, since a second basis with all its damage might not fit in
+// memory.
 fn is_stale(quoted: Quote, state: State, user: User) -> Bool {
-  claim result or is_current(quoted.job, state, user.name)
+  claim result or is_current(quoted.basis, state, user.name)
 
-  state.basket_of(user).excerpts != quoted.job.excerpts
-    or quoted.job.holdings.any((program, holding) => holding != holding_of(state, program))
+  state.basket_of(user).excerpts != quoted.basis.excerpts
+    or quoted.basis.holdings.any((program, holding) => holding != holding_of(state, program))
 }
 
 // Emptying the basket in the same change is what stops a second order.
@@ -82,13 +83,13 @@ fn issue(edit state: State, user: User, plan: Plan, now: Moment) -> Int {
   number
 }
 
-fn job_for(state: State, user: User, margin: Frame) -> Job {
+fn basis_for(state: State, user: User, margin: Frame) -> Basis {
   claim result.margin == margin and is_current(result, state, user.name)
 
   excerpts = state.basket_of(user).excerpts
   programs = Set.of(excerpts.map(excerpt => excerpt.program)).keys()
   holdings = Map.of_pairs(programs.map(program => (program, holding_of(state, program))))
-  Job { excerpts, margin, holdings }
+  Basis { excerpts, margin, holdings }
 }
 
 fn holding_of(state: State, program: Id) -> Holding {

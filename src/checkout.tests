@@ -5,11 +5,11 @@ import ./staff
 // Each excerpt is a whole program, in stretches on tapes of their own. All ids are the longest.
 fn plan_of(excerpt_count: Int, tapes_each: Int, damage_per_tape: Int) -> Plan {
   damage = List.filled_by(damage_per_tape, i => Span { start: 5 * i + 1, end: 5 * i + 2 })
-  var job = Job { excerpts: [], margin: 0, holdings: Map() }
+  var basis = Basis { excerpts: [], margin: 0, holdings: Map() }
   for number in 1..=excerpt_count {
     program = Id(number.zero_pad(40))
     length = max(tapes_each, 1) * 5_000
-    job.excerpts.push(Excerpt { number, program, frames: Span { start: 0, end: length } })
+    basis.excerpts.push(Excerpt { number, program, frames: Span { start: 0, end: length } })
     recordings = List.filled_by(tapes_each, i => Recording {
       tape: Id((number * 100 + i).zero_pad(40)),
       position: 0,
@@ -17,10 +17,10 @@ fn plan_of(excerpt_count: Int, tapes_each: Int, damage_per_tape: Int) -> Plan {
       damage,
     })
 
-    job.holdings[program] = Holding { length, recordings }
+    basis.holdings[program] = Holding { length, recordings }
   }
 
-  plans.plan(job)
+  plans.plan(basis)
 }
 
 data Encoded is bytes.Bytes { plan: Plan }

@@ -5,7 +5,7 @@ import ./excerpts { Excerpt }
 import ./names { Id }
 import ./planner/loads { is_loaded, is_read }
 import ./planner/parts { make_up, Part }
-import ./planner/plans { Clip, Holding, Job, Plan, reads_just_the_parts }
+import ./planner/plans { Basis, Clip, Holding, Plan, reads_just_the_parts }
 import ./planner/recordings { best_condition, condition_in, place_on_tape, Recording }
 import ./spans { covers }
 import ./state { State }
@@ -149,21 +149,26 @@ pub spec fn describes(holding: Holding, state: State, program: Id) -> Bool {
     }
 }
 
-pub spec fn is_current(job: Job, state: State, researcher: Text) -> Bool {
-  excerpts_of(state, researcher) == job.excerpts and every excerpt in job.excerpts {
-    job.holdings.get(excerpt.program) is some(holding)
+pub spec fn is_current(basis: Basis, state: State, researcher: Text) -> Bool {
+  excerpts_of(state, researcher) == basis.excerpts and every excerpt in basis.excerpts {
+    basis.holdings.get(excerpt.program) is some(holding)
       and describes(holding, state, excerpt.program)
   }
 }
 
-pub proof fn current_job_gives_right_plan(plan: Plan, job: Job, state: State, researcher: Text) {
-  require plans.is_plan_for(plan, job), is_current(job, state, researcher)
-  claim is_right(plan, state, researcher, job.margin)
+pub proof fn current_basis_gives_right_plan(
+  plan: Plan,
+  basis: Basis,
+  state: State,
+  researcher: Text,
+) {
+  require plans.is_plan_for(plan, basis), is_current(basis, state, researcher)
+  claim is_right(plan, state, researcher, basis.margin)
 
-  prove every i, excerpt in job.excerpts {
-    is_true_to(plan.clips[i], excerpt, job.margin, state)
+  prove every i, excerpt in basis.excerpts {
+    is_true_to(plan.clips[i], excerpt, basis.margin, state)
   } by {
-    if job.holdings.get(excerpt.program) is some(holding) {
+    if basis.holdings.get(excerpt.program) is some(holding) {
       prove every part in plan.clips[i].parts {
         every frame in part.frames.start..part.frames.end {
           supplies(part, state, excerpt.program, frame)
@@ -175,7 +180,7 @@ pub proof fn current_job_gives_right_plan(plan: Plan, job: Job, state: State, re
   }
 
   prove every load in plan.loads { needs_tape(plan, state, load.tape) } by {
-    vital_tape_is_needed(plan, job, state, load.tape)
+    vital_tape_is_needed(plan, basis, state, load.tape)
   }
 
   if state.has_copies_apart() { shared_reads_are_read_once(plan, state) }

@@ -16,7 +16,7 @@ import ./swaps { Draft, Piece, Survey }
 pub data Holding { length: Frame, recordings: List<Recording> }
 
 // All that a plan depends on. It has a holding for each excerpt's program.
-pub data Job { excerpts: List<Excerpt>, margin: Frame, holdings: Map<Id, Holding> }
+pub data Basis { excerpts: List<Excerpt>, margin: Frame, holdings: Map<Id, Holding> }
 
 // `frames` is the excerpt with its margins.
 pub data Clip { excerpt: Excerpt, frames: Span, parts: List<Part> }
@@ -31,10 +31,10 @@ pub data Budget { cover: Int = cover.usual_budget, swaps: Int = swaps.usual_budg
 // the frames that they share are read only once.
 data Range { program: Id, frames: Span, segments: List<Segment> }
 
-spec fn delivers(clip: Clip, excerpt: Excerpt, job: Job) -> Bool {
-  job.holdings.get(excerpt.program) is some(holding)
+spec fn delivers(clip: Clip, excerpt: Excerpt, basis: Basis) -> Bool {
+  basis.holdings.get(excerpt.program) is some(holding)
     and clip.excerpt == excerpt
-    and clip.frames == excerpt.with_margins(job.margin, holding.length)
+    and clip.frames == excerpt.with_margins(basis.margin, holding.length)
     and make_up(clip.parts, clip.frames.start, clip.frames.end)
     and every part in clip.parts { is_right(part, holding.recordings) }
 }
@@ -87,39 +87,39 @@ pub spec fn depends_on(tape: Id, loads: [Load], recordings: [Recording], frame: 
   }
 }
 
-pub spec fn is_vital(tape: Id, plan: Plan, job: Job) -> Bool {
+pub spec fn is_vital(tape: Id, plan: Plan, basis: Basis) -> Bool {
   any clip in plan.clips {
-    job.holdings.get(clip.excerpt.program) is some(holding)
+    basis.holdings.get(clip.excerpt.program) is some(holding)
       and any frame in clip.frames.start..clip.frames.end {
         depends_on(tape, plan.loads, holding.recordings, frame)
       }
   }
 }
 
-pub spec fn is_plan_for(plan: Plan, job: Job) -> Bool {
-  plan.clips.size == job.excerpts.size
-    and every i, excerpt in job.excerpts { delivers(plan.clips[i], excerpt, job) }
+pub spec fn is_plan_for(plan: Plan, basis: Basis) -> Bool {
+  plan.clips.size == basis.excerpts.size
+    and every i, excerpt in basis.excerpts { delivers(plan.clips[i], excerpt, basis) }
     and reads_just_the_parts(plan)
     and shares_reads(plan.clips)
-    and every load in plan.loads { is_vital(load.tape, plan, job) }
+    and every load in plan.loads { is_vital(load.tape, plan, basis) }
 }
 
-pub fn plan(job: Job, budget: Budget = Budget {}) -> Plan {
-  claim is_plan_for(result, job)
+pub fn plan(basis: Basis, budget: Budget = Budget {}) -> Plan {
+  claim is_plan_for(result, basis)
   claim every clip in result.clips { omits_nothing(clip) }
 
-  surveyed = job.survey()
-  (tapes, pieces, has_fewest_tapes) = job.choose_tapes(surveyed, budget)
-  ranges = List.filled_by(surveyed.size, at => job.settle(surveyed[at], tapes, pieces[at]))
-  clips = job.excerpts.map(excerpt => job.clip(excerpt, ranges))
-  proof clips_of_ranges_share_reads(clips, ranges, job)
+  surveyed = basis.survey()
+  (tapes, pieces, has_fewest_tapes) = basis.choose_tapes(surveyed, budget)
+  ranges = List.filled_by(surveyed.size, at => basis.settle(surveyed[at], tapes, pieces[at]))
+  clips = basis.excerpts.map(excerpt => basis.clip(excerpt, ranges))
+  proof clips_of_ranges_share_reads(clips, ranges, basis)
   found = Plan { loads: loads.for_sources(sources_of(clips)), clips, has_fewest_tapes }
-  proof only_chosen_tapes_are_loaded(found, ranges, tapes, job)
-  prove every load in found.loads { is_vital(load.tape, found, job) } by {
+  proof only_chosen_tapes_are_loaded(found, ranges, tapes, basis)
+  prove every load in found.loads { is_vital(load.tape, found, basis) } by {
     prove every range in surveyed {
-      if is_only_choice(load.tape, tapes, range, job) { is_vital(load.tape, found, job) }
+      if is_only_choice(load.tape, tapes, range, basis) { is_vital(load.tape, found, basis) }
     } by {
-      only_choice_is_vital(load.tape, tapes, range, found, job)
+      only_choice_is_vital(load.tape, tapes, range, found, basis)
     }
   }
 
@@ -134,22 +134,22 @@ pub fn Plan.lines(self) -> Int {
 }
 
 // Counts the copies and damaged stretches that each clip crosses, which is what planning costs.
-pub fn Job.intricacy(self) -> Int {
+pub fn Basis.intricacy(self) -> Int {
   @excerpts.sum(excerpt => {
     frames = @with_margins(excerpt)
     @holding(excerpt.program).recordings.sum(recording => recording.crossings(frames))
   })
 }
 
-fn Job.holding(self, program: Id) -> read Holding {
-  @holdings.get(program) else panic("a job has a holding for each excerpt's program")
+fn Basis.holding(self, program: Id) -> read Holding {
+  @holdings.get(program) else panic("a basis has a holding for each excerpt's program")
 }
 
-fn Job.with_margins(self, excerpt: Excerpt) -> Span {
+fn Basis.with_margins(self, excerpt: Excerpt) -> Span {
   excerpt.with_margins(@margin, @holding(excerpt.program).length)
 }
 
-fn Job.survey(self) -> List<Range> {
+fn Basis.survey(self) -> List<Range> {
   claim every range in result { is_surveyed(range, self) and is_fully_listed(range, self) }
   claim are_apart(result)
 
@@ -173,7 +173,7 @@ fn Job.survey(self) -> List<Range> {
 
 // Returns the tapes to use, each range's pieces on them, and whether they're known to be the
 // fewest.
-fn Job.choose_tapes(self, ranges: [Range], budget: Budget) -> (Set<Id>, List<List<Piece>>, Bool) {
+fn Basis.choose_tapes(self, ranges: [Range], budget: Budget) -> (Set<Id>, List<List<Piece>>, Bool) {
   claim every tape in result.0 {
     any range in ranges { is_only_choice(tape, result.0, range, self) }
   }
@@ -238,7 +238,7 @@ fn need_for(segment: Segment, copies: [Recording], numbers: Map<Id, Tape>) -> Ne
 }
 
 // Lists the tapes that could be of use, beginning with those that would be wound the least.
-fn Job.tapes_by_winding(self, ranges: [Range]) -> List<Id> {
+fn Basis.tapes_by_winding(self, ranges: [Range]) -> List<Id> {
   claim every j in 0..result.size {
     every i in 0..j { result[i] != result[j] }
   }
@@ -259,7 +259,7 @@ fn Job.tapes_by_winding(self, ranges: [Range]) -> List<Id> {
   reach.keys().sorted_by(tape => reach[tape])
 }
 
-fn Job.settle(self, range: Range, tapes: Set<Id>, pieces: [Piece]) -> Range {
+fn Basis.settle(self, range: Range, tapes: Set<Id>, pieces: [Piece]) -> Range {
   proved require is_surveyed(range, self)
   claim is_surveyed(result, self) and is_settled(result, self, tapes)
   claim result.program == range.program and result.frames == range.frames
@@ -269,7 +269,7 @@ fn Job.settle(self, range: Range, tapes: Set<Id>, pieces: [Piece]) -> Range {
   Range { program: range.program, frames: range.frames, segments: settled }
 }
 
-fn Job.clip(self, excerpt: Excerpt, ranges: [Range]) -> Clip {
+fn Basis.clip(self, excerpt: Excerpt, ranges: [Range]) -> Clip {
   proved require every range in ranges { is_surveyed(range, self) }
   claim delivers(result, excerpt, self) and omits_nothing(result)
   claim any range in ranges { is_within(result, range, self) }

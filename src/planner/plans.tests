@@ -8,7 +8,7 @@ const programs: List<Id> = ["A", "B", "C"]
 // What one frame of tape holds.
 data Cell { program: Id, frame: Int, is_damaged: Bool }
 
-data Archive { job: Job, cells: Map<(Id, Int), Cell> }
+data Archive { basis: Basis, cells: Map<(Id, Int), Cell> }
 
 fn random_span(edit rng: random.Rng, limit: Int, longest: Int) -> Span {
   start = rng.below(limit)
@@ -47,7 +47,7 @@ fn random_archive(seed: u64) -> Archive {
     }
   })
 
-  Archive { job: Job { excerpts, margin: rng.below(4), holdings }, cells }
+  Archive { basis: Basis { excerpts, margin: rng.below(4), holdings }, cells }
 }
 
 // Returns the tapes that may supply a frame, and whether it's damaged on all of them.
@@ -59,10 +59,10 @@ fn Archive.suppliers(self, program: Id, frame: Int) -> (List<Id>, Bool) {
 
 fn Archive.check(self, found: Plan) {
   var wanted = Map<(Id, Int), List<Id>>()
-  expect found.clips.map(clip => clip.excerpt) == @job.excerpts
+  expect found.clips.map(clip => clip.excerpt) == @basis.excerpts
   for clip in found.clips {
     program = clip.excerpt.program
-    var frame = max(clip.excerpt.frames.start - @job.margin, 0)
+    var frame = max(clip.excerpt.frames.start - @basis.margin, 0)
     for part in clip.parts {
       expect part.frames.start == frame
       for offset in 0..part.frames.size() {
@@ -80,7 +80,7 @@ fn Archive.check(self, found: Plan) {
       }
     }
 
-    expect frame == min(clip.excerpt.frames.end + @job.margin, length)
+    expect frame == min(clip.excerpt.frames.end + @basis.margin, length)
   }
 
   // Each wanted frame is read exactly once, and nothing else is.
@@ -107,14 +107,14 @@ fn fewest_by_trial(needs: [List<Id>], chosen: List<Id>, next: Int) -> Int {
 test "a plan reads each wanted frame once, from its best copy, on the fewest tapes" {
   for seed in 0..1_000 {
     archive = random_archive(u64(seed))
-    archive.check(plan(archive.job))
+    archive.check(plan(archive.basis))
   }
 }
 
 fn plan_whole_program(copies: List<Recording>) -> Plan {
   frames = Span { start: 0, end: length }
   holdings = Map.of_pairs([(programs[0], Holding { length, recordings: copies })])
-  plan(Job { excerpts: [Excerpt { number: 1, program: "A", frames }], margin: 0, holdings })
+  plan(Basis { excerpts: [Excerpt { number: 1, program: "A", frames }], margin: 0, holdings })
 }
 
 test "of two tapes that would do, the one with less winding is loaded" {
@@ -170,14 +170,14 @@ fn at_minute(tape: Id, minute: Int, start: Frame = 0, end: Frame = length) -> Re
 
 // Plans the whole of one program for each list of copies, and returns each read's tape and minute.
 fn reads_of(copies: List<List<Recording>>, budget: Budget = Budget {}) -> List<Text> {
-  var job = Job { excerpts: [], margin: 0, holdings: Map() }
+  var basis = Basis { excerpts: [], margin: 0, holdings: Map() }
   for number, recordings in copies {
     program = Id("P{number}")
-    job.excerpts.push(Excerpt { number, program, frames: Span { start: 0, end: length } })
-    job.holdings[program] = Holding { length, recordings }
+    basis.excerpts.push(Excerpt { number, program, frames: Span { start: 0, end: length } })
+    basis.holdings[program] = Holding { length, recordings }
   }
 
-  plan(job, budget).loads.flat_map(load => load.reads.map(it => "{load.tape} {it.start / 1_500}"))
+  plan(basis, budget).loads.flat_map(load => load.reads.map(it => "{load.tape} {it.start / 1_500}"))
 }
 
 // FAR is chosen for a program with these other copies, since NEAR has a distant copy of a second

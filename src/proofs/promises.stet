@@ -1,4 +1,4 @@
-// The lemmas behind `current_job_gives_right_plan`.
+// The lemmas behind `current_basis_gives_right_plan`.
 part of promises
 
 proof fn shared_reads_are_read_once(plan: Plan, state: State) {
@@ -75,10 +75,10 @@ proof fn best_is_catalogs_best(holding: Holding, state: State, program: Id, fram
   }
 }
 
-proof fn vital_tape_is_needed(plan: Plan, job: Job, state: State, tape: Id) {
-  require plans.is_vital(tape, plan, job)
+proof fn vital_tape_is_needed(plan: Plan, basis: Basis, state: State, tape: Id) {
+  require plans.is_vital(tape, plan, basis)
   require every clip in plan.clips {
-    job.holdings.get(clip.excerpt.program) is some(holding)
+    basis.holdings.get(clip.excerpt.program) is some(holding)
       and describes(holding, state, clip.excerpt.program)
   }
 
@@ -86,13 +86,13 @@ proof fn vital_tape_is_needed(plan: Plan, job: Job, state: State, tape: Id) {
 
   prove every clip in plan.clips {
     every frame in clip.frames.start..clip.frames.end {
-      if job.holdings.get(clip.excerpt.program) is some(holding)
+      if basis.holdings.get(clip.excerpt.program) is some(holding)
           and plans.depends_on(tape, plan.loads, holding.recordings, frame) {
         is_worse_elsewhere(plan, state, tape, clip.excerpt.program, frame)
       }
     }
   } by {
-    if job.holdings.get(clip.excerpt.program) is some(holding) {
+    if basis.holdings.get(clip.excerpt.program) is some(holding) {
       best_is_catalogs_best(holding, state, clip.excerpt.program, frame)
     }
   }
