@@ -1,8 +1,10 @@
 // The parts that an excerpt is reassembled from.
 import /src/names { Id }
 import /src/spans { Span }
+import ./ranges { Range }
 import ./recordings { best_condition, Condition, condition_in, place_on_tape, Recording }
-import ./segments { is_best, run_between, Segment }
+import ./segments { is_best, Segment }
+import ./swaps
 
 // `stretch` is in the tape's timecode.
 pub data Source { tape: Id, stretch: Span, is_damaged: Bool }
@@ -57,31 +59,29 @@ pub spec fn agree(first: Part, second: Part) -> Bool {
   }
 }
 
-// Returns the parts for `wanted`, out of the segments of a range that contains it.
-pub fn cut(segments: [Segment], recordings: [Recording], range: Span, wanted: Span) -> List<Part> {
-  require range.contains(wanted)
-  proved require run_between(segments, range.start, range.end)
-  proved require every segment in segments { is_best(segment, recordings) }
+// Returns the parts for `wanted`, out of a range that contains it.
+pub fn cut(range: Range, wanted: Span) -> List<Part> {
+  require range.frames.contains(wanted)
   claim make_up(result, wanted.start, wanted.end)
-  claim every part in result { is_right(part, recordings) }
+  claim every part in result { is_right(part, range.recordings) }
   claim every part in result {
-    any segment in segments { is_cut_from(part, segment, recordings) }
+    any segment in range.segments { is_cut_from(part, segment, range.recordings) }
   }
 
   var parts = List<Part>(), start = wanted.start
-  for at, segment in segments {
+  for at, segment in range.segments {
     invariant start
       == (if at == 0 {
         wanted.start
       } else {
-        segments[at - 1].frames.end.clamp(wanted.start, wanted.end)
+        range.segments[at - 1].frames.end.clamp(wanted.start, wanted.end)
       })
 
     invariant make_up(parts, wanted.start, start)
 
     end = min(segment.frames.end, wanted.end)
     if start < end {
-      parts.push(part_of(segment, recordings, Span { start, end }))
+      parts.push(part_of(segment, range.recordings, Span { start, end }))
       start = end
     }
   }
@@ -114,10 +114,11 @@ test "an excerpt stays on one copy while it can, and uses only the chosen tapes"
     },
     Recording { tape: "C", position: 0, frames: Span { start: 0, end: 25 } },
   ]
-  range = Span { start: 0, end: 50 }
-  settled =
-    segments.settle(segments.survey(copies, range), copies, Set.of([Id("A"), Id("B")]), range)
-  expect cut(settled, copies, range, Span { start: 5, end: 40 }) == [
+  ranges = [Range("P", Span { start: 0, end: 50 }, copies)]
+  tapes = Set.of([Id("A"), Id("B")])
+  var draft = swaps.Draft(ranges, 0)
+  draft.settle(tapes)
+  expect cut(ranges[0].settle(tapes, draft.pieces[0]), Span { start: 5, end: 40 }) == [
     Part {
       frames: Span { start: 5, end: 25 },
       source: Source { tape: "B", stretch: Span { start: 205, end: 225 }, is_damaged: false },

@@ -8,9 +8,10 @@ import /src/timecode { Frame }
 import ./cover { Need, Tape }
 import ./loads { are_distinct, is_loaded, is_read, Load }
 import ./parts { agree, is_cut_from, is_right, make_up, Part, Source }
+import ./ranges { is_fully_listed, is_only_choice, is_read_from, Range }
 import ./recordings { best_condition, condition_in, Recording }
-import ./segments { has_every_choice, is_best, is_on, run_between, Segment }
-import ./swaps { Draft, Piece, Survey }
+import ./segments { Segment }
+import ./swaps { Draft, Piece }
 
 // What the archive has of one program.
 pub data Holding { length: Frame, recordings: List<Recording> }
@@ -26,10 +27,6 @@ pub data Plan { loads: List<Load>, clips: List<Clip>, has_fewest_tapes: Bool }
 
 // Bounds the search for fewer tapes, and then the one for quicker tapes.
 pub data Budget { cover: Int = cover.usual_budget, swaps: Int = swaps.usual_budget }
-
-// A range of a program that one or more overlapping clips cover. It's planned as a whole, so that
-// the frames that they share are read only once.
-data Range { program: Id, frames: Span, segments: List<Segment> }
 
 spec fn delivers(clip: Clip, excerpt: Excerpt, basis: Basis) -> Bool {
   basis.holdings.get(excerpt.program) is some(holding)
@@ -109,15 +106,15 @@ pub fn plan(basis: Basis, budget: Budget = Budget {}) -> Plan {
   claim every clip in result.clips { omits_nothing(clip) }
 
   surveyed = basis.survey()
-  (tapes, pieces, has_fewest_tapes) = basis.choose_tapes(surveyed, budget)
-  ranges = List.filled_by(surveyed.size, at => basis.settle(surveyed[at], tapes, pieces[at]))
+  (tapes, pieces, has_fewest_tapes) = choose_tapes(surveyed, budget)
+  ranges = List.filled_by(surveyed.size, at => surveyed[at].settle(tapes, pieces[at]))
   clips = basis.excerpts.map(excerpt => basis.clip(excerpt, ranges))
-  proof clips_of_ranges_share_reads(clips, ranges, basis)
+  proof clips_of_ranges_share_reads(clips, ranges)
   found = Plan { loads: loads.for_sources(sources_of(clips)), clips, has_fewest_tapes }
-  proof only_chosen_tapes_are_loaded(found, ranges, tapes, basis)
+  proof only_chosen_tapes_are_loaded(found, ranges, tapes)
   prove every load in found.loads { is_vital(load.tape, found, basis) } by {
     prove every range in surveyed {
-      if is_only_choice(load.tape, tapes, range, basis) { is_vital(load.tape, found, basis) }
+      if is_only_choice(load.tape, tapes, range) { is_vital(load.tape, found, basis) }
     } by {
       only_choice_is_vital(load.tape, tapes, range, found, basis)
     }
@@ -150,7 +147,10 @@ fn Basis.with_margins(self, excerpt: Excerpt) -> Span {
 }
 
 fn Basis.survey(self) -> List<Range> {
-  claim every range in result { is_surveyed(range, self) and is_fully_listed(range, self) }
+  claim every range in result {
+    is_range_of(range, self) and is_all_wanted(range, self) and is_fully_listed(range)
+  }
+
   claim are_apart(result)
 
   var ranges = List<Range>()
@@ -163,9 +163,7 @@ fn Basis.survey(self) -> List<Range> {
       if spans.covers(joined, frame) { is_wanted(self, program, frame) }
     }
 
-    for frames in joined {
-      ranges.push(Range { program, frames, segments: segments.survey(holding.recordings, frames) })
-    }
+    for frames in joined { ranges.push(Range(program, frames, holding.recordings)) }
   }
 
   ranges
@@ -173,24 +171,24 @@ fn Basis.survey(self) -> List<Range> {
 
 // Returns the tapes to use, each range's pieces on them, and whether they're known to be the
 // fewest.
-fn Basis.choose_tapes(self, ranges: [Range], budget: Budget) -> (Set<Id>, List<List<Piece>>, Bool) {
+fn choose_tapes(ranges: [Range], budget: Budget) -> (Set<Id>, List<List<Piece>>, Bool) {
   claim every tape in result.0 {
-    any range in ranges { is_only_choice(tape, result.0, range, self) }
+    any range in ranges { is_only_choice(tape, result.0, range) }
   }
 
-  tapes = @tapes_by_winding(ranges)
+  tapes = tapes_by_winding(ranges)
   numbers = Map.of_pairs(List.filled_by(tapes.size, number => (tapes[number], Tape(number))))
   prove every number, tape in tapes { numbers.get(tape) == number }
   var needs = List<Need>()
   for range in ranges {
     invariant every need in needs {
-      any other in ranges { is_need_of(need, other, numbers, self) }
+      any other in ranges { is_need_of(need, other, numbers) }
     }
 
-    copies = @holding(range.program).recordings
+    copies = range.recordings
     for segment in range.segments {
       invariant every need in needs {
-        any other in ranges { is_need_of(need, other, numbers, self) }
+        any other in ranges { is_need_of(need, other, numbers) }
       }
 
       if segment.condition != :unavailable { needs.push(need_for(segment, copies, numbers)) }
@@ -198,13 +196,7 @@ fn Basis.choose_tapes(self, ranges: [Range], budget: Budget) -> (Set<Id>, List<L
   }
 
   found = cover.fewest_tapes(needs, budget.cover)
-  surveys = ranges.map(range => Survey {
-    frames: range.frames,
-    segments: range.segments,
-    copies: @holding(range.program).recordings,
-  })
-
-  var chosen = found.tapes, draft = Draft(surveys, budget.swaps)
+  var chosen = found.tapes, draft = Draft(ranges, budget.swaps)
   loop {
     invariant every tape in chosen { cover.is_vital(tape, chosen, needs) }
 
@@ -221,9 +213,9 @@ fn Basis.choose_tapes(self, ranges: [Range], budget: Budget) -> (Set<Id>, List<L
   }
 
   prove every id in ids {
-    any range in ranges { is_only_choice(id, ids, range, self) }
+    any range in ranges { is_only_choice(id, ids, range) }
   } by {
-    vital_tape_is_only_choice(id, ids, chosen, tapes, numbers, needs, ranges, self)
+    vital_tape_is_only_choice(id, ids, chosen, tapes, numbers, needs, ranges)
   }
 
   (ids, draft.pieces, found.is_fewest)
@@ -238,14 +230,14 @@ fn need_for(segment: Segment, copies: [Recording], numbers: Map<Id, Tape>) -> Ne
 }
 
 // Lists the tapes that could be of use, beginning with those that would be wound the least.
-fn Basis.tapes_by_winding(self, ranges: [Range]) -> List<Id> {
+fn tapes_by_winding(ranges: [Range]) -> List<Id> {
   claim every j in 0..result.size {
     every i in 0..j { result[i] != result[j] }
   }
 
   var reach = Map<Id, Int>()
   for range in ranges {
-    copies = @holding(range.program).recordings
+    copies = range.recordings
     repeats = segments.repeats(range.segments, copies)
     for segment in range.segments {
       for choice in segment.choices {
@@ -259,26 +251,16 @@ fn Basis.tapes_by_winding(self, ranges: [Range]) -> List<Id> {
   reach.keys().sorted_by(tape => reach[tape])
 }
 
-fn Basis.settle(self, range: Range, tapes: Set<Id>, pieces: [Piece]) -> Range {
-  proved require is_surveyed(range, self)
-  claim is_surveyed(result, self) and is_settled(result, self, tapes)
-  claim result.program == range.program and result.frames == range.frames
-
-  narrowed = range.segments.map(segment => swaps.narrow(segment, pieces))
-  settled = segments.settle(narrowed, @holding(range.program).recordings, tapes, range.frames)
-  Range { program: range.program, frames: range.frames, segments: settled }
-}
-
 fn Basis.clip(self, excerpt: Excerpt, ranges: [Range]) -> Clip {
-  proved require every range in ranges { is_surveyed(range, self) }
+  proved require every range in ranges { is_range_of(range, self) }
   claim delivers(result, excerpt, self) and omits_nothing(result)
-  claim any range in ranges { is_within(result, range, self) }
+  claim any range in ranges { is_within(result, range) }
 
   frames = @with_margins(excerpt)
   range = ranges.first_where(it => it.program == excerpt.program and it.frames.contains(frames))
     else panic("each clip is inside a range")
 
-  found = parts.cut(range.segments, @holding(excerpt.program).recordings, range.frames, frames)
+  found = parts.cut(range, frames)
   prove every frame in frames.start..frames.end {
     any part in found { part.frames.has(frame) }
   } by {

@@ -3,22 +3,20 @@
 import /src/names { Id }
 import /src/spans { Span }
 import ./loads
+import ./ranges { Range }
 import ./recordings { Recording }
 import ./segments { Segment }
 
 // How many times a segment may be looked at. README.md gives this limit.
 pub const usual_budget = 200_000
 
-// The segments of one range, and the copies that are their choices.
-pub data Survey { frames: Span, segments: [Segment], copies: [Recording] }
-
 // Frames of the range at this index, which are read from one of its copies with no splice.
 pub data Piece { range: Size, frames: Span, supplier: Size }
 
 // `pieces` has a list for each range, which runs forward and leaves out what's unavailable.
-pub type Draft { ranges: [Survey], budget: Int, pub readonly pieces: List<List<Piece>> }
+pub type Draft { ranges: [Range], budget: Int, pub readonly pieces: List<List<Piece>> }
 
-pub fn Draft.new(ranges: [Survey], budget: Int) -> Draft {
+pub fn Draft.new(ranges: [Range], budget: Int) -> Draft {
   Draft { ranges, budget, pieces: List.filled(ranges.size, []) }
 }
 
@@ -80,7 +78,7 @@ fn Draft.quicker(edit self, share: [Piece], loaded: Set<Id>) -> List<Piece>? {
 
 // The tapes that have this piece's first frame, beginning with the one where it's nearest.
 fn Draft.rivals(self, piece: Piece) -> List<Id> {
-  copies = @ranges[piece.range].copies
+  copies = @ranges[piece.range].recordings
   choices =
     @ranges[piece.range].within(piece.frames)[0].choices.sorted_by(choice => copies[choice].shift())
   Set.of(choices.map(choice => copies[choice].tape)).keys()
@@ -95,11 +93,11 @@ fn Draft.route(
 ) -> List<Piece>? {
   var joined = List<(Size, Segment)>()
   for (range, frames) in wanted {
-    survey = @ranges[range]
-    for segment in survey.within(frames) {
+    recordings = @ranges[range].recordings
+    for segment in @ranges[range].within(frames) {
       if segment.condition == :unavailable { continue }
       @budget -= 1
-      choices = segment.choices.filter(choice => allows(survey.copies[choice], segment.frames))
+      choices = segment.choices.filter(choice => allows(recordings[choice], segment.frames))
       if choices.is_empty() { return none }
       next = Segment { frames: segment.frames, condition: segment.condition, choices }
       if joined.last() is some((last_range, last))
@@ -113,7 +111,7 @@ fn Draft.route(
   }
 
   joined.map(((range, segment)) => {
-    supplier = segment.supplier(@ranges[range].copies) else panic("each segment has a choice")
+    supplier = segment.supplier(@ranges[range].recordings) else panic("each segment has a choice")
     Piece { range, frames: segment.frames, supplier }
   })
 }
@@ -124,12 +122,7 @@ fn Draft.seconds(self, share: [Piece], played: Int) -> Int {
 }
 
 fn Draft.copy_of(self, piece: Piece) -> read Recording {
-  @ranges[piece.range].copies[piece.supplier]
-}
-
-fn Survey.within(self, frames: Span) -> [Segment] {
-  start = @segments.partition_point(segment => segment.frames.start < frames.start)
-  @segments[start..@segments.partition_point(segment => segment.frames.start < frames.end)]
+  @ranges[piece.range].recordings[piece.supplier]
 }
 
 // Leaves a segment with just the choice that its piece is read from.

@@ -2,10 +2,9 @@
 // plan's claims.
 part of plans
 
-spec fn is_surveyed(range: Range, basis: Basis) -> Bool {
-  basis.holdings.get(range.program) is some(holding)
-    and run_between(range.segments, range.frames.start, range.frames.end)
-    and every segment in range.segments { is_best(segment, holding.recordings) }
+// The range was surveyed against the copies that the basis has for its program.
+spec fn is_range_of(range: Range, basis: Basis) -> Bool {
+  basis.holdings.get(range.program) is some(holding) and range.recordings == holding.recordings
 }
 
 spec fn is_wanted(basis: Basis, program: Id, frame: Int) -> Bool {
@@ -14,28 +13,8 @@ spec fn is_wanted(basis: Basis, program: Id, frame: Int) -> Bool {
   }
 }
 
-// Each segment is wanted, and lists all the copies that could supply it.
-spec fn is_fully_listed(range: Range, basis: Basis) -> Bool {
-  basis.holdings.get(range.program) is some(holding) and every segment in range.segments {
-    is_wanted(basis, range.program, segment.frames.start)
-      and has_every_choice(segment, holding.recordings)
-  }
-}
-
-spec fn is_settled(range: Range, basis: Basis, tapes: Set<Id>) -> Bool {
-  basis.holdings.get(range.program) is some(holding)
-    and every segment in range.segments { is_on(segment, holding.recordings, tapes) }
-}
-
-// Of the chosen tapes, only this one can supply some segment.
-spec fn is_only_choice(tape: Id, chosen: Set<Id>, range: Range, basis: Basis) -> Bool {
-  basis.holdings.get(range.program) is some(holding) and any segment in range.segments {
-    segment.condition != :unavailable and every choice in segment.choices {
-      if holding.recordings.get(choice) is some(recording) and chosen.has(recording.tape) {
-        recording.tape == tape
-      }
-    }
-  }
+spec fn is_all_wanted(range: Range, basis: Basis) -> Bool {
+  every segment in range.segments { is_wanted(basis, range.program, segment.frames.start) }
 }
 
 spec fn are_apart(ranges: [Range]) -> Bool {
@@ -46,14 +25,12 @@ spec fn are_apart(ranges: [Range]) -> Bool {
   }
 }
 
-spec fn is_within(clip: Clip, range: Range, basis: Basis) -> Bool {
-  range.program == clip.excerpt.program
-    and basis.holdings.get(range.program) is some(holding)
-    and every part in clip.parts {
-      range.frames.start <= part.frames.start
-        and part.frames.end <= range.frames.end
-        and any segment in range.segments { is_cut_from(part, segment, holding.recordings) }
-    }
+spec fn is_within(clip: Clip, range: Range) -> Bool {
+  range.program == clip.excerpt.program and every part in clip.parts {
+    range.frames.start <= part.frames.start
+      and part.frames.end <= range.frames.end
+      and any segment in range.segments { is_cut_from(part, segment, range.recordings) }
+  }
 }
 
 spec fn lists_choices(
@@ -69,18 +46,18 @@ spec fn lists_choices(
   }
 }
 
-spec fn is_need_of(need: Need, range: Range, numbers: Map<Id, Tape>, basis: Basis) -> Bool {
-  basis.holdings.get(range.program) is some(holding) and any segment in range.segments {
-    segment.condition != :unavailable and lists_choices(need, segment, holding.recordings, numbers)
+spec fn is_need_of(need: Need, range: Range, numbers: Map<Id, Tape>) -> Bool {
+  any segment in range.segments {
+    segment.condition != :unavailable and lists_choices(need, segment, range.recordings, numbers)
   }
 }
 
 // ## Lemmas
 
-proof fn clips_of_ranges_share_reads(clips: [Clip], ranges: [Range], basis: Basis) {
-  require are_apart(ranges), every range in ranges { is_surveyed(range, basis) }
+proof fn clips_of_ranges_share_reads(clips: [Clip], ranges: [Range]) {
+  require are_apart(ranges)
   require every clip in clips {
-    any range in ranges { is_within(clip, range, basis) }
+    any range in ranges { is_within(clip, range) }
   }
 
   claim shares_reads(clips)
@@ -94,10 +71,10 @@ proof fn clips_of_ranges_share_reads(clips: [Clip], ranges: [Range], basis: Basi
   }
 }
 
-proof fn only_chosen_tapes_are_loaded(plan: Plan, ranges: [Range], tapes: Set<Id>, basis: Basis) {
-  require reads_just_the_parts(plan), every range in ranges { is_settled(range, basis, tapes) }
+proof fn only_chosen_tapes_are_loaded(plan: Plan, ranges: [Range], tapes: Set<Id>) {
+  require reads_just_the_parts(plan), every range in ranges { is_read_from(range, tapes) }
   require every clip in plan.clips {
-    any range in ranges { is_within(clip, range, basis) }
+    any range in ranges { is_within(clip, range) }
   }
 
   claim every load in plan.loads { tapes.has(load.tape) }
@@ -108,18 +85,15 @@ proof fn only_chosen_tapes_are_loaded(plan: Plan, ranges: [Range], tapes: Set<Id
 }
 
 proof fn only_choice_is_vital(tape: Id, tapes: Set<Id>, range: Range, plan: Plan, basis: Basis) {
-  require is_surveyed(range, basis),
-    is_fully_listed(range, basis),
-    is_only_choice(tape, tapes, range, basis)
+  require is_range_of(range, basis), is_all_wanted(range, basis)
+  require is_fully_listed(range), is_only_choice(tape, tapes, range)
   require every load in plan.loads { tapes.has(load.tape) }
   require plan.clips.size == basis.excerpts.size,
     every i, excerpt in basis.excerpts { delivers(plan.clips[i], excerpt, basis) }
   claim is_vital(tape, plan, basis)
 
-  if basis.holdings.get(range.program) is some(holding) {
-    prove any segment in range.segments {
-      depends_on(tape, plan.loads, holding.recordings, segment.frames.start)
-    }
+  prove any segment in range.segments {
+    depends_on(tape, plan.loads, range.recordings, segment.frames.start)
   }
 }
 
@@ -131,7 +105,6 @@ proof fn vital_tape_is_only_choice(
   numbers: Map<Id, Tape>,
   needs: [Need],
   ranges: [Range],
-  basis: Basis,
 ) {
   require ids.has(id), every tape in chosen { cover.is_vital(tape, chosen, needs) }
   require every other in ids {
@@ -139,10 +112,10 @@ proof fn vital_tape_is_only_choice(
   }
 
   require every need in needs {
-    any range in ranges { is_need_of(need, range, numbers, basis) }
+    any range in ranges { is_need_of(need, range, numbers) }
   }
 
-  claim any range in ranges { is_only_choice(id, ids, range, basis) }
+  claim any range in ranges { is_only_choice(id, ids, range) }
 
   if numbers.get(id) is some(number) { prove cover.is_vital(number, chosen, needs) }
 }
