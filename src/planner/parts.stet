@@ -4,7 +4,7 @@ import /src/spans { Span }
 import ./ranges { Range }
 import ./recordings { best_condition, Condition, condition_in, place_on_tape, Recording }
 import ./segments { is_best, Segment }
-import ./swaps
+import ./drafts
 
 // `stretch` is in the tape's timecode.
 pub data Source { tape: Id, stretch: Span, is_damaged: Bool }
@@ -40,8 +40,7 @@ pub spec fn is_cut_from(part: Part, segment: Segment, recordings: [Recording]) -
   segment.frames.start <= part.frames.start
     and part.frames.end <= segment.frames.end
     and if part.source is some(source) {
-      segment.supplier(recordings) is some(choice)
-        and segment.choices.has(choice)
+      segment.choices.first() is some(choice)
         and recordings.get(choice) is some(recording)
         and source.tape == recording.tape
         and source.stretch.start == place_on_tape(recording, part.frames.start)
@@ -59,7 +58,8 @@ pub spec fn agree(first: Part, second: Part) -> Bool {
   }
 }
 
-// Returns the parts for `wanted`, out of a range that contains it.
+// Returns the parts for `wanted`, out of a range that contains it. Each segment is read from its
+// first choice, which after `Range.read_as` is the one that the search proposed.
 pub fn cut(range: Range, wanted: Span) -> List<Part> {
   require range.frames.contains(wanted)
   claim make_up(result, wanted.start, wanted.end)
@@ -94,7 +94,7 @@ fn part_of(segment: Segment, recordings: [Recording], frames: Span) -> Part {
   claim result.frames == frames and is_right(result, recordings)
   claim is_cut_from(result, segment, recordings)
 
-  choice = segment.supplier(recordings) else return Part { frames, source: none }
+  choice = segment.choices.first() else return Part { frames, source: none }
   recording = recordings[choice]
   stretch = Span { start: frames.start + recording.shift(), end: frames.end + recording.shift() }
   Part {
@@ -116,9 +116,9 @@ test "an excerpt stays on one copy while it can, and uses only the chosen tapes"
   ]
   ranges = [Range("P", Span { start: 0, end: 50 }, copies)]
   tapes = Set.of([Id("A"), Id("B")])
-  var draft = swaps.Draft(ranges, 0)
-  draft.settle(tapes)
-  expect cut(ranges[0].settle(tapes, draft.pieces[0]), Span { start: 5, end: 40 }) == [
+  var draft = drafts.Draft(ranges, 0)
+  draft.route_on(tapes)
+  expect cut(ranges[0].read_as(draft.proposal(0), tapes), Span { start: 5, end: 40 }) == [
     Part {
       frames: Span { start: 5, end: 25 },
       source: Source { tape: "B", stretch: Span { start: 205, end: 225 }, is_damaged: false },

@@ -11,7 +11,7 @@ import ./parts { agree, is_cut_from, is_right, make_up, Part, Source }
 import ./ranges { is_fully_listed, is_only_choice, is_read_from, Range }
 import ./recordings { best_condition, condition_in, Recording }
 import ./segments { Segment }
-import ./swaps { Draft, Piece }
+import ./drafts { Draft }
 
 // What the archive has of one program.
 pub data Holding { length: Frame, recordings: List<Recording> }
@@ -26,7 +26,7 @@ pub data Clip { excerpt: Excerpt, frames: Span, parts: List<Part> }
 pub data Plan { loads: List<Load>, clips: List<Clip>, has_fewest_tapes: Bool }
 
 // Bounds the search for fewer tapes, and then the one for quicker tapes.
-pub data Budget { cover: Int = cover.usual_budget, swaps: Int = swaps.usual_budget }
+pub data Budget { cover: Int = cover.usual_budget, swaps: Int = drafts.usual_budget }
 
 spec fn delivers(clip: Clip, excerpt: Excerpt, basis: Basis) -> Bool {
   basis.holdings.get(excerpt.program) is some(holding)
@@ -106,8 +106,8 @@ pub fn plan(basis: Basis, budget: Budget = Budget {}) -> Plan {
   claim every clip in result.clips { omits_nothing(clip) }
 
   surveyed = basis.survey()
-  (tapes, pieces, has_fewest_tapes) = choose_tapes(surveyed, budget)
-  ranges = List.filled_by(surveyed.size, at => surveyed[at].settle(tapes, pieces[at]))
+  (tapes, draft, has_fewest_tapes) = choose_tapes(surveyed, budget)
+  ranges = List.filled_by(surveyed.size, at => surveyed[at].read_as(draft.proposal(at), tapes))
   clips = basis.excerpts.map(excerpt => basis.clip(excerpt, ranges))
   proof clips_of_ranges_share_reads(clips, ranges)
   found = Plan { loads: loads.for_sources(sources_of(clips)), clips, has_fewest_tapes }
@@ -169,9 +169,9 @@ fn Basis.survey(self) -> List<Range> {
   ranges
 }
 
-// Returns the tapes to use, each range's pieces on them, and whether they're known to be the
+// Returns the tapes to use, a draft of the reads from them, and whether they're known to be the
 // fewest.
-fn choose_tapes(ranges: [Range], budget: Budget) -> (Set<Id>, List<List<Piece>>, Bool) {
+fn choose_tapes(ranges: [Range], budget: Budget) -> (Set<Id>, Draft, Bool) {
   claim every tape in result.0 {
     any range in ranges { is_only_choice(tape, result.0, range) }
   }
@@ -200,7 +200,7 @@ fn choose_tapes(ranges: [Range], budget: Budget) -> (Set<Id>, List<List<Piece>>,
   loop {
     invariant every tape in chosen { cover.is_vital(tape, chosen, needs) }
 
-    draft.settle(Set.of(chosen.map(number => tapes[number])))
+    draft.route_on(Set.of(chosen.map(number => tapes[number])))
     swapped = draft.swap_tapes() else break
 
     // If the search was cut short, a new tape may do another's work as well.
@@ -218,7 +218,7 @@ fn choose_tapes(ranges: [Range], budget: Budget) -> (Set<Id>, List<List<Piece>>,
     vital_tape_is_only_choice(id, ids, chosen, tapes, numbers, needs, ranges)
   }
 
-  (ids, draft.pieces, found.is_fewest)
+  (ids, draft, found.is_fewest)
 }
 
 fn need_for(segment: Segment, copies: [Recording], numbers: Map<Id, Tape>) -> Need {

@@ -4,7 +4,6 @@ import /src/names { Id }
 import /src/spans { Span }
 import ./recordings { Recording }
 import ./segments { has_every_choice, is_best, is_on, run_between, Segment }
-import ./swaps
 
 // `recordings` has all of the program's copies, and the segments' choices are indexes into it.
 pub type Range {
@@ -51,11 +50,53 @@ pub fn Range.within(self, frames: Span) -> [Segment] {
   @segments[start..@segments.partition_point(segment => segment.frames.start < frames.end)]
 }
 
-pub fn Range.settle(self, tapes: Set<Id>, pieces: [swaps.Piece]) -> Range {
+// Returns the range as a search proposes to read it. The search isn't proved, so this checks its
+// answer against the survey, and decides nothing.
+pub fn Range.read_as(self, take proposal: List<Segment>, tapes: Set<Id>) -> Range {
   claim result.program == @program and result.frames == @frames
   claim result.recordings == @recordings and is_read_from(result, tapes)
+  claim result.segments == old proposal
 
-  narrowed = @segments.map(segment => swaps.narrow(segment, pieces))
-  settled = segments.settle(narrowed, @recordings, tapes, @frames)
-  Range { program: @program, frames: @frames, recordings: @recordings, segments: settled }
+  var start = @frames.start
+  for at, segment in proposal {
+    invariant run_between(proposal[..at], @frames.start, start)
+
+    if segment.frames.start != start { panic("a proposal has no gap and no overlap") }
+    if not @allows(segment) {
+      panic("a proposed copy has its frames in their best condition")
+    }
+
+    if not segment.choices.all(choice => tapes.has(@recordings[choice].tape)) {
+      panic("a proposed copy is on a chosen tape")
+    }
+
+    start = segment.frames.end
+  }
+
+  if start != @frames.end { panic("a proposal reaches the end of its range") }
+  Range { program: @program, frames: @frames, recordings: @recordings, segments: proposal }
+}
+
+// Whether it spans whole segments of this range, which all have its condition and its choices.
+fn Range.allows(self, proposed: Segment) -> Bool {
+  claim if result { is_best(proposed, @recordings) }
+
+  spanned = @within(proposed.frames)
+  if spanned.first()?.frames.start != proposed.frames.start { return false }
+  if spanned.last()?.frames.end != proposed.frames.end { return false }
+  prove every frame in proposed.frames.start..proposed.frames.end {
+    any segment in spanned { segment.frames.has(frame) }
+  } by {
+    spans.end_to_end_covers(
+      spanned.map(segment => segment.frames),
+      proposed.frames.start,
+      proposed.frames.end,
+      frame,
+    )
+  }
+
+  proposed.choices.is_empty() == (proposed.condition == :unavailable) and spanned.all(segment => {
+    segment.condition == proposed.condition
+      and proposed.choices.all(choice => segment.choices.has(choice))
+  })
 }

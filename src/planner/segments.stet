@@ -101,12 +101,7 @@ fn first_segment(recordings: [Recording], range: Span) -> Segment {
   Segment { frames, condition: :unavailable, choices: [] }
 }
 
-// Of equal copies, this takes the one that needs the least winding.
-pub fn Segment.supplier(self, recordings: [Recording]) -> Size? {
-  @choices.min_by(at => recordings[at].shift())
-}
-
-// Returns the copies that are never the supplier, because an earlier one on the same tape is a
+// Returns the copies that are never read, because an earlier one on the same tape is a
 // choice wherever they are.
 pub fn repeats(segments: [Segment], recordings: [Recording]) -> Set<Size> {
   var found = Set<Size>()
@@ -122,16 +117,6 @@ pub fn repeats(segments: [Segment], recordings: [Recording]) -> Set<Size> {
   }
 
   found
-}
-
-// Keeps only the choices that are on these tapes, which have to include one for every segment.
-pub fn Segment.on_tapes(self, recordings: [Recording], tapes: Set<Id>) -> Segment {
-  claim result.frames == @frames and is_on(result, recordings, tapes)
-  claim if is_best(self, recordings) { is_best(result, recordings) }
-
-  choices = @choices.filter(choice => tapes.has(recordings[choice].tape))
-  if choices.is_empty() and not @choices.is_empty() { panic("the chosen tapes miss a segment") }
-  Segment { ..self, choices }
 }
 
 // Returns the two as one segment, if a single copy can supply both or neither is available.
@@ -155,39 +140,6 @@ pub fn Segment.followed_by(self, next: Segment) -> Segment? {
   choices = @choices.filter(choice => next.choices.has(choice))
   if choices.is_empty() and @condition != :unavailable { return none }
   Segment { frames: Span { ..@frames, end: next.frames.end }, condition: @condition, choices }
-}
-
-// Stays with each copy for as long as possible, which gives the fewest splices on these tapes.
-pub fn settle(
-  segments: [Segment],
-  recordings: [Recording],
-  tapes: Set<Id>,
-  range: Span,
-) -> List<Segment> {
-  proved require run_between(segments, range.start, range.end)
-  proved require every segment in segments { is_best(segment, recordings) }
-  claim run_between(result, range.start, range.end)
-  claim every segment in result {
-    is_best(segment, recordings) and is_on(segment, recordings, tapes)
-  }
-
-  var settled = List<Segment>()
-  for at, segment in segments {
-    invariant run_between(
-      settled,
-      range.start,
-      if at == 0 { range.start } else { segments[at - 1].frames.end },
-    )
-
-    next = segment.on_tapes(recordings, tapes)
-    if settled.last()?.followed_by(next) is some(both) {
-      settled[settled.size - 1] = both
-    } else {
-      settled.push(next)
-    }
-  }
-
-  settled
 }
 
 test "a range is cut where copies and damage begin and end" {
