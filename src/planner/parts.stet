@@ -1,10 +1,10 @@
 // The parts that an excerpt is reassembled from.
 import /src/names { Id }
 import /src/spans { Span }
+import ./drafts
 import ./ranges { Range }
 import ./recordings { best_condition, Condition, condition_in, place_on_tape, Recording }
 import ./segments { is_best, Segment }
-import ./drafts
 
 // `stretch` is in the tape's timecode.
 pub data Source { tape: Id, stretch: Span, is_damaged: Bool }

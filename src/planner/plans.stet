@@ -1,17 +1,26 @@
-// Turns a basket into a retrieval plan.
+// Turns a basket into a retrieval plan, in these stages:
+//
+// 1. Survey (ranges.stet, segments.stet). Finds which copies have each frame in its best condition.
+//    This is proved.
+// 2. Choose the tapes (needs.stet, cover.stet). This is a search for the fewest, and all that's
+//    proved of it is that none is spare.
+// 3. Choose the splices, and swap in quicker tapes (drafts.stet). This is a search, with no proof.
+// 4. Check what the searches found against the survey (`Range.read_as`). This runs on every plan,
+//    and it's proved that whatever passes has the right frames, from the chosen tapes.
+// 5. Cut each excerpt's parts (parts.stet), and list the tapes (loads.stet). This is proved.
 part proofs/plans
 
 import /src/excerpts { Excerpt }
 import /src/names { Id }
 import /src/spans { run_forward, Span }
 import /src/timecode { Frame }
-import ./cover { Need, Tape }
-import ./loads { are_distinct, is_loaded, is_read, Load }
-import ./parts { agree, is_cut_from, is_right, make_up, Part, Source }
-import ./ranges { is_fully_listed, is_only_choice, is_read_from, Range }
-import ./recordings { best_condition, condition_in, Recording }
-import ./segments { Segment }
+import ./cover
 import ./drafts { Draft }
+import ./loads { are_distinct, is_loaded, is_read, Load }
+import ./needs { Needs }
+import ./parts { agree, is_cut_from, is_right, make_up, Part, Source }
+import ./ranges { has_no_spare, is_fully_listed, is_only_choice, is_read_from, Range }
+import ./recordings { best_condition, condition_in, Recording }
 
 // What the archive has of one program.
 pub data Holding { length: Frame, recordings: List<Recording> }
@@ -27,6 +36,9 @@ pub data Plan { loads: List<Load>, clips: List<Clip>, has_fewest_tapes: Bool }
 
 // Bounds the search for fewer tapes, and then the one for quicker tapes.
 pub data Budget { cover: Int = cover.usual_budget, swaps: Int = drafts.usual_budget }
+
+// What the searches found. `draft` says which copies to read on those tapes.
+data Found { tapes: Set<Id>, draft: Draft, has_fewest_tapes: Bool }
 
 spec fn delivers(clip: Clip, excerpt: Excerpt, basis: Basis) -> Bool {
   basis.holdings.get(excerpt.program) is some(holding)
@@ -106,21 +118,15 @@ pub fn plan(basis: Basis, budget: Budget = Budget {}) -> Plan {
   claim every clip in result.clips { omits_nothing(clip) }
 
   surveyed = basis.survey()
-  (tapes, draft, has_fewest_tapes) = choose_tapes(surveyed, budget)
-  ranges = List.filled_by(surveyed.size, at => surveyed[at].read_as(draft.proposal(at), tapes))
-  clips = basis.excerpts.map(excerpt => basis.clip(excerpt, ranges))
-  proof clips_of_ranges_share_reads(clips, ranges)
-  found = Plan { loads: loads.for_sources(sources_of(clips)), clips, has_fewest_tapes }
-  proof only_chosen_tapes_are_loaded(found, ranges, tapes)
-  prove every load in found.loads { is_vital(load.tape, found, basis) } by {
-    prove every range in surveyed {
-      if is_only_choice(load.tape, tapes, range) { is_vital(load.tape, found, basis) }
-    } by {
-      only_choice_is_vital(load.tape, tapes, range, found, basis)
-    }
-  }
+  Found { tapes, draft, has_fewest_tapes } = search(surveyed, budget)
+  checked = List.filled_by(surveyed.size, at => surveyed[at].read_as(draft.proposal(at), tapes))
+  clips = basis.excerpts.map(excerpt => basis.clip(excerpt, checked))
+  planned = Plan { loads: loads.for_sources(sources_of(clips)), clips, has_fewest_tapes }
 
-  found
+  proof clips_of_ranges_share_reads(planned.clips, checked)
+  proof only_chosen_tapes_are_loaded(planned, checked, tapes)
+  proof loaded_tapes_are_vital(planned, surveyed, tapes, basis)
+  planned
 }
 
 pub fn Plan.seconds(self) -> Int { @loads.sum(load => load.seconds()) }
@@ -146,6 +152,7 @@ fn Basis.with_margins(self, excerpt: Excerpt) -> Span {
   excerpt.with_margins(@margin, @holding(excerpt.program).length)
 }
 
+// Stage 1.
 fn Basis.survey(self) -> List<Range> {
   claim every range in result {
     is_range_of(range, self) and is_all_wanted(range, self) and is_fully_listed(range)
@@ -169,88 +176,27 @@ fn Basis.survey(self) -> List<Range> {
   ranges
 }
 
-// Returns the tapes to use, a draft of the reads from them, and whether they're known to be the
-// fewest.
-fn choose_tapes(ranges: [Range], budget: Budget) -> (Set<Id>, Draft, Bool) {
-  claim every tape in result.0 {
-    any range in ranges { is_only_choice(tape, result.0, range) }
-  }
+// Stages 2 and 3. A swap changes the tapes, so the splices are found again after each round.
+fn search(ranges: [Range], budget: Budget) -> Found {
+  claim has_no_spare(result.tapes, ranges)
 
-  tapes = tapes_by_winding(ranges)
-  numbers = Map.of_pairs(List.filled_by(tapes.size, number => (tapes[number], Tape(number))))
-  prove every number, tape in tapes { numbers.get(tape) == number }
-  var needs = List<Need>()
-  for range in ranges {
-    invariant every need in needs {
-      any other in ranges { is_need_of(need, other, numbers) }
-    }
-
-    copies = range.recordings
-    for segment in range.segments {
-      invariant every need in needs {
-        any other in ranges { is_need_of(need, other, numbers) }
-      }
-
-      if segment.condition != :unavailable { needs.push(need_for(segment, copies, numbers)) }
-    }
-  }
-
-  found = cover.fewest_tapes(needs, budget.cover)
-  var chosen = found.tapes, draft = Draft(ranges, budget.swaps)
+  needs = Needs(ranges)
+  fewest = needs.fewest_tapes(budget.cover)
+  var tapes = fewest.tapes, draft = Draft(ranges, budget.swaps)
   loop {
-    invariant every tape in chosen { cover.is_vital(tape, chosen, needs) }
+    invariant has_no_spare(tapes, ranges)
 
-    draft.route_on(Set.of(chosen.map(number => tapes[number])))
+    draft.route_on(tapes)
     swapped = draft.swap_tapes() else break
 
-    // If the search was cut short, a new tape may do another's work as well.
-    chosen = cover.without_spares(needs, swapped.map(id => numbers[id]))
+    // If the search for the fewest was cut short, a new tape may do another's work as well.
+    tapes = needs.without_spares(swapped)
   }
 
-  ids = Set.of(chosen.map(number => tapes[number]))
-  prove every id in ids {
-    numbers.get(id) is some(number) and chosen.has(number) and tapes.get(number) == id
-  }
-
-  prove every id in ids {
-    any range in ranges { is_only_choice(id, ids, range) }
-  } by {
-    vital_tape_is_only_choice(id, ids, chosen, tapes, numbers, needs, ranges)
-  }
-
-  (ids, draft, found.is_fewest)
+  Found { tapes, draft, has_fewest_tapes: fewest.is_fewest }
 }
 
-fn need_for(segment: Segment, copies: [Recording], numbers: Map<Id, Tape>) -> Need {
-  claim lists_choices(result, segment, copies, numbers)
-
-  var need = segment.choices.map(choice => numbers[copies[choice].tape]).sorted()
-  need.dedup()
-  need
-}
-
-// Lists the tapes that could be of use, beginning with those that would be wound the least.
-fn tapes_by_winding(ranges: [Range]) -> List<Id> {
-  claim every j in 0..result.size {
-    every i in 0..j { result[i] != result[j] }
-  }
-
-  var reach = Map<Id, Int>()
-  for range in ranges {
-    copies = range.recordings
-    repeats = segments.repeats(range.segments, copies)
-    for segment in range.segments {
-      for choice in segment.choices {
-        if repeats.has(choice) { continue }
-        edit furthest = reach.get_or_insert(copies[choice].tape, 0)
-        furthest = max(furthest, segment.frames.end + copies[choice].shift())
-      }
-    }
-  }
-
-  reach.keys().sorted_by(tape => reach[tape])
-}
-
+// Stage 5.
 fn Basis.clip(self, excerpt: Excerpt, ranges: [Range]) -> Clip {
   proved require every range in ranges { is_range_of(range, self) }
   claim delivers(result, excerpt, self) and omits_nothing(result)

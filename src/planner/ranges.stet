@@ -37,6 +37,12 @@ pub spec fn is_only_choice(tape: Id, chosen: Set<Id>, range: Range) -> Bool {
   }
 }
 
+pub spec fn has_no_spare(chosen: Set<Id>, ranges: [Range]) -> Bool {
+  every tape in chosen {
+    any range in ranges { is_only_choice(tape, chosen, range) }
+  }
+}
+
 pub fn Range.new(program: Id, frames: Span, recordings: [Recording]) -> Range {
   claim result.program == program and result.frames == frames and result.recordings == recordings
   claim is_fully_listed(result)

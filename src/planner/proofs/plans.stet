@@ -33,25 +33,6 @@ spec fn is_within(clip: Clip, range: Range) -> Bool {
   }
 }
 
-spec fn lists_choices(
-  need: Need,
-  segment: Segment,
-  copies: [Recording],
-  numbers: Map<Id, Tape>,
-) -> Bool {
-  every choice in segment.choices {
-    copies.get(choice) is some(recording)
-      and numbers.get(recording.tape) is some(number)
-      and need.has(number)
-  }
-}
-
-spec fn is_need_of(need: Need, range: Range, numbers: Map<Id, Tape>) -> Bool {
-  any segment in range.segments {
-    segment.condition != :unavailable and lists_choices(need, segment, range.recordings, numbers)
-  }
-}
-
 // ## Lemmas
 
 proof fn clips_of_ranges_share_reads(clips: [Clip], ranges: [Range]) {
@@ -84,6 +65,25 @@ proof fn only_chosen_tapes_are_loaded(plan: Plan, ranges: [Range], tapes: Set<Id
   }
 }
 
+proof fn loaded_tapes_are_vital(plan: Plan, ranges: [Range], tapes: Set<Id>, basis: Basis) {
+  require every range in ranges {
+    is_range_of(range, basis) and is_all_wanted(range, basis) and is_fully_listed(range)
+  }
+
+  require has_no_spare(tapes, ranges), every load in plan.loads { tapes.has(load.tape) }
+  require plan.clips.size == basis.excerpts.size,
+    every i, excerpt in basis.excerpts { delivers(plan.clips[i], excerpt, basis) }
+  claim every load in plan.loads { is_vital(load.tape, plan, basis) }
+
+  prove every load in plan.loads { is_vital(load.tape, plan, basis) } by {
+    prove every range in ranges {
+      if is_only_choice(load.tape, tapes, range) { is_vital(load.tape, plan, basis) }
+    } by {
+      only_choice_is_vital(load.tape, tapes, range, plan, basis)
+    }
+  }
+}
+
 proof fn only_choice_is_vital(tape: Id, tapes: Set<Id>, range: Range, plan: Plan, basis: Basis) {
   require is_range_of(range, basis), is_all_wanted(range, basis)
   require is_fully_listed(range), is_only_choice(tape, tapes, range)
@@ -95,27 +95,4 @@ proof fn only_choice_is_vital(tape: Id, tapes: Set<Id>, range: Range, plan: Plan
   prove any segment in range.segments {
     depends_on(tape, plan.loads, range.recordings, segment.frames.start)
   }
-}
-
-proof fn vital_tape_is_only_choice(
-  id: Id,
-  ids: Set<Id>,
-  chosen: Set<Tape>,
-  tapes: [Id],
-  numbers: Map<Id, Tape>,
-  needs: [Need],
-  ranges: [Range],
-) {
-  require ids.has(id), every tape in chosen { cover.is_vital(tape, chosen, needs) }
-  require every other in ids {
-    numbers.get(other) is some(number) and chosen.has(number) and tapes.get(number) == other
-  }
-
-  require every need in needs {
-    any range in ranges { is_need_of(need, range, numbers) }
-  }
-
-  claim any range in ranges { is_only_choice(id, ids, range) }
-
-  if numbers.get(id) is some(number) { prove cover.is_vital(number, chosen, needs) }
 }
