@@ -25,9 +25,7 @@ const staff_file = """
 
 const arguments: List<Str> = ["--listen", "127.0.0.1:8090", "--staff", "staff"]
 
-fn with_server(scenario: fn()) {
-  scenarios.run(main, settings: arguments, files: [("staff", staff_file.bytes)], scenario)
-}
+fn with_server(scenario: fn()) { with_data([], scenario) }
 
 // Starts the desk on a data folder that has these files.
 fn with_data(folder: [(Str, [u8])], scenario: fn()) {
@@ -119,20 +117,20 @@ test "a wrong token closes the connection, even after a sign-in" {
   })
 }
 
-// Has the archivist make these changes to the catalog, on the connection "meera".
-fn catalog(requests: [Str]) {
-  sign_in("meera", "meera")
-  amend(requests)
+// Signs everyone in on a connection of their own name, and enters this catalog.
+fn open_desk(catalog: [Str]) {
+  for name in everyone { sign_in(name, name) }
+  amend(catalog)
 }
 
+// Has the archivist make these changes to the catalog.
 fn amend(requests: [Str]) {
   for request in requests { expect send("meera", request).starts_with("OK") }
 }
 
 test "programs are found by words in any order and case" {
   with_server(() => {
-    catalog(["PROGRAM DOC-1 00:30:00 Monsoon in Bombay", "PROGRAM DOC-2 00:20:00 मुंबई की बारिश"])
-    sign_in("asha", "asha")
+    open_desk(["PROGRAM DOC-1 00:30:00 Monsoon in Bombay", "PROGRAM DOC-2 00:20:00 मुंबई की बारिश"])
     expect send("asha", "FIND bombay MONSOON")
       == "program DOC-1 00:30:00:00 Monsoon in Bombay\nOK 1 listed"
     expect send("asha", "FIND doc बारिश") == "program DOC-2 00:20:00:00 मुंबई की बारिश\nOK 1 listed"
@@ -143,7 +141,7 @@ test "programs are found by words in any order and case" {
 test "either way to type an eyelash ra finds both, and each title is printed as it was entered" {
   with_server(() => {
     spellings = ["वा\u{931}\u{94d}यावरची", "वा\u{930}\u{94d}\u{200d}यावरची"]
-    catalog([
+    open_desk([
       "PROGRAM K-1 00:01:00 {spellings[0]} वरात",
       "PROGRAM K-2 00:01:00 {spellings[1]} वरात",
     ])
@@ -159,7 +157,7 @@ test "either way to type an eyelash ra finds both, and each title is printed as 
 
 test "FIND ignores accents and the nukta, but not vowel signs" {
   with_server(() => {
-    demo_catalog()
+    open_demo_desk()
     amend([
       "PROGRAM K-3 00:01:00 Café Mondegar",
       "PROGRAM K-4 00:01:00 \u{95b}मीन",
@@ -178,7 +176,7 @@ test "FIND ignores accents and the nukta, but not vowel signs" {
 
 test "FIND matches Devanagari digits, either candra A and either apostrophe, both ways" {
   with_server(() => {
-    demo_catalog()
+    open_demo_desk()
     titles = [
       "निवडणूक १९८५",
       "\u{972}क्शन",
@@ -209,7 +207,7 @@ test "FIND matches Devanagari digits, either candra A and either apostrophe, bot
 
 test "a shot list comes in order, a page at a time" {
   with_server(() => {
-    catalog([
+    open_desk([
       "PROGRAM A 00:01:00 Title",
       "PROGRAM AB 00:01:00 Other",
       "SHOT AB 00:00:00 00:00:01 Sea",
@@ -230,9 +228,8 @@ test "a shot list comes in order, a page at a time" {
 
 // Leaves Asha at the end of the first page of 62 programs.
 fn begin_long_list() {
-  demo_catalog()
+  open_demo_desk()
   amend(List.filled_by(60, number => "PROGRAM P{number} 00:01:00 Title").map(line => line[..]))
-  sign_in("asha", "asha")
   expect send("asha", "FIND").ends_with("MORE shows the next")
 }
 
@@ -295,7 +292,7 @@ const archive: List<Str> = [
 
 test "copies are listed by program and by tape" {
   with_server(() => {
-    catalog(archive)
+    open_desk(archive)
     expect send("meera", "COPIES FILM") == """
       copy FILM 00:00:00:00 00:20:00:00 on U-1 at 00:01:00:00
       copy FILM 00:20:00:00 00:29:00:00 on U-2 at 00:15:00:00
@@ -312,7 +309,7 @@ test "copies are listed by program and by tape" {
 
 test "a program's copies come a page at a time, in the order of their tapes' ids" {
   with_server(() => {
-    catalog(["PROGRAM P 00:01:00 p"])
+    open_desk(["PROGRAM P 00:01:00 p"])
     for number in 1..=51 { amend(["RECORD P 00:00:00 00:01:00 T{number} 00:00:00"]) }
     lines = send("meera", "COPIES P").lines().map(line => Text(line))
     for (at, tape) in [(0, "T1"), (1, "T10"), (49, "T8")] {
@@ -328,7 +325,7 @@ test "a program's copies come a page at a time, in the order of their tapes' ids
 
 test "an id has up to 40 letters, and a title up to 1,000 bytes" {
   with_server(() => {
-    catalog(["PROGRAM {"A".repeat(40)} 00:01:00 p", "PROGRAM P 00:01:00 {"क".repeat(333)}x"])
+    open_desk(["PROGRAM {"A".repeat(40)} 00:01:00 p", "PROGRAM P 00:01:00 {"क".repeat(333)}x"])
     expect_refused("meera", "usage", [
       "PROGRAM {"A".repeat(41)} 00:01:00 p",
       "PROGRAM P 00:01:00 {"क".repeat(334)}",
@@ -338,7 +335,7 @@ test "an id has up to 40 letters, and a title up to 1,000 bytes" {
 
 test "damage marks are joined, and a repair cuts into them" {
   with_server(() => {
-    catalog(archive)
+    open_desk(archive)
     expect send("meera", "DAMAGE U-1 00:05:00 00:06:00") == "OK U-1 has 1 damaged stretch"
     expect send("meera", "DAMAGE U-1 00:04:00 00:05:00") == "OK U-1 has 1 damaged stretch"
     expect send("meera", "REPAIR U-1 00:04:30 00:05:30") == "OK U-1 has 2 damaged stretches"
@@ -353,23 +350,19 @@ test "damage marks are joined, and a repair cuts into them" {
 
 test "when two archivists claim the same stretch of tape at once, one is refused" {
   with_server(() => {
-    catalog(archive)
+    open_desk(archive)
     sign_in("other", "meera")
-    replies = simulate(
-      only: [],
-      () => tasks.all(
-        () => send("meera", "RECORD FILM 00:00:00 00:02:00 B-1 00:00:00"),
-        () => send("other", "RECORD NEWS 00:00:00 00:02:00 B-1 00:01:00"),
-      ),
-    )
-    expect [replies.0, replies.1].count(reply => reply.starts_with("ERR overlap")) == 1
+    replies = simulate(only: [], () => race([
+      ("meera", "RECORD FILM 00:00:00 00:02:00 B-1 00:00:00"),
+      ("other", "RECORD NEWS 00:00:00 00:02:00 B-1 00:01:00"),
+    ]))
+    expect replies.count(reply => reply.starts_with("ERR overlap")) == 1
   })
 }
 
 test "a basket is its owner's alone, and outlasts a restart" {
   with_server(() => {
-    catalog(archive)
-    sign_in("asha", "asha")
+    open_desk(archive)
     expect send("asha", "MARK film 00:01:00 00:01:10")
       == "OK marked excerpt 1 FILM 00:01:00:00 00:01:10:00"
     expect send("asha", "MARK NEWS 00:09:00 00:10:00").starts_with("OK marked excerpt 2")
@@ -381,23 +374,21 @@ test "a basket is its owner's alone, and outlasts a restart" {
     expect send("meera", "DROP 2") == "ERR missing there's no excerpt 2 in your basket"
     expect send("meera", "CLEAR") == "OK 0 excerpts in your basket"
 
-    power_loss()
-    start([])
-    sign_in("later", "asha")
-    expect send("later", "BASKET")
+    restart()
+    expect send("asha", "BASKET")
       == "excerpt 2 NEWS 00:09:00:00 00:10:00:00\nOK 1 excerpt in your basket"
-    _ = send("later", "CLEAR")
-    expect send("later", "BASKET") == "OK 0 excerpts in your basket"
+    _ = send("asha", "CLEAR")
+    expect send("asha", "BASKET") == "OK 0 excerpts in your basket"
   })
 }
 
 test "two connections that fill a basket at once can't overfill it" {
   with_server(() => {
-    catalog(archive)
-    for connection in ["0", "1"] { sign_in(connection, "asha") }
-    _ = send("0", "MARK NEWS 00:00:00 00:00:01\n".repeat(99))
-    replies =
-      simulate(only: [], () => tasks.map_index(2, i => send("{i}", "MARK FILM 00:00:00 00:00:01")))
+    open_desk(archive)
+    sign_in("other", "asha")
+    _ = send("asha", "MARK NEWS 00:00:00 00:00:01\n".repeat(99))
+    mark = "MARK FILM 00:00:00 00:00:01"
+    replies = simulate(only: [], () => race([("asha", mark), ("other", mark)]))
     expect replies.sorted() == [
       "ERR full a basket holds up to 100 excerpts",
       "OK marked excerpt 100 FILM 00:00:00:00 00:00:01:00",
@@ -405,18 +396,10 @@ test "two connections that fill a basket at once can't overfill it" {
   })
 }
 
-// Has Asha mark these excerpts, on the connection "asha".
-fn fill_basket(excerpts: [Str]) {
-  sign_in("asha", "asha")
-  for excerpt in excerpts {
-    expect send("asha", "MARK {excerpt}").starts_with("OK marked")
-  }
-}
-
 test "a quote has margins, a time, and whatever is damaged or unavailable" {
   with_server(() => {
-    catalog(archive + ["DAMAGE U-1 00:01:05 00:01:06"])
-    fill_basket(["FILM 00:00:01 00:00:10", "FILM 00:28:50 00:30:00"])
+    open_desk(archive + ["DAMAGE U-1 00:01:05 00:01:06"])
+    mark_as("asha", ["FILM 00:00:01 00:00:10", "FILM 00:28:50 00:30:00"])
     expect send("asha", "CHECKOUT") == """
       excerpt 1 FILM 00:00:01:00 00:00:10:00 with margins 00:00:00:00 00:00:12:00
         damaged 00:00:05:00 00:00:06:00
@@ -437,20 +420,20 @@ test "damage counts wherever it reaches into a copy, and not where it only touch
       ("00:00:50 00:01:00", " in 00:02:24."),
       ("00:01:20 00:02:00", " in 00:02:24."),
     )
-    catalog([
+    open_desk([
       "PROGRAM A 00:00:20 Title",
       "RECORD A 00:00:00 00:00:20 T 00:01:00",
       "DAMAGE T {stretch}",
     ])
-    fill_basket(["A 00:00:00 00:00:20"])
+    mark_as("asha", ["A 00:00:00 00:00:20"])
     expect send("asha", "CHECKOUT").ends_with("{ending} CONFIRM orders it")
   })
 }
 
 test "a sound copy is preferred to a damaged one, even if that takes another tape" {
   with_server(() => {
-    catalog(archive + ["RECORD NEWS 00:00:05 00:00:06 B-9 00:00:00"])
-    fill_basket(["NEWS 00:00:00 00:00:10"])
+    open_desk(archive + ["RECORD NEWS 00:00:05 00:00:06 B-9 00:00:00"])
+    mark_as("asha", ["NEWS 00:00:00 00:00:10"])
     expect send("asha", "CHECKOUT 0").ends_with("from 1 tape in 00:02:14. CONFIRM orders it")
     _ = send("meera", "DAMAGE U-2 00:01:05:24 00:01:06:00")
     expect send("asha", "CHECKOUT 0").ends_with("from 2 tapes in 00:04:15. CONFIRM orders it")
@@ -459,7 +442,7 @@ test "a sound copy is preferred to a damaged one, even if that takes another tap
 
 test "a copy that's never read doesn't make an order slower" {
   with_server(() => {
-    catalog([
+    open_desk([
       "PROGRAM P 00:01:00 p",
       "PROGRAM Q 00:01:00 q",
       "PROGRAM R 00:01:00 r",
@@ -468,7 +451,7 @@ test "a copy that's never read doesn't make an order slower" {
       "RECORD Q 00:00:00 00:01:00 X 00:00:00",
       "RECORD R 00:00:00 00:01:00 X 00:01:00",
     ])
-    fill_basket(["P 00:00:00 00:01:00", "Q 00:00:00 00:01:00", "R 00:00:00 00:01:00"])
+    mark_as("asha", ["P 00:00:00 00:01:00", "Q 00:00:00 00:01:00", "R 00:00:00 00:01:00"])
     quote = send("asha", "CHECKOUT")
     expect quote.ends_with("\nOK quote: 3 excerpts from 2 tapes in 00:07:05. CONFIRM orders it")
     amend(["RECORD Q 00:00:00 00:01:00 NEAR 02:30:00"])
@@ -485,12 +468,12 @@ test "a copy that's never read doesn't make an order slower" {
 
 test "of two equal tapes, the same one is read, whichever was recorded first" {
   with_server(() => {
-    catalog(["PROGRAM P 00:01:00 p"])
+    open_desk(["PROGRAM P 00:01:00 p"])
     for tape in each(["A", "B"], ["B", "A"]) {
       amend(["RECORD P 00:00:00 00:01:00 {tape} 00:10:00"])
     }
 
-    sheet = place_order(["P 00:00:00 00:01:00"])
+    sheet = order_as("asha", ["P 00:00:00 00:01:00"])
     expect sheet.ends_with(": 1 excerpt from 1 tape in 00:03:32")
     expect sheet.cut_text("\nexcerpt").0
       == "status waiting\ntape 1 A\n  read 1.1 00:10:00:00 00:11:00:00"
@@ -499,12 +482,12 @@ test "of two equal tapes, the same one is read, whichever was recorded first" {
 
 test "excerpts that touch are spliced as one, so one may have a splice that it wouldn't alone" {
   with_server(() => {
-    catalog([
+    open_desk([
       "PROGRAM P 00:01:00 p",
       "RECORD P 00:00:00 00:00:40 A 00:00:00",
       "RECORD P 00:00:20 00:01:00 B 00:00:00",
     ])
-    sheet = place_order(["P 00:00:00 00:00:30", "P 00:00:30 00:01:00"], "CHECKOUT 0")
+    sheet = order_as("asha", ["P 00:00:00 00:00:30", "P 00:00:30 00:01:00"], "CHECKOUT 0")
     expect sheet.ends_with(": 2 excerpts from 2 tapes in 00:05:03")
     expect sheet.cut_text("\nOK ").0 == """
       status waiting
@@ -523,8 +506,8 @@ test "excerpts that touch are spliced as one, so one may have a splice that it w
 
 test "the longest margin stops at the program's ends, and a repeated excerpt is read once" {
   with_server(() => {
-    demo_catalog()
-    fill_basket(short_order + short_order)
+    open_demo_desk()
+    mark_as("asha", short_order + short_order)
     expect send("asha", "CHECKOUT 86400") == """
       excerpt 1 NEWS-850625 00:00:30:00 00:00:40:00 with margins 00:00:00:00 00:10:00:00
       excerpt 2 NEWS-850625 00:00:30:00 00:00:40:00 with margins 00:00:00:00 00:10:00:00
@@ -537,8 +520,8 @@ test "the longest margin stops at the program's ends, and a repeated excerpt is 
 
 test "an excerpt that's now past the end of its program is reported as unavailable" {
   with_server(() => {
-    catalog(archive)
-    fill_basket(["FILM 00:29:30 00:29:40"])
+    open_desk(archive)
+    mark_as("asha", ["FILM 00:29:30 00:29:40"])
     expect send("meera", "PROGRAM FILM 00:29:00 Monsoon") == "OK corrected FILM"
     expect send("asha", "CHECKOUT").contains("\n  unavailable 00:29:28:00 00:29:40:00\n")
   })
@@ -546,8 +529,8 @@ test "an excerpt that's now past the end of its program is reported as unavailab
 
 test "an order lists each tape once, and how to reassemble each excerpt" {
   with_server(() => {
-    catalog(archive + ["DAMAGE U-2 00:15:04 00:15:05"])
-    fill_basket([
+    open_desk(archive + ["DAMAGE U-2 00:15:04 00:15:05"])
+    mark_as("asha", [
       "FILM 00:19:50 00:20:10",
       "NEWS 00:00:30 00:00:40",
       "FILM 00:20:08 00:20:20",
@@ -587,10 +570,8 @@ test "an order lists each tape once, and how to reassemble each excerpt" {
     expect send("meera", "ORDER 1") == "ERR missing you have no order 1"
     expect send("meera", "ORDERS") == "OK 0 listed"
     expect send("meera", "UNRECORD U-1 00:01:00") == "OK removed the copy"
-    power_loss()
-    start([])
-    sign_in("later", "asha")
-    expect send("later", "ORDER 1") == with_warnings(sheet, [
+    restart()
+    expect send("asha", "ORDER 1") == with_warnings(sheet, [
       "warning excerpt 1 00:19:49:00 00:20:00:00 has 275 frames now misplaced on U-1",
     ])
   })
@@ -598,18 +579,11 @@ test "an order lists each tape once, and how to reassemble each excerpt" {
 
 const demo: [u8] = embed "../demo/catalog.txt"
 
-// Enters the demo's catalog, which lies between its LOGIN and its QUIT.
-fn demo_catalog() {
+// The demo's catalog lies between its LOGIN and its QUIT.
+fn open_demo_desk() {
   text = demo.utf8_lossy()
   lines = text.lines()
-  catalog(lines[1..lines.size - 1])
-}
-
-// Has Asha order these excerpts, and returns what CONFIRM printed.
-fn place_order(excerpts: [Str], checkout: Str = "CHECKOUT") -> Text {
-  fill_basket(excerpts)
-  _ = send("asha", checkout)
-  send("asha", "CONFIRM")
+  open_desk(lines[1..lines.size - 1])
 }
 
 fn with_warnings(sheet: Str, warnings: [Str]) -> Text {
@@ -618,8 +592,8 @@ fn with_warnings(sheet: Str, warnings: [Str]) -> Text {
 
 test "an order warns of damage that's marked later, for as long as it's marked" {
   with_server(() => {
-    demo_catalog()
-    sheet = place_order(["NEWS-850625 00:00:30 00:00:40"])
+    open_demo_desk()
+    sheet = order_as("asha", short_order)
     expect sheet.starts_with(
       "status waiting\ntape 1 B-9\n  read 1.1 00:00:58:00 00:01:12:00\nexcerpt 1 "
     )
@@ -630,13 +604,7 @@ test "an order warns of damage that's marked later, for as long as it's marked" 
     ])
     expect send("asha", "ORDER 1") == warned
 
-    power_loss()
-    start([])
-    for name in ["asha", "meera"] {
-      close(name)
-      sign_in(name, name)
-    }
-
+    restart()
     expect send("asha", "ORDER 1") == warned
     expect send("asha", "ORDERS") == orders
 
@@ -657,12 +625,8 @@ test "an order warns of damage that's marked later, for as long as it's marked" 
 
 test "an order warns only of frames that it calls sound, and only where it reads them" {
   with_server(() => {
-    demo_catalog()
-    sheet = place_order([
-      "MONSOON-85 00:19:50 00:20:10",
-      "MONSOON-85 00:28:50 00:29:05",
-      "NEWS-850625 00:00:30 00:00:40",
-    ])
+    open_demo_desk()
+    sheet = order_as("asha", long_order)
     expect sheet.contains("\n  damaged ") and not sheet.contains("warning")
     expect send("asha", "ORDER 1") == sheet
     amend([
@@ -682,9 +646,8 @@ test "an order warns only of frames that it calls sound, and only where it reads
 
 test "excerpts that share a frame are each warned of it" {
   with_server(() => {
-    demo_catalog()
-    sheet =
-      place_order(["NEWS-850625 00:00:30 00:00:40", "NEWS-850625 00:00:34 00:00:50"], "CHECKOUT 0")
+    open_demo_desk()
+    sheet = order_as("asha", short_order + ["NEWS-850625 00:00:34 00:00:50"], "CHECKOUT 0")
     amend(["DAMAGE B-9 00:01:02 00:01:05"])
     expect send("asha", "ORDER 1") == with_warnings(sheet, [
       "warning excerpt 1 00:00:32:00 00:00:35:00 has 75 frames now damaged on B-9",
@@ -696,13 +659,13 @@ test "excerpts that share a frame are each warned of it" {
 // The excerpt begins on Z, and A has the rest of it in two copies, the later one first.
 test "a warning has the excerpt's own number, and follows the tape list and not the parts" {
   with_server(() => {
-    catalog([
+    open_desk([
       "PROGRAM P 00:03:00 Title",
       "RECORD P 00:00:00 00:01:00 Z 00:00:00",
       "RECORD P 00:01:00 00:02:00 A 00:01:00",
       "RECORD P 00:02:00 00:03:00 A 00:00:00",
     ])
-    sheet = place_order(["P 00:00:00 00:00:01", "P 00:00:00 00:03:00"], "DROP 1\nCHECKOUT")
+    sheet = order_as("asha", ["P 00:00:00 00:00:01", "P 00:00:00 00:03:00"], "DROP 1\nCHECKOUT")
     amend(["DAMAGE Z 00:00:00 00:00:01", "DAMAGE A 00:00:30 00:01:30"])
     expect send("asha", "ORDER 1") == with_warnings(sheet, [
       "warning excerpt 2 00:01:00:00 00:03:00:00 has 1,500 frames now damaged on A",
@@ -713,7 +676,7 @@ test "a warning has the excerpt's own number, and follows the tape list and not 
 
 test "a worn tape takes 1,000 damaged stretches, and an order avoids the last of them" {
   with_server(() => {
-    catalog([
+    open_desk([
       "PROGRAM WORN 01:00:00 Worn",
       "RECORD WORN 00:00:00 01:00:00 W-1 00:00:00",
       "RECORD WORN 00:00:00 01:00:00 W-2 00:10:00",
@@ -724,7 +687,7 @@ test "a worn tape takes 1,000 damaged stretches, and an order avoids the last of
     listing = send("meera", "TAPE W-1")
     expect listing.lines().count(line => line.starts_with("damaged ")) == 1_000
 
-    (lines, _) = place_order(["WORN 00:30:00 00:30:05"], "CHECKOUT 0").cut_text("\nOK ")
+    (lines, _) = order_as("asha", ["WORN 00:30:00 00:30:05"], "CHECKOUT 0").cut_text("\nOK ")
     expect lines == """
       status waiting
       tape 1 W-2
@@ -748,7 +711,7 @@ fn make_correction(edit model: Archive, correction: plain_desk.Correction) {
 
 // Has the archivist make a random catalog, and returns the model of it.
 fn random_catalog(edit rng: random.Rng) -> Archive {
-  sign_in("meera", "meera")
+  open_desk([])
   var model = Archive {}
   for program in plain_desk.programs { make_correction(edit model, :program(program, 100)) }
   for _ in 0..10 + rng.below(40) {
@@ -766,7 +729,6 @@ test "an operator and an editor who follow the sheet get what was quoted" (seed:
       make_correction(edit model, plain_desk.random_distant_correction(edit rng))
     }
 
-    sign_in("asha", "asha")
     for number in 1..=8 {
       basket = List.filled_by(1 + rng.below(5), at => random_wish(edit rng, model, at + 1))
       for wish in basket {
@@ -786,7 +748,6 @@ test "whatever becomes of the catalog, an order warns of just its spoiled frames
   with_server(() => {
     var rng = random.new(seed)
     var model = random_catalog(edit rng)
-    for name in ["asha", "kiran"] { sign_in(name, name) }
     var orders = List<(Text, List<Text>)>()
     for _ in 0..5 {
       for _ in 0..1 + rng.below(5) {
@@ -827,19 +788,14 @@ test "each researcher's replies follow from their own requests and the catalog a
     var rng = random.new(seed)
     var archive_model = random_catalog(edit rng)
     names = ["ash", "asha", "meera"]
-    for name in names[..2] { sign_in(name, name) }
+    sign_in("ash", "ash")
     var models = List.filled(names.size, Researcher())
     for _ in 0..250 {
       who = rng.below(names.size)
       match rng.below(100) {
         0 => {
-          power_loss()
-          start([])
-          for at, name in names {
-            close(name)
-            sign_in(name, name)
-            models[at].reconnect()
-          }
+          restart(names)
+          for edit model in models { model.reconnect() }
         }
         1..=25 => make_correction(edit archive_model, random_correction(edit rng, archive_model))
         else => {
@@ -853,18 +809,16 @@ test "each researcher's replies follow from their own requests and the catalog a
 
 test "orders are listed latest first, a page at a time" {
   with_server(() => {
-    catalog(archive)
-    sign_in("asha", "asha")
-    order = "MARK NEWS 00:00:00 00:00:01\nCHECKOUT\nCONFIRM\n"
-    _ = send("asha", order.repeat(50))
+    open_demo_desk()
+    place_short_orders("asha", 50)
     expect send("asha", "ORDERS").ends_with("\nOK 50 listed")
-    _ = send("asha", order)
+    place_short_orders("asha", 1)
     lines = send("asha", "ORDERS").lines().map(line => Text(line))
     for back in 0..50 { expect lines[back].starts_with("order {51 - back} of ") }
     expect lines[50..] == ["OK 50 listed, and MORE shows the next"]
 
     // A new order doesn't move the next page.
-    _ = send("asha", order)
+    place_short_orders("asha", 1)
     rest = send("asha", "MORE")
     expect rest.starts_with("order 1 of ") and rest.ends_with("\nOK 1 listed")
   })
@@ -872,9 +826,8 @@ test "orders are listed latest first, a page at a time" {
 
 test "a quote goes stale when its basket changes, or its program's length, copies or damage" {
   with_server(() => {
-    catalog(archive + ["PROGRAM NEWS 00:11:00 The news", "DAMAGE U-2 00:01:35 00:01:36"])
-    fill_basket(["NEWS 00:00:30 00:00:40", "NEWS 00:10:50 00:11:00"])
-    _ = send("asha", "CHECKOUT")
+    open_desk(archive + ["PROGRAM NEWS 00:11:00 The news", "DAMAGE U-2 00:01:35 00:01:36"])
+    quote_as("asha", ["NEWS 00:00:30 00:00:40", "NEWS 00:10:50 00:11:00"])
     (connection, change) = each(
       ("asha", "MARK NEWS 00:01:00 00:01:10"),
       ("asha", "DROP 1"),
@@ -894,9 +847,8 @@ test "a quote goes stale when its basket changes, or its program's length, copie
 
 test "a quote outlasts a change that leaves its frames alone" {
   with_server(() => {
-    catalog(archive)
-    fill_basket(["NEWS 00:00:30 00:00:40"])
-    _ = send("asha", "CHECKOUT")
+    open_desk(archive)
+    quote_as("asha", ["NEWS 00:00:30 00:00:40"])
     change = each(
       "PROGRAM NEWS 00:10:00 A better title",
       "SHOT NEWS 00:00:30 00:00:40 Sea",
@@ -912,17 +864,14 @@ test "a quote outlasts a change that leaves its frames alone" {
 
 test "damage that's marked during a CONFIRM comes either before the order or after it" {
   with_server(() => {
-    catalog(archive)
-    fill_basket(["NEWS 00:00:30 00:00:40"])
-    _ = send("asha", "CHECKOUT")
-    (confirmed, marked) = simulate(
-      only: [],
-      () => tasks.all(
-        () => send("asha", "CONFIRM"),
-        () => send("meera", "DAMAGE U-2 00:01:35 00:01:36"),
-      ),
-    )
-    expect marked == "OK U-2 has 1 damaged stretch"
+    open_desk(archive)
+    quote_as("asha", ["NEWS 00:00:30 00:00:40"])
+    replies = simulate(only: [], () => race([
+      ("asha", "CONFIRM"),
+      ("meera", "DAMAGE U-2 00:01:35 00:01:36"),
+    ]))
+    expect replies[1] == "OK U-2 has 1 damaged stretch"
+    confirmed = replies[0]
     if confirmed.starts_with("ERR stale") {
       expect send("asha", "CHECKOUT").contains("25 frames damaged")
     } else {
@@ -942,8 +891,8 @@ test "damage that's marked during a CONFIRM comes either before the order or aft
 
 test "ORDER warns of a mark that's still being saved" {
   with_server(() => {
-    catalog(archive)
-    sheet = place_order(["NEWS 00:00:30 00:00:40"])
+    open_desk(archive)
+    sheet = order_as("asha", ["NEWS 00:00:30 00:00:40"])
     set_disk_fault(:slow(2s))
     _ = write_bytes("meera", "DAMAGE U-2 00:01:35 00:01:36\n", 100ms)
     expect send("asha", "ORDER 1") == with_warnings(sheet, [
@@ -954,9 +903,8 @@ test "ORDER warns of a mark that's still being saved" {
 
 test "a quote outlasts damage to another program, but not another sign-in" {
   with_server(() => {
-    catalog(archive)
-    fill_basket(["NEWS 00:00:30 00:00:40"])
-    _ = send("asha", "CHECKOUT")
+    open_desk(archive)
+    quote_as("asha", ["NEWS 00:00:30 00:00:40"])
     expect send("meera", "DAMAGE U-2 00:15:00 00:16:00").starts_with("OK")
     expect send("asha", "CONFIRM").contains("OK order 1 ")
 
@@ -968,11 +916,11 @@ test "a quote outlasts damage to another program, but not another sign-in" {
 
 test "when two connections confirm one basket at once, there's one order" {
   with_server(() => {
-    catalog(archive)
-    fill_basket(["NEWS 00:00:30 00:00:40"])
+    open_desk(archive)
+    mark_as("asha", ["NEWS 00:00:30 00:00:40"])
     sign_in("other", "asha")
     for connection in ["asha", "other"] { _ = send(connection, "CHECKOUT") }
-    replies = simulate(only: [], () => tasks.map(["asha", "other"], name => send(name, "CONFIRM")))
+    replies = simulate(only: [], () => race([("asha", "CONFIRM"), ("other", "CONFIRM")]))
     expect replies.count(reply => reply.starts_with("ERR stale")) == 1
     expect send("asha", "ORDERS").ends_with("OK 1 listed")
   })
@@ -980,29 +928,26 @@ test "when two connections confirm one basket at once, there's one order" {
 
 test "whatever fails, a basket becomes one order or stays whole, and a confirmed order is kept" {
   with_server(() => {
-    catalog(archive)
-    fill_basket(["NEWS 00:00:30 00:00:40"])
-    _ = send("asha", "CHECKOUT")
+    open_desk(archive)
+    quote_as("asha", ["NEWS 00:00:30 00:00:40"])
     reply = simulate(() => send("asha", "CONFIRM"))
 
-    sign_in("later", "asha")
-    basket = send("later", "BASKET")
-    orders = send("later", "ORDERS")
+    sign_in_again()
+    basket = send("asha", "BASKET")
+    orders = send("asha", "ORDERS")
     was_ordered = basket == "OK 0 excerpts in your basket" and orders.ends_with("OK 1 listed")
     was_dropped = basket.ends_with("OK 1 excerpt in your basket") and orders == "OK 0 listed"
     expect was_ordered or was_dropped
-    sign_in("kiran", "kiran")
     expect send("kiran", "QUEUE").ends_with(if was_ordered { "OK 1 listed" } else { "OK 0 listed" })
-    if reply.contains("OK order") { expect send("later", "ORDER 1") == reply }
+    if reply.contains("OK order") { expect send("asha", "ORDER 1") == reply }
     if reply.ends_with("nothing was saved") { expect was_dropped }
   })
 }
 
 test "someone who loses the reply to CONFIRM finds the order, even if it's still being saved" {
   with_server(() => {
-    catalog(archive)
-    fill_basket(["NEWS 00:00:30 00:00:40"])
-    _ = send("asha", "CHECKOUT")
+    open_desk(archive)
+    quote_as("asha", ["NEWS 00:00:30 00:00:40"])
     set_disk_fault(:slow(2s))
     _ = write_bytes("asha", "CONFIRM\n", 100ms)
     close("asha")
@@ -1015,8 +960,8 @@ test "someone who loses the reply to CONFIRM finds the order, even if it's still
 
 test "what a researcher is told after a lost reply doesn't change once the disk catches up" {
   with_server(() => {
-    catalog(archive)
-    fill_basket(["NEWS 00:00:30 00:00:40"])
+    open_desk(archive)
+    mark_as("asha", ["NEWS 00:00:30 00:00:40"])
     sign_in("other", "asha")
     _ = send("asha", "CHECKOUT")
     set_disk_fault(:slow(2s))
@@ -1033,12 +978,10 @@ test "what a researcher is told after a lost reply doesn't change once the disk 
 
 test "a program survives a power failure" {
   with_server(() => {
-    sign_in("before", "meera")
-    expect send("before", "PROGRAM news 00:30:00 The news") == "OK added NEWS"
-    power_loss()
-    start([])
-    sign_in("after", "meera")
-    expect send("after", "PROGRAM News 00:31:00 The news") == "OK corrected NEWS"
+    sign_in("meera", "meera")
+    expect send("meera", "PROGRAM news 00:30:00 The news") == "OK added NEWS"
+    restart(["meera"])
+    expect send("meera", "PROGRAM News 00:31:00 The news") == "OK corrected NEWS"
   })
 }
 
@@ -1054,8 +997,8 @@ test "a change that can't be saved is refused" {
 
 test "a full disk doesn't stop anyone from reading" {
   with_server(() => {
-    catalog(archive)
-    fill_basket(["NEWS 00:00:30 00:00:40"])
+    open_desk(archive)
+    mark_as("asha", ["NEWS 00:00:30 00:00:40"])
     _ = send("asha", "CHECKOUT\nCONFIRM\nMARK FILM 00:00:00 00:00:01")
     questions = ["FIND", "BASKET", "ORDERS", "ORDER 1", "CHECKOUT"]
     answers = questions.map(question => send("asha", question))
@@ -1067,9 +1010,8 @@ test "a full disk doesn't stop anyone from reading" {
 
 test "while an order may or may not have been saved, the desk says that it can't tell" {
   with_server(() => {
-    catalog(archive)
-    fill_basket(["NEWS 00:00:30 00:00:40"])
-    _ = send("asha", "CHECKOUT")
+    open_desk(archive)
+    quote_as("asha", ["NEWS 00:00:30 00:00:40"])
     set_disk_fault(:error)
     expect send("asha", "CONFIRM") == "ERR down the desk can't save now, and it may have been saved"
     for question in ["BASKET", "CHECKOUT", "ORDERS", "ORDER 1"] {
@@ -1082,10 +1024,10 @@ test "while an order may or may not have been saved, the desk says that it can't
 
 test "a request that's refused while the disk fails can be made again afterward" {
   with_server(() => {
-    catalog(archive)
-    sign_in("asha", "asha")
-    quote = "MARK NEWS 00:00:00 00:00:01\nCHECKOUT\n"
-    _ = send("asha", "{quote}CONFIRM\n".repeat(51) + "{quote}ORDERS")
+    open_demo_desk()
+    place_short_orders("asha", 51)
+    quote_as("asha", short_order)
+    _ = send("asha", "ORDERS")
     set_disk_fault(:error)
     expect send("meera", "PROGRAM A 00:00:01 Title").starts_with("ERR down")
     request = each("MORE", "CONFIRM", "CHECKOUT", "DROP 1")
@@ -1184,10 +1126,9 @@ test "a shutdown doesn't wait for an idle client" {
 
 test "a new order is waiting, unless it has no tapes" {
   with_server(() => {
-    demo_catalog()
-    (excerpt, status) =
-      each(("NEWS-850625 00:00:30 00:00:40", "waiting"), ("MONSOON-85 00:29:10 00:29:20", "done"))
-    sheet = place_order([excerpt])
+    open_demo_desk()
+    (excerpt, status) = each((short_order[0], "waiting"), ("MONSOON-85 00:29:10 00:29:20", "done"))
+    sheet = order_as("asha", [excerpt])
     expect sheet.starts_with("status {status}\n") and send("asha", "ORDER 1") == sheet
     expect send("asha", "ORDERS") == "{sheet.cut_text("\nOK ").1 else ""} ({status})\nOK 1 listed"
   })
@@ -1206,8 +1147,8 @@ fn expect_refused(connection: Str, reason: Str, requests: [Str]) {
 
 test "only its owner cancels an order, and only once, and it keeps its lines and gets warnings" {
   with_server(() => {
-    demo_catalog()
-    sheet = place_order(["NEWS-850625 00:00:30 00:00:40"])
+    open_demo_desk()
+    sheet = order_as("asha", short_order)
     expect refusal("meera", "CANCEL 1") == "missing" and refusal("asha", "CANCEL 2") == "missing"
     expect send("asha", "CANCEL 1") == "OK order 1 cancelled"
     expect send("asha", "CANCEL 1") == "ERR status order 1 is cancelled"
@@ -1229,22 +1170,25 @@ const long_order: List<Str> = [
 const short_order: List<Str> = ["NEWS-850625 00:00:30 00:00:40"]
 const everyone: List<Str> = ["meera", "asha", "ravi", "kiran", "tara"]
 
-// Enters the demo's catalog, and signs everyone in on a connection of their own name.
-fn open_desk() {
-  demo_catalog()
-  for name in everyone[1..] { sign_in(name, name) }
+fn mark_as(name: Str, excerpts: [Str]) {
+  for excerpt in excerpts { expect send(name, "MARK {excerpt}").starts_with("OK marked") }
+}
+
+// Marks these excerpts and checks out.
+fn quote_as(name: Str, excerpts: [Str], checkout: Str = "CHECKOUT") {
+  mark_as(name, excerpts)
+  _ = send(name, checkout)
 }
 
 // Returns what CONFIRM printed.
 fn order_as(name: Str, excerpts: [Str], checkout: Str = "CHECKOUT") -> Text {
-  for excerpt in excerpts { expect send(name, "MARK {excerpt}").starts_with("OK marked") }
-  _ = send(name, checkout)
+  quote_as(name, excerpts, checkout)
   send(name, "CONFIRM")
 }
 
 // Queues asha 1, ravi 1 and asha 2, and returns what each CONFIRM printed.
 fn three_orders() -> List<Text> {
-  open_desk()
+  open_demo_desk()
   [order_as("asha", long_order), order_as("ravi", short_order), order_as("asha", short_order)]
 }
 
@@ -1280,7 +1224,7 @@ test "a name has every role that any of its lines gives it" {
 
 test "the queue's order doesn't depend on the clock" {
   with_server(() => {
-    open_desk()
+    open_demo_desk()
     _ = order_as("ravi", short_order)
     move_clock(-1h)
     _ = order_as("asha", short_order)
@@ -1290,18 +1234,19 @@ test "the queue's order doesn't depend on the clock" {
 
 test "the queue comes a page at a time, and MORE skips and repeats nothing as orders come and go" {
   with_server(() => {
-    open_desk()
-    order = "MARK {short_order[0]}\nCHECKOUT\nCONFIRM\n"
-    jobs = List.filled_by(53, at => "job ravi {at + 1}: 1 tape in 00:02:18 (waiting)\n")
-    _ = send("ravi", order.repeat(50))
-    expect send("kiran", "QUEUE") == "{jobs[..50].join("")}OK 50 listed"
-    _ = send("ravi", order.repeat(2))
-    expect send("kiran", "QUEUE") == "{jobs[..50].join("")}OK 50 listed, and MORE shows the next"
-    _ = send("ravi", "CANCEL 1\nCANCEL 50\nCANCEL 52\n{order}")
-    expect send("kiran", "MORE") == "{jobs[50]}{jobs[52]}OK 2 listed"
+    open_demo_desk()
+    place_short_orders("ravi", 50)
+    expect send("kiran", "QUEUE") == "{short_jobs("ravi", 1, 50)}OK 50 listed"
+    place_short_orders("ravi", 2)
+    expect send("kiran", "QUEUE")
+      == "{short_jobs("ravi", 1, 50)}OK 50 listed, and MORE shows the next"
+    _ = send("ravi", "CANCEL 1\nCANCEL 50\nCANCEL 52")
+    place_short_orders("ravi", 1)
+    expect send("kiran", "MORE")
+      == "{short_jobs("ravi", 51, 51)}{short_jobs("ravi", 53, 53)}OK 2 listed"
 
     // The list doesn't pass to whoever signs in next, and a refusal doesn't end one's own.
-    _ = send("ravi", order)
+    place_short_orders("ravi", 1)
     expect send("kiran", "QUEUE").ends_with("MORE shows the next")
     _ = send("kiran", "LOGIN ravi-0123456789abcdef")
     expect refusal("kiran", "MORE") == "missing"
@@ -1311,17 +1256,18 @@ test "the queue comes a page at a time, and MORE skips and repeats nothing as or
   })
 }
 
-fn sign_in_again() {
-  for name in everyone {
+fn sign_in_again(names: [Str] = everyone) {
+  for name in names {
     close(name)
     sign_in(name, name)
   }
 }
 
-fn restart() {
+// Cuts the power, starts the desk again and signs these people in.
+fn restart(names: [Str] = everyone) {
   power_loss()
   start([])
-  sign_in_again()
+  sign_in_again(names)
 }
 
 const long_job = """
@@ -1374,17 +1320,15 @@ test "orders are taken, released, done and cancelled, and a restart undoes none 
 test "an order stays queued and taken when its owner and its holder leave the staff" {
   with_server(() => {
     _ = take_short_order()
-    power_loss()
     scenarios.write_file("staff", "tara 3 tara-0123456789abcdef\n")
-    start([])
+    restart(["tara"])
     connect("gone")
     expect refusal("gone", "LOGIN {each("asha", "kiran")}-0123456789abcdef") == "login"
-    sign_in("later", "tara")
-    expect send("later", "QUEUE") == "job asha 1: 1 tape in 00:02:18 (taken by kiran)\nOK 1 listed"
-    expect refusal("later", "TAKE") == "missing"
-    expect send("later", "RELEASE asha 1").ends_with("(waiting)")
-    expect send("later", "TAKE").ends_with("(taken by tara)")
-    expect send("later", "DONE asha 1") == short_job_done
+    expect send("tara", "QUEUE") == "job asha 1: 1 tape in 00:02:18 (taken by kiran)\nOK 1 listed"
+    expect refusal("tara", "TAKE") == "missing"
+    expect send("tara", "RELEASE asha 1").ends_with("(waiting)")
+    expect send("tara", "TAKE").ends_with("(taken by tara)")
+    expect send("tara", "DONE asha 1") == short_job_done
   })
 }
 
@@ -1421,7 +1365,7 @@ fn warnings_of(connection: Str, request: Str) -> List<Text> {
 
 test "an operator is warned of each read's sound frames that are now damaged, once each" {
   with_server(() => {
-    open_desk()
+    open_demo_desk()
     _ = order_as("asha", short_order + ["NEWS-850625 00:00:34 00:00:50"], "CHECKOUT 0")
     _ = order_as("ravi", long_order)
     amend([
@@ -1457,7 +1401,7 @@ test "an operator is shown the changes that are still being saved" {
 
 test "frames are misplaced while the catalog lacks them where the order reads them" {
   with_server(() => {
-    open_desk()
+    open_demo_desk()
     sheet = order_as("asha", short_order)
     job = send("kiran", "TAKE")
     changes: List<List<Str>> = [
@@ -1484,7 +1428,7 @@ test "frames are misplaced while the catalog lacks them where the order reads th
 
 test "a gap between two new copies is misplaced, and a frame may be damaged as well" {
   with_server(() => {
-    open_desk()
+    open_demo_desk()
     sheet = order_as("asha", short_order)
     amend([
       "UNRECORD B-9 00:00:30",
@@ -1520,7 +1464,7 @@ const damaged_job_done = """
 
 // Has Kiran take Asha's short order, and returns its sheet as it will be once it's done.
 fn take_short_order() -> Text {
-  open_desk()
+  open_demo_desk()
   sheet = order_as("asha", short_order)
   _ = send("kiran", "TAKE")
   sheet.replace("waiting", "done")
@@ -1541,7 +1485,7 @@ test "a capture that was damaged is warned of at DONE, and for good, despite a r
 
 test "a capture that was misplaced is warned of for good, though its copy is entered again" {
   with_server(() => {
-    open_desk()
+    open_demo_desk()
     _ = order_as("asha", long_order)
     amend(["UNRECORD U-102 00:15:00"])
     for request in ["TAKE", "DONE asha 1"] {
@@ -1617,7 +1561,7 @@ test "an order that an earlier desk captured has no warnings from then" {
 
 test "after a warning, an order is cancelled and placed again from a sound copy" {
   with_server(() => {
-    open_desk()
+    open_demo_desk()
     sheet = order_as("asha", short_order)
     amend(["DAMAGE B-9 00:01:02 00:01:05"])
     expect send("asha", "CANCEL 1") == "OK order 1 cancelled"
@@ -1635,7 +1579,7 @@ test "after a warning, an order is cancelled and placed again from a sound copy"
 
 test "AGAIN adds all of an order's excerpts after the basket's, or none if they don't fit" {
   with_server(() => {
-    open_desk()
+    open_demo_desk()
     _ = order_as("asha", long_order)
     _ = send("asha", "MARK NEWS-850625 00:00:00 00:00:01\n".repeat(98))
     basket = send("asha", "BASKET")
@@ -1661,7 +1605,7 @@ const shortening: List<Str> = [
 
 test "an order with no tapes isn't queued, and can't be repeated past the end of its program" {
   with_server(() => {
-    open_desk()
+    open_demo_desk()
     expect order_as("asha", ["MONSOON-85 00:29:10 00:29:20"]).starts_with("status done\n")
     expect send("kiran", "QUEUE") == "OK 0 listed"
     amend(shortening)
@@ -1673,7 +1617,7 @@ test "an order with no tapes isn't queued, and can't be repeated past the end of
 // The long order's second excerpt is now out of range.
 test "AGAIN gives the first refusal that MARK would" {
   with_server(() => {
-    open_desk()
+    open_demo_desk()
     _ = order_as("asha", long_order)
     amend(shortening)
     (marked, reason) = each((1, "range"), (99, "range"), (100, "full"))
@@ -1747,7 +1691,7 @@ test "a tape's orders follow their statuses through a restart, until they're don
 
 test "a tape lists an order whose copy was removed, for as long as it has another copy" {
   with_server(() => {
-    open_desk()
+    open_demo_desk()
     _ = order_as("asha", ["MONSOON-85 00:25:00 00:25:10"])
     amend(["UNRECORD U-102 00:15:00"])
     expect send("kiran", "TAPE U-102") == """
@@ -1770,7 +1714,7 @@ fn crowd_b9(count: Int) {
 
 test "a tape's orders are on its last page, as they are when that's asked for" {
   with_server(() => {
-    open_desk()
+    open_demo_desk()
     _ = order_as("asha", short_order)
     crowd_b9(49)
     expect send("kiran", "TAPE B-9").ends_with("(waiting)\nOK 51 listed")
@@ -1800,7 +1744,7 @@ fn place_short_orders(name: Str, count: Int) {
 
 test "a tape lists its first 50 orders, and counts the rest" {
   with_server(() => {
-    open_desk()
+    open_demo_desk()
     place_short_orders("asha", 52)
     name = each("kiran", "asha")
     expect send(name, "TAPE B-9")
@@ -1816,7 +1760,7 @@ test "a tape lists its first 50 orders, and counts the rest" {
 
 test "neither another tape's orders nor those that you may not see count toward the 50" {
   with_server(() => {
-    open_desk()
+    open_demo_desk()
     place_short_orders("asha", 52)
     place_short_orders("ravi", 1)
     _ = order_as("asha", long_order)
@@ -1832,8 +1776,8 @@ test "neither another tape's orders nor those that you may not see count toward 
 
 test "a tape shows the changes to its orders that are still being saved" {
   with_server(() => {
-    open_desk()
-    _ = send("asha", "MARK {short_order[0]}\nCHECKOUT")
+    open_demo_desk()
+    quote_as("asha", short_order)
     set_disk_fault(:slow(2s))
     _ = write_bytes("asha", "CONFIRM\n", 100ms)
     expect send("kiran", "TAPE B-9") == "{b9_copy}\n{short_jobs("asha", 1, 1)}OK 2 listed"
@@ -1896,7 +1840,6 @@ test "every reply follows from the orders' statuses, whoever changes them" (seed
   with_server(() => {
     var rng = random.new(seed)
     var archive_model = random_catalog(edit rng), room = Room {}
-    for name in everyone[1..] { sign_in(name, name) }
     var models = List.filled(everyone.size, Researcher())
     for step in 0..150 {
       who = rng.below(everyone.size)
@@ -1964,7 +1907,7 @@ fn status_of_first_order() -> Text { send("asha", "ORDER 1").lines()[0].trim_pre
 
 test "when two operators and its owner go for an order at once, just one gets it" {
   with_server(() => {
-    open_desk()
+    open_demo_desk()
     _ = order_as("asha", short_order)
     replies = simulate(only: [], () => race([
       ("kiran", "TAKE"),
@@ -1989,8 +1932,8 @@ test "an operator with two connections still holds just one order" {
 
 test "CONFIRM says that an order is waiting, even if it's taken at once" {
   with_server(() => {
-    open_desk()
-    _ = send("asha", "MARK {short_order[0]}\nCHECKOUT")
+    open_demo_desk()
+    quote_as("asha", short_order)
     replies = simulate(only: [], () => race([("asha", "CONFIRM"), ("kiran", "TAKE")]))
     expect replies[0].starts_with("status waiting\n")
   })
@@ -1998,7 +1941,7 @@ test "CONFIRM says that an order is waiting, even if it's taken at once" {
 
 test "TAKE says that an order is taken, even if it's released at once" {
   with_server(() => {
-    open_desk()
+    open_demo_desk()
     _ = order_as("asha", long_order)
     replies = simulate(only: [], () => race([("kiran", "TAKE"), ("tara", "RELEASE asha 1")]))
     expect replies[0] == long_job
@@ -2025,7 +1968,7 @@ test "a tape that's looked up while its orders change shows each as it was befor
 
 test "whatever fails while an order is fought over, it's with one operator or cancelled" {
   with_server(() => {
-    open_desk()
+    open_demo_desk()
     _ = order_as("asha", short_order)
     replies = simulate(() => race([("kiran", "TAKE"), ("tara", "TAKE"), ("asha", "CANCEL 1")]))
 
@@ -2056,9 +1999,7 @@ test "whatever fails while an order is fought over, it's with one operator or ca
 
 test "whatever fails while an order is finished and released, it's done for good or still queued" {
   with_server(() => {
-    open_desk()
-    _ = order_as("asha", short_order)
-    _ = send("kiran", "TAKE")
+    _ = take_short_order()
     replies = simulate(() => race([("kiran", "DONE asha 1"), ("tara", "RELEASE asha 1")]))
 
     sign_in_again()
