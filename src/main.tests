@@ -1,13 +1,16 @@
 // These tests run the real main on a simulated network, disk and clock.
 import random
-import tasks
-import server/scenarios {
-  close, move_clock, power_loss, send_sigterm, set_disk_fault, start, wait, write_bytes,
-}
+import server/scenarios { close, move_clock, send_sigterm, set_disk_fault, wait, write_bytes }
 import ./plain_archive { Archive, Stretch }
 import ./plain_desk { random_correction, random_wish, Researcher }
 import ./plain_room { Job, Room }
 import ./protocol
+import ./scenes/helpers {
+  amend, archive, b9_copy, b9_with_two_jobs, connect, everyone, expect_refused, long_job,
+  long_order, mark_as, open_demo_desk, open_desk, order_as, place_short_orders, quote_as, race,
+  refusal, restart, send, short_job_done, short_jobs, short_order, sign_in, sign_in_again,
+  status_of_first_order, take_short_order, three_orders, warnings_of, with_warnings,
+}
 
 with scenarios
 
@@ -45,21 +48,6 @@ fn with_room_for_two(scenario: fn()) {
     files: [("staff", staff_file.bytes)],
     scenario,
   )
-}
-
-// Opens a connection with this name, and reads the greeting.
-fn connect(connection: Str) {
-  expect write_bytes(connection, "", 1s).bytes().starts_with("OK Broadcast Clip Retrieval Desk")
-}
-
-// Sends a request on the named connection, and returns the reply, which is empty if none came.
-fn send(connection: Str, request: Str) -> Text {
-  write_bytes(connection, "{request}\n", 10s).bytes().utf8_lossy().trim_end()
-}
-
-fn sign_in(connection: Str, name: Str) {
-  connect(connection)
-  expect send(connection, "LOGIN {name}-0123456789abcdef") == "OK welcome, {name}"
 }
 
 test "a stranger's first mistake closes the connection, and the lines after it aren't run" {
@@ -115,17 +103,6 @@ test "a wrong token closes the connection, even after a sign-in" {
     reply = write_bytes("a", "LOGIN guess\nBASKET\n", 5s)
     expect reply.bytes() == "ERR login that token isn't known\n" and reply.is_closed()
   })
-}
-
-// Signs everyone in on a connection of their own name, and enters this catalog.
-fn open_desk(catalog: [Str]) {
-  for name in everyone { sign_in(name, name) }
-  amend(catalog)
-}
-
-// Has the archivist make these changes to the catalog.
-fn amend(requests: [Str]) {
-  for request in requests { expect send("meera", request).starts_with("OK") }
 }
 
 test "programs are found by words in any order and case" {
@@ -280,15 +257,6 @@ test "a refused list leaves MORE with none, and any other refusal leaves its lis
     }
   })
 }
-
-// The film spans two tapes, and its last minute is lost. The news shares the second tape.
-const archive: List<Str> = [
-  "PROGRAM FILM 00:30:00 Monsoon in Bombay",
-  "PROGRAM NEWS 00:10:00 The news",
-  "RECORD FILM 00:00:00 00:20:00 U-1 00:01:00",
-  "RECORD FILM 00:20:00 00:29:00 U-2 00:15:00",
-  "RECORD NEWS 00:00:00 00:10:00 U-2 00:01:00",
-]
 
 test "copies are listed by program and by tape" {
   with_server(() => {
@@ -575,19 +543,6 @@ test "an order lists each tape once, and how to reassemble each excerpt" {
       "warning excerpt 1 00:19:49:00 00:20:00:00 has 275 frames now misplaced on U-1",
     ])
   })
-}
-
-const demo: [u8] = embed "../demo/catalog.txt"
-
-// The demo's catalog lies between its LOGIN and its QUIT.
-fn open_demo_desk() {
-  text = demo.utf8_lossy()
-  lines = text.lines()
-  open_desk(lines[1..lines.size - 1])
-}
-
-fn with_warnings(sheet: Str, warnings: [Str]) -> Text {
-  sheet.replace("\nOK ", "\n{warnings.join("\n")}\nOK ")
 }
 
 test "an order warns of damage that's marked later, for as long as it's marked" {
@@ -1122,8 +1077,6 @@ test "a shutdown doesn't wait for an idle client" {
   })
 }
 
-// ## An order's status
-
 test "a new order is waiting, unless it has no tapes" {
   with_server(() => {
     open_demo_desk()
@@ -1132,17 +1085,6 @@ test "a new order is waiting, unless it has no tapes" {
     expect sheet.starts_with("status {status}\n") and send("asha", "ORDER 1") == sheet
     expect send("asha", "ORDERS") == "{sheet.cut_text("\nOK ").1 else ""} ({status})\nOK 1 listed"
   })
-}
-
-// The reason that this request is refused for.
-fn refusal(connection: Str, request: Str) -> Text {
-  reply = send(connection, request)
-  ["ERR", reason, ..] = reply.words().list() else panic("{request} gave {reply}")
-  reason
-}
-
-fn expect_refused(connection: Str, reason: Str, requests: [Str]) {
-  for request in requests { expect refusal(connection, request) == reason }
 }
 
 test "only its owner cancels an order, and only once, and it keeps its lines and gets warnings" {
@@ -1157,39 +1099,6 @@ test "only its owner cancels an order, and only once, and it keeps its lines and
       "warning excerpt 1 00:00:32:00 00:00:35:00 has 75 frames now damaged on B-9",
     ])
   })
-}
-
-// ## The queue
-
-const long_order: List<Str> = [
-  "MONSOON-85 00:19:50 00:20:10",
-  "MONSOON-85 00:28:50 00:29:05",
-  "NEWS-850625 00:00:30 00:00:40",
-]
-
-const short_order: List<Str> = ["NEWS-850625 00:00:30 00:00:40"]
-const everyone: List<Str> = ["meera", "asha", "ravi", "kiran", "tara"]
-
-fn mark_as(name: Str, excerpts: [Str]) {
-  for excerpt in excerpts { expect send(name, "MARK {excerpt}").starts_with("OK marked") }
-}
-
-// Marks these excerpts and checks out.
-fn quote_as(name: Str, excerpts: [Str], checkout: Str = "CHECKOUT") {
-  mark_as(name, excerpts)
-  _ = send(name, checkout)
-}
-
-// Returns what CONFIRM printed.
-fn order_as(name: Str, excerpts: [Str], checkout: Str = "CHECKOUT") -> Text {
-  quote_as(name, excerpts, checkout)
-  send(name, "CONFIRM")
-}
-
-// Queues asha 1, ravi 1 and asha 2, and returns what each CONFIRM printed.
-fn three_orders() -> List<Text> {
-  open_demo_desk()
-  [order_as("asha", long_order), order_as("ravi", short_order), order_as("asha", short_order)]
 }
 
 test "the queue has everybody's orders as they were confirmed, and only operators see it" {
@@ -1255,30 +1164,6 @@ test "the queue comes a page at a time, and MORE skips and repeats nothing as or
     expect send("ravi", "MORE").starts_with("order 4 of ")
   })
 }
-
-fn sign_in_again(names: [Str] = everyone) {
-  for name in names {
-    close(name)
-    sign_in(name, name)
-  }
-}
-
-// Cuts the power, starts the desk again and signs these people in.
-fn restart(names: [Str] = everyone) {
-  power_loss()
-  start([])
-  sign_in_again(names)
-}
-
-const long_job = """
-  tape 1 B-7
-    read 1.1 00:40:48:00 00:41:05:00
-  tape 2 U-102
-    read 2.1 00:01:28:00 00:01:42:00
-    read 2.2 00:15:05:00 00:15:12:00
-    read 2.3 00:23:48:00 00:24:00:00
-  OK job asha 1: 2 tapes in 00:08:05 (taken by kiran)
-  """
 
 test "orders are taken, released, done and cancelled, and a restart undoes none of it" {
   with_server(() => {
@@ -1358,11 +1243,6 @@ test "while a status may or may not have been saved, nobody is shown it" {
   })
 }
 
-fn warnings_of(connection: Str, request: Str) -> List<Text> {
-  reply = send(connection, request)
-  reply.lines().filter(line => line.starts_with("warning")).map(line => Text(line))
-}
-
 test "an operator is warned of each read's sound frames that are now damaged, once each" {
   with_server(() => {
     open_demo_desk()
@@ -1396,8 +1276,6 @@ test "an operator is shown the changes that are still being saved" {
     expect not send("kiran", "QUEUE").contains("ravi")
   })
 }
-
-// ## Copies that move
 
 test "frames are misplaced while the catalog lacks them where the order reads them" {
   with_server(() => {
@@ -1447,28 +1325,17 @@ test "a gap between two new copies is misplaced, and a frame may be damaged as w
   })
 }
 
-// ## The warnings that an order had when it was captured
-
 const b9_damage = "B-9 00:01:00 00:01:05"
+
 const now_damaged = "warning excerpt 1 00:00:30:00 00:00:35:00 has 125 frames now damaged on B-9"
 
 const was_damaged =
   "warning excerpt 1 00:00:30:00 00:00:35:00 had 125 frames damaged on B-9 when captured"
 
-const short_job_done = "OK job asha 1: 1 tape in 00:02:18 (done)"
-
 const damaged_job_done = """
   warning read 1.1 00:01:00:00 00:01:05:00 has 125 frames now damaged
   OK job asha 1: 1 tape in 00:02:18 (done)
   """
-
-// Has Kiran take Asha's short order, and returns its sheet as it will be once it's done.
-fn take_short_order() -> Text {
-  open_demo_desk()
-  sheet = order_as("asha", short_order)
-  _ = send("kiran", "TAKE")
-  sheet.replace("waiting", "done")
-}
 
 test "a capture that was damaged is warned of at DONE, and for good, despite a repair" {
   with_server(() => {
@@ -1557,8 +1424,6 @@ test "an order that an earlier desk captured has no warnings from then" {
   })
 }
 
-// ## Ordering again
-
 test "after a warning, an order is cancelled and placed again from a sound copy" {
   with_server(() => {
     open_demo_desk()
@@ -1626,17 +1491,6 @@ test "AGAIN gives the first refusal that MARK would" {
     expect refusal("asha", "AGAIN 1") == reason and send("asha", "BASKET") == basket
   })
 }
-
-// ## The orders that need a tape
-
-const b9_copy = "copy NEWS-850625 00:00:00:00 00:10:00:00 on B-9 at 00:00:30:00"
-
-const b9_with_two_jobs = """
-  copy NEWS-850625 00:00:00:00 00:10:00:00 on B-9 at 00:00:30:00
-  job ravi 1: 1 tape in 00:02:18 (waiting)
-  job asha 2: 1 tape in 00:02:18 (waiting)
-  OK 3 listed
-  """
 
 test "a tape lists each order that needs it once, in the queue's order, after its damage" {
   with_server(() => {
@@ -1731,17 +1585,6 @@ test "a tape's orders are on its last page, as they are when that's asked for" {
   })
 }
 
-// The lines of these short orders, while they're waiting.
-fn short_jobs(name: Str, first: Int, last: Int) -> Text {
-  List
-    .filled_by(last - first + 1, at => "job {name} {first + at}: 1 tape in 00:02:18 (waiting)\n")
-    .join("")
-}
-
-fn place_short_orders(name: Str, count: Int) {
-  _ = send(name, "MARK {short_order[0]}\nCHECKOUT\nCONFIRM\n".repeat(count))
-}
-
 test "a tape lists its first 50 orders, and counts the rest" {
   with_server(() => {
     open_demo_desk()
@@ -1832,8 +1675,6 @@ test "a tape lists the orders that an earlier desk queued" {
   })
 }
 
-// ## The tape room against its model, and when things go wrong
-
 // The operators order too. A researcher's model is told only of their own orders' statuses, and
 // the room's model has no baskets.
 test "every reply follows from the orders' statuses, whoever changes them" (seed: u64) {
@@ -1897,13 +1738,6 @@ test "every reply follows from the orders' statuses, whoever changes them" (seed
     }
   })
 }
-
-// Sends each request on its connection, all at once.
-fn race(requests: [(Str, Str)]) -> List<Text> {
-  tasks.map(requests, ((connection, request)) => send(connection, request))
-}
-
-fn status_of_first_order() -> Text { send("asha", "ORDER 1").lines()[0].trim_prefix("status ") }
 
 test "when two operators and its owner go for an order at once, just one gets it" {
   with_server(() => {
