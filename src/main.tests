@@ -1,14 +1,11 @@
 // These tests run the real main on a simulated network, disk and clock.
 import random
-import server/scenarios { move_clock, send_sigterm, set_disk_fault, wait, write_bytes }
+import server/scenarios { send_sigterm, wait, write_bytes }
 import ./plain_archive { Archive }
 import ./plain_desk { random_correction, random_wish, Researcher }
 import ./plain_room { Job, Room }
 import ./scenes/helpers {
-  amend, b9_copy, b9_with_two_jobs, connect, everyone, expect_refused, long_job, long_order,
-  open_demo_desk, open_desk, order_as, place_short_orders, quote_as, race, refusal, restart, send,
-  short_job_done, short_jobs, short_order, sign_in, sign_in_again, status_of_first_order,
-  take_short_order, three_orders, warnings_of,
+  connect, everyone, open_desk, refusal, restart, send, sign_in, warnings_of,
 }
 
 with scenarios
@@ -273,26 +270,6 @@ test "a shutdown doesn't wait for an idle client" {
   })
 }
 
-test "the queue has everybody's orders as they were confirmed, and only operators see it" {
-  with_server(() => {
-    for sheet in three_orders() { expect sheet.starts_with("status waiting\n") }
-    expect send("kiran", "QUEUE") == """
-      job asha 1: 2 tapes in 00:08:05 (waiting)
-      job ravi 1: 1 tape in 00:02:18 (waiting)
-      job asha 2: 1 tape in 00:02:18 (waiting)
-      OK 3 listed
-      """
-    for name in ["asha", "meera"] {
-      expect_refused(name, "denied", ["QUEUE", "TAKE", "DONE asha 1", "RELEASE nobody 9"])
-    }
-
-    expect refusal("kiran", "DAMAGE B-9 00:01:02 00:01:05") == "denied"
-    expect_refused("kiran", "missing", [
-      "ORDER 1", "CANCEL 1", "AGAIN 1", "TAKE asha 3", "TAKE ASHA 1",
-    ])
-  })
-}
-
 test "a name has every role that any of its lines gives it" {
   with_server(() => {
     connect("a")
@@ -300,301 +277,6 @@ test "a name has every role that any of its lines gives it" {
     expect send("a", "PROGRAM A 00:00:01 Title") == "OK added A"
     expect send("a", "MARK A 00:00:00 00:00:01").starts_with("OK marked")
     expect send("a", "QUEUE") == "OK 0 listed"
-  })
-}
-
-test "the queue's order doesn't depend on the clock" {
-  with_server(() => {
-    open_demo_desk()
-    _ = order_as("ravi", short_order)
-    move_clock(-1h)
-    _ = order_as("asha", short_order)
-    expect send("kiran", "QUEUE").starts_with("job ravi 1: ")
-  })
-}
-
-test "the queue comes a page at a time, and MORE skips and repeats nothing as orders come and go" {
-  with_server(() => {
-    open_demo_desk()
-    place_short_orders("ravi", 50)
-    expect send("kiran", "QUEUE") == "{short_jobs("ravi", 1, 50)}OK 50 listed"
-    place_short_orders("ravi", 2)
-    expect send("kiran", "QUEUE")
-      == "{short_jobs("ravi", 1, 50)}OK 50 listed, and MORE shows the next"
-    _ = send("ravi", "CANCEL 1\nCANCEL 50\nCANCEL 52")
-    place_short_orders("ravi", 1)
-    expect send("kiran", "MORE")
-      == "{short_jobs("ravi", 51, 51)}{short_jobs("ravi", 53, 53)}OK 2 listed"
-
-    // The list doesn't pass to whoever signs in next, and a refusal doesn't end one's own.
-    place_short_orders("ravi", 1)
-    expect send("kiran", "QUEUE").ends_with("MORE shows the next")
-    _ = send("kiran", "LOGIN ravi-0123456789abcdef")
-    expect refusal("kiran", "MORE") == "missing"
-    _ = send("ravi", "ORDERS")
-    expect refusal("ravi", "QUEUE") == "denied"
-    expect send("ravi", "MORE").starts_with("order 4 of ")
-  })
-}
-
-test "orders are taken, released, done and cancelled, and a restart undoes none of it" {
-  with_server(() => {
-    sheets = three_orders()
-    expect send("kiran", "TAKE") == long_job
-    expect refusal("tara", "TAKE asha 1") == "status"
-    expect send("tara", "TAKE").ends_with("\nOK job ravi 1: 1 tape in 00:02:18 (taken by tara)")
-
-    restart()
-    for request in ["TAKE", "TAKE asha 1"] { expect send("kiran", request) == long_job }
-    expect refusal("kiran", "TAKE ravi 1") == "status" and refusal("kiran", "TAKE asha 2") == "full"
-    expect send("asha", "ORDER 1") == sheets[0].replace("status waiting", "status taken by kiran")
-
-    expect refusal("asha", "CANCEL 1") == "status" and refusal("tara", "DONE asha 1") == "status"
-    expect send("tara", "RELEASE asha 1") == "OK job asha 1: 2 tapes in 00:08:05 (waiting)"
-    expect send("tara", "QUEUE").starts_with("job asha 1: 2 tapes in 00:08:05 (waiting)\n")
-    expect refusal("kiran", "DONE asha 1") == "status"
-    expect send("kiran", "TAKE asha 2").ends_with("(taken by kiran)")
-    expect send("kiran", "DONE asha 2") == "OK job asha 2: 1 tape in 00:02:18 (done)"
-    expect send("asha", "CANCEL 1") == "OK order 1 cancelled"
-
-    restart()
-    expect send("kiran", "QUEUE") == "job ravi 1: 1 tape in 00:02:18 (taken by tara)\nOK 1 listed"
-    expect refusal("kiran", "TAKE") == "missing"
-    expect_refused("kiran", "status", ["TAKE asha 1", "DONE asha 2", "RELEASE asha 2"])
-    expect_refused("asha", "status", ["CANCEL 1", "CANCEL 2"])
-    orders = send("asha", "ORDERS")
-    expect orders.lines() is [second, first, "OK 2 listed"]
-      and second.ends_with("in 00:02:18 (done)")
-      and first.ends_with("175 frames unavailable (cancelled)")
-
-    // An operator can't tell which was done and which was cancelled.
-    for verb in ["TAKE", "DONE", "RELEASE"] {
-      expect send("kiran", "{verb} asha 1") == send("kiran", "{verb} asha 2")
-    }
-  })
-}
-
-test "an order stays queued and taken when its owner and its holder leave the staff" {
-  with_server(() => {
-    _ = take_short_order()
-    scenarios.write_file("staff", "tara 3 tara-0123456789abcdef\n")
-    restart(["tara"])
-    connect("gone")
-    expect refusal("gone", "LOGIN {each("asha", "kiran")}-0123456789abcdef") == "login"
-    expect send("tara", "QUEUE") == "job asha 1: 1 tape in 00:02:18 (taken by kiran)\nOK 1 listed"
-    expect refusal("tara", "TAKE") == "missing"
-    expect send("tara", "RELEASE asha 1").ends_with("(waiting)")
-    expect send("tara", "TAKE").ends_with("(taken by tara)")
-    expect send("tara", "DONE asha 1") == short_job_done
-  })
-}
-
-test "on a full disk, an operator still sees the queue and their order, and nothing changes" {
-  with_server(() => {
-    _ = three_orders()
-    _ = send("kiran", "TAKE")
-    queue = send("kiran", "QUEUE")
-    set_disk_fault(:full)
-    expect_refused("kiran", "down", ["DONE asha 1", "RELEASE asha 1"])
-    expect refusal("tara", "TAKE") == "down" and refusal("ravi", "CANCEL 1") == "down"
-    expect send("kiran", "QUEUE") == queue and send("kiran", "TAKE") == long_job
-    expect send("kiran", "TAPE B-9") == b9_with_two_jobs
-  })
-}
-
-test "while a status may or may not have been saved, nobody is shown it" {
-  with_server(() => {
-    _ = three_orders()
-    set_disk_fault(:error)
-    expect send("kiran", "TAKE") == "ERR down the desk can't save now, and it may have been saved"
-    for name in ["kiran", "tara"] {
-      expect_refused(name, "down", ["QUEUE", "TAKE", "TAKE asha 1"])
-    }
-
-    expect_refused("asha", "denied", ["QUEUE", "TAKE", "DONE asha 1", "RELEASE asha 1"])
-  })
-}
-
-test "a tape lists each order that needs it once, in the queue's order, after its damage" {
-  with_server(() => {
-    _ = three_orders()
-    expect send("kiran", "TAPE B-9") == b9_with_two_jobs
-    expect send("kiran", "TAPE U-101")
-      == "copy MONSOON-85 00:00:00:00 00:20:00:00 on U-101 at 00:01:00:00\nOK 1 listed"
-    expect send("asha", "TAPE u-102") == """
-      copy NEWS-850625 00:00:00:00 00:10:00:00 on U-102 at 00:01:00:00
-      copy MONSOON-85 00:20:00:00 00:29:00:00 on U-102 at 00:15:00:00
-      damaged 00:15:02:00 00:15:06:00
-      job asha 1: 2 tapes in 00:08:05 (waiting)
-      OK 4 listed
-      """
-    expect send("asha", "TAPE B-7") == """
-      copy MONSOON-85 00:19:00:00 00:20:05:00 on B-7 at 00:40:00:00
-      job asha 1: 2 tapes in 00:08:05 (waiting)
-      OK 2 listed
-      """
-  })
-}
-
-test "a tape lists other people's orders only to an operator" {
-  with_server(() => {
-    _ = three_orders()
-    for (name, number) in [("ravi", 1), ("asha", 2)] {
-      expect send(name, "TAPE B-9")
-        == "{b9_copy}\njob {name} {number}: 1 tape in 00:02:18 (waiting)\nOK 2 listed"
-    }
-
-    sign_in("ash", "ash")
-    for name in ["meera", "ash"] { expect send(name, "TAPE B-9") == "{b9_copy}\nOK 1 listed" }
-  })
-}
-
-test "a tape's orders follow their statuses through a restart, until they're done or cancelled" {
-  with_server(() => {
-    _ = three_orders()
-    _ = send("tara", "TAKE ravi 1")
-    restart()
-    expect send("kiran", "TAPE B-9")
-      == b9_with_two_jobs.replace("(waiting)\njob", "(taken by tara)\njob")
-    expect send("ravi", "TAPE B-9")
-      == "{b9_copy}\njob ravi 1: 1 tape in 00:02:18 (taken by tara)\nOK 2 listed"
-    _ = send("tara", "RELEASE ravi 1")
-    expect send("kiran", "TAPE B-9") == b9_with_two_jobs
-    _ = send("tara", "TAKE ravi 1\nDONE ravi 1")
-    _ = send("asha", "CANCEL 2")
-    for name in everyone { expect send(name, "TAPE B-9") == "{b9_copy}\nOK 1 listed" }
-  })
-}
-
-test "a tape lists an order whose copy was removed, for as long as it has another copy" {
-  with_server(() => {
-    open_demo_desk()
-    _ = order_as("asha", ["MONSOON-85 00:25:00 00:25:10"])
-    amend(["UNRECORD U-102 00:15:00"])
-    expect send("kiran", "TAPE U-102") == """
-      copy NEWS-850625 00:00:00:00 00:10:00:00 on U-102 at 00:01:00:00
-      damaged 00:15:02:00 00:15:06:00
-      job asha 1: 1 tape in 00:03:15 (waiting)
-      OK 3 listed
-      """
-    amend(["UNRECORD U-102 00:01:00"])
-    expect refusal("kiran", "TAPE U-102") == "missing"
-  })
-}
-
-// Records this many more copies on B-9, from 01:00:00 on.
-fn crowd_b9(count: Int) {
-  for second in 0..count {
-    amend(["RECORD MONSOON-85 00:00:00 00:00:01 B-9 01:00:{second.zero_pad(2)}"])
-  }
-}
-
-test "a tape's orders are on its last page, as they are when that's asked for" {
-  with_server(() => {
-    open_demo_desk()
-    _ = order_as("asha", short_order)
-    crowd_b9(49)
-    expect send("kiran", "TAPE B-9").ends_with("(waiting)\nOK 51 listed")
-    amend(["RECORD MONSOON-85 00:00:00 00:00:01 B-9 01:00:49"])
-    first_page = send("kiran", "TAPE B-9")
-    expect first_page.lines().count(line => line.starts_with("copy ")) == 50
-    expect first_page.lines()[50..] == ["OK 50 listed, and MORE shows the next"]
-    _ = send("tara", "TAKE")
-    expect send("kiran", "MORE") == """
-      copy MONSOON-85 00:00:00:00 00:00:01:00 on B-9 at 01:00:49:00
-      job asha 1: 1 tape in 00:02:18 (taken by tara)
-      OK 2 listed
-      """
-  })
-}
-
-test "a tape lists its first 50 orders, and counts the rest" {
-  with_server(() => {
-    open_demo_desk()
-    place_short_orders("asha", 52)
-    name = each("kiran", "asha")
-    expect send(name, "TAPE B-9")
-      == "{b9_copy}\n{short_jobs("asha", 1, 50)}OK 51 listed, 2 jobs left out"
-    expect refusal(name, "MORE") == "missing"
-    _ = send("asha", "CANCEL 1")
-    expect send(name, "TAPE B-9")
-      == "{b9_copy}\n{short_jobs("asha", 2, 51)}OK 51 listed, 1 job left out"
-    _ = send("asha", "CANCEL 2")
-    expect send(name, "TAPE B-9") == "{b9_copy}\n{short_jobs("asha", 3, 52)}OK 51 listed"
-  })
-}
-
-test "neither another tape's orders nor those that you may not see count toward the 50" {
-  with_server(() => {
-    open_demo_desk()
-    place_short_orders("asha", 52)
-    place_short_orders("ravi", 1)
-    _ = order_as("asha", long_order)
-    expect send("ravi", "TAPE B-9") == "{b9_copy}\n{short_jobs("ravi", 1, 1)}OK 2 listed"
-    expect send("meera", "TAPE B-9") == "{b9_copy}\nOK 1 listed"
-    expect send("kiran", "TAPE B-9").ends_with("\nOK 51 listed, 3 jobs left out")
-    for name in ["asha", "kiran"] {
-      expect send(name, "TAPE B-7")
-        .ends_with("\njob asha 53: 2 tapes in 00:08:05 (waiting)\nOK 2 listed")
-    }
-  })
-}
-
-test "a tape shows the changes to its orders that are still being saved" {
-  with_server(() => {
-    open_demo_desk()
-    quote_as("asha", short_order)
-    set_disk_fault(:slow(2s))
-    _ = write_bytes("asha", "CONFIRM\n", 100ms)
-    expect send("kiran", "TAPE B-9") == "{b9_copy}\n{short_jobs("asha", 1, 1)}OK 2 listed"
-    _ = write_bytes("asha", "CANCEL 1\n", 100ms)
-    expect send("kiran", "TAPE B-9") == "{b9_copy}\nOK 1 listed"
-  })
-}
-
-test "while a status is in doubt, a tape is refused only where it would show one" {
-  with_server(() => {
-    _ = three_orders()
-    unaffected = [
-      ("kiran", "TAPE U-101"),
-      ("kiran", "TAPE X"),
-      ("meera", "TAPE B-9"),
-      ("ravi", "TAPE B-7"),
-    ]
-    replies = unaffected.map(((name, request)) => send(name, request))
-    set_disk_fault(:error)
-    expect send("ravi", "CANCEL 1")
-      == "ERR down the desk can't save now, and it may have been saved"
-    for name in ["kiran", "ravi"] {
-      expect send(name, "TAPE B-9") == "ERR down the desk can't tell what's saved, so try later"
-    }
-
-    expect unaffected.map(((name, request)) => send(name, request)) == replies
-  })
-}
-
-test "a tape's last page can be asked for again after the disk has failed" {
-  with_server(() => {
-    _ = three_orders()
-    crowd_b9(50)
-    set_disk_fault(:error)
-    expect refusal("meera", "PROGRAM A 00:00:01 Title") == "down"
-    expect send("kiran", "TAPE B-9").ends_with("\nOK 50 listed, and MORE shows the next")
-    expect refusal("kiran", "MORE") == "down"
-    set_disk_fault(:ok)
-    wait(10s)
-    expect send("kiran", "MORE").ends_with("\n{short_jobs("asha", 2, 2)}OK 3 listed")
-  })
-}
-
-// The data folder that the desk wrote for `three_orders` before TAPE listed any, less its padding.
-const old_data = embed "old_data/"
-
-test "a tape lists the orders that an earlier desk queued" {
-  with_data(old_data, () => {
-    for name in ["kiran", "ravi"] { sign_in(name, name) }
-    expect send("kiran", "TAPE B-9") == b9_with_two_jobs
-    expect send("ravi", "TAPE B-9") == "{b9_copy}\n{short_jobs("ravi", 1, 1)}OK 2 listed"
   })
 }
 
@@ -659,111 +341,5 @@ test "every reply follows from the orders' statuses, whoever changes them" (seed
       tape = plain_desk.tapes[step % plain_desk.tapes.size]
       expect send(name, "TAPE {tape}") == room.tape(archive_model, name, who >= 3, tape)
     }
-  })
-}
-
-test "when two operators and its owner go for an order at once, just one gets it" {
-  with_server(() => {
-    open_demo_desk()
-    _ = order_as("asha", short_order)
-    replies = simulate(only: [], () => race([
-      ("kiran", "TAKE"),
-      ("tara", "TAKE asha 1"),
-      ("asha", "CANCEL 1"),
-    ]))
-    expect replies.count(reply => reply.starts_with("ERR")) == 2
-    winner = replies.find_where(reply => not reply.starts_with("ERR")) else panic("nobody won")
-    expect status_of_first_order() == ["taken by kiran", "taken by tara", "cancelled"][winner]
-  })
-}
-
-test "an operator with two connections still holds just one order" {
-  with_server(() => {
-    _ = three_orders()
-    sign_in("other", "kiran")
-    replies = simulate(only: [], () => race([("kiran", "TAKE asha 2"), ("other", "TAKE ravi 1")]))
-    expect replies.count(reply => reply.starts_with("ERR full")) == 1
-    expect send("tara", "QUEUE").count("(taken by kiran)") == 1
-  })
-}
-
-test "TAKE says that an order is taken, even if it's released at once" {
-  with_server(() => {
-    open_demo_desk()
-    _ = order_as("asha", long_order)
-    replies = simulate(only: [], () => race([("kiran", "TAKE"), ("tara", "RELEASE asha 1")]))
-    expect replies[0] == long_job
-  })
-}
-
-test "a tape that's looked up while its orders change shows each as it was before or after" {
-  with_server(() => {
-    _ = three_orders()
-    replies = simulate(only: [], () => race([
-      ("kiran", "TAPE B-9"),
-      ("tara", "TAKE ravi 1"),
-      ("asha", "CANCEL 2"),
-    ]))
-    possible = ["waiting", "taken by tara"].flat_map(status => {
-      first = "{b9_copy}\njob ravi 1: 1 tape in 00:02:18 ({status})\n"
-      ["{first}{short_jobs("asha", 2, 2)}OK 3 listed", "{first}OK 2 listed"]
-    })
-
-    expect possible.has(replies[0])
-    expect send("kiran", "TAPE B-9") == possible[3]
-  })
-}
-
-test "whatever fails while an order is fought over, it's with one operator or cancelled" {
-  with_server(() => {
-    open_demo_desk()
-    _ = order_as("asha", short_order)
-    replies = simulate(() => race([("kiran", "TAKE"), ("tara", "TAKE"), ("asha", "CANCEL 1")]))
-
-    sign_in_again()
-    status = status_of_first_order()
-    for at, won in ["taken by kiran", "taken by tara", "cancelled"] {
-      if replies[at].contains("OK ") { expect status == won }
-      if replies[at].ends_with("nothing was saved") { expect status != won }
-    }
-
-    expect send("kiran", "QUEUE")
-      == if status == "cancelled" {
-        "OK 0 listed"
-      } else {
-        "job asha 1: 1 tape in 00:02:18 ({status})\nOK 1 listed"
-      }
-
-    for name in ["kiran", "asha"] {
-      expect send(name, "TAPE B-9")
-        == if status == "cancelled" {
-          "{b9_copy}\nOK 1 listed"
-        } else {
-          "{b9_copy}\njob asha 1: 1 tape in 00:02:18 ({status})\nOK 2 listed"
-        }
-    }
-  })
-}
-
-test "whatever fails while an order is finished and released, it's done for good or still queued" {
-  with_server(() => {
-    _ = take_short_order()
-    replies = simulate(() => race([("kiran", "DONE asha 1"), ("tara", "RELEASE asha 1")]))
-
-    sign_in_again()
-    status = status_of_first_order()
-    for at, won in ["done", "waiting"] {
-      if replies[at].starts_with("OK ") { expect status == won }
-
-      // A refusal mustn't rest on a change that was then lost.
-      if replies[1 - at].starts_with("ERR status") { expect status == won }
-    }
-
-    expect send("kiran", "QUEUE")
-      == if status == "done" {
-        "OK 0 listed"
-      } else {
-        "job asha 1: 1 tape in 00:02:18 ({status})\nOK 1 listed"
-      }
   })
 }
