@@ -10,7 +10,7 @@ import ./helpers {
 with scenarios
 
 // The data folder that the desk wrote for `three_orders` before TAPE listed any, less its padding.
-const old_data = embed "../old_data/"
+const saved_before_tape_listed_orders = embed "saved_before_tape_listed_orders/"
 
 // Records this many more copies on B-9, from 01:00:00 on.
 fn crowd_b9(count: Int) {
@@ -87,7 +87,7 @@ test "a tape lists an order whose copy was removed, for as long as it has anothe
 }
 
 test "a tape lists the orders that an earlier desk queued" {
-  with_data(old_data, () => {
+  with_data(saved_before_tape_listed_orders, () => {
     for name in ["kiran", "ravi"] { sign_in(name, name) }
     expect send("kiran", "TAPE B-9") == b9_with_two_jobs
     expect send("ravi", "TAPE B-9") == "{b9_copy}\n{short_jobs("ravi", 1, 1)}OK 2 listed"

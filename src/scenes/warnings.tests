@@ -22,7 +22,7 @@ const damaged_job_done = """
   """
 
 // What the desk wrote, before it kept warnings, for a short order that was done with `b9_damage`.
-const old_done_data = embed "../old_done_data/"
+const saved_before_warnings_were_kept = embed "saved_before_warnings_were_kept/"
 
 // ## Damage, as an order's owner is told
 
@@ -285,7 +285,7 @@ test "a mark that's repaired before a capture, or made after it, isn't kept" {
 }
 
 test "an order that an earlier desk captured has no warnings from then" {
-  with_data(old_done_data, () => {
+  with_data(saved_before_warnings_were_kept, () => {
     for name in ["asha", "meera"] { sign_in(name, name) }
     expect send("asha", "ORDER 1").starts_with("status done\n")
     expect warnings_of("asha", "ORDER 1") == [now_damaged]
