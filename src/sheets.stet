@@ -46,8 +46,8 @@ pub fn confirmation(state: State, user: User, number: Int) -> Reply {
 fn sheet(state: State, number: Int, issued: Order, status: Status, kept: [Warning]) -> Reply {
   lines = ["status {status.label()}"]
     + directions(issued.plan)
-    + kept.map(warning => kept_line(warning))
-    + warnings.for_plan(state, issued.plan).map(warning => present_line(warning))
+    + kept.map(warning => warning_line(warning, :past))
+    + warnings.for_plan(state, issued.plan).map(warning => warning_line(warning, :present))
   Reply { lines, summary: label(number, issued) }
 }
 
@@ -69,7 +69,8 @@ fn read_warnings(state: State, loads: [Load], fault: Fault, sources: [Source]) -
   for load_at, reads in warnings.for_reads(state, loads, fault, sources) {
     for read_at, stretches in reads {
       if stretches.is_empty() { continue }
-      lines.push("warning read {read_name(load_at, read_at)} {has_now(Tally.of(stretches), fault)}")
+      found = finding(Tally.of(stretches), fault, :present)
+      lines.push("warning read {read_name(load_at, read_at)} {found}")
     }
   }
 
@@ -123,18 +124,20 @@ fn instruction(part: Part, loads: [Load]) -> Text {
 
 fn read_name(load_at: Size, read_at: Size) -> Text { "{load_at + 1}.{read_at + 1}" }
 
-fn present_line(warning: Warning) -> Text {
-  "warning excerpt {warning.excerpt} {has_now(warning.frames, warning.fault)} on {warning.tape}"
+// A warning is of the catalog now, or of the moment when its order was captured.
+table Tense | verb: Str | adverb: Str | ending: Str {
+  present   | "has"     | "now "      | ""
+  past      | "had"     | ""          | " when captured"
 }
 
-fn kept_line(warning: Warning) -> Text {
-  count = warning.frames.count.with_noun("frame", "frames")
-  had = "{warning.frames.extent.timecodes()} had {count} {warning.fault.name}"
-  "warning excerpt {warning.excerpt} {had} on {warning.tape} when captured"
+fn warning_line(warning: Warning, tense: Tense) -> Text {
+  found = finding(warning.frames, warning.fault, tense)
+  "warning excerpt {warning.excerpt} {found} on {warning.tape}{tense.ending}"
 }
 
-fn has_now(frames: Tally, fault: Fault) -> Text {
-  "{frames.extent.timecodes()} has {frames.count.with_noun("frame", "frames")} now {fault.name}"
+fn finding(frames: Tally, fault: Fault, tense: Tense) -> Text {
+  count = frames.count.with_noun("frame", "frames")
+  "{frames.extent.timecodes()} {tense.verb} {count} {tense.adverb}{fault.name}"
 }
 
 type Flaw = damaged | unavailable

@@ -76,3 +76,30 @@ pub fn subtract(spans: [Span], hole: Span) -> List<Span> {
 
   left
 }
+
+pub fn intersection(stretches: [Span], others: [Span]) -> List<Span> {
+  claim run_forward(result)
+  claim every place: Int {
+    covers(result, place) == (covers(stretches, place) and covers(others, place))
+  }
+
+  var found = List<Span>()
+  for stretch in stretches { found += frames_within(stretch, stretch.start, others) }
+  join(found)
+}
+
+// Returns those of `frames`, which begin at `position` on a tape, that are in these stretches of
+// it.
+pub fn frames_within(frames: Span, position: Frame, stretches: [Span]) -> List<Span> {
+  claim every frame: Int {
+    covers(result, frame)
+      == (frames.has(frame) and covers(stretches, position + (frame - frames.start)))
+  }
+
+  shift = position - frames.start
+  stretches.filter_map(stretch => {
+    start = max(stretch.start - shift, frames.start)
+    end = min(stretch.end - shift, frames.end)
+    if start < end { Span { start, end } } else { none }
+  })
+}

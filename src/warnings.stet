@@ -99,7 +99,7 @@ fn spoiled_on(state: State, clip: Clip, copies: [Recording], fault: Fault, tape:
     if source.tape != tape { continue }
     found += match fault {
       :damaged if source.is_damaged => []
-      :damaged => frames_within(part.frames, source.stretch.start, damage)
+      :damaged => spans.frames_within(part.frames, source.stretch.start, damage)
       :misplaced => misplaced_among(part.frames, source, copies)
     }
   }
@@ -244,37 +244,13 @@ fn for_load(state: State, load: Load, fault: Fault, sources: [Source]) -> List<L
   claim lists_faults(result, load, state, fault, sources)
 
   used = loads.reads_on(load.tape, sources)
-  spoiled = if fault is :damaged { intersection(used, state.damage_on(load.tape)) } else { used }
-  load.reads.map(stretch => intersection([stretch], spoiled))
-}
-
-// ## Stretches
-
-fn intersection(stretches: [Span], others: [Span]) -> List<Span> {
-  claim run_forward(result)
-  claim every place: Int {
-    covers(result, place) == (covers(stretches, place) and covers(others, place))
+  spoiled = if fault is :damaged {
+    spans.intersection(used, state.damage_on(load.tape))
+  } else {
+    used
   }
 
-  var found = List<Span>()
-  for stretch in stretches { found += frames_within(stretch, stretch.start, others) }
-  spans.join(found)
-}
-
-// Returns those of `frames`, which begin at `position` on the tape, that are in these stretches of
-// it.
-fn frames_within(frames: Span, position: Frame, stretches: [Span]) -> List<Span> {
-  claim every frame: Int {
-    covers(result, frame)
-      == (frames.has(frame) and covers(stretches, position + (frame - frames.start)))
-  }
-
-  shift = position - frames.start
-  stretches.filter_map(stretch => {
-    start = max(stretch.start - shift, frames.start)
-    end = min(stretch.end - shift, frames.end)
-    if start < end { Span { start, end } } else { none }
-  })
+  load.reads.map(stretch => spans.intersection([stretch], spoiled))
 }
 
 // ## Copies
