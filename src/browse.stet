@@ -8,8 +8,8 @@ import ./reply { Reply }
 import ./sheets
 import ./spans { Span }
 import ./staff { User }
-import ./state { Entry, State }
-import ./timecode { Frame }
+import ./state { Entry, Slot, State }
+import ./timecode
 
 const page_size = 50
 const max_jobs_listed = 50
@@ -89,15 +89,14 @@ fn copies(state: State, program: Id, cursor: Str) -> store.Page<Text> {
   _ = state.program(program)
   state.entries
     .all_with_key(it => it.program, program)
-    .page(cursor, page_size, (place, entry) => describe(place, entry))
+    .page(cursor, page_size, (slot, entry) => describe(slot, entry))
 }
 
 // Lists a tape's copies, and after the last of them its damage and the jobs that need it.
 fn contents(state: State, user: User, tape: Id, cursor: Str) -> Page {
   state.check_has_tape(tape)
-  found = state.entries.all()
-    .under(tape)
-    .page(cursor, page_size, (place, entry) => describe(place, entry))
+  found =
+    state.entries.all().under(tape).page(cursor, page_size, (slot, entry) => describe(slot, entry))
   if found.next is not none { return Page { lines: found.items, next: found.next } }
 
   damage = state.damage_on(tape).map(stretch => "damaged {stretch.timecodes()}")
@@ -146,8 +145,8 @@ fn uses_tape(state: State, key: OrderKey, tape: Id) -> Bool {
     else panic("a job is an order")
 }
 
-fn describe(place: (Id, Frame), entry: Entry) -> Text {
-  (tape, position) = place
+fn describe(slot: Slot, entry: Entry) -> Text {
+  (tape, position) = slot
   "copy {entry.program} {entry.frames.timecodes()} on {tape} at {timecode.format(position)}"
 }
 

@@ -6,7 +6,7 @@ import ./promises { describes, has_its_damage, is_current, is_right }
 import ./reply { Refusal }
 import ./spans { Span }
 import ./staff { User }
-import ./state { Entry, Order, Progress, State }
+import ./state { Entry, Order, Progress, Slot, State }
 import ./statuses
 import ./timecode { Frame }
 
@@ -95,20 +95,16 @@ fn basis_for(state: State, user: User, margin: Frame) -> Basis {
 fn holding_of(state: State, program: Id) -> Holding {
   claim describes(result, state, program)
 
-  copies = state.entries.all_with_key(it => it.program, program).to_list()
-  prove every (place, entry) in copies {
-    state.entries.row(place) == entry and entry.program == program
-  }
-
-  recordings = copies.map((((tape, position), entry)) => recording_of(state, tape, position, entry))
+  recordings = state.entries_of(program).map(((slot, entry)) => recording_of(state, slot, entry))
   length = state.programs.get(program)?.length else panic("a program is never removed")
   Holding { length, recordings }
 }
 
-fn recording_of(state: State, tape: Id, position: Frame, entry: Entry) -> Recording {
-  claim result.tape == tape and result.position == position and result.frames == entry.frames
+fn recording_of(state: State, slot: Slot, entry: Entry) -> Recording {
+  claim (result.tape, result.position) == slot and result.frames == entry.frames
   claim has_its_damage(result, state)
 
+  (tape, position) = slot
   on_tape = Span { start: position, end: position + entry.frames.size() }
   damage = state.damage_on(tape).filter(stretch => stretch.overlaps(on_tape))
   Recording { tape, position, frames: entry.frames, damage }

@@ -8,7 +8,7 @@ import ./planner/parts { make_up, Part }
 import ./planner/plans { Basis, Clip, Holding, Plan, reads_just_the_parts }
 import ./planner/recordings { best_condition, condition_in, place_on_tape, Recording }
 import ./spans { covers }
-import ./state { State }
+import ./state { Slot, State }
 import ./timecode { Frame }
 
 // By the catalog, this place on this tape holds this frame of this program.
@@ -142,9 +142,9 @@ spec fn is_in_catalog(recording: Recording, state: State, program: Id) -> Bool {
 pub spec fn describes(holding: Holding, state: State, program: Id) -> Bool {
   state.programs.row(program)?.length == holding.length
     and every recording in holding.recordings { is_in_catalog(recording, state, program) }
-    and every place: (Id, Frame) {
-      if state.entries.row(place)?.program == program {
-        any recording in holding.recordings { (recording.tape, recording.position) == place }
+    and every slot: Slot {
+      if state.entries.row(slot)?.program == program {
+        any recording in holding.recordings { (recording.tape, recording.position) == slot }
       }
     }
 }

@@ -15,13 +15,18 @@ import ./warnings { Warning }
 pub data Program { title: Caption, length: Frame }
 pub data Shot { end: Frame, description: Caption }
 
-// A stretch of a program that's on a tape.
+// What the documents call a copy is a stretch of a program that's on a tape. It's saved as an
+// Entry, under its Slot. The planner gets it as a Recording, which has both of those and its
+// damage.
 pub data Entry { program: Id, frames: Span }
+
+// A copy's tape, and the position on it where the copy begins.
+pub type Slot = (Id, Frame)
 
 pub data EntryIndexes { program: store.Index<Id> }
 
-pub EntryIndexes is store.Indexes<(Id, Frame), Entry> {
-  fn add_keys(edit self, _place: (Id, Frame), entry: Entry) { @program.add(entry.program) }
+pub EntryIndexes is store.Indexes<Slot, Entry> {
+  fn add_keys(edit self, _slot: Slot, entry: Entry) { @program.add(entry.program) }
 }
 
 // The damaged stretches of one tape, in the tape's own timecode.
@@ -62,9 +67,7 @@ pub data Capture { warnings: List<Warning> }
 pub data State {
   programs: store.Table<Id, Program> = store.Table(),
   shots: store.Table<(Id, Frame), Shot> = store.Table(),  // by program and in point
-
-  // The copies, by tape and position.
-  entries: store.Table<(Id, Frame), Entry, store.InMemory, EntryIndexes> = store.Table(),
+  entries: store.Table<Slot, Entry, store.InMemory, EntryIndexes> = store.Table(),
   damage: store.Table<Id, Damage> = store.Table(),          // by tape
   baskets: store.Table<Text, Basket> = store.Table(),       // by researcher
   orders: store.Table<(Text, Int), Order> = store.Table(),  // by researcher and number
@@ -120,10 +123,7 @@ pub State is saved_state.Stored {
 
     copies_are_apart = tx.keeps_rule(
       "copies don't overlap on a tape",
-      after.entries.all_changes(
-        before.entries,
-        (place, _, _) => after.is_clear_of_neighbors(place),
-      ),
+      after.entries.all_changes(before.entries, (slot, _, _) => after.is_clear_of_neighbors(slot)),
     )
     proved require copies_are_apart
 
@@ -201,8 +201,8 @@ spec fn State.has_one_job_each(self) -> Bool {
 
 // No two copies overlap on a tape.
 pub spec fn State.has_copies_apart(self) -> Bool {
-  every first: (Id, Frame) {
-    every second: (Id, Frame) {
+  every first: Slot {
+    every second: Slot {
       if first.0 == second.0
           and first.1 < second.1
           and @entries.row(first) is some(entry)
@@ -236,10 +236,10 @@ pub spec fn State.is_in_queue_order(self, keys: [OrderKey]) -> Bool {
 
 spec fn State.place_of(self, key: OrderKey) -> Int { @progress.row(key)?.place else 0 }
 
-// No other copy begins inside the one at this place, and the one before it has ended.
-fn State.is_clear_of_neighbors(self, place: (Id, Frame)) -> Bool {
-  entry = @entries.get(place) else return true
-  (tape, position) = place
+// No other copy begins inside the one in this slot, and the one before it has ended.
+fn State.is_clear_of_neighbors(self, slot: Slot) -> Bool {
+  entry = @entries.get(slot) else return true
+  (tape, position) = slot
   end = Frame.of(position + entry.frames.size()) else return false
   if @last_copy_before(tape, end)?.0 != position { return false }
   (start, earlier) = @last_copy_before(tape, position) else return true
@@ -261,6 +261,22 @@ pub fn State.last_copy_before(self, tape: Id, end: Frame) -> (Frame, Entry)? {
   var earlier = @entries.all().under(tape).before((tape, end)).reversed()
   row = try earlier.next()
   (row.key().1, row.value())
+}
+
+// These are all of the program's rows, and no others.
+pub spec fn State.has_just(self, entries: [(Slot, Entry)], program: Id) -> Bool {
+  every (slot, entry) in entries { @entries.row(slot) == entry and entry.program == program }
+    and every slot: Slot {
+      if @entries.row(slot) is some(entry) and entry.program == program {
+        entries.has((slot, entry))
+      }
+    }
+}
+
+pub fn State.entries_of(self, program: Id) -> List<(Slot, Entry)> {
+  claim @has_just(result, program)
+
+  @entries.all_with_key(it => it.program, program).to_list()
 }
 
 pub fn State.program(self, id: Id) -> Program {

@@ -3,10 +3,9 @@ import ./names { Id }
 import ./planner/loads { is_used, Load }
 import ./planner/parts { Part, Source }
 import ./planner/plans { Clip, Plan }
-import ./planner/recordings { place_on_tape, Recording }
 import ./promises { holds, is_damaged }
 import ./spans { covers, run_forward, Span }
-import ./state { State }
+import ./state { Entry, Slot, State }
 import ./timecode { Frame }
 
 // Warnings are printed in this order.
@@ -77,14 +76,21 @@ fn for_clip(state: State, clip: Clip, fault: Fault) -> List<Spoiled> {
     if part.source is some(source) { tapes.has(source.tape) }
   }
 
-  copies = copies_of(state, clip.excerpt.program)
+  entries = state.entries_of(clip.excerpt.program)
+  proof entries_are_what_is_held(entries, state, clip.excerpt.program)
   tapes
-    .map(tape => Spoiled { tape, stretches: spoiled_on(state, clip, copies, fault, tape) })
+    .map(tape => Spoiled { tape, stretches: spoiled_on(state, clip, entries, fault, tape) })
     .filter(found => not found.stretches.is_empty())
 }
 
-fn spoiled_on(state: State, clip: Clip, copies: [Recording], fault: Fault, tape: Id) -> List<Span> {
-  proved require are_copies_of(copies, state, clip.excerpt.program)
+fn spoiled_on(
+  state: State,
+  clip: Clip,
+  entries: [(Slot, Entry)],
+  fault: Fault,
+  tape: Id,
+) -> List<Span> {
+  proved require are_entries_of(entries, state, clip.excerpt.program)
   claim run_forward(result)
   claim every frame: Int {
     covers(result, frame) == any part in clip.parts {
@@ -100,7 +106,7 @@ fn spoiled_on(state: State, clip: Clip, copies: [Recording], fault: Fault, tape:
     found += match fault {
       :damaged if source.is_damaged => []
       :damaged => spans.frames_within(part.frames, source.stretch.start, damage)
-      :misplaced => misplaced_among(part.frames, source, copies)
+      :misplaced => misplaced_among(part.frames, source, entries)
     }
   }
 
@@ -167,24 +173,25 @@ fn misplaced_in_clip(state: State, clip: Clip) -> List<Source> {
     }
   }
 
-  copies = copies_of(state, clip.excerpt.program)
-  clip.parts.flat_map(part => misplaced_in_part(part, copies))
+  entries = state.entries_of(clip.excerpt.program)
+  proof entries_are_what_is_held(entries, state, clip.excerpt.program)
+  clip.parts.flat_map(part => misplaced_in_part(part, entries))
 }
 
-fn misplaced_in_part(part: Part, copies: [Recording]) -> List<Source> {
+fn misplaced_in_part(part: Part, entries: [(Slot, Entry)]) -> List<Source> {
   claim every tape: Id {
     every place: Int {
       is_used(result, tape, place)
         == (part.source is some(source)
           and source.tape == tape
           and 0 <= place - source.stretch.start < part.frames.size()
-          and not is_held(copies, tape, place, part.frames.start + (place - source.stretch.start)))
+          and not is_held(entries, tape, place, part.frames.start + (place - source.stretch.start)))
     }
   }
 
   source = part.source else return []
   shift = source.stretch.start - part.frames.start
-  found = misplaced_among(part.frames, source, copies)
+  found = misplaced_among(part.frames, source, entries)
   sources = found.map(frames => {
     Source { ..source, stretch: Span { start: frames.start + shift, end: frames.end + shift } }
   })
@@ -255,44 +262,42 @@ fn for_load(state: State, load: Load, fault: Fault, sources: [Source]) -> List<L
 
 // ## Copies
 
-spec fn is_held(copies: [Recording], tape: Id, place: Int, frame: Int) -> Bool {
-  any recording in copies {
-    recording.tape == tape
-      and recording.frames.start <= frame < recording.frames.end
-      and place_on_tape(recording, frame) == place
+spec fn is_held(entries: [(Slot, Entry)], tape: Id, place: Int, frame: Int) -> Bool {
+  any (slot, entry) in entries {
+    slot.0 == tape
+      and entry.frames.start <= frame < entry.frames.end
+      and place - slot.1 == frame - entry.frames.start
   }
 }
 
-spec fn are_copies_of(copies: [Recording], state: State, program: Id) -> Bool {
+spec fn are_entries_of(entries: [(Slot, Entry)], state: State, program: Id) -> Bool {
   every tape: Id {
     every place: Int {
       every frame: Int {
-        is_held(copies, tape, place, frame) == holds(state, tape, place, program, frame)
+        is_held(entries, tape, place, frame) == holds(state, tape, place, program, frame)
       }
     }
   }
 }
 
-// These leave out the damage.
-fn copies_of(state: State, program: Id) -> List<Recording> {
-  claim are_copies_of(result, state, program)
-
-  copies = state.entries.all_with_key(it => it.program, program).to_list()
-  copies.map((((tape, position), entry)) => Recording { tape, position, frames: entry.frames })
+proof fn entries_are_what_is_held(entries: [(Slot, Entry)], state: State, program: Id) {
+  require state.has_just(entries, program)
+  claim are_entries_of(entries, state, program)
 }
 
 // Returns those of `frames` that no copy has where the source reads them.
-fn misplaced_among(frames: Span, source: Source, copies: [Recording]) -> List<Span> {
+fn misplaced_among(frames: Span, source: Source, entries: [(Slot, Entry)]) -> List<Span> {
   claim every frame: Int {
     covers(result, frame)
       == (frames.has(frame)
-        and not is_held(copies, source.tape, source.stretch.start + (frame - frames.start), frame))
+        and not is_held(entries, source.tape, source.stretch.start + (frame - frames.start), frame))
   }
 
   var left: List<Span> = [frames]
-  for recording in copies {
-    if recording.shift() == source.stretch.start - frames.start and recording.tape == source.tape {
-      left = spans.subtract(left, recording.frames)
+  for ((tape, position), entry) in entries {
+    if position - entry.frames.start == source.stretch.start - frames.start
+        and tape == source.tape {
+      left = spans.subtract(left, entry.frames)
     }
   }
 

@@ -1,4 +1,5 @@
-// One copy of a stretch of a program, as the planner sees it.
+// One copy of a stretch of a program, as the planner sees it: the catalog's Entry, with where it
+// is and its damage.
 import /src/names { Id }
 import /src/spans { covers, Span }
 import /src/timecode { Frame }
