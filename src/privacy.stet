@@ -13,7 +13,7 @@ import ./staff { User }
 import ./state { Basket, Capture, Order, Progress, State }
 import ./tape_room
 import ./timecode { Frame }
-import ./warnings { called_sound, misplaced_sources }
+import ./warnings { called_sound, misplaced_stretches }
 
 // A new value for someone's basket or for one of their orders. With none, it's removed.
 pub type Row =
@@ -51,8 +51,8 @@ spec fn Secret.may_be_warned_of(self, state: State) -> Bool {
 }
 
 spec fn are_misplaced_alike(state: State, a: Plan, b: Plan) -> Bool {
-  if misplaced_sources(state, a) returns ours {
-    if misplaced_sources(state, b) returns theirs { identical(ours, theirs) }
+  if misplaced_stretches(state, a) returns ours {
+    if misplaced_stretches(state, b) returns theirs { identical(ours, theirs) }
   }
 }
 

@@ -1,8 +1,9 @@
 // Writes a plan out for people to read.
 import time
+import ./footprints { Footprint }
 import ./names { OrderKey }
 import ./planner/loads { Load }
-import ./planner/parts { Part, Source }
+import ./planner/parts { Part }
 import ./planner/plans { Clip, Plan }
 import ./reply { Reply }
 import ./spans { Span }
@@ -59,22 +60,16 @@ pub fn job(state: State, operator: User, key: OrderKey) -> Reply {
 }
 
 pub fn job_warnings(state: State, plan: Plan) -> List<Text> {
-  read_warnings(state, plan.loads, :damaged, warnings.sound_sources(plan))
-    + read_warnings(state, plan.loads, :misplaced, warnings.misplaced_sources(state, plan))
+  footprint = warnings.footprint(state, plan)
+  read_warnings(state, footprint, :damaged) + read_warnings(state, footprint, :misplaced)
 }
 
 // This isn't given the excerpts, which operators mustn't see.
-fn read_warnings(state: State, loads: [Load], fault: Fault, sources: [Source]) -> List<Text> {
-  var lines = List<Text>()
-  for load_at, reads in warnings.for_reads(state, loads, fault, sources) {
-    for read_at, stretches in reads {
-      if stretches.is_empty() { continue }
-      found = finding(Tally.of(stretches), fault, :present)
-      lines.push("warning read {read_name(load_at, read_at)} {found}")
-    }
-  }
-
-  lines
+fn read_warnings(state: State, footprint: Footprint, fault: Fault) -> List<Text> {
+  footprint.spoiled_reads(state, fault).map(spoiled => {
+    found = finding(Tally.of(spoiled.stretches), fault, :present)
+    "warning read {read_name(spoiled.load_at, spoiled.read_at)} {found}"
+  })
 }
 
 fn tape_list(loads: [Load]) -> List<Text> {

@@ -1,6 +1,7 @@
 // Finds the frames of an order that the catalog has changed under since it was issued.
+import ./footprints { Footprint }
 import ./names { Id }
-import ./planner/loads { is_used, Load }
+import ./planner/loads { is_used, TapeStretch }
 import ./planner/parts { Part, Source }
 import ./planner/plans { Clip, Plan }
 import ./promises { holds, is_damaged }
@@ -113,20 +114,36 @@ fn spoiled_on(
   spans.join(found)
 }
 
-// ## What an operator is told
+// ## What an operator may learn
 
-// The stretches of tape that the plan calls sound, which name no excerpt and no program.
-pub spec fn called_sound(plan: Plan) -> [Source] {
-  plan.clips
-    .flat_map(clip => clip.parts.filter_map(part => part.source))
-    .filter(source => not source.is_damaged)
+// This is where the excerpts are left behind. footprints.stet finds an operator's warnings.
+pub fn footprint(state: State, plan: Plan) -> Footprint {
+  claim result.loads == plan.loads and result.sound == called_sound(plan)
+  claim are_called_sound(result.sound, plan) and are_misplaced(result.misplaced, state, plan)
+
+  Footprint {
+    loads: plan.loads,
+    sound: sound_stretches(plan),
+    misplaced: misplaced_stretches(state, plan),
+  }
 }
 
-pub fn sound_sources(plan: Plan) -> List<Source> {
-  claim result == called_sound(plan)
-  claim every tape: Id {
+// The stretches of tape that the plan calls sound, which name no excerpt and no program.
+pub spec fn called_sound(plan: Plan) -> [TapeStretch] {
+  plan.clips.flat_map(clip => clip.parts.filter_map(part => {
+    source = try part.source
+    if source.is_damaged {
+      none
+    } else {
+      TapeStretch { tape: source.tape, stretch: source.stretch }
+    }
+  }))
+}
+
+spec fn are_called_sound(stretches: [TapeStretch], plan: Plan) -> Bool {
+  every tape: Id {
     every place: Int {
-      is_used(result, tape, place) == any clip in plan.clips {
+      is_used(stretches, tape, place) == any clip in plan.clips {
         any part in clip.parts {
           part.source is some(source)
             and source.tape == tape
@@ -136,23 +153,32 @@ pub fn sound_sources(plan: Plan) -> List<Source> {
       }
     }
   }
-
-  plan.clips
-    .flat_map(clip => clip.parts.filter_map(part => part.source))
-    .filter(source => not source.is_damaged)
 }
 
-// Returns the stretches of tape whose frames are misplaced, which name no excerpt and no program.
-pub fn misplaced_sources(state: State, plan: Plan) -> List<Source> {
-  claim every tape: Id {
+fn sound_stretches(plan: Plan) -> List<TapeStretch> {
+  claim result == called_sound(plan)
+  claim are_called_sound(result, plan)
+
+  plan.clips.flat_map(clip => clip.parts.filter_map(part => {
+    source = try part.source
+    if source.is_damaged { none } else { source.tape_stretch() }
+  }))
+}
+
+spec fn are_misplaced(stretches: [TapeStretch], state: State, plan: Plan) -> Bool {
+  every tape: Id {
     every place: Int {
-      is_used(result, tape, place) == any clip in plan.clips {
+      is_used(stretches, tape, place) == any clip in plan.clips {
         any part in clip.parts {
           is_misplaced_at(part, clip.excerpt.program, state, tape, place)
         }
       }
     }
   }
+}
+
+pub fn misplaced_stretches(state: State, plan: Plan) -> List<TapeStretch> {
+  claim are_misplaced(result, state, plan)
 
   plan.clips.flat_map(clip => misplaced_in_clip(state, clip))
 }
@@ -164,7 +190,7 @@ spec fn is_misplaced_at(part: Part, program: Id, state: State, tape: Id, place: 
   is_spoiled(part, program, state, :misplaced, tape, frame)
 }
 
-fn misplaced_in_clip(state: State, clip: Clip) -> List<Source> {
+fn misplaced_in_clip(state: State, clip: Clip) -> List<TapeStretch> {
   claim every tape: Id {
     every place: Int {
       is_used(result, tape, place) == any part in clip.parts {
@@ -178,7 +204,7 @@ fn misplaced_in_clip(state: State, clip: Clip) -> List<Source> {
   clip.parts.flat_map(part => misplaced_in_part(part, entries))
 }
 
-fn misplaced_in_part(part: Part, entries: [(Slot, Entry)]) -> List<Source> {
+fn misplaced_in_part(part: Part, entries: [(Slot, Entry)]) -> List<TapeStretch> {
   claim every tape: Id {
     every place: Int {
       is_used(result, tape, place)
@@ -192,72 +218,18 @@ fn misplaced_in_part(part: Part, entries: [(Slot, Entry)]) -> List<Source> {
   source = part.source else return []
   shift = source.stretch.start - part.frames.start
   found = misplaced_among(part.frames, source, entries)
-  sources = found.map(frames => {
-    Source { ..source, stretch: Span { start: frames.start + shift, end: frames.end + shift } }
+  stretches = found.map(frames => {
+    TapeStretch {
+      tape: source.tape,
+      stretch: Span { start: frames.start + shift, end: frames.end + shift },
+    }
   })
 
   prove every place: Int {
-    is_used(sources, source.tape, place) == covers(found, place - shift)
+    is_used(stretches, source.tape, place) == covers(found, place - shift)
   }
 
-  sources
-}
-
-// The place is among these sources, which are the sound ones or the misplaced ones, and has the
-// fault.
-spec fn is_at_fault(sources: [Source], state: State, fault: Fault, tape: Id, place: Int) -> Bool {
-  is_used(sources, tape, place) and (fault is :misplaced or is_damaged(state, tape, place))
-}
-
-// Returns the spoiled stretches of each read of each load, in the tape's timecode.
-pub fn for_reads(
-  state: State,
-  tape_list: [Load],
-  fault: Fault,
-  sources: [Source],
-) -> List<List<List<Span>>> {
-  claim result.size == tape_list.size
-  claim every at, load in tape_list { lists_faults(result[at], load, state, fault, sources) }
-
-  // DONE holds up everyone else, so each of 10,000 tapes can't look through all the sources.
-  by_tape = sources.group_by(source => source.tape)
-  tape_list.map(load => {
-    own = by_tape.get(load.tape) else []
-    prove every place: Int {
-      is_used(own, load.tape, place) == is_used(sources, load.tape, place)
-    }
-
-    for_load(state, load, fault, own)
-  })
-}
-
-// Each read has just its places that are at fault, and no place is in two of its stretches.
-spec fn lists_faults(
-  found: [List<Span>],
-  load: Load,
-  state: State,
-  fault: Fault,
-  sources: [Source],
-) -> Bool {
-  found.size == load.reads.size and every at, stretch in load.reads {
-    run_forward(found[at]) and every place: Int {
-      covers(found[at], place)
-        == (stretch.has(place) and is_at_fault(sources, state, fault, load.tape, place))
-    }
-  }
-}
-
-fn for_load(state: State, load: Load, fault: Fault, sources: [Source]) -> List<List<Span>> {
-  claim lists_faults(result, load, state, fault, sources)
-
-  used = loads.reads_on(load.tape, sources)
-  spoiled = if fault is :damaged {
-    spans.intersection(used, state.damage_on(load.tape))
-  } else {
-    used
-  }
-
-  load.reads.map(stretch => spans.intersection([stretch], spoiled))
+  stretches
 }
 
 // ## Copies

@@ -2,10 +2,12 @@
 import /src/names { Id }
 import /src/spans { covers, run_forward, Span }
 import /src/timecode { frames_per_second }
-import ./parts { Source }
 
 const seconds_per_tape = 120  // to fetch it, load it and put it back
 const winding_speed = 40      // times the speed of play
+
+// Somewhere on a tape, whatever it holds and whatever its condition.
+pub data TapeStretch { tape: Id, stretch: Span }
 
 // One tape, and the stretches to read from it.
 pub data Load { tape: Id, reads: List<Span> }
@@ -24,32 +26,32 @@ pub spec fn is_read(loads: [Load], tape: Id, place: Int) -> Bool {
   any load in loads { load.tape == tape and covers(load.reads, place) }
 }
 
-pub spec fn is_used(sources: [Source], tape: Id, place: Int) -> Bool {
-  any source in sources { source.tape == tape and source.stretch.has(place) }
+pub spec fn is_used(stretches: [TapeStretch], tape: Id, place: Int) -> Bool {
+  any it in stretches { it.tape == tape and it.stretch.has(place) }
 }
 
 // Lists the tapes in the order of their ids, as they stand on the shelves.
-pub fn for_sources(sources: [Source]) -> List<Load> {
+pub fn for_stretches(stretches: [TapeStretch]) -> List<Load> {
   claim are_distinct(result)
   claim every load in result { load.reads.size > 0 and run_forward(load.reads) }
   claim every tape: Id {
     every place: Int {
-      is_read(result, tape, place) == is_used(sources, tape, place)
+      is_read(result, tape, place) == is_used(stretches, tape, place)
     }
   }
 
-  tapes = Set.of(sources.map(source => source.tape)).keys().sorted()
-  tapes.map(tape => Load { tape, reads: reads_on(tape, sources) })
+  tapes = Set.of(stretches.map(it => it.tape)).keys().sorted()
+  tapes.map(tape => Load { tape, reads: reads_on(tape, stretches) })
 }
 
-pub fn reads_on(tape: Id, sources: [Source]) -> List<Span> {
+pub fn reads_on(tape: Id, stretches: [TapeStretch]) -> List<Span> {
   claim run_forward(result)
-  claim every place: Int { covers(result, place) == is_used(sources, tape, place) }
-  claim every source in sources {
-    if source.tape == tape { covers(result, source.stretch.start) }
+  claim every place: Int { covers(result, place) == is_used(stretches, tape, place) }
+  claim every it in stretches {
+    if it.tape == tape { covers(result, it.stretch.start) }
   }
 
-  spans.join(sources.filter(source => source.tape == tape).map(source => source.stretch))
+  spans.join(stretches.filter(it => it.tape == tape).map(it => it.stretch))
 }
 
 pub fn Load.frames_read(self) -> Int { @reads.sum(stretch => Int(stretch.size())) }
@@ -65,11 +67,11 @@ pub fn seconds_for(played: Int, furthest: Int) -> Int {
 }
 
 test "a tape's stretches are joined and read forward" {
-  sources = [("B", 50, 60), ("A", 0, 5), ("B", 10, 20), ("B", 15, 30)].map(((tape, start, end)) => {
-    Source { tape: Id(tape), stretch: Span { start, end }, is_damaged: false }
-  })
+  stretches = [("B", 50, 60), ("A", 0, 5), ("B", 10, 20), ("B", 15, 30)].map(
+    ((tape, start, end)) => { TapeStretch { tape: Id(tape), stretch: Span { start, end } } }
+  )
 
-  expect for_sources(sources) == [
+  expect for_stretches(stretches) == [
     Load { tape: "A", reads: [Span { start: 0, end: 5 }] },
     Load { tape: "B", reads: [Span { start: 10, end: 30 }, Span { start: 50, end: 60 }] },
   ]

@@ -2,12 +2,15 @@
 import /src/names { Id }
 import /src/spans { Span }
 import ./drafts
+import ./loads { TapeStretch }
 import ./ranges { Range }
 import ./recordings { best_condition, Condition, condition_in, place_on_tape, Recording }
 import ./segments { is_best, Segment }
 
 // `stretch` is in the tape's timecode.
 pub data Source { tape: Id, stretch: Span, is_damaged: Bool }
+
+pub fn Source.tape_stretch(self) -> TapeStretch { TapeStretch { tape: @tape, stretch: @stretch } }
 
 // A part with no source is unavailable.
 pub data Part { frames: Span, source: Source? }

@@ -16,9 +16,9 @@ import /src/spans { run_forward, Span }
 import /src/timecode { Frame }
 import ./cover
 import ./drafts { Draft }
-import ./loads { are_distinct, is_loaded, is_read, Load }
+import ./loads { are_distinct, is_loaded, is_read, Load, TapeStretch }
 import ./needs { Needs }
-import ./parts { agree, is_cut_from, is_right, make_up, Part, Source }
+import ./parts { agree, is_cut_from, is_right, make_up, Part }
 import ./ranges { has_no_spare, is_fully_listed, is_only_choice, is_read_from, Range }
 import ./recordings { best_condition, condition_in, Recording }
 
@@ -121,7 +121,7 @@ pub fn plan(basis: Basis, budget: Budget = Budget {}) -> Plan {
   Found { tapes, draft, has_fewest_tapes } = search(surveyed, budget)
   checked = List.filled_by(surveyed.size, at => surveyed[at].read_as(draft.proposal(at), tapes))
   clips = basis.excerpts.map(excerpt => basis.clip(excerpt, checked))
-  planned = Plan { loads: loads.for_sources(sources_of(clips)), clips, has_fewest_tapes }
+  planned = Plan { loads: loads.for_stretches(stretches_of(clips)), clips, has_fewest_tapes }
 
   proof clips_of_ranges_share_reads(planned.clips, checked)
   proof only_chosen_tapes_are_loaded(planned, checked, tapes)
@@ -216,12 +216,12 @@ fn Basis.clip(self, excerpt: Excerpt, ranges: [Range]) -> Clip {
   Clip { excerpt, frames, parts: found }
 }
 
-fn sources_of(clips: [Clip]) -> List<Source> {
+fn stretches_of(clips: [Clip]) -> List<TapeStretch> {
   claim every tape: Id {
     every place: Int {
       loads.is_used(result, tape, place) == is_needed(clips, tape, place)
     }
   }
 
-  clips.flat_map(clip => clip.parts.filter_map(part => part.source))
+  clips.flat_map(clip => clip.parts.filter_map(part => part.source?.tape_stretch()))
 }
