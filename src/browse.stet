@@ -1,14 +1,14 @@
 // Lists what's in the catalog, a researcher's orders or the queue, a page at a time.
-import unicode
 import server/store
+import ./folding { search_key }
 import ./names { Id, OrderKey }
-import ./planner/loads { is_loaded }
 import ./protocol { Listing }
 import ./reply { Reply }
 import ./sheets
 import ./spans { Span }
 import ./staff { User }
 import ./state { Entry, Slot, State }
+import ./tape_room
 import ./timecode
 
 const page_size = 50
@@ -56,28 +56,6 @@ fn programs(state: State, words: [Text], cursor: Str) -> store.Page<Text> {
   })
 }
 
-// The order matters. Folding case first would turn the accent U+0345 into a letter, and `name_key`
-// puts characters together again, so that part of one isn't found.
-fn search_key(text: Str) -> Text {
-  if text.is_ascii() { return unicode.name_key(text) }
-  var kept = ""
-  for c in unicode.nfd(text).chars {
-    match c {
-      '\u{966}'..='\u{96f}' => kept.add_int(Int(c) - 0x966)  // Devanagari's digits
-      '\u{972}' => kept.add("\u{905}\u{945}")  // Unicode doesn't take the candra A apart.
-      '\u{2019}' => kept.push('\'')
-      else => if not is_ignored(c) { kept.push_char(c) }
-    }
-  }
-
-  unicode.name_key(kept)
-}
-
-// The joiners, Devanagari's nukta and the accents.
-fn is_ignored(c: Char) -> Bool {
-  c is '\u{200c}' | '\u{200d}' | '\u{93c}' | '\u{300}'..='\u{36f}'
-}
-
 fn shots(state: State, program: Id, cursor: Str) -> store.Page<Text> {
   _ = state.program(program)
   state.shots.all().under(program).page(cursor, page_size, ((_, start), shot) => {
@@ -100,49 +78,12 @@ fn contents(state: State, user: User, tape: Id, cursor: Str) -> Page {
   if found.next is not none { return Page { lines: found.items, next: found.next } }
 
   damage = state.damage_on(tape).map(stretch => "damaged {stretch.timecodes()}")
-  jobs = jobs_on(state, user, tape)
+  jobs = tape_room.jobs_on(state, user, tape)
   Page { lines: found.items + damage + job_lines(state, jobs), next: none, job_count: jobs.size }
 }
 
 pub fn job_lines(state: State, jobs: [OrderKey]) -> List<Text> {
   jobs.first_items(max_jobs_listed).map(key => sheets.job_line(state, key, state.status_of(key)))
-}
-
-// Only an operator may learn of other people's orders. Anyone else's own come by their numbers,
-// which is their order in the queue too.
-pub fn jobs_on(state: State, user: User, tape: Id) -> List<OrderKey> {
-  claim every key: OrderKey {
-    result.has(key) == ((user.is_operator or key.0 == user.name) and is_needed_by(state, tape, key))
-  }
-
-  claim if user.is_operator {
-    state.is_in_queue_order(result)
-  } else {
-    result.strictly_sorted((a, b) => a.1 < b.1)
-  }
-
-  claim if user.is_operator {
-    identical(result, state.whole_queue().filter(key => is_needed_by(state, tape, key)))
-  }
-
-  open = if user.is_operator {
-    state.whole_queue()
-  } else {
-    state.progress.all_with_key(it => it.owner, user.name).keys()
-  }
-
-  open.filter(key => uses_tape(state, key, tape))
-}
-
-pub spec fn is_needed_by(state: State, tape: Id, key: OrderKey) -> Bool {
-  state.status_of(key) is not :done | :cancelled
-    and state.orders.row(key) is some(order)
-    and is_loaded(order.plan.loads, tape)
-}
-
-fn uses_tape(state: State, key: OrderKey, tape: Id) -> Bool {
-  state.orders.read(key, order => order.plan.loads.any(load => load.tape == tape))
-    else panic("a job is an order")
 }
 
 fn describe(slot: Slot, entry: Entry) -> Text {

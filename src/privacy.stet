@@ -241,8 +241,8 @@ spec fn have_jobs_alike(a: State, b: State, user: User) -> Bool {
 
 proof fn same_jobs_are_listed(a: State, b: State, user: User, tape: Id) {
   claim if have_jobs_alike(a, b, user) {
-    if browse.jobs_on(a, user, tape) returns ours {
-      if browse.jobs_on(b, user, tape) returns theirs {
+    if tape_room.jobs_on(a, user, tape) returns ours {
+      if tape_room.jobs_on(b, user, tape) returns theirs {
         identical(ours, theirs)
           and if browse.job_lines(a, ours) returns our_lines {
             if browse.job_lines(b, theirs) returns their_lines { identical(our_lines, their_lines) }
@@ -252,13 +252,13 @@ proof fn same_jobs_are_listed(a: State, b: State, user: User, tape: Id) {
   }
 
   if not have_jobs_alike(a, b, user) { return }
-  if browse.jobs_on(a, user, tape) returns ours {
-    if browse.jobs_on(b, user, tape) returns theirs {
+  if tape_room.jobs_on(a, user, tape) returns ours {
+    if tape_room.jobs_on(b, user, tape) returns theirs {
       if user.is_operator {
         filter_same(
           a.whole_queue(),
-          key => browse.is_needed_by(a, tape, key),
-          key => browse.is_needed_by(b, tape, key),
+          key => tape_room.is_needed_by(a, tape, key),
+          key => tape_room.is_needed_by(b, tape, key),
         )
       } else {
         same_members_sorted(ours, theirs, (x, y) => x.1 < y.1)

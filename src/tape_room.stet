@@ -1,5 +1,6 @@
-// What becomes of an order once it's confirmed.
-import ./names { OrderKey }
+// What becomes of an order once it's confirmed, and which of the queued ones need a tape.
+import ./names { Id, OrderKey }
+import ./planner/loads { is_loaded }
 import ./reply { Refusal, Reply }
 import ./sheets
 import ./staff { User }
@@ -76,4 +77,43 @@ fn check_status(state: State, key: OrderKey, allows: pure fn(Status) -> Bool, co
 fn set_status(edit state: State, key: OrderKey, status: Status) {
   progress = state.progress.get(key) else panic("an order that isn't done has its progress")
   state.progress.put(key, Progress { ..progress, status })
+}
+
+// ## The jobs that need a tape
+
+// Only an operator may learn of other people's orders. Anyone else's own come by their numbers,
+// which is their order in the queue too.
+pub fn jobs_on(state: State, user: User, tape: Id) -> List<OrderKey> {
+  claim every key: OrderKey {
+    result.has(key) == ((user.is_operator or key.0 == user.name) and is_needed_by(state, tape, key))
+  }
+
+  claim if user.is_operator {
+    state.is_in_queue_order(result)
+  } else {
+    result.strictly_sorted((a, b) => a.1 < b.1)
+  }
+
+  claim if user.is_operator {
+    identical(result, state.whole_queue().filter(key => is_needed_by(state, tape, key)))
+  }
+
+  open = if user.is_operator {
+    state.whole_queue()
+  } else {
+    state.progress.all_with_key(it => it.owner, user.name).keys()
+  }
+
+  open.filter(key => uses_tape(state, key, tape))
+}
+
+pub spec fn is_needed_by(state: State, tape: Id, key: OrderKey) -> Bool {
+  state.status_of(key) is not :done | :cancelled
+    and state.orders.row(key) is some(order)
+    and is_loaded(order.plan.loads, tape)
+}
+
+fn uses_tape(state: State, key: OrderKey, tape: Id) -> Bool {
+  state.orders.read(key, order => order.plan.loads.any(load => load.tape == tape))
+    else panic("a job is an order")
 }
