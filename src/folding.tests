@@ -8,7 +8,8 @@ fn finds(word: Str, title: Str) -> Bool {
   var state = State {}
   caption = Caption.of(title) else panic("not a title")
   state.programs.put("-", Program { title: caption, length: 1 })
-  lines = browse.page(state, staff.researcher("asha"), :programs([word]), "").lines
+  lines =
+    browse.page(state, staff.researcher("asha"), :programs([word]), "", is_in_doubt: false).lines
   expect lines.all(line => line == "program - 00:00:00:01 {title}")
   not lines.is_empty()
 }

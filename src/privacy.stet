@@ -56,8 +56,8 @@ spec fn are_misplaced_alike(state: State, a: Plan, b: Plan) -> Bool {
   }
 }
 
-// All that a session may hold from earlier requests, and the time.
-pub data Context { listing: Listing, cursor: Text, quote: Quote, now: Moment }
+// All that a session may hold from earlier requests, the time, and whether the disk is failing.
+pub data Context { listing: Listing, cursor: Text, quote: Quote, now: Moment, is_in_doubt: Bool }
 
 // This goes through the calls that `Session.run` makes, so keep the two in step.
 pub fn no_command_tells(
@@ -74,8 +74,8 @@ pub fn no_command_tells(
     or (secret.may_be_warned_of(old state) and command is :take_job(_) | :finish_job(_))
 
   match command {
-    :list(listing) => by_listing(edit state, secret, listing, "")
-    :more => by_listing(edit state, secret, context.listing, context.cursor)
+    :list(listing) => by_listing(edit state, secret, listing, "", context.is_in_doubt)
+    :more => by_listing(edit state, secret, context.listing, context.cursor, context.is_in_doubt)
     :show_basket => by_showing_basket(edit state, secret)
     :basket(request) => by_changing_basket(edit state, secret, request)
     :checkout(margin) => by_quoting(edit state, secret, margin)
@@ -134,16 +134,33 @@ fn add_secret(edit state: State, secret: Secret) {
 
 // ## One proof for each call, since one for them all takes too long
 
-fn by_listing(edit state: State, secret: Secret, listing: Listing, cursor: Str) -> ProofOnly<Bool>
-    fails nothing {
+fn by_listing(
+  edit state: State,
+  secret: Secret,
+  listing: Listing,
+  cursor: Str,
+  is_in_doubt: Bool,
+) -> ProofOnly<Bool> fails nothing {
   claim result or (listing is :queue | :tape(_) and secret.may_be_shown(old state))
 
-  if listing is :tape(tape) { return by_listing_tape(edit state, secret, tape, cursor) }
-  cannot_tell(edit state, secret, world => browse.page(world, secret.user, listing, cursor))
+  if listing is :tape(tape) {
+    return by_listing_tape(edit state, secret, tape, cursor, is_in_doubt)
+  }
+
+  cannot_tell(
+    edit state,
+    secret,
+    world => browse.page(world, secret.user, listing, cursor, is_in_doubt),
+  )
 }
 
-fn by_listing_tape(edit state: State, secret: Secret, tape: Id, cursor: Str) -> ProofOnly<Bool>
-    fails nothing {
+fn by_listing_tape(
+  edit state: State,
+  secret: Secret,
+  tape: Id,
+  cursor: Str,
+  is_in_doubt: Bool,
+) -> ProofOnly<Bool> fails nothing {
   claim result or secret.may_be_shown(old state)
 
   var other = copy state
@@ -152,7 +169,11 @@ fn by_listing_tape(edit state: State, secret: Secret, tape: Id, cursor: Str) -> 
   add_secret(edit other, secret)
   proof same_jobs_are_listed(state, other, secret.user, tape)
   prove secret.may_be_shown(state) or have_jobs_alike(state, other, secret.user)
-  cannot_tell(edit state, secret, world => browse.page(world, secret.user, :tape(tape), cursor))
+  cannot_tell(
+    edit state,
+    secret,
+    world => browse.page(world, secret.user, :tape(tape), cursor, is_in_doubt),
+  )
 }
 
 fn by_showing_basket(edit state: State, secret: Secret) -> ProofOnly<Bool> fails nothing {

@@ -76,6 +76,10 @@ pub type Listing =
   | orders
   | queue
 
+pub fn Listing.may_show_orders(self) -> Bool { self is :tape(_) | :orders | :queue }
+
+pub fn Listing.shows_only_orders(self) -> Bool { self is :orders | :queue }
+
 // A change to the catalog.
 pub type Correction =
   | program(program: Id, length: Frame, title: Caption)

@@ -11,7 +11,7 @@ import ./protocol { Command, Listing }
 import ./reply { Refusal, Reply }
 import ./sheets
 import ./staff { User }
-import ./state { database, State }
+import ./state { database, in_doubt, State }
 import ./statuses { Status }
 import ./tape_room
 import ./timecode { Frame }
@@ -52,13 +52,11 @@ pub fn Session.run(edit self, command: Command) -> Reply {
 }
 
 fn Session.show_page(edit self, listing: Listing, cursor: Str) -> Reply {
-  is_in_doubt = listing is :tape(_) and not @wait_until_settled()
-  saved = if listing is :orders | :queue { @settled_state() } else { database.state() }
-  page = compute(() => browse.page(saved, @user, listing, cursor))
-
-  // A failing disk doesn't hide the catalog, so a tape is refused only if it would show a status.
-  if is_in_doubt and page.job_count > 0 { fail in_doubt() }
-  @bookmark = page.next.map(next => Bookmark { listing, cursor: next })
+  is_in_doubt = listing.may_show_orders() and not @wait_until_settled()
+  if is_in_doubt and listing.shows_only_orders() { fail in_doubt() }
+  saved = database.state()
+  page = compute(() => browse.page(saved, @user, listing, cursor, is_in_doubt))
+  @bookmark = if page.ending is :more(next) { Bookmark { listing, cursor: next } } else { none }
   page.reply()
 }
 
@@ -102,10 +100,6 @@ fn Session.settled_state(self) -> Frozen<State> {
 fn Session.wait_until_settled(self) -> Bool {
   save(@user, (_, _, _) => {}) catch _ { return false }
   true
-}
-
-fn in_doubt() -> Refusal {
-  Refusal(:down, "the desk can't tell what's saved, so try later")
 }
 
 // Runs long work without holding up the other clients.

@@ -303,6 +303,10 @@ pub fn State.order_of(self, user: User, number: Int) -> Order {
 
 pub fn no_order(number: Int) -> Refusal { Refusal(:missing, "you have no order {number}") }
 
+pub fn in_doubt() -> Refusal {
+  Refusal(:down, "the desk can't tell what's saved, so try later")
+}
+
 // An order that was saved before there was a queue has no progress, and counts as done.
 pub fn State.status_of(self, key: OrderKey) -> Status { @progress.get(key)?.status else :done }
 

@@ -18,8 +18,8 @@ test "an order from before there was a queue is done, and can be marked again" {
   state.progress.remove(key)
 
   expect sheets.order(state, asha, 1).lines[..2] == ["status done", "tape 1 T"]
-  expect browse.page(state, asha, :orders, "").lines[0].ends_with(" (done)")
-  expect browse.page(state, kiran, :queue, "").lines.is_empty()
+  expect browse.page(state, asha, :orders, "", is_in_doubt: false).lines[0].ends_with(" (done)")
+  expect browse.page(state, kiran, :queue, "", is_in_doubt: false).lines.is_empty()
   expect take_job(edit state, kiran, none) fails Refusal { reason: :missing, .. }
   expect take_job(edit state, kiran, key) fails Refusal { reason: :status, .. }
   expect finish(edit state, kiran, key) fails Refusal { reason: :status, .. }
