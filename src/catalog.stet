@@ -16,7 +16,7 @@ pub fn correct(edit state: State, correction: Correction) -> Reply {
     :remove_shot(program, start) => remove_shot(edit state, program, start)
     :record(program, frames, tape, position) =>
       record(edit state, Entry { program, frames }, tape, position)
-    :remove_recording(tape, position) => remove_recording(edit state, tape, position)
+    :remove_copy(tape, position) => remove_copy(edit state, tape, position)
     :damage(tape, stretch) =>
       set_damage(edit state, tape, spans.join(state.damage_on(tape) + [stretch]))
     :repair(tape, stretch) =>
@@ -73,7 +73,7 @@ fn record(edit state: State, entry: Entry, tape: Id, position: Frame) -> Text {
   "added the copy"
 }
 
-fn remove_recording(edit state: State, tape: Id, position: Frame) -> Text {
+fn remove_copy(edit state: State, tape: Id, position: Frame) -> Text {
   if not state.entries.has((tape, position)) { fail Refusal(:missing, "no copy begins there") }
   state.entries.remove((tape, position))
   "removed the copy"

@@ -10,7 +10,7 @@ import ./protocol { BasketChange, Command, Correction, Listing }
 import ./reply { Refusal }
 import ./sheets
 import ./staff { User }
-import ./state { Basket, Capture, Order, Progress, State }
+import ./state { Basket, KeptWarnings, Order, Progress, State }
 import ./tape_room
 import ./timecode { Frame }
 import ./warnings { called_sound, misplaced_stretches }
@@ -20,7 +20,7 @@ pub type Row =
   | basket(Basket?)
   | order(number: Int, order: Order?)
   | progress(number: Int, progress: Progress?)
-  | capture(number: Int, capture: Capture?)
+  | kept_warnings(number: Int, kept: KeptWarnings?)
 
 // A user, and someone else's row that they mustn't learn about.
 pub data Secret { user: User, owner: Text, row: Row } where owner != user.name
@@ -29,7 +29,7 @@ pub data Secret { user: User, owner: Text, row: Row } where owner != user.name
 // which stretches of tape they call sound. A change to anything else leaves the jobs as they were.
 spec fn Secret.changes_a_job(self, state: State) -> Bool {
   match @row {
-    :basket(_) | :capture(..) => false
+    :basket(_) | :kept_warnings(..) => false
     :order(number, some(order)) => not (state.orders.row((@owner, number)) is some(saved)
       and saved.seconds == order.seconds
       and saved.plan.loads == order.plan.loads
@@ -127,8 +127,8 @@ fn add_secret(edit state: State, secret: Secret) {
     :order(number, none) => state.orders.remove((secret.owner, number))
     :progress(number, some(progress)) => state.progress.put((secret.owner, number), progress)
     :progress(number, none) => state.progress.remove((secret.owner, number))
-    :capture(number, some(capture)) => state.captures.put((secret.owner, number), capture)
-    :capture(number, none) => state.captures.remove((secret.owner, number))
+    :kept_warnings(number, some(kept)) => state.captures.put((secret.owner, number), kept)
+    :kept_warnings(number, none) => state.captures.remove((secret.owner, number))
   }
 }
 

@@ -86,7 +86,7 @@ pub type Correction =
   | shot(program: Id, frames: Span, description: Caption)
   | remove_shot(program: Id, start: Frame)
   | record(program: Id, frames: Span, tape: Id, position: Frame)
-  | remove_recording(tape: Id, position: Frame)
+  | remove_copy(tape: Id, position: Frame)
   | damage(tape: Id, stretch: Span)
   | repair(tape: Id, stretch: Span)
 
@@ -145,8 +145,7 @@ fn parse_command(verb: Verb, words: [Str]) -> Command {
     (:record, [program, start, end, tape, position]) => :catalog(
       :record(parse_id(program), parse_span(start, end), parse_id(tape), parse_frame(position))
     )
-    (:unrecord, [tape, position]) =>
-      :catalog(:remove_recording(parse_id(tape), parse_frame(position)))
+    (:unrecord, [tape, position]) => :catalog(:remove_copy(parse_id(tape), parse_frame(position)))
     (:damage, [tape, start, end]) => :catalog(:damage(parse_id(tape), parse_span(start, end)))
     (:repair, [tape, start, end]) => :catalog(:repair(parse_id(tape), parse_span(start, end)))
     else => fail Refusal(:usage, verb.usage())

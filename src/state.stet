@@ -62,17 +62,17 @@ pub ProgressIndexes is store.Indexes<OrderKey, Progress> {
 }
 
 // The warnings that an order had at DONE. An order that had none has no row.
-pub data Capture { warnings: List<Warning> }
+pub data KeptWarnings { warnings: List<Warning> }
 
 pub data State {
   programs: store.Table<Id, Program> = store.Table(),
   shots: store.Table<(Id, Frame), Shot> = store.Table(),  // by program and in point
   entries: store.Table<Slot, Entry, store.InMemory, EntryIndexes> = store.Table(),
-  damage: store.Table<Id, Damage> = store.Table(),          // by tape
-  baskets: store.Table<Text, Basket> = store.Table(),       // by researcher
-  orders: store.Table<(Text, Int), Order> = store.Table(),  // by researcher and number
+  damage: store.Table<Id, Damage> = store.Table(),     // by tape
+  baskets: store.Table<Text, Basket> = store.Table(),  // by researcher
+  orders: store.Table<OrderKey, Order> = store.Table(),
   progress: store.Table<OrderKey, Progress, store.InMemory, ProgressIndexes> = store.Table(),
-  captures: store.Table<OrderKey, Capture> = store.Table(),
+  captures: store.Table<OrderKey, KeptWarnings> = store.Table(),  // This name is saved.
 }
 
 pub State is store.Tables
@@ -107,13 +107,13 @@ pub State is saved_state.Stored {
     )
     proved require statuses_move_in_steps
 
-    captures_are_kept = tx.keeps_rule(
+    warnings_are_kept = tx.keeps_rule(
       "an order's warnings are kept as it's finished, and never change",
       after.captures.all_changes(before.captures, (key, earlier, _) => {
         earlier is none and before.status_of(key) is :taken(_) and after.status_of(key) == :done
       }),
     )
-    proved require captures_are_kept
+    proved require warnings_are_kept
 
     programs_are_kept = tx.keeps_rule(
       "a program is never removed",
@@ -144,7 +144,7 @@ pub State is saved_state.Stored {
 
       proved require if before.has_one_job_each() { after.has_one_job_each() }
 
-      // An order that's finished keeps just the warnings that it had. By `captures_are_kept`, it
+      // An order that's finished keeps just the warnings that it had. By `warnings_are_kept`, it
       // has no row for them until then.
       proved require every key: OrderKey {
         if before.orders.row(key) is some(order)
@@ -156,7 +156,7 @@ pub State is saved_state.Stored {
       }
 
       // A new order is right for its owner's basket and the catalog, and uses the basket up.
-      proved require every key: (Text, Int) {
+      proved require every key: OrderKey {
         if before.orders.row(key) is none and after.orders.row(key) is some(order) {
           after.baskets.row(key.0) is none
             and any margin: Frame { promises.is_right(order.plan, before, key.0, margin) }

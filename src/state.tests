@@ -96,7 +96,7 @@ test "an order keeps its place, is never passed between operators, and is never 
 test "an order's warnings can be kept only as it's finished, and can't be changed or removed" {
   key = ("asha", 1)
   frames = warnings.Tally.of([Span { start: 0, end: 1 }])
-  capture = Capture { warnings: [Warning { fault: :damaged, excerpt: 1, tape: "T", frames }] }
+  kept = KeptWarnings { warnings: [Warning { fault: :damaged, excerpt: 1, tape: "T", frames }] }
   var before = State {}
   before.orders.insert(key, order_with_a_tape())
   for was in some_statuses() {
@@ -104,7 +104,7 @@ test "an order's warnings can be kept only as it's finished, and can't be change
     for status in some_statuses() {
       is_bad = is_refused(before, state => {
         state.progress.put(key, Progress { place: 0, status })
-        state.captures.put(key, capture)
+        state.captures.put(key, kept)
       })
 
       expect is_bad == not (was is :taken(_) and status == :done)
@@ -112,7 +112,7 @@ test "an order's warnings can be kept only as it's finished, and can't be change
   }
 
   before.progress.put(key, Progress { place: 0, status: :done })
-  before.captures.put(key, capture)
-  expect is_refused(before, state => state.captures.put(key, Capture { warnings: [] }))
+  before.captures.put(key, kept)
+  expect is_refused(before, state => state.captures.put(key, KeptWarnings { warnings: [] }))
   expect is_refused(before, state => state.captures.remove(key))
 }

@@ -4,7 +4,7 @@ import ./planner/loads { is_loaded }
 import ./reply { Refusal, Reply }
 import ./sheets
 import ./staff { User }
-import ./state { Capture, no_order, Progress, State }
+import ./state { KeptWarnings, no_order, Progress, State }
 import ./statuses { Status }
 import ./warnings
 
@@ -43,7 +43,7 @@ pub fn finish(edit state: State, user: User, key: OrderKey) -> Reply {
   issued = state.orders.get(key) else panic("a job is an order")
   lines = sheets.job_warnings(state, issued.plan)
   kept = warnings.for_plan(state, issued.plan)
-  if not kept.is_empty() { state.captures.insert(key, Capture { warnings: kept }) }
+  if not kept.is_empty() { state.captures.insert(key, KeptWarnings { warnings: kept }) }
   set_status(edit state, key, :done)
   Reply { lines, summary: sheets.job_line(state, key, :done) }
 }
