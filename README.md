@@ -1,21 +1,23 @@
 # Broadcast Clip Retrieval Desk
 
-A TCP server for a tape archive. A researcher browses shot lists, marks excerpts and checks out. The desk adds editing margins, joins overlapping ranges, chooses among the copies and quotes a time. Once that's confirmed, it issues a tape list with instructions for reassembling each excerpt. The order then waits in a queue, until an operator takes it and captures its tapes.
+The desk helps television researchers get clips out of a tape archive. A researcher browses shot lists and marks excerpts. The desk adds editing margins, chooses among the copies and quotes a time. Once that's confirmed, it issues an order, which lists the tapes to read and says how to reassemble each excerpt. The order waits in a queue until an operator takes it and captures its tapes. Archivists keep the catalog of programs, copies and damage.
 
-## Running it
+The desk is a TCP server, and people talk to it a line at a time.
+
+## From an excerpt to DONE
+Build the desk and start it. It saves everything in the folder `data`, and this example needs that to be new.
 
     stet build
     tmp/main --listen 127.0.0.1:7025 --staff demo/staff.txt --data data
 
-Then, in another terminal, load the demo's catalog and connect:
+In another terminal, load the demo's catalog, and then connect:
 
     nc 127.0.0.1 7025 < demo/catalog.txt
     nc 127.0.0.1 7025
 
-The staff file has a line of `name role token` for each person, and is read at startup. Everyone in it is a researcher. Role 2 is an archivist too, and role 3 an operator. A name has every role that any of its lines gives it. Make each token from 16 random bytes, since guesses from a private network aren't limited. The connection isn't encrypted, so keep it to a trusted network. The catalog, baskets and orders are saved in the data folder, and have to fit in memory: 100,000 programs with 200,000 copies and 500,000 shots took 65 MB, and one researcher's whole quota of the largest orders took about 120 MB. Kept warnings have no quota, and took another 250 MB when every part of those orders had both kinds. A quote holds the damage marks of all its programs' copies, so a full basket whose 10,000 copies each had 1,000 took about 530 MB, with its catalog.
+You'll play three people on that one connection. Type what follows each `>`. Only the order's date and time will differ.
 
-## A dialogue
-Type what follows each `>`.
+**Asha, a researcher, orders an excerpt.** It lies across two tapes, and one second has no sound copy. Frames with no copy at all would be called `unavailable`.
 
 ```
 OK Broadcast Clip Retrieval Desk. Begin with LOGIN or HELP
@@ -32,94 +34,60 @@ shot 00:28:40:00 00:30:00:00 Closing titles over Powai lake
 OK 4 listed
 > MARK MONSOON-85 00:19:50 00:20:10
 OK marked excerpt 1 MONSOON-85 00:19:50:00 00:20:10:00
-> MARK MONSOON-85 00:28:50 00:29:05
-OK marked excerpt 2 MONSOON-85 00:28:50:00 00:29:05:00
-> MARK NEWS-850625 00:00:30 00:00:40
-OK marked excerpt 3 NEWS-850625 00:00:30:00 00:00:40:00
 > CHECKOUT
 excerpt 1 MONSOON-85 00:19:50:00 00:20:10:00 with margins 00:19:48:00 00:20:12:00
   damaged 00:20:05:00 00:20:06:00
-excerpt 2 MONSOON-85 00:28:50:00 00:29:05:00 with margins 00:28:48:00 00:29:07:00
-  unavailable 00:29:00:00 00:29:07:00
-excerpt 3 NEWS-850625 00:00:30:00 00:00:40:00 with margins 00:00:28:00 00:00:42:00
-OK quote: 3 excerpts from 2 tapes in 00:08:05, 25 frames damaged, 175 frames unavailable. CONFIRM orders it
+OK quote: 1 excerpt from 2 tapes in 00:07:13, 25 frames damaged. CONFIRM orders it
 > CONFIRM
 status waiting
 tape 1 B-7
   read 1.1 00:40:48:00 00:41:05:00
 tape 2 U-102
-  read 2.1 00:01:28:00 00:01:42:00
-  read 2.2 00:15:05:00 00:15:12:00
-  read 2.3 00:23:48:00 00:24:00:00
+  read 2.1 00:15:05:00 00:15:12:00
 excerpt 1 MONSOON-85 00:19:50:00 00:20:10:00 with margins 00:19:48:00 00:20:12:00
   sound 00:19:48:00 00:20:05:00 from read 1.1 at +00:00:00:00
-  damaged 00:20:05:00 00:20:06:00 from read 2.2 at +00:00:00:00
-  sound 00:20:06:00 00:20:12:00 from read 2.2 at +00:00:01:00
-excerpt 2 MONSOON-85 00:28:50:00 00:29:05:00 with margins 00:28:48:00 00:29:07:00
-  sound 00:28:48:00 00:29:00:00 from read 2.3 at +00:00:00:00
-  unavailable 00:29:00:00 00:29:07:00
-excerpt 3 NEWS-850625 00:00:30:00 00:00:40:00 with margins 00:00:28:00 00:00:42:00
-  sound 00:00:28:00 00:00:42:00 from read 2.1 at +00:00:00:00
-OK order 1 of 2027-01-08T06:35:11.700Z: 3 excerpts from 2 tapes in 00:08:05, 25 frames damaged, 175 frames unavailable
+  damaged 00:20:05:00 00:20:06:00 from read 2.1 at +00:00:00:00
+  sound 00:20:06:00 00:20:12:00 from read 2.1 at +00:00:01:00
+OK order 1 of 2027-01-08T06:35:11.700Z: 1 excerpt from 2 tapes in 00:07:13, 25 frames damaged
 ```
 
-The operator works down the tape list, and captures each `read`, whose timecodes are the tape's. The editor then lays each excerpt's parts end to end. A part's timecodes are the program's, and `at +…` says how far into the read it begins.
+The order begins with its tape list. An operator captures each `read`, whose timecodes are the tape's. An editor then lays each excerpt's parts end to end. A part's timecodes are the program's, and `at +…` says how far into the read it begins.
 
-A tape may be marked damaged after an order was issued, and `ORDER` then says so. It prints the order's status and then the order as it was issued, with any warnings just before its `OK` line:
+**Meera, an archivist, finds new damage on one of the tapes.**
 
-    warning excerpt 3 00:00:32:00 00:00:35:00 has 75 frames now damaged on U-102
+```
+> LOGIN demo-token-for-meera
+OK welcome, meera
+> DAMAGE B-7 00:40:52 00:40:55
+OK B-7 has 1 damaged stretch
+```
 
-A frame counts if the order calls it sound, margins included, and the place that it's read from is marked damaged now, even if that copy has been removed. There's a line for each excerpt and tape with such frames, by excerpt and then in the order of the tape list. Its timecodes are the program's, from the first such frame to the out point of the last, and its count leaves out any others between them.
-
-A copy may also be removed, moved or recorded over. A frame is *misplaced* while the catalog doesn't have that frame of that program at the place where the order reads it. Margins count, as do frames that the order calls damaged. These lines have the same form, with `now misplaced` for `now damaged`, and follow all the damage lines. A frame may count in both, and both are given whatever the order's status.
-
-To get a good copy instead, `CANCEL` the order while it's still waiting, mark its excerpts with `AGAIN`, and check out.
-
-## The tape room
-An order is `waiting`, `taken by` an operator, `done` or `cancelled`. One with no tapes is done from the start, as are those that were saved before the desk had a queue. Say that the order above is waiting, and an archivist has given `DAMAGE U-102 00:01:32 00:01:35`:
+**Kiran, an operator, takes the order and finishes it.** The desk calls a queued order a job. It warns Kiran of the new damage.
 
 ```
 > LOGIN demo-token-for-kiran
 OK welcome, kiran
 > QUEUE
-job asha 1: 2 tapes in 00:08:05 (waiting)
+job asha 1: 2 tapes in 00:07:13 (waiting)
 OK 1 listed
 > TAKE
 tape 1 B-7
   read 1.1 00:40:48:00 00:41:05:00
 tape 2 U-102
-  read 2.1 00:01:28:00 00:01:42:00
-  read 2.2 00:15:05:00 00:15:12:00
-  read 2.3 00:23:48:00 00:24:00:00
-warning read 2.1 00:01:32:00 00:01:35:00 has 75 frames now damaged
-OK job asha 1: 2 tapes in 00:08:05 (taken by kiran)
+  read 2.1 00:15:05:00 00:15:12:00
+warning read 1.1 00:40:52:00 00:40:55:00 has 75 frames now damaged
+OK job asha 1: 2 tapes in 00:07:13 (taken by kiran)
 > DONE asha 1
-warning read 2.1 00:01:32:00 00:01:35:00 has 75 frames now damaged
-OK job asha 1: 2 tapes in 00:08:05 (done)
+warning read 1.1 00:40:52:00 00:40:55:00 has 75 frames now damaged
+OK job asha 1: 2 tapes in 00:07:13 (done)
 ```
 
-An operator holds one order at a time, even after hanging up, and `TAKE` shows it again with fresh warnings. There's one for each read with frames that the order calls sound and that are now marked damaged there, and then one for each read with misplaced frames. Its timecodes are the tape's, and a frame counts once, however many excerpts share it. Operators never see an order's excerpts.
+If Asha now gives `ORDER 1`, she sees her order again, with these lines just before its `OK` line:
 
-`DONE` prints the warnings that `TAKE` would show at that moment. `ORDER` keeps its own warnings of that moment for good, of both kinds, ahead of any present ones:
+    warning excerpt 1 00:19:52:00 00:19:55:00 had 75 frames damaged on B-7 when captured
+    warning excerpt 1 00:19:52:00 00:19:55:00 has 75 frames now damaged on B-7
 
-    warning excerpt 3 00:00:32:00 00:00:35:00 had 75 frames damaged on U-102 when captured
-
-The desk doesn't know when each tape was really read, so **a mark that's repaired before `DONE`, or made after it, isn't kept.** The same goes for a copy that's put back before `DONE`, or moved after it. Orders that were done before the desk kept warnings have none, and a build from then won't start on this one's data.
-
-These commands and `CANCEL` are refused for the first of these reasons that applies: `denied` if it's for operators and you aren't one, `missing` if there's no such order or nothing to take, `status` if the order's status rules it out, and `full` if you name a waiting order while you hold another.
-
-Before a tape goes back to the vault, `TAPE` shows whether it's still needed. After the tape's copies and damage, it lists each waiting or taken order that has it in its tape list, in the queue's order. **Only an operator sees everybody's.** Anyone else sees just their own. While the order above was waiting:
-
-```
-> TAPE B-7
-copy MONSOON-85 00:19:00:00 00:20:05:00 on B-7 at 00:40:00:00
-job asha 1: 2 tapes in 00:08:05 (waiting)
-OK 2 listed
-```
-
-These lines are all on the last page, with the statuses as they are when that's asked for. Only the first 50 are listed. If there are more, the reply ends like `OK 51 listed, 2 jobs left out`, and `MORE` doesn't go on to those.
-
-## Commands
+## Commands and their rules
 A request is one line. A reply ends with its only line that begins with `OK` or `ERR`, and the word after `ERR` is a reason from src/reply.stet, or `idle`. A timecode is `HH:MM:SS:FF` at 25 frames a second, or `HH:MM:SS`. An out point is the first frame that's left out. Commands and ids may be in any case, but a researcher's name is typed as in the staff file.
 
 | Who | Command | What it does |
@@ -143,25 +111,92 @@ A request is one line. A reply ends with its only line that begins with `OK` or 
 | | `RECORD program in out tape position`, `UNRECORD tape position` | Adds or removes a copy, which begins at that position on the tape |
 | | `DAMAGE tape in out`, `REPAIR tape in out` | Marks a stretch as damaged or sound, in the tape's timecode |
 
-Besides case, `FIND` ignores the joiners U+200C and U+200D, Devanagari's nukta (but no other script's) and the accents U+0300 to U+036F, even as part of a single character. So `cafe` finds "Café", and either way to type Marathi's eyelash ra finds the other. Vowel signs, the virama and the anusvara count. It also ignores a no-break space at either end of a word. A word with nothing left matches every program. In words, titles and ids, each of these pairs matches both ways:
-- a Devanagari digit, and the same digit from 0 to 9
-- ॲ (U+0972), and अ followed by U+0945, with or without a joiner between them
-- the apostrophes U+2019 and U+0027
+### Staff
+The staff file has a line of `name role token` for each person, and is read at startup. Everyone in it is a researcher. Role 2 is an archivist too, and role 3 an operator. A name has every role that any of its lines gives it, with any of its tokens.
 
-Titles are printed as they were entered, except that a tab or a run of spaces becomes one space. So it does in a description.
+Make each token from 16 random bytes, since guesses from a private network aren't limited. The connection isn't encrypted, so keep it to a trusted network.
 
-If the reply to `CONFIRM` is lost, sign in again and look at `ORDERS`. Either the order is there or the basket still is, since `ORDERS`, `ORDER`, `BASKET` and `CHECKOUT` first wait for any change that the desk is still saving. So does `QUEUE`, for an operator who has lost a reply. If a failing disk leaves that in doubt, they're refused. `TAPE` waits too, but is refused only if its page would have a `job` line.
+### Finding programs
+Besides case, `FIND` ignores the joiners U+200C and U+200D, Devanagari's nukta (but no other script's) and the accents U+0300 to U+036F, even as part of a single character. So `cafe` finds "Café", and either way to type Marathi's eyelash ra finds the other. Vowel signs, the virama and the anusvara count. A no-break space is ignored at either end of a word, and is an ordinary character inside a word or a title. A word with nothing left matches every program.
 
-The quoted time is for one deck: two minutes to handle each tape, reading at the speed of play, and winding and rewinding at 40 times that. Winding is counted from 00:00:00:00, wherever a tape's timecode begins.
+In words, titles and ids, each of these pairs matches both ways:
+- A Devanagari digit matches the same digit from 0 to 9.
+- ॲ (U+0972) matches अ followed by U+0945, with or without a joiner between them.
+- The apostrophe U+2019 matches U+0027.
 
-If all that an order reads from one tape could be read from one other tape in less time, and with no more splices, the desk uses that one. Sound frames, the fewest tapes and the fewest splices come first, and the least total time isn't promised. The search for such swaps has a limit. It cuts the excerpts wherever a copy or a damaged stretch begins or ends, and stops trying tapes once it has looked at those pieces 200,000 times in all. Each round of swaps looks at every piece once, and again for each other tape that it tries for it. So only a basket that crosses a thousand or more copies and damaged stretches is likely to miss a swap, and its quote doesn't say so.
+Titles and descriptions are printed as they were entered, except that a tab or a run of spaces becomes one space.
 
-A tape takes up to 1,000 damaged stretches. `CHECKOUT` refuses a basket whose excerpts, with their margins, cross over 12,000 copies and damaged stretches in all. On worn tapes even a single excerpt may do so, and the researcher then marks a shorter one.
+### Quotes
+The desk puts sound frames first, even in a margin and even if that takes another tape. Next it looks for the fewest tapes, and then for the fewest splices on those tapes.
 
-Finding the fewest tapes is NP-hard, so the search has a budget. If a tangled basket uses it up, the quote has a `note` that fewer tapes might do. Even then, no tape in the order is spare. The largest baskets took about a second and a half to quote, and didn't hold up other clients. `TAKE` of an order with 10,000 tapes took under a tenth of a second. `DONE` holds up other clients while it finds the warnings, which took a quarter of a second for 20,000. With 100,000 finished orders, `QUEUE` and a small `TAKE` each took under a millisecond, as did `TAPE` with 300,000. `TAPE` does look through all the waiting and taken orders that you may see, and 300,000 of those took 0.15 seconds.
+It doesn't promise the least total time. But if all that an order reads from one tape could be read from one other tape at least a second sooner, and with no more splices, the desk swaps them. If the new tape also saves a splice elsewhere, those frames are read from it too, even if the whole order then takes longer.
+
+The quoted time is for one deck, and leaves out any wait behind other orders. It allows two minutes to handle each tape, reading at the speed of play, and winding and rewinding at 40 times that. Winding is counted from 00:00:00:00, wherever a tape's timecode begins.
+
+### Orders and the queue
+An order is `waiting`, `taken by` an operator, `done` or `cancelled`. A new one is waiting, unless it has no tapes. Such an order is done from the start, as are those that were saved before the desk had a queue.
+
+An operator holds one order at a time, even after hanging up, and `TAKE` shows it again with fresh warnings. Operators never see an order's excerpts.
+
+The operators' commands and `CANCEL` are refused for the first of these reasons that applies: `denied` if it's for operators and you aren't one, `missing` if there's no such order or nothing to take, `status` if the order's status rules it out, and `full` if you name a waiting order while you hold another.
+
+Before a tape goes back to the vault, `TAPE` shows whether it's still needed. After the tape's copies and damage, it lists each waiting or taken order that has it in its tape list, in the queue's order. **Only an operator sees everybody's.** Anyone else sees just their own. These lines are all on the last page, with the statuses as they are when that's asked for.
+
+### Warnings
+The catalog may change after an order is issued. The order stays as it was, and gets warnings of two kinds, whatever its status. Margins count in both, and one frame may be in both.
+- A frame is **now damaged** if the order calls it sound, and the place that it's read from is marked damaged now, even if that copy has been removed.
+- A frame is **now misplaced** if the catalog doesn't have that frame of that program at the place where the order reads it. That happens when a copy is removed, moved or recorded over. Frames that the order calls damaged count too.
+
+All the damage lines come before the misplaced ones. A line's timecodes run from the first such frame to the out point of the last, and its count leaves out any others between them.
+- `ORDER` has a line for each excerpt and tape with such frames, by excerpt and then in the order of the tape list. Its timecodes are the program's.
+- `TAKE` and `DONE` have a line for each read with such frames. Its timecodes are the tape's, and a frame counts once, however many excerpts share it.
+
+`ORDER` keeps the warnings that it had at `DONE` for good, and prints them ahead of any present ones. The desk doesn't know when each tape was really read, so **a mark that's repaired before `DONE`, or made after it, isn't kept.** The same goes for a copy that's put back before `DONE`, or moved after it. Orders that were done before the desk kept warnings have none, and a build from then won't start on this one's data.
+
+To get a good copy instead, `CANCEL` the order while it's still waiting, mark its excerpts with `AGAIN`, and check out.
+
+### Lost replies and failing disks
+If the reply to `CONFIRM` is lost, sign in again and look at `ORDERS`. Either the order is there or the basket still is, since `ORDERS`, `ORDER`, `BASKET` and `CHECKOUT` first wait for any change that the desk is still saving. So does `QUEUE`, for an operator who has lost a reply. If a failing disk leaves that in doubt, they're refused.
+
+`TAPE` waits too, but is refused only if its page would have a `job` line. So until the disk recovers, it may leave out an order whose `CONFIRM` said that it may have been saved.
+
+### Limits and measurements
+| What is limited | The limit |
+|-|-|
+| A request | 2,048 bytes |
+| Silence on a connection | 30 minutes |
+| An id | 40 letters, digits and `-_./` |
+| A title or a description | 1,000 bytes, with no control characters |
+| A program, a tape or a margin | 24 hours |
+| Copies of a program | 100 |
+| Damaged stretches on a tape | 1,000 |
+| Excerpts in a basket | 100 |
+| Copies and damaged stretches that a basket's excerpts cross, with their margins | 12,000 in all |
+| One researcher's orders, for life | 100,000, with 1,000,000 lines in all |
+| Orders that `TAPE` lists | 50 |
+
+On worn tapes, even a single excerpt may cross too much for `CHECKOUT`, and the researcher then marks a shorter one. If a tape has more orders than `TAPE` lists, the reply ends like `OK 51 listed, 2 jobs left out`, and `MORE` doesn't go on to those.
+
+Both of the planner's searches have a budget:
+- Finding the fewest tapes is NP-hard. If a tangled basket uses up that budget, the quote has a `note` that fewer tapes might do. Even then, no tape in the order is spare.
+- The search for swaps cuts the excerpts wherever a copy or a damaged stretch begins or ends, and stops trying tapes once it has looked at those pieces 200,000 times in all. Each round looks at every piece once, and again for each other tape that it tries for it. So only a basket that crosses a thousand or more copies and damaged stretches is likely to miss a swap, and its quote doesn't say so.
+
+The catalog, baskets and orders have to fit in memory. Kept warnings have no quota, and a quote holds the damage marks of all its programs' copies.
+
+| What was measured | Memory or time |
+|-|-|
+| 100,000 programs, with 200,000 copies and 500,000 shots | 65 MB |
+| One researcher's whole quota of the largest orders | About 120 MB |
+| Their kept warnings, with both kinds on every part | Another 250 MB |
+| A quote for a full basket whose 10,000 copies each had 1,000 marks, with its catalog | About 530 MB |
+| Quoting the largest baskets, which doesn't hold up other clients | About 1.5 seconds |
+| `TAKE` of an order with 10,000 tapes | Under 0.1 seconds |
+| `DONE` with 20,000 warnings, which holds up other clients while it finds them | 0.25 seconds |
+| `QUEUE` or a small `TAKE` with 100,000 finished orders, or `TAPE` with 300,000 | Under a millisecond |
+| `TAPE` with 300,000 waiting and taken orders that you may see, all of which it looks through | 0.15 seconds |
 
 ## What's proved
-The proofs are about what the desk works out and saves. The steps on either side are only tested: reading a command, knowing who gave it, passing it to the proved code, and printing the answer. No proof says that a valid request is accepted or that a plan is found, and all of them assume that Stet's store works as it says.
+The proofs are about what the desk works out and saves. The steps on either side are only tested. They are reading a command, knowing who gave it, passing it to the proved code, and printing the answer. No proof says that a valid request is accepted or that a plan is found, and all of them assume that Stet's store works as it says.
 
 **Quotes and orders** (src/promises.stet). A plan is the tape list and the parts of each excerpt. These rules hold of a quote's plan, for the basket and the catalog at that moment, and again at the moment that it's saved as an order.
 - Each excerpt, with its margins, is made up of parts with no gap and no overlap.
@@ -172,9 +207,7 @@ The proofs are about what the desk works out and saves. The steps on either side
 - No tape is spare. Without it, the order's other tapes would lack some frame, or have it only damaged where it could be sound.
 - `CONFIRM` saves the very plan that was quoted.
 
-The quoted time is only tested, as is that the order has the fewest tapes. If an order's copy is later moved or recorded over, it still names the old place, with a warning.
-
-**Warnings** (src/warnings.stet). The desk finds exactly the frames that an order calls sound and reads from a place that's now marked damaged, and exactly those that are misplaced. It does so for each excerpt and tape, and for each read that an operator is shown. The order, timecodes and counts of the `warning` lines are only tested, as is that `DONE` prints them.
+**Warnings** (src/warnings.stet and src/footprints.stet). The desk finds exactly the frames that an order calls sound and reads from a place that's now marked damaged, and exactly those that are misplaced. It does so for each excerpt and tape, and for each read that an operator is shown. The order, timecodes and counts of the `warning` lines are only tested, as is that `DONE` prints them.
 
 **Saved data** (src/state.stet and src/session.stet). No command can break these:
 - An order is never removed, nothing of it changes but its status, and saving one empties its owner's basket.
@@ -188,11 +221,11 @@ The quoted time is only tested, as is that the order has the fewest tapes. If an
 
 **The queue** (src/state.stet and src/tape_room.stet). The queue holds every waiting or taken order, and no other. If any is waiting, the search for the next order finds the first waiting one in the queue. It's only tested that `TAKE` then takes that one, that orders join the queue as they're confirmed, and that `QUEUE`'s pages list each once and in that order.
 
-**A tape's orders** (src/browse.stet). `TAPE` finds exactly the waiting and taken orders that have the tape in their tape list.
+**A tape's orders** (src/tape_room.stet). `TAPE` finds exactly the waiting and taken orders that have the tape in their tape list.
 - For an operator, it finds everybody's, in the queue's order. That it finds none twice is only tested.
 - For anyone else, it finds just their own, each once, in the order of their numbers.
 
-The limit of 50 and the count of the rest are only tested. While a disk is failing, `TAPE` may miss an order whose `CONFIRM` said that it may have been saved.
+The limit of 50 and the count of the rest are only tested. So is what `TAPE` does while a disk is failing.
 
 **Privacy** (src/privacy.stet). Other people's baskets, orders, statuses and kept warnings make no difference to the replies that you get, or to what your commands do to the catalog and to your own basket and orders.
 
@@ -204,16 +237,15 @@ The privacy proof follows a hand-kept list of what each command calls, and that 
 
 ## What's checked at run time
 - Besides being proved, a change is refused if it would alter or remove an order, give it a status or a place that it can't have next, alter or remove its kept warnings, keep any except as it's finished, give an operator two orders, remove a program or make copies overlap. Rows that it doesn't touch aren't checked again.
-- `CONFIRM` compares the basket, and its programs' lengths, copies and damage, with those that were quoted, in the same change that saves the order.
-- The planner checks that the tapes it chose can supply every available frame, and that each swapped-in copy has its frames, and would end the connection if they couldn't.
+- `CONFIRM` compares the basket and its programs with those that were quoted, in the same change that saves the order.
+- The searches that choose tapes and copies aren't proved to find the right frames. Every quote checks that they left no gap, and that each copy is on a chosen tape and has its frames in their best condition, and would end the connection if not. The rules about a plan's frames are proved of whatever passes.
 
 ## What's only tested
-- That valid requests are accepted, that a plan is always found, that it takes the fewest tapes and then the fewest splices, and that no one swap of tapes would save time.
-- The printed quote and order, with their time and totals. Random archives are entered through the dialogue, and each sheet is followed a frame at a time, against a plain model (src/plain_archive.tests), and again for its warnings as the catalog changes. test/run.stet follows the largest orders through the built server, and sees the `note` on a tangled one and 20,000 warnings on another, before and after its `DONE`.
-- Exactly when a quote goes stale, and what the catalog's and the basket's commands do. Random dialogues of three people are compared with a model of each one alone (src/plain_desk.tests). Shot lists have only fixed examples.
-- The replies and refusals of `QUEUE`, `TAPE`, `TAKE`, `DONE`, `RELEASE`, `CANCEL` and `AGAIN`, in random dialogues against a model (src/plain_room.tests), and that a status and its kept warnings survive races, crashes and a failing disk. `TAPE`'s pages, its limit of 50 orders, and its reply on data that an earlier build saved have only fixed examples. That finished orders don't slow the queue or `TAPE` was measured by hand.
-- What `FIND` ignores and what it doesn't, with random spellings of words and titles (src/browse.tests).
-- Sign-in, and that an order is issued once and survives races, crashes and a failing disk. After a lost reply, the basket and the orders show what became of the change.
-- The quotas, the limit on a tape's damaged stretches, and that someone who hasn't signed in gives up their place at a full desk.
+Random archives and dialogues are compared with plain models.
+- They check that valid requests are accepted, that a plan is always found, that it takes the fewest tapes and then the fewest splices, and that no one swap would save time.
+- They check the printed quotes, orders and warnings, with their times and totals.
+- They check exactly when a quote goes stale, what `FIND` ignores, and the replies and refusals of the catalog's, the basket's and the tape room's commands.
 
-Nothing tests what a desk does when it's too busy to compute, or has seen too many wrong tokens.
+Simulations check that an order is issued once, and survives races, crashes and a failing disk with its status and its kept warnings. They also check what's shown after a lost reply.
+
+Only fixed examples check sign-in, a full desk, shot lists, the quotas, `TAPE`'s pages, data that earlier builds saved, and the example on this page. test/run.stet follows the largest orders through the built server. The measurements were made by hand. Nothing tests what a desk does when it's too busy to compute, or has seen too many wrong tokens.
