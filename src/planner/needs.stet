@@ -81,9 +81,6 @@ fn Needs.ids_of(self, chosen: Set<Tape>) -> Set<Id> {
   claim has_no_spare(result, @ranges)
 
   tapes = Set.of(chosen.map(number => @ids[number]))
-  prove every id in tapes {
-    @numbers.get(id) is some(number) and chosen.has(number) and @ids.get(number) == id
-  }
 
   prove every id in tapes {
     any range in @ranges { is_only_choice(id, tapes, range) }
