@@ -248,4 +248,4 @@ Random archives and dialogues are compared with plain models.
 
 Simulations check that an order is issued once, and survives races, crashes and a failing disk with its status and its kept warnings. They also check what's shown after a lost reply.
 
-Only fixed examples check sign-in, a full desk, shot lists, the quotas, `TAPE`'s pages, data that earlier builds saved, and the example on this page. test/run.stet follows the largest orders through the built server. The measurements were made by hand. Nothing tests what a desk does when it's too busy to compute, or has seen too many wrong tokens.
+Only fixed examples check sign-in, a full desk, shot lists, the quotas, `TAPE`'s pages, data that earlier builds saved, and the example on this page. test/run.stet follows the largest orders through the built server. The measurements were made by hand, including that finished orders don't slow the queue or `TAPE`. Nothing tests what a desk does when it's too busy to compute, or has seen too many wrong tokens.
