@@ -39,8 +39,12 @@ test "a basket is its owner's alone, and outlasts a restart" {
 
 test "two connections that fill a basket at once can't overfill it" {
   with_server(() => {
-    open_desk(archive)
-    sign_in("other", "asha")
+    // The longer its setup, the fewer orders of tasks are tried, so this has only what it needs.
+    for (connection, name) in [("meera", "meera"), ("asha", "asha"), ("other", "asha")] {
+      sign_in(connection, name)
+    }
+
+    amend(archive[..2])
     _ = send("asha", "MARK NEWS 00:00:00 00:00:01\n".repeat(99))
     mark = "MARK FILM 00:00:00 00:00:01"
     replies = simulate(only: [], () => race([("asha", mark), ("other", mark)]))
